@@ -1,0 +1,140 @@
+// Splits a line into commands and words as a POSIX shell would, but expands and runs nothing.
+import scan
+
+pub type Kind =
+  | literal
+  | placeholder  // Like <channel>: the reader fills in one value.
+  | expansion    // Like $FLAGS, *.srt or [--force]: it may become any number of words.
+
+// `text` has its quotes removed. `start` and `end` are byte offsets in its command's text.
+pub data Word { text: Text, kind: Kind = :literal, start: Int, end: Int }
+
+// One command of a pipeline or a list. Its redirections are in `text`, and not in `words`.
+pub data SimpleCommand { text: Text, words: List<Word>, has_open_quote: Bool }
+
+const blanks = ascii_set(" \t")
+const separators = ascii_set(";&|()\n")
+const between_commands = ascii_set(" \t;&|()\n")
+const word_ends = ascii_set(" \t;&|()\n<>")
+const digits = ascii_set("0123456789")
+const redirection_signs = ascii_set("<>&|")
+
+pub fn split(line: Str) -> List<SimpleCommand> {
+  var lexer = Lexer { input: scan.new(line), line }, commands = List<SimpleCommand>()
+  loop {
+    lexer.input.skip_while(between_commands)
+    if lexer.input.peek_byte() is none | some('#') { return commands }
+    commands.push(lexer.command())
+  }
+}
+
+type Lexer { input: scan.Scanner, line: Str, has_open_quote: Bool = false }
+
+fn Lexer.rest(self) -> Str { @line[@input.offset()..] }
+
+fn Lexer.command(edit self) -> SimpleCommand {
+  start = @input.offset()
+  var words = List<Word>(), end = start
+  while @input.peek_byte() is some(byte) and byte != '#' {
+    if starts_redirection(@rest()) {
+      @input.skip_while(digits)
+      @input.skip_while(redirection_signs)
+      @input.skip_while(blanks)
+      _ = @word(start)
+    } else if separators.has(byte) {
+      break
+    } else {
+      words.push(@word(start))
+    }
+
+    end = @input.offset()
+    @input.skip_while(blanks)
+  }
+
+  SimpleCommand { text: @line[start..end], words, has_open_quote: @has_open_quote }
+}
+
+fn starts_redirection(text: Str) -> Bool {
+  sign = text.trim_start_chars(digits)
+  text.starts_with("&>")
+    or sign.starts_with(">")
+    or (sign.starts_with("<") and leading_placeholder(sign) is none)
+}
+
+fn leading_placeholder(text: Str) -> Text? {
+  (name, some(_)) = (try text.strip_prefix("<")).cut('>') else return none
+  if name.is_empty() or name != name.trim() or name.has('<') { return none }
+
+  // In `<in.txt 2>log`, the signs belong to two redirections.
+  if name.ends_with(" 2") { none } else { "<{name}>" }
+}
+
+fn Lexer.word(edit self, command_start: Int) -> Word {
+  var word = Word { text: "", start: @input.offset() - command_start, end: 0 }
+  while @input.peek_byte() is some(byte) {
+    if @eat_placeholder(edit word) or @eat_substitution(edit word) { continue }
+    if word_ends.has(byte) { break }
+    if byte is '\'' | '"' {
+      @quoted(edit word, if byte == '"' { "\"" } else { "'" })
+      continue
+    }
+
+    if byte is '*' | '?' | '[' | '{' { word.kind = :expansion }
+    _ = @input.eat("\\")
+    if @input.next() is some(character) { word.text.push_char(character) }
+  }
+
+  if word.text is "..." | "…" { word.kind = :expansion }
+  word.end = @input.offset() - command_start
+  word
+}
+
+fn Lexer.quoted(edit self, edit word: Word, quote: Str) {
+  _ = @input.eat(quote)
+  while not @input.eat(quote) {
+    if quote == "\"" {
+      if @eat_substitution(edit word) { continue }
+      if @rest().bytes is ['\\', '$' | '`' | '"' | '\\', ..] { _ = @input.eat("\\") }
+    }
+
+    if word.kind == :literal
+        and leading_placeholder(@rest()) is some(name)
+        and not name.contains(quote) {
+      word.kind = :placeholder
+    }
+
+    character = @input.next() else {
+      @has_open_quote = true
+      return
+    }
+
+    word.text.push_char(character)
+  }
+}
+
+fn Lexer.eat_placeholder(edit self, edit word: Word) -> Bool {
+  placeholder = leading_placeholder(@rest()) else return false
+  word.text.add(placeholder)
+  if word.kind == :literal { word.kind = :placeholder }
+  @input.eat(placeholder)
+}
+
+// Keeps the start of $NAME, or all of $(command) or `command`, as it's written.
+fn Lexer.eat_substitution(edit self, edit word: Word) -> Bool {
+  start = @input.offset()
+  if @input.eat("$(") {
+    var depth = 1
+    while depth > 0 and @input.next() is some(character) {
+      if character == '(' { depth += 1 } else if character == ')' { depth -= 1 }
+    }
+  } else if @input.eat("`") {
+    _ = @input.eat_until('`')
+    _ = @input.eat("`")
+  } else if not @input.eat("$") {
+    return false
+  }
+
+  word.text.add(@input.text_since(start))
+  word.kind = :expansion
+  true
+}
