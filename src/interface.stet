@@ -54,6 +54,8 @@ pub fn Arity.most(self, available: Int) -> Int {
   }
 }
 
+pub fn Argument.is_option(self) -> Bool { @names[0].starts_with("-") }
+
 // The name to show: the first long one, if there is one.
 pub fn Argument.name(self) -> Text {
   @names[@names.find_where(name => name.starts_with("--")) else 0]
