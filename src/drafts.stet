@@ -14,6 +14,8 @@ const parser_settings =
 
 pub fn Drafts.new() -> Drafts { Drafts { all: [] } }
 
+pub fn Drafts.count(self) -> Size { @all.size }
+
 // ArgumentParser(…)
 pub fn Drafts.create(edit self, call: Call) -> Size {
   call.allow_only("{help_settings} {parser_settings}")

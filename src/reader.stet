@@ -1,0 +1,308 @@
+// Reconstructs a script's parser by following its syntax tree as far as parse_args.
+//
+// Most values are simply unknown. What keeps the answer sound is `lose`, which is told of every
+// value that goes where it can't be followed. If a parser does, the script is unverified.
+import ./definitions { Call, Object, Unverifiable, Value, unsupported }
+import ./drafts { Drafts }
+import ./interface { Parser }
+import ./syntax { BlockId, ExpressionId, Keyword, Module, Python, Step }
+
+part reader_calls
+
+pub type Reading = understood(Parser) | unverified(reason: Text) | no_parser
+
+pub fn read_script(source: [u8]) -> Reading {
+  tree = Python.parse(source) catch e { return :unverified("Python can't parse it: {e.reason}") }
+  var reader = Reader { tree }
+  reader.find_parser() catch e { :unverified("line {reader.line}: {e.reason}") }
+}
+
+type Scope { variables: Map<Text, Value> = Map(), parent: Size? = none }
+type Closure { function: Size, scope: Size, defaults: List<Value?> }
+
+// Ends the reading, from however many calls deep.
+type ReachedParse { draft: Size }
+
+type Reader {
+  tree: read Module,
+  drafts: Drafts = Drafts.new(),
+  line: Int = 1,
+  scopes: List<Scope> = [Scope {}],
+  scope: Size = 0,
+  closures: List<Closure> = [],
+  running: List<Size> = [],    // The functions whose calls are being followed.
+  returned: List<Value> = [],  // What the innermost one may have returned so far.
+  is_uncertain: Bool = false,  // This code may run any number of times.
+  frozen_drafts: Size = 0,     // These were made before a point where this code may have been left.
+  lost_closures: List<Size> = [],
+  collection_count: Int = 0,
+  lost_collections: Set<Int> = Set(),
+  choices_lines: Map<Int, Int> = Map(),  // Where each collection was given as choices=.
+}
+
+fn Reader.find_parser(edit self) -> Reading fails Unverifiable {
+  var parsed: Size? = none
+  _ = @run_block(@tree.body) catch ReachedParse(reached) { parsed = reached.draft }
+  @run_lost_closures() catch ReachedParse(_) { panic("uncertain code never counts as parsing") }
+  draft = parsed else return :no_parser
+  for id, line in @choices_lines {
+    if @lost_collections.has(id) {
+      @line = line
+      fail definitions.computed("choices=")
+    }
+  }
+
+  :understood(@drafts.finish(draft))
+}
+
+// Anything may have called these by now, so see what they could have changed.
+fn Reader.run_lost_closures(edit self) {
+  var done = 0
+  while done < @lost_closures.size {
+    closure = @closures[@lost_closures[done]]
+    function = @tree.functions[closure.function]
+    for default in closure.defaults {
+      if default is some(value) { @lose(value) }
+    }
+
+    @enter(closure, Map.of(function.parameters, parameter => (parameter.label, Value.unknown)))
+    @run_uncertain(function.body)
+    done += 1
+  }
+}
+
+fn Reader.enter(edit self, closure: Closure, take variables: Map<Text, Value>) {
+  @scope = @scopes.size
+  @scopes.push(Scope { variables, parent: closure.scope })
+}
+
+fn Reader.lose(edit self, value: Value) fails Unverifiable {
+  match value {
+    :object(_) => fail Unverifiable { reason: "the parser reaches code that may change it" }
+    :named(path) => if path.starts_with("sys.argv") { fail unsupported("its own use of sys.argv") }
+    :function(closure) => @lost_closures.push_unique(closure)
+    :collection(id, items) => {
+      @lost_collections.add(id)
+      for item in items { @lose(item) }
+    }
+    :unknown | :constant(_) | :range(_, _) => {}
+  }
+}
+
+// For an operation that only reads: a collection stays as it is, though its items get out.
+fn Reader.lose_contents(edit self, value: Value) {
+  :collection(_, items) = value else return @lose(value)
+  for item in items { @lose(item) }
+}
+
+// The value of something that may be any of these.
+fn Reader.merge(edit self, values: [Value]) -> Value {
+  if values.all(value => value == values[0]) { return values[0] }
+  for value in values { @lose(value) }
+  :unknown
+}
+
+// Returns whether the block surely leaves its function.
+fn Reader.run_block(edit self, block: BlockId) -> Bool fails Unverifiable | ReachedParse {
+  tree = @tree
+  for statement in tree.blocks[block] {
+    @line = statement.line
+    if @run_step(statement.step) { return true }
+  }
+
+  false
+}
+
+fn Reader.run_step(edit self, step: Step) -> Bool {
+  match step {
+    :evaluate(expression) => _ = @evaluate(expression)
+    :assign(targets, expression) => {
+      value = @evaluate(expression)
+      for target in targets { @assign(target, value) }
+    }
+    :import_all => for name, value in copy @scopes[@scope].variables {
+      if value is not :named(_) { @bind_either(name, value, :unknown) }
+    }
+    :branch(condition, yes, no) => {
+      if @decide(@evaluate(condition)) is some(is_met) {
+        return @run_block(if is_met { yes } else { no })
+      }
+
+      @run_uncertain(yes)
+      @run_uncertain(no)
+    }
+    :attempt(block) => @run_attempt(block)
+    :sometimes(block) => @run_uncertain(block)
+    :leave(expression) => {
+      value = @evaluate(expression)
+      @returned.push(value)
+      if not @is_uncertain { return true }
+      @lose(value)
+      @frozen_drafts = @drafts.count()
+    }
+  }
+
+  false
+}
+
+// In a loop, a condition that's known the first time around may differ the next.
+fn Reader.decide(self, condition: Value) -> Bool? {
+  if @is_uncertain { none } else { condition.truth() }
+}
+
+fn Reader.run_uncertain(edit self, block: BlockId) {
+  was_uncertain = replace(edit @is_uncertain, true)
+  _ = @run_block(block)
+  @is_uncertain = was_uncertain
+}
+
+// The block may build a whole parser and use it, but nothing after it can rely on what it did.
+fn Reader.run_attempt(edit self, block: BlockId) {
+  before = copy @scopes[@scope].variables
+  return_count = @returned.size
+  were_frozen = replace(edit @frozen_drafts, @drafts.count())
+  _ = @run_block(block)
+  if @returned.size == return_count { @frozen_drafts = were_frozen }
+  for name, value in copy @scopes[@scope].variables { @bind_either(name, before.get(name), value) }
+}
+
+fn Reader.assign(edit self, target: ExpressionId, value: Value) {
+  tree = @tree
+  match tree.expressions[target] {
+    :variable(name) => return @bind(name, value)
+    :attribute(expression, field) => {
+      owner = @evaluate(expression)
+      if owner is :object(object) {
+        @require_changeable(object)
+        return @drafts.set_field(object, field, value)
+      }
+
+      @lose(@field_of(owner, field))
+    }
+    :collection(parts, _) => for part in parts { @assign(part, :unknown) }
+    :item(owner, _) => @lose(@evaluate(owner))
+    :reading(parts) => for part in parts { @lose(@evaluate(part)) }
+    else => panic("Python has no other targets")
+  }
+
+  @lose(value)
+}
+
+fn Reader.bind(edit self, name: Str, value: Value) {
+  if @tree.unstable_names.has(name) {
+    @bind_either(name, Value.unknown, value)
+  } else if @is_uncertain {
+    @bind_either(name, @scopes[@scope].variables.get(name), value)
+  } else {
+    @scopes[@scope].variables[name] = value
+  }
+}
+
+// An import that may not have happened still means one thing wherever its name works.
+fn Reader.bind_either(edit self, name: Str, earlier: Value?, later: Value) {
+  is_new_import = earlier is none and later is :named(_)
+  value = if is_new_import { later } else { @merge([earlier else Value.unknown, later]) }
+  @scopes[@scope].variables[name] = value
+}
+
+fn Reader.look_up(self, name: Str) -> Value {
+  if @tree.unstable_names.has(name) { return :unknown }
+  var scope: Size? = @scope
+  while scope is some(at) {
+    if @scopes[at].variables.get(name) is some(value) { return value }
+    scope = @scopes[at].parent
+  }
+
+  if name == "__name__" { :constant(:string("__main__")) } else { :named(name) }
+}
+
+fn Reader.evaluate(edit self, id: ExpressionId) -> Value fails Unverifiable | ReachedParse {
+  tree = @tree
+  match tree.expressions[id] {
+    :constant(constant) => :constant(constant)
+    :variable(name) => @look_up(name)
+    :imported(path) => :named(path)
+    :function(function) => @make_closure(function)
+    :attribute(owner, field) => @field_of(@evaluate(owner), field)
+    :item(owner, index) => @item_of(@evaluate(owner), index)
+    :call(callee, arguments, keywords) => @evaluate_call(callee, arguments, keywords)
+    :collection(items, dict_values) => @make_collection(items, dict_values)
+    :equals(left, right) => @compare(@evaluate(left), @evaluate(right))
+    :negation(operand) => boolean(@evaluate(operand).truth().map(truth => not truth))
+    :either(first, second) => {
+      value = @evaluate(first)
+      match @decide(value) {
+        some(is_true) => if is_true { value } else { @evaluate(second) }
+        none => @merge([value, @evaluate_uncertain(second)])
+      }
+    }
+    :choice(condition, yes, no) => match @decide(@evaluate(condition)) {
+      some(is_met) => @evaluate(if is_met { yes } else { no })
+      none => @merge([@evaluate_uncertain(yes), @evaluate_uncertain(no)])
+    }
+    :reading(parts) => {
+      for part in parts { @lose_contents(@evaluate(part)) }
+      :unknown
+    }
+    :opaque(parts) => {
+      for part in parts { @lose(@evaluate_uncertain(part)) }
+      :unknown
+    }
+  }
+}
+
+fn Reader.evaluate_uncertain(edit self, id: ExpressionId) -> Value {
+  was_uncertain = replace(edit @is_uncertain, true)
+  value = @evaluate(id)
+  @is_uncertain = was_uncertain
+  value
+}
+
+fn boolean(truth: Bool?) -> Value {
+  if truth is some(known) { :constant(:boolean(known)) } else { :unknown }
+}
+
+fn Reader.compare(edit self, left: Value, right: Value) -> Value {
+  match (left, right) {
+    // 1 == True, though 1 is not True.
+    (:constant(:integer(_)), :constant(:boolean(_)))
+      | (:constant(:boolean(_)), :constant(:integer(_))) => :unknown
+    (:constant(_), :constant(_)) => boolean(left == right)
+    (:object(_) | :named("sys.argv" | "sys.argv[1:]"), :constant(:null)) => boolean(false)
+    else => {
+      @lose_contents(left)
+      @lose_contents(right)
+      :unknown
+    }
+  }
+}
+
+fn Reader.make_closure(edit self, function: Size) -> Value {
+  tree = @tree
+  defaults = tree.functions[function].parameters.map(each => each.fallback.map(id => @evaluate(id)))
+  @closures.push(Closure { function, scope: @scope, defaults })
+  :function(@closures.size - 1)
+}
+
+fn Reader.make_collection(edit self, items: [ExpressionId], dict_values: [ExpressionId]) -> Value {
+  for id in dict_values { @lose(@evaluate(id)) }
+  values = items.map(id => @evaluate(id))
+  @collection_count += 1
+  :collection(@collection_count, values)
+}
+
+fn Reader.field_of(edit self, owner: Value, field: Str) -> Value {
+  if owner is :named(path) { return :named("{path}.{field}") }
+  if not (owner is :object(_) and is_harmless_member(field)) { @lose(owner) }
+  :unknown
+}
+
+fn Reader.item_of(edit self, owner: Value, index: Str) -> Value {
+  match (owner, index) {
+    (:named("sys.argv"), "1:") => return :named("sys.argv[1:]")
+    (:named("sys.argv"), "0") => {}
+    else => @lose_contents(owner)
+  }
+
+  :unknown
+}

@@ -1,0 +1,156 @@
+// How the reader follows a call: into argparse, a builtin or one of the script's own functions.
+part of reader
+
+// These leave what a parser accepts as it is.
+fn is_harmless_member(name: Str) -> Bool {
+  name is "set_defaults" | "get_default" | "error" | "exit" | "prog" | "description" | "usage"
+    or name is "print_help" | "print_usage" | "format_help" | "format_usage"
+}
+
+// The keyword that stands for *arguments and **keywords.
+const spread = "*"
+
+fn Reader.evaluate_call(
+  edit self,
+  callee: ExpressionId,
+  arguments: [ExpressionId],
+  keywords: [Keyword],
+) -> Value {
+  tree = @tree
+  :attribute(expression, method) = tree.expressions[callee] else {
+    function = @evaluate(callee)
+    return @call_value(function, @evaluate_arguments(arguments, keywords))
+  }
+
+  owner = @evaluate(expression)
+  call = @evaluate_arguments(arguments, keywords)
+  match (owner, method) {
+    (:object(object), _) => @call_argparse(object, method, call)
+    (_, "parse_args" | "parse_known_args") => fail unsupported("where this parser comes from")
+    (:collection(_, _), "keys") => owner
+    (:collection(_, _), "get" | "items" | "values" | "index" | "count") => {
+      @lose_contents(owner)
+      @call_value(:unknown, call)
+    }
+    (:constant(_), _) => @only_read(call)
+    else => @call_value(@field_of(owner, method), call)
+  }
+}
+
+fn Reader.evaluate_arguments(edit self, arguments: [ExpressionId], keywords: [Keyword]) -> Call {
+  var call = Call { arguments: arguments.map(id => @evaluate(id)) }
+  for keyword in keywords {
+    value = @evaluate(keyword.value)
+    if keyword.label is some(label) {
+      call.keywords[label] = value
+    } else {
+      @lose_contents(value)
+      call.keywords[spread] = :unknown
+    }
+  }
+
+  call
+}
+
+fn Reader.call_value(edit self, callee: Value, call: Call) -> Value {
+  followed: Value? = match callee {
+    :named("argparse.ArgumentParser") => {
+      @require_certain(call)
+      Value.object(:parser(@drafts.create(call)))
+    }
+    :named("exec" | "eval" | "globals") => fail unsupported("exec, eval or globals")
+    :named("argparse.FileType") => callee
+    :named(name) if call.keywords.is_empty() => @call_builtin(name, call)
+    :function(closure) => @follow(@closures[closure], call)
+    else => none
+  }
+
+  if followed is some(value) { return value }
+  @lose(callee)
+  for value in call.arguments + call.keywords.values() { @lose(value) }
+  :unknown
+}
+
+fn Reader.call_builtin(edit self, name: Str, call: Call) -> Value? {
+  match (name, call.arguments[..]) {
+    ("range", [:constant(:integer(stop))]) => Value.range(0, stop)
+    ("range", [:constant(:integer(start)), :constant(:integer(stop))]) => Value.range(start, stop)
+    ("list" | "tuple" | "set" | "frozenset" | "sorted", [:collection(_, _)]) => call.arguments[0]
+    ("len", _) => Value.unknown
+    ("str" | "print" | "enumerate", _) => @only_read(call)
+    else => none
+  }
+}
+
+fn Reader.only_read(edit self, call: Call) -> Value {
+  for value in call.arguments + call.keywords.values() { @lose_contents(value) }
+  :unknown
+}
+
+// Returns none if the call can't be followed.
+fn Reader.follow(edit self, closure: Closure, call: Call) -> Value? {
+  function = @tree.functions[closure.function]
+  if @is_uncertain or @running.has(closure.function) { return none }
+  variables = try bind_parameters(function, closure.defaults, call)
+  (scope, line, frozen_drafts) = (@scope, @line, @frozen_drafts)
+  outer_returns = replace(edit @returned, [])
+
+  @enter(closure, variables)
+  @running.push(closure.function)
+  if not @run_block(function.body) { @returned.push(:constant(:null)) }
+  _ = @running.pop()
+
+  value = @merge(replace(edit @returned, outer_returns))
+  @scope = scope
+  @line = line
+  @frozen_drafts = frozen_drafts
+  value
+}
+
+fn bind_parameters(function: syntax.Function, defaults: [Value?], call: Call) -> Map<Text, Value>? {
+  if function.is_variadic or call.keywords.has(spread) { return none }
+  var variables = Map<Text, Value>()
+  for at, parameter in function.parameters {
+    given: Value? = call.arguments.get(at) else call.keywords.get(parameter.label)
+    variables[parameter.label] = try (given else defaults[at])
+  }
+
+  variables
+}
+
+fn Reader.call_argparse(edit self, object: Object, method: Str, call: Call) -> Value {
+  if is_harmless_member(method) { return :unknown }
+  @require_certain(call)
+  if object is :parser(draft) and method == "parse_args" {
+    words: Value? = call.arguments.first() else call.keywords.get("args")
+    if words is none | some(:constant(:null) | :named("sys.argv[1:]")) {
+      fail ReachedParse { draft }
+    }
+
+    fail definitions.computed("the list that's given to parse_args")
+  }
+
+  @require_changeable(object)
+  if call.get("choices") is some(:collection(id, _)) { @choices_lines[id] = @line }
+  :object(@drafts.define(object, method, call))
+}
+
+fn Reader.require_certain(self, call: Call) {
+  if call.keywords.has(spread) { fail definitions.computed("what * or ** passes to argparse") }
+  if @is_uncertain { fail may_not_run() }
+}
+
+fn Reader.require_changeable(self, object: Object) {
+  is_frozen = match object {
+    :parser(draft) | :group(draft, _) | :subparsers(draft) => draft < @frozen_drafts
+    :argument => false
+  }
+
+  if @is_uncertain or is_frozen { fail may_not_run() }
+}
+
+fn may_not_run() -> Unverifiable {
+  Unverifiable {
+    reason: "its options depend on a loop, a condition or other code that may not run",
+  }
+}
