@@ -1,0 +1,93 @@
+// The scripts that were read, and which of them a command runs.
+import ./reader { Reading }
+import ./shell { Word }
+
+pub data Script { path: Text, reading: Reading }
+
+pub type Catalog { pub readonly scripts: List<Script>, by_file_name: Map<Text, List<Size>> }
+
+pub fn Catalog.new(take scripts: List<Script>) -> Catalog {
+  var by_file_name = Map<Text, List<Size>>()
+  for index, script in scripts {
+    by_file_name.get_or_insert(file_name(script.path), []).push(index)
+  }
+
+  Catalog { scripts, by_file_name }
+}
+
+pub fn file_name(path: Str) -> Str { path.cut_last('/').1 else path }
+
+pub fn Catalog.file_names(self) -> List<Text> { @by_file_name.keys() }
+
+// Any .py file counts, so that a script which has been removed is noticed.
+pub fn Catalog.is_script_name(self, path: Str) -> Bool {
+  name = file_name(path)
+  @by_file_name.has(name) or (name.ends_with(".py") and not name.has(' '))
+}
+
+// Scripts are often installed in another folder than they're checked in, so the file's name
+// decides, and folders only break ties. Returns the positions of all that fit equally well.
+pub fn Catalog.find(self, path: Str) -> List<Size> {
+  named = @by_file_name.get(file_name(path)) else return []
+  best = named.map(index => shared_ending(@scripts[index].path, path)).max()
+  named.filter(index => shared_ending(@scripts[index].path, path) == best)
+}
+
+fn shared_ending(first: Str, second: Str) -> Int {
+  (ours, theirs) = (first.split('/').list().reversed(), second.split('/').list().reversed())
+  var count = 0
+  while count < min(ours.size, theirs.size) and ours[count] == theirs[count] { count += 1 }
+  count
+}
+
+// `at` is the position of the word that names the script.
+pub data Invocation { at: Size, path: Text }
+
+// Programs that run the command which follows their options and this many operands.
+table launcher_operands(name: Str) -> Int? {
+  "sudo" or "env" or "nohup" or "nice" or "time" or "exec" or "watch" => 0
+  "if" or "then" or "else" or "do" or "while" or "until" or "!" => 0
+  "ssh" or "timeout" or "uv" or "poetry" or "pipenv" => 1
+  else => none
+}
+
+pub fn is_python(word: Str) -> Bool {
+  file_name(word).trim_end_chars(version_characters) is "python" | "py"
+}
+
+const version_characters = ascii_set("0123456789.")
+
+// Returns none if the command runs no script, even if it names one, as `less ticker.py` does.
+pub fn Catalog.invocation(self, words: [Word]) -> Invocation? {
+  var operands = 0
+  for at, word in words {
+    previous = if at > 0 { words[at - 1].text[..] } else { "" }
+    if word.text.has('=') or (at > 0 and word.text.starts_with("-")) { continue }
+    if @is_script_name(word.text) { return Invocation { at, path: word.text } }
+    if is_python(word.text) { break }
+    if launcher_operands(file_name(word.text)) is some(count) {
+      operands = count
+    } else if not previous.starts_with("-") {
+      if operands == 0 { break }
+      operands -= 1
+    }
+  }
+
+  // Whatever starts Python, such as `docker exec`, it's Python that runs the script.
+  @python_invocation(words, try words.find_where(word => is_python(word.text)))
+}
+
+fn Catalog.python_invocation(self, words: [Word], python: Size) -> Invocation? {
+  for at in python + 1..words.size {
+    (previous, word) = (words[at - 1].text, words[at].text)
+    if word.starts_with("-") or previous is "-W" | "-X" { continue }
+    if previous == "-m" {
+      path = word.replace(".", "/") + ".py"
+      return if @find(path).is_empty() { none } else { Invocation { at, path } }
+    }
+
+    return if @is_script_name(word) { Invocation { at, path: word } } else { none }
+  }
+
+  none
+}
