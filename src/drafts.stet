@@ -67,7 +67,7 @@ pub fn Drafts.define(edit self, object: Object, method: Str, call: Call) -> Obje
       :subparsers(id)
     }
     (:subparsers(id), "add_parser") => {
-      names = definitions.names_from(call.arguments + items_of(call, "aliases"))
+      names = definitions.names_from((copy call.arguments) + items_of(call, "aliases"))
       for (taken, _) in @all[id].children { refuse_repeats(names, taken) }
       child = @create(call)
       @all[id].children.push((names, child))

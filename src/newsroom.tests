@@ -1,0 +1,33 @@
+// A few scripts for other tests to check commands against.
+import ./catalog { Catalog, Script }
+import ./reader
+
+pub const captions = """
+  import argparse
+  parser = argparse.ArgumentParser()
+  parser.add_argument("--studio")
+  commands = parser.add_subparsers(dest="command", required=True)
+  commands.add_parser("status").add_argument("--since", type=lambda text: text)
+  restart = commands.add_parser("restart")
+  restart.add_argument("-c", "--channel", type=int, required=True)
+  restart.add_argument("--charset", choices=["latin", "unicode"])
+  restart.add_argument("--unmute", action="store_true")
+  mode = restart.add_mutually_exclusive_group()
+  mode.add_argument("--force", action="store_true")
+  mode.add_argument("--dry-run", action="store_true")
+  parser.parse_args()
+  """
+
+pub const router = """
+  import argparse, plugins
+  parser = argparse.ArgumentParser()
+  plugins.add_options(parser)
+  parser.parse_args()
+  """
+
+pub fn scripts() -> Catalog {
+  Catalog([
+    Script { path: "captions.py", reading: reader.read_script(captions) },
+    Script { path: "router.py", reading: reader.read_script(router) },
+  ])
+}

@@ -1,0 +1,55 @@
+// The one check that both examples and suggested corrections go through.
+import ./catalog { Catalog }
+import ./matching
+import ./problems { Problem }
+import ./reader { Reading }
+import ./shell { Word }
+
+pub type Verdict = current | stale(Problem) | unverified(reason: Text)
+
+pub fn judge(scripts: Catalog, text: Str) -> Verdict {
+  commands = shell.split(text)
+  [command] = commands else return :unverified("it isn't a single command")
+  if command.has_open_quote { return :unverified("a quote isn't closed on this line") }
+  invocation = scripts.invocation(command.words) else return :unverified("it runs no script")
+  words = command.words[invocation.at..]
+  match scripts.find(invocation.path) {
+    [index] => judge_words(scripts.scripts[index].reading, words)
+    [] if words[0].kind is :literal => :stale(:unknown_script(words[0], scripts.file_names()))
+    [] => :unverified("the script {invocation.path} isn't spelled out")
+    else => :unverified("several scripts are named {catalog.file_name(invocation.path)}")
+  }
+}
+
+// `words` begins with the script's name.
+fn judge_words(reading: Reading, words: [Word]) -> Verdict {
+  require words.size > 0
+
+  // Nothing is called current or stale unless its script's options are known.
+  claim if reading is not :understood(_) { result is :unverified(_) }
+
+  // Nor is a command called current when the shell could still change its words.
+  claim if result is :current {
+    every word in words[1..] { word.kind is not :expansion }
+  }
+
+  :understood(parser) =
+    reading else return :unverified("the options of {words[0].text} are unverified")
+  found = matching.check(parser, words) catch problem {
+    is_certain =
+      problem is :unknown_option(word, _, _) | :ambiguous_option(word, _) and word.kind is :literal
+    if not is_certain and expansion_doubt(words[1..]) is some(doubt) { return :unverified(doubt) }
+    return :stale(problem)
+  }
+
+  if (expansion_doubt(words[1..]) else found.doubt) is some(doubt) {
+    :unverified(doubt)
+  } else {
+    :current
+  }
+}
+
+fn expansion_doubt(arguments: [Word]) -> Text? {
+  word = try arguments.first_where(each => each.kind is :expansion)
+  "{word.text} may stand for any number of words"
+}

@@ -1,0 +1,30 @@
+import ./newsroom
+
+fn verdict(text: Str) -> Verdict { judge(newsroom.scripts(), text) }
+
+test "a command is judged by its script's options" {
+  expect verdict("sudo $BIN/captions.py restart --chan <number> >> log") == :current
+  expect verdict("captions.py restart --cha 4") is :stale(:ambiguous_option(_, _))
+  expect verdict("python crawl.py") is :stale(:unknown_script(_, _))
+}
+
+test "no example of a dynamic script is judged" {
+  expect verdict(each("router.py", "router.py --any"))
+    == :unverified("the options of router.py are unverified")
+}
+
+test "what the shell or the script's own code decides is unverified" {
+  text = each(
+    "captions.py restart $FLAGS",
+    "captions.py restart -c $N",
+    "captions.py status --since 9",
+    "captions.py --studio 'A status",
+    "$TOOL.py",
+  )
+
+  expect verdict(text) is :unverified(_)
+}
+
+test "a variable doesn't hide an option that's gone" {
+  expect verdict("captions.py restart -c $N --hard") is :stale(:unknown_option(_, _, _))
+}
