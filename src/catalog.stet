@@ -51,6 +51,13 @@ table launcher_operands(name: Str) -> Int? {
   else => none
 }
 
+// This leaves out the launchers that could begin a line of prose, such as `if` and `watch`.
+pub fn is_surely_launcher(word: Str) -> Bool {
+  word.has('=')
+    or is_python(word)
+    or file_name(word) is "sudo" | "env" | "nohup" | "ssh" | "timeout" | "uv" | "poetry" | "pipenv"
+}
+
 pub fn is_python(word: Str) -> Bool {
   file_name(word).trim_end_chars(version_characters) is "python" | "py"
 }

@@ -1,0 +1,170 @@
+// Finds the examples in a runbook, which is Markdown or plain text.
+import ./catalog { Catalog }
+import ./shell { SimpleCommand }
+
+pub data Example {
+  line: Int,
+  text: Text,
+  is_clear: Bool = true,  // If not, `text` seems to have a command somewhere among other words.
+}
+
+pub fn examples(runbook: Str, scripts: Catalog) -> List<Example> {
+  lines_of(runbook).flat_map(line => examples_on(line, scripts))
+}
+
+// A line, joined with those that continue it.
+data Line { number: Int, text: Text, is_fenced: Bool }
+
+const margin = ascii_set(" \t>")
+const backtick_or_tilde = ascii_set("`~")
+const list_number = ascii_set("0123456789")
+const opening_marks = ascii_set("\"'(*`")
+const closing_marks = ascii_set("\"')*`.,;:!?")
+
+fn lines_of(runbook: Str) -> List<Line> {
+  var lines = List<Line>(), fence: Str? = none, can_continue = false
+  for index, whole_line in runbook.trim_prefix("\u{feff}").lines() {
+    text = whole_line.trim_start_chars(margin)
+    if fence_mark(text) is some(mark) and mark.starts_with(fence else "") {
+      fence = if fence is none { mark } else { none }
+      can_continue = false
+    } else if not (can_continue and lines[lines.size - 1].continue_with(text, text != whole_line)) {
+      lines.push(Line { number: index + 1, text, is_fenced: fence is not none })
+      can_continue = true
+    }
+  }
+
+  lines
+}
+
+fn fence_mark(line: Str) -> Str? {
+  text = without_marker(line)
+  if not (text.starts_with("```") or text.starts_with("~~~")) { return none }
+  length = text.bytes.skip(0, backtick_or_tilde)
+  if text[length..].has('`') { none } else { text[..length] }
+}
+
+// Joins the next line on after a backslash, or if inline code was wrapped across the two.
+fn Line.continue_with(edit self, next: Str, is_indented: Bool) -> Bool {
+  if @text.ends_with("\\") {
+    _ = @text.pop()
+    @text.add(if is_indented { " {next}" } else { "{next}" })
+  } else if not @is_fenced and next.has('`') and @text.count("`") % 2 == 1 {
+    @text.add(" {next}")
+  } else {
+    return false
+  }
+
+  true
+}
+
+// Removes a bullet, a step's number, the # of a heading or a comment, and a shell's prompt.
+fn without_marker(line: Str) -> Str {
+  if line.starts_with("[") and line.cut(']').1 is some(after) and after.bytes is ['$' | '#', ..] {
+    return after[1..].trim_start()
+  }
+
+  var text = line
+  while text.words_n(2) is [first, rest] and is_marker(first) { text = rest }
+  text
+}
+
+fn is_marker(word: Str) -> Bool {
+  word.trim_start_chars(list_number) is "-" | "*" | "+" | "•" | "." | ")"
+    or word.bytes.last() is some('$' | '#' | '%')
+}
+
+fn examples_on(line: Line, scripts: Catalog) -> List<Example> {
+  text = without_marker(line.text)
+  if is_code(line, scripts) { return examples_in_code(line.number, text, scripts) }
+
+  var found = List<Example>()
+  for index, piece in text.replace("``", "`").split('`').list() {
+    if index % 2 == 1 {
+      if not is_bare_name(piece) {
+        found.append(examples_in_code(line.number, without_marker(piece), scripts))
+      }
+    } else if seems_to_have_command(piece, scripts) {
+      found.push(Example { line: line.number, text: piece.trim(), is_clear: false })
+    }
+  }
+
+  found
+}
+
+// Outside a fence or in a comment, a line is code if it begins with a command and doesn't read as a
+// sentence.
+fn is_code(line: Line, scripts: Catalog) -> Bool {
+  if line.is_fenced and not line.text.starts_with("#") { return true }
+  if line.is_heading() { return false }
+  if line.text.starts_with("$ ") { return true }
+  text = without_marker(line.text)
+  commands = shell.split(text)
+  first = commands.first_where(command => command.words.first()?.text != "cd") else return false
+  if scripts.invocation(first.words) is none and inner_line(first) is none { return false }
+  program = first.words[0].text
+  begins_as_command = scripts.is_script_name(program) or catalog.is_surely_launcher(program)
+  begins_as_command and not text.has('`') and not is_bare_name(text) and not is_sentence(first)
+}
+
+fn Line.is_heading(self) -> Bool { not @is_fenced and @text.starts_with("#") }
+
+// In prose, `ticker.py` names a file, while `./ticker.py` runs it.
+fn is_bare_name(text: Str) -> Bool { text.words().count() == 1 and not text.starts_with("./") }
+
+fn is_sentence(command: SimpleCommand) -> Bool {
+  command.words.get(1)?.text is some("-" | "–" | "—")
+    or command.words.any(
+      word => command.text[word.start..word.end].last_bytes(2).bytes
+          is [before, '.' | ',' | ':' | '!']
+        and (before.is_letter() or before.is_digit())
+    )
+}
+
+fn examples_in_code(line: Int, code: Str, scripts: Catalog) -> List<Example> {
+  var found = List<Example>()
+  for command in shell.split(code) {
+    if scripts.invocation(command.words) is not none {
+      found.push(Example { line, text: command.text })
+    } else if inner_line(command) is some(inner) {
+      found.append(examples_in_code(line, inner, scripts))
+    } else if seems_to_have_command(command.text, scripts) {
+      found.push(Example { line, text: command.text, is_clear: false })
+    }
+  }
+
+  found
+}
+
+// The quoted line in `ssh host "…"` or `sh -c "…"`.
+fn inner_line(command: SimpleCommand) -> Text? {
+  last = try command.words.last()
+  is_quoted = command.text[last.start] is '"' | '\''
+  if is_quoted and command.words.any(word => word.text is "ssh" | "-c") { last.text } else { none }
+}
+
+// Looks for a script's name after `python`, or before an option or one of its subcommands.
+fn seems_to_have_command(text: Str, scripts: Catalog) -> Bool {
+  spaced = text.replace("\u{a0}", " ").replace("$(", " ")
+  words = spaced.words().map(word => word.trim_start_chars(opening_marks))
+  for at, word in words {
+    name = word.trim_end_chars(closing_marks)
+    if not scripts.is_script_name(name) { continue }
+    if at > 0 and catalog.is_python(words[at - 1]) { return true }
+
+    // Without a folder or an extension, as in "the captions restart", it's likely just a word.
+    if name != word or not (name.has('.') or name.has('/')) { continue }
+    next = words.get(at + 1) else continue
+    if next.starts_with("-") and not next.trim_chars("-").is_empty() { return true }
+    if has_subcommand(scripts, name, next.trim_end_chars(closing_marks)) { return true }
+  }
+
+  false
+}
+
+fn has_subcommand(scripts: Catalog, path: Str, name: Str) -> Bool {
+  scripts.find(path).any(
+    index => scripts.scripts[index].reading is :understood(parser)
+      and parser.subcommand_names().has(name)
+  )
+}

@@ -1,0 +1,67 @@
+import ./newsroom
+
+fn found(runbook: Str) -> List<Example> { examples(runbook, newsroom.scripts()) }
+
+test "an example is found however it's set out" {
+  runbook = each(
+    "```sh\ncaptions.py status\n```",
+    "> ~~~\r\n> ops@playout:~$ captions.py status  # look first\r\n> ~~~",
+    "```\n[ops@playout ~]$ cd /opt && captions.py status | less\n```",
+    "```\n# captions.py status\n```",
+    "````\n```\ncaptions.py status\n````",
+    "\u{feff}captions.py status",
+    "  2. $ captions.py status",
+    "    cd /opt; captions.py status",
+    "Don't panic: run `captions.py status`, then see `captions.py`.",
+    "captions.py answers to `captions.py status`",
+    "| Look | ``captions.py status`` |",
+    "First run `captions.py\nstatus` and wait.",
+    `ssh playout "cd /opt && captions.py status"`,
+  )
+
+  expect found(runbook).map(example => (example.text, example.is_clear))
+    == [("captions.py status", true)]
+}
+
+test "a continued line is one example, at its first line" {
+  expect found("\ncaptions.py restart\\\n  -c 4\n./router.py") == [
+    Example { line: 2, text: "captions.py restart -c 4" },
+    Example { line: 4, text: "./router.py" },
+  ]
+}
+
+test "prose, output and other commands aren't examples" {
+  runbook = each(
+    "",
+    "captions.py",
+    "## captions.py for beginners",
+    "captions.py restarts the encoder.",
+    "if captions.py hangs or",
+    "- captions.py - the encoder",
+    "```\nless captions.py\nusage: captions.py [-h]\ncaptions.py: error: --x\n```",
+  )
+
+  expect found(runbook).is_empty()
+}
+
+test "a command among other words is noticed, but isn't clear" {
+  runbook = each(
+    "Then run captions.py restart and wait.",
+    "Type python captions.py and wait",
+    "captions.py --force is dangerous.",
+    "```\nSTATE=$(captions.py status)\n```",
+    "```\nretry 3 captions.py status\n```",
+    "```\ncaptions.py\u{a0}status\n```",
+  )
+
+  expect found(runbook).map(example => example.is_clear) == [false]
+}
+
+test "any runbook can be read" (picks: List<u8>) {
+  pieces = [
+    "x.py", "é", " ", "\n", "```", "`", "\\", "\"", "'", "ssh ", "$", "#", "[", "]", "-c ", ">",
+    ".",
+  ]
+  runbook = picks.map(pick => pieces[Int(pick) % pieces.size]).join("")
+  expect examples(runbook, Catalog([])).all(example => 1 <= example.line <= runbook.lines().size)
+}
