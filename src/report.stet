@@ -1,0 +1,87 @@
+// Checks a whole runbook, and words the result.
+import printf
+import ./catalog { Catalog }
+import ./runbook { Example }
+import ./verdicts { Verdict }
+
+data Finding { example: Example, verdict: Verdict }
+data UnverifiedScript { path: Text, reason: Text }
+
+pub type Report { findings: List<Finding>, unverified_scripts: List<UnverifiedScript> }
+
+pub fn check(text: Str, scripts: Catalog) -> Report {
+  Report {
+    findings: runbook.examples(text, scripts).map(example => check_example(example, scripts)),
+    unverified_scripts: unverified_scripts(scripts),
+  }
+}
+
+fn check_example(example: Example, scripts: Catalog) -> Finding {
+  if not example.is_clear {
+    reason = "this seems to hold a command, but it isn't clear where: put it in backticks or on its own line"
+    return Finding { example, verdict: :unverified(reason) }
+  }
+
+  Finding { example, verdict: verdicts.judge(scripts, example.text) }
+}
+
+// A file with no parser is usually a helper module, so it's only reported where an example runs it.
+fn unverified_scripts(scripts: Catalog) -> List<UnverifiedScript> {
+  scripts.scripts.filter_map(script => {
+    :unverified(reason) = script.reading else return none
+    some(UnverifiedScript { path: script.path, reason })
+  })
+}
+
+pub table Outcome   | exit_code: u8 {
+  all_current       | 0
+  needs_mending     | 1
+  partly_unverified | 3
+}
+
+pub fn Report.outcome(self) -> Outcome {
+  // The all-clear is given only when there were examples, and every one is current.
+  claim if result is :all_current {
+    @findings.size > 0 and every finding in @findings { finding.verdict is :current }
+  }
+
+  claim if any finding in @findings { finding.verdict is :stale(_) } { result is :needs_mending }
+
+  if @findings.any(finding => finding.verdict is :stale(_)) { return :needs_mending }
+  is_incomplete = @findings.is_empty()
+    or not @unverified_scripts.is_empty()
+    or @findings.any(finding => finding.verdict is :unverified(_))
+  if is_incomplete { :partly_unverified } else { :all_current }
+}
+
+pub fn Report.render(self, runbook_name: Str) -> Text {
+  stale = @findings.filter(finding => finding.verdict is :stale(_))
+  unverified = @findings.filter(finding => finding.verdict is :unverified(_))
+  current = @findings.count(finding => finding.verdict is :current)
+  summary = if @findings.is_empty() {
+    "No examples were found."
+  } else {
+    total = @findings.size.with_noun("example", "examples")
+    "{total}: {current} current, {stale.size} stale, {unverified.size} unverified."
+  }
+
+  section("Stale examples", stale.flat_map(finding => finding.lines(runbook_name)))
+    + section("Unverified examples", unverified.flat_map(finding => finding.lines(runbook_name)))
+    + section("Unverified scripts", @unverified_scripts.map(each => "{each.path}: {each.reason}"))
+    + "{summary}\n"
+}
+
+fn Finding.lines(self, runbook_name: Str) -> List<Text> {
+  detail: Text = match @verdict {
+    :current => "current"
+    :stale(problem) => problem.message()
+    :unverified(reason) => reason
+  }
+
+  ["{runbook_name}:{@example.line}: {@example.text}", "  {detail}"]
+}
+
+fn section(title: Str, lines: [Text]) -> Text {
+  if lines.is_empty() { return "" }
+  "{title}\n{lines.map(line => "  {printf.replace_control_chars(line)}\n").join("")}\n"
+}

@@ -1,0 +1,50 @@
+// Reads the scripts that the command line names, and those in the folders that it names.
+import io
+import ./catalog { Catalog, Script }
+import ./reader
+
+pub fn load(places: [Path]) -> Catalog {
+  var scripts = List<Script>(), seen = Set<(Int, Int, Text)>()
+  for place in places {
+    for path in script_paths(place) {
+      file = io.open(path)
+      stat = file.stat()
+      name = path.display()
+
+      // A script that's named twice, perhaps once through its folder, mustn't be its own rival.
+      if seen.add((stat.device, stat.inode, catalog.file_name(name))) {
+        scripts.push(Script { path: name, reading: reader.read_script(file.read_all()) })
+      }
+    }
+  }
+
+  Catalog(scripts)
+}
+
+fn script_paths(place: Path) -> List<Path> {
+  if io.stat(place)?.kind is not some(:folder) { return [place] }
+  io
+    .walk(place, enter: below => may_hold_scripts(catalog.file_name(below)))
+    .filter(entry => is_script(entry))
+    .map(entry => entry.path)
+}
+
+fn may_hold_scripts(folder: Str) -> Bool {
+  not folder.starts_with(".") and folder is not "__pycache__" | "venv" | "site-packages"
+}
+
+fn is_script(entry: io.WalkEntry) -> Bool {
+  name = catalog.file_name(entry.name)
+  if name.starts_with(".") or (name.has('.') and not name.ends_with(".py")) { return false }
+
+  // A link that leads out of the folder is denied. Unless its name says so, it's not a script.
+  stat = io.stat(entry.path) catch io.Error { reason: :denied, .. } { return name.ends_with(".py") }
+  stat?.kind is some(:file) and (name.ends_with(".py") or has_python_shebang(entry.path))
+}
+
+fn has_python_shebang(path: Path) -> Bool {
+  var start = [u8(0); 256]  // Linux reads no more of a #! line.
+  size = io.open(path).read_at(0, edit start)
+  line = start[..size].cut('\n').0
+  line.starts_with("#!") and line.contains("python")
+}
