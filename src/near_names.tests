@@ -1,0 +1,28 @@
+test "typos, other spellings and longer or shorter names are close" {
+  known: List<Text> = ["--channel", "--dry-run", "--delay-seconds", "-f"]
+  expect closest(each("--chanel", "--chanenl", "-channel", "--channel-id"), known) == ["--channel"]
+  expect closest(each("--dry_run", "--dryrun", "--DRY-RUN"), known) == ["--dry-run"]
+  expect closest("--delay", known) == ["--delay-seconds"]
+  expect closest(each("--volume", "-x", ""), known) == []
+}
+
+test "ties are all kept" {
+  expect closest("sta", ["start", "status", "x"]) == ["start", "status"]
+}
+
+test "an opposite, or another number, is never close" {
+  (one, other) = each(
+    ("--captions", "--no-captions"),
+    ("--mute-audio", "--unmute-audio"),
+    ("connect", "disconnect"),
+    ("--include", "--exclude"),
+    ("--min-delay", "--max-delay"),
+    ("captions-on", "captions-off"),
+    ("--enable-captions", "--disable-captions"),
+    ("studio-4", "studio-5"),
+    ("--with-captions", "--without-captions"),
+    ("--sound-mute", "--sound-unmute"),
+  )
+
+  expect closest(one, [other]) == [] and closest(other, [one]) == []
+}
