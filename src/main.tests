@@ -24,6 +24,7 @@ test "the report has a section for each kind of finding" with scenarios {
       Stale examples
         book.md:1: captions.py restart --chanel 4
           restart has no option --chanel
+          try: captions.py restart --channel 4
 
       Unverified examples
         book.md:2: router.py --to 2

@@ -8,7 +8,9 @@ pub fn closest(typed: Str, known: [Text]) -> List<Text> {
   scored.filter(((size, _)) => size == least).map(((_, name)) => name)
 }
 
-fn plain(name: Str) -> Text { name.lower_ascii().replace("_", "-").trim_start_chars("-") }
+fn plain(name: Str) -> Text {
+  name.trim_suffix(".py").lower_ascii().replace("_", "-").trim_start_chars("-")
+}
 
 fn gap(typed: Str, name: Str) -> Int? {
   if typed == name { return 0 }

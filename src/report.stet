@@ -1,10 +1,11 @@
 // Checks a whole runbook, and words the result.
 import printf
 import ./catalog { Catalog }
+import ./corrections
 import ./runbook { Example }
 import ./verdicts { Verdict }
 
-data Finding { example: Example, verdict: Verdict }
+data Finding { example: Example, verdict: Verdict, suggestions: List<Text> = [] }
 data UnverifiedScript { path: Text, reason: Text }
 
 pub type Report { findings: List<Finding>, unverified_scripts: List<UnverifiedScript> }
@@ -17,12 +18,16 @@ pub fn check(text: Str, scripts: Catalog) -> Report {
 }
 
 fn check_example(example: Example, scripts: Catalog) -> Finding {
+  claim every suggestion in result.suggestions { verdicts.judge(scripts, suggestion) is :current }
+
   if not example.is_clear {
     reason = "this seems to hold a command, but it isn't clear where: put it in backticks or on its own line"
     return Finding { example, verdict: :unverified(reason) }
   }
 
-  Finding { example, verdict: verdicts.judge(scripts, example.text) }
+  verdict = verdicts.judge(scripts, example.text)
+  if verdict is not :stale(_) { return Finding { example, verdict } }
+  Finding { example, verdict, suggestions: corrections.suggest(scripts, example.text) }
 }
 
 // A file with no parser is usually a helper module, so it's only reported where an example runs it.
@@ -78,7 +83,8 @@ fn Finding.lines(self, runbook_name: Str) -> List<Text> {
     :unverified(reason) => reason
   }
 
-  ["{runbook_name}:{@example.line}: {@example.text}", "  {detail}"]
+  lines: List<Text> = ["{runbook_name}:{@example.line}: {@example.text}", "  {detail}"]
+  lines + @suggestions.map(suggestion => "  try: {suggestion}")
 }
 
 fn section(title: Str, lines: [Text]) -> Text {

@@ -1,0 +1,134 @@
+// Suggests corrections for a stale command. Guesses are proposed freely, and only those that
+// `verdicts.judge` calls current are offered. None drops a word, which could be a --dry-run.
+import shlex
+import ./catalog { Catalog }
+import ./interface { Argument, Parser }
+import ./near_names
+import ./problems { Problem }
+import ./shell { Word }
+import ./verdicts
+
+const max_suggestions = 3
+
+// Each problem can multiply the guesses, so the search has to give up somewhere.
+const max_guesses = 100
+
+pub fn suggest(scripts: Catalog, stale: Str) -> List<Text> {
+  // Every suggestion, exactly as it's worded, passes the same check as the examples.
+  claim every suggestion in result { verdicts.judge(scripts, suggestion) is :current }
+
+  var suggestions = List<Text>(), waiting: List<Text> = [stale], tried = Set<Text>()
+  while suggestions.size < max_suggestions and tried.size < max_guesses {
+    guess = waiting.pop() else break
+    if not tried.add(guess) { continue }
+    match verdicts.judge(scripts, guess) {
+      :current => suggestions.push(guess)
+      :stale(problem) => waiting.append(guesses(scripts, guess, problem).reversed())
+      :unverified(_) => {}
+    }
+  }
+
+  suggestions
+}
+
+// Ways to mend this one problem, likeliest first.
+fn guesses(scripts: Catalog, text: Str, problem: Problem) -> List<Text> {
+  plain = without_typography(text)
+  var found: List<Text> = if plain == text { [] } else { [plain] }
+  found.append(match problem {
+    :unknown_script(word, known) => respellings(text, word, catalog.file_name(word.text), known)
+    :unknown_subcommand(word, known) => respellings(text, word, word.text, known)
+    :unknown_option(word, known, _) =>
+      relocations(scripts, text, word) + respellings(text, word, word.text.cut('=').0, known)
+    :ambiguous_option(word, matches) =>
+      matches.map(name => replaced(text, word, word.text.cut('=').0, name))
+    :bad_value(word, argument) => if argument.accepts is :text_in(choices) {
+      respellings(text, word, word.text, choices)
+    } else {
+      []
+    }
+    :missing_values(argument, count, at) => [inserted(text, at, placeholders(argument, count))]
+    :missing_argument(argument, at) => [inserted(text, at, blank_form(argument))]
+    // These take a decision that only a person can make.
+    :conflict(_, _) | :missing_one_of(_) | :missing_subcommand(_) => []
+    :extra_word(_) | :unwanted_value(_, _) => []
+  })
+
+  found
+}
+
+// Undoes what a word processor does to dashes, quotes and spaces.
+fn without_typography(text: Str) -> Text {
+  var plain = text.replace("\u{a0}", " ").replace("“", "\"").replace("”", "\"")
+  for dash in ["–", "—"] {
+    plain = plain.split(' ')
+      .map(word => if word.starts_with(dash) and word != dash {
+        word.replace_first(dash, "--")
+      } else {
+        "{word}"
+      })
+      .join(" ")
+  }
+
+  plain
+}
+
+fn respellings(text: Str, word: Word, typed: Str, known: [Text]) -> List<Text> {
+  near_names.closest(typed, known).map(name => replaced(text, word, typed, name))
+}
+
+// Changes the part of a word that has the mistake, and keeps any folder, option or value around it.
+fn replaced(text: Str, word: Word, typed: Str, name: Str) -> Text {
+  written = text[word.start..word.end]
+  (before, after) = if word.text.ends_with(typed) {
+    written.cut_last_text(typed)
+  } else {
+    written.cut_text(typed)
+  }
+
+  rest = after else return text
+  is_quoted = rest.starts_with("\"") or rest.starts_with("'")
+  spelled: Text = if is_quoted { name } else { shlex.quote(name) }
+  "{text[..word.start]}{before}{spelled}{rest}{text[word.end..]}"
+}
+
+fn inserted(text: Str, at: Int, words: Str) -> Text { "{text[..at]}{words}{text[at..]}" }
+
+// A value is never made up. The reader gets a blank to fill in.
+fn placeholders(argument: Argument, count: Int) -> Text {
+  " <{argument.name().trim_start_chars("-")}>".repeat(count)
+}
+
+fn blank_form(argument: Argument) -> Text {
+  fewest = argument.arity.fewest()
+  if not argument.is_option() { return placeholders(argument, max(fewest, 1)) }
+  " {argument.name()}{placeholders(argument, fewest)}"
+}
+
+// Moves an option, with its values, to just after the script or the subcommand that has it.
+fn relocations(scripts: Catalog, text: Str, option: Word) -> List<Text> {
+  words = shell.split(text)[0].words
+  invocation = scripts.invocation(words) else panic("a stale command runs a script")
+  :understood(root) = scripts.scripts[scripts.find(invocation.path)[0]].reading
+    else panic("only an understood script has unknown options")
+
+  var parser: read Parser = root, found = moved(text, words, option, root, words[invocation.at])
+  for word in words[invocation.at + 1..] {
+    at = parser.subcommands.find_where(each => each.names.has(word.text)) else continue
+    parser = parser.subcommands[at].parser
+    found.append(moved(text, words, option, parser, word))
+  }
+
+  found
+}
+
+fn moved(text: Str, words: [Word], option: Word, owner: Parser, owner_word: Word) -> List<Text> {
+  (name, attached) = option.text.cut('=')
+  argument = owner.option_named(name) else return []
+  at = words.find(option) else panic("the option is one of the words")
+  last = words.get(if attached is none { at + argument.arity.fewest() } else { at }) else return []
+  (start, end, target) = (words[at - 1].end, last.end, owner_word.end)
+  if start < target <= end { return [] }
+  rest = "{text[..start]}{text[end..]}"
+  [inserted(rest, if target <= start { target } else { target - (end - start) }, text[start..end])]
+}

@@ -1,0 +1,54 @@
+import ./newsroom
+
+fn suggested(arguments: Str) -> List<Text> {
+  suggest(newsroom.scripts(), "captions.py {arguments}")
+    .map(text => "{text.trim_prefix("captions.py ")}")
+}
+
+test "each kind of slip is corrected" {
+  (stale, corrected) = each(
+    ("restart --chanel=4 >log", "restart --channel=4 >log"),
+    ("restrat -c 4", "restart -c 4"),
+    ("restart -c4 --charset='Latin'", "restart -c4 --charset='latin'"),
+    ("restart --force", "restart --force --channel <channel>"),
+    ("restart -c --force", "restart -c <channel> --force"),
+    ("restart --studio 'A 1' -c4", "--studio 'A 1' restart -c4"),
+    ("--channel 4 restart", "restart --channel 4"),
+    ("--studio “A – B” restart –channel 4", `--studio "A – B" restart --channel 4`),
+    ("restrat --chanel 4 --dry_run", "restart --channel 4 --dry-run"),
+  )
+
+  expect suggested(stale) == [corrected]
+}
+
+test "a misspelled script keeps its folder" {
+  expect suggest(newsroom.scripts(), "sudo ~/bin/caption.py status")
+    == ["sudo ~/bin/captions.py status"]
+}
+
+test "of an abbreviation's meanings, only those that pass are offered" {
+  expect suggested("restart --cha 4") == ["restart --channel 4"]
+  expect suggested("restart -c4 --cha <x>")
+    == ["restart -c4 --channel <x>", "restart -c4 --charset <x>"]
+}
+
+test "nothing is offered if it would fail, be unverified or drop a word" {
+  stale = each(
+    "restart -c4 --forse --dry-run",
+    "status --sinse 9",
+    "status --dry-run",
+    "restart --chanel x",
+  )
+  expect suggested(stale) == []
+}
+
+test "a suggestion has at least as many words as the command" (picks: List<u8>) {
+  pieces = [
+    "restart", "statsu", "--studio", "--cha", "--force", "--dry_run", "-c", "4", "'a b'", ">x",
+    "–c",
+  ]
+  stale = picks.map(pick => pieces[Int(pick) % pieces.size]).join(" ")
+  for suggestion in suggested(stale) {
+    expect shell.split(suggestion)[0].words.size >= shell.split(stale)[0].words.size
+  }
+}
