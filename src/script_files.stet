@@ -7,11 +7,15 @@ pub fn load(places: [Path]) -> Catalog {
   var scripts = List<Script>(), seen = Set<(Int, Int, Text)>()
   for place in places {
     for path in script_paths(place) {
-      file = io.open(path)
-      stat = file.stat()
       name = path.display()
+      file = io.open(path) catch io.Error { reason: :denied, .. } {
+        reason = "it may not be read, or is a link that leads out of its folder"
+        scripts.push(Script { path: name, reading: :unverified(reason) })
+        continue
+      }
 
       // A script that's named twice, perhaps once through its folder, mustn't be its own rival.
+      stat = file.stat()
       if seen.add((stat.device, stat.inode, catalog.file_name(name))) {
         scripts.push(Script { path: name, reading: reader.read_script(file.read_all()) })
       }
@@ -37,9 +41,12 @@ fn is_script(entry: io.WalkEntry) -> Bool {
   name = catalog.file_name(entry.name)
   if name.starts_with(".") or (name.has('.') and not name.ends_with(".py")) { return false }
 
-  // A link that leads out of the folder is denied. Unless its name says so, it's not a script.
-  stat = io.stat(entry.path) catch io.Error { reason: :denied, .. } { return name.ends_with(".py") }
-  stat?.kind is some(:file) and (name.ends_with(".py") or has_python_shebang(entry.path))
+  has_extension = name.ends_with(".py")
+  (io.stat(entry.path)?.kind is some(:file)
+      and (has_extension
+        or has_python_shebang(entry.path))) catch io.Error { reason: :denied, .. } {
+    has_extension
+  }
 }
 
 fn has_python_shebang(path: Path) -> Bool {

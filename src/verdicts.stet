@@ -33,8 +33,12 @@ fn judge_words(reading: Reading, words: [Word]) -> Verdict {
     every word in words[1..] { word.kind is not :expansion }
   }
 
-  :understood(parser) =
-    reading else return :unverified("the options of {words[0].text} are unverified")
+  parser = match reading {
+    :understood(parser) => parser
+    :unverified(_) => return :unverified("the options of {words[0].text} are unverified")
+    :no_parser => return :unverified("no argparse parser was found in {words[0].text}")
+  }
+
   found = matching.check(parser, words) catch problem {
     is_certain =
       problem is :unknown_option(word, _, _) | :ambiguous_option(word, _) and word.kind is :literal

@@ -43,6 +43,11 @@ ln -s .. scripts/parent
 echo './crawl.py --speed 3' > linked.md
 expect_exit 0 "$PROGRAM" linked.md scripts
 
+cp scripts/ticker.py outside.py
+ln -s ../outside.py scripts/outside.py
+expect_exit 3 "$PROGRAM" linked.md scripts
+expect_text out 'scripts/outside.py: it may not be read'
+
 expect_exit 2 "$PROGRAM" missing scripts
 expect_text err 'no such file or folder'
 
