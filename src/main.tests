@@ -33,6 +33,9 @@ test "the report has a section for each kind of finding" with scenarios {
       Unverified scripts
         bin/router.py: line 3: the parser reaches code that may change it
 
+      Required options that nobody has explained
+        bin/captions.py restart: --channel
+
       3 examples: 1 current, 1 stale, 1 unverified.
 
       """
@@ -42,7 +45,7 @@ test "the report has a section for each kind of finding" with scenarios {
 
 test "a runbook that can't be fully checked gets no all-clear" with scenarios {
   text = each("", "python helpers.py", "Then run captions.py status again.")
-  with_runbook("--channel is the one on air.\n{text}", () => {
+  with_runbook("In captions.py, --channel is the one on air.\n{text}", () => {
     expect run_command("book.md bin").exit_code == 3
   })
 }

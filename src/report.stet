@@ -2,18 +2,24 @@
 import printf
 import ./catalog { Catalog }
 import ./corrections
+import ./explanations { Requirement }
 import ./runbook { Example }
 import ./verdicts { Verdict }
 
 data Finding { example: Example, verdict: Verdict, suggestions: List<Text> = [] }
 data UnverifiedScript { path: Text, reason: Text }
 
-pub type Report { findings: List<Finding>, unverified_scripts: List<UnverifiedScript> }
+pub type Report {
+  findings: List<Finding>,
+  unverified_scripts: List<UnverifiedScript>,
+  unexplained: List<Requirement>,
+}
 
 pub fn check(text: Str, scripts: Catalog) -> Report {
   Report {
     findings: runbook.examples(text, scripts).map(example => check_example(example, scripts)),
     unverified_scripts: unverified_scripts(scripts),
+    unexplained: explanations.unexplained(text, scripts),
   }
 }
 
@@ -21,7 +27,7 @@ fn check_example(example: Example, scripts: Catalog) -> Finding {
   claim every suggestion in result.suggestions { verdicts.judge(scripts, suggestion) is :current }
 
   if not example.is_clear {
-    reason = "this seems to hold a command, but it isn't clear where: put it in backticks or on its own line"
+    reason = "a command seems to be among these words: put it alone in backticks or on a line"
     return Finding { example, verdict: :unverified(reason) }
   }
 
@@ -51,8 +57,10 @@ pub fn Report.outcome(self) -> Outcome {
   }
 
   claim if any finding in @findings { finding.verdict is :stale(_) } { result is :needs_mending }
+  claim if @unexplained.size > 0 { result is :needs_mending }
 
   if @findings.any(finding => finding.verdict is :stale(_)) { return :needs_mending }
+  if not @unexplained.is_empty() { return :needs_mending }
   is_incomplete = @findings.is_empty()
     or not @unverified_scripts.is_empty()
     or @findings.any(finding => finding.verdict is :unverified(_))
@@ -73,6 +81,10 @@ pub fn Report.render(self, runbook_name: Str) -> Text {
   section("Stale examples", stale.flat_map(finding => finding.lines(runbook_name)))
     + section("Unverified examples", unverified.flat_map(finding => finding.lines(runbook_name)))
     + section("Unverified scripts", @unverified_scripts.map(each => "{each.path}: {each.reason}"))
+    + section(
+      "Required options that nobody has explained",
+      @unexplained.map(each => each.describe()),
+    )
     + "{summary}\n"
 }
 

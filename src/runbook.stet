@@ -1,4 +1,4 @@
-// Finds the examples in a runbook, which is Markdown or plain text.
+// Finds the examples and the explanations in a runbook, which is Markdown or plain text.
 import ./catalog { Catalog }
 import ./shell { SimpleCommand }
 
@@ -10,6 +10,31 @@ pub data Example {
 
 pub fn examples(runbook: Str, scripts: Catalog) -> List<Example> {
   lines_of(runbook).flat_map(line => examples_on(line, scripts))
+}
+
+// What lies between two headings: the scripts that it names, and the options in its prose.
+pub data Section { file_names: Set<Text> = Set(), options: Set<Text> = Set() }
+
+const around_names = ascii_set(" \t\"'`()[]<>*|,;:!?=/")
+
+pub fn sections(runbook: Str, scripts: Catalog) -> List<Section> {
+  var found: List<Section> = [Section {}]
+  for line in lines_of(runbook) {
+    if line.is_heading() { found.push(Section {}) }
+    edit section = found[found.size - 1]
+    section.file_names.extend(names_in(line.text).filter(name => scripts.is_script_name(name)))
+    if is_code(line, scripts) { continue }
+    for piece in line.text.split('`') {
+      if not examples_in_code(line.number, piece, scripts).is_empty() { continue }
+      section.options.extend(names_in(piece).filter(name => name.starts_with("-")))
+    }
+  }
+
+  found
+}
+
+fn names_in(text: Str) -> List<Text> {
+  text.split_in(around_names).map(word => "{word.trim_end_chars(".")}")
 }
 
 // A line, joined with those that continue it.
