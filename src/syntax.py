@@ -183,7 +183,7 @@ class Converter:
             case ast.Compare(left, [ast.Eq() | ast.Is()], [right]):
                 return Expression.equals(*self.expressions([left, right]))
             case ast.Compare(left, [ast.NotEq() | ast.IsNot()], [right]):
-                return Expression.negation(Expression.equals(*self.expressions([left, right])))
+                return Expression.negation(self.add(Expression.equals(*self.expressions([left, right]))))
             case ast.UnaryOp(ast.Not(), operand):
                 return Expression.negation(self.expression(operand))
             case ast.BoolOp(ast.Or(), [first, second]):

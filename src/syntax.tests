@@ -47,3 +47,8 @@ test "deep nesting is read or refused, and doesn't crash" {
     }
   }
 }
+
+test "an inequality is a negated equality" {
+  expect expressions_of(each("a != b", "a is not b"))
+    == [:variable("a"), :variable("b"), :equals(0, 1), :negation(2)]
+}
