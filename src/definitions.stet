@@ -90,7 +90,12 @@ pub fn argument_from(call: Call) -> Argument {
   is_negatable = call.get("action") is some(:named("argparse.BooleanOptionalAction"))
   action = if is_negatable { Action.store_true } else { action_of(call) }
   call.allow_only("action default dest help {action.keywords}")
-  names = names_from(call.arguments)
+  names = if call.arguments.is_empty() and call.get("dest") is some(dest) {
+    names_from([dest])
+  } else {
+    names_from(call.arguments)
+  }
+
   var argument = Argument {
     names: if is_negatable { with_negations(names) } else { names },
     arity: if action.takes_values { arity_of(call) } else { :exactly(0) },
@@ -147,7 +152,10 @@ const file_types: List<Text> = [
 fn accepts_of(call: Call) -> Accepts {
   given_type = call.get("type") else Value.named("str")
   :named(converter) = given_type else return :custom
-  choices = call.get("choices") else {
+
+  // argparse doesn't hold a remainder to its choices.
+  enforced = if arity_of(call) is :remainder { none } else { call.get("choices") }
+  choices = enforced else {
     return match converter {
       "str" => :any_text
       "int" => :any_integer

@@ -39,3 +39,13 @@ test "whatever shapes an option has to be known" {
 
   expect argument_from(Call { arguments: [:unknown] }) fails Unverifiable { .. }
 }
+
+test "a remainder's choices are ignored" {
+  expect define("rest", [("nargs", string("...")), ("choices", :collection(0, []))]).accepts
+    == :any_text
+}
+
+test "a positional may be named by dest alone" {
+  expect argument_from(Call { keywords: Map.of_pairs([("dest", string("feed"))]) })
+    == define("feed", [])
+}
