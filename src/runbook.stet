@@ -38,7 +38,7 @@ fn names_in(text: Str) -> List<Text> {
 }
 
 // A line, joined with those that continue it.
-data Line { number: Int, text: Text, is_fenced: Bool }
+data Line { number: Int, text: Text, is_fenced: Bool, quote_marks: Text }
 
 const margin = ascii_set(" \t>")
 const backtick_or_tilde = ascii_set("`~")
@@ -53,8 +53,9 @@ fn lines_of(runbook: Str) -> List<Line> {
     if fence_mark(text) is some(mark) and mark.starts_with(fence else "") {
       fence = if fence is none { mark } else { none }
       can_continue = false
-    } else if not (can_continue and lines[lines.size - 1].continue_with(text, text != whole_line)) {
-      lines.push(Line { number: index + 1, text, is_fenced: fence is not none })
+    } else if not (can_continue and lines[lines.size - 1].continue_with(whole_line)) {
+      quote_marks = whole_line.trim_suffix(text).trim_end()
+      lines.push(Line { number: index + 1, text, is_fenced: fence is not none, quote_marks })
       can_continue = true
     }
   }
@@ -70,10 +71,15 @@ fn fence_mark(line: Str) -> Str? {
 }
 
 // Joins the next line on after a backslash, or if inline code was wrapped across the two.
-fn Line.continue_with(edit self, next: Str, is_indented: Bool) -> Bool {
+fn Line.continue_with(edit self, whole_line: Str) -> Bool {
+  next = whole_line.trim_prefix(@quote_marks)
   if @text.ends_with("\\") {
     _ = @text.pop()
-    @text.add(if is_indented { " {next}" } else { "{next}" })
+
+    // A > here is a redirection, except in a transcript, where it's the shell's second prompt.
+    rest = if @text.starts_with("$ ") { next.trim_prefix(">") } else { next }
+    if rest != rest.trim_start() and not @text.ends_with(" ") { @text.push(' ') }
+    @text.add(rest.trim_start())
   } else if not @is_fenced and next.has('`') and @text.count("`") % 2 == 1 {
     @text.add(" {next}")
   } else {

@@ -65,3 +65,8 @@ test "any runbook can be read" (picks: List<u8>) {
   runbook = picks.map(pick => pieces[Int(pick) % pieces.size]).join("")
   expect examples(runbook, Catalog([])).all(example => 1 <= example.line <= runbook.lines().size)
 }
+
+test "a continued line keeps its redirection, but not a quotation mark or a prompt" {
+  runbook = each("a.py -c\\\n > log", "> a.py -c\\\n> > log", "$ a.py\\\n> -c > log")
+  expect found(runbook) == [Example { line: 1, text: "a.py -c > log" }]
+}
