@@ -1,5 +1,4 @@
 // Which real names someone may have meant.
-import spelling
 
 // Returns those that tie for closest, or nothing if none is close.
 pub fn closest(typed: Str, known: [Text]) -> List<Text> {
@@ -20,10 +19,29 @@ fn gap(typed: Str, name: Str) -> Int? {
 
   // About one slip in four letters is a typo. Failing that, a name may have grown or shrunk.
   shorter = min(typed.size, name.size)
-  allowed = (shorter + 1) / 4
-  if spelling.distance(typed, name, allowed) is some(slips) { return slips }
+  slips = edit_distance(typed.char_list(), name.char_list())
+  if slips <= (shorter + 1) / 4 { return slips }
   is_resized = shorter >= 3 and (name.starts_with(typed) or typed.starts_with(name))
   if is_resized { typed.size } else { none }
+}
+
+// A slip adds, drops or changes a letter, or swaps two neighbors.
+fn edit_distance(first: [Char], second: [Char]) -> Int {
+  // slips[i][j] is the distance between first[..i] and second[..j].
+  var slips = List.filled_by(first.size + 1, i => List.filled_by(second.size + 1, j => max(i, j)))
+  for i, ours in first {
+    for j, theirs in second {
+      changed = slips[i][j] + if ours == theirs { 0 } else { 1 }
+      var best = min(changed, min(slips[i][j + 1], slips[i + 1][j]) + 1)
+      if i > 0 and j > 0 and ours == second[j - 1] and theirs == first[i - 1] {
+        best = min(best, slips[i - 1][j - 1] + 1)
+      }
+
+      slips[i + 1][j + 1] = best
+    }
+  }
+
+  slips[first.size][second.size]
 }
 
 // Swapping one of these for its partner reverses a name's meaning.

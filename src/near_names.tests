@@ -26,3 +26,8 @@ test "an opposite, or another number, is never close" {
 
   expect closest(one, [other]) == [] and closest(other, [one]) == []
 }
+
+test "each kind of slip counts once" {
+  (typed, slips) = each(("feed", 0), ("fed", 1), ("feeds", 1), ("fead", 1), ("efed", 1), ("", 4))
+  expect edit_distance(typed.char_list(), "feed".char_list()) == slips
+}
