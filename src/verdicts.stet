@@ -12,16 +12,26 @@ pub fn judge(scripts: Catalog, text: Str) -> Verdict {
   [command] = commands else return :unverified("it isn't a single command")
   if command.has_open_quote { return :unverified("a quote isn't closed on this line") }
   invocation = scripts.invocation(command.words) else return :unverified("it runs no script")
-  words = command.words[invocation.at..]
-  match scripts.find(invocation.path) {
-    [index] => judge_words(scripts.scripts[index].reading, words)
-    [] if words[0].kind is :literal => :stale(:unknown_script(words[0], scripts.file_names()))
-    [] => :unverified("the script {invocation.path} isn't spelled out")
-    else => :unverified("several scripts are named {catalog.file_name(invocation.path)}")
-  }
+  judge_invocation(scripts, invocation.path, command.words[invocation.at..])
 }
 
 // `words` begins with the script's name.
+fn judge_invocation(scripts: Catalog, path: Str, words: [Word]) -> Verdict {
+  require words.size > 0
+
+  // A command is current only if it names just one script, whose options are known.
+  claim if result is :current {
+    scripts.find(path) is [index] and scripts.scripts[index].reading is :understood(_)
+  }
+
+  match scripts.find(path) {
+    [index] => judge_words(scripts.scripts[index].reading, words)
+    [] if words[0].kind is :literal => :stale(:unknown_script(words[0], scripts.file_names()))
+    [] => :unverified("the script {path} isn't spelled out")
+    else => :unverified("several scripts are named {catalog.file_name(path)}")
+  }
+}
+
 fn judge_words(reading: Reading, words: [Word]) -> Verdict {
   require words.size > 0
 
