@@ -75,7 +75,8 @@ pub fn Report.render(self, runbook_name: Str) -> Text {
     "No examples were found."
   } else {
     total = @findings.size.with_noun("example", "examples")
-    "{total}: {current} current, {stale.size} stale, {unverified.size} unverified."
+    "{total}: {current.with_commas()} current, {stale.size.with_commas()} stale, "
+      + "{unverified.size.with_commas()} unverified."
   }
 
   section("Stale examples", stale.flat_map(finding => finding.lines(runbook_name)))

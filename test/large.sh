@@ -1,0 +1,18 @@
+#!/bin/sh
+# Checks a script and a runbook that are far larger than any station's.
+set -eu
+
+{
+  echo 'import argparse'
+  echo 'parser = argparse.ArgumentParser()'
+  seq -f 'parser.add_argument("--option-%g")' 1000
+  echo 'parser.parse_args()'
+} > big.py
+{
+  seq -f 'Step %g: run `big.py --option-7 x`.' 10000
+  echo "./big.py $(seq -s ' ' -f '--option-%g x' 1000)"
+  echo "./big.py $(seq -s ' ' -f '--optoin-%g x' 1000)"
+} > runbook.md
+
+"$PROGRAM" runbook.md big.py | tail -n 1 > summary
+echo '10,002 examples: 10,001 current, 1 stale, 0 unverified.' | diff - summary
