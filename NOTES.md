@@ -11,3 +11,28 @@
 4. Every suggested correction passes the same check as the examples.
 5. A script whose options are built dynamically is marked unverified, and so are its examples. They're never called current or stale.
 6. A required option that nobody has explained is listed.
+
+## Other rules
+### Scripts
+- A script is dynamic if a loop, an unknown condition, a computed value or code that can't be followed may shape its options. Constants, `parents=` and helper functions in the same file are followed.
+- These are unverified too: a parser that's built in a class or another file, a custom action, `parse_known_args`, `prefix_chars`, `fromfile_prefix_chars`, `exec`, a script's own use of `sys.argv`, and a file that Python can't parse or the user may not read.
+- A file with no argparse parser is reported only where an example runs it.
+- In a folder, the scripts are the .py files, and those with no extension and a Python `#!` line. Hidden names, `__pycache__`, `venv` and `site-packages` are skipped.
+- An example finds its script by file name. Folders only break ties, and a remaining tie is unverified. An example of a .py file that wasn't given is stale.
+
+### Examples
+- Each command of a pipeline is its own example, and so is one quoted after `ssh` or `sh -c`. The report and its suggestions show just that command.
+- A script's bare name in prose isn't an example. A name followed by an option or a real subcommand inside a sentence, or behind an unknown launcher, is unverified.
+- An example is unverified if it has a `$VARIABLE`, a glob, `[brackets]`, an open quote, or a value for a custom `type=`. A variable doesn't excuse an unknown or ambiguous option.
+- Two names of one option count as two matches for an abbreviation, as in Python 3.11.
+- `--help` and `--version` excuse missing arguments, but not wrong ones.
+- Only an example's first problem is named. A suggestion mends all of them.
+
+### Suggestions
+- There are at most three, from at most 100 guesses. An unverified guess isn't offered.
+- None drops a word or makes up a missing value, which becomes a `<placeholder>`.
+- A misspelled name isn't changed to one with other digits, or to a plain opposite such as `--no-captions` for `--captions`.
+
+### Explanations
+- Prose explains an option only for the scripts named under the same heading. A section that names none goes on from the one before, and those before any script is named speak for all.
+- The options in a required exclusive group count as required. Positionals aren't listed, nor are the options of unverified scripts.

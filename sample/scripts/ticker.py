@@ -1,0 +1,8 @@
+import argparse
+
+FEEDS = ["news", "weather", "closings"]
+
+parser = argparse.ArgumentParser(description="Restarts the ticker.")
+parser.add_argument("--feed", choices=FEEDS, required=True, help="what to show")
+parser.add_argument("--keyer", required=True)
+print(parser.parse_args())
