@@ -16,6 +16,7 @@
 ### Scripts
 - A script is dynamic if a loop, an unknown condition, a computed value or code that can't be followed may shape its options. Constants, `parents=` and helper functions in the same file are followed.
 - These are unverified too: a parser that's built in a class or another file, a custom action, `parse_known_args`, `prefix_chars`, `fromfile_prefix_chars`, `exec`, a script's own use of `sys.argv`, and a file that Python can't parse or the user may not read.
+- So is a script that may parse its command line a second time, which includes one that builds or changes a parser after `parse_args`. Its use of `sys.argv` only counts before `parse_args`.
 - A file with no argparse parser is reported only where an example runs it.
 - In a folder, the scripts are the .py files, and those with no extension and a Python `#!` line. Hidden names, `__pycache__`, `venv` and `site-packages` are skipped.
 - An example finds its script by file name. Folders only break ties, and a remaining tie is unverified. An example of a .py file that wasn't given is stale.

@@ -5,7 +5,12 @@ import ./interface { Argument, ExclusiveGroup, Names, Parser, Subcommand }
 pub type Drafts { all: List<Draft> }
 
 // A subcommand is still changed after it's added, so `finish` is what puts it in `parser`.
-type Draft { parser: Parser, has_subparsers: Bool = false, children: List<(Names, Size)> = [] }
+type Draft {
+  parser: Parser,
+  has_subparsers: Bool = false,
+  children: List<(Names, Size)> = [],
+  is_part_of_another: Bool = false,  // It's a subcommand, or was given in parents=.
+}
 
 const help_settings = "prog usage description epilog formatter_class help title metavar"
 
@@ -15,6 +20,8 @@ const parser_settings =
 pub fn Drafts.new() -> Drafts { Drafts { all: [] } }
 
 pub fn Drafts.count(self) -> Size { @all.size }
+
+pub fn Drafts.is_part_of_another(self, id: Size) -> Bool { @all[id].is_part_of_another }
 
 // ArgumentParser(…)
 pub fn Drafts.create(edit self, call: Call) -> Size {
@@ -36,6 +43,7 @@ pub fn Drafts.create(edit self, call: Call) -> Size {
   for parent in items_of(call, "parents") {
     :object(:parser(id)) = parent else fail computed("parents=")
     draft.inherit(@all[id])
+    @all[id].is_part_of_another = true
   }
 
   @all.push(draft)
@@ -70,6 +78,7 @@ pub fn Drafts.define(edit self, object: Object, method: Str, call: Call) -> Obje
       names = definitions.names_from((copy call.arguments) + items_of(call, "aliases"))
       for (taken, _) in @all[id].children { refuse_repeats(names, taken) }
       child = @create(call)
+      @all[child].is_part_of_another = true
       @all[id].children.push((names, child))
       :parser(child)
     }

@@ -1,4 +1,5 @@
-// Reconstructs a script's parser by following its syntax tree as far as parse_args.
+// Reconstructs a script's parser by following its syntax tree as far as parse_args. The rest is
+// read too, in case it parses the command line again.
 //
 // Most values are simply unknown. What keeps the answer sound is `lose`, which is told of every
 // value that goes where it can't be followed. If a parser does, the script is unverified.
@@ -20,9 +21,6 @@ pub fn read_script(source: [u8]) -> Reading {
 type Scope { variables: Map<Text, Value> = Map(), parent: Size? = none }
 type Closure { function: Size, scope: Size, defaults: List<Value?> }
 
-// Ends the reading, from however many calls deep.
-type ReachedParse { draft: Size }
-
 type Reader {
   tree: read Module,
   drafts: Drafts = Drafts.new(),
@@ -38,13 +36,24 @@ type Reader {
   collection_count: Int = 0,
   lost_collections: Set<Int> = Set(),
   choices_lines: Map<Int, Int> = Map(),  // Where each collection was given as choices=.
+  kept_by_argparse: List<Value> = [],    // Such as set_defaults(run=restart), for after parsing.
+  parsed: Size? = none,                  // The draft that has parsed the command line.
 }
 
 fn Reader.find_parser(edit self) -> Reading fails Unverifiable {
-  var parsed: Size? = none
-  _ = @run_block(@tree.body) catch ReachedParse(reached) { parsed = reached.draft }
-  @run_lost_closures() catch ReachedParse(_) { panic("uncertain code never counts as parsing") }
-  draft = parsed else return :no_parser
+  _ = @run_block(@tree.body)
+  if @parsed is not none {
+    for value in replace(edit @kept_by_argparse, []) { @lose(value) }
+  }
+
+  @run_lost_closures()
+  draft = @parsed else return :no_parser
+  :understood(@drafts.finish(draft))
+}
+
+// The script calls parse_args, so by now nothing may be left in doubt about the parser.
+fn Reader.settle(edit self, draft: Size) {
+  @run_lost_closures()
   for id, line in @choices_lines {
     if @lost_collections.has(id) {
       @line = line
@@ -52,11 +61,13 @@ fn Reader.find_parser(edit self) -> Reading fails Unverifiable {
     }
   }
 
-  :understood(@drafts.finish(draft))
+  @parsed = draft
 }
 
 // Anything may have called these by now, so see what they could have changed.
 fn Reader.run_lost_closures(edit self) {
+  (scope, line, frozen_drafts) = (@scope, @line, @frozen_drafts)
+  outer_returns = replace(edit @returned, [])
   var done = 0
   while done < @lost_closures.size {
     closure = @closures[@lost_closures[done]]
@@ -69,6 +80,11 @@ fn Reader.run_lost_closures(edit self) {
     @run_uncertain(function.body)
     done += 1
   }
+
+  @returned = outer_returns
+  @scope = scope
+  @line = line
+  @frozen_drafts = frozen_drafts
 }
 
 fn Reader.enter(edit self, closure: Closure, take variables: Map<Text, Value>) {
@@ -78,14 +94,24 @@ fn Reader.enter(edit self, closure: Closure, take variables: Map<Text, Value>) {
 
 fn Reader.lose(edit self, value: Value) fails Unverifiable {
   match value {
-    :object(_) => fail Unverifiable { reason: "the parser reaches code that may change it" }
-    :named(path) => if path.starts_with("sys.argv") { fail unsupported("its own use of sys.argv") }
+    :object(object) => @lose_object(object)
+    :named(path) => if path.starts_with("sys.argv") and @parsed is none {
+      fail unsupported("its own use of sys.argv")
+    }
     :function(closure) => @lost_closures.push_unique(closure)
     :collection(id, items) => {
       @lost_collections.add(id)
       for item in items { @lose(item) }
     }
     :unknown | :constant(_) | :range(_, _) => {}
+  }
+}
+
+// Once a parser has done its job it may go anywhere, but one that's still unused may be run there.
+fn Reader.lose_object(self, object: Object) {
+  parsed = @parsed else fail Unverifiable { reason: "the parser reaches code that may change it" }
+  if object is :parser(draft) and draft != parsed and not @drafts.is_part_of_another(draft) {
+    fail parses_again()
   }
 }
 
@@ -103,7 +129,7 @@ fn Reader.merge(edit self, values: [Value]) -> Value {
 }
 
 // Returns whether the block surely leaves its function.
-fn Reader.run_block(edit self, block: BlockId) -> Bool fails Unverifiable | ReachedParse {
+fn Reader.run_block(edit self, block: BlockId) -> Bool fails Unverifiable {
   tree = @tree
   for statement in tree.blocks[block] {
     @line = statement.line
@@ -216,7 +242,7 @@ fn Reader.look_up(self, name: Str) -> Value {
   if name == "__name__" { :constant(:string("__main__")) } else { :named(name) }
 }
 
-fn Reader.evaluate(edit self, id: ExpressionId) -> Value fails Unverifiable | ReachedParse {
+fn Reader.evaluate(edit self, id: ExpressionId) -> Value fails Unverifiable {
   tree = @tree
   match tree.expressions[id] {
     :constant(constant) => :constant(constant)

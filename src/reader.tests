@@ -51,7 +51,6 @@ test "code that never runs before parse_args adds nothing" {
     "def unused(): p.add_argument('--x')",
     "OLD = False\nif OLD: p.add_argument('--x')",
     "q = argparse.ArgumentParser()\nq.add_argument('--x')",
-    "p.parse_args()\np.add_argument('--x')",
     "class Job:\n def stop(self): p.error('no')",
   )
 
@@ -99,6 +98,49 @@ test "options that are built dynamically make a script unverified" {
   )
 
   expect read_around(body) is :unverified(reason) and reason.starts_with("line ")
+}
+
+// The first parser, p, takes no arguments, and the second, q, requires one.
+fn read_with_second_parser(rest: Str) -> Reading {
+  read_script("""
+    import argparse, os, sys
+    p = argparse.ArgumentParser()
+    q = argparse.ArgumentParser()
+    q.add_argument('--channel', required=True)
+    {rest}
+    """)
+}
+
+test "a script that may parse its command line again is unverified" {
+  rest = each(
+    "p.parse_args()\nq.parse_args()",
+    "p.parse_args()\np.add_argument('--x')\np.parse_args()",
+    "p.parse_args()\np.add_argument('--x', required=True)\ncli.run(p)",
+    "if p.parse_args(): q.parse_args()",
+    "try: p.parse_args()\nexcept SystemExit: q.parse_args()",
+    "def parse(parser): return parser.parse_args()\nparse(p)\nparse(q)",
+    "def again(): q.parse_known_args()\np.set_defaults(run=again)\np.parse_args().run()",
+    "def early(): late()\nhooks.add(early)\np.parse_args()\ndef late(): q.parse_args()",
+    "p.parse_args()\nclass Job:\n def run(self): argparse.ArgumentParser().parse_args()",
+    "p.parse_args()\nshared.build().parse_intermixed_args()",
+    "p.parse_args()\nparse = q.parse_args\nparse()",
+    "p.parse_args()\ncli.run(q)",
+  )
+
+  expect read_with_second_parser(rest) is :unverified(reason)
+    and reason.ends_with("it may parse the command line a second time")
+}
+
+test "after parsing, a script may use its parser and sys.argv" {
+  rest = each(
+    "args = p.parse_args()\nif args: run(args, p)\nlog(sys.argv)",
+    "def run(): log(sys.argv, p)\np.set_defaults(run=run, parser=p)\np.parse_args().run()",
+    "def unused(): q.parse_args()\np.parse_args()",
+    "try:\n base = argparse.ArgumentParser(add_help=False)\n"
+      + " argparse.ArgumentParser(parents=[base]).parse_args()\nexcept OSError: pass",
+  )
+
+  expect parser_of(read_with_second_parser(rest)).option_names() == ["-h", "--help"]
 }
 
 test "the reason names the line" {

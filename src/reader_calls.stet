@@ -7,6 +7,11 @@ fn is_harmless_member(name: Str) -> Bool {
     or name is "print_help" | "print_usage" | "format_help" | "format_usage"
 }
 
+fn is_parsing_method(name: Str) -> Bool {
+  name is "parse_args" | "parse_known_args" | "parse_intermixed_args"
+    | "parse_known_intermixed_args"
+}
+
 // The keyword that stands for *arguments and **keywords.
 const spread = "*"
 
@@ -26,7 +31,13 @@ fn Reader.evaluate_call(
   call = @evaluate_arguments(arguments, keywords)
   match (owner, method) {
     (:object(object), _) => @call_argparse(object, method, call)
-    (_, "parse_args" | "parse_known_args") => fail unsupported("where this parser comes from")
+    _ if is_parsing_method(method) => {
+      fail if @parsed is none {
+        unsupported("where this parser comes from")
+      } else {
+        parses_again()
+      }
+    }
     (:collection(_, _), "keys") => owner
     (:collection(_, _), "get" | "items" | "values" | "index" | "count") => {
       @lose_contents(owner)
@@ -90,7 +101,7 @@ fn Reader.only_read(edit self, call: Call) -> Value {
 // Returns none if the call can't be followed.
 fn Reader.follow(edit self, closure: Closure, call: Call) -> Value? {
   function = @tree.functions[closure.function]
-  if @is_uncertain or @running.has(closure.function) { return none }
+  if @is_uncertain or @parsed is not none or @running.has(closure.function) { return none }
   variables = try bind_parameters(function, closure.defaults, call)
   (scope, line, frozen_drafts) = (@scope, @line, @frozen_drafts)
   outer_returns = replace(edit @returned, [])
@@ -119,15 +130,17 @@ fn bind_parameters(function: syntax.Function, defaults: [Value?], call: Call) ->
 }
 
 fn Reader.call_argparse(edit self, object: Object, method: Str, call: Call) -> Value {
+  @kept_by_argparse.append(call.keywords.values())
   if is_harmless_member(method) { return :unknown }
   @require_certain(call)
   if object is :parser(draft) and method == "parse_args" {
     words: Value? = call.arguments.first() else call.keywords.get("args")
-    if words is none | some(:constant(:null) | :named("sys.argv[1:]")) {
-      fail ReachedParse { draft }
+    if words is not (none | some(:constant(:null) | :named("sys.argv[1:]"))) {
+      fail definitions.computed("the list that's given to parse_args")
     }
 
-    fail definitions.computed("the list that's given to parse_args")
+    @settle(draft)
+    return :unknown
   }
 
   @require_changeable(object)
@@ -136,11 +149,13 @@ fn Reader.call_argparse(edit self, object: Object, method: Str, call: Call) -> V
 }
 
 fn Reader.require_certain(self, call: Call) {
+  if @parsed is not none { fail parses_again() }
   if call.keywords.has(spread) { fail definitions.computed("what * or ** passes to argparse") }
   if @is_uncertain { fail may_not_run() }
 }
 
 fn Reader.require_changeable(self, object: Object) {
+  if @parsed is not none { fail parses_again() }
   is_frozen = match object {
     :parser(draft) | :group(draft, _) | :subparsers(draft) => draft < @frozen_drafts
     :argument => false
@@ -153,4 +168,8 @@ fn may_not_run() -> Unverifiable {
   Unverifiable {
     reason: "its options depend on a loop, a condition or other code that may not run",
   }
+}
+
+fn parses_again() -> Unverifiable {
+  Unverifiable { reason: "it may parse the command line a second time" }
 }
