@@ -2,6 +2,7 @@
 
 ## Open questions
 - **What counts as explaining a required option?** Taken here as either a `help=` text in the script, or a mention in the runbook's prose. Using the option in an example doesn't explain it.
+- **May a default that's only known at run time be trusted?** argparse refuses a command that leaves out `--delay` if `default=os.getenv('DELAY')` isn't a number that day. Such a default, and one for a custom `type=`, is taken to be valid, or many ordinary scripts would be unverified.
 - **Which Python does the station run?** argparse's corner cases differ between versions. The checker follows 3.11.
 
 ## Rules that must always hold
@@ -17,6 +18,7 @@
 - A script is dynamic if a loop, an unknown condition, a computed value or code that can't be followed may shape its options. Constants, `parents=` and helper functions in the same file are followed.
 - These are unverified too: a parser that's built in a class or another file, a custom action, `parse_known_args`, `prefix_chars`, `fromfile_prefix_chars`, `exec`, a script's own use of `sys.argv`, and a file that Python can't parse or the user may not read.
 - So is a script that may parse its command line a second time, which includes one that builds or changes a parser after `parse_args`. Its use of `sys.argv` only counts before `parse_args`.
+- So is a script whose `default=` or `const=` makes argparse refuse a command that looks right, such as `type=int, default='auto'`.
 - A file with no argparse parser is reported only where an example runs it.
 - In a folder, the scripts are the .py files, and those with no extension and a Python `#!` line. Hidden names, `__pycache__`, `venv` and `site-packages` are skipped.
 - An example finds its script by file name. Folders only break ties, and a remaining tie is unverified. An example of a .py file that wasn't given is stale.

@@ -1,8 +1,8 @@
 // Turns the values in one add_argument call into an Argument. What can't be known for sure from
 // them fails with Unverifiable.
+import ./defaults
 import ./interface { Accepts, Argument, Arity, Names }
 import ./syntax { Constant }
-import ./values
 
 pub data Unverifiable { reason: Text }
 
@@ -104,13 +104,20 @@ pub fn argument_from(call: Call) -> Argument {
     ends_run: action is :help | :version,
   }
 
+  if action.takes_values and argument.arity is not :optional and call.get("const") is not none {
+    fail unsupported("const= without nargs='?'")
+  }
+
   if names.all(name => name.starts_with("-") and name.size > 1) {
     argument.is_required = call.flag("required", false)
+    defaults.check_option(argument, call)
   } else if names.size == 1
       and names[0] != "-"
       and action.takes_values
-      and not call.keywords.has("required") {
-    argument.is_required = argument.arity.fewest() > 0 or refuses_own_default(argument, call)
+      and not call.keywords.has("required")
+      and (call.arguments.is_empty() or not call.keywords.has("dest")) {
+    argument.is_required =
+      argument.arity.fewest() > 0 or defaults.refuses_own_default(argument, call)
   } else {
     fail unsupported("this definition of {names[0]}")
   }
@@ -151,6 +158,7 @@ const file_types: List<Text> = [
 
 fn accepts_of(call: Call) -> Accepts {
   given_type = call.get("type") else Value.named("str")
+  if given_type is :constant(_) { fail unsupported("a type= that isn't a function") }
   :named(converter) = given_type else return :custom
 
   // argparse doesn't hold a remainder to its choices.
@@ -190,16 +198,5 @@ fn has_help(call: Call) -> Bool {
     not text.is_blank()
   } else {
     help != :named("argparse.SUPPRESS")
-  }
-}
-
-// When a positional is left out, argparse checks its default in its place.
-fn refuses_own_default(positional: Argument, call: Call) -> Bool {
-  is_list_of_choices = positional.arity is :any_number and call.get("choices") is not none
-  match call.get("default") {
-    some(:constant(:string(text))) => (positional.arity is :optional or is_list_of_choices)
-      and values.fit(positional.accepts, text) is :misfits
-    none | some(:collection(_, _)) => is_list_of_choices
-    else => false
   }
 }

@@ -1,8 +1,18 @@
 // The parsers that a script has built so far, and what argparse's calls do to them.
+import ./defaults
 import ./definitions { Call, Object, Unverifiable, Value, computed, unsupported }
 import ./interface { Argument, ExclusiveGroup, Names, Parser, Subcommand }
 
-pub type Drafts { all: List<Draft> }
+pub type Drafts {
+  all: List<Draft>,
+  definitions: List<Definition> = [],
+  outer_defaults: List<OuterDefault> = [],
+}
+
+type Definition { call: Call, group: ExclusiveGroup? }
+
+// It comes from set_defaults, or else from argument_default=, which names no dest.
+type OuterDefault { dest: Text?, value: Value }
 
 // A subcommand is still changed after it's added, so `finish` is what puts it in `parser`.
 type Draft {
@@ -30,6 +40,7 @@ pub fn Drafts.create(edit self, call: Call) -> Size {
     fail unsupported("a parser's settings without their keywords")
   }
 
+  @note_argument_default(call)
   var draft = Draft { parser: Parser { allows_abbreviations: call.flag("allow_abbrev", true) } }
   if call.flag("add_help", true) {
     draft.add(Argument {
@@ -61,10 +72,20 @@ pub fn Drafts.define(edit self, object: Object, method: Str, call: Call) -> Obje
   match (object, method) {
     (:parser(id), "add_argument") => @define(:group(id, none), method, call)
     (:group(id, group), "add_argument") => {
-      @all[id].add_defined(call, group)
+      definition = Definition {
+        call: copy call,
+        group: group.map(index => @all[id].parser.groups[index]),
+      }
+
+      @all[id].add(Argument { ..definition.argument(), group })
+      @definitions.push(definition)
       :argument
     }
-    (:parser(id), "add_argument_group") => :group(id, none)
+    (:parser(id), "add_argument_group") => {
+      call.allow_only("title description argument_default")
+      @note_argument_default(call)
+      :group(id, none)
+    }
     (:parser(id) | :group(id, none), "add_mutually_exclusive_group") => {
       edit groups = @all[id].parser.groups
       groups.push(ExclusiveGroup { is_required: call.flag("required", false) })
@@ -83,6 +104,38 @@ pub fn Drafts.define(edit self, object: Object, method: Str, call: Call) -> Obje
       :parser(child)
     }
     else => fail unsupported("this use of {method}")
+  }
+}
+
+fn Drafts.note_argument_default(edit self, call: Call) {
+  value = call.get("argument_default") else return
+  @outer_defaults.push(OuterDefault { dest: none, value })
+}
+
+pub fn Drafts.set_defaults(edit self, call: Call) {
+  for dest, given in call.keywords {
+    // Here argparse.SUPPRESS has no special meaning, and is converted like any other string.
+    value: Value = if defaults.text_of(call, dest) is some(text) {
+      :constant(:string(text))
+    } else {
+      given
+    }
+
+    @outer_defaults.push(OuterDefault { dest, value })
+  }
+}
+
+// Which parser a default reaches, and when, isn't followed. So none may make any difference.
+pub fn Drafts.check_outer_defaults(self) {
+  for default in @outer_defaults {
+    for definition in @definitions {
+      if not definition.may_get(default) { continue }
+      var changed = copy definition
+      changed.call.keywords["default"] = default.value
+      if changed.argument() != definition.argument() {
+        fail unsupported("a default that's set outside add_argument and makes a difference")
+      }
+    }
   }
 }
 
@@ -121,26 +174,30 @@ fn Draft.add_subparsers(edit self, call: Call) {
   @parser.needs_subcommand = call.flag("required", false)
 }
 
-fn Draft.add_defined(edit self, call: Call, group: Size?) {
-  argument = Argument { ..definitions.argument_from(call), group }
-  if group is some(index) {
+fn Definition.argument(self) -> Argument {
+  argument = definitions.argument_from(@call)
+  if @group is some(group) {
     if argument.is_required {
       fail unsupported("a required argument in an exclusive group")
     }
 
-    if @parser.groups[index].is_required and may_pass_for_omitted(argument, call) {
-      fail unsupported("an argument in a required group that can be given its own default")
-    }
+    defaults.check_member(argument, @call, group)
   }
 
-  @add(argument)
+  argument
 }
 
-// A group overlooks a member whose value is the very object that's its default.
-fn may_pass_for_omitted(argument: Argument, call: Call) -> Bool {
-  default = call.get("default")
-  (default is some(:constant(:integer(_))) and call.get("type") is some(:named("int")))
-    or (argument.is_option() and argument.arity is :optional and call.get("const") == default)
+// Whether a default that's set outside add_argument may become this argument's.
+fn Definition.may_get(self, default: OuterDefault) -> Bool {
+  dest = default.dest else return not @call.keywords.has("default")
+  if @call.get("dest") is some(given) {
+    return given is not :constant(:string(name)) or name == dest
+  }
+
+  @call.arguments.any(
+    given => given is :constant(:string(name))
+      and (name == dest or name.trim_start_chars("-").replace("-", "_") == dest)
+  )
 }
 
 fn Draft.add(edit self, take argument: Argument) {
@@ -152,6 +209,7 @@ fn Draft.add(edit self, take argument: Argument) {
       fail unsupported("a positional after subcommands or a remainder")
     }
 
+    for other in @parser.positionals { refuse_repeats(argument.names, other.names) }
     @parser.positionals.push(argument)
   }
 }

@@ -129,7 +129,13 @@ fn Matcher.take_positionals(edit self) {
 
 fn Matcher.take_positional(edit self, positional: Argument, share: Int) {
   @positionals_done += 1
-  if share > 0 { @record(positional) }
+  if share > 0 {
+    @record(positional)
+  } else if positional.is_required and not @found.ends_run {
+    // It refuses its own default here and now, so a later --help is too late.
+    fail Problem.missing_argument(positional, @words[@at - 1].end)
+  }
+
   if positional.arity is :remainder {
     while @at < @words.size { @take_value(positional) }
     return

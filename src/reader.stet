@@ -61,6 +61,7 @@ fn Reader.settle(edit self, draft: Size) {
     }
   }
 
+  @drafts.check_outer_defaults()
   @parsed = draft
 }
 

@@ -143,6 +143,35 @@ test "after parsing, a script may use its parser and sys.argv" {
   expect parser_of(read_with_second_parser(rest)).option_names() == ["-h", "--help"]
 }
 
+test "a definition that argparse itself trips over makes a script unverified" {
+  group = "p.add_mutually_exclusive_group"
+  body = each(
+    "p.add_argument('--delay', type=int, default='auto')",
+    "p.add_argument('--max-delay', type=float)\np.set_defaults(max_delay='auto')",
+    "p.add_argument('--feed', nargs='?', const='all', choices=['news'])",
+    "p.add_argument_group(argument_default='auto').add_argument('n', nargs='?', type=int)",
+    "{group}().add_argument('folder', nargs='?', default='.', type=os.path.abspath)",
+    "{group}().add_argument('files', nargs='*')",
+    "{group}(required=True).add_argument('--studio', default='a')",
+    "p.add_argument('feed')\np.add_argument('feed')",
+    "p.add_argument('feed', dest='source')",
+    "p.add_argument('--feed', const='news')",
+    "p.add_argument('--delay', type='int')",
+  )
+
+  expect read_around("{body}") is :unverified(_)
+}
+
+test "an ordinary default leaves a script understood" {
+  body = each(
+    "p.add_argument('--delay', type=int, default='5')",
+    "p.add_argument('--delay', type=int, default=os.getenv('DELAY'))",
+    "p.add_argument('--delay', type=int)\np.set_defaults(delay=5, mode='auto')",
+  )
+
+  expect parser_of(read_around(body)).option_names() == ["--delay"]
+}
+
 test "the reason names the line" {
   expect read_around("x = 1\np.add_argument(os.name)")
     == :unverified("line 4: a name is only known when the script runs")

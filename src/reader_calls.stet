@@ -1,7 +1,7 @@
 // How the reader follows a call: into argparse, a builtin or one of the script's own functions.
 part of reader
 
-// These leave what a parser accepts as it is.
+// These add nothing to a parser, so it doesn't matter whether they run.
 fn is_harmless_member(name: Str) -> Bool {
   name is "set_defaults" | "get_default" | "error" | "exit" | "prog" | "description" | "usage"
     or name is "print_help" | "print_usage" | "format_help" | "format_usage"
@@ -131,6 +131,7 @@ fn bind_parameters(function: syntax.Function, defaults: [Value?], call: Call) ->
 
 fn Reader.call_argparse(edit self, object: Object, method: Str, call: Call) -> Value {
   @kept_by_argparse.append(call.keywords.values())
+  if method == "set_defaults" { @drafts.set_defaults(call) }
   if is_harmless_member(method) { return :unknown }
   @require_certain(call)
   if object is :parser(draft) and method == "parse_args" {
