@@ -143,6 +143,8 @@ pub fn Drafts.check_outer_defaults(self) {
 pub fn Drafts.set_field(edit self, object: Object, field: Str, value: Value) {
   if object is :subparsers(id) and field == "required" {
     @all[id].parser.needs_subcommand = value.truth() else fail computed("required")
+  } else if object is :argument and field == "help" {
+    fail unsupported("a change to an argument's help")
   } else if not "{help_settings} dest completer".words().has(field) {
     fail unsupported("a change to {field}")
   }

@@ -18,7 +18,13 @@ pub fn read_script(source: [u8]) -> Reading {
   reader.find_parser() catch e { :unverified("line {reader.line}: {e.reason}") }
 }
 
-type Scope { variables: Map<Text, Value> = Map(), parent: Size? = none }
+type Scope {
+  variables: Map<Text, Value> = Map(),
+  former_values: Map<Text, List<Value>> = Map(),  // A lost closure may have seen these too.
+  parent: Size? = none,
+}
+
+type Use { label: Text, line: Int }
 type Closure { function: Size, scope: Size, defaults: List<Value?> }
 
 type Reader {
@@ -33,11 +39,12 @@ type Reader {
   is_uncertain: Bool = false,  // This code may run any number of times.
   frozen_drafts: Size = 0,     // These were made before a point where this code may have been left.
   lost_closures: List<Size> = [],
+  is_in_lost_closure: Bool = false,
   collection_count: Int = 0,
   lost_collections: Set<Int> = Set(),
-  choices_lines: Map<Int, Int> = Map(),  // Where each collection was given as choices=.
-  kept_by_argparse: List<Value> = [],    // Such as set_defaults(run=restart), for after parsing.
-  parsed: Size? = none,                  // The draft that has parsed the command line.
+  relied_on: Map<Int, Use> = Map(),    // The collections whose items argparse was given.
+  kept_by_argparse: List<Value> = [],  // Such as set_defaults(run=restart), for after parsing.
+  parsed: Size? = none,                // The draft that has parsed the command line.
 }
 
 fn Reader.find_parser(edit self) -> Reading fails Unverifiable {
@@ -54,10 +61,10 @@ fn Reader.find_parser(edit self) -> Reading fails Unverifiable {
 // The script calls parse_args, so by now nothing may be left in doubt about the parser.
 fn Reader.settle(edit self, draft: Size) {
   @run_lost_closures()
-  for id, line in @choices_lines {
+  for id, use in @relied_on {
     if @lost_collections.has(id) {
-      @line = line
-      fail definitions.computed("choices=")
+      @line = use.line
+      fail definitions.computed("{use.label}=")
     }
   }
 
@@ -69,6 +76,7 @@ fn Reader.settle(edit self, draft: Size) {
 fn Reader.run_lost_closures(edit self) {
   (scope, line, frozen_drafts) = (@scope, @line, @frozen_drafts)
   outer_returns = replace(edit @returned, [])
+  @is_in_lost_closure = true
   var done = 0
   while done < @lost_closures.size {
     closure = @closures[@lost_closures[done]]
@@ -82,6 +90,7 @@ fn Reader.run_lost_closures(edit self) {
     done += 1
   }
 
+  @is_in_lost_closure = false
   @returned = outer_returns
   @scope = scope
   @line = line
@@ -204,6 +213,10 @@ fn Reader.assign(edit self, target: ExpressionId, value: Value) {
         return @drafts.set_field(object, field, value)
       }
 
+      if owner is :named(path) and path.cut('.').0 == "argparse" {
+        fail unsupported("a change to argparse itself")
+      }
+
       @lose(@field_of(owner, field))
     }
     :collection(parts, _) => for part in parts { @assign(part, :unknown) }
@@ -221,7 +234,12 @@ fn Reader.bind(edit self, name: Str, value: Value) {
   } else if @is_uncertain {
     @bind_either(name, @scopes[@scope].variables.get(name), value)
   } else {
-    @scopes[@scope].variables[name] = value
+    edit scope = @scopes[@scope]
+    if not @lost_closures.is_empty() and scope.variables.get(name) is some(former) {
+      scope.former_values.get_or_insert(name, []).push(former)
+    }
+
+    scope.variables[name] = value
   }
 }
 
@@ -232,10 +250,14 @@ fn Reader.bind_either(edit self, name: Str, earlier: Value?, later: Value) {
   @scopes[@scope].variables[name] = value
 }
 
-fn Reader.look_up(self, name: Str) -> Value {
+fn Reader.look_up(edit self, name: Str) -> Value {
   if @tree.unstable_names.has(name) { return :unknown }
   var scope: Size? = @scope
   while scope is some(at) {
+    if @is_in_lost_closure and @scopes[at].former_values.get(name) is some(values) {
+      for former in copy values { @lose(former) }
+    }
+
     if @scopes[at].variables.get(name) is some(value) { return value }
     scope = @scopes[at].parent
   }

@@ -95,6 +95,12 @@ test "options that are built dynamically make a script unverified" {
     "exec(open('more.py').read())",
     "globals()['p'].add_argument('--a')",
     "shared.build().parse_args()",
+    "A = ['go']\nA.clear()\np.add_subparsers().add_parser('start', aliases=A)",
+    "p.add_argument('--a', help='why').help = None",
+    "plugins.scan(locals())",
+    "q = p\ndef add(): q.add_argument('--a')\nhooks.run(add)\nq = None",
+    "def add(): p.add_argument('--a')\nhooks.run(lambda: add())\nadd = None",
+    "argparse.ArgumentParser.parse_args = strict",
   )
 
   expect read_around(body) is :unverified(reason) and reason.starts_with("line ")

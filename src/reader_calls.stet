@@ -88,6 +88,10 @@ fn Reader.call_builtin(edit self, name: Str, call: Call) -> Value? {
     ("range", [:constant(:integer(start)), :constant(:integer(stop))]) => Value.range(start, stop)
     ("list" | "tuple" | "set" | "frozenset" | "sorted", [:collection(_, _)]) => call.arguments[0]
     ("len", _) => Value.unknown
+    ("locals" | "vars", []) => {
+      for value in @scopes[@scope].variables.values() { @lose(value) }
+      Value.unknown
+    }
     ("str" | "print" | "enumerate", _) => @only_read(call)
     else => none
   }
@@ -145,7 +149,10 @@ fn Reader.call_argparse(edit self, object: Object, method: Str, call: Call) -> V
   }
 
   @require_changeable(object)
-  if call.get("choices") is some(:collection(id, _)) { @choices_lines[id] = @line }
+  for label in ["choices", "aliases", "parents"] {
+    if call.get(label) is some(:collection(id, _)) { @relied_on[id] = Use { label, line: @line } }
+  }
+
   :object(@drafts.define(object, method, call))
 }
 

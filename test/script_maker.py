@@ -38,6 +38,7 @@ class Script:
         self.indirection = rng.choice([0, 0.15, 0.4])  # At 0, it's flat and all its values are literals.
         self.constructor = rng.choice(list(IMPORTS))
         self.top, self.body = ["import argparse, sys", *IMPORTS[self.constructor]], []
+        self.parsers, self.subparsers = [], []  # The variables that hold them.
         self.numbers = itertools.count()
         self.make_words = self.define("p", self.constructor, [], 0)
 
@@ -101,6 +102,7 @@ class Script:
         settings |= {"parents": f"[{', '.join(parents)}]"} if parents else {}
         settings |= {"aliases": self.indirect(repr(aliases))} if aliases else {}
         self.body.append(f"{parser} = {owner}({', '.join(names + spelled(settings))})")
+        self.parsers.append(parser)
         for parent in parents:
             self.body.append(f"{parent}.add_argument('--too-late', required=True)")
         makers += self.add_options(parser, options)
@@ -155,6 +157,7 @@ class Script:
         is_required, is_set_later = str(chance(0.6)), chance(self.indirection)
         keywords = {"dest": repr(parser)} | ({} if is_set_later else {"required": is_required})
         self.body.append(f"{parser}_sub = {self.call(parser, 'add_subparsers', [], keywords)}")
+        self.subparsers.append(f"{parser}_sub")
         if is_set_later:
             self.body.append(f"{parser}_sub.required = {self.indirect(is_required)}")
 
