@@ -10,12 +10,58 @@ pub data Match {
   ends_run: Bool = false,  // It has an option such as --help.
 }
 
+// No word could mean two of the parser's options, each of its own words that looks like an option
+// means exactly one, and the same goes for the subcommand that the rest belong to.
+pub spec fn names_options_exactly(parser: Parser, words: [Word]) -> Bool {
+  decreases words.size
+
+  has_no_ambiguous_word(parser, words) and any end in 1..=words.size {
+    has_only_real_options(parser, words, end)
+      and (end == words.size or any subcommand in parser.subcommands {
+        subcommand.names.has(words[end].text)
+          and names_options_exactly(subcommand.parser, words[end..])
+      })
+  }
+}
+
+spec fn has_no_ambiguous_word(parser: Parser, words: [Word]) -> Bool {
+  every at in 1..words.size {
+    if comes_before_separator(words, at) { match_count(parser, words[at]) <= 1 }
+  }
+}
+
+// A remainder takes words as they come, whatever they look like.
+spec fn has_only_real_options(parser: Parser, words: [Word], end: Int) -> Bool {
+  has_remainder(parser) or every at in 1..min(end, words.size) {
+    if comes_before_separator(words, at) and option_names.looks_like_option(words[at].text) {
+      match_count(parser, words[at]) == 1
+    }
+  }
+}
+
+spec fn match_count(parser: Parser, word: Word) -> Int {
+  option_names.match_count(parser.option_names(), word.text, parser.allows_abbreviations)
+}
+
+spec fn comes_before_separator(words: [Word], at: Int) -> Bool {
+  every earlier in 1..min(at + 1, words.size) { words[earlier].text != "--" }
+}
+
+spec fn has_remainder(parser: Parser) -> Bool {
+  parser.options.any(option => option.arity is :remainder)
+    or parser.positionals.any(positional => positional.arity is :remainder)
+}
+
 // `words` begins with the name of the script or subcommand. Fails with the first problem found.
 pub fn check(parser: Parser, words: [Word], so_far: Match = Match {}) -> Match fails Problem {
   require words.size > 0
+  claim if succeeds and result.doubt is none { names_options_exactly(parser, words) }
 
   var matcher = Matcher { parser, words, tokens: tokens_of(parser, words), found: so_far }
   matcher.take_own_words()
+  spec end = min(matcher.at, words.size)
+  prove end >= 1
+  prove has_only_real_options(parser, words, end)
   if matcher.at < words.size { matcher.check_subcommand() }
   if not matcher.found.ends_run { matcher.check_required() }
   matcher.found
@@ -25,6 +71,18 @@ type Token = value | separator | option(name: Text, attached: Text?) | unknown_o
 
 // This includes a subcommand's words, since argparse refuses one that's ambiguous to its parent.
 fn tokens_of(parser: Parser, words: [Word]) -> List<Token> {
+  claim if succeeds {
+    result.size == words.size and has_no_ambiguous_word(parser, words)
+  }
+
+  claim if succeeds {
+    every at in 1..words.size {
+      if comes_before_separator(words, at) and option_names.looks_like_option(words[at].text) {
+        result[at] is :unknown_option or match_count(parser, words[at]) == 1
+      }
+    }
+  }
+
   names = parser.option_names()
   var tokens: List<Token> = [:value]
   for word in words[1..] {
@@ -54,6 +112,10 @@ type Matcher {
   given: List<Argument> = [],
   found: Match = Match {},
 }
+  claim @at >= 1
+  // Only a remainder gets past an option that doesn't exist.
+  claim has_remainder(@parser)
+    or every passed in 1..min(@at, @tokens.size) { @tokens[passed] is not :unknown_option }
 
 // Stops at the end, or at the word that names a subcommand.
 fn Matcher.take_own_words(edit self) {
@@ -77,6 +139,8 @@ fn Matcher.take_own_words(edit self) {
 }
 
 fn Matcher.take_option(edit self, take name: Text, take attached: Text?) {
+  proved require @tokens.get(@at) is some(:option(_, _))
+
   word = @words[@at]
   @at += 1
   loop {
@@ -100,6 +164,8 @@ fn Matcher.take_option(edit self, take name: Text, take attached: Text?) {
 }
 
 fn Matcher.take_values_of(edit self, option: Argument) {
+  proved require if option.arity is :remainder { has_remainder(@parser) }
+
   available = @run_length(
     token => token is :value or (option.arity is :remainder and token is not :separator)
   )
@@ -113,13 +179,19 @@ fn Matcher.take_positionals(edit self) {
   waiting = @parser.positionals[@positionals_done..]
   var spare = @values_ahead(), count = 0
   while count < waiting.size and waiting[count].arity.fewest() <= spare {
+    invariant spare >= 0 and spare + values_needed(waiting[..count]) == values_from(@tokens, @at)
+
     spare -= waiting[count].arity.fewest()
     count += 1
   }
 
   leaves_subcommand = count == waiting.size and spare > 0 and not @parser.subcommands.is_empty()
   if leaves_subcommand { spare -= 1 }
-  for positional in waiting[..count] {
+  for done, positional in waiting[..count] {
+    invariant spare >= 0
+    invariant has_remainder(@parser)
+      or spare + values_needed(waiting[done..count]) <= values_from(@tokens, @at)
+
     fewest = positional.arity.fewest()
     share = positional.arity.most(fewest + spare)
     spare -= share - fewest
@@ -127,7 +199,19 @@ fn Matcher.take_positionals(edit self) {
   }
 }
 
+spec fn values_needed(positionals: [Argument]) -> Int {
+  claim result >= 0
+
+  positionals.sum(positional => positional.arity.fewest())
+}
+
 fn Matcher.take_positional(edit self, positional: Argument, share: Int) {
+  proved require if positional.arity is :remainder { has_remainder(@parser) }
+  proved require has_remainder(@parser) or share <= values_from(@tokens, @at)
+  claim if succeeds and not has_remainder(@parser) {
+    values_from(@tokens, @at) >= values_from(@tokens, old @at) - max(share, 0)
+  }
+
   @positionals_done += 1
   if share > 0 {
     @record(positional)
@@ -153,7 +237,21 @@ fn Matcher.run_length(self, belongs: fn(Token) -> Bool) -> Int {
   ahead.find_where(token => not belongs(token)) else ahead.size
 }
 
+// How many values lie between `at` and the next option.
+spec fn values_from(tokens: [Token], at: Int) -> Int {
+  decreases tokens.size - at
+  claim result >= 0
+
+  match tokens.get(at) {
+    some(:value) => 1 + values_from(tokens, at + 1)
+    some(:separator) => values_from(tokens, at + 1)
+    else => 0
+  }
+}
+
 fn Matcher.values_ahead(self) -> Int {
+  claim result == values_from(@tokens, @at)
+
   length = @run_length(token => token is :value | :separator)
   @tokens[@at..@at + length].count(token => token is :value)
 }
@@ -167,6 +265,8 @@ fn Matcher.skip_separator(edit self) {
 }
 
 fn Matcher.take_value(edit self, argument: Argument) {
+  proved require has_remainder(@parser) or @tokens.get(@at) is some(:value | :separator)
+
   @check_value(argument, @words[@at])
   @at += 1
 }
@@ -192,6 +292,13 @@ fn Matcher.record(edit self, argument: Argument) {
 }
 
 fn Matcher.check_subcommand(edit self) fails Problem {
+  claim if succeeds and @found.doubt is none {
+    any subcommand in @parser.subcommands {
+      subcommand.names.has(@words[@at].text)
+        and names_options_exactly(subcommand.parser, @words[@at..])
+    }
+  }
+
   word = @words[@at]
   if word.kind is not :literal {
     @found.doubt = "the subcommand {word.text} isn't spelled out"

@@ -37,7 +37,33 @@ pub type Meaning =
   | ambiguous(List<Text>)
   | unknown_option
 
+// How many real options a word may stand for. A name that's typed in full stands for itself alone.
+pub spec fn match_count(names: [Text], word: Str, allows_abbreviations: Bool) -> Int {
+  typed = word.cut('=').0
+  if not word.starts_with("-") or word == "-" {
+    0
+  } else if names.has(word) or names.has(typed) {
+    1
+  } else if not word.starts_with("--") {
+    names.count(name => name == word.first_chars(2) or name.starts_with(word))
+  } else if allows_abbreviations {
+    names.count(name => name.starts_with(typed))
+  } else {
+    0
+  }
+}
+
+// This leaves out what argparse may take for a value: a negative number, or text with a space.
+pub spec fn looks_like_option(word: Str) -> Bool {
+  word.starts_with("-") and word != "-" and not word.has(' ') and not is_negative_number(word)
+}
+
 pub fn meaning_of(names: [Text], word: Str, allows_abbreviations: Bool) -> Meaning {
+  claim (result is :option(_, _)) == (match_count(names, word, allows_abbreviations) == 1)
+  claim (result is :ambiguous(_)) == (match_count(names, word, allows_abbreviations) > 1)
+  claim if result is :option(name, _) { names.has(name) }
+  claim if looks_like_option(word) { result is not :value }
+
   if not word.starts_with("-") or word == "-" { return :value }
   if names.has(word) { return :option(word, none) }
   (typed, attached) = word.cut('=')
@@ -67,6 +93,8 @@ fn unmatched_meaning(names: [Text], word: Str) -> Meaning {
 
 // argparse only knows the forms -5, -.5 and -1.5.
 fn is_negative_number(word: Str) -> Bool {
+  claim if result { word.size > 1 and word[1] is '0'..='9' | '.' }
+
   number = word.strip_prefix("-") else return false
   (whole, fraction) = number.cut('.')
   last_part = fraction else whole

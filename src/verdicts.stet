@@ -8,6 +8,22 @@ import ./shell { Word }
 pub type Verdict = current | stale(Problem) | unverified(reason: Text)
 
 pub fn judge(scripts: Catalog, text: Str) -> Verdict {
+  // A current command runs one known script, and every abbreviation in it has exactly one match.
+  claim if result is :current {
+    shell.split(text) is [only]
+      and scripts.invocation(only.words) is some(run)
+      and scripts.find(run.path) is [index]
+      and scripts.scripts[index].reading is :understood(parser)
+      and matching.names_options_exactly(parser, only.words[run.at..])
+  }
+
+  // A command that may run an unverified script is never called current or stale.
+  claim if shell.split(text) is [only] and scripts.invocation(only.words) is some(run) {
+    every index in scripts.find(run.path) {
+      if scripts.scripts[index].reading is :unverified(_) { result is :unverified(_) }
+    }
+  }
+
   commands = shell.split(text)
   [command] = commands else return :unverified("it isn't a single command")
   if command.has_open_quote { return :unverified("a quote isn't closed on this line") }
@@ -21,7 +37,9 @@ fn judge_invocation(scripts: Catalog, path: Str, words: [Word]) -> Verdict {
 
   // A command is current only if it names just one script, whose options are known.
   claim if result is :current {
-    scripts.find(path) is [index] and scripts.scripts[index].reading is :understood(_)
+    scripts.find(path) is [index]
+      and scripts.scripts[index].reading is :understood(parser)
+      and matching.names_options_exactly(parser, words)
   }
 
   match scripts.find(path) {
@@ -41,6 +59,10 @@ fn judge_words(reading: Reading, words: [Word]) -> Verdict {
   // Nor is a command called current when the shell could still change its words.
   claim if result is :current {
     every word in words[1..] { word.kind is not :expansion }
+  }
+
+  claim if result is :current and reading is :understood(known) {
+    matching.names_options_exactly(known, words)
   }
 
   parser = match reading {
