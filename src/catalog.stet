@@ -17,6 +17,9 @@ pub fn Catalog.new(take scripts: List<Script>) -> Catalog {
 
 pub fn file_name(path: Str) -> Str { path.cut_last('/').1 else path }
 
+// The file that `python -m` runs.
+pub fn module_path(name: Str) -> Text { name.replace(".", "/") + ".py" }
+
 pub fn Catalog.file_names(self) -> List<Text> { @by_file_name.keys() }
 
 // Any .py file counts, so that a script which has been removed is noticed.
@@ -89,7 +92,7 @@ fn Catalog.python_invocation(self, words: [Word], python: Size) -> Invocation? {
     (previous, word) = (words[at - 1].text, words[at].text)
     if word.starts_with("-") or previous is "-W" | "-X" { continue }
     if previous == "-m" {
-      path = word.replace(".", "/") + ".py"
+      path = module_path(word)
       return if @find(path).is_empty() { none } else { Invocation { at, path } }
     }
 

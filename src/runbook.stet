@@ -1,5 +1,6 @@
 // Finds the examples and the explanations in a runbook, which is Markdown or plain text.
 import ./catalog { Catalog }
+import ./loose_commands
 import ./shell { SimpleCommand }
 
 pub data Example {
@@ -43,8 +44,6 @@ data Line { number: Int, text: Text, is_fenced: Bool, quote_marks: Text }
 const margin = ascii_set(" \t>")
 const backtick_or_tilde = ascii_set("`~")
 const list_number = ascii_set("0123456789")
-const opening_marks = ascii_set("\"'(*`")
-const closing_marks = ascii_set("\"')*`.,;:!?")
 
 fn lines_of(runbook: Str) -> List<Line> {
   var lines = List<Line>(), fence: Str? = none, can_continue = false
@@ -107,16 +106,22 @@ fn is_marker(word: Str) -> Bool {
 
 fn examples_on(line: Line, scripts: Catalog) -> List<Example> {
   text = without_marker(line.text)
-  if is_code(line, scripts) { return examples_in_code(line.number, text, scripts) }
+  if is_code(line, scripts) {
+    examples_in_code(line.number, text, scripts)
+  } else {
+    examples_in_prose(line.number, text, scripts)
+  }
+}
 
+fn examples_in_prose(line: Int, text: Str, scripts: Catalog) -> List<Example> {
   var found = List<Example>()
   for index, piece in text.replace("``", "`").split('`').list() {
     if index % 2 == 1 {
       if not is_bare_name(piece) {
-        found.append(examples_in_code(line.number, without_marker(piece), scripts))
+        found.append(examples_in_code(line, without_marker(piece), scripts))
       }
-    } else if seems_to_have_command(piece, scripts) {
-      found.push(Example { line: line.number, text: piece.trim(), is_clear: false })
+    } else if loose_commands.is_in_prose(piece, scripts) {
+      found.push(Example { line, text: piece.trim(), is_clear: false })
     }
   }
 
@@ -153,18 +158,42 @@ fn is_sentence(command: SimpleCommand) -> Bool {
 }
 
 fn examples_in_code(line: Int, code: Str, scripts: Catalog) -> List<Example> {
+  found = shell.split(code).flat_map(command => examples_in_command(line, command, scripts))
+  comment = shell.comment_of(code) else return found
+  found + examples_in_prose(line, comment, scripts)
+}
+
+fn examples_in_command(line: Int, command: SimpleCommand, scripts: Catalog) -> List<Example> {
   var found = List<Example>()
-  for command in shell.split(code) {
-    if scripts.invocation(command.words) is not none {
-      found.push(Example { line, text: command.text })
-    } else if inner_line(command) is some(inner) {
-      found.append(examples_in_code(line, inner, scripts))
-    } else if seems_to_have_command(command.text, scripts) {
-      found.push(Example { line, text: command.text, is_clear: false })
-    }
+  invocation = scripts.invocation(command.words)
+  var unread = command.text
+
+  // A quoted line that ends in a script's path mustn't be taken for that path.
+  if (invocation is none or invocation?.at == command.words.size - 1)
+      and inner_line(command) is some(inner) {
+    found = examples_in_code(line, inner, scripts)
+    unread = substitutions(command.text[..command.words[command.words.size - 1].start])
+  } else if invocation is not none {
+    found.push(Example { line, text: command.text })
+    unread = substitutions(command.text)
+  }
+
+  if loose_commands.is_in_code(unread, scripts) {
+    found.push(Example { line, text: command.text, is_clear: false })
   }
 
   found
+}
+
+// What's inside each $(…) or `…`.
+fn substitutions(text: Str) -> Text {
+  var inside = ""
+  for rest in text.split_text("$(").list()[1..] { inside.add("$({rest.cut(')').0} ") }
+  for index, piece in text.split('`').list() {
+    if index % 2 == 1 { inside.add("$({piece} ") }
+  }
+
+  inside
 }
 
 // The quoted line in `ssh host "…"` or `sh -c "…"`.
@@ -172,30 +201,4 @@ fn inner_line(command: SimpleCommand) -> Text? {
   last = try command.words.last()
   is_quoted = command.text[last.start] is '"' | '\''
   if is_quoted and command.words.any(word => word.text is "ssh" | "-c") { last.text } else { none }
-}
-
-// Looks for a script's name after `python`, or before an option or one of its subcommands.
-fn seems_to_have_command(text: Str, scripts: Catalog) -> Bool {
-  spaced = text.replace("\u{a0}", " ").replace("$(", " ")
-  words = spaced.words().map(word => word.trim_start_chars(opening_marks))
-  for at, word in words {
-    name = word.trim_end_chars(closing_marks)
-    if not scripts.is_script_name(name) { continue }
-    if at > 0 and catalog.is_python(words[at - 1]) { return true }
-
-    // Without a folder or an extension, as in "the captions restart", it's likely just a word.
-    if name != word or not (name.has('.') or name.has('/')) { continue }
-    next = words.get(at + 1) else continue
-    if next.starts_with("-") and not next.trim_chars("-").is_empty() { return true }
-    if has_subcommand(scripts, name, next.trim_end_chars(closing_marks)) { return true }
-  }
-
-  false
-}
-
-fn has_subcommand(scripts: Catalog, path: Str, name: Str) -> Bool {
-  scripts.find(path).any(
-    index => scripts.scripts[index].reading is :understood(parser)
-      and parser.subcommand_names().has(name)
-  )
 }

@@ -38,6 +38,11 @@ test "prose, output and other commands aren't examples" {
     "captions.py restarts the encoder.",
     "if captions.py hangs or",
     "- captions.py - the encoder",
+    "Run captions.py again if it hangs.",
+    "See how captions.py takes --channel.",
+    "Restart captions.py before the news, but without --force.",
+    "```\nchmod +x ./captions.py  # captions.py has to be executable\n```",
+    "```\n  File \"/opt/captions.py\", line 3, in <module>\n```",
     "```\nless captions.py\nusage: captions.py [-h]\ncaptions.py: error: --x\n```",
   )
 
@@ -51,6 +56,10 @@ test "a command among other words is noticed, but isn't clear" {
     "captions.py --force is dangerous.",
     "```\nSTATE=$(captions.py status)\n```",
     "```\nretry 3 captions.py status\n```",
+    "```\n0 4 * * * /opt/router.py\n```",
+    "```\nExecStart=/opt/router.py backup\n```",
+    "Then type router.py backup and wait.",
+    "Then **captions.py** –force will do it.",
     "```\ncaptions.py\u{a0}status\n```",
   )
 

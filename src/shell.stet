@@ -20,17 +20,30 @@ const digits = ascii_set("0123456789")
 const redirection_signs = ascii_set("<>&|")
 
 pub fn split(line: Str) -> List<SimpleCommand> {
-  var lexer = Lexer { input: scan.new(line), line }, commands = List<SimpleCommand>()
-  loop {
-    lexer.input.skip_while(between_commands)
-    if lexer.input.peek_byte() is none | some('#') { return commands }
-    commands.push(lexer.command())
-  }
+  var lexer = Lexer { input: scan.new(line), line }
+  lexer.commands()
+}
+
+// What follows the # that `split` stops at.
+pub fn comment_of(line: Str) -> Text? {
+  if not line.has('#') { return none }
+  var lexer = Lexer { input: scan.new(line), line }
+  _ = lexer.commands()
+  "{try lexer.rest().strip_prefix("#")}"
 }
 
 type Lexer { input: scan.Scanner, line: Str, has_open_quote: Bool = false }
 
 fn Lexer.rest(self) -> Str { @line[@input.offset()..] }
+
+fn Lexer.commands(edit self) -> List<SimpleCommand> {
+  var commands = List<SimpleCommand>()
+  loop {
+    @input.skip_while(between_commands)
+    if @input.peek_byte() is none | some('#') { return commands }
+    commands.push(@command())
+  }
+}
 
 fn Lexer.command(edit self) -> SimpleCommand {
   start = @input.offset()

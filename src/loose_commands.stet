@@ -1,0 +1,128 @@
+// Notices a command that stands among other words, where it can't be picked out and judged. A false
+// alarm only leaves a line unverified, but a command that's missed lets the all-clear through.
+import ./catalog { Catalog }
+
+const quote_marks = ascii_set("\"'*_`")
+const opening_marks = ascii_set("\"'*_`([#")
+const closing_marks = ascii_set("\"'*_`)].,:!?")
+
+// In code, a script's name counts unless there's reason to think that it isn't being run.
+pub fn is_in_code(text: Str, scripts: Catalog) -> Bool {
+  if is_in_prose(text, scripts) { return true }
+  var is_only_named = false
+  for word in words_of(text) {
+    if word is ";" | "&&" { is_only_named = false }
+    if handles_files(catalog.file_name(word)) or word == "usage:" { is_only_named = true }
+    name = bare(word)
+    if not (is_only_named or ends_clause(word))
+        and looks_like_file(name)
+        and not scripts.find(name).is_empty() {
+      return true
+    }
+  }
+
+  false
+}
+
+// In prose, it takes a sign that the script is being run, before its name or after it.
+pub fn is_in_prose(text: Str, scripts: Catalog) -> Bool {
+  words = words_of(text)
+  for at, word in words {
+    (name, before) = (bare(word), words[..at])
+    if is_run_by_python(before, name, scripts) { return true }
+    if not scripts.is_script_name(name) { continue }
+    arguments = if ends_clause(word) { words[..0] } else { leading_arguments(words[at + 1..]) }
+    if arguments.first() is some(first) and is_option(first) { return true }
+
+    // Without a folder or an extension, as in "the captions restart", it's likely just a word.
+    if not looks_like_file(name) { continue }
+    previous = bare(before.last() else "").lower_ascii()
+    if previous == "&&" or catalog.is_surely_launcher(previous) { return true }
+    if name.starts_with("./") and not is_after_file_handler(before) { return true }
+    first = arguments.first() else continue
+    if previous is "run" | "rerun" | "type" | "enter" | "execute" | "try" | "use" | "$"
+        or arguments.any(argument => is_option(argument))
+        or is_first_word_of(scripts, name, bare(first)) {
+      return true
+    }
+  }
+
+  false
+}
+
+// Markup becomes a space. Whatever may start another command becomes a word, either ; or &&.
+fn words_of(text: Str) -> List<Text> {
+  var plain = text.replace("“", "\"").replace("”", "\"")
+  for mark in ["\u{a0}", "<", ">"] { plain = plain.replace(mark, " ") }
+  for mark in [";", "|", "](", "`"] { plain = plain.replace(mark, " ; ") }
+  for mark in ["&&", "$("] { plain = plain.replace(mark, " && ") }
+  plain.words().map(word => "{word}")
+}
+
+// A setting such as ExecStart=ticker.py is left with its value.
+fn bare(word: Str) -> Str {
+  (word.cut_last('=').1 else word).trim_start_chars(opening_marks).trim_end_chars(closing_marks)
+}
+
+fn looks_like_file(name: Str) -> Bool { name.has('.') or name.has('/') }
+
+fn ends_clause(word: Str) -> Bool {
+  word.trim_end_chars(quote_marks) != word.trim_end_chars(closing_marks)
+}
+
+// A word processor may have changed its dashes. Brackets, as in [-h], belong to a usage message.
+fn is_option(word: Str) -> Bool {
+  plain = word.trim_start_chars(quote_marks).replace("–", "-").replace("—", "-")
+  plain.starts_with("-") and not plain.trim_chars("-").is_empty()
+}
+
+// The words up to where the sentence plainly goes on, or ends.
+fn leading_arguments(words: [Text]) -> [Text] {
+  for at, word in words {
+    if word is ";" | "&&" or word.starts_with("[") or is_linking_word(word) { return words[..at] }
+    if ends_clause(word) { return words[..at + 1] }
+  }
+
+  words
+}
+
+fn is_linking_word(word: Str) -> Bool {
+  bare(word) is "a" | "an" | "the" | "its" | "and" | "or" | "but" | "if" | "when" | "again"
+    | "first" | "to" | "for" | "from" | "in" | "on" | "as" | "with" | "without" | "is" | "has"
+    | "can" | "will" | "takes" | "needs" | "requires" | "accepts" | "expects" | "uses" | "-" | "–"
+    | "—"
+}
+
+fn is_run_by_python(before: [Text], name: Str, scripts: Catalog) -> Bool {
+  is_module = before.last() is some("-m")
+  is_script = if is_module {
+    not scripts.find(catalog.module_path(name)).is_empty()
+  } else {
+    scripts.is_script_name(name)
+  }
+
+  is_script
+    and before.last_where(word => not word.starts_with("-")) is some(program)
+    and catalog.is_python(bare(program))
+}
+
+fn is_after_file_handler(before: [Text]) -> Bool {
+  before.last_where(word => word is ";" | "&&" or handles_files(word)) is some(word)
+    and handles_files(word)
+}
+
+// These programs do something with a script's file or its process, and don't run it.
+fn handles_files(program: Str) -> Bool {
+  program is "cat" | "less" | "more" | "head" | "tail" | "grep" | "diff" | "ls" | "which" | "git"
+    | "vi" | "vim" | "nano" | "cp" | "scp" | "mv" | "rm" | "ln" | "chmod" | "chown" | "pgrep"
+    | "pkill" | "killall"
+}
+
+// Whether the word is one of the script's subcommands, or a choice for its first positional.
+fn is_first_word_of(scripts: Catalog, path: Str, word: Str) -> Bool {
+  scripts.find(path).any(index => {
+    :understood(parser) = scripts.scripts[index].reading else return false
+    parser.subcommand_names().has(word)
+      or (parser.positionals.first()?.accepts is some(:text_in(choices)) and choices.has(word))
+  })
+}
