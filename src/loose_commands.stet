@@ -37,8 +37,13 @@ pub fn is_in_prose(text: Str, scripts: Catalog) -> Bool {
     // Without a folder or an extension, as in "the captions restart", it's likely just a word.
     if not looks_like_file(name) { continue }
     previous = bare(before.last() else "").lower_ascii()
-    if previous == "&&" or catalog.is_surely_launcher(previous) { return true }
-    if name.starts_with("./") and not is_after_file_handler(before) { return true }
+    if previous == "&&" { return true }
+    lead = trailing_words(before)
+    if lead.any(earlier => handles_files(bare(earlier))) { continue }
+    if name.starts_with("./") or lead.any(earlier => catalog.is_surely_launcher(bare(earlier))) {
+      return true
+    }
+
     first = arguments.first() else continue
     if previous is "run" | "rerun" | "type" | "enter" | "execute" | "try" | "use" | "$"
         or arguments.any(argument => is_option(argument))
@@ -50,9 +55,13 @@ pub fn is_in_prose(text: Str, scripts: Catalog) -> Bool {
   false
 }
 
-// Markup becomes a space. Whatever may start another command becomes a word, either ; or &&.
+// Whatever may start or end a command becomes a word of its own: a prompt, ; or &&.
 fn words_of(text: Str) -> List<Text> {
   var plain = text.replace("“", "\"").replace("”", "\"")
+  for tag in ["code", "kbd", "pre"] {
+    plain = plain.replace("<{tag}>", " $ ").replace("</{tag}>", " ; ")
+  }
+
   for mark in ["\u{a0}", "<", ">"] { plain = plain.replace(mark, " ") }
   for mark in [";", "|", "](", "`"] { plain = plain.replace(mark, " ; ") }
   for mark in ["&&", "$("] { plain = plain.replace(mark, " && ") }
@@ -71,7 +80,7 @@ fn ends_clause(word: Str) -> Bool {
 }
 
 // A word processor may have changed its dashes. Brackets, as in [-h], belong to a usage message.
-fn is_option(word: Str) -> Bool {
+pub fn is_option(word: Str) -> Bool {
   plain = word.trim_start_chars(quote_marks).replace("–", "-").replace("—", "-")
   plain.starts_with("-") and not plain.trim_chars("-").is_empty()
 }
@@ -84,6 +93,14 @@ fn leading_arguments(words: [Text]) -> [Text] {
   }
 
   words
+}
+
+// The same, looking back.
+fn trailing_words(words: [Text]) -> [Text] {
+  stop = words.find_last_where(
+    word => word is ";" | "&&" or is_linking_word(word) or ends_clause(word)
+  ) else return words
+  words[stop + 1..]
 }
 
 fn is_linking_word(word: Str) -> Bool {
@@ -104,11 +121,6 @@ fn is_run_by_python(before: [Text], name: Str, scripts: Catalog) -> Bool {
   is_script
     and before.last_where(word => not word.starts_with("-")) is some(program)
     and catalog.is_python(bare(program))
-}
-
-fn is_after_file_handler(before: [Text]) -> Bool {
-  before.last_where(word => word is ";" | "&&" or handles_files(word)) is some(word)
-    and handles_files(word)
 }
 
 // These programs do something with a script's file or its process, and don't run it.

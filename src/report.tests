@@ -44,13 +44,28 @@ table ShellLine  | text: Str                               | is_clear: Bool {
   in_host        | `ssh $(@) "captions.py status"`         | false
 }
 
-table Layout   | text: Str                              | is_clear: Bool {
-  fenced       | "```sh\n@\n```"                        | true
-  quoted_fence | "> ~~~\r\n> ops@playout:~$ @\r\n> ~~~" | true
-  prompt       | "$ @"                                  | true
-  inline       | "Then run `@`, and wait."              | true
-  table_cell   | "| Frozen | ``@`` |"                   | true
-  heading      | "## `@`"                               | true
+table Layout       | text: Str                                    | is_clear: Bool {
+  fenced           | "```sh\n@\n```"                              | true
+  quoted_fence     | "> ~~~\r\n> ops@playout:~$ @\r\n> ~~~"       | true
+  prompt           | "$ @"                                        | true
+  inline           | "Then run `@`, and wait."                    | true
+  table_cell       | "| Frozen | ``@`` |"                         | true
+  heading          | "## `@`"                                     | true
+  nested_fence     | "````\n```sh\n@\n```\n````"                  | true
+  unclosed_fence   | "```\nls\n```sh\n@\n```"                     | true
+  listed_prompt    | "- $ @"                                      | true
+  continued        | "```\ntrue && \\\n  @\n```"                  | true
+  after_comment    | "```\n# Look in C:\\TV\\\n@\n```"            | true
+  after_hard_break | "Do this\\\n$ @"                             | true
+  old_mac_lines    | "```\rcaptions.py --studio A status\r@\r```" | true
+  indented         | "    @"                                      | false
+  sentence         | "Then run @ and wait."                       | false
+  quoted           | "Type “@”."                                  | false
+  bold             | "1. Run **@**"                               | false
+  html             | "<p>Run <code>@</code></p>"                  | false
+  link             | "Run [@](wiki)"                              | false
+  on_fence_line    | "~~~ @\n~~~"                                 | false
+  after_stray_tick | "Don`t wait.\nRun `@` now."                  | false
 }
 
 data Step { command: StaleCommand, line: ShellLine, layout: Layout }
@@ -69,7 +84,7 @@ fn expect_verdict_for_each(steps: [Step], scripts: Catalog) {
       finding => start <= finding.example.line < end and finding.verdict is not :current
     )
 
-    expect (step.text(), noticed.size) == (step.text(), 1)
+    expect noticed.size == 1
     if step.line.is_clear and step.layout.is_clear {
       expect noticed[0].verdict is :stale(_) and noticed[0].example.text.contains(step.command.text)
     }
@@ -79,16 +94,63 @@ fn expect_verdict_for_each(steps: [Step], scripts: Catalog) {
 }
 
 test "a stale command gets a verdict, however it's laid out" {
-  scripts = station()
-  for layout in Layout.all {
-    for line in ShellLine.all {
-      for command in StaleCommand.all {
-        expect_verdict_for_each([Step { command, line, layout }], scripts)
-      }
-    }
+  step = Step {
+    command: each(StaleCommand.all),
+    line: each(ShellLine.all),
+    layout: each(Layout.all),
   }
+
+  expect_verdict_for_each([step], station())
 }
 
 test "no step of a runbook hides the ones after it" (steps: List<Step>) {
   expect_verdict_for_each(steps, station())
+}
+
+test "a command in backticks is whole however narrowly it's wrapped" {
+  scripts = station()
+  for command in StaleCommand.all {
+    for width in 1..60 {
+      text = wrapped("Then run `sudo -E {command.text}` now.", width)
+      expect check(text, scripts).findings.map(finding => finding.example.text)
+        == ["sudo -E {command.text}"]
+    }
+  }
+}
+
+test "a command in a sentence is noticed wherever the line breaks" {
+  scripts = station()
+  for command in StaleCommand.all {
+    words = "Then run {command.text} now.".words().map(word => "{word}")
+    for at in 1..words.size {
+      text = "{words[..at].join(" ")}\n{words[at..].join(" ")}"
+      expect check(text, scripts).findings.size == 1
+    }
+  }
+}
+
+test "the start of a command that was cut short isn't called current" {
+  text = each(
+    "Then run\ncaptions.py status\n--verbose and wait.",
+    "Then run `captions.py status\n\n--verbose` and wait.",
+    "Then run `captions.py --studio A\nstatus\nnow` and wait.",
+  )
+
+  expect check(text, station()).findings.map(finding => finding.verdict is :current) == [false]
+}
+
+fn wrapped(paragraph: Str, width: Int) -> Text {
+  var text = "", start = 0
+  for word in paragraph.words() {
+    if text.size - start + word.size >= width and not text.is_empty() {
+      text.add("\n")
+      start = text.size
+    } else if not text.is_empty() {
+      text.add(" ")
+    }
+
+    text.add(word)
+  }
+
+  text
 }

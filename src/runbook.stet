@@ -10,7 +10,7 @@ pub data Example {
 }
 
 pub fn examples(runbook: Str, scripts: Catalog) -> List<Example> {
-  lines_of(runbook).flat_map(line => examples_on(line, scripts))
+  lines_of(runbook, scripts).flat_map(line => examples_on(line, scripts))
 }
 
 // What lies between two headings: the scripts that it names, and the options in its prose.
@@ -20,7 +20,7 @@ const around_names = ascii_set(" \t\"'`()[]<>*|,;:!?=/")
 
 pub fn sections(runbook: Str, scripts: Catalog) -> List<Section> {
   var found: List<Section> = [Section {}]
-  for line in lines_of(runbook) {
+  for line in lines_of(runbook, scripts) {
     if line.is_heading() { found.push(Section {}) }
     edit section = found[found.size - 1]
     section.file_names.extend(names_in(line.text).filter(name => scripts.is_script_name(name)))
@@ -39,22 +39,32 @@ fn names_in(text: Str) -> List<Text> {
 }
 
 // A line, joined with those that continue it.
-data Line { number: Int, text: Text, is_fenced: Bool, quote_marks: Text }
+data Line {
+  number: Int,
+  text: Text,
+  margin: Text,
+  is_fenced: Bool,
+  is_doubtful: Bool = false,  // It may be one command that was wrapped, or else two lines.
+}
 
-const margin = ascii_set(" \t>")
+const margin_marks = ascii_set(" \t>")
 const backtick_or_tilde = ascii_set("`~")
 const list_number = ascii_set("0123456789")
 
-fn lines_of(runbook: Str) -> List<Line> {
+fn lines_of(runbook: Str, scripts: Catalog) -> List<Line> {
   var lines = List<Line>(), fence: Str? = none, can_continue = false
-  for index, whole_line in runbook.trim_prefix("\u{feff}").lines() {
-    text = whole_line.trim_start_chars(margin)
-    if fence_mark(text) is some(mark) and mark.starts_with(fence else "") {
+  plain = runbook.trim_prefix("\u{feff}").replace("\r\n", "\n").replace("\r", "\n")
+  for index, whole_line in plain.lines() {
+    text = whole_line.trim_start_chars(margin_marks)
+    margin = whole_line.trim_suffix(text)
+    line = Line { number: index + 1, text, margin, is_fenced: fence is not none }
+    if fence_mark(text) is some((mark, rest))
+        and (fence is none or (mark.starts_with(fence else "") and rest.is_empty())) {
       fence = if fence is none { mark } else { none }
       can_continue = false
-    } else if not (can_continue and lines[lines.size - 1].continue_with(whole_line)) {
-      quote_marks = whole_line.trim_suffix(text).trim_end()
-      lines.push(Line { number: index + 1, text, is_fenced: fence is not none, quote_marks })
+      if not is_python_label(rest) { lines.push(Line { ..line, text: rest }) }
+    } else if not (can_continue and lines[lines.size - 1].continue_with(line, scripts)) {
+      lines.push(line)
       can_continue = true
     }
   }
@@ -62,30 +72,80 @@ fn lines_of(runbook: Str) -> List<Line> {
   lines
 }
 
-fn fence_mark(line: Str) -> Str? {
+// Returns the mark, and the rest of its line.
+fn fence_mark(line: Str) -> (Str, Str)? {
   text = without_marker(line)
   if not (text.starts_with("```") or text.starts_with("~~~")) { return none }
   length = text.bytes.skip(0, backtick_or_tilde)
-  if text[length..].has('`') { none } else { text[..length] }
+  if text[length..].has('`') { none } else { (text[..length], text[length..].trim()) }
 }
 
-// Joins the next line on after a backslash, or if inline code was wrapped across the two.
-fn Line.continue_with(edit self, whole_line: Str) -> Bool {
-  next = whole_line.trim_prefix(@quote_marks)
+// After a fence's mark, `python ticker.py` names a listing.
+fn is_python_label(text: Str) -> Bool {
+  text.words().first() is some("python" | "py") and not text.contains(" -")
+}
+
+// Joins the next line on after a backslash, or if a command was wrapped across the two.
+fn Line.continue_with(edit self, next: Line, scripts: Catalog) -> Bool {
+  unquoted = "{next.margin.trim_prefix(@margin.trim_end())}{next.text}"
   if @text.ends_with("\\") {
+    // In prose or a comment, a backslash may only break the line, or end a folder's name.
+    if not (examples_on(next, scripts).is_empty() or @may_be_code(scripts)) { return false }
     _ = @text.pop()
 
     // A > here is a redirection, except in a transcript, where it's the shell's second prompt.
-    rest = if @text.starts_with("$ ") { next.trim_prefix(">") } else { next }
+    rest = if @text.starts_with("$ ") { unquoted.trim_prefix(">") } else { unquoted[..] }
     if rest != rest.trim_start() and not @text.ends_with(" ") { @text.push(' ') }
     @text.add(rest.trim_start())
-  } else if not @is_fenced and next.has('`') and @text.count("`") % 2 == 1 {
-    @text.add(" {next}")
-  } else {
-    return false
+    return true
   }
 
-  true
+  if @is_fenced or next.text.is_blank() { return false }
+  is_wrapped = if has_open_backtick(@text) {
+    next.text.has('`') or begins_as_command(last_piece(@text), scripts)
+  } else if is_code(self, scripts) {
+    is_continued = not @has_prompt() and next.margin == @margin and next.begins_with_option()
+    if is_continued { @is_doubtful = true }
+    is_continued
+  } else {
+    @has_command_running_into(next, scripts)
+  }
+
+  if is_wrapped { @text.add(" {unquoted}") }
+  is_wrapped
+}
+
+fn Line.may_be_code(self, scripts: Catalog) -> Bool {
+  is_code(self, scripts) or begins_as_command(without_marker(@text), scripts)
+}
+
+// For prose: whether a command shows when the lines are read together, or goes on in the next.
+fn Line.has_command_running_into(self, next: Line, scripts: Catalog) -> Bool {
+  (tail, head) = (last_piece(@text), next.text.cut('`').0)
+  not (@is_heading() or is_bare_name(without_marker(@text)) or without_marker(head) != head)
+    and loose_commands.is_in_prose("{tail} {head}", scripts)
+    and not (loose_commands.is_in_prose(head, scripts) or is_code(next, scripts))
+    and (next.begins_with_option() or not loose_commands.is_in_prose(tail, scripts))
+}
+
+fn Line.begins_with_option(self) -> Bool {
+  @text.words().first() is some(word) and word.starts_with("-") and loose_commands.is_option(word)
+}
+
+fn Line.has_prompt(self) -> Bool {
+  @text.trim_suffix(without_marker(@text)).trim_end().ends_with("$")
+}
+
+fn has_open_backtick(text: Str) -> Bool { text.count("`") % 2 == 1 }
+
+fn last_piece(text: Str) -> Str { text.cut_last('`').1 else text }
+
+fn begins_as_command(text: Str, scripts: Catalog) -> Bool {
+  text.words().first() is some(word) and (word == "cd" or is_program(word, scripts))
+}
+
+fn is_program(word: Str, scripts: Catalog) -> Bool {
+  scripts.is_script_name(word) or catalog.is_surely_launcher(word)
 }
 
 // Removes a bullet, a step's number, the # of a heading or a comment, and a shell's prompt.
@@ -106,7 +166,9 @@ fn is_marker(word: Str) -> Bool {
 
 fn examples_on(line: Line, scripts: Catalog) -> List<Example> {
   text = without_marker(line.text)
-  if is_code(line, scripts) {
+  if line.is_doubtful {
+    [Example { line: line.number, text, is_clear: false }]
+  } else if is_code(line, scripts) {
     examples_in_code(line.number, text, scripts)
   } else {
     examples_in_prose(line.number, text, scripts)
@@ -114,8 +176,18 @@ fn examples_on(line: Line, scripts: Catalog) -> List<Example> {
 }
 
 fn examples_in_prose(line: Int, text: Str, scripts: Catalog) -> List<Example> {
+  marked = text.replace("``", "`")
+
+  // With a backtick missing, there's no telling which pieces are code or where a command ends.
+  if has_open_backtick(marked)
+      and marked.split('`').any(
+        piece => not is_bare_name(piece) and not examples_in_code(line, piece, scripts).is_empty()
+      ) {
+    return [Example { line, text: text.trim(), is_clear: false }]
+  }
+
   var found = List<Example>()
-  for index, piece in text.replace("``", "`").split('`').list() {
+  for index, piece in marked.split('`').list() {
     if index % 2 == 1 {
       if not is_bare_name(piece) {
         found.append(examples_in_code(line, without_marker(piece), scripts))
@@ -133,14 +205,15 @@ fn examples_in_prose(line: Int, text: Str, scripts: Catalog) -> List<Example> {
 fn is_code(line: Line, scripts: Catalog) -> Bool {
   if line.is_fenced and not line.text.starts_with("#") { return true }
   if line.is_heading() { return false }
-  if line.text.starts_with("$ ") { return true }
+  if line.has_prompt() { return true }
   text = without_marker(line.text)
   commands = shell.split(text)
   first = commands.first_where(command => command.words.first()?.text != "cd") else return false
   if scripts.invocation(first.words) is none and inner_line(first) is none { return false }
-  program = first.words[0].text
-  begins_as_command = scripts.is_script_name(program) or catalog.is_surely_launcher(program)
-  begins_as_command and not text.has('`') and not is_bare_name(text) and not is_sentence(first)
+  is_program(first.words[0].text, scripts)
+    and not text.has('`')
+    and not is_bare_name(text)
+    and not is_sentence(first)
 }
 
 fn Line.is_heading(self) -> Bool { not @is_fenced and @text.starts_with("#") }

@@ -39,6 +39,8 @@ test "prose, output and other commands aren't examples" {
     "if captions.py hangs or",
     "- captions.py - the encoder",
     "Run captions.py again if it hangs.",
+    "```python captions.py\nimport argparse\n```",
+    "captions.py\n--channel  the one on air",
     "See how captions.py takes --channel.",
     "Restart captions.py before the news, but without --force.",
     "```\nchmod +x ./captions.py  # captions.py has to be executable\n```",
