@@ -41,6 +41,8 @@ table ShellLine  | text: Str                               | is_clear: Bool {
   in_comment     | "captions.py status  # or else run @"   | false
   in_assignment  | "STATE=$(@) captions.py status"         | false
   in_redirection | `captions.py status > "$(@)"`           | false
+  retried        | `retry 3 @ -c "two words"`              | false
+  in_process     | "captions.py status > >(@)"             | false
   in_host        | `ssh $(@) "captions.py status"`         | false
 }
 

@@ -245,7 +245,8 @@ fn examples_in_command(line: Int, command: SimpleCommand, scripts: Catalog) -> L
   if (invocation is none or invocation?.at == command.words.size - 1)
       and inner_line(command) is some(inner) {
     found = examples_in_code(line, inner, scripts)
-    unread = substitutions(command.text[..command.words[command.words.size - 1].start])
+    quoted = command.words[command.words.size - 1]
+    unread = "{command.text[..quoted.start]}{command.text[quoted.end..]}"
   } else if invocation is not none {
     found.push(Example { line, text: command.text })
     unread = substitutions(command.text)
@@ -258,10 +259,13 @@ fn examples_in_command(line: Int, command: SimpleCommand, scripts: Catalog) -> L
   found
 }
 
-// What's inside each $(…) or `…`.
+// What's inside each $(…), <(…) or `…`.
 fn substitutions(text: Str) -> Text {
   var inside = ""
-  for rest in text.split_text("$(").list()[1..] { inside.add("$({rest.cut(')').0} ") }
+  for rest in text.replace("<(", "$(").replace(">(", "$(").split_text("$(").list()[1..] {
+    inside.add("$({rest.cut(')').0} ")
+  }
+
   for index, piece in text.split('`').list() {
     if index % 2 == 1 { inside.add("$({piece} ") }
   }

@@ -32,6 +32,14 @@ pub fn comment_of(line: Str) -> Text? {
   "{try lexer.rest().strip_prefix("#")}"
 }
 
+// Whether a shell would read the text as something other than that one word.
+pub fn needs_quotes(text: Str) -> Bool {
+  not (split(text) is [command]
+    and command.words is [word]
+    and word.text == text
+    and word.kind is :literal)
+}
+
 type Lexer { input: scan.Scanner, line: Str, has_open_quote: Bool = false }
 
 fn Lexer.rest(self) -> Str { @line[@input.offset()..] }
@@ -69,10 +77,13 @@ fn Lexer.command(edit self) -> SimpleCommand {
 
 fn starts_redirection(text: Str) -> Bool {
   sign = text.trim_start_chars(digits)
+  if starts_process_substitution(sign) { return false }
   text.starts_with("&>")
     or sign.starts_with(">")
     or (sign.starts_with("<") and leading_placeholder(sign) is none)
 }
+
+fn starts_process_substitution(text: Str) -> Bool { text.bytes is ['<' | '>', '(', ..] }
 
 fn leading_placeholder(text: Str) -> Text? {
   (name, some(_)) = (try text.strip_prefix("<")).cut('>') else return none
@@ -85,7 +96,7 @@ fn leading_placeholder(text: Str) -> Text? {
 fn Lexer.word(edit self, command_start: Int) -> Word {
   var word = Word { text: "", start: @input.offset() - command_start, end: 0 }
   while @input.peek_byte() is some(byte) {
-    if @eat_placeholder(edit word) or @eat_substitution(edit word) { continue }
+    if @eat_substitution(edit word) or @eat_placeholder(edit word) { continue }
     if word_ends.has(byte) { break }
     if byte is '\'' | '"' {
       @quoted(edit word, if byte == '"' { "\"" } else { "'" })
@@ -106,7 +117,7 @@ fn Lexer.quoted(edit self, edit word: Word, quote: Str) {
   _ = @input.eat(quote)
   while not @input.eat(quote) {
     if quote == "\"" {
-      if @eat_substitution(edit word) { continue }
+      if not starts_process_substitution(@rest()) and @eat_substitution(edit word) { continue }
       if @rest().bytes is ['\\', '$' | '`' | '"' | '\\', ..] { _ = @input.eat("\\") }
     }
 
@@ -132,10 +143,10 @@ fn Lexer.eat_placeholder(edit self, edit word: Word) -> Bool {
   @input.eat(placeholder)
 }
 
-// Keeps the start of $NAME, or all of $(command) or `command`, as it's written.
+// Keeps the start of $NAME, or all of $(command), <(command) or `command`, as it's written.
 fn Lexer.eat_substitution(edit self, edit word: Word) -> Bool {
   start = @input.offset()
-  if @input.eat("$(") {
+  if @input.eat("$(") or @input.eat("<(") or @input.eat(">(") {
     var depth = 1
     while depth > 0 and @input.next() is some(character) {
       if character == '(' { depth += 1 } else if character == ')' { depth -= 1 }

@@ -29,6 +29,11 @@ test "placeholders and expansions are told from literal words" {
   expect words_of("a $(b $(c) | d) e") == [["a", "$(b $(c) | d)", "e"]]
 }
 
+test "a process substitution is a word, and doesn't end its command" {
+  expect words_of("a <(b | c) d > >(tee log) e") == [["a", "<(b | c)", "d", "e"]]
+  expect kind_of("<(b)") == :expansion and kind_of(`"a >(b)"`) == :literal
+}
+
 test "a quote that's left open is noticed" {
   expect split("a; b 'c").map(command => command.has_open_quote) == [false, true]
 }

@@ -28,11 +28,12 @@ pub fn judge(scripts: Catalog, text: Str) -> Verdict {
   [command] = commands else return :unverified("it isn't a single command")
   if command.has_open_quote { return :unverified("a quote isn't closed on this line") }
   invocation = scripts.invocation(command.words) else return :unverified("it runs no script")
-  judge_invocation(scripts, invocation.path, command.words[invocation.at..])
+  doubt = relay_doubt(command.words[..invocation.at], command.words[invocation.at + 1..])
+  judge_invocation(scripts, invocation.path, command.words[invocation.at..], doubt)
 }
 
 // `words` begins with the script's name.
-fn judge_invocation(scripts: Catalog, path: Str, words: [Word]) -> Verdict {
+fn judge_invocation(scripts: Catalog, path: Str, words: [Word], doubt: Text?) -> Verdict {
   require words.size > 0
 
   // A command is current only if it names just one script, whose options are known.
@@ -43,14 +44,14 @@ fn judge_invocation(scripts: Catalog, path: Str, words: [Word]) -> Verdict {
   }
 
   match scripts.find(path) {
-    [index] => judge_words(scripts.scripts[index].reading, words)
+    [index] => judge_words(scripts.scripts[index].reading, words, doubt)
     [] if words[0].kind is :literal => :stale(:unknown_script(words[0], scripts.file_names()))
     [] => :unverified("the script {path} isn't spelled out")
     else => :unverified("several scripts are named {catalog.file_name(path)}")
   }
 }
 
-fn judge_words(reading: Reading, words: [Word]) -> Verdict {
+fn judge_words(reading: Reading, words: [Word], earlier_doubt: Text?) -> Verdict {
   require words.size > 0
 
   // Nothing is called current or stale unless its script's options are known.
@@ -71,21 +72,25 @@ fn judge_words(reading: Reading, words: [Word]) -> Verdict {
     :no_parser => return :unverified("no argparse parser was found in {words[0].text}")
   }
 
+  shell_doubt = expansion_doubt(words[1..]) else earlier_doubt
   found = matching.check(parser, words) catch problem {
     is_certain =
       problem is :unknown_option(word, _, _) | :ambiguous_option(word, _) and word.kind is :literal
-    if not is_certain and expansion_doubt(words[1..]) is some(doubt) { return :unverified(doubt) }
+    if not is_certain and shell_doubt is some(doubt) { return :unverified(doubt) }
     return :stale(problem)
   }
 
-  if (expansion_doubt(words[1..]) else found.doubt) is some(doubt) {
-    :unverified(doubt)
-  } else {
-    :current
-  }
+  if (shell_doubt else found.doubt) is some(doubt) { :unverified(doubt) } else { :current }
 }
 
 fn expansion_doubt(arguments: [Word]) -> Text? {
   word = try arguments.first_where(each => each.kind is :expansion)
   "{word.text} may stand for any number of words"
+}
+
+// ssh and watch join their words and give them to another shell, so one layer of quotes is lost.
+fn relay_doubt(launchers: [Word], arguments: [Word]) -> Text? {
+  relay = try launchers.first_where(word => catalog.file_name(word.text) is "ssh" | "watch")
+  word = try arguments.first_where(each => each.kind is :literal and shell.needs_quotes(each.text))
+  "{relay.text} passes \"{word.text}\" on to another shell without its quotes"
 }

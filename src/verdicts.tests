@@ -28,3 +28,12 @@ test "what the shell or the script's own code decides is unverified" {
 test "a variable doesn't hide an option that's gone" {
   expect verdict("captions.py restart -c $N --hard") is :stale(:unknown_option(_, _, _))
 }
+
+test "a word that a second shell would split or drop is unverified" {
+  launcher = each("ssh playout", "sudo watch -n 5")
+  studio = each(`"Studio A"`, "''", "'A;B'", "'$A'")
+  expect verdict("captions.py --studio {studio} status") == :current
+  expect verdict("{launcher} captions.py --studio {studio} status") is :unverified(_)
+  expect verdict("{launcher} captions.py --studio 'A' status") == :current
+  expect verdict("{launcher} captions.py --room {studio} status") is :stale(_)
+}
