@@ -40,4 +40,5 @@
 
 ### Explanations
 - Prose explains an option only for the scripts named under the same heading. A section that names none goes on from the one before, and those before any script is named speak for all.
+- A heading begins with `#`, or is underlined with `===` or `---`. Text in backticks explains an option only if it begins with one, so `grep -c error` doesn't explain `-c`.
 - The options in a required exclusive group count as required. Positionals aren't listed, nor are the options of unverified scripts.

@@ -9,6 +9,7 @@ test "prose about a script explains its option, by any of its names" {
   text = each(
     "Every script takes **--channel**.\n# Captions\n./captions.py status",
     "# Captions\n./captions.py status\n| `-c N` | the channel on air |",
+    "captions.py needs --channel for the one on air.",
     "# captions.py\n## Options\nSet --channel=4 for the main service.",
   )
 
@@ -22,6 +23,10 @@ test "an example, a longer name or another script's section explains nothing" {
     "Run `captions.py reboot --channel 4`.",
     "If it's stuck, run captions.py restart --channel 4 and wait.",
     "Give captions.py a --channel-name.",
+    "If captions.py hangs, try `grep -c error log`.",
+    "If it's stuck, run captions.py reboot --channel 4 and wait.",
+    "# captions.py\n# Router\n$ python -m router\n--channel is the input.",
+    "captions.py\n===\n\nrouter.py\n===\n\n--channel is the input.",
     "# captions.py\n# router.py\n## Options\n--channel is the input.",
   )
 

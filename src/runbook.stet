@@ -20,15 +20,39 @@ const around_names = ascii_set(" \t\"'`()[]<>*|,;:!?=/")
 
 pub fn sections(runbook: Str, scripts: Catalog) -> List<Section> {
   var found: List<Section> = [Section {}]
-  for line in lines_of(runbook, scripts) {
-    if line.is_heading() { found.push(Section {}) }
-    edit section = found[found.size - 1]
-    section.file_names.extend(names_in(line.text).filter(name => scripts.is_script_name(name)))
-    if is_code(line, scripts) { continue }
-    for piece in line.text.split('`') {
-      if not examples_in_code(line.number, piece, scripts).is_empty() { continue }
-      section.options.extend(names_in(piece).filter(name => name.starts_with("-")))
+  lines = lines_of(runbook, scripts)
+  for at, line in lines {
+    if line.is_heading() or (lines.get(at + 1) is some(next) and next.underlines(line)) {
+      found.push(Section {})
     }
+
+    edit section = found[found.size - 1]
+    section.file_names.extend(scripts_named(line.text, scripts))
+    if line.is_doubtful or is_code(line, scripts) { continue }
+    for index, piece in line.text.replace("``", "`").split('`').list() {
+      // In backticks, `--channel N` mentions an option, while `grep -c error` only uses one.
+      is_mention = if index % 2 == 1 {
+        piece.trim_start_chars(around_names).starts_with("-")
+      } else {
+        not loose_commands.is_in_prose(piece, scripts)
+      }
+
+      if is_mention {
+        section.options.extend(names_in(piece).filter(name => name.starts_with("-")))
+      }
+    }
+  }
+
+  found
+}
+
+fn scripts_named(text: Str, scripts: Catalog) -> List<Text> {
+  names = names_in(text)
+  var found = names.filter(name => scripts.is_script_name(name))
+  for at in 1..names.size {
+    if names[at - 1] != "-m" { continue }
+    path = catalog.module_path(names[at])
+    if not scripts.find(path).is_empty() { found.push(catalog.file_name(path)) }
   }
 
   found
@@ -217,6 +241,13 @@ fn is_code(line: Line, scripts: Catalog) -> Bool {
 }
 
 fn Line.is_heading(self) -> Bool { not @is_fenced and @text.starts_with("#") }
+
+fn Line.underlines(self, title: Line) -> Bool {
+  rule = @text.trim()
+  not (@is_fenced or title.text.is_blank())
+    and rule.size >= 3
+    and (rule.trim_chars("=").is_empty() or rule.trim_chars("-").is_empty())
+}
 
 // In prose, `ticker.py` names a file, while `./ticker.py` runs it.
 fn is_bare_name(text: Str) -> Bool { text.words().count() == 1 and not text.starts_with("./") }

@@ -43,16 +43,21 @@ def accepts(source, command):
     return True
 
 
-def check(sources, commands):
-    """Returns a Finding for each command, and the names of the unverified scripts."""
+def run_checker(sources, runbook):
+    """Returns the finished process, and the sections of its report by title."""
     Path("scripts").mkdir(exist_ok=True)
     for name, source in sources.items():
         Path("scripts", name).write_text(source)
-    Path("book").write_text("".join(f"$ {command}\n" for command in commands))
+    Path("book").write_text(runbook)
     run = subprocess.run([os.environ["PROGRAM"], "book", "scripts"], capture_output=True, text=True)
-    assert run.returncode in (1, 3) and f"\n{len(commands):,} examples: " in run.stdout, run.stderr + run.stdout[-500:]
+    assert run.returncode in (1, 3), run.stderr + run.stdout[-500:]
+    return run, dict(re.findall(r"^(\w.*)\n((?:  .*\n)+)", run.stdout, re.MULTILINE))
 
-    sections = dict(re.findall(r"^(\w.*)\n((?:  .*\n)+)", run.stdout, re.MULTILINE))
+
+def check(sources, commands):
+    """Returns a Finding for each command, and the names of the unverified scripts."""
+    run, sections = run_checker(sources, "".join(f"$ {command}\n" for command in commands))
+    assert f"\n{len(commands):,} examples: " in run.stdout, run.stdout[-500:]
     findings = [Finding("current", [])] * len(commands)
     for verdict in ["stale", "unverified"]:
         section = sections.get(f"{verdict.title()} examples", "")

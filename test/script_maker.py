@@ -11,6 +11,7 @@ VALUES = ["news", "sport", "4", "4", "07", "-1", "-2.5", "1_0", "a b", "-x y", "
 ODD_WORDS = ["--", "--ch", "--f", "--chanel", "--no-force", "-fv", "-vc4", "-fa", "--nope", "strat"]
 CHOICES = ["['news', 'sport']", "('news', 'sport')", "{'news': 1, 'sport': 2}", "sorted({'sport', 'news'})"]
 FLAGS = ["'store_true'", "'count'", "argparse.BooleanOptionalAction"]
+HELP_TEXTS = ["'what it does'", "'what it does'", "''", "None", "argparse.SUPPRESS"]
 IMPORTS = {
     "argparse.ArgumentParser": [],
     "ap.ArgumentParser": ["import argparse as ap"],
@@ -143,6 +144,7 @@ class Script:
             nargs = rng.choice([0, 0, 0, None, None, None, 1, 2, "?", "*", "+", "..."])
             keywords = {"action": rng.choice(FLAGS)} if nargs == 0 else value_keywords(nargs)
             keywords |= {"const": "4"} if nargs == "?" else {}
+            keywords |= {"help": rng.choice(HELP_TEXTS)} if chance(0.4) else {}
             keywords["required"] = str(names not in grouped and chance(0.15))
             self.add_argument("group" if names in grouped else parser, names, keywords)
             makers.append(lambda names=names, nargs=nargs: option_words(rng.choice(names), nargs))
