@@ -16,6 +16,22 @@ pub type Report {
 }
 
 pub fn check(text: Str, scripts: Catalog) -> Report {
+  // Each example that's found gets a verdict: its own, or unverified if it isn't clear.
+  claim result.findings.map(finding => finding.example) == runbook.examples(text, scripts)
+  claim every finding in result.findings { is_judged(finding, scripts) }
+
+  // No unverified script or unexplained option is left out.
+  claim every script in scripts.scripts {
+    if script.reading is :unverified(_) {
+      any listed in result.unverified_scripts { listed.path == script.path }
+    }
+  }
+
+  claim every each: Requirement {
+    result.unexplained.has(each)
+      == explanations.is_unexplained(each, runbook.sections(text, scripts), scripts.scripts)
+  }
+
   Report {
     findings: runbook.examples(text, scripts).map(example => check_example(example, scripts)),
     unverified_scripts: unverified_scripts(scripts),
@@ -23,7 +39,20 @@ pub fn check(text: Str, scripts: Catalog) -> Report {
   }
 }
 
+// Whether the verdict is the example's own, and each suggestion passes the same check.
+spec fn is_judged(finding: Finding, scripts: Catalog) -> Bool {
+  has_own_verdict = if finding.example.is_clear {
+    finding.verdict == verdicts.judge(scripts, finding.example.text)
+  } else {
+    finding.verdict is :unverified(_)
+  }
+
+  has_own_verdict
+    and finding.suggestions.all(suggestion => verdicts.judge(scripts, suggestion) is :current)
+}
+
 fn check_example(example: Example, scripts: Catalog) -> Finding {
+  claim result.example == example and is_judged(result, scripts)
   claim every suggestion in result.suggestions { verdicts.judge(scripts, suggestion) is :current }
 
   if not example.is_clear {
@@ -56,8 +85,18 @@ pub fn Report.outcome(self) -> Outcome {
     @findings.size > 0 and every finding in @findings { finding.verdict is :current }
   }
 
-  claim if any finding in @findings { finding.verdict is :stale(_) } { result is :needs_mending }
-  claim if @unexplained.size > 0 { result is :needs_mending }
+  claim if result is :all_current { @unverified_scripts.size == 0 }
+
+  // Mending is called for just when something is known to be wrong.
+  claim (result is :needs_mending)
+    == (@unexplained.size > 0 or any finding in @findings { finding.verdict is :stale(_) })
+
+  // The all-clear isn't held back without a reason.
+  claim if result is :partly_unverified {
+    @findings.size == 0
+      or @unverified_scripts.size > 0
+      or any finding in @findings { finding.verdict is :unverified(_) }
+  }
 
   if @findings.any(finding => finding.verdict is :stale(_)) { return :needs_mending }
   if not @unexplained.is_empty() { return :needs_mending }
@@ -65,6 +104,23 @@ pub fn Report.outcome(self) -> Outcome {
     or not @unverified_scripts.is_empty()
     or @findings.any(finding => finding.verdict is :unverified(_))
   if is_incomplete { :partly_unverified } else { :all_current }
+}
+
+// What someone who gets the all-clear relies on.
+pub proof fn all_clear_hides_nothing(text: Str, scripts: Catalog) {
+  claim if check(text, scripts) returns report {
+    if report.outcome() is :all_current {
+      every example in runbook.examples(text, scripts) {
+        example.is_clear and verdicts.judge(scripts, example.text) is :current
+      }
+    }
+  }
+
+  claim if check(text, scripts) returns report {
+    if report.outcome() is :all_current {
+      every script in scripts.scripts { script.reading is not :unverified(_) }
+    }
+  }
 }
 
 pub fn Report.render(self, runbook_name: Str) -> Text {

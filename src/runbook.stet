@@ -10,7 +10,24 @@ pub data Example {
 }
 
 pub fn examples(runbook: Str, scripts: Catalog) -> List<Example> {
+  // On a line of code, each command that runs a script is an example, unless it ends in a quoted
+  // line, which is searched in its turn.
+  claim every line in lines_of(runbook, scripts) {
+    if is_code(line, scripts) and not line.is_doubtful {
+      every command in shell.split(without_marker(line.text)) {
+        if runs_script_directly(command, scripts) {
+          result.has(Example { line: line.number, text: command.text })
+        }
+      }
+    }
+  }
+
   lines_of(runbook, scripts).flat_map(line => examples_on(line, scripts))
+}
+
+spec fn runs_script_directly(command: SimpleCommand, scripts: Catalog) -> Bool {
+  scripts.invocation(command.words) is some(invocation)
+    and (invocation.at < command.words.size - 1 or inner_line(command) is none)
 }
 
 // What lies between two headings: the scripts that it names, and the options in its prose.
@@ -262,12 +279,20 @@ fn is_sentence(command: SimpleCommand) -> Bool {
 }
 
 fn examples_in_code(line: Int, code: Str, scripts: Catalog) -> List<Example> {
+  claim every command in shell.split(code) {
+    if runs_script_directly(command, scripts) { result.has(Example { line, text: command.text }) }
+  }
+
   found = shell.split(code).flat_map(command => examples_in_command(line, command, scripts))
   comment = shell.comment_of(code) else return found
   found + examples_in_prose(line, comment, scripts)
 }
 
 fn examples_in_command(line: Int, command: SimpleCommand, scripts: Catalog) -> List<Example> {
+  claim if runs_script_directly(command, scripts) {
+    result.has(Example { line, text: command.text })
+  }
+
   var found = List<Example>()
   invocation = scripts.invocation(command.words)
   var unread = command.text
