@@ -5,6 +5,11 @@ import ./shell { Word }
 pub data Script { path: Text, reading: Reading }
 
 pub type Catalog { pub readonly scripts: List<Script>, by_file_name: Map<Text, List<Size>> }
+  claim every name, indexes in @by_file_name {
+    every index in indexes {
+      index < @scripts.size and file_name(@scripts[index].path) == name
+    }
+  }
 
 pub fn Catalog.new(take scripts: List<Script>) -> Catalog {
   var by_file_name = Map<Text, List<Size>>()
@@ -31,6 +36,11 @@ pub fn Catalog.is_script_name(self, path: Str) -> Bool {
 // Scripts are often installed in another folder than they're checked in, so the file's name
 // decides, and folders only break ties. Returns the positions of all that fit equally well.
 pub fn Catalog.find(self, path: Str) -> List<Size> {
+  // A command is never judged by a script of another name.
+  claim every index in result {
+    index < @scripts.size and file_name(@scripts[index].path) == file_name(path)
+  }
+
   named = @by_file_name.get(file_name(path)) else return []
   best = named.map(index => shared_ending(@scripts[index].path, path)).max()
   named.filter(index => shared_ending(@scripts[index].path, path) == best)
