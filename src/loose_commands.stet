@@ -2,6 +2,9 @@
 // alarm only leaves a line unverified, but a command that's missed lets the all-clear through.
 import ./catalog { Catalog }
 
+// How many words on each side of a name are looked at, so that a long line takes linear time.
+const reach = 30
+
 const quote_marks = ascii_set("\"'*_`")
 const opening_marks = ascii_set("\"'*_`([#")
 const closing_marks = ascii_set("\"'*_`)].,:!?")
@@ -28,10 +31,15 @@ pub fn is_in_code(text: Str, scripts: Catalog) -> Bool {
 pub fn is_in_prose(text: Str, scripts: Catalog) -> Bool {
   words = words_of(text)
   for at, word in words {
-    (name, before) = (bare(word), words[..at])
+    (name, before) = (bare(word), words[..at].last_items(reach))
     if is_run_by_python(before, name, scripts) { return true }
     if not scripts.is_script_name(name) { continue }
-    arguments = if ends_clause(word) { words[..0] } else { leading_arguments(words[at + 1..]) }
+    arguments = if ends_clause(word) {
+      words[..0]
+    } else {
+      leading_arguments(words[at + 1..].first_items(reach))
+    }
+
     if arguments.first() is some(first) and is_option(first) { return true }
 
     // Without a folder or an extension, as in "the captions restart", it's likely just a word.

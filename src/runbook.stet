@@ -88,6 +88,10 @@ data Line {
   is_doubtful: Bool = false,  // It may be one command that was wrapped, or else two lines.
 }
 
+// Each join reads the joined line again, so without a limit a long paragraph would take quadratic
+// time.
+const max_joined_prose = 2000
+
 const margin_marks = ascii_set(" \t>")
 const backtick_or_tilde = ascii_set("`~")
 const list_number = ascii_set("0123456789")
@@ -144,7 +148,7 @@ fn Line.continue_with(edit self, next: Line, scripts: Catalog) -> Bool {
   if @is_fenced or next.text.is_blank() { return false }
   is_wrapped = if has_open_backtick(@text) {
     next.text.has('`') or begins_as_command(last_piece(@text), scripts)
-  } else if is_code(self, scripts) {
+  } else if @is_doubtful or is_code(self, scripts) {
     is_continued = not @has_prompt() and next.margin == @margin and next.begins_with_option()
     if is_continued { @is_doubtful = true }
     is_continued
@@ -163,7 +167,8 @@ fn Line.may_be_code(self, scripts: Catalog) -> Bool {
 // For prose: whether a command shows when the lines are read together, or goes on in the next.
 fn Line.has_command_running_into(self, next: Line, scripts: Catalog) -> Bool {
   (tail, head) = (last_piece(@text), next.text.cut('`').0)
-  not (@is_heading() or is_bare_name(without_marker(@text)) or without_marker(head) != head)
+  @text.size <= max_joined_prose
+    and not (@is_heading() or is_bare_name(without_marker(@text)) or without_marker(head) != head)
     and loose_commands.is_in_prose("{tail} {head}", scripts)
     and not (loose_commands.is_in_prose(head, scripts) or is_code(next, scripts))
     and (next.begins_with_option() or not loose_commands.is_in_prose(tail, scripts))

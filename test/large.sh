@@ -16,3 +16,15 @@ set -eu
 
 "$PROGRAM" runbook.md big.py | tail -n 1 > summary
 echo '10,002 examples: 10,001 current, 1 stale, 0 unverified.' | diff - summary
+
+# Lines that are joined, or that name a script many times, mustn't be read over and over.
+{
+  echo './big.py'
+  seq -f '--option-%g x' 10000
+  printf '\nThen run big.py\n'
+  seq -f '--option-%g x' 10000
+  echo "See $(yes big.py | head -n 10000 | tr '\n' ' ')"
+} > wrapped.md
+
+timeout 30 "$PROGRAM" wrapped.md big.py | tail -n 1 > summary
+echo '2 examples: 0 current, 0 stale, 2 unverified.' | diff - summary
