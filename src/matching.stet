@@ -179,6 +179,7 @@ fn Matcher.take_positionals(edit self) {
   waiting = @parser.positionals[@positionals_done..]
   var spare = @values_ahead(), count = 0
   while count < waiting.size and waiting[count].arity.fewest() <= spare {
+    // Each value ahead is either spare, or needed by a positional that has been counted.
     invariant spare >= 0 and spare + values_needed(waiting[..count]) == values_from(@tokens, @at)
 
     spare -= waiting[count].arity.fewest()
