@@ -81,3 +81,17 @@ test "a continued line keeps its redirection, but not a quotation mark or a prom
   runbook = each("a.py -c\\\n > log", "> a.py -c\\\n> > log", "$ a.py\\\n> -c > log")
   expect found(runbook) == [Example { line: 1, text: "a.py -c > log" }]
 }
+
+test "a stale command is noticed without a verb such as run before it" {
+  runbook = each(
+    "Step 1: captions.py reboot",
+    "Restart it with captions.py reboot.",
+    "Then captions.py hello will do it",
+    "| Frozen | captions.py stats |",
+    "# captions.py reboot",
+    "    captions.py Tornado warning, take cover",
+    "Run `captions.py` reboot --hard",
+  )
+
+  expect found(runbook).map(example => example.is_clear) == [false]
+}
