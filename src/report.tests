@@ -109,6 +109,30 @@ test "no step of a runbook hides the ones after it" (steps: List<Step>) {
   expect_verdict_for_each(steps, station())
 }
 
+// Nothing here says that the command in place of @ is to be run.
+const uncued_layouts: List<Text> = [
+  "Step 1: @",
+  "Frozen - @",
+  "Frozen → @",
+  "| Frozen | @ |",
+  "- [ ] @",
+  "b) @",
+  "git pull; @",
+  "Then “@” will do it.",
+  "Then **@** will do it.",
+  "Mend it with @.",
+  "Mend it by running @.",
+]
+
+test "a command is noticed whatever word its script has stopped taking" {
+  scripts = station()
+  word = each("sport", "sports", "closed", "hourly", "Storm", "7", "all", "log", "/tmp/feed.xml")
+  for layout in uncued_layouts {
+    text = layout.replace("@", "ticker.py {word}")
+    expect check(text, scripts).findings.map(finding => finding.verdict is :current) == [false]
+  }
+}
+
 test "a command in backticks is whole however narrowly it's wrapped" {
   scripts = station()
   for command in StaleCommand.all {

@@ -42,6 +42,12 @@ test "prose, output and other commands aren't examples" {
     "```python captions.py\nimport argparse\n```",
     "captions.py\n--channel  the one on air",
     "See how captions.py takes --channel.",
+    "## When captions.py crashes",
+    "## captions.py options",
+    "Note: captions.py restarts the encoder.",
+    "The captions.py script stopped, and captions.py doesn't say why.",
+    "Here **captions.py** should be left alone.",
+    "`captions.py` wants --channel.",
     "Restart captions.py before the news, but without --force.",
     "```\nchmod +x ./captions.py  # captions.py has to be executable\n```",
     "```\n  File \"/opt/captions.py\", line 3, in <module>\n```",
