@@ -43,8 +43,8 @@ pub fn is_in_prose(text: Str, scripts: Catalog) -> Bool {
     if arguments.first() is some(first) and is_option(first) { return true }
 
     // Without a folder or an extension, as in "the captions restart", it's likely just a word.
-    if not looks_like_file(name) { continue }
     previous = bare(before.last() else "").lower_ascii()
+    if not looks_like_file(name) and previous is not "run" | "sudo" | "$" | "&&" { continue }
     if previous == "&&" { return true }
     lead = trailing_words(before)
     if lead.any(earlier => handles_files(bare(earlier))) { continue }
@@ -53,7 +53,10 @@ pub fn is_in_prose(text: Str, scripts: Catalog) -> Bool {
     }
 
     first = arguments.first() else continue
-    if previous is "run" | "rerun" | "type" | "enter" | "execute" | "try" | "use" | "$"
+    if is_cue(previous)
+        or not goes_on_as_sentence(first)
+        or opens_quotation(word)
+        or (before.last() is some(label) and ends_label(label) and ends_cell(words, at + 1))
         or arguments.any(argument => is_option(argument))
         or is_first_word_of(scripts, name, bare(first)) {
       return true
@@ -61,6 +64,49 @@ pub fn is_in_prose(text: Str, scripts: Catalog) -> Bool {
   }
 
   false
+}
+
+// Whether the prose after a script's name in backticks is the rest of a command.
+pub fn begins_with_arguments(text: Str) -> Bool {
+  words = words_of(text)
+  arguments = leading_arguments(words)
+  arguments.any(argument => is_option(argument)) and not goes_on_as_sentence(arguments[0])
+}
+
+fn is_cue(word: Str) -> Bool {
+  word is "run" | "rerun" | "type" | "enter" | "execute" | "try" | "use" | "do" | "running"
+    | "typing" | "using" | "with" | "via" | "$"
+}
+
+// Whether a word after a script's name is likelier to be English, as in "captions.py hangs", than
+// an argument. What the script takes is no guide, since a stale argument is one that it doesn't.
+fn goes_on_as_sentence(word: Str) -> Bool {
+  plain = bare(word).lower_ascii()
+  not is_option(word)
+    and (plain.is_empty()
+      or is_linking_word(plain)
+      or common_words.words().has(plain)
+      or ["s", "ed", "ly", "n't", "n’t"].any(ending => plain.ends_with(ending)))
+}
+
+const common_words = """
+  about after also always at because before by cannot command could did file had instead into it
+  itself just may might must never now of once process program ran script should since so still
+  than that then there tool until usage which while would you
+  """
+
+fn opens_quotation(word: Str) -> Bool {
+  word != word.trim_start_chars(quote_marks) and word == word.trim_end_chars(quote_marks)
+}
+
+// As in "Step 1:", "b)", "[ ]", an arrow or a table's bar.
+fn ends_label(word: Str) -> Bool {
+  ends_clause(word) or not word.bytes.any(byte => byte.is_letter())
+}
+
+// Whether that word ends its line or its table cell, with no full stop.
+fn ends_cell(words: [Text], at: Int) -> Bool {
+  not ends_clause(words[at]) and words.get(at + 1) is none | some(";")
 }
 
 // Whatever may start or end a command becomes a word of its own: a prompt, ; or &&.

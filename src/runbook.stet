@@ -233,10 +233,15 @@ fn examples_in_prose(line: Int, text: Str, scripts: Catalog) -> List<Example> {
   }
 
   var found = List<Example>()
-  for index, piece in marked.split('`').list() {
+  pieces = marked.split('`').list()
+  for index, piece in pieces {
     if index % 2 == 1 {
       if not is_bare_name(piece) {
         found.append(examples_in_code(line, without_marker(piece), scripts))
+      } else if scripts.is_script_name(piece)
+          and pieces.get(index + 1) is some(rest)
+          and loose_commands.begins_with_arguments(rest) {
+        found.push(Example { line, text: "{piece}{rest.trim_end()}", is_clear: false })
       }
     } else if loose_commands.is_in_prose(piece, scripts) {
       found.push(Example { line, text: piece.trim(), is_clear: false })
