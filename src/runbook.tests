@@ -101,3 +101,15 @@ test "a stale command is noticed without a verb such as run before it" {
 
   expect found(runbook).map(example => example.is_clear) == [false]
 }
+
+test "a command in code is noticed whatever starts it" {
+  code = each(
+    "0 4 * * * /opt/removed.py",
+    "retry 3 removed.py go",
+    "python3 -um captions reboot",
+    "python3 -mcaptions reboot",
+    "router.py -- captions.py reboot",
+  )
+
+  expect found("```\n{code}\n```").size == if code.starts_with("router.py") { 2 } else { 1 }
+}
