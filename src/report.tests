@@ -9,23 +9,34 @@ const ticker = """
   parser.parse_args()
   """
 
+const retry = """
+  import argparse
+  parser = argparse.ArgumentParser()
+  parser.add_argument("command", nargs=argparse.REMAINDER)
+  parser.parse_args()
+  """
+
 fn station() -> Catalog {
   reading = reader.read_script(ticker)
-  Catalog(
-    newsroom.scripts().scripts
-      + [Script { path: "ticker.py", reading }, Script { path: "crawl", reading }]
-  )
+  paths: List<Text> = ["ticker.py", "crawl", "tv/alerts/__main__.py"]
+  launcher = Script { path: "retry.py", reading: reader.read_script(retry) }
+  Catalog(newsroom.scripts().scripts + paths.map(path => Script { path, reading }) + [launcher])
 }
 
-table StaleCommand | text: Str {
-  old_option       | "captions.py restart --chanel 4"
-  old_subcommand   | "captions.py reboot --hard"
-  missing_option   | "/opt/tv/captions.py restart"
-  old_choice       | "ticker.py sport"
-  missing_value    | "./ticker.py"
-  no_extension     | "crawl --fast"
-  as_module        | "python3 -m ticker sport"
-  removed_script   | "bug.py --off"
+table StaleCommand       | text: Str {
+  old_option             | "captions.py restart --chanel 4"
+  old_subcommand         | "captions.py reboot --hard"
+  missing_option         | "/opt/tv/captions.py restart"
+  old_choice             | "ticker.py sport"
+  missing_value          | "./ticker.py"
+  no_extension           | "crawl --fast"
+  as_module              | "python3 -m ticker sport"
+  removed_script         | "bug.py --off"
+  removed_with_word      | "bug.py logos"
+  no_extension_with_word | "./crawl sports"
+  module_after_flag      | "python3 -um ticker sport"
+  module_attached        | "python3 -mticker sport"
+  as_package             | "python3 -m alerts sport"
 }
 
 // In both tables, the row before goes in place of @. `is_clear` says that it can still be judged.
@@ -42,6 +53,7 @@ table ShellLine  | text: Str                               | is_clear: Bool {
   in_assignment  | "STATE=$(@) captions.py status"         | false
   in_redirection | `captions.py status > "$(@)"`           | false
   retried        | `retry 3 @ -c "two words"`              | false
+  behind_script  | "./retry.py 3 @"                        | false
   in_process     | "captions.py status > >(@)"             | false
   in_host        | `ssh $(@) "captions.py status"`         | false
 }
@@ -86,7 +98,7 @@ fn expect_verdict_for_each(steps: [Step], scripts: Catalog) {
       finding => start <= finding.example.line < end and finding.verdict is not :current
     )
 
-    expect noticed.size == 1
+    expect (step.text(), noticed.size) == (step.text(), 1)
     if step.line.is_clear and step.layout.is_clear {
       expect noticed[0].verdict is :stale(_) and noticed[0].example.text.contains(step.command.text)
     }
@@ -96,13 +108,18 @@ fn expect_verdict_for_each(steps: [Step], scripts: Catalog) {
 }
 
 test "a stale command gets a verdict, however it's laid out" {
-  step = Step {
-    command: each(StaleCommand.all),
-    line: each(ShellLine.all),
-    layout: each(Layout.all),
+  (command, scripts) = (each(StaleCommand.all), station())
+  for line in ShellLine.all {
+    for layout in Layout.all {
+      expect_verdict_for_each([Step { command, line, layout }], scripts)
+    }
   }
+}
 
-  expect_verdict_for_each([step], station())
+test "in code, a name with no folder or extension is enough" {
+  line = each(ShellLine.all).text.replace("@", each("crawl sport", "crawl sports"))
+  expect check("```\n{line}\n```", station()).findings.count(each => each.verdict is not :current)
+    == 1
 }
 
 test "no step of a runbook hides the ones after it" (steps: List<Step>) {
