@@ -22,8 +22,27 @@ pub fn Catalog.new(take scripts: List<Script>) -> Catalog {
 
 pub fn file_name(path: Str) -> Str { path.cut_last('/').1 else path }
 
-// The file that `python -m` runs.
-pub fn module_path(name: Str) -> Text { name.replace(".", "/") + ".py" }
+// The script that `python -m` runs. Any other module may be one of Python's own.
+pub fn Catalog.module_path(self, name: Str) -> Text? {
+  stem = name.replace(".", "/")
+  if @by_file_name.has("{file_name(stem)}.py") { return "{stem}.py" }
+  path = "{stem}/__main__.py"
+  is_package = @find(path).any(index => shared_ending(@scripts[index].path, path) > 1)
+  if is_package { path } else { none }
+}
+
+// Which module the word names, if it follows Python's -m or -um, or has that attached.
+pub fn module_name(previous: Str, word: Str) -> Text? {
+  if after_python_flags(previous) == "m" { return word }
+  "{try (try after_python_flags(word)).strip_prefix("m")}"
+}
+
+// Python's own options that take no value.
+const python_flags = ascii_set("bBdEiIOPqsSuvx")
+
+fn after_python_flags(word: Str) -> Str? {
+  (try word.strip_prefix("-")).trim_start_chars(python_flags)
+}
 
 pub fn Catalog.file_names(self) -> List<Text> { @by_file_name.keys() }
 
@@ -100,12 +119,11 @@ pub fn Catalog.invocation(self, words: [Word]) -> Invocation? {
 fn Catalog.python_invocation(self, words: [Word], python: Size) -> Invocation? {
   for at in python + 1..words.size {
     (previous, word) = (words[at - 1].text, words[at].text)
-    if word.starts_with("-") or previous is "-W" | "-X" { continue }
-    if previous == "-m" {
-      path = module_path(word)
-      return if @find(path).is_empty() { none } else { Invocation { at, path } }
+    if module_name(previous, word) is some(name) and not name.is_empty() {
+      return Invocation { at, path: try @module_path(name) }
     }
 
+    if word.starts_with("-") or previous is "-W" | "-X" { continue }
     return if @is_script_name(word) { Invocation { at, path: word } } else { none }
   }
 

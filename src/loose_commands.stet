@@ -12,16 +12,17 @@ const closing_marks = ascii_set("\"'*_`)].,:!?")
 // In code, a script's name counts unless there's reason to think that it isn't being run.
 pub fn is_in_code(text: Str, scripts: Catalog) -> Bool {
   if is_in_prose(text, scripts) { return true }
+  words = words_of(text)
   var is_only_named = false
-  for word in words_of(text) {
+  for at, word in words {
     if word is ";" | "&&" { is_only_named = false }
     if handles_files(catalog.file_name(word)) or word == "usage:" { is_only_named = true }
+
     name = bare(word)
-    if not (is_only_named or ends_clause(word))
-        and looks_like_file(name)
-        and not scripts.find(name).is_empty() {
-      return true
-    }
+    if is_only_named or ends_clause(word) or not scripts.is_script_name(name) { continue }
+    is_service = words.get(at - 1) is some("service")
+    has_argument = not leading_arguments(words[at + 1..].first_items(1)).is_empty()
+    if looks_like_file(name) or (has_argument and not is_service) { return true }
   }
 
   false
@@ -165,9 +166,8 @@ fn is_linking_word(word: Str) -> Bool {
 }
 
 fn is_run_by_python(before: [Text], name: Str, scripts: Catalog) -> Bool {
-  is_module = before.last() is some("-m")
-  is_script = if is_module {
-    not scripts.find(catalog.module_path(name)).is_empty()
+  is_script = if catalog.module_name(before.last() else "", name) is some(module_name) {
+    scripts.module_path(module_name) is not none
   } else {
     scripts.is_script_name(name)
   }

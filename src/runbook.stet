@@ -67,9 +67,8 @@ fn scripts_named(text: Str, scripts: Catalog) -> List<Text> {
   names = names_in(text)
   var found = names.filter(name => scripts.is_script_name(name))
   for at in 1..names.size {
-    if names[at - 1] != "-m" { continue }
-    path = catalog.module_path(names[at])
-    if not scripts.find(path).is_empty() { found.push(catalog.file_name(path)) }
+    name = catalog.module_name(names[at - 1], names[at]) else continue
+    if scripts.module_path(name) is some(path) { found.push(catalog.file_name(path)) }
   }
 
   found
@@ -313,9 +312,9 @@ fn examples_in_command(line: Int, command: SimpleCommand, scripts: Catalog) -> L
     found = examples_in_code(line, inner, scripts)
     quoted = command.words[command.words.size - 1]
     unread = "{command.text[..quoted.start]}{command.text[quoted.end..]}"
-  } else if invocation is not none {
+  } else if invocation is some(run) {
     found.push(Example { line, text: command.text })
-    unread = substitutions(command.text)
+    unread = "{passed_command(command, run.at, scripts)} {substitutions(command.text)}"
   }
 
   if loose_commands.is_in_code(unread, scripts) {
@@ -323,6 +322,19 @@ fn examples_in_command(line: Int, command: SimpleCommand, scripts: Catalog) -> L
   }
 
   found
+}
+
+// The rest of a command, from an operand of the script at `script` that may start another script.
+fn passed_command(command: SimpleCommand, script: Size, scripts: Catalog) -> Text {
+  for at in script + 1..command.words.size {
+    (previous, word) = (command.words[at - 1], command.words[at])
+    is_operand = not loose_commands.is_option(previous.text)
+    if catalog.is_python(word.text) or (is_operand and scripts.is_script_name(word.text)) {
+      return command.text[word.start..]
+    }
+  }
+
+  ""
 }
 
 // What's inside each $(…), <(…) or `…`.
