@@ -197,3 +197,24 @@ fn wrapped(paragraph: Str, width: Int) -> Text {
 
   text
 }
+
+fn verdicts_on(text: Str, scripts: Catalog) -> List<Verdict> {
+  check(text, scripts).findings.map(finding => finding.verdict)
+}
+
+test "a script isn't judged by words that it doesn't get" {
+  line = each(
+    "cat extras | xargs python3 ticker.py news",
+    "python3 --force ticker.py news",
+    "ssh -t playout less ticker.py",
+    "sudo -E vim ticker.py",
+    `ps aux | grep -c "ticker.py"`,
+  )
+
+  expect verdicts_on("$ {line}", station()).all(verdict => verdict is :unverified(_))
+}
+
+test "a user or a host may have a script's name" {
+  launcher = each("sudo -u crawl", "ssh crawl")
+  expect verdicts_on("$ {launcher} captions.py status", station()) == [:current]
+}
