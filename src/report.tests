@@ -218,3 +218,33 @@ test "a user or a host may have a script's name" {
   launcher = each("sudo -u crawl", "ssh crawl")
   expect verdicts_on("$ {launcher} captions.py status", station()) == [:current]
 }
+
+table Launcher     | text: Str {
+  with_setting     | "env -i -u crawl TZ=UTC"
+  with_flag        | "sudo -E"
+  as_user          | "sudo -Eu crawl"
+  as_attached_user | "sudo -ugit"
+  as_long_user     | "sudo --user git --preserve-env"
+  remote           | "ssh -t -o Port=22 crawl"
+  timed            | "timeout -s KILL 30"
+  repeated         | "watch -d -n 5"
+  in_project       | "uv run --frozen"
+}
+
+test "launchers don't change which program a command runs" (launchers: List<Launcher>) {
+  scripts = station()
+  start = "$ {launchers.map(launcher => "{launcher.text}").join(" ")}"
+  for program in ["ticker.py news", "python3 -uW ignore ticker.py news", `sh -c "ticker.py news"`] {
+    expect verdicts_on("{start} {program}", scripts) == [:current]
+  }
+
+  others = [
+    "less ticker.py",
+    `grep -c "ticker.py"`,
+    "grep python ticker.py",
+    "xargs python ticker.py",
+  ]
+  for program in others {
+    expect verdicts_on("{start} {program}", scripts).all(verdict => verdict is :unverified(_))
+  }
+}
