@@ -75,12 +75,54 @@ fn shared_ending(first: Str, second: Str) -> Int {
 // `at` is the position of the word that names the script.
 pub data Invocation { at: Size, path: Text }
 
-// Programs that run the command which follows their options and this many operands.
-table launcher_operands(name: Str) -> Int? {
-  "sudo" or "env" or "nohup" or "nice" or "time" or "exec" or "watch" => 0
-  "if" or "then" or "else" or "do" or "while" or "until" or "!" => 0
-  "ssh" or "timeout" or "uv" or "poetry" or "pipenv" => 1
-  else => none
+// A program that runs the command which follows its options and this many operands.
+data Launcher { operands: Int = 0, letters_with_value: Text = "" }
+
+table launcher_named(name: Str) -> Launcher? {
+  "if" or "then" or "else" or "do" or "while" or "until" or "!" or "nohup" => Launcher {}
+  "sudo"                       => Launcher { letters_with_value: "CDghpRrTtUu" }
+  "env"                        => Launcher { letters_with_value: "Cu" }
+  "nice" or "watch"            => Launcher { letters_with_value: "n" }
+  "time"                       => Launcher { letters_with_value: "fo" }
+  "exec"                       => Launcher { letters_with_value: "a" }
+  "ssh"                        => Launcher { operands: 1, letters_with_value: "BbcDEeFIiJLlmOopQRSWw" }
+  "timeout"                    => Launcher { operands: 1, letters_with_value: "ks" }
+  "uv" or "poetry" or "pipenv" => Launcher { operands: 1, letters_with_value: "Cp" }
+  else                         => none
+}
+
+fn Launcher.takes_next_word(self, option: Str) -> Bool {
+  if option.starts_with("--") {
+    return option is "--user" | "--group" | "--chdir" | "--interval" | "--signal" | "--kill-after"
+      | "--with" | "--python" | "--directory" | "--project"
+  }
+
+  option.bytes.find_where(letter => @letters_with_value.bytes.has(letter)) == option.size - 1
+}
+
+// The position of the word that names the program, after any settings and launchers.
+pub fn program_of(words: [Word]) -> Size? {
+  var launcher = Launcher {}, is_value = false
+  for at, word in words {
+    if is_value {
+      is_value = false
+    } else if at > 0 and word.text.starts_with("-") {
+      is_value = launcher.takes_next_word(word.text)
+    } else if launcher.operands > 0 {
+      launcher.operands -= 1
+    } else if not word.text.has('=') {
+      launcher = launcher_named(file_name(word.text)) else return at
+    }
+  }
+
+  none
+}
+
+// These programs do something with a script's file or its process, and don't run it.
+pub fn handles_files(program: Str) -> Bool {
+  file_name(program) is "cat" | "less" | "more" | "head" | "tail" | "grep" | "diff" | "ls" | "which"
+    | "git" | "vi" | "vim" | "nano" | "cp" | "scp" | "mv" | "rm" | "ln" | "chmod" | "chown"
+    | "pgrep" | "pkill" | "killall"
 }
 
 // This leaves out the launchers that could begin a line of prose, such as `if` and `watch`.
@@ -98,32 +140,37 @@ const version_characters = ascii_set("0123456789.")
 
 // Returns none if the command runs no script, even if it names one, as `less ticker.py` does.
 pub fn Catalog.invocation(self, words: [Word]) -> Invocation? {
-  var operands = 0
-  for at, word in words {
-    previous = if at > 0 { words[at - 1].text[..] } else { "" }
-    if word.text.has('=') or (at > 0 and word.text.starts_with("-")) { continue }
-    if @is_script_name(word.text) { return Invocation { at, path: word.text } }
-    if is_python(word.text) { break }
-    if launcher_operands(file_name(word.text)) is some(count) {
-      operands = count
-    } else if not previous.starts_with("-") {
-      if operands == 0 { break }
-      operands -= 1
-    }
-  }
+  at = try program_of(words)
+  program = words[at].text
+  if @is_script_name(program) and not is_python(program) { return Invocation { at, path: program } }
 
   // Whatever starts Python, such as `docker exec`, it's Python that runs the script.
-  @python_invocation(words, try words.find_where(word => is_python(word.text)))
+  python = at + try words[at..].find_where(word => is_python(word.text))
+  if handles_files(program) or words[at..python].any(word => changes_words(word.text)) {
+    return none
+  }
+
+  @python_invocation(words, python)
 }
 
-fn Catalog.python_invocation(self, words: [Word], python: Size) -> Invocation? {
+// The script gets other words from these programs than the ones that are written.
+fn changes_words(program: Str) -> Bool {
+  file_name(program) is "xargs" | "parallel" | "eval" | "echo"
+}
+
+fn Catalog.python_invocation(self, words: [Word], python: Int) -> Invocation? {
   for at in python + 1..words.size {
     (previous, word) = (words[at - 1].text, words[at].text)
     if module_name(previous, word) is some(name) and not name.is_empty() {
       return Invocation { at, path: try @module_path(name) }
     }
 
-    if word.starts_with("-") or previous is "-W" | "-X" { continue }
+    if after_python_flags(previous) is some("W" | "X") { continue }
+    if after_python_flags(word) is some(rest) {
+      if rest is "" | "m" | "-" or rest.bytes is ['W' | 'X', ..] { continue }
+      return none
+    }
+
     return if @is_script_name(word) { Invocation { at, path: word } } else { none }
   }
 

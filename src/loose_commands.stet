@@ -16,7 +16,7 @@ pub fn is_in_code(text: Str, scripts: Catalog) -> Bool {
   var is_only_named = false
   for at, word in words {
     if word is ";" | "&&" { is_only_named = false }
-    if handles_files(catalog.file_name(word)) or word == "usage:" { is_only_named = true }
+    if catalog.handles_files(word) or word == "usage:" { is_only_named = true }
 
     name = bare(word)
     if is_only_named or ends_clause(word) or not scripts.is_script_name(name) { continue }
@@ -48,7 +48,7 @@ pub fn is_in_prose(text: Str, scripts: Catalog) -> Bool {
     if not looks_like_file(name) and previous is not "run" | "sudo" | "$" | "&&" { continue }
     if previous == "&&" { return true }
     lead = trailing_words(before)
-    if lead.any(earlier => handles_files(bare(earlier))) { continue }
+    if lead.any(earlier => catalog.handles_files(bare(earlier))) { continue }
     if name.starts_with("./") or lead.any(earlier => catalog.is_surely_launcher(bare(earlier))) {
       return true
     }
@@ -175,13 +175,6 @@ fn is_run_by_python(before: [Text], name: Str, scripts: Catalog) -> Bool {
   is_script
     and before.last_where(word => not word.starts_with("-")) is some(program)
     and catalog.is_python(bare(program))
-}
-
-// These programs do something with a script's file or its process, and don't run it.
-fn handles_files(program: Str) -> Bool {
-  program is "cat" | "less" | "more" | "head" | "tail" | "grep" | "diff" | "ls" | "which" | "git"
-    | "vi" | "vim" | "nano" | "cp" | "scp" | "mv" | "rm" | "ln" | "chmod" | "chown" | "pgrep"
-    | "pkill" | "killall"
 }
 
 // Whether the word is one of the script's subcommands, or a choice for its first positional.

@@ -304,14 +304,14 @@ fn examples_in_command(line: Int, command: SimpleCommand, scripts: Catalog) -> L
 
   var found = List<Example>()
   invocation = scripts.invocation(command.words)
-  var unread = command.text
+  var unread = without_users_and_hosts(command)
 
   // A quoted line that ends in a script's path mustn't be taken for that path.
   if (invocation is none or invocation?.at == command.words.size - 1)
       and inner_line(command) is some(inner) {
     found = examples_in_code(line, inner, scripts)
     quoted = command.words[command.words.size - 1]
-    unread = "{command.text[..quoted.start]}{command.text[quoted.end..]}"
+    unread = "{unread[..quoted.start]}{unread[quoted.end..]}"
   } else if invocation is some(run) {
     found.push(Example { line, text: command.text })
     unread = "{passed_command(command, run.at, scripts)} {substitutions(command.text)}"
@@ -322,6 +322,19 @@ fn examples_in_command(line: Int, command: SimpleCommand, scripts: Catalog) -> L
   }
 
   found
+}
+
+// A launcher's plain words may be a script's name too. They're blanked, so that offsets still hold.
+fn without_users_and_hosts(command: SimpleCommand) -> Text {
+  var text = ""
+  for word in command.words[..catalog.program_of(command.words) else 0] {
+    if word.text.bytes.all(byte => byte.is_letter()) {
+      text.add(command.text[text.size..word.start])
+      text.add(" ".repeat(word.end - word.start))
+    }
+  }
+
+  text + command.text[text.size..]
 }
 
 // The rest of a command, from an operand of the script at `script` that may start another script.
@@ -353,6 +366,11 @@ fn substitutions(text: Str) -> Text {
 
 // The quoted line in `ssh host "…"` or `sh -c "…"`.
 fn inner_line(command: SimpleCommand) -> Text? {
+  if catalog.program_of(command.words) is some(at)
+      and catalog.handles_files(command.words[at].text) {
+    return none
+  }
+
   last = try command.words.last()
   is_quoted = command.text[last.start] is '"' | '\''
   if is_quoted and command.words.any(word => word.text is "ssh" | "-c") { last.text } else { none }
