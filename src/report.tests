@@ -248,3 +248,14 @@ test "launchers don't change which program a command runs" (launchers: List<Laun
     expect verdicts_on("{start} {program}", scripts).all(verdict => verdict is :unverified(_))
   }
 }
+
+test "a stale option on a command's second line holds back the all-clear" {
+  text = each(
+    "```\nops@playout:~$ ticker.py news \\\n> --fast\n```",
+    "    $ ticker.py news \\\n    > --fast",
+    "ticker.py news\n    --fast",
+    "```\nticker.py news\n    --fast\n```",
+  )
+
+  expect verdicts_on(text, station()) is [:stale(_) | :unverified(_)]
+}
