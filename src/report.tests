@@ -259,3 +259,32 @@ test "a stale option on a command's second line holds back the all-clear" {
 
   expect verdicts_on(text, station()) is [:stale(_) | :unverified(_)]
 }
+
+test "no option is lost, however a command is continued" {
+  scripts = station()
+  (fence, margin) = (each("", "```"), each("", "    ", "> "))
+  for prompt in ["", "$ ", "ops@playout:~$ ", "[root@playout ~]# ", "% "] {
+    for joint in [" \\\n", " \\\n  ", " \\\n> ", " \\\n>   ", "\n  ", "\n\t"] {
+      start = "\n{fence}\n{prompt}captions.py restart -c 4{joint}".replace("\n", "\n{margin}")
+      for rest in ["--hard", "--charset=klingon", "--charset klingon", `--note "the end."`] {
+        text = "{start}{rest}"
+        expect (text, verdicts_on(text, scripts)) is (_, [:stale(_) | :unverified(_)])
+      }
+
+      if joint.has('\\') {
+        expect verdicts_on("{start}--charset latin", scripts) == [:current]
+      }
+    }
+  }
+}
+
+test "output and explanations don't continue a command" {
+  text = each(
+    "```\n$ ticker.py news\n-bash: warning\n```",
+    "ticker.py news\n    --speed   rows per minute",
+    "ticker.py news\n    --speed is no longer needed.",
+    "```\nticker.py news\nls\n-rw-r--r-- log\n```",
+  )
+
+  expect verdicts_on(text, station()) == [:current]
+}
