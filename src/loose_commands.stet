@@ -74,6 +74,12 @@ pub fn begins_with_arguments(text: Str) -> Bool {
   arguments.any(argument => is_option(argument)) and not goes_on_as_sentence(arguments[0])
 }
 
+// Whether a line is a sentence or has columns, going by what comes before any quote or comment.
+pub fn reads_as_prose(line: Str) -> Bool {
+  plain = line.cut('"').0.cut_text(" '").0.cut_text(" #").0.trim()
+  plain.contains("  ") or plain.words().any(word => is_linking_word(word) or ends_clause(word))
+}
+
 fn is_cue(word: Str) -> Bool {
   word is "run" | "rerun" | "type" | "enter" | "execute" | "try" | "use" | "do" | "running"
     | "typing" | "using" | "with" | "via" | "$"

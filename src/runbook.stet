@@ -138,25 +138,43 @@ fn Line.continue_with(edit self, next: Line, scripts: Catalog) -> Bool {
     _ = @text.pop()
 
     // A > here is a redirection, except in a transcript, where it's the shell's second prompt.
-    rest = if @text.starts_with("$ ") { unquoted.trim_prefix(">") } else { unquoted[..] }
+    rest = if next.margin.strip_prefix(@margin) is some(added)
+        and added.starts_with(">")
+        and (@prompt() is not none or next.begins_with_option()) {
+      " {next.text}"
+    } else {
+      copy unquoted
+    }
+
     if rest != rest.trim_start() and not @text.ends_with(" ") { @text.push(' ') }
     @text.add(rest.trim_start())
     return true
   }
 
-  if @is_fenced or next.text.is_blank() { return false }
-  is_wrapped = if has_open_backtick(@text) {
+  if next.text.is_blank() { return false }
+  is_wrapped = if not @is_fenced and has_open_backtick(@text) {
     next.text.has('`') or begins_as_command(last_piece(@text), scripts)
   } else if @is_doubtful or is_code(self, scripts) {
-    is_continued = not @has_prompt() and next.margin == @margin and next.begins_with_option()
+    is_continued =
+      @may_lack_backslash(next) and (@is_doubtful or not examples_on(self, scripts).is_empty())
     if is_continued { @is_doubtful = true }
     is_continued
   } else {
-    @has_command_running_into(next, scripts)
+    not @is_fenced and @has_command_running_into(next, scripts)
   }
 
   if is_wrapped { @text.add(" {unquoted}") }
   is_wrapped
+}
+
+// Options on the next line are the command's, unless they're its output or are being explained.
+fn Line.may_lack_backslash(self, next: Line) -> Bool {
+  if not (next.begins_with_option() and next.margin.starts_with(@margin)) { return false }
+  if next.margin == @margin {
+    not @has_prompt()
+  } else {
+    not loose_commands.reads_as_prose(next.text)
+  }
 }
 
 fn Line.may_be_code(self, scripts: Catalog) -> Bool {
@@ -177,9 +195,13 @@ fn Line.begins_with_option(self) -> Bool {
   @text.words().first() is some(word) and word.starts_with("-") and loose_commands.is_option(word)
 }
 
-fn Line.has_prompt(self) -> Bool {
-  @text.trim_suffix(without_marker(@text)).trim_end().ends_with("$")
+// The last character of what may be a shell's prompt. Only a $ is sure to be one.
+fn Line.prompt(self) -> u8? {
+  last = try @text.trim_suffix(without_marker(@text)).trim_end().bytes.last()
+  if last is '$' | '#' | '%' { last } else { none }
 }
+
+fn Line.has_prompt(self) -> Bool { @prompt() is some('$') }
 
 fn has_open_backtick(text: Str) -> Bool { text.count("`") % 2 == 1 }
 
