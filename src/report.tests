@@ -288,3 +288,8 @@ test "output and explanations don't continue a command" {
 
   expect verdicts_on(text, station()) == [:current]
 }
+
+test "a command doesn't end at a parenthesis that a shell would refuse" {
+  line = each("ticker.py news (--fast | --slow)", "captions.py status (as root) --all")
+  expect verdicts_on("$ {line}", station()) is [:stale(_) | :unverified(_)]
+}
