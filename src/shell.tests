@@ -53,3 +53,9 @@ test "any line splits, into words that lie in order inside their command" (picks
     }
   }
 }
+
+test "only an operator or a comment ends a command" (picks: List<u8>) {
+  pieces = ["a", "é", " ", "(", ")", "$(", "[", "]", "\{", "}", "'", "\"", "`", "=", "!", "\\"]
+  line = "run it {picks.map(pick => pieces[Int(pick) % pieces.size]).join("")} --last"
+  expect split(line).map(command => command.text) == [line]
+}
