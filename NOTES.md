@@ -28,7 +28,7 @@
 - A script's bare name in prose isn't an example. The name makes an unverified one if it begins with `./`, follows a launcher such as `python` or `sudo`, or is followed by a word that doesn't read as English. A common word or one like "hangs" does, unless it's a real subcommand or choice, a cue such as "run" or "with" comes before the name, or the two words are quoted or stand alone after a label. A name in backticks only counts if an option follows. A name with no extension or folder needs `python`, `sudo` or "run" before it, or an option right after it. A comment after a command counts as prose.
 - A command may be wrapped across lines inside backticks, or after a backslash. It's unverified if a backtick on its line is unpaired, or if the next line begins with an option, as though a backslash were missing. That leaves out output at a prompt's margin, and an indented line that reads as an explanation. After a backslash, `>` is the shell's second prompt if the command had a prompt or an option follows.
 - In code, any .py name behind an unknown program, inside `$(…)` or among another script's operands is unverified, unless the program only handles files, as `less` and `chmod` do. So is a script's name with no extension, if it has a folder or a word follows it.
-- An example is unverified if it has a `$VARIABLE`, a glob, `[brackets]`, an open quote, or a value for a custom `type=`. So is one whose quoted word `ssh` or `watch` would hand to a second shell without its quotes. So is one behind `xargs`, or with an unknown option between `python` and the script. A variable doesn't excuse an unknown or ambiguous option.
+- An example is unverified if it has a `$VARIABLE`, a glob, `[brackets]`, `(parentheses)`, an open quote, or a value for a custom `type=`. So is one whose quoted word `ssh` or `watch` would hand to a second shell without its quotes. So is one behind `xargs`, or with an unknown option between `python` and the script. A variable doesn't excuse an unknown or ambiguous option.
 - Two names of one option count as two matches for an abbreviation, as in Python 3.11.
 - `--help` and `--version` excuse missing arguments, but not wrong ones.
 - Only an example's first problem is named. A suggestion mends all of them.

@@ -46,7 +46,10 @@ pub fn is_in_prose(text: Str, scripts: Catalog) -> Bool {
     // Without a folder or an extension, as in "the captions restart", it's likely just a word.
     previous = bare(before.last() else "").lower_ascii()
     if not looks_like_file(name) and previous is not "run" | "sudo" | "$" | "&&" { continue }
-    if previous == "&&" { return true }
+    if previous == "&&" or (before.last_items(3) is [program, _, ";"] and bare(program) == "cd") {
+      return true
+    }
+
     lead = trailing_words(before)
     if lead.any(earlier => catalog.handles_files(bare(earlier))) { continue }
     if name.starts_with("./") or lead.any(earlier => catalog.is_surely_launcher(bare(earlier))) {
@@ -124,7 +127,7 @@ fn words_of(text: Str) -> List<Text> {
   }
 
   for mark in ["\u{a0}", "<", ">"] { plain = plain.replace(mark, " ") }
-  for mark in [";", "|", "](", "`"] { plain = plain.replace(mark, " ; ") }
+  for mark in [";", "|", "](", " (", "`"] { plain = plain.replace(mark, " ; ") }
   for mark in ["&&", "$("] { plain = plain.replace(mark, " && ") }
   plain.words().map(word => "{word}")
 }

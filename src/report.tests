@@ -54,6 +54,9 @@ table ShellLine  | text: Str                               | is_clear: Bool {
   in_redirection | `captions.py status > "$(@)"`           | false
   retried        | `retry 3 @ -c "two words"`              | false
   behind_script  | "./retry.py 3 @"                        | false
+  in_subshell    | "(cd /opt; @)"                          | true
+  in_aside       | "less log (then run @)"                 | false
+  in_case        | "frozen) @ ;;"                          | false
   in_process     | "captions.py status > >(@)"             | false
   in_host        | `ssh $(@) "captions.py status"`         | false
 }

@@ -4,7 +4,7 @@ import scan
 pub type Kind =
   | literal
   | placeholder  // Like <channel>: the reader fills in one value.
-  | expansion    // Like $FLAGS, *.srt or [--force]: it may become any number of words.
+  | expansion    // Like $FLAGS, *.srt, (-a | -b) or [--force]: it may become any number of words.
 
 // `text` has its quotes removed. `start` and `end` are byte offsets in its command's text.
 pub data Word { text: Text, kind: Kind = :literal, start: Int, end: Int }
@@ -13,9 +13,9 @@ pub data Word { text: Text, kind: Kind = :literal, start: Int, end: Int }
 pub data SimpleCommand { text: Text, words: List<Word>, has_open_quote: Bool }
 
 const blanks = ascii_set(" \t")
-const separators = ascii_set(";&|()\n")
+const separators = ascii_set(";&|\n")
 const between_commands = ascii_set(" \t;&|()\n")
-const word_ends = ascii_set(" \t;&|()\n<>")
+const word_ends = ascii_set(" \t;&|\n<>")
 const digits = ascii_set("0123456789")
 const redirection_signs = ascii_set("<>&|")
 
@@ -40,14 +40,17 @@ pub fn needs_quotes(text: Str) -> Bool {
     and word.kind is :literal)
 }
 
-type Lexer { input: scan.Scanner, line: Str, has_open_quote: Bool = false }
+type Lexer { input: scan.Scanner, line: Str, has_open_quote: Bool = false, open_subshells: Int = 0 }
 
 fn Lexer.rest(self) -> Str { @line[@input.offset()..] }
 
 fn Lexer.commands(edit self) -> List<SimpleCommand> {
   var commands = List<SimpleCommand>()
   loop {
+    start = @input.offset()
     @input.skip_while(between_commands)
+    skipped = @line[start..@input.offset()]
+    @open_subshells = max(@open_subshells + skipped.count("(") - skipped.count(")"), 0)
     if @input.peek_byte() is none | some('#') { return commands }
     commands.push(@command())
   }
@@ -62,7 +65,7 @@ fn Lexer.command(edit self) -> SimpleCommand {
       @input.skip_while(redirection_signs)
       @input.skip_while(blanks)
       _ = @word(start)
-    } else if separators.has(byte) {
+    } else if separators.has(byte) or @closes_subshell(byte) {
       break
     } else {
       words.push(@word(start))
@@ -74,6 +77,8 @@ fn Lexer.command(edit self) -> SimpleCommand {
 
   SimpleCommand { text: @line[start..end], words, has_open_quote: @has_open_quote }
 }
+
+fn Lexer.closes_subshell(self, byte: u8) -> Bool { byte == ')' and @open_subshells > 0 }
 
 fn starts_redirection(text: Str) -> Bool {
   sign = text.trim_start_chars(digits)
@@ -97,13 +102,13 @@ fn Lexer.word(edit self, command_start: Int) -> Word {
   var word = Word { text: "", start: @input.offset() - command_start, end: 0 }
   while @input.peek_byte() is some(byte) {
     if @eat_substitution(edit word) or @eat_placeholder(edit word) { continue }
-    if word_ends.has(byte) { break }
+    if word_ends.has(byte) or @closes_subshell(byte) { break }
     if byte is '\'' | '"' {
       @quoted(edit word, if byte == '"' { "\"" } else { "'" })
       continue
     }
 
-    if byte is '*' | '?' | '[' | '{' { word.kind = :expansion }
+    if byte is '*' | '?' | '[' | '{' | ')' { word.kind = :expansion }
     _ = @input.eat("\\")
     if @input.next() is some(character) { word.text.push_char(character) }
   }
@@ -117,7 +122,7 @@ fn Lexer.quoted(edit self, edit word: Word, quote: Str) {
   _ = @input.eat(quote)
   while not @input.eat(quote) {
     if quote == "\"" {
-      if not starts_process_substitution(@rest()) and @eat_substitution(edit word) { continue }
+      if @rest().bytes is ['$' | '`', ..] and @eat_substitution(edit word) { continue }
       if @rest().bytes is ['\\', '$' | '`' | '"' | '\\', ..] { _ = @input.eat("\\") }
     }
 
@@ -143,10 +148,10 @@ fn Lexer.eat_placeholder(edit self, edit word: Word) -> Bool {
   @input.eat(placeholder)
 }
 
-// Keeps the start of $NAME, or all of $(command), <(command) or `command`, as it's written.
+// Keeps the start of $NAME, or all of $(command), <(command), (a | b) or `command`, as written.
 fn Lexer.eat_substitution(edit self, edit word: Word) -> Bool {
   start = @input.offset()
-  if @input.eat("$(") or @input.eat("<(") or @input.eat(">(") {
+  if @input.eat("$(") or @input.eat("<(") or @input.eat(">(") or @input.eat("(") {
     var depth = 1
     while depth > 0 and @input.next() is some(character) {
       if character == '(' { depth += 1 } else if character == ')' { depth -= 1 }
