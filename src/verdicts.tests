@@ -37,3 +37,20 @@ test "a word that a second shell would split or drop is unverified" {
   expect verdict("{launcher} captions.py --studio 'A' status") == :current
   expect verdict("{launcher} captions.py --room {studio} status") is :stale(_)
 }
+
+test "angle brackets don't excuse a stale value" {
+  words = each(
+    "--charset klingon</pre>",
+    "--charset <br>",
+    "--charset <!-- ask the engineer -->",
+    "--charset <latin|klingon>",
+    "--charset <in.txt &>log",
+    "--channel ch<number>",
+  )
+
+  expect verdict("captions.py restart -c 4 {words}") is not :current
+}
+
+test "a blank in an option's name doesn't make it stale" {
+  expect verdict("captions.py restart -c 4 --<mode>") is :unverified(_)
+}
