@@ -54,3 +54,21 @@ test "angle brackets don't excuse a stale value" {
 test "a blank in an option's name doesn't make it stale" {
   expect verdict("captions.py restart -c 4 --<mode>") is :unverified(_)
 }
+
+test "the blanks in a current command can be filled in so that it works" {
+  scripts = newsroom.scripts()
+  start = "captions.py restart -c 4 {each("--channel ", "--channel=", "-c", "--charset ")}"
+  parts = ["", "x", "4", "latin", ".", "<a>", "' '"]
+  for before in parts {
+    for after in parts {
+      text = "{start}{before}<a>{after}"
+      works = ["4", "latin"].any(value => judge(scripts, text.replace("<a>", value)) is :current)
+      expect works or judge(scripts, text) is not :current
+    }
+  }
+}
+
+test "a blank is current if it's free text, a whole value or a list of real choices" {
+  expect verdict("captions.py --studio /tv/<name>.cfg restart -c <4|7> --charset <latin|unicode>")
+    == :current
+}
