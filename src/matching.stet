@@ -273,6 +273,11 @@ fn Matcher.take_value(edit self, argument: Argument) {
 }
 
 fn Matcher.check_value(edit self, argument: Argument, word: Word) {
+  if word.kind is :placeholder and not values.can_be_filled_in(argument.accepts, word.text) {
+    @found.doubt =
+      "{word.text} may not suit {argument.name()}, which takes {values.describe(argument.accepts)}"
+  }
+
   if word.kind is not :literal { return }
   match values.fit(argument.accepts, word.text) {
     :fits => {}

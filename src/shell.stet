@@ -95,7 +95,7 @@ fn leading_placeholder(text: Str) -> Text? {
   if name.is_empty() or name != name.trim() or name.has('<') { return none }
 
   // In `<in.txt 2>log`, the signs belong to two redirections.
-  if name.ends_with(" 2") { none } else { "<{name}>" }
+  if name.last_bytes(2) is " 2" | " &" { none } else { "<{name}>" }
 }
 
 fn Lexer.word(edit self, command_start: Int) -> Word {
@@ -113,9 +113,18 @@ fn Lexer.word(edit self, command_start: Int) -> Word {
     if @input.next() is some(character) { word.text.push_char(character) }
   }
 
-  if word.text is "..." | "…" { word.kind = :expansion }
+  if word.text is "..." | "…" or (word.kind is :placeholder and not stands_for_value(word.text)) {
+    word.kind = :expansion
+  }
+
   word.end = @input.offset() - command_start
   word
+}
+
+// Angle brackets may also be HTML, or stand for part of an option's name.
+fn stands_for_value(word: Str) -> Bool {
+  is_html = ["</", "<!", "/>", "<br>"].any(mark => word.lower_ascii().contains(mark))
+  not (is_html or (word.starts_with("--") and word.cut('=').0.has('<')))
 }
 
 fn Lexer.quoted(edit self, edit word: Word, quote: Str) {

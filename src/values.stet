@@ -17,6 +17,15 @@ pub fn fit(accepts: Accepts, value: Str) -> Fit {
   if is_fit { :fits } else { :misfits }
 }
 
+// For a value with a <blank> in it. The reader can fill in a whole one, but the text around a
+// blank, or one of the choices in <news|sport>, may be stale.
+pub fn can_be_filled_in(accepts: Accepts, value: Str) -> Bool {
+  if accepts is :any_text { return true }
+  ("", some(rest)) = value.cut('<') else return false
+  (name, some("")) = rest.cut('>') else return false
+  not name.has('|') or name.split('|').all(choice => fit(accepts, choice.trim()) is :fits)
+}
+
 // Completes the sentence "It takes …".
 pub fn describe(accepts: Accepts) -> Text {
   match accepts {
