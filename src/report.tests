@@ -296,3 +296,12 @@ test "a command doesn't end at a parenthesis that a shell would refuse" {
   line = each("ticker.py news (--fast | --slow)", "captions.py status (as root) --all")
   expect verdicts_on("$ {line}", station()) is [:stale(_) | :unverified(_)]
 }
+
+fn printed_suggestions(text: Str, scripts: Catalog) -> List<Text> {
+  report = check(text, scripts).render("book")
+  report.lines().filter_map(line => line.strip_prefix("    try: ").map(rest => "{rest}"))
+}
+
+test "a suggestion keeps its tabs" {
+  expect printed_suggestions("$ ticker.py\twether", station()) == ["ticker.py\tweather"]
+}
