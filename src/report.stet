@@ -53,7 +53,11 @@ spec fn is_judged(finding: Finding, scripts: Catalog) -> Bool {
 
 fn check_example(example: Example, scripts: Catalog) -> Finding {
   claim result.example == example and is_judged(result, scripts)
-  claim every suggestion in result.suggestions { verdicts.judge(scripts, suggestion) is :current }
+
+  // What the reader copies from the terminal still passes.
+  claim every suggestion in result.suggestions {
+    verdicts.judge(scripts, printable(suggestion)) is :current
+  }
 
   if not example.is_clear {
     reason = "a command seems to be among these words: put it alone in backticks or on a line"
@@ -156,7 +160,9 @@ fn Finding.lines(self, runbook_name: Str) -> List<Text> {
   lines + @suggestions.map(suggestion => "  try: {suggestion}")
 }
 
+fn printable(text: Str) -> Text { printf.replace_control_chars(text) }
+
 fn section(title: Str, lines: [Text]) -> Text {
   if lines.is_empty() { return "" }
-  "{title}\n{lines.map(line => "  {printf.replace_control_chars(line)}\n").join("")}\n"
+  "{title}\n{lines.map(line => "  {printable(line)}\n").join("")}\n"
 }
