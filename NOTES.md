@@ -35,7 +35,7 @@
 - Only an example's first problem is named. A suggestion mends all of them.
 
 ### Suggestions
-- There are at most three, from at most 100 guesses. An unverified guess isn't offered.
+- There are at most three, from at most 100 guesses. An unverified guess isn't offered, nor is one with a control character other than a tab.
 - None drops a word or makes up a missing value, which becomes a `<placeholder>`.
 - A misspelled name isn't changed to one with other digits, or to a plain opposite such as `--no-captions` for `--captions`.
 

@@ -66,7 +66,8 @@ fn check_example(example: Example, scripts: Catalog) -> Finding {
 
   verdict = verdicts.judge(scripts, example.text)
   if verdict is not :stale(_) { return Finding { example, verdict } }
-  Finding { example, verdict, suggestions: corrections.suggest(scripts, example.text) }
+  suggestions = corrections.suggest(scripts, example.text).filter(text => printable(text) == text)
+  Finding { example, verdict, suggestions }
 }
 
 // A file with no parser is usually a helper module, so it's only reported where an example runs it.
@@ -160,7 +161,10 @@ fn Finding.lines(self, runbook_name: Str) -> List<Text> {
   lines + @suggestions.map(suggestion => "  try: {suggestion}")
 }
 
-fn printable(text: Str) -> Text { printf.replace_control_chars(text) }
+// A tab is safe to show, and may stand between a command's words.
+fn printable(text: Str) -> Text {
+  text.split('\t').map(piece => printf.replace_control_chars(piece)).join("\t")
+}
 
 fn section(title: Str, lines: [Text]) -> Text {
   if lines.is_empty() { return "" }

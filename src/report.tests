@@ -302,6 +302,10 @@ fn printed_suggestions(text: Str, scripts: Catalog) -> List<Text> {
   report.lines().filter_map(line => line.strip_prefix("    try: ").map(rest => "{rest}"))
 }
 
+test "a suggestion that can't be shown as it is isn't offered" {
+  expect printed_suggestions("$ captions.py --studoi A\u{7} status", station()) == []
+}
+
 test "a suggestion keeps its tabs" {
   expect printed_suggestions("$ ticker.py\twether", station()) == ["ticker.py\tweather"]
 }
