@@ -52,3 +52,8 @@ test "a suggestion has at least as many words as the command" (picks: List<u8>) 
     expect shell.split(suggestion)[0].words.size >= shell.split(stale)[0].words.size
   }
 }
+
+test "mending an option doesn't reword a quoted value" {
+  expect suggested(`--studoi "Mayor: “Stay” home —now" status`)
+    == [`--studio "Mayor: “Stay” home —now" status`]
+}
