@@ -57,3 +57,11 @@ test "mending an option doesn't reword a quoted value" {
   expect suggested(`--studoi "Mayor: “Stay” home —now" status`)
     == [`--studio "Mayor: “Stay” home —now" status`]
 }
+
+test "every suggestion keeps a value that was properly quoted" (picks: List<u8>, is_double: Bool) {
+  pieces = ["a", " ", "\u{a0}", "“", "”", " –", " —", `\"`, "’"]
+  quote = if is_double { "\"" } else { "'" }
+  value = "{quote}a{picks.map(pick => pieces[Int(pick) % pieces.size]).join("")}{quote}"
+  expect suggested("--studio {value} restart –channel\u{a0}4")
+    == ["--studio {value} restart --channel 4"]
+}
