@@ -57,17 +57,28 @@ fn guesses(scripts: Catalog, text: Str, problem: Problem) -> List<Text> {
   found
 }
 
-// Undoes what a word processor does to dashes, quotes and spaces.
+// Undoes what a word processor does to dashes, quotes and spaces. What's inside quotes may be meant
+// for the air, so it's left alone.
 fn without_typography(text: Str) -> Text {
-  var plain = text.replace("\u{a0}", " ").replace("“", "\"").replace("”", "\"")
-  for dash in ["–", "—"] {
-    plain = plain.split(' ')
-      .map(word => if word.starts_with(dash) and word != dash {
-        word.replace_first(dash, "--")
-      } else {
-        "{word}"
-      })
-      .join(" ")
+  var plain = "", closing_quote: Char? = none
+  characters = text.char_list()
+  for at, character in characters {
+    if plain.ends_with("\\") {
+      plain.push_char(character)
+    } else if closing_quote is some(quote) {
+      if character == quote { closing_quote = none }
+      plain.push_char(if character == quote and quote == '”' { '"' } else { character })
+    } else {
+      if character is '"' | '\'' { closing_quote = character }
+      if character is '“' | '”' { closing_quote = '”' }
+      begins_word = plain.ends_with(" ") and characters.get(at + 1) is not (none | some(' '))
+      match character {
+        '“' | '”' => plain.push('"')
+        '\u{a0}' => plain.push(' ')
+        '–' | '—' if begins_word => plain.add("--")
+        else => plain.push_char(character)
+      }
+    }
   }
 
   plain
