@@ -187,3 +187,24 @@ test "the reason names the line" {
 test "a script may have no parser, and recursion in it ends" {
   expect read_script(each("", "def f(): return f()\nf()")) == :no_parser
 }
+
+test "a class's own names don't hide the script's from its methods" {
+  body = each(
+    "def add(): p.add_argument('--a')\nclass Plugin:\n def add(self): add()\nPlugin().add()",
+    "class Plugin:\n p = None\n def __init__(self): p.add_argument('--a')\nPlugin()",
+  )
+
+  expect read_around(body) is :unverified(_)
+}
+
+test "a parser that's reached by looking up its name is unverified" {
+  body = each(
+    "def add_east(): p.add_argument('--a')\ngetattr(sys.modules[__name__], 'add_' + site)()",
+    "import __main__\n__main__.p.add_argument('--a')",
+    "sys._getframe().f_globals['p'].add_argument('--a')",
+    "import builtins\nbuiltins.exec(more)",
+    "setattr(sys, 'argv', ['a', 'b'])",
+  )
+
+  expect read_around(body) is :unverified(_)
+}
