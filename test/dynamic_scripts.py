@@ -41,6 +41,7 @@ CHANGES_IN_PLACE = [
     ("X = {'required': False}", "X.update(required=True)", "PARSER.add_argument('--site', **X)"),
     ("X = ['--site']", "X.append('-s')", "PARSER.add_argument(*X)"),
     ("X = sys.argv", "X.append('--site')", ""),
+    ("X = None", "setattr(sys, 'argv', ['script.py', '--site'])", ""),
     ("X = SUBCOMMANDS", "X.add_parser('reload')", ""),
     ("X = SUBCOMMANDS; X.required = False", "X.required = True", ""),
     ("X = ['again']", "X.clear()", "SUBCOMMANDS.add_parser('reload', aliases=X)"),
@@ -58,11 +59,27 @@ WHOLE_CHANGES = [
     "station.extend(PARSER)",
     "station.scan(locals())",
     "station.scan(vars())",
+    "station.scan(sys._getframe().f_locals)",
+    "import builtins; station.scan(builtins.locals())",
+    "import builtins; builtins.eval('station.extend(p)')",
+    "def typed(_: station.extend(PARSER)): pass",
+    "def typed() -> station.extend(PARSER): pass",
     "PARSER.add_argument('--site', choices=station.shows())",
     "PARSER.add_argument(f'--site-{station.on_air}')",
     "PARSER.add_argument('--site', required=station.on_air)",
     "PARSER.add_argument('--site', action=['store', 'count'][station.on_air])",
     "[PARSER.add_argument('--site') for _ in station.shows()]",
+]
+
+# Each finds a variable of the script's top level by its name, NAME.
+LOOKUPS = [
+    "getattr(sys.modules[__name__], 'NAME')",
+    "vars(sys.modules.get('__main__'))['NAME']",
+    "__main__.NAME",
+    "__import__(__name__).NAME",
+    "importlib.import_module('__main__').NAME",
+    "sys._getframe().f_globals['NAME']",
+    "(lambda: 0).__globals__['NAME']",
 ]
 
 # In these layers, BODY is what they wrap, and N makes a name unique.
@@ -96,6 +113,10 @@ DISGUISES = [
     "def job_N(box):\n    X, = box\n    BODY\njob_N([X])",
     "def get_N(): return X\ndef job_N():\n    X = get_N()\n    BODY\njob_N()",
     "class Job_N:\n    def __init__(self, X):\n        BODY\nJob_N(X)",
+    "class Job_N:\n    X = None\n    def __init__(self):\n        BODY\nJob_N()",
+    "def job_N():\n    BODY\nclass Job_N:\n    def job_N(self): job_N()\nJob_N().job_N()",
+    "def job_N():\n    BODY\nclass Job_N:\n    job_N = None\n    class Inner: job_N()",
+    "def job_N():\n    BODY\ntry: raise OSError\nexcept job_N() or OSError: pass",
     "if True:\n    BODY",
 ]
 
@@ -119,6 +140,14 @@ def dynamic_source(script):
         script.body += second if is_built_early else []
         parsing = wrapped(rng.choice(["X.parse_args()", "station.run(X.parse_args)"]), random_layers())
         return script.source(after_parsing=parsing if is_built_early else second + parsing)
+
+    if chance(0.05):
+        lookup = rng.choice(LOOKUPS)
+        change = rng.choice([f"station.extend({lookup.replace('NAME', 'p')})", f"{lookup.replace('NAME', 'add')}()"])
+        script.top.append("import __main__, importlib")
+        script.body += ["def add(): station.extend(p)", change]
+        script.indirection = 0  # This keeps the body at the top level.
+        return script.source()
 
     if chance(0.1):
         lines = [rng.choice(WHOLE_CHANGES)]

@@ -7,6 +7,7 @@ import re
 import shlex
 import subprocess
 import sys
+import types
 from pathlib import Path
 
 Finding = collections.namedtuple("Finding", "verdict suggestions")
@@ -32,8 +33,9 @@ def compiled(source):
 def accepts(source, command):
     """Runs a script from top to bottom. Only the tests do that, to scripts that they wrote."""
     sys.argv = shlex.split(command)
+    script = sys.modules["__main__"] = types.ModuleType("__main__")
     try:
-        exec(compiled(source), {"__name__": "__main__"})
+        exec(compiled(source), vars(script))
     except SystemExit as stop:
         return not stop.code
     except TypeError as error:
