@@ -22,6 +22,7 @@ type Scope {
   variables: Map<Text, Value> = Map(),
   former_values: Map<Text, List<Value>> = Map(),  // A lost closure may have seen these too.
   parent: Size? = none,
+  is_class: Bool = false,
 }
 
 type Use { label: Text, line: Int }
@@ -42,9 +43,10 @@ type Reader {
   is_in_lost_closure: Bool = false,
   collection_count: Int = 0,
   lost_collections: Set<Int> = Set(),
-  relied_on: Map<Int, Use> = Map(),    // The collections whose items argparse was given.
+  relied_on: Map<Int, Use> = Map(),  // The collections whose items argparse was given.
   kept_by_argparse: List<Value> = [],  // Such as set_defaults(run=restart), for after parsing.
-  parsed: Size? = none,                // The draft that has parsed the command line.
+  exposed_at: Int? = none,  // A line that may look up the script's variables by their names.
+  parsed: Size? = none,  // The draft that has parsed the command line.
 }
 
 fn Reader.find_parser(edit self) -> Reading fails Unverifiable {
@@ -55,12 +57,22 @@ fn Reader.find_parser(edit self) -> Reading fails Unverifiable {
 
   @run_lost_closures()
   draft = @parsed else return :no_parser
+  if @exposed_at is not none {
+    for value in @scopes[0].variables.values() { @lose(value) }
+    @run_lost_closures()
+  }
+
   :understood(@drafts.finish(draft))
 }
 
 // The script calls parse_args, so by now nothing may be left in doubt about the parser.
 fn Reader.settle(edit self, draft: Size) {
   @run_lost_closures()
+  if @exposed_at is some(line) {
+    @line = line
+    fail unsupported("code that looks up the script's own variables")
+  }
+
   for id, use in @relied_on {
     if @lost_collections.has(id) {
       @line = use.line
@@ -99,21 +111,31 @@ fn Reader.run_lost_closures(edit self) {
 
 fn Reader.enter(edit self, closure: Closure, take variables: Map<Text, Value>) {
   @scope = @scopes.size
-  @scopes.push(Scope { variables, parent: closure.scope })
+  is_class = @tree.functions[closure.function].is_class
+  @scopes.push(Scope { variables, parent: closure.scope, is_class })
 }
 
 fn Reader.lose(edit self, value: Value) fails Unverifiable {
   match value {
     :object(object) => @lose_object(object)
-    :named(path) => if path.starts_with("sys.argv") and @parsed is none {
-      fail unsupported("its own use of sys.argv")
-    }
+    :named(path) => @lose_named(path)
     :function(closure) => @lost_closures.push_unique(closure)
     :collection(id, items) => {
       @lost_collections.add(id)
       for item in items { @lose(item) }
     }
     :unknown | :constant(_) | :range(_, _) => {}
+  }
+}
+
+fn Reader.lose_named(edit self, path: Str) {
+  if path.starts_with("sys.argv") and @parsed is none {
+    fail unsupported("its own use of sys.argv")
+  }
+
+  if path.starts_with("sys.modules")
+      or path.cut('.').0 is "__main__" | "exec" | "eval" | "globals" {
+    @exposed_at = @line
   }
 }
 
@@ -206,25 +228,27 @@ fn Reader.assign(edit self, target: ExpressionId, value: Value) {
   tree = @tree
   match tree.expressions[target] {
     :variable(name) => return @bind(name, value)
-    :attribute(expression, field) => {
-      owner = @evaluate(expression)
-      if owner is :object(object) {
-        @require_changeable(object)
-        return @drafts.set_field(object, field, value)
-      }
-
-      if owner is :named(path) and path.cut('.').0 == "argparse" {
-        fail unsupported("a change to argparse itself")
-      }
-
-      @lose(@field_of(owner, field))
-    }
+    :attribute(owner, field) => return @set_field(@evaluate(owner), field, value)
     :collection(parts, _) => for part in parts { @assign(part, :unknown) }
     :item(owner, _) => @lose(@evaluate(owner))
     :reading(parts) => for part in parts { @lose(@evaluate(part)) }
     else => panic("Python has no other targets")
   }
 
+  @lose(value)
+}
+
+fn Reader.set_field(edit self, owner: Value, field: Str, value: Value) {
+  if owner is :object(object) {
+    @require_changeable(object)
+    return @drafts.set_field(object, field, value)
+  }
+
+  if owner is :named(path) and path.cut('.').0 == "argparse" {
+    fail unsupported("a change to argparse itself")
+  }
+
+  @lose(@field_of(owner, field))
   @lose(value)
 }
 
@@ -270,7 +294,7 @@ fn Reader.evaluate(edit self, id: ExpressionId) -> Value fails Unverifiable {
   match tree.expressions[id] {
     :constant(constant) => :constant(constant)
     :variable(name) => @look_up(name)
-    :imported(path) => :named(path)
+    :imported(path) => named(path)
     :function(function) => @make_closure(function)
     :attribute(owner, field) => @field_of(@evaluate(owner), field)
     :item(owner, index) => @item_of(@evaluate(owner), index)
@@ -307,6 +331,8 @@ fn Reader.evaluate_uncertain(edit self, id: ExpressionId) -> Value {
   value
 }
 
+fn named(path: Str) -> Value { :named(path.trim_prefix("builtins.")) }
+
 fn boolean(truth: Bool?) -> Value {
   if truth is some(known) { :constant(:boolean(known)) } else { :unknown }
 }
@@ -329,7 +355,15 @@ fn Reader.compare(edit self, left: Value, right: Value) -> Value {
 fn Reader.make_closure(edit self, function: Size) -> Value {
   tree = @tree
   defaults = tree.functions[function].parameters.map(each => each.fallback.map(id => @evaluate(id)))
-  @closures.push(Closure { function, scope: @scope, defaults })
+
+  // What's defined in a class doesn't see the class's own names.
+  scope = if @scopes[@scope].is_class {
+    @scopes[@scope].parent else panic("a class lies in a module")
+  } else {
+    @scope
+  }
+
+  @closures.push(Closure { function, scope, defaults })
   :function(@closures.size - 1)
 }
 
@@ -341,7 +375,8 @@ fn Reader.make_collection(edit self, items: [ExpressionId], dict_values: [Expres
 }
 
 fn Reader.field_of(edit self, owner: Value, field: Str) -> Value {
-  if owner is :named(path) { return :named("{path}.{field}") }
+  if owner is :named(path) { return named("{path}.{field}") }
+  if field is "f_globals" | "f_locals" | "__globals__" { @exposed_at = @line }
   if not (owner is :object(_) and is_harmless_member(field)) { @lose(owner) }
   :unknown
 }

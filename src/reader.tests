@@ -131,6 +131,7 @@ test "a script that may parse its command line again is unverified" {
     "p.parse_args()\nshared.build().parse_intermixed_args()",
     "p.parse_args()\nparse = q.parse_args\nparse()",
     "p.parse_args()\ncli.run(q)",
+    "p.parse_args()\ncli.run(sys.modules[__name__])",
   )
 
   expect read_with_second_parser(rest) is :unverified(reason)
@@ -142,6 +143,7 @@ test "after parsing, a script may use its parser and sys.argv" {
     "args = p.parse_args()\nif args: run(args, p)\nlog(sys.argv)",
     "def run(): log(sys.argv, p)\np.set_defaults(run=run, parser=p)\np.parse_args().run()",
     "def unused(): q.parse_args()\np.parse_args()",
+    "del q\nargs = p.parse_args()\ngetattr(sys.modules[__name__], args.command)()",
     "try:\n base = argparse.ArgumentParser(add_help=False)\n"
       + " argparse.ArgumentParser(parents=[base]).parse_args()\nexcept OSError: pass",
   )

@@ -88,7 +88,14 @@ fn Reader.call_builtin(edit self, name: Str, call: Call) -> Value? {
     ("range", [:constant(:integer(start)), :constant(:integer(stop))]) => Value.range(start, stop)
     ("list" | "tuple" | "set" | "frozenset" | "sorted", [:collection(_, _)]) => call.arguments[0]
     ("len", _) => Value.unknown
+    ("setattr", [owner, :constant(:string(field)), value]) => {
+      @set_field(owner, field, value)
+      Value.unknown
+    }
+    ("__import__" | "importlib.import_module", [:constant(:string("__main__")), ..]) =>
+      Value.named("__main__")
     ("locals" | "vars", []) => {
+      if @scope == 0 { @exposed_at = @line }  // There, it shows later variables too.
       for value in @scopes[@scope].variables.values() { @lose(value) }
       Value.unknown
     }

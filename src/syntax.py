@@ -39,6 +39,11 @@ def captured_names(pattern):
     return [name for name in names if name]
 
 
+def annotations(function):
+    parameters = (node for node in ast.iter_child_nodes(function.args) if isinstance(node, ast.arg))
+    return [*(parameter.annotation for parameter in parameters), function.returns]
+
+
 def append(items, item):
     items.append(item)
     return len(items) - 1
@@ -66,6 +71,9 @@ class Converter:
     def bind(self, name, value):
         return Step.assign([self.add(Expression.variable(name))], self.add(value))
 
+    def may_evaluate(self, nodes):
+        return Step.evaluate(self.add(self.opaque(nodes)))
+
     def block(self, nodes):
         return append(self.blocks, [Statement(node.lineno, step) for node in nodes for step in self.steps(node)])
 
@@ -75,7 +83,8 @@ class Converter:
                 yield Step.evaluate(self.expression(value))
             case ast.Assign(targets, value):
                 yield Step.assign(self.expressions(targets), self.expression(value))
-            case ast.AnnAssign(target, _, value):
+            case ast.AnnAssign(target, annotation, value):
+                yield self.may_evaluate([annotation])
                 if value:
                     yield Step.assign([self.expression(target)], self.expression(value))
             case ast.AugAssign(target, _, value):
@@ -93,10 +102,11 @@ class Converter:
                     path = f"{'.' * level}{module or ''}.{alias.name}"
                     yield self.bind(alias.asname or alias.name, Expression.imported(path))
             case ast.FunctionDef() | ast.AsyncFunctionDef():
+                yield self.may_evaluate(annotations(node))
                 yield self.bind(node.name, self.definition(node))
             case ast.ClassDef(name, bases, keywords, body, decorators):
                 parts = self.expressions(bases + keywords + decorators)
-                yield self.bind(name, Expression.opaque([*parts, self.add(self.add_function([], False, body))]))
+                yield self.bind(name, Expression.opaque([*parts, self.add(self.add_function([], False, body, is_class=True))]))
             case ast.Return(value):
                 yield Step.leave(self.expression(value or ast.Constant(None)))
             case ast.Raise(error, cause):
@@ -116,6 +126,7 @@ class Converter:
             case ast.Try() | ast.TryStar():
                 yield Step.attempt(self.block(node.body + node.orelse))
                 for handler in node.handlers:
+                    yield self.may_evaluate([handler.type])
                     if handler.name:
                         yield self.bind(handler.name, UNKNOWN)
                     yield Step.sometimes(self.block(handler.body))
@@ -147,8 +158,9 @@ class Converter:
         ]
         return self.add_function(parameters, bool(variadic), body)
 
-    def add_function(self, parameters, is_variadic, body):
-        return Expression.function(append(self.functions, Function(parameters, is_variadic, self.block(body))))
+    def add_function(self, parameters, is_variadic, body, is_class=False):
+        function = Function(parameters, is_variadic, is_class, self.block(body))
+        return Expression.function(append(self.functions, function))
 
     def expressions(self, nodes):
         return [self.expression(node) for node in nodes if node]

@@ -23,6 +23,7 @@ pub data Module {
 pub data Function {
   parameters: List<Parameter>,
   is_variadic: Bool,  // It has *args or **kwargs.
+  is_class: Bool,
   body: BlockId,
 }
 
