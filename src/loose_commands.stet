@@ -58,7 +58,7 @@ pub fn is_in_prose(text: Str, scripts: Catalog) -> Bool {
 
     first = arguments.first() else continue
     if is_cue(previous)
-        or not goes_on_as_sentence(first)
+        or not (goes_on_as_sentence(first) or bare(first).ends_with(".py"))
         or opens_quotation(word)
         or (before.last() is some(label) and ends_label(label) and ends_cell(words, at + 1))
         or arguments.any(argument => is_option(argument))

@@ -42,6 +42,7 @@ test "prose, output and other commands aren't examples" {
     "```python captions.py\nimport argparse\n```",
     "captions.py\n--channel  the one on air",
     "See how captions.py takes --channel.",
+    "See captions.py router.py",
     "## When captions.py crashes",
     "## captions.py options",
     "Note: captions.py restarts the encoder.",
