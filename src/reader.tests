@@ -210,3 +210,8 @@ test "a parser that's reached by looking up its name is unverified" {
 
   expect read_around(body) is :unverified(_)
 }
+
+test "a script that Python refuses to compile is unverified" {
+  body = each("p.add_argument('--a', help='old', help='new')", "def f(a, a): pass", "break")
+  expect read_around(body) is :unverified(reason) and reason.contains("line 3")
+}
