@@ -13,6 +13,8 @@ UNKNOWN = Expression.opaque([])
 def parse(source):
     try:
         tree = ast.parse(source)
+        # Some syntax errors, such as a repeated keyword, only show here. The code is thrown away.
+        compile(source, "script", "exec", dont_inherit=True)
         converter = Converter()
         body = converter.block(tree.body)
         return Module(body, converter.blocks, converter.nodes, converter.functions, unstable_names(tree))
