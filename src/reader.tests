@@ -215,3 +215,8 @@ test "a script that Python refuses to compile is unverified" {
   body = each("p.add_argument('--a', help='old', help='new')", "def f(a, a): pass", "break")
   expect read_around(body) is :unverified(reason) and reason.contains("line 3")
 }
+
+test "a script that has been retired is unverified" {
+  expect read_around("sys.exit('Use crawl.py now')")
+    == :unverified("line 3: it exits before it parses the command line")
+}
