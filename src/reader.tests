@@ -220,3 +220,22 @@ test "a script that has been retired is unverified" {
   expect read_around("sys.exit('Use crawl.py now')")
     == :unverified("line 3: it exits before it parses the command line")
 }
+
+test "a script is unverified just when it surely stops before parsing" {
+  stop =
+    each("sys.exit(1)", "exit()", "os._exit(0)", "raise SystemExit", "p.error('gone')", "p.exit()")
+  (layout, is_sure) = each(
+    ("@", true),
+    ("RETIRED = True\nif RETIRED: @", true),
+    ("def check(): @\ncheck()", true),
+    ("if os.name: @", false),
+    ("def unused(): @", false),
+    ("def check():\n if os.name: return\n @\ncheck()", false),
+    ("def die(): @\ndef check():\n if os.name: return\n die()\ncheck()", false),
+    ("def check():\n try: return load()\n except OSError: pass\n @\ncheck()", false),
+    ("try: import x\nexcept ImportError: @", false),
+    ("try:\n load()\n @\nexcept OSError: pass", false),
+  )
+
+  expect (read_around(layout.replace("@", stop)) is :unverified(_)) == is_sure
+}
