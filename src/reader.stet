@@ -45,6 +45,7 @@ type Reader {
   lost_collections: Set<Int> = Set(),
   relied_on: Map<Int, Use> = Map(),  // The collections whose items argparse was given.
   kept_by_argparse: List<Value> = [],  // Such as set_defaults(run=restart), for after parsing.
+  stopped_at: Int? = none,  // A line that surely exits before this code is reached.
   exposed_at: Int? = none,  // A line that may look up the script's variables by their names.
   parsed: Size? = none,  // The draft that has parsed the command line.
 }
@@ -68,6 +69,11 @@ fn Reader.find_parser(edit self) -> Reading fails Unverifiable {
 // The script calls parse_args, so by now nothing may be left in doubt about the parser.
 fn Reader.settle(edit self, draft: Size) {
   @run_lost_closures()
+  if @stopped_at is some(line) {
+    @line = line
+    fail Unverifiable { reason: "it exits before it parses the command line" }
+  }
+
   if @exposed_at is some(line) {
     @line = line
     fail unsupported("code that looks up the script's own variables")
@@ -191,6 +197,7 @@ fn Reader.run_step(edit self, step: Step) -> Bool {
     }
     :attempt(block) => @run_attempt(block)
     :sometimes(block) => @run_uncertain(block)
+    :throw => @stop()
     :leave(expression) => {
       value = @evaluate(expression)
       @returned.push(value)
@@ -201,6 +208,10 @@ fn Reader.run_step(edit self, step: Step) -> Bool {
   }
 
   false
+}
+
+fn Reader.stop(edit self) {
+  if not @is_uncertain and @returned.is_empty() { @stopped_at = @stopped_at else @line }
 }
 
 // In a loop, a condition that's known the first time around may differ the next.
@@ -219,7 +230,9 @@ fn Reader.run_attempt(edit self, block: BlockId) {
   before = copy @scopes[@scope].variables
   return_count = @returned.size
   were_frozen = replace(edit @frozen_drafts, @drafts.count())
+  stopped_at = @stopped_at
   _ = @run_block(block)
+  @stopped_at = stopped_at
   if @returned.size == return_count { @frozen_drafts = were_frozen }
   for name, value in copy @scopes[@scope].variables { @bind_either(name, before.get(name), value) }
 }

@@ -64,6 +64,7 @@ fn Reader.evaluate_arguments(edit self, arguments: [ExpressionId], keywords: [Ke
 }
 
 fn Reader.call_value(edit self, callee: Value, call: Call) -> Value {
+  if callee is :named("sys.exit" | "os._exit" | "exit" | "quit") { @stop() }
   followed: Value? = match callee {
     :named("argparse.ArgumentParser") => {
       @require_certain(call)
@@ -114,7 +115,7 @@ fn Reader.follow(edit self, closure: Closure, call: Call) -> Value? {
   function = @tree.functions[closure.function]
   if @is_uncertain or @parsed is not none or @running.has(closure.function) { return none }
   variables = try bind_parameters(function, closure.defaults, call)
-  (scope, line, frozen_drafts) = (@scope, @line, @frozen_drafts)
+  (scope, line, frozen_drafts, stopped_at) = (@scope, @line, @frozen_drafts, @stopped_at)
   outer_returns = replace(edit @returned, [])
 
   @enter(closure, variables)
@@ -126,6 +127,7 @@ fn Reader.follow(edit self, closure: Closure, call: Call) -> Value? {
   @scope = scope
   @line = line
   @frozen_drafts = frozen_drafts
+  if not @returned.is_empty() { @stopped_at = stopped_at }  // The caller may not have got this far.
   value
 }
 
@@ -143,6 +145,7 @@ fn bind_parameters(function: syntax.Function, defaults: [Value?], call: Call) ->
 fn Reader.call_argparse(edit self, object: Object, method: Str, call: Call) -> Value {
   @kept_by_argparse.append(call.keywords.values())
   if method == "set_defaults" { @drafts.set_defaults(call) }
+  if method is "error" | "exit" { @stop() }
   if is_harmless_member(method) { return :unknown }
   @require_certain(call)
   if object is :parser(draft) and method == "parse_args" {

@@ -113,6 +113,7 @@ class Converter:
                 yield Step.leave(self.expression(value or ast.Constant(None)))
             case ast.Raise(error, cause):
                 yield from map(Step.evaluate, self.expressions([error, cause]))
+                yield Step.throw
             case ast.If(test, body, otherwise):
                 yield Step.branch(self.expression(test), self.block(body), self.block(otherwise))
             case ast.For() | ast.AsyncFor():

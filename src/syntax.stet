@@ -38,6 +38,7 @@ pub type Step =
   | attempt(BlockId)    // It starts, but may be cut short: the body of a try or a with.
   | sometimes(BlockId)  // It runs any number of times: a loop, a handler or a case.
   | leave(ExpressionId)
+  | throw
 
 pub type Constant = string(Text) | integer(Int) | boolean(Bool) | null
 
