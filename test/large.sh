@@ -28,3 +28,16 @@ echo '10,002 examples: 10,001 current, 1 stale, 0 unverified.' | diff - summary
 
 timeout 30 "$PROGRAM" wrapped.md big.py | tail -n 1 > summary
 echo '2 examples: 0 current, 0 stale, 2 unverified.' | diff - summary
+
+# Helpers that each call the next twice mustn't take exponential time.
+{
+  echo 'import argparse'
+  echo 'def f0(): pass'
+  for depth in $(seq 60); do echo "def f$depth(): f$((depth - 1))(); f$((depth - 1))()"; done
+  echo 'f60()'
+  echo 'argparse.ArgumentParser().parse_args()'
+} > layers.py
+echo './layers.py' > layers.md
+
+timeout 20 "$PROGRAM" layers.md layers.py > summary
+echo '1 example: 1 current, 0 stale, 0 unverified.' | diff - summary
