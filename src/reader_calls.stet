@@ -110,10 +110,15 @@ fn Reader.only_read(edit self, call: Call) -> Value {
   :unknown
 }
 
+// Calls can double with each layer of helpers. Past this many, each function is read just once, as
+// one that's lost.
+const max_followed_calls = 100_000
+
 // Returns none if the call can't be followed.
 fn Reader.follow(edit self, closure: Closure, call: Call) -> Value? {
   function = @tree.functions[closure.function]
   if @is_uncertain or @parsed is not none or @running.has(closure.function) { return none }
+  if @scopes.size > max_followed_calls { return none }
   variables = try bind_parameters(function, closure.defaults, call)
   (scope, line, frozen_drafts, stopped_at) = (@scope, @line, @frozen_drafts, @stopped_at)
   outer_returns = replace(edit @returned, [])
