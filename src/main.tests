@@ -72,3 +72,12 @@ test "a missing file or operand is an error" with scenarios {
     expect run_command("book.md").exit_code == 2
   })
 }
+
+test "a script is unverified if a module that it imports parses too" with scenarios {
+  with_runbook("$ captions.py status\n\n--channel is the one on air.", () => {
+    write_file("bin/helpers.py", "import argparse\nargs = argparse.ArgumentParser().parse_args()")
+    write_file("bin/captions.py", "import helpers\n{newsroom.captions}")
+    expect run_command("book.md bin").stdout
+      .contains("bin/captions.py: it imports bin/helpers.py, which may use the command line too")
+  })
+}
