@@ -47,8 +47,8 @@ def accepts(source, command):
 
 def run_checker(sources, runbook):
     """Returns the finished process, and the sections of its report by title."""
-    Path("scripts").mkdir(exist_ok=True)
     for name, source in sources.items():
+        Path("scripts", name).parent.mkdir(parents=True, exist_ok=True)
         Path("scripts", name).write_text(source)
     Path("book").write_text(runbook)
     run = subprocess.run([os.environ["PROGRAM"], "book", "scripts"], capture_output=True, text=True)
