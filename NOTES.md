@@ -18,6 +18,7 @@
 - A script is dynamic if a loop, an unknown condition, a computed value or code that can't be followed may shape its options. Constants, `parents=` and helper functions in the same file are followed, up to 100,000 calls.
 - These are unverified too: a parser that's built in a class or another file, a custom action, `parse_known_args`, `prefix_chars`, `fromfile_prefix_chars`, `exec`, a lookup in `sys.modules` or a frame's variables before `parse_args`, a script's own use of `sys.argv`, a script that surely exits before `parse_args`, and a file that Python can't compile or the user may not read.
 - So is a script that may parse its command line a second time, which includes one that builds or changes a parser after `parse_args`. Its use of `sys.argv` only counts before `parse_args`.
+- So is a script that imports a given file, if loading that file or the part of it that's used may parse or change the command line, or can't be followed. A module is matched by its name, in any folder.
 - So is a script whose `default=` or `const=` makes argparse refuse a command that looks right, such as `type=int, default='auto'`.
 - A file with no argparse parser is reported only where an example runs it.
 - In a folder, the scripts are the .py files, and those with no extension and a Python `#!` line. Hidden names, `__pycache__`, `venv` and `site-packages` are skipped.

@@ -1,5 +1,4 @@
 import ./newsroom
-import ./reader
 
 fn listed(text: Str, scripts: Catalog) -> List<Text> {
   unexplained(text, scripts).map(each => each.describe())
@@ -34,7 +33,7 @@ test "an example, a longer name or another script's section explains nothing" {
 }
 
 test "help explains an option, and a required group's members count as required" {
-  reading = reader.read_script("""
+  reading = newsroom.read_script("""
     import argparse
     parser = argparse.ArgumentParser()
     parser.add_argument("--feed", required=True, help="which feed to show")

@@ -25,9 +25,11 @@ pub const router = """
   parser.parse_args()
   """
 
+pub fn read_script(source: Str) -> reader.Reading { reader.study_script(source).reading }
+
 pub fn scripts() -> Catalog {
   Catalog([
-    Script { path: "captions.py", reading: reader.read_script(captions) },
-    Script { path: "router.py", reading: reader.read_script(router) },
+    Script { path: "captions.py", reading: read_script(captions) },
+    Script { path: "router.py", reading: read_script(router) },
   ])
 }

@@ -12,10 +12,25 @@ part reader_calls
 
 pub type Reading = understood(Parser) | unverified(reason: Text) | no_parser
 
-pub fn read_script(source: [u8]) -> Reading {
-  tree = Python.parse(source) catch e { return :unverified("Python can't parse it: {e.reason}") }
-  var reader = Reader { tree }
-  reader.find_parser() catch e { :unverified("line {reader.line}: {e.reason}") }
+// A dotted path that a file imports. `is_late` says that the command line has been parsed by then.
+pub data Import { path: Text, is_used: Bool, is_late: Bool }
+
+// What one file does, whatever its imports may add.
+pub data Study { reading: Reading, imports: Set<Import> = Set() }
+
+pub fn study_script(source: [u8]) -> Study { study(source, none) }
+
+// The reading is :no_parser if importing that member leaves the command line alone.
+pub fn study_module(source: [u8], member: Import) -> Study { study(source, member) }
+
+fn study(source: [u8], take imported_for: Import?) -> Study {
+  tree = Python.parse(source) catch e {
+    return Study { reading: :unverified("Python can't parse it: {e.reason}") }
+  }
+
+  var reader = Reader { tree, imported_for }
+  reading = reader.find_parser() catch e { Reading.unverified("line {reader.line}: {e.reason}") }
+  Study { reading, imports: reader.imports }
 }
 
 type Scope {
@@ -30,6 +45,9 @@ type Closure { function: Size, scope: Size, defaults: List<Value?> }
 
 type Reader {
   tree: read Module,
+  imported_for: Import?,  // This is none for the script that's run.
+  imports: Set<Import> = Set(),
+  import_roots: Set<Text> = Set(),  // A name that begins with none of these is a builtin.
   drafts: Drafts = Drafts.new(),
   line: Int = 1,
   scopes: List<Scope> = [Scope {}],
@@ -56,7 +74,14 @@ fn Reader.find_parser(edit self) -> Reading fails Unverifiable {
     for value in replace(edit @kept_by_argparse, []) { @lose(value) }
   }
 
+  if copy @imported_for is some(member) and member.is_used {
+    for name, value in copy @scopes[0].variables {
+      if member.path.is_empty() or member.path == name { @lose(value) }
+    }
+  }
+
   @run_lost_closures()
+  if @imported_for is not none and not @is_late() { @require_unexposed() }
   draft = @parsed else return :no_parser
   if @exposed_at is not none {
     for value in @scopes[0].variables.values() { @lose(value) }
@@ -74,11 +99,7 @@ fn Reader.settle(edit self, draft: Size) {
     fail Unverifiable { reason: "it exits before it parses the command line" }
   }
 
-  if @exposed_at is some(line) {
-    @line = line
-    fail unsupported("code that looks up the script's own variables")
-  }
-
+  @require_unexposed()
   for id, use in @relied_on {
     if @lost_collections.has(id) {
       @line = use.line
@@ -88,6 +109,19 @@ fn Reader.settle(edit self, draft: Size) {
 
   @drafts.check_outer_defaults()
   @parsed = draft
+}
+
+fn Reader.require_unexposed(edit self) {
+  @line = @exposed_at else return
+  fail unsupported("code that looks up the script's own variables")
+}
+
+fn Reader.is_late(self) -> Bool { @parsed is not none or @imported_for?.is_late == true }
+
+fn Reader.import_path(edit self, path: Str) -> Value {
+  @import_roots.add(path.cut('.').0)
+  @imports.add(Import { path, is_used: false, is_late: @is_late() })
+  named(path)
 }
 
 // Anything may have called these by now, so see what they could have changed.
@@ -135,9 +169,11 @@ fn Reader.lose(edit self, value: Value) fails Unverifiable {
 }
 
 fn Reader.lose_named(edit self, path: Str) {
-  if path.starts_with("sys.argv") and @parsed is none {
-    fail unsupported("its own use of sys.argv")
+  if @import_roots.has(path.cut('.').0) {
+    @imports.add(Import { path, is_used: true, is_late: @is_late() })
   }
+
+  if path.starts_with("sys.argv") and not @is_late() { fail unsupported("its own use of sys.argv") }
 
   if path.starts_with("sys.modules")
       or path.cut('.').0 is "__main__" | "exec" | "eval" | "globals" {
@@ -299,7 +335,8 @@ fn Reader.look_up(edit self, name: Str) -> Value {
     scope = @scopes[at].parent
   }
 
-  if name == "__name__" { :constant(:string("__main__")) } else { :named(name) }
+  if name != "__name__" { return :named(name) }
+  :constant(:string(if @imported_for is none { "__main__" } else { "a module" }))
 }
 
 fn Reader.evaluate(edit self, id: ExpressionId) -> Value fails Unverifiable {
@@ -307,7 +344,7 @@ fn Reader.evaluate(edit self, id: ExpressionId) -> Value fails Unverifiable {
   match tree.expressions[id] {
     :constant(constant) => :constant(constant)
     :variable(name) => @look_up(name)
-    :imported(path) => named(path)
+    :imported(path) => @import_path(path)
     :function(function) => @make_closure(function)
     :attribute(owner, field) => @field_of(@evaluate(owner), field)
     :item(owner, index) => @item_of(@evaluate(owner), index)

@@ -1,3 +1,5 @@
+import ./newsroom { read_script }
+
 // The body begins on line 3, and has a parser named p.
 fn read_around(body: Str) -> Reading {
   read_script(

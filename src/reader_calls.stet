@@ -93,8 +93,7 @@ fn Reader.call_builtin(edit self, name: Str, call: Call) -> Value? {
       @set_field(owner, field, value)
       Value.unknown
     }
-    ("__import__" | "importlib.import_module", [:constant(:string("__main__")), ..]) =>
-      Value.named("__main__")
+    ("__import__" | "importlib.import_module", [:constant(:string(path)), ..]) => @import_path(path)
     ("locals" | "vars", []) => {
       if @scope == 0 { @exposed_at = @line }  // There, it shows later variables too.
       for value in @scopes[@scope].variables.values() { @lose(value) }

@@ -1,6 +1,5 @@
 import ./catalog { Script }
 import ./newsroom
-import ./reader
 
 const ticker = """
   import argparse
@@ -17,9 +16,9 @@ const retry = """
   """
 
 fn station() -> Catalog {
-  reading = reader.read_script(ticker)
+  reading = newsroom.read_script(ticker)
   paths: List<Text> = ["ticker.py", "crawl", "tv/alerts/__main__.py"]
-  launcher = Script { path: "retry.py", reading: reader.read_script(retry) }
+  launcher = Script { path: "retry.py", reading: newsroom.read_script(retry) }
   Catalog(newsroom.scripts().scripts + paths.map(path => Script { path, reading }) + [launcher])
 }
 

@@ -1,28 +1,28 @@
 // Reads the scripts that the command line names, and those in the folders that it names.
 import io
 import ./catalog { Catalog, Script }
-import ./reader
+import ./imports { SourceFile }
 
 pub fn load(places: [Path]) -> Catalog {
-  var scripts = List<Script>(), seen = Set<(Int, Int, Text)>()
+  var files = List<SourceFile>(), unread = List<Script>(), seen = Set<(Int, Int, Text)>()
   for place in places {
     for path in script_paths(place) {
       name = path.display()
       file = io.open(path) catch io.Error { reason: :denied, .. } {
         reason = "it may not be read, or is a link that leads out of its folder"
-        scripts.push(Script { path: name, reading: :unverified(reason) })
+        unread.push(Script { path: name, reading: :unverified(reason) })
         continue
       }
 
       // A script that's named twice, perhaps once through its folder, mustn't be its own rival.
       stat = file.stat()
       if seen.add((stat.device, stat.inode, catalog.file_name(name))) {
-        scripts.push(Script { path: name, reading: reader.read_script(file.read_all()) })
+        files.push(SourceFile { path: name, source: file.read_all() })
       }
     }
   }
 
-  Catalog(scripts)
+  Catalog(imports.read_scripts(files) + unread)
 }
 
 fn script_paths(place: Path) -> List<Path> {

@@ -96,8 +96,11 @@ class Converter:
             case ast.Import(aliases):
                 for alias in aliases:
                     path = alias.name if alias.asname else alias.name.partition(".")[0]
+                    if path != alias.name:
+                        yield Step.evaluate(self.add(Expression.imported(alias.name)))
                     yield self.bind(alias.asname or path, Expression.imported(path))
-            case ast.ImportFrom(_, [ast.alias("*")]):
+            case ast.ImportFrom(module, [ast.alias("*")]):
+                yield Step.evaluate(self.add(Expression.opaque([self.add(Expression.imported(module or "."))])))
                 yield Step.import_all
             case ast.ImportFrom(module, aliases, level):
                 for alias in aliases:
