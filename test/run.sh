@@ -44,6 +44,14 @@ echo './crawl.py --speed 3' > linked.md
 expect_exit 0 "$PROGRAM" linked.md scripts
 
 cp scripts/ticker.py outside.py
+
+# A link with no extension may not be a script, so it only counts where an example runs it.
+ln -s ../outside.py scripts/alerts
+expect_exit 0 "$PROGRAM" linked.md scripts
+printf './crawl.py --speed 3\n./alerts --sped 3\n' > alerts.md
+expect_exit 3 "$PROGRAM" alerts.md scripts
+expect_text out './alerts may not be read'
+
 ln -s ../outside.py scripts/outside.py
 expect_exit 3 "$PROGRAM" linked.md scripts
 expect_text out 'scripts/outside.py: it may not be read'
