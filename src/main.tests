@@ -81,3 +81,16 @@ test "a script is unverified if a module that it imports parses too" with scenar
       .contains("bin/captions.py: it imports bin/helpers.py, which may use the command line too")
   })
 }
+
+test "whatever #! line runs Python, the file's commands are checked" with scenarios {
+  program = each(
+    "/usr/bin/python3 -u",
+    "/usr/bin/env python3.11",
+    "/opt/pypy3",
+    "/usr/bin/env -S uv run --script",
+  )
+  with_runbook("$ ./crawl stats", () => {
+    write_file("bin/crawl", "#!{program}\n{newsroom.captions}")
+    expect run_command("book.md bin").stdout.contains("try: ./crawl status")
+  })
+}
