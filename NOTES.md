@@ -20,7 +20,7 @@
 - So is a script that may parse its command line a second time, which includes one that builds or changes a parser after `parse_args`. Its use of `sys.argv` only counts before `parse_args`.
 - So is a script that imports a given file, if loading that file or the part of it that's used may parse or change the command line, or can't be followed. A module is matched by its name, in any folder.
 - So is a script whose `default=` or `const=` makes argparse refuse a command that looks right, such as `type=int, default='auto'`.
-- A file with no argparse parser is reported only where an example runs it.
+- A file with no argparse parser, or one with no extension that may not be read, is reported only where an example runs it.
 - In a folder, the scripts are the .py files, and those with no extension and a Python `#!` line. Hidden names, `__pycache__`, `venv` and `site-packages` are skipped.
 - An example finds its script by file name. Folders only break ties, and a remaining tie is unverified. An example of a .py file that wasn't given is stale. `python -m` finds a module, or a package's `__main__.py`.
 

@@ -10,7 +10,13 @@ import ./syntax { BlockId, ExpressionId, Keyword, Module, Python, Step }
 
 part reader_calls
 
-pub type Reading = understood(Parser) | unverified(reason: Text) | no_parser
+pub type Reading =
+  | understood(Parser)
+  | unverified(reason: Text)
+  | no_parser
+  | unreadable  // It has no extension, so it may not be a script at all.
+
+pub const why_unreadable = "may not be read, or is a link that leads out of its folder"
 
 // A dotted path that a file imports. `is_late` says that the command line has been parsed by then.
 pub data Import { path: Text, is_used: Bool, is_late: Bool }

@@ -2,6 +2,7 @@
 import io
 import ./catalog { Catalog, Script }
 import ./imports { SourceFile }
+import ./reader { Reading }
 
 pub fn load(places: [Path]) -> Catalog {
   var files = List<SourceFile>(), unread = List<Script>(), seen = Set<(Int, Int, Text)>()
@@ -9,8 +10,7 @@ pub fn load(places: [Path]) -> Catalog {
     for path in script_paths(place) {
       name = path.display()
       file = io.open(path) catch io.Error { reason: :denied, .. } {
-        reason = "it may not be read, or is a link that leads out of its folder"
-        unread.push(Script { path: name, reading: :unverified(reason) })
+        unread.push(Script { path: name, reading: unreadable(name) })
         continue
       }
 
@@ -23,6 +23,10 @@ pub fn load(places: [Path]) -> Catalog {
   }
 
   Catalog(imports.read_scripts(files) + unread)
+}
+
+fn unreadable(name: Str) -> Reading {
+  if name.ends_with(".py") { :unverified("it {reader.why_unreadable}") } else { :unreadable }
 }
 
 fn script_paths(place: Path) -> List<Path> {
@@ -41,11 +45,11 @@ fn is_script(entry: io.WalkEntry) -> Bool {
   name = catalog.file_name(entry.name)
   if name.starts_with(".") or (name.has('.') and not name.ends_with(".py")) { return false }
 
-  has_extension = name.ends_with(".py")
+  // What can't be looked at may be a script too.
   (io.stat(entry.path)?.kind is some(:file)
-      and (has_extension
+      and (name.ends_with(".py")
         or has_python_shebang(entry.path))) catch io.Error { reason: :denied, .. } {
-    has_extension
+    true
   }
 }
 
@@ -53,5 +57,5 @@ fn has_python_shebang(path: Path) -> Bool {
   var start = [u8(0); 256]  // Linux reads no more of a #! line.
   size = io.open(path).read_at(0, edit start)
   line = start[..size].cut('\n').0
-  line.starts_with("#!") and line.contains("python")
+  line.starts_with("#!") and ["python", "pypy", "uv run"].any(program => line.contains(program))
 }

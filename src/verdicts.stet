@@ -69,6 +69,7 @@ fn judge_words(reading: Reading, words: [Word], earlier_doubt: Text?) -> Verdict
   parser = match reading {
     :understood(parser) => parser
     :unverified(_) => return :unverified("the options of {words[0].text} are unverified")
+    :unreadable => return :unverified("{words[0].text} {reader.why_unreadable}")
     :no_parser => return :unverified("no argparse parser was found in {words[0].text}")
   }
 
