@@ -46,3 +46,13 @@ test "help explains an option, and a required group's members count as required"
   expect listed("", Catalog([catalog.Script { path: "ticker.py", reading }]))
     == ["ticker.py: --file (one of a required group)"]
 }
+
+test "another program's option or a hidden comment explains nothing" {
+  text = each(
+    "captions.py logs errors.\n\n    grep -c error log",
+    "If captions.py hangs, count the errors with grep -c error log.",
+    "<!-- TODO: explain --channel -->",
+  )
+
+  expect listed(text, newsroom.scripts()) == ["captions.py restart: --channel"]
+}
