@@ -15,6 +15,12 @@ HEADINGS = ["# Trouble", "### Trouble", "Trouble\n=======", "Trouble\n---"]
 NAMINGS = ["See `{script}.py`.", "This is about /opt/{script}.py.", "```\npython3 -m {script}\n```", "$ {script}.py"]
 EXPLANATIONS = [
     "Set {option} to what's on air.",
+    "Set “{option}” to what's on air.",
+    "Check with grep, and then set {option} to what's on air.",
+    "<!-- Checked in May. --> Use {option} for what's on air.",
+    "Run it with {option} set to what's on air.",
+    "If it's wrong,\nset {option} to the\none on air.",
+    "    {option} N   what's on air",
     "- `{option} N`: what's on air",
     "| **{option}** | what's on air |",
     "It's required ({option}=4 for the main service).",
@@ -26,6 +32,14 @@ DECOYS = [
     "Count them with `grep {option} errors.log`.",
     "```\nother-tool {option} 4\n```",
     "$ other-tool {option} 4",
+    "    other-tool {option} 4",
+    "1. other-tool list | sort {option}",
+    "Count them with grep -i {option} errors.log.",
+    "Then run other-tool {option} 4 and wait.",
+    "If that fails, /opt/tv/reset now {option} will do.",
+    "If that fails, reset.sh {option} will do.",
+    "<!-- Somebody should explain {option}. -->",
+    "<!--\nSet {option} to what's on air.\n-->",
 ]
 DECOYS_BY_NAME = [
     "Run `{script}.py {option} 4`.",
