@@ -83,6 +83,37 @@ pub fn reads_as_prose(line: Str) -> Bool {
   plain.contains("  ") or plain.words().any(word => is_linking_word(word) or ends_clause(word))
 }
 
+// Whether a whole line may be some program's command, going by its looks alone.
+pub fn reads_as_command(line: Str) -> Bool {
+  line.bytes is ['a'..='z' | '/' | '.', ..] and not (line.has('`') or reads_as_prose(line))
+}
+
+// Leaves out what may be the command of a program that isn't a script, as in "try grep -c error".
+pub fn without_other_commands(text: Str) -> Text {
+  words = words_of(text)
+  var kept = "", is_in_command = false
+  for at, word in words {
+    is_run = words.get(at - 1) is some("run" | "Run") and not goes_on_as_sentence(word)
+    if not is_option(word) and (is_run or names_program(bare(word))) { is_in_command = true }
+    if is_linking_word(word) or word == ";" { is_in_command = false }
+    if not is_in_command { kept.add(" {word}") }
+    if ends_clause(word) { is_in_command = false }
+  }
+
+  kept
+}
+
+// None of these is an ordinary word.
+const common_programs = """
+  awk chmod chown cp curl df docker du ffmpeg ffprobe git grep journalctl killall ls mv netstat nc
+  pgrep ping pkill ps rm rsync scp sed ssh sudo systemctl tar wc wget
+  """
+
+fn names_program(word: Str) -> Bool {
+  is_path = (word.starts_with("/") or word.starts_with("./")) and not word.ends_with(".py")
+  (is_path and word.size > 1) or word.ends_with(".sh") or common_programs.words().has(word)
+}
+
 fn is_cue(word: Str) -> Bool {
   word is "run" | "rerun" | "type" | "enter" | "execute" | "try" | "use" | "do" | "running"
     | "typing" | "using" | "with" | "via" | "$"

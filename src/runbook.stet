@@ -36,7 +36,7 @@ pub data Section { file_names: Set<Text> = Set(), options: Set<Text> = Set() }
 const around_names = ascii_set(" \t\"'`()[]<>*|,;:!?=/")
 
 pub fn sections(runbook: Str, scripts: Catalog) -> List<Section> {
-  var found: List<Section> = [Section {}]
+  var found: List<Section> = [Section {}], is_in_comment = false
   lines = lines_of(runbook, scripts)
   for at, line in lines {
     if line.is_heading() or (lines.get(at + 1) is some(next) and next.underlines(line)) {
@@ -45,22 +45,40 @@ pub fn sections(runbook: Str, scripts: Catalog) -> List<Section> {
 
     edit section = found[found.size - 1]
     section.file_names.extend(scripts_named(line.text, scripts))
-    if line.is_doubtful or is_code(line, scripts) { continue }
-    for index, piece in line.text.replace("``", "`").split('`').list() {
-      // In backticks, `--channel N` mentions an option, while `grep -c error` only uses one.
-      is_mention = if index % 2 == 1 {
-        piece.trim_start_chars(around_names).starts_with("-")
-      } else {
-        not loose_commands.is_in_prose(piece, scripts)
-      }
-
-      if is_mention {
-        section.options.extend(names_in(piece).filter(name => name.starts_with("-")))
-      }
+    if line.is_doubtful or is_code(line, scripts) {
+      if line.text.contains("-->") { is_in_comment = false }
+    } else {
+      prose = without_html_comments(without_marker(line.text), edit is_in_comment)
+      section.options.extend(options_mentioned(prose, scripts))
     }
   }
 
   found
+}
+
+fn without_html_comments(line: Str, edit is_in_comment: Bool) -> Text {
+  var shown = "", rest = line
+  loop {
+    (before, after) = rest.cut_text(if is_in_comment { "-->" } else { "<!--" })
+    if not is_in_comment { shown.add(before) }
+    rest = after else return shown
+    is_in_comment = not is_in_comment
+  }
+}
+
+fn options_mentioned(prose: Str, scripts: Catalog) -> List<Text> {
+  if loose_commands.reads_as_command(prose) { return [] }
+  var names = List<Text>()
+  for index, piece in prose.replace("``", "`").split('`').list() {
+    if index % 2 == 1 {
+      // In backticks, `--channel N` mentions an option, while `grep -c error` only uses one.
+      if piece.trim_start_chars(around_names).starts_with("-") { names.append(names_in(piece)) }
+    } else if not loose_commands.is_in_prose(piece, scripts) {
+      names.append(names_in(loose_commands.without_other_commands(piece)))
+    }
+  }
+
+  names.filter(name => name.starts_with("-"))
 }
 
 fn scripts_named(text: Str, scripts: Catalog) -> List<Text> {
