@@ -308,3 +308,14 @@ test "a suggestion that can't be shown as it is isn't offered" {
 test "a suggestion keeps its tabs" {
   expect printed_suggestions("$ ticker.py\twether", station()) == ["ticker.py\tweather"]
 }
+
+test "a variable that the first shell fills in isn't judged as it's written" {
+  (start, scripts) = (each("$ ssh playout", "$ sh -c"), station())
+  variable = each("$FEED", "$\{FEED}", "$(cat feed)", "`cat feed`")
+  for quote in ["", "'", `\"`] {
+    expect verdicts_on("{start} \"ticker.py {quote}{variable}{quote}\"", scripts)
+      is [:unverified(_)]
+  }
+
+  expect verdicts_on("{start} \"ticker.py {variable} --fast\"", scripts) is [:stale(_)]
+}
