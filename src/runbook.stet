@@ -351,6 +351,12 @@ fn examples_in_command(line: Int, command: SimpleCommand, scripts: Catalog) -> L
       and inner_line(command) is some(inner) {
     found = examples_in_code(line, inner, scripts)
     quoted = command.words[command.words.size - 1]
+    for edit example in found {
+      if quoted.kind is :expansion and has_quoted_variable(example.text) {
+        example.is_clear = false
+      }
+    }
+
     unread = "{unread[..quoted.start]}{unread[quoted.end..]}"
   } else if invocation is some(run) {
     found.push(Example { line, text: command.text })
@@ -362,6 +368,12 @@ fn examples_in_command(line: Int, command: SimpleCommand, scripts: Catalog) -> L
   }
 
   found
+}
+
+// Quotes inside a quoted line don't keep the first shell from filling this in.
+fn has_quoted_variable(text: Str) -> Bool {
+  words = shell.split(text).flat_map(command => command.words)
+  words.any(word => word.kind is :literal and (word.text.has('$') or word.text.has('`')))
 }
 
 // A launcher's plain words may be a script's name too. They're blanked, so that offsets still hold.
