@@ -59,3 +59,9 @@ test "only an operator or a comment ends a command" (picks: List<u8>) {
   line = "run it {picks.map(pick => pieces[Int(pick) % pieces.size]).join("")} --last"
   expect split(line).map(command => command.text) == [line]
 }
+
+test "a numbered placeholder isn't a redirection" {
+  number = each(0..10)
+  expect words_of("a <file {number}> --old") == [["a", "<file {number}>", "--old"]]
+  expect words_of("a <in.txt {number}>{each("", " ")}log --old") == [["a", "--old"]]
+}
