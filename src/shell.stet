@@ -91,11 +91,13 @@ fn starts_redirection(text: Str) -> Bool {
 fn starts_process_substitution(text: Str) -> Bool { text.bytes is ['<' | '>', '(', ..] }
 
 fn leading_placeholder(text: Str) -> Text? {
-  (name, some(_)) = (try text.strip_prefix("<")).cut('>') else return none
+  (name, some(rest)) = (try text.strip_prefix("<")).cut('>') else return none
   if name.is_empty() or name != name.trim() or name.has('<') { return none }
 
-  // In `<in.txt 2>log`, the signs belong to two redirections.
-  if name.last_bytes(2) is " 2" | " &" { none } else { "<{name}>" }
+  // Unlike `<file 2>`, `<in.txt 2> log` and `<in 2>log` are two redirections.
+  is_redirection = name.last_bytes(2).bytes is [' ', '0'..='9' | '&']
+    and (name.has('.') or name.has('/') or rest.bytes is not ([] | [' ' | '"' | '\'', ..]))
+  if is_redirection { none } else { "<{name}>" }
 }
 
 fn Lexer.word(edit self, command_start: Int) -> Word {
