@@ -1,6 +1,5 @@
 fn station() -> Catalog {
-  paths: List<Text> = ["east/ticker.py", "west/ticker.py", "bin/captions"]
-  Catalog(paths.map(path => Script { path, reading: :no_parser }))
+  catalog_of(["east/ticker.py", "west/ticker.py", "bin/captions"])
 }
 
 fn script_in(line: Str) -> Text? { station().invocation(shell.split(line)[0].words)?.path }
@@ -36,4 +35,12 @@ test "folders choose between scripts of one name" {
   expect station().find("/opt/west/ticker.py") == [1]
   expect station().find("./ticker.py") == [0, 1]
   expect station().find("crawl.py") == []
+}
+
+fn catalog_of(paths: [Text]) -> Catalog {
+  Catalog(paths.map(path => Script { path, reading: :no_parser }))
+}
+
+test "./ doesn't choose between scripts" {
+  expect catalog_of(["./ticker.py", "./old/ticker.py"]).find("./ticker.py") == [0, 1]
 }
