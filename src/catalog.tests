@@ -44,3 +44,11 @@ fn catalog_of(paths: [Text]) -> Catalog {
 test "./ doesn't choose between scripts" {
   expect catalog_of(["./ticker.py", "./old/ticker.py"]).find("./ticker.py") == [0, 1]
 }
+
+test "where the checker is run from doesn't change which script is found" {
+  paths: List<Text> = ["ticker.py", "old/ticker.py", "east/old/ticker.py"]
+  starts = ["", "./", "../", "../../", "/"]
+  (folder, typed) = (each(starts), "{each(starts)}{each(paths)}")
+  expect catalog_of(paths.map(path => "{folder}{path}")).find(typed)
+    == catalog_of(paths).find(typed)
+}
