@@ -66,10 +66,17 @@ pub fn Catalog.find(self, path: Str) -> List<Size> {
 }
 
 fn shared_ending(first: Str, second: Str) -> Int {
-  (ours, theirs) = (first.split('/').list().reversed(), second.split('/').list().reversed())
+  (ours, theirs) = (last_names(first), last_names(second))
   var count = 0
   while count < min(ours.size, theirs.size) and ours[count] == theirs[count] { count += 1 }
   count
+}
+
+// From the end, as far as a . or .., since nobody knows which folder the reader is in.
+fn last_names(path: Str) -> List<Str> {
+  var names = path.split('/').list().reversed()
+  if names.find_where(name => name is "" | "." | "..") is some(stop) { names.truncate(stop) }
+  names
 }
 
 // `at` is the position of the word that names the script.
