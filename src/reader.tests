@@ -167,6 +167,8 @@ test "a definition that argparse itself trips over makes a script unverified" {
     "p.add_argument('feed', dest='source')",
     "p.add_argument('--feed', const='news')",
     "p.add_argument('--delay', type='int')",
+    "p.add_argument('--size', nargs=3, metavar=('W', 'H'))",
+    "p.add_argument('--log', type=argparse.FileType)",
   )
 
   expect read_around("{body}") is :unverified(_)
