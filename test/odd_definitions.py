@@ -11,6 +11,7 @@ from script_maker import chance, rng, spelled
 
 SCRIPTS = 3000
 KINDS = ["", "type=int", "type=float", "choices=['a', 'news']", "type=int, choices=[4, 7]", "type=pathlib.Path"]
+METAVARS = ["'A'", "('A',)", "('A', 'B')", "('A', 'B', 'C')"]
 DEFAULTS = ["None", "'a'", "'news'", "'auto'", "'4'", "4", "5", "[]", "argparse.SUPPRESS"]
 
 
@@ -20,11 +21,13 @@ def definition():
     keywords = {"nargs": repr(rng.choice([None, "?", "?", "*", "*", "+", "..."]))}
     keywords |= {"const": rng.choice(DEFAULTS)} if chance(0.5 if keywords["nargs"] == "'?'" else 0.05) else {}
     keywords |= {"dest": "'source'"} if chance(0.1) else {}
+    keywords |= {"metavar": rng.choice(METAVARS)} if chance(0.1) else {}
+    kind = "type=argparse.FileType" if chance(0.01) else rng.choice(KINDS)
     default, place = rng.choice(DEFAULTS), rng.choice(["keyword", "keyword", "parser", "before", "after", None])
     keywords |= {"default": default} if place == "keyword" else {}
     set_default = f"p.set_defaults({'source' if 'dest' in keywords else 'feed'}={default})"
     owner = rng.choice(["p", "p", "p.add_mutually_exclusive_group()", "p.add_mutually_exclusive_group(required=True)"])
-    add = f"owner.add_argument({name!r}, {', '.join(spelled(keywords))}, {rng.choice(KINDS)})"
+    add = f"owner.add_argument({name!r}, {', '.join(spelled(keywords))}, {kind})"
     lines = [
         "import argparse, pathlib",
         f"p = argparse.ArgumentParser(argument_default={default if place == 'parser' else None})",
