@@ -108,6 +108,10 @@ pub fn argument_from(call: Call) -> Argument {
     fail unsupported("const= without nargs='?'")
   }
 
+  if call.get("metavar") is some(:collection(_, labels)) and not can_label(argument, labels.size) {
+    fail unsupported("a metavar= that doesn't fit its argument")
+  }
+
   if names.all(name => name.starts_with("-") and name.size > 1) {
     argument.is_required = call.flag("required", false)
     defaults.check_option(argument, call)
@@ -123,6 +127,19 @@ pub fn argument_from(call: Call) -> Argument {
   }
 
   argument
+}
+
+// Whether argparse takes a metavar with this many parts. On a positional, it breaks the help
+// and the error messages.
+fn can_label(argument: Argument, count: Int) -> Bool {
+  if not argument.is_option() { return false }
+  match argument.arity {
+    :exactly(size) => count == size
+    :optional => count == 1
+    :any_number => count is 1 | 2
+    :at_least_one => count == 2
+    :remainder => true
+  }
 }
 
 fn action_of(call: Call) -> Action {
@@ -152,13 +169,14 @@ fn arity_of(call: Call) -> Arity {
 }
 
 // Types that take any word. Whether a file exists isn't a matter of the command's form.
-const file_types: List<Text> = [
-  "pathlib.Path", "argparse.FileType", "open", "os.path.abspath", "os.path.expanduser",
-]
+const file_types: List<Text> = ["pathlib.Path", "open", "os.path.abspath", "os.path.expanduser"]
 
 fn accepts_of(call: Call) -> Accepts {
   given_type = call.get("type") else Value.named("str")
-  if given_type is :constant(_) { fail unsupported("a type= that isn't a function") }
+  if given_type is :constant(_) | :named("argparse.FileType") {
+    fail unsupported("a type= that isn't a function")
+  }
+
   :named(converter) = given_type else return :custom
 
   // argparse doesn't hold a remainder to its choices.

@@ -71,7 +71,7 @@ fn Reader.call_value(edit self, callee: Value, call: Call) -> Value {
       Value.object(:parser(@drafts.create(call)))
     }
     :named("exec" | "eval" | "globals") => fail unsupported("exec, eval or globals")
-    :named("argparse.FileType") => copy callee
+    :named("argparse.FileType") => Value.named("open")
     :named(name) if call.keywords.is_empty() => @call_builtin(name, call)
     :function(closure) => @follow(@closures[closure], call)
     else => none
