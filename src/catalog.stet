@@ -11,6 +11,10 @@ pub type Catalog { pub readonly scripts: List<Script>, by_file_name: Map<Text, L
     }
   }
 
+  claim every index, script in @scripts {
+    @by_file_name.get(file_name(script.path)) is some(indexes) and indexes.has(index)
+  }
+
 pub fn Catalog.new(take scripts: List<Script>) -> Catalog {
   var by_file_name = Map<Text, List<Size>>()
   for index, script in scripts {
@@ -58,6 +62,11 @@ pub fn Catalog.find(self, path: Str) -> List<Size> {
   // A command is never judged by a script of another name.
   claim every index in result {
     index < @scripts.size and file_name(@scripts[index].path) == file_name(path)
+  }
+
+  // A script that was given is never said to be missing.
+  claim every script in @scripts {
+    if file_name(script.path) == file_name(path) { result.size > 0 }
   }
 
   named = @by_file_name.get(file_name(path)) else return []

@@ -22,6 +22,13 @@ pub fn examples(runbook: Str, scripts: Catalog) -> List<Example> {
     }
   }
 
+  // A command that may have lost its backslash isn't passed over.
+  claim every line in lines_of(runbook, scripts) {
+    if line.is_doubtful {
+      result.has(Example { line: line.number, text: without_marker(line.text), is_clear: false })
+    }
+  }
+
   lines_of(runbook, scripts).flat_map(line => examples_on(line, scripts))
 }
 
