@@ -2,6 +2,7 @@
 import ./catalog { Catalog }
 import ./loose_commands
 import ./shell { SimpleCommand }
+import ./wording
 
 pub data Example {
   line: Int,
@@ -74,14 +75,14 @@ fn without_html_comments(line: Str, edit is_in_comment: Bool) -> Text {
 }
 
 fn options_mentioned(prose: Str, scripts: Catalog) -> List<Text> {
-  if loose_commands.reads_as_command(prose) { return [] }
+  if wording.reads_as_command(prose) { return [] }
   var names = List<Text>()
   for index, piece in prose.replace("``", "`").split('`').list() {
     if index % 2 == 1 {
       // In backticks, `--channel N` mentions an option, while `grep -c error` only uses one.
       if piece.trim_start_chars(around_names).starts_with("-") { names.append(names_in(piece)) }
     } else if not loose_commands.is_in_prose(piece, scripts) {
-      names.append(names_in(loose_commands.without_other_commands(piece)))
+      names.append(names_in(wording.without_other_commands(piece)))
     }
   }
 
@@ -195,11 +196,7 @@ fn Line.continue_with(edit self, next: Line, scripts: Catalog) -> Bool {
 // Options on the next line are the command's, unless they're its output or are being explained.
 fn Line.may_lack_backslash(self, next: Line) -> Bool {
   if not (next.begins_with_option() and next.margin.starts_with(@margin)) { return false }
-  if next.margin == @margin {
-    not @has_prompt()
-  } else {
-    not loose_commands.reads_as_prose(next.text)
-  }
+  if next.margin == @margin { not @has_prompt() } else { not wording.reads_as_prose(next.text) }
 }
 
 fn Line.may_be_code(self, scripts: Catalog) -> Bool {
@@ -217,7 +214,7 @@ fn Line.has_command_running_into(self, next: Line, scripts: Catalog) -> Bool {
 }
 
 fn Line.begins_with_option(self) -> Bool {
-  @text.words().first() is some(word) and word.starts_with("-") and loose_commands.is_option(word)
+  @text.words().first() is some(word) and word.starts_with("-") and wording.is_option(word)
 }
 
 // The last character of what may be a shell's prompt. Only a $ is sure to be one.
@@ -286,7 +283,7 @@ fn examples_in_prose(line: Int, text: Str, scripts: Catalog) -> List<Example> {
         found.append(examples_in_code(line, without_marker(piece), scripts))
       } else if scripts.is_script_name(piece)
           and pieces.get(index + 1) is some(rest)
-          and loose_commands.begins_with_arguments(rest) {
+          and wording.begins_with_arguments(rest) {
         found.push(Example { line, text: "{piece}{rest.trim_end()}", is_clear: false })
       }
     } else if loose_commands.is_in_prose(piece, scripts) {
@@ -400,7 +397,7 @@ fn without_users_and_hosts(command: SimpleCommand) -> Text {
 fn passed_command(command: SimpleCommand, script: Size, scripts: Catalog) -> Text {
   for at in script + 1..command.words.size {
     (previous, word) = (command.words[at - 1], command.words[at])
-    is_operand = not loose_commands.is_option(previous.text)
+    is_operand = not wording.is_option(previous.text)
     if catalog.is_python(word.text) or (is_operand and scripts.is_script_name(word.text)) {
       return command.text[word.start..]
     }
