@@ -24,31 +24,32 @@ The runbook is Markdown or plain text, in UTF-8. After it come any number of scr
 
 Put each example in a fenced block, in backticks or on a line of its own. A command inside a sentence is unverified at best, and may go unnoticed. Write `<channel>` for a value that the reader fills in.
 
-*Current* means that the script's parser accepts the command. It doesn't cover checks that the script makes afterward, what its imports do with the command line, a default that's only known at run time, or whether the files and folders named exist.
+*Current* means that the script's parser accepts the command. It doesn't cover the script's own checks or crashes, what an imported module that you didn't give does with the command line, a default that's only known at run time, or whether the files and folders named exist.
 
 ## How it works
-src/syntax.py parses each script with Python's ast module, in a sandbox with no access to your files or the network. src/reader.stet follows the tree to `parse_args` to reconstruct the parser, and reads on in case there's a second. src/runbook.stet finds the examples, and src/verdicts.stet judges them.
+src/syntax.py parses each script with Python's ast module, in a sandbox with no access to your files or the network. src/reader.stet follows the tree to `parse_args` to reconstruct the parser, and reads on in case there's a second. src/imports.stet looks for one in the modules that it imports. src/runbook.stet finds the examples, and src/verdicts.stet judges them.
 
 ## What's proved
 The proofs start from the parser as it was reconstructed, and from a command as it was split into words. Both of those jobs are only tested.
 
 - **Abbreviations.** In a command that's called current, no word before `--` could mean two options of the script, or of a subcommand that it follows. Each word there that looks like an option is a real name, or matches exactly one. That last part leaves out negative numbers, words with a space, and a parser that has a `REMAINDER` argument. A word that has just one match is always recognized. Which word is taken for the subcommand, and that a good command as a whole is called current, are only tested.
-- **Dynamic scripts.** Once a script is marked unverified, it's in the report's list, and a command that's matched to it is never called current or stale. A command is only matched to a script with the file name that it runs. Noticing that a script is dynamic, and which word of a command names the script, are only tested.
+- **Dynamic scripts.** Once a script is marked unverified, it's in the report's list, and a command that's matched to it is never called current or stale. A command is only matched to a script with the file name that it runs, and always is if one was given. Noticing that a script is dynamic, and which word of a command names the script, are only tested.
 - **Required options.** The list has every required option of a script that was understood, in any subcommand, that has no help text and no mention in a section about that script. It has nothing else. Finding the sections, and what their prose mentions, is only tested.
-- **Verdicts.** On a line that's taken for code, each command that's seen to run a script becomes an example. Every example that's found gets its own verdict, or is unverified. Deciding which lines are code, joining wrapped lines, and finding commands in prose or quoted after `ssh` or `-c` are only tested.
+- **Verdicts.** On a line that's taken for code, each command that's seen to run a script becomes an example, unless a backslash seems to be missing, and then the whole line does. Every example that's found gets its own verdict, or is unverified. Deciding which lines are code, joining wrapped lines, and finding commands in prose or quoted after `ssh` or `-c` are only tested.
 - **The outcome.** It's all-clear just when examples were found, all of them are current, no script is unverified, and no required option is listed. It calls for mending just when an example is stale or an option is listed. Printing the report and returning the exit code are only tested.
-- **Nothing is run.** The program starts no other program. That the Python part only parses is tested, and its sandbox is enforced at run time.
+- **Nothing is run.** The program starts no other program. That the Python part runs none of a script is tested, and its sandbox is enforced at run time.
 
-Every suggestion is checked on every run, by the same function as the examples. It's proved that none is offered without passing. That any is offered at all is only tested.
+Every suggestion is checked on every run, by the same function as the examples. It's proved that none is offered without passing, even after it's been made safe for the terminal. That any is offered at all is only tested.
 
 ## What's only tested
-That a current command is one that its script accepts isn't proved. These scripts in test/ compare the built program with Python 3.11's argparse, and skip themselves on other versions. Each takes a seed as its argument.
+That a current command is one that its script accepts isn't proved. These scripts in test/ compare the built program with Python 3.11's argparse, and skip themselves on other versions. The random ones take a seed as their argument.
 
 | Script | What it checks |
 |-|-|
 | against_argparse.py | Verdicts and suggestions for 40,000 commands, on 500 scripts with helpers, constants, `parents=`, aliases and options with two names |
-| odd_definitions.py | That no verdict is wrong for 3,000 awkward mixes of `default=`, `const=`, `nargs=` and groups |
+| odd_definitions.py | That no verdict is wrong for 3,000 awkward mixes of `default=`, `const=`, `nargs=`, `metavar=` and groups |
 | dynamic_scripts.py | That 3,000 scripts with a hidden dynamic change, or a second `parse_args`, are all unverified |
+| imported_parsers.py | That 243 scripts are unverified just when a module that they import refuses or changes their command line |
 | required_options.py | The list of unexplained options, for 600 scripts and a runbook of explanations and decoys |
 
-src/report.tests plants stale commands in every combination of its shell lines and Markdown layouts, and expects a verdict for each. A sentence can still hide a command that has none of the signs that NOTES.md lists, as "Then ticker.py hello will do it" does.
+src/report.tests plants stale commands in every combination of its shell lines and Markdown layouts, and expects a verdict for each. A sentence can still hide a command that has none of the signs that NOTES.md lists, as "Then ticker.py sports will do it" does. And in a sentence, an option of a program that the checker has never heard of can pass for an explanation.
