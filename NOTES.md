@@ -1,12 +1,7 @@
 # Notes
 
 ## Open questions
-- **What counts as explaining a required option?** Taken here as either a `help=` text in the script, or a mention in the runbook's prose. Using the option in an example doesn't explain it.
-- **May a default that's only known at run time be trusted?** argparse refuses a command that leaves out `--delay` if `default=os.getenv('DELAY')` isn't a number that day, even if the fallback is to blame, as in `os.getenv('DELAY', 'auto')`. Such a default, and one for a custom `type=`, is taken to be valid, or many ordinary scripts would be unverified.
-- **Should every script's name outside backticks hold back the all-clear?** "Then ticker.py sports will do it" can't be told from "Then ticker.py hangs", so it's taken for prose and goes unnoticed. Counting both would close that gap, but every such sentence would need backticks.
-- **Should `python -m old` or `./old` be stale if no such script was given?** It may have been removed, or be another program such as `pip`. It's ignored, since only a .py name is sure to be a script.
-- **May a module that wasn't given be trusted?** It's taken to leave the command line alone, or any script that imports a library would be unverified.
-- **Which Python does the station run?** argparse's corner cases differ between versions. The checker follows 3.11.
+None.
 
 ## Rules that must always hold
 1. Checking a runbook never runs an example or a script.
@@ -18,19 +13,21 @@
 
 ## Other rules
 ### Scripts
+- The checker follows Python 3.11's argparse.
 - A script is dynamic if a loop, an unknown condition, a computed value or code that can't be followed may shape its options. Constants, `parents=` and helper functions in the same file are followed, up to 100,000 calls.
 - These are unverified too: a parser that's built in a class or another file, a custom action, `parse_known_args`, `prefix_chars`, `fromfile_prefix_chars`, `exec`, a lookup in `sys.modules` or a frame's variables before `parse_args`, a script's own use of `sys.argv`, a script that surely exits before `parse_args`, and a file that Python can't compile or the user may not read.
 - So is a script that may parse its command line a second time, which includes one that builds or changes a parser after `parse_args`. Its use of `sys.argv` only counts before `parse_args`.
 - So is a script that imports a given file, if loading that file or the part of it that's used may parse or change the command line, or can't be followed. A module is matched by its name, in any folder.
 - So is a script whose `default=` or `const=` makes argparse refuse a command that looks right, such as `type=int, default='auto'`, or with a definition that argparse trips over, such as a `metavar=` that doesn't fit `nargs=`.
+- A default that's only known at run time, or is for a custom `type=`, is taken to be valid. A module that wasn't given is taken to leave the command line alone.
 - A file with no argparse parser, or one with no extension that may not be read, is reported only where an example runs it.
 - In a folder, the scripts are the .py files, and those with no extension and a Python `#!` line. Hidden names, `__pycache__`, `venv` and `site-packages` are skipped.
-- An example finds its script by file name. Folders only break ties, and a remaining tie is unverified. An example of a .py file that wasn't given is stale. `python -m` finds a module, or a package's `__main__.py`.
+- An example finds its script by file name. Folders only break ties, and a remaining tie is unverified. An example of a .py file that wasn't given is stale. `python -m` finds a module, or a package's `__main__.py`. `./old` and `python -m old` are ignored if no such script was given.
 
 ### Examples
 - Each command of a pipeline is its own example, and so is one quoted after `ssh` or `sh -c`. The report and its suggestions show just that command.
 - A line that begins with a script's name and has no sentence punctuation is a command, even in a wrapped paragraph. Text in backticks is read as it's written, so `\|` in a table isn't a pipe.
-- A script's bare name in prose isn't an example. The name makes an unverified one if it begins with `./`, follows a launcher such as `python` or `sudo`, or is followed by a word that doesn't read as English. A common word or one like "hangs" does, unless it's a real subcommand or choice, a cue such as "run" or "with" comes before the name, or the two words are quoted or stand alone after a label. A name in backticks only counts if an option follows. A name with no extension or folder needs `python`, `sudo` or "run" before it, or an option right after it. A comment after a command counts as prose.
+- A script's name in a sentence isn't an example, and doesn't hold back the all-clear by itself. It makes an unverified example if it begins with `./`, follows a launcher such as `python` or `sudo`, or is followed by a word that doesn't read as English. A common word or one like "hangs" does, unless it's a real subcommand or choice, a cue such as "run" or "with" comes before the name, or the two words are quoted or stand alone after a label. A name in backticks only counts if an option follows. A name with no extension or folder needs `python`, `sudo` or "run" before it, or an option right after it. A comment after a command counts as prose.
 - A command may be wrapped across lines inside backticks, or after a backslash. It's unverified if a backtick on its line is unpaired, or if the next line begins with an option, as though a backslash were missing. That leaves out output at a prompt's margin, and an indented line that reads as an explanation. After a backslash, `>` is the shell's second prompt if the command had a prompt or an option follows.
 - In code, any .py name behind an unknown program, inside `$(…)` or among another script's operands is unverified, unless the program only handles files, as `less` and `chmod` do. So is a script's name with no extension, if it has a folder or a word follows it.
 - An example is unverified if it has a `$VARIABLE`, a glob, `[brackets]`, `(parentheses)`, an open quote, or a value for a custom `type=`. So is one whose quoted word `ssh` or `watch` would hand to a second shell without its quotes. So is one behind `xargs`, or with an unknown option between `python` and the script. A variable doesn't excuse an unknown or ambiguous option.
@@ -45,6 +42,7 @@
 - A misspelled name isn't changed to one with other digits, or to a plain opposite such as `--no-captions` for `--captions`.
 
 ### Explanations
+- A `help=` text or a mention in prose explains an option, and using it in an example doesn't. An unknown program's option in a sentence may pass for a mention.
 - Prose explains an option only for the scripts named under the same heading. A section that names none goes on from the one before, and those before any script is named speak for all.
 - A heading begins with `#`, or is underlined with `===` or `---`. Text in backticks explains an option only if it begins with one, so `grep -c error` doesn't explain `-c`.
 - Nor does an option count in an HTML comment, on a line that looks like a command, or in the words straight after a path, a well-known program, or a name that follows "run".

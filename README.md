@@ -24,7 +24,11 @@ The runbook is Markdown or plain text, in UTF-8. After it come any number of scr
 
 Put each example in a fenced block, in backticks or on a line of its own. A command inside a sentence is unverified at best, and may go unnoticed. Write `<channel>` for a value that the reader fills in.
 
-*Current* means that the script's parser accepts the command. It doesn't cover the script's own checks or crashes, what an imported module that you didn't give does with the command line, a default that's only known at run time, or whether the files and folders named exist.
+An option is explained by its `help=` text, or by a mention in the runbook's prose.
+
+*Current* means that the script's parser accepts the command under Python 3.11. It doesn't cover the corner cases in which other versions differ, the script's own checks or crashes, what an imported module that you didn't give does with the command line, a default that's only known at run time, or whether the files and folders named exist.
+
+A removed script is only noticed by its .py name. `./old` and `python -m old` are ignored if no such script was given, since they may be other programs.
 
 ## How it works
 src/syntax.py parses each script with Python's ast module, in a sandbox with no access to your files or the network. src/reader.stet follows the tree to `parse_args` to reconstruct the parser, and reads on in case there's a second. src/imports.stet looks for one in the modules that it imports. src/runbook.stet finds the examples, and src/verdicts.stet judges them.
