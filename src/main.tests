@@ -94,3 +94,67 @@ test "whatever #! line runs Python, the file's commands are checked" with scenar
     expect run_command("book.md bin").stdout.contains("try: ./crawl status")
   })
 }
+
+const ticker = """
+  import argparse
+  p = argparse.ArgumentParser()
+  p.add_argument("--feed", choices=["news", "weather"], required=True, help="what to show")
+  p.add_argument("--text")
+  p.parse_args()
+  """
+
+fn expect_report(text: Str, exit_code: u8, stdout: Str, script: Str = ticker) {
+  with_runbook(text, () => {
+    write_file("ticker.py", script)
+    expect run_command("book.md ticker.py") == CommandResult { exit_code, stdout }
+  })
+}
+
+test "an indented option that reads as English holds back the all-clear" with scenarios {
+  expect_report("```\nticker.py --feed news\n  --scroll on\n```\n", 3, """
+    Unverified examples
+      book.md:2: ticker.py --feed news   --scroll on
+        a backslash seems to be missing between its lines
+
+    1 example: 0 current, 0 stale, 1 unverified.
+
+    """)
+}
+
+test "a backslash may be missing after a prompt too" with scenarios {
+  text = """
+    $ ticker.py --feed news
+      --text Snow in town.
+
+    $ ticker.py --feed weather
+      --scroll off
+    """
+
+  expect_report(text, 3, """
+    Unverified examples
+      book.md:1: ticker.py --feed news   --text Snow in town.
+        a backslash seems to be missing between its lines
+      book.md:4: ticker.py --feed weather   --scroll off
+        a backslash seems to be missing between its lines
+
+    2 examples: 0 current, 0 stale, 2 unverified.
+
+    """)
+}
+
+test "columns, a dash or a colon under a command explain its option" with scenarios {
+  script = """
+    import argparse
+    p = argparse.ArgumentParser()
+    p.add_argument("--feed", choices=["news", "weather"], required=True, help="what to show")
+    p.add_argument("--keyer", required=True)
+    p.add_argument("--layer", required=True)
+    p.add_argument("--studio", required=True)
+    p.parse_args()
+    """
+
+  command = "    ticker.py --feed news --keyer 2 --layer 1 --studio A"
+  notes = ["--keyer   The number on the panel", "--layer - 1 is the top one", "--studio: A or B"]
+  text = notes.map(note => "{command}\n        {note}\n").join("\n")
+  expect_report(text, 0, "3 examples: 3 current, 0 stale, 0 unverified.\n", script)
+}
