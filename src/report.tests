@@ -319,3 +319,64 @@ test "a variable that the first shell fills in isn't judged as it's written" {
 
   expect verdicts_on("{start} \"ticker.py {variable} --fast\"", scripts) is [:stale(_)]
 }
+
+// Ways to set out a command that's current, with a line indented under it in place of @.
+const above_indented_line: List<Text> = [
+  "ticker.py news\n  @",
+  "```\nticker.py news\n\t@\n```",
+  "    $ ticker.py news\n      @",
+  "1. ticker.py news\n   @",
+  "> ```\n> ticker.py news\n>   @\n> ```",
+  "$ ticker.py \\\n  news\n  @",
+  "    ticker.py news\n\t@",
+  "> ticker.py news\n  @",
+  "$ ticker.py news  # don`t wait\n  @",
+  "```\nticker.py news  # the usual \\\n  @\n```",
+  "```ticker.py news\n  @\n```",
+  "Run `ticker.py news`\n  @",
+]
+
+// However these follow each other, they don't lay a line out as an explanation.
+table Argument      | text: Str {
+  linking_word      | " on"
+  english           | " is the one"
+  full_stop         | " town."
+  label             | " Note:"
+  attached_label    | "=Note:"
+  time              | " 12:30"
+  apostrophe        | " won't"
+  hyphen            | " on-air"
+  option            | " --fast"
+  end_of_options    | " -- x"
+  after_tab         | "\tx"
+  quoted            | ` "a  b - c"`
+  quoted_apart      | `  "a"`
+  quoted_after_dash | " - 'a'"
+  single_quoted     | "='a  b - c'"
+  attached_quote    | " -t'a  b'"
+  curly_quoted      | " “a  b - c”"
+  comment           | "  # a  b - c"
+  comment_after_tab | "\t# a  b"
+}
+
+const lacks_backslash = Verdict.unverified("a backslash seems to be missing between its lines")
+
+test "no words let an indented option be passed over" (arguments: List<Argument>) {
+  (scripts, words) = (station(), arguments.map(argument => argument.text).join(""))
+  for layout in above_indented_line {
+    for line in ["--scroll{words}", "-s{words}", "–scroll{words}", "--scroll{words}  \\"] {
+      text = layout.replace("@", line)
+      expect (text, verdicts_on(text, scripts)) == (text, [lacks_backslash])
+    }
+  }
+}
+
+test "no words keep a line from being laid out as an explanation" (arguments: List<Argument>) {
+  (scripts, words) = (station(), arguments.map(argument => argument.text).join(""))
+  for layout in above_indented_line {
+    for start in ["--speed N  rows", "-s - rows", "--speed it's — rows", "--speed: rows"] {
+      text = layout.replace("@", "{start}{words}")
+      expect (text, verdicts_on(text, scripts)) == (text, [:current])
+    }
+  }
+}
