@@ -10,6 +10,7 @@ None.
 4. Every suggested correction passes the same check as the examples.
 5. A script whose options are built dynamically is marked unverified, and so are its examples. They're never called current or stale.
 6. A required option that nobody has explained is listed.
+7. A command with an indented line of options under it is never called current from its first line alone, unless that line is laid out as an explanation.
 
 ## Other rules
 ### Scripts
@@ -28,7 +29,9 @@ None.
 - Each command of a pipeline is its own example, and so is one quoted after `ssh` or `sh -c`. The report and its suggestions show just that command.
 - A line that begins with a script's name and has no sentence punctuation is a command, even in a wrapped paragraph. Text in backticks is read as it's written, so `\|` in a table isn't a pipe.
 - A script's name in a sentence isn't an example, and doesn't hold back the all-clear by itself. It makes an unverified example if it begins with `./`, follows a launcher such as `python` or `sudo`, or is followed by a word that doesn't read as English. A common word or one like "hangs" does, unless it's a real subcommand or choice, a cue such as "run" or "with" comes before the name, or the two words are quoted or stand alone after a label. A name in backticks only counts if an option follows. A name with no extension or folder needs `python`, `sudo` or "run" before it, or an option right after it. A comment after a command counts as prose.
-- A command may be wrapped across lines inside backticks, or after a backslash. It's unverified if a backtick on its line is unpaired, or if the next line begins with an option, as though a backslash were missing. That leaves out output at a prompt's margin, and an indented line that reads as an explanation. After a backslash, `>` is the shell's second prompt if the command had a prompt or an option follows.
+- A command may be wrapped across lines inside backticks, or after a backslash. It's unverified if a backtick on its line is unpaired. After a backslash, `>` is the shell's second prompt if the command had a prompt or an option follows.
+- A backslash seems to be missing if the line straight under a command begins with an option, unless it's an indented explanation or is at the margin of a `$` prompt. The two lines are then one unverified example, and explain nothing. A backslash in a comment doesn't count as one.
+- A line is indented if it has any indentation other than the command's. A command in backticks only runs on into an indented line, and only if it ends its own line.
 - In code, any .py name behind an unknown program, inside `$(…)` or among another script's operands is unverified, unless the program only handles files, as `less` and `chmod` do. So is a script's name with no extension, if it has a folder or a word follows it.
 - An example is unverified if it has a `$VARIABLE`, a glob, `[brackets]`, `(parentheses)`, an open quote, or a value for a custom `type=`. So is one whose quoted word `ssh` or `watch` would hand to a second shell without its quotes. So is one behind `xargs`, or with an unknown option between `python` and the script. A variable doesn't excuse an unknown or ambiguous option.
 - A `<placeholder>` with other text around it, or with a choice such as `<news|sport>` that isn't real, is unverified unless its argument takes any text. So is one in an option's name, or one that looks like HTML.

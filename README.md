@@ -24,6 +24,10 @@ The runbook is Markdown or plain text, in UTF-8. After it come any number of scr
 
 Put each example in a fenced block, in backticks or on a line of its own. A command inside a sentence is unverified at best, and may go unnoticed. Write `<channel>` for a value that the reader fills in.
 
+The text alone can't always say what's a command, so there are simple rules, each with a limit:
+
+- **An indented line that begins with an option,** straight under a command, makes it unverified, since a backslash seems to be missing. To explain an option there, write two spaces between words, a dash alone between two words, or a colon right after the first option, before any quote or comment. So the rest of a command that's laid out that way, such as `--input - --scroll on`, is passed over. So is a line at the margin of a `$` prompt, which is taken for output.
+
 An option is explained by its `help=` text, or by a mention in the runbook's prose.
 
 *Current* means that the script's parser accepts the command under Python 3.11. It doesn't cover the corner cases in which other versions differ, the script's own checks or crashes, what an imported module that you didn't give does with the command line, a default that's only known at run time, or whether the files and folders named exist.

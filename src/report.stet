@@ -41,10 +41,10 @@ pub fn check(text: Str, scripts: Catalog) -> Report {
 
 // Whether the verdict is the example's own, and each suggestion passes the same check.
 spec fn is_judged(finding: Finding, scripts: Catalog) -> Bool {
-  has_own_verdict = if finding.example.is_clear {
-    finding.verdict == verdicts.judge(scripts, finding.example.text)
+  has_own_verdict = if finding.example.doubt is some(doubt) {
+    finding.verdict is :unverified(reason) and reason == doubt.reason
   } else {
-    finding.verdict is :unverified(_)
+    finding.verdict == verdicts.judge(scripts, finding.example.text)
   }
 
   has_own_verdict
@@ -59,9 +59,8 @@ fn check_example(example: Example, scripts: Catalog) -> Finding {
     verdicts.judge(scripts, printable(suggestion)) is :current
   }
 
-  if not example.is_clear {
-    reason = "a command seems to be among these words: put it alone in backticks or on a line"
-    return Finding { example, verdict: :unverified(reason) }
+  if example.doubt is some(doubt) {
+    return Finding { example, verdict: :unverified(doubt.reason) }
   }
 
   verdict = verdicts.judge(scripts, example.text)
@@ -116,7 +115,7 @@ pub proof fn all_clear_hides_nothing(text: Str, scripts: Catalog) {
   claim if check(text, scripts) returns report {
     if report.outcome() is :all_current {
       every example in runbook.examples(text, scripts) {
-        example.is_clear and verdicts.judge(scripts, example.text) is :current
+        example.doubt is none and verdicts.judge(scripts, example.text) is :current
       }
     }
   }

@@ -257,6 +257,7 @@ test "a stale option on a command's second line holds back the all-clear" {
     "    $ ticker.py news \\\n    > --fast",
     "ticker.py news\n    --fast",
     "```\nticker.py news\n    --fast\n```",
+    "ticker.py news\n    --speed is no longer needed.",
   )
 
   expect verdicts_on(text, station()) is [:stale(_) | :unverified(_)]
@@ -284,7 +285,10 @@ test "output and explanations don't continue a command" {
   text = each(
     "```\n$ ticker.py news\n-bash: warning\n```",
     "ticker.py news\n    --speed   rows per minute",
-    "ticker.py news\n    --speed is no longer needed.",
+    "```\n$ ticker.py news\n--speed is no longer needed.\n```",
+    ">     ticker.py news\n> --speed is no longer needed.",
+    "Run `ticker.py news`\n--speed is no longer needed.",
+    "- Run `ticker.py news`. These days\n  --speed is no longer needed.",
     "```\nticker.py news\nls\n-rw-r--r-- log\n```",
   )
 

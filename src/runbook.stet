@@ -4,11 +4,13 @@ import ./loose_commands
 import ./shell { SimpleCommand }
 import ./wording
 
-pub data Example {
-  line: Int,
-  text: Text,
-  is_clear: Bool = true,  // If not, `text` seems to have a command somewhere among other words.
+// Why an example's text can't be judged as one command.
+pub table Doubt   | reason: Str {
+  among_words     | "a command seems to be among these words: put it alone in backticks or on a line"
+  lacks_backslash | "a backslash seems to be missing between its lines"
 }
+
+pub data Example { line: Int, text: Text, doubt: Doubt? = none }
 
 pub fn examples(runbook: Str, scripts: Catalog) -> List<Example> {
   // On a line of code, each command that runs a script is an example, unless it ends in a quoted
@@ -26,7 +28,11 @@ pub fn examples(runbook: Str, scripts: Catalog) -> List<Example> {
   // A command that may have lost its backslash isn't passed over.
   claim every line in lines_of(runbook, scripts) {
     if line.is_doubtful {
-      result.has(Example { line: line.number, text: without_marker(line.text), is_clear: false })
+      result.has(Example {
+        line: line.number,
+        text: without_marker(line.text),
+        doubt: :lacks_backslash,
+      })
     }
   }
 
@@ -119,6 +125,7 @@ const max_joined_prose = 2000
 
 const margin_marks = ascii_set(" \t>")
 const backtick_or_tilde = ascii_set("`~")
+const blanks_and_emphasis = ascii_set(" \t*_")
 const list_number = ascii_set("0123456789")
 
 fn lines_of(runbook: Str, scripts: Catalog) -> List<Line> {
@@ -131,8 +138,9 @@ fn lines_of(runbook: Str, scripts: Catalog) -> List<Line> {
     if fence_mark(text) is some((mark, rest))
         and (fence is none or (mark.starts_with(fence else "") and rest.is_empty())) {
       fence = if fence is none { mark } else { none }
-      can_continue = false
-      if not is_python_label(rest) { lines.push(Line { ..line, text: rest }) }
+      label = Line { ..line, text: rest }
+      can_continue = not is_python_label(rest) and is_code(label, scripts)
+      if not is_python_label(rest) { lines.push(label) }
     } else if not (can_continue and lines[lines.size - 1].continue_with(line, scripts)) {
       lines.push(line)
       can_continue = true
@@ -158,6 +166,12 @@ fn is_python_label(text: Str) -> Bool {
 // Joins the next line on after a backslash, or if a command was wrapped across the two.
 fn Line.continue_with(edit self, next: Line, scripts: Catalog) -> Bool {
   unquoted = "{next.margin.trim_prefix(@margin.trim_end())}{next.text}"
+  if @may_lack_backslash(next, scripts) {
+    @is_doubtful = true
+    @text.add(" {unquoted}")
+    return true
+  }
+
   if @text.ends_with("\\") {
     // In prose or a comment, a backslash may only break the line, or end a folder's name.
     if not (examples_on(next, scripts).is_empty() or @may_be_code(scripts)) { return false }
@@ -180,13 +194,9 @@ fn Line.continue_with(edit self, next: Line, scripts: Catalog) -> Bool {
   if next.text.is_blank() { return false }
   is_wrapped = if not @is_fenced and has_open_backtick(@text) {
     next.text.has('`') or begins_as_command(last_piece(@text), scripts)
-  } else if @is_doubtful or is_code(self, scripts) {
-    is_continued =
-      @may_lack_backslash(next) and (@is_doubtful or not examples_on(self, scripts).is_empty())
-    if is_continued { @is_doubtful = true }
-    is_continued
   } else {
-    not @is_fenced and @has_command_running_into(next, scripts)
+    not (@is_fenced or @is_doubtful or is_code(self, scripts))
+      and @has_command_running_into(next, scripts)
   }
 
   if is_wrapped { @text.add(" {unquoted}") }
@@ -194,9 +204,38 @@ fn Line.continue_with(edit self, next: Line, scripts: Catalog) -> Bool {
 }
 
 // Options on the next line are the command's, unless they're its output or are being explained.
-fn Line.may_lack_backslash(self, next: Line) -> Bool {
-  if not (next.begins_with_option() and next.margin.starts_with(@margin)) { return false }
-  if next.margin == @margin { not @has_prompt() } else { not wording.reads_as_prose(next.text) }
+fn Line.may_lack_backslash(self, next: Line, scripts: Catalog) -> Bool {
+  is_indented = next.is_indented_under(self)
+  has_options = if is_indented {
+    wording.is_line_of_options(next.text)
+  } else {
+    next.margin == @margin and next.begins_with_option() and not @has_prompt()
+  }
+
+  if not has_options or @ends_with_backslash() { return false }
+  if @is_doubtful { return true }
+  if is_code(self, scripts) { return not examples_on(self, scripts).is_empty() }
+  is_indented and ends_with_command_in_backticks(@text, scripts)
+}
+
+// Any other indentation counts, since there's no telling how wide a tab is.
+fn Line.is_indented_under(self, above: Line) -> Bool {
+  has_indentation = not @margin.replace("> ", "").replace(">", "").is_empty()
+  @margin != above.margin and (has_indentation or @margin.starts_with(above.margin))
+}
+
+// A shell ignores one in a comment.
+fn Line.ends_with_backslash(self) -> Bool {
+  @text.ends_with("\\") and shell.comment_of(without_marker(@text)) is none
+}
+
+fn ends_with_command_in_backticks(text: Str, scripts: Catalog) -> Bool {
+  pieces = text.replace("``", "`").split('`').list()
+  pieces.size % 2 == 1
+    and pieces is [.., code, after]
+    and after.trim_chars(blanks_and_emphasis).is_empty()
+    and not is_bare_name(code)
+    and not examples_in_code(0, without_marker(code), scripts).is_empty()
 }
 
 fn Line.may_be_code(self, scripts: Catalog) -> Bool {
@@ -256,7 +295,7 @@ fn is_marker(word: Str) -> Bool {
 fn examples_on(line: Line, scripts: Catalog) -> List<Example> {
   text = without_marker(line.text)
   if line.is_doubtful {
-    [Example { line: line.number, text, is_clear: false }]
+    [Example { line: line.number, text, doubt: :lacks_backslash }]
   } else if is_code(line, scripts) {
     examples_in_code(line.number, text, scripts)
   } else {
@@ -272,7 +311,7 @@ fn examples_in_prose(line: Int, text: Str, scripts: Catalog) -> List<Example> {
       and marked.split('`').any(
         piece => not is_bare_name(piece) and not examples_in_code(line, piece, scripts).is_empty()
       ) {
-    return [Example { line, text: text.trim(), is_clear: false }]
+    return [Example { line, text: text.trim(), doubt: :among_words }]
   }
 
   var found = List<Example>()
@@ -284,10 +323,10 @@ fn examples_in_prose(line: Int, text: Str, scripts: Catalog) -> List<Example> {
       } else if scripts.is_script_name(piece)
           and pieces.get(index + 1) is some(rest)
           and wording.begins_with_arguments(rest) {
-        found.push(Example { line, text: "{piece}{rest.trim_end()}", is_clear: false })
+        found.push(Example { line, text: "{piece}{rest.trim_end()}", doubt: :among_words })
       }
     } else if loose_commands.is_in_prose(piece, scripts) {
-      found.push(Example { line, text: piece.trim(), is_clear: false })
+      found.push(Example { line, text: piece.trim(), doubt: :among_words })
     }
   }
 
@@ -301,13 +340,11 @@ fn is_code(line: Line, scripts: Catalog) -> Bool {
   if line.is_heading() { return false }
   if line.has_prompt() { return true }
   text = without_marker(line.text)
+  if text.has('`') { return false }
   commands = shell.split(text)
   first = commands.first_where(command => command.words.first()?.text != "cd") else return false
   if scripts.invocation(first.words) is none and inner_line(first) is none { return false }
-  is_program(first.words[0].text, scripts)
-    and not text.has('`')
-    and not is_bare_name(text)
-    and not is_sentence(first)
+  is_program(first.words[0].text, scripts) and not is_bare_name(text) and not is_sentence(first)
 }
 
 fn Line.is_heading(self) -> Bool { not @is_fenced and @text.starts_with("#") }
@@ -357,7 +394,7 @@ fn examples_in_command(line: Int, command: SimpleCommand, scripts: Catalog) -> L
     quoted = command.words[command.words.size - 1]
     for edit example in found {
       if quoted.kind is :expansion and has_quoted_variable(example.text) {
-        example.is_clear = false
+        example.doubt = :among_words
       }
     }
 
@@ -368,7 +405,7 @@ fn examples_in_command(line: Int, command: SimpleCommand, scripts: Catalog) -> L
   }
 
   if loose_commands.is_in_code(unread, scripts) {
-    found.push(Example { line, text: command.text, is_clear: false })
+    found.push(Example { line, text: command.text, doubt: :among_words })
   }
 
   found

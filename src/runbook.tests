@@ -19,8 +19,8 @@ test "an example is found however it's set out" {
     `ssh playout "cd /opt && captions.py status"`,
   )
 
-  expect found(runbook).map(example => (example.text, example.is_clear))
-    == [("captions.py status", true)]
+  expect found(runbook).map(example => (example.text, example.doubt))
+    == [("captions.py status", none)]
 }
 
 test "a continued line is one example, at its first line" {
@@ -72,7 +72,7 @@ test "a command among other words is noticed, but isn't clear" {
     "```\ncaptions.py\u{a0}status\n```",
   )
 
-  expect found(runbook).map(example => example.is_clear) == [false]
+  expect found(runbook).map(example => example.doubt) == [some(:among_words)]
 }
 
 test "any runbook can be read" (picks: List<u8>) {
@@ -100,7 +100,7 @@ test "a stale command is noticed without a verb such as run before it" {
     "Run `captions.py` reboot --hard",
   )
 
-  expect found(runbook).map(example => example.is_clear) == [false]
+  expect found(runbook).map(example => example.doubt) == [some(:among_words)]
 }
 
 test "a command in code is noticed whatever starts it" {

@@ -1,4 +1,5 @@
 // Tells English from a command by its words and punctuation, without knowing the scripts.
+import unicode
 
 const quote_marks = ascii_set("\"'*_`")
 const opening_marks = ascii_set("\"'*_`([#")
@@ -11,8 +12,40 @@ pub fn begins_with_arguments(text: Str) -> Bool {
   arguments.any(argument => is_option(argument)) and not goes_on_as_sentence(arguments[0])
 }
 
+// Whether a line begins with an option, and isn't laid out as an explanation. Its words are no
+// guide, since any of them may be an option's value.
+pub fn is_line_of_options(line: Str) -> Bool {
+  first = line.words().first() else return false
+  if not (is_option(first) and dashes.any(dash => first.starts_with(dash))) { return false }
+
+  plain = before_quote_or_comment(line.trim_end().trim_suffix("\\")).trim_end()
+  has_colon = first.ends_with(":") and not first.has('=') and plain.starts_with(first)
+  words = plain.words().list()
+  has_dash = words.size > 2 and words[1..words.size - 1].any(word => dashes.has(word))
+  not (plain.contains("  ") or has_dash or has_colon)
+}
+
+const dashes: List<Text> = ["-", "–", "—"]
+
+// After a letter, ' is an apostrophe, except in an option such as -t'two words'.
+fn before_quote_or_comment(line: Str) -> Str {
+  var previous: Char = ' ', is_in_option = false
+  for (at, mark) in unicode.char_indices(line) {
+    if previous.is_space() { is_in_option = dashes.has("{mark}") }
+    if mark is '"' | '“' | '‘'
+        or (mark == '\'' and (is_in_option or not unicode.is_letter(previous)))
+        or (mark == '#' and previous.is_space()) {
+      return line[..at]
+    }
+
+    previous = mark
+  }
+
+  line
+}
+
 // Whether a line is a sentence or has columns, going by what comes before any quote or comment.
-pub fn reads_as_prose(line: Str) -> Bool {
+fn reads_as_prose(line: Str) -> Bool {
   plain = line.cut('"').0.cut_text(" '").0.cut_text(" #").0.trim()
   plain.contains("  ") or plain.words().any(word => is_linking_word(word) or ends_clause(word))
 }
