@@ -158,3 +158,48 @@ test "columns, a dash or a colon under a command explain its option" with scenar
   text = notes.map(note => "{command}\n        {note}\n").join("\n")
   expect_report(text, 0, "3 examples: 3 current, 0 stale, 0 unverified.\n", script)
 }
+
+test "a sentence that begins with a script's name is no example" with scenarios {
+  text = """
+    Run `ticker.py --feed news`.
+
+    If the crawl is frozen, it may be that
+    ticker.py has lost its feed and must be started again by the
+    producer on duty.
+
+    - ticker.py controls the station's on-air crawl in studio 2
+    """
+
+  expect_report(text, 0, all_clear)
+}
+
+test "a sentence takes five plain words, and no prompt or fence" with scenarios {
+  text = """
+    ticker.py sport today at noon sharp
+
+    ticker.py sport today at noon
+
+    $ ticker.py has lost its feed again
+
+    ```
+    ticker.py has lost its feed again
+    ```
+    """
+
+  expect_report(text, 1, """
+    Stale examples
+      book.md:3: ticker.py sport today at noon
+        "sport" isn't expected here
+      book.md:5: ticker.py has lost its feed again
+        "has" isn't expected here
+      book.md:8: ticker.py has lost its feed again
+        "has" isn't expected here
+
+    Unverified examples
+      book.md:1: ticker.py sport today at noon sharp
+        a command seems to be among these words: put it alone in backticks or on a line
+
+    4 examples: 0 current, 3 stale, 1 unverified.
+
+    """)
+}
