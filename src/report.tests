@@ -384,3 +384,78 @@ test "no words keep a line from being laid out as an explanation" (arguments: Li
     }
   }
 }
+
+table PlainWord | text: Str {
+  verb          | "hangs"
+  linking_word  | "the"
+  old_choice    | "sport"
+  choice        | "news"
+  number        | "2"
+  capitals      | "HD2"
+  apostrophe    | "station's"
+  curly         | "won’t"
+  hyphens       | "out-of-date"
+  accent        | "café"
+}
+
+fn spelled(words: [PlainWord]) -> Text { words.map(word => word.text).join(" ") }
+
+// Has none for each example that's judged as a command.
+fn doubts_on(text: Str, scripts: Catalog) -> List<runbook.Doubt?> {
+  check(text, scripts).findings.map(finding => finding.example.doubt)
+}
+
+test "plain words read the same whether or not a script's name begins their line" (
+  five: [PlainWord; 5],
+  more: List<PlainWord>,
+) {
+  scripts = station()
+  for name in ["ticker.py", "removed.py", "crawl"] {
+    for ending in ["", " (see log)", " \\\nor so", " \\\n$ ticker.py news", "\nunless --fast"] {
+      sentence = "{name} {spelled(five)} {spelled(more)}{ending}"
+      expected = verdicts_on("Perhaps {sentence}", scripts)
+      for start in ["", "Perhaps\n", "    ", "> ", "- ", "12. ", "Don`t wait.\n\n"] {
+        text = "{start}{sentence}"
+        expect (text, verdicts_on(text, scripts)) == (text, expected)
+      }
+    }
+  }
+}
+
+test "a command of plain words is judged wherever it's marked as one" (five: [PlainWord; 5]) {
+  scripts = station()
+  layouts = [
+    "```\n@\n```",
+    "```\n# @\n```",
+    "~~~ @\n~~~",
+    "`@`",
+    "Run `\n@\n`",
+    "Run ``true &&\n@\n``",
+    "- $ @",
+    "% @",
+    "root@playout:~# @",
+    "[root@playout ~]# @",
+    "./@",
+    "/opt/@",
+    "sudo @",
+    "@ --fast",
+    "@ \\\n  --fast",
+  ]
+
+  for layout in layouts {
+    (before, after) = layout.cut_last('@')
+    text = "{before}ticker.py {spelled(five)}{after else ""}"
+    expect (text, doubts_on(text, scripts)) == (text, [none])
+  }
+}
+
+test "one word of the five that isn't plain leaves a line a command" {
+  var words: List<Text> = ["has", "lost", "its", "feed", "again"]
+  words[each(0..5)] = each("a_b", "1.5", "/tmp", "'a'", "a-", "<a>", "$A", "a=b", "a\\ b", "&")
+  expect doubts_on("ticker.py {words.join(" ")}", station()) == [none]
+}
+
+test "a command of plain words isn't judged together with options that it's cut off from" {
+  text = "retry.py sport today at noon sharp\n{each("", "  ")}--fast"
+  expect verdicts_on(text, station()) == [lacks_backslash]
+}
