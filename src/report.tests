@@ -459,3 +459,8 @@ test "a command of plain words isn't judged together with options that it's cut 
   text = "retry.py sport today at noon sharp\n{each("", "  ")}--fast"
   expect verdicts_on(text, station()) == [lacks_backslash]
 }
+
+test "a sentence doesn't become a command by being joined to the line before" {
+  expect doubts_on("timeout means\nticker.py has lost its feed again", station())
+    == [some(:among_words)]
+}

@@ -117,6 +117,7 @@ data Line {
   margin: Text,
   is_fenced: Bool,
   is_doubtful: Bool = false,  // It may be one command that was wrapped, or else two lines.
+  is_prose: Bool = false,     // It's read as a sentence, even if it looks like code.
 }
 
 // Each join reads the joined line again, so without a limit a long paragraph would take quadratic
@@ -129,25 +130,43 @@ const blanks_and_emphasis = ascii_set(" \t*_")
 const list_number = ascii_set("0123456789")
 
 fn lines_of(runbook: Str, scripts: Catalog) -> List<Line> {
-  var lines = List<Line>(), fence: Str? = none, can_continue = false
+  var lines = List<Line>(), fence: Str? = none, can_continue = false, is_in_backticks = false
   plain = runbook.trim_prefix("\u{feff}").replace("\r\n", "\n").replace("\r", "\n")
   for index, whole_line in plain.lines() {
     text = whole_line.trim_start_chars(margin_marks)
     margin = whole_line.trim_suffix(text)
-    line = Line { number: index + 1, text, margin, is_fenced: fence is not none }
+    var line = Line { number: index + 1, text, margin, is_fenced: fence is not none }
     if fence_mark(text) is some((mark, rest))
         and (fence is none or (mark.starts_with(fence else "") and rest.is_empty())) {
       fence = if fence is none { mark } else { none }
       label = Line { ..line, text: rest }
       can_continue = not is_python_label(rest) and is_code(label, scripts)
+      is_in_backticks = false
       if not is_python_label(rest) { lines.push(label) }
-    } else if not (can_continue and lines[lines.size - 1].continue_with(line, scripts)) {
+      continue
+    }
+
+    line.is_prose = not is_in_backticks and line.is_sentence_about_script(scripts)
+    if has_open_backtick(text.replace("``", "`")) { is_in_backticks = not is_in_backticks }
+    if text.is_blank() { is_in_backticks = false }
+    if not (can_continue and lines[lines.size - 1].continue_with(line, scripts)) {
       lines.push(line)
       can_continue = true
     }
   }
 
   lines
+}
+
+// As in "ticker.py has lost its feed and must", where a paragraph happens to be wrapped.
+fn Line.is_sentence_about_script(self, scripts: Catalog) -> Bool {
+  [name, rest] = without_marker(@text).words_n(2) else return false
+  not @is_fenced
+    and @prompt() is none
+    and scripts.is_script_name(name)
+    and not (name.has('/') or name.has('\\'))
+    and wording.begins_with_plain_words(rest)
+    and not wording.has_option(rest)
 }
 
 // Returns the mark, and the rest of its line.
@@ -176,6 +195,7 @@ fn Line.continue_with(edit self, next: Line, scripts: Catalog) -> Bool {
     // In prose or a comment, a backslash may only break the line, or end a folder's name.
     if not (examples_on(next, scripts).is_empty() or @may_be_code(scripts)) { return false }
     _ = @text.pop()
+    if wording.has_option(next.text) { @is_prose = false }
 
     // A > here is a redirection, except in a transcript, where it's the shell's second prompt.
     rest = if next.margin.strip_prefix(@margin) is some(added)
@@ -199,8 +219,10 @@ fn Line.continue_with(edit self, next: Line, scripts: Catalog) -> Bool {
       and @has_command_running_into(next, scripts)
   }
 
-  if is_wrapped { @text.add(" {unquoted}") }
-  is_wrapped
+  if not is_wrapped { return false }
+  @text.add(" {unquoted}")
+  if next.is_prose { @is_prose = true }
+  true
 }
 
 // Options on the next line are the command's, unless they're its output or are being explained.
@@ -214,7 +236,7 @@ fn Line.may_lack_backslash(self, next: Line, scripts: Catalog) -> Bool {
 
   if not has_options or @ends_with_backslash() { return false }
   if @is_doubtful { return true }
-  if is_code(self, scripts) { return not examples_on(self, scripts).is_empty() }
+  if looks_like_code(self, scripts) { return not examples_on(self, scripts).is_empty() }
   is_indented and ends_with_command_in_backticks(@text, scripts)
 }
 
@@ -239,7 +261,7 @@ fn ends_with_command_in_backticks(text: Str, scripts: Catalog) -> Bool {
 }
 
 fn Line.may_be_code(self, scripts: Catalog) -> Bool {
-  is_code(self, scripts) or begins_as_command(without_marker(@text), scripts)
+  is_code(self, scripts) or (not @is_prose and begins_as_command(without_marker(@text), scripts))
 }
 
 // For prose: whether a command shows when the lines are read together, or goes on in the next.
@@ -333,9 +355,12 @@ fn examples_in_prose(line: Int, text: Str, scripts: Catalog) -> List<Example> {
   found
 }
 
-// Outside a fence or in a comment, a line is code if it begins with a command and doesn't read as a
-// sentence.
 fn is_code(line: Line, scripts: Catalog) -> Bool {
+  not line.is_prose and looks_like_code(line, scripts)
+}
+
+// Outside a fence or in a comment, that takes a command at the start and no sentence punctuation.
+fn looks_like_code(line: Line, scripts: Catalog) -> Bool {
   if line.is_fenced and not line.text.starts_with("#") { return true }
   if line.is_heading() { return false }
   if line.has_prompt() { return true }
@@ -344,7 +369,7 @@ fn is_code(line: Line, scripts: Catalog) -> Bool {
   commands = shell.split(text)
   first = commands.first_where(command => command.words.first()?.text != "cd") else return false
   if scripts.invocation(first.words) is none and inner_line(first) is none { return false }
-  is_program(first.words[0].text, scripts) and not is_bare_name(text) and not is_sentence(first)
+  is_program(first.words[0].text, scripts) and not is_bare_name(text) and not is_punctuated(first)
 }
 
 fn Line.is_heading(self) -> Bool { not @is_fenced and @text.starts_with("#") }
@@ -359,7 +384,7 @@ fn Line.underlines(self, title: Line) -> Bool {
 // In prose, `ticker.py` names a file, while `./ticker.py` runs it.
 fn is_bare_name(text: Str) -> Bool { text.words().count() == 1 and not text.starts_with("./") }
 
-fn is_sentence(command: SimpleCommand) -> Bool {
+fn is_punctuated(command: SimpleCommand) -> Bool {
   command.words.get(1)?.text is some("-" | "–" | "—")
     or command.words.any(
       word => command.text[word.start..word.end].last_bytes(2).bytes

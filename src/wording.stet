@@ -12,6 +12,27 @@ pub fn begins_with_arguments(text: Str) -> Bool {
   arguments.any(argument => is_option(argument)) and not goes_on_as_sentence(arguments[0])
 }
 
+// Few commands go on for this long with nothing but letters and digits.
+const plain_words_in_sentence = 5
+
+pub fn begins_with_plain_words(text: Str) -> Bool {
+  words = text.words().list().first_items(plain_words_in_sentence)
+  words.size == plain_words_in_sentence and words.all(word => is_plain(word))
+}
+
+// It has only letters and digits, with perhaps apostrophes or hyphens between them.
+fn is_plain(word: Str) -> Bool {
+  parts = unicode.nfc(word).replace("’", "-").replace("'", "-").split('-').list()
+  parts.all(
+    part => not part.is_empty()
+      and part.char_list().all(mark => unicode.is_letter(mark) or unicode.is_digit(mark))
+  )
+}
+
+pub fn has_option(text: Str) -> Bool {
+  text.words().any(word => is_option(word.trim_start_chars(opening_marks)))
+}
+
 // Whether a line begins with an option, and isn't laid out as an explanation. Its words are no
 // guide, since any of them may be an option's value.
 pub fn is_line_of_options(line: Str) -> Bool {
