@@ -203,3 +203,33 @@ test "a sentence takes five plain words, and no prompt or fence" with scenarios 
 
     """)
 }
+
+test "a pipe in a table is written with a backslash" with scenarios {
+  expect_report(
+    "| Symptom | Command |\n|-|-|\n| Frozen | `ticker.py --feed news \\| tee log` |\n",
+    0,
+    all_clear,
+  )
+}
+
+test "a table's pipe is shown plainly, and one elsewhere is read as written" with scenarios {
+  text = """
+    | Symptom | Command |
+    |-|-|
+    | Blank | `ticker.py --feed news \\|\\| ticker.py --feed wether --text "Snow \\| Ice"` |
+
+    Or run `ticker.py --feed news \\| tee log`.
+    """
+
+  expect_report(text, 1, """
+    Stale examples
+      book.md:3: ticker.py --feed wether --text "Snow | Ice"
+        --feed can't be "wether": it takes one of news, weather
+        try: ticker.py --feed weather --text "Snow | Ice"
+      book.md:5: ticker.py --feed news \\| tee log
+        "|" isn't expected here
+
+    3 examples: 1 current, 2 stale, 0 unverified.
+
+    """)
+}
