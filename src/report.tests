@@ -464,3 +464,45 @@ test "a sentence doesn't become a command by being joined to the line before" {
   expect doubts_on("timeout means\nticker.py has lost its feed again", station())
     == [some(:among_words)]
 }
+
+table Stage      | text: Str {
+  current        | "ticker.py news"
+  stale          | "ticker.py wether"
+  name_alone     | "ticker.py"
+  other_program  | "tee"
+  quoted_pipe    | `captions.py --studoi "A | B" status`
+  escaped_pipe   | `captions.py --studio A\|B status`
+  with_backticks | "captions.py --studio `hostname` status --old"
+}
+
+table Pipe   | text: Str {
+  spaced     | " | "
+  tight      | "|"
+  on_failure | " || "
+  with_error | " 2>&1 | "
+}
+
+test "a pipeline in a table is reported as it is in a fence" (
+  stages: List<(Stage, Pipe)>,
+  last: Stage,
+) {
+  scripts = station()
+  pipeline = stages.map(((stage, pipe)) => "{stage.text}{pipe.text}").join("") + last.text
+  if pipeline == Stage.name_alone.text { return }  // In backticks, that only names a file.
+
+  expected = check("```\n{pipeline}\n```", scripts).render("book")
+  for mark in ["`", "``", "```"] {
+    if mark == "`" and pipeline.has('`') { continue }
+    for row in ["| Frozen | @ |", "|@", "  > | `--a` \\| `--b` | Run @ now. |"] {
+      text = row.replace("@", "{mark}{pipeline.replace("|", "\\|")}{mark}")
+      expect (text, check("\n{text}", scripts).render("book")) == (text, expected)
+    }
+  }
+}
+
+test "anywhere else, a backslash keeps a pipe from being one" {
+  layout = each("`@`", "Frozen | `@`", "- | `@` |", "$ @", "| @ |", "```\n| @ # `a`\n```")
+  text = layout.replace("@", `ticker.py news \| tee`)
+  expect check(text, station()).findings.map(finding => finding.example.text)
+    == [`ticker.py news \| tee`]
+}
