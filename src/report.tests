@@ -506,3 +506,9 @@ test "anywhere else, a backslash keeps a pipe from being one" {
   expect check(text, station()).findings.map(finding => finding.example.text)
     == [`ticker.py news \| tee`]
 }
+
+test "between double backticks, a single one doesn't end the command" {
+  layout = each("| Frozen | ``@`` |", "Run `ls`, and then `` @ ``.")
+  text = layout.replace("@", "ticker.py news `cat extras` --fast")
+  expect verdicts_on(text, station()) is [:stale(:unknown_option(_, _, _))]
+}
