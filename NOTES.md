@@ -12,6 +12,7 @@ None.
 6. A required option that nobody has explained is listed.
 7. A command with an indented line of options under it is never called current from its first line alone, unless that line is laid out as an explanation.
 8. A command in a fence, in backticks or after a prompt is never passed over as a sentence.
+9. Each command of a pipeline in a table gets the verdict that it would get in a fence.
 
 ## Other rules
 ### Scripts
@@ -29,7 +30,7 @@ None.
 ### Examples
 - Each command of a pipeline is its own example, and so is one quoted after `ssh` or `sh -c`. The report and its suggestions show just that command.
 - A line that begins with a script's name and has no sentence punctuation is a command, unless README.md's rule of five plain words makes it a sentence. Letters may be of any alphabet, and an apostrophe may be curly. That rule doesn't apply on a fence's own line, or while a backtick from earlier in the paragraph is open. If such a sentence has signs of a command and options come under it, a backslash seems to be missing.
-- Text in backticks is read as it's written, so `\|` in a table isn't a pipe.
+- A table's row may be indented or quoted. Between double backticks, a single one is part of the command. What's between triple backticks on one line is code in a table, and prose elsewhere.
 - A script's name in a sentence isn't an example, and doesn't hold back the all-clear by itself. It makes an unverified example if it begins with `./`, follows a launcher such as `python` or `sudo`, or is followed by a word that doesn't read as English. A common word or one like "hangs" does, unless it's a real subcommand or choice, a cue such as "run" or "with" comes before the name, or the two words are quoted or stand alone after a label. A name in backticks only counts if an option follows. A name with no extension or folder needs `python`, `sudo` or "run" before it, or an option right after it. A comment after a command counts as prose.
 - A command may be wrapped across lines inside backticks, or after a backslash. It's unverified if a backtick on its line is unpaired. After a backslash, `>` is the shell's second prompt if the command had a prompt or an option follows.
 - A backslash seems to be missing if the line straight under a command begins with an option, unless it's an indented explanation or is at the margin of a `$` prompt. The two lines are then one unverified example, and explain nothing. A backslash in a comment doesn't count as one.

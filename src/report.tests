@@ -510,5 +510,6 @@ test "anywhere else, a backslash keeps a pipe from being one" {
 test "between double backticks, a single one doesn't end the command" {
   layout = each("| Frozen | ``@`` |", "Run `ls`, and then `` @ ``.")
   text = layout.replace("@", "ticker.py news `cat extras` --fast")
-  expect verdicts_on(text, station()) is [:stale(:unknown_option(_, _, _))]
+  expect verdicts_on(text, station())
+    == [:unverified("`cat extras` may stand for any number of words")]
 }

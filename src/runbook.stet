@@ -1,4 +1,5 @@
 // Finds the examples and the explanations in a runbook, which is Markdown or plain text.
+import ./backticks
 import ./catalog { Catalog }
 import ./loose_commands
 import ./shell { SimpleCommand }
@@ -83,7 +84,7 @@ fn without_html_comments(line: Str, edit is_in_comment: Bool) -> Text {
 fn options_mentioned(prose: Str, scripts: Catalog) -> List<Text> {
   if wording.reads_as_command(prose) { return [] }
   var names = List<Text>()
-  for index, piece in prose.replace("``", "`").split('`').list() {
+  for index, piece in backticks.pieces(prose) {
     if index % 2 == 1 {
       // In backticks, `--channel N` mentions an option, while `grep -c error` only uses one.
       if piece.trim_start_chars(around_names).starts_with("-") { names.append(names_in(piece)) }
@@ -146,8 +147,9 @@ fn lines_of(runbook: Str, scripts: Catalog) -> List<Line> {
       continue
     }
 
+    if not line.is_fenced and is_table_row(text) { line.text = backticks.unescaped_row(text) }
     line.is_prose = not is_in_backticks and line.is_sentence_about_script(scripts)
-    if has_open_backtick(text.replace("``", "`")) { is_in_backticks = not is_in_backticks }
+    if backticks.is_open(text.replace("``", "`")) { is_in_backticks = not is_in_backticks }
     if text.is_blank() { is_in_backticks = false }
     if not (can_continue and lines[lines.size - 1].continue_with(line, scripts)) {
       lines.push(line)
@@ -212,7 +214,7 @@ fn Line.continue_with(edit self, next: Line, scripts: Catalog) -> Bool {
   }
 
   if next.text.is_blank() { return false }
-  is_wrapped = if not @is_fenced and has_open_backtick(@text) {
+  is_wrapped = if not @is_fenced and backticks.is_open(@text) {
     next.text.has('`') or begins_as_command(last_piece(@text), scripts)
   } else {
     not (@is_fenced or @is_doubtful or is_code(self, scripts))
@@ -252,11 +254,11 @@ fn Line.ends_with_backslash(self) -> Bool {
 }
 
 fn ends_with_command_in_backticks(text: Str, scripts: Catalog) -> Bool {
-  pieces = text.replace("``", "`").split('`').list()
+  pieces = backticks.pieces(text)
   pieces.size % 2 == 1
     and pieces is [.., code, after]
     and after.trim_chars(blanks_and_emphasis).is_empty()
-    and not is_bare_name(code)
+    and may_be_command(code, text)
     and not examples_in_code(0, without_marker(code), scripts).is_empty()
 }
 
@@ -285,8 +287,6 @@ fn Line.prompt(self) -> u8? {
 }
 
 fn Line.has_prompt(self) -> Bool { @prompt() is some('$') }
-
-fn has_open_backtick(text: Str) -> Bool { text.count("`") % 2 == 1 }
 
 fn last_piece(text: Str) -> Str { text.cut_last('`').1 else text }
 
@@ -326,21 +326,20 @@ fn examples_on(line: Line, scripts: Catalog) -> List<Example> {
 }
 
 fn examples_in_prose(line: Int, text: Str, scripts: Catalog) -> List<Example> {
-  marked = text.replace("``", "`")
+  pieces = backticks.pieces(text)
 
   // With a backtick missing, there's no telling which pieces are code or where a command ends.
-  if has_open_backtick(marked)
-      and marked.split('`').any(
+  if pieces.size % 2 == 0
+      and pieces.any(
         piece => not is_bare_name(piece) and not examples_in_code(line, piece, scripts).is_empty()
       ) {
     return [Example { line, text: text.trim(), doubt: :among_words }]
   }
 
   var found = List<Example>()
-  pieces = marked.split('`').list()
   for index, piece in pieces {
     if index % 2 == 1 {
-      if not is_bare_name(piece) {
+      if may_be_command(piece, text) {
         found.append(examples_in_code(line, without_marker(piece), scripts))
       } else if scripts.is_script_name(piece)
           and pieces.get(index + 1) is some(rest)
@@ -383,6 +382,13 @@ fn Line.underlines(self, title: Line) -> Bool {
 
 // In prose, `ticker.py` names a file, while `./ticker.py` runs it.
 fn is_bare_name(text: Str) -> Bool { text.words().count() == 1 and not text.starts_with("./") }
+
+// For what's in backticks on that line. In a table, a pipeline counts even if it has no spaces.
+fn may_be_command(code: Str, line: Str) -> Bool {
+  not is_bare_name(code) or (is_table_row(line) and code.has('|'))
+}
+
+fn is_table_row(line: Str) -> Bool { line.starts_with("|") }
 
 fn is_punctuated(command: SimpleCommand) -> Bool {
   command.words.get(1)?.text is some("-" | "–" | "—")
