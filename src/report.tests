@@ -336,6 +336,7 @@ const above_indented_line: List<Text> = [
   "> ticker.py news\n  @",
   "$ ticker.py news  # don`t wait\n  @",
   "```\nticker.py news  # the usual \\\n  @\n```",
+  "$ ticker.py \\\n  news  # the usual \\\n  @",
   "```ticker.py news\n  @\n```",
   "Run `ticker.py news`\n  @",
 ]

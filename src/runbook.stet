@@ -118,6 +118,7 @@ data Line {
   margin: Text,
   is_fenced: Bool,
   is_doubtful: Bool = false,  // It may be one command that was wrapped, or else two lines.
+  last_part: Text = "",       // The latest line to be joined on after a backslash, if any.
   is_prose: Bool = false,     // It's read as a sentence, even if it looks like code.
 }
 
@@ -197,6 +198,7 @@ fn Line.continue_with(edit self, next: Line, scripts: Catalog) -> Bool {
     // In prose or a comment, a backslash may only break the line, or end a folder's name.
     if not (examples_on(next, scripts).is_empty() or @may_be_code(scripts)) { return false }
     _ = @text.pop()
+    @last_part = next.text
     if wording.has_option(next.text) { @is_prose = false }
 
     // A > here is a redirection, except in a transcript, where it's the shell's second prompt.
@@ -248,12 +250,16 @@ fn Line.is_indented_under(self, above: Line) -> Bool {
   @margin != above.margin and (has_indentation or @margin.starts_with(above.margin))
 }
 
-// A shell ignores one in a comment.
+// A shell ignores one in a comment. Asking about the last part first saves reading all of a long
+// command again at each of its lines.
 fn Line.ends_with_backslash(self) -> Bool {
-  @text.ends_with("\\") and shell.comment_of(without_marker(@text)) is none
+  @text.ends_with("\\")
+    and ((not @last_part.is_empty() and shell.comment_of(@last_part) is none)
+      or shell.comment_of(without_marker(@text)) is none)
 }
 
 fn ends_with_command_in_backticks(text: Str, scripts: Catalog) -> Bool {
+  if backticks.is_open(text) { return false }
   pieces = backticks.pieces(text)
   pieces.size % 2 == 1
     and pieces is [.., code, after]

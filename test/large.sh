@@ -29,6 +29,17 @@ echo '10,002 examples: 10,001 current, 1 stale, 0 unverified.' | diff - summary
 timeout 30 "$PROGRAM" wrapped.md big.py | tail -n 1 > summary
 echo '2 examples: 0 current, 0 stale, 2 unverified.' | diff - summary
 
+# Nor must lines with a # or a backtick, when it's asked whether a backslash is missing.
+{
+  printf '%s\n' './big.py \'
+  seq -f '  --option-7 "#%g" \' 10000
+  printf '  --option-7 x\n\nSee `this\n'
+  seq -f '  --option-7 `%g`' 30000
+} > marks.md
+
+timeout 30 "$PROGRAM" marks.md big.py | tail -n 1 > summary
+echo '1 example: 1 current, 0 stale, 0 unverified.' | diff - summary
+
 # Helpers that each call the next twice mustn't take exponential time.
 {
   echo 'import argparse'
