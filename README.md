@@ -28,7 +28,7 @@ The text alone can't always say what's a command, so there are simple rules, eac
 
 - **An indented line that begins with an option,** straight under a command, makes it unverified, since a backslash seems to be missing. To explain an option there, write two spaces between words, a dash alone between two words, or a colon right after the first option, before any quote or comment. So the rest of a command that's laid out that way, such as `--input - --scroll on`, is passed over. So is a line at the margin of a `$` prompt, which is taken for output.
 - **A line that begins with a script's bare file name** is a sentence if it has no option and the next five words are plain: only letters and digits, with perhaps an apostrophe or hyphen inside. A bullet or step number may come first, but not a prompt, and it can't be in a fence. So a real command of that shape is unverified at best, and may go unnoticed. And a short line such as "ticker.py has lost its feed", with no full stop, is still judged as a command.
-- **On a line that begins with `|`,** outside a fence, `\|` in backticks is read and shown as `|`, since that's how Markdown writes a pipe in a table. Anywhere else it's read as written. So a pipeline is called stale if its row leaves out the first `|`, or if it has no backticks. A `\|` that's meant for the shell takes a second backslash in a table.
+- **On a line that begins with `|`,** outside a fence, `\|` in backticks is read and shown as `|`, since that's how Markdown writes a pipe in a table. Anywhere else it's read as written. So a pipeline is called stale if its row leaves out the first `|`, or if it has no backticks, and an unpaired backtick still leaves the row unverified. A `\|` that's meant for the shell takes a second backslash in a table.
 
 An option is explained by its `help=` text, or by a mention in the runbook's prose.
 
@@ -62,4 +62,4 @@ That a current command is one that its script accepts isn't proved. These script
 | imported_parsers.py | That 243 scripts are unverified just when a module that they import refuses or changes their command line |
 | required_options.py | The list of unexplained options, for 600 scripts and a runbook of explanations and decoys |
 
-src/report.tests plants stale commands in every combination of its shell lines and Markdown layouts, and expects a verdict for each. A sentence can still hide a command that has none of the signs that NOTES.md lists, as "Then ticker.py sports will do it" does. And in a sentence, an option of a program that the checker has never heard of can pass for an explanation.
+src/report.tests plants stale commands in every combination of its shell lines and Markdown layouts, and expects a verdict for each. The three rules for indented lines, sentences and tables are only tested too, on drawn words and pipelines, with each table's report compared to a fence's. A sentence can still hide a command that has none of the signs that NOTES.md lists, as "Then ticker.py sports will do it" does. And in a sentence, an option of a program that the checker has never heard of can pass for an explanation.
