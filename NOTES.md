@@ -4,7 +4,7 @@
 None.
 
 ## Rules that must always hold
-1. Checking a runbook never runs an example or a script.
+1. Checking a runbook never runs an example, a script or a shared file.
 2. An example that's called current is one that its script's parser accepts.
 3. An abbreviated option is accepted only when it matches exactly one real option.
 4. Every suggested correction passes the same check as the examples.
@@ -13,19 +13,28 @@ None.
 7. A command with an indented line of options under it is never called current from its first line alone, unless that line is laid out as an explanation.
 8. A command in a fence, in backticks or after a prompt is never passed over as a sentence.
 9. Each command of a pipeline in a table gets the verdict that it would get in a fence.
+10. An example whose options come from shared files is called current only if its script really accepts it, and stale only if it really refuses it.
+11. What one script does to a shared parser or list never changes the verdicts of a script that doesn't import it, in whatever order they're given.
 
 ## Other rules
 ### Scripts
 - The checker follows Python 3.11's argparse.
-- A script is dynamic if a loop, an unknown condition, a computed value or code that can't be followed may shape its options. Constants, `parents=` and helper functions in the same file are followed, up to 100,000 calls.
-- These are unverified too: a parser that's built in a class or another file, a custom action, `parse_known_args`, `prefix_chars`, `fromfile_prefix_chars`, `exec`, a lookup in `sys.modules` or a frame's variables before `parse_args`, a script's own use of `sys.argv`, a script that surely exits before `parse_args`, and a file that Python can't compile or the user may not read.
+- A script is dynamic if a loop, an unknown condition, a computed value or code that can't be followed may shape its options. Constants, `parents=` and helper functions are followed, up to 100,000 calls.
+- These are unverified too: a parser that's built in a class or in a file that isn't followed, a custom action, `parse_known_args`, `prefix_chars`, `fromfile_prefix_chars`, `exec`, a lookup in `sys.modules` or a frame's variables before `parse_args`, a script's own use of `sys.argv`, a script that surely exits before `parse_args`, and a file that Python can't compile or the user may not read.
 - So is a script that may parse its command line a second time, which includes one that builds or changes a parser after `parse_args`. Its use of `sys.argv` only counts before `parse_args`.
-- So is a script that imports a given file, if loading that file or the part of it that's used may parse or change the command line, or can't be followed. A module is matched by its name, in any folder.
+- So is a script that imports a given file that isn't followed, if loading that file or the part of it that's used may parse or change the command line, or can't be followed. Such a module is matched by its name, in any folder.
 - So is a script whose `default=` or `const=` makes argparse refuse a command that looks right, such as `type=int, default='auto'`, or with a definition that argparse trips over, such as a `metavar=` that doesn't fit `nargs=`.
 - A default that's only known at run time, or is for a custom `type=`, is taken to be valid. A module that wasn't given is taken to leave the command line alone.
 - A file with no argparse parser, or one with no extension that may not be read, is reported only where an example runs it.
 - In a folder, the scripts are the .py files, and those with no extension and a Python `#!` line. Hidden names, `__pycache__`, `venv` and `site-packages` are skipped.
 - An example finds its script by file name. Folders only break ties, and a remaining tie is unverified. An example of a .py file that wasn't given is stale. `python -m` finds a module, or a package's `__main__.py`. `./old` and `python -m old` are ignored if no such script was given.
+
+### Shared files
+- What's followed in a script is followed in the given files that it imports, at any depth. Each is loaded once for each script, keeps its own names and skips its `__main__` block.
+- An import is looked for in the script's folder, and then in each `--lib` in order. A package wins over a plain file beside it. A relative import starts from the importing file.
+- If `sys.path` may have changed by then, or the script lies in a package, the match is followed only if no other given file answers to its name.
+- A file that's only given through `--lib` is never listed or matched to an example. One that's given both ways is one script. A `--lib` that isn't a folder gives exit code 2.
+- A reason names the followed file that its line is in. A shared required option is listed under each script that has it.
 
 ### Examples
 - Each command of a pipeline is its own example, and so is one quoted after `ssh` or `sh -c`. The report and its suggestions show just that command.
