@@ -3,12 +3,14 @@
 import ./catalog { Script }
 import ./reader { Import, Reading }
 
-pub data SourceFile { path: Text, source: List<u8> }
+pub data SourceFile { path: Text, source: List<u8>, is_script: Bool }
 
 pub fn read_scripts(files: [SourceFile]) -> List<Script> {
   var modules = Modules(files), scripts = List<Script>()
   for index, file in files {
-    scripts.push(Script { path: file.path, reading: modules.read_script(index) })
+    if file.is_script {
+      scripts.push(Script { path: file.path, reading: modules.read_script(index) })
+    }
   }
 
   scripts

@@ -233,3 +233,21 @@ test "a table's pipe is shown plainly, and one elsewhere is read as written" wit
 
     """)
 }
+
+test "a --lib has to be a folder" with scenarios {
+  with_runbook("", () => {
+    (name, reason) = each(("nowhere", "no such file or folder"), ("book.md", "it isn't a folder"))
+    expect run_command("book.md bin --lib bin --lib {name}")
+      == CommandResult { exit_code: 2, stderr: "runbook-check: \"{name}\": {reason}\n" }
+  })
+}
+
+test "a file that's only in a --lib is no script, and one that's given both ways is one"
+    with scenarios {
+  with_runbook("$ ticker.py --feed news", () => {
+    write_file("lib/ticker.py", ticker)
+    write_file("lib/router.py", newsroom.router)
+    expect run_command("book.md bin --lib lib") == run_command("book.md bin")
+    expect run_command("--lib lib book.md lib/ticker.py") == CommandResult { stdout: all_clear }
+  })
+}

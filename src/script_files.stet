@@ -1,23 +1,32 @@
-// Reads the scripts that the command line names, and those in the folders that it names.
+// Reads the Python files that the command line names, and those in the folders that it names.
 import io
 import ./catalog { Catalog, Script }
 import ./imports { SourceFile }
 import ./reader { Reading }
 
-pub fn load(places: [Path]) -> Catalog {
+pub fn load(places: [Path], libraries: [Path]) -> Catalog {
+  for folder in libraries {
+    stat = io.stat(folder) else fail io.error(folder, :missing)
+    if stat.kind is not :folder { fail io.error(folder, :not_folder) }
+  }
+
   var files = List<SourceFile>(), unread = List<Script>(), seen = Set<(Int, Int, Text)>()
-  for place in places {
+  for at, place in places + libraries {
+    is_script = at < places.size
     for path in script_paths(place) {
       name = path.display()
       file = io.open(path) catch io.Error { reason: :denied, .. } {
-        unread.push(Script { path: name, reading: unreadable(name) })
+        if is_script {
+          unread.push(Script { path: name, reading: unreadable(name) })
+        }
+
         continue
       }
 
       // A script that's named twice, perhaps once through its folder, mustn't be its own rival.
       stat = file.stat()
       if seen.add((stat.device, stat.inode, catalog.file_name(name))) {
-        files.push(SourceFile { path: name, source: file.read_all() })
+        files.push(SourceFile { path: name, source: file.read_all(), is_script })
       }
     }
   }
@@ -33,7 +42,7 @@ fn script_paths(place: Path) -> List<Path> {
   if io.stat(place)?.kind is not some(:folder) { return [place] }
   io
     .walk(place, enter: below => may_hold_scripts(catalog.file_name(below)))
-    .filter(entry => is_script(entry))
+    .filter(entry => is_python(entry))
     .map(entry => entry.path)
 }
 
@@ -41,7 +50,7 @@ fn may_hold_scripts(folder: Str) -> Bool {
   not folder.starts_with(".") and folder is not "__pycache__" | "venv" | "site-packages"
 }
 
-fn is_script(entry: io.WalkEntry) -> Bool {
+fn is_python(entry: io.WalkEntry) -> Bool {
   name = catalog.file_name(entry.name)
   if name.starts_with(".") or (name.has('.') and not name.ends_with(".py")) { return false }
 
