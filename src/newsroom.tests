@@ -1,6 +1,7 @@
 // A few scripts for other tests to check commands against.
 import ./catalog { Catalog, Script }
 import ./reader
+import ./sources { SourceFile }
 
 pub const captions = """
   import argparse
@@ -24,6 +25,19 @@ pub const router = """
   plugins.add_options(parser)
   parser.parse_args()
   """
+
+pub fn source_file(path: Str, source: Str) -> SourceFile {
+  location = "/{path}"
+  home = copy sources.folder_of(location)
+  SourceFile {
+    path,
+    location,
+    home,
+    identity: (0, 0, path),
+    source: copy source.bytes,
+    is_script: true,
+  }
+}
 
 pub fn read_script(source: Str) -> reader.Reading { reader.study_script(source).reading }
 

@@ -1,8 +1,8 @@
 // Reads the Python files that the command line names, and those in the folders that it names.
 import io
-import ./catalog { Catalog, Script }
-import ./imports { SourceFile }
-import ./reader { Reading }
+import ./catalog { Catalog }
+import ./imports
+import ./sources { SourceFile, Sources, folder_of }
 
 pub fn load(places: [Path], libraries: [Path]) -> Catalog {
   for folder in libraries {
@@ -10,41 +10,58 @@ pub fn load(places: [Path], libraries: [Path]) -> Catalog {
     if stat.kind is not :folder { fail io.error(folder, :not_folder) }
   }
 
-  var files = List<SourceFile>(), unread = List<Script>(), seen = Set<(Int, Int, Text)>()
+  var files = List<SourceFile>()
   for at, place in places + libraries {
-    is_script = at < places.size
-    for path in script_paths(place) {
-      name = path.display()
-      file = io.open(path) catch io.Error { reason: :denied, .. } {
-        if is_script {
-          unread.push(Script { path: name, reading: unreadable(name) })
-        }
-
-        continue
-      }
-
-      // A script that's named twice, perhaps once through its folder, mustn't be its own rival.
-      stat = file.stat()
-      if seen.add((stat.device, stat.inode, catalog.file_name(name))) {
-        files.push(SourceFile { path: name, source: file.read_all(), is_script })
-      }
+    for (path, location) in python_files(place, places) {
+      files.push(read_file(path, location, at < places.size))
     }
   }
 
-  Catalog(imports.read_scripts(files) + unread)
+  Catalog(imports.read_scripts(Sources(files)))
 }
 
-fn unreadable(name: Str) -> Reading {
-  if name.ends_with(".py") { :unverified("it {reader.why_unreadable}") } else { :unreadable }
+fn read_file(path: Path, location: Str, is_script: Bool) -> SourceFile {
+  unread = SourceFile {
+    path: path.display(),
+    location,
+    home: folder_of(location),
+    identity: (0, 0, location),
+    source: none,
+    is_script,
+  }
+
+  file = io.open(path) catch io.Error { reason: :denied, .. } { return unread }
+  stat = file.stat()
+  SourceFile {
+    ..unread,
+    home: folder_of(io.real_path(path)),
+    identity: (stat.device, stat.inode, catalog.file_name(location)),
+    source: file.read_all(),
+  }
 }
 
-fn script_paths(place: Path) -> List<Path> {
-  if io.stat(place)?.kind is not some(:folder) { return [place] }
+// Returns each file's path and location.
+fn python_files(place: Path, places: [Path]) -> List<(Path, Text)> {
+  if io.stat(place)?.kind is not some(:folder) { return [(place, location_of(place, places))] }
+  folder = io.real_path(place)
   io
     .walk(place, enter: below => may_hold_scripts(catalog.file_name(below)))
     .filter(entry => is_python(entry))
-    .map(entry => entry.path)
+    .map(entry => (entry.path, "{folder}/{entry.name}"))
 }
+
+// The folder of a file that's named by itself may not be looked at. So where a link lies can only
+// be learned from a file that's named beside it.
+fn location_of(file: Path, places: [Path]) -> Text {
+  if is_plain_file(file) { return io.real_path(file) }
+  name = file.display()
+  neighbor = places.first_where(
+    other => folder_of(other.display()) == folder_of(name) and is_plain_file(other)
+  ) else return name
+  "{folder_of(io.real_path(neighbor))}/{catalog.file_name(name)}"
+}
+
+fn is_plain_file(path: Path) -> Bool { io.stat_no_follow(path)?.kind is some(:file) }
 
 fn may_hold_scripts(folder: Str) -> Bool {
   not folder.starts_with(".") and folder is not "__pycache__" | "venv" | "site-packages"
