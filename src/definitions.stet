@@ -12,7 +12,8 @@ pub type Value =
   | constant(Constant)
   | collection(id: Int, items: List<Value>)  // A list, a tuple, a set or a dict's keys.
   | range(start: Int, stop: Int)
-  | named(Text)  // A builtin or something imported, by its dotted path.
+  | named(Text)  // A builtin, or an import that isn't followed, by its dotted path.
+  | module(Size)
   | function(Size)
   | object(Object)
 
@@ -32,7 +33,7 @@ pub fn Value.truth(self) -> Bool? {
     :constant(:integer(number)) => number != 0
     :constant(:string(text)) => not text.is_empty()
     :constant(:null) => false
-    :function(_) | :object(_) => true
+    :module(_) | :function(_) | :object(_) => true
     :unknown | :collection(_, _) | :range(_, _) | :named(_) => none
   }
 }

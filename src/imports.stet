@@ -1,7 +1,7 @@
-// Follows each script's imports into the other files that were given, since a module may parse or
-// change the command line too.
+// Reads each script, and looks into the given files that it imports and the reader doesn't follow.
+// One of those may parse the command line too, or change a file that is followed.
 import ./catalog { Script }
-import ./reader { Import, Reading }
+import ./reader { Doubts, Import, Reading }
 import ./sources { Sources }
 
 pub fn read_scripts(sources: Sources) -> List<Script> {
@@ -33,25 +33,49 @@ fn unreadable(name: Str) -> Reading {
 // them.
 data Visit { file: Size, member: Import }
 
-type Modules { sources: read Sources, visited: Map<Visit, reader.Study> = Map() }
+type Modules { sources: Sources, visited: Map<Visit, reader.Study> = Map() }
 
-fn Modules.read_script(edit self, script: Size) -> Reading {
-  study = reader.study_script(@sources.files[script].source else panic("it was read"))
-  if study.reading is not :understood(_) { return study.reading }
-  var waiting = @visits(study.imports), seen = Set<Visit>()
-  while waiting.pop() is some(visit) {
-    if visit.file == script or not seen.add(visit) { continue }
-    file = @sources.files[visit.file]
-    source = file.source else continue
-    found = copy @visited.get_or_insert_by(visit, () => reader.study_module(source, visit.member))
-    if found.reading is not :no_parser {
-      return :unverified("it imports {file.path}, which may use the command line too")
+fn Modules.read_script(edit self, script: Size, take doubts: Doubts = Doubts {}) -> Reading {
+  loop {
+    var study = reader.study_script(edit @sources, script, doubts)
+    visits = if study.reading is :understood(_) {
+      @reach(script, @visits(study.imports))
+    } else {
+      []
     }
 
-    waiting.append(@visits(found.imports))
+    used = Set.of(visits.filter(visit => visit.member.is_used).map(visit => visit.file))
+    study.doubts.unfollowed.extend(
+      study.followed.filter(found => found.file is some(file) and used.has(file))
+    )
+    if study.doubts == doubts { return @objection(visits) else study.reading }
+    doubts = study.doubts
+  }
+}
+
+fn Modules.objection(self, visits: [Visit]) -> Reading? {
+  visit = try visits.first_where(each => @visited[each].reading is not :no_parser)
+  Reading.unverified(
+    "it imports {@sources.files[visit.file].path}, which may use the command line too"
+  )
+}
+
+// Studies these visits and all that they lead to, and returns them.
+fn Modules.reach(edit self, script: Size, take waiting: List<Visit>) -> List<Visit> {
+  var seen = Set<Visit>()
+  while waiting.pop() is some(visit) {
+    if visit.file == script or @sources.files[visit.file].source is none or not seen.add(visit) {
+      continue
+    }
+
+    if not @visited.has(visit) {
+      @visited[visit] = reader.study_module(edit @sources, visit.file, visit.member)
+    }
+
+    waiting.append(@visits(@visited[visit].imports))
   }
 
-  study.reading
+  seen.keys()
 }
 
 // In a.b.c, each of a, a.b and a.b.c may be a file.

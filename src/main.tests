@@ -75,10 +75,17 @@ test "a missing file or operand is an error" with scenarios {
 
 test "a script is unverified if a module that it imports parses too" with scenarios {
   with_runbook("$ captions.py status\n\n--channel is the one on air.", () => {
-    write_file("bin/helpers.py", "import argparse\nargs = argparse.ArgumentParser().parse_args()")
-    write_file("bin/captions.py", "import helpers\n{newsroom.captions}")
-    expect run_command("book.md bin").stdout
-      .contains("bin/captions.py: it imports bin/helpers.py, which may use the command line too")
+    (module, reason) = each(
+      ("bin/settings.py", "line 3: it may parse the command line a second time"),
+      (
+        "bin/more/settings.py",
+        "it imports bin/more/settings.py, which may use the command line too",
+      ),
+    )
+
+    write_file(module, "import argparse\nargs = argparse.ArgumentParser().parse_args()")
+    write_file("bin/captions.py", "import settings\n{newsroom.captions}")
+    expect run_command("book.md bin").stdout.contains("bin/captions.py: {reason}")
   })
 }
 

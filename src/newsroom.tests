@@ -1,7 +1,8 @@
 // A few scripts for other tests to check commands against.
 import ./catalog { Catalog, Script }
+import ./imports
 import ./reader
-import ./sources { SourceFile }
+import ./sources { SourceFile, Sources }
 
 pub const captions = """
   import argparse
@@ -39,7 +40,9 @@ pub fn source_file(path: Str, source: Str) -> SourceFile {
   }
 }
 
-pub fn read_script(source: Str) -> reader.Reading { reader.study_script(source).reading }
+pub fn read_script(source: Str) -> reader.Reading {
+  imports.read_scripts(Sources([source_file("script.py", source)]))[0].reading
+}
 
 pub fn scripts() -> Catalog {
   Catalog([

@@ -3,12 +3,14 @@
 //
 // Most values are simply unknown. What keeps the answer sound is `lose`, which is told of every
 // value that goes where it can't be followed. If a parser does, the script is unverified.
+import ./catalog
 import ./definitions { Call, Object, Unverifiable, Value, unsupported }
 import ./drafts { Drafts }
 import ./interface { Parser }
-import ./syntax { BlockId, ExpressionId, Keyword, Module, Python, Step }
+import ./sources { Match, Sources, folder_of }
+import ./syntax { BlockId, ExpressionId, Keyword, Module, Step, Unparsable }
 
-part reader_calls
+part reader_calls, reader_imports
 
 pub type Reading =
   | understood(Parser)
@@ -18,64 +20,101 @@ pub type Reading =
 
 pub const why_unreadable = "may not be read, or is a link that leads out of its folder"
 
-// A dotted path that a file imports. `is_late` says that the command line has been parsed by then.
+// An import that isn't followed. `is_late` says that the command line has been parsed by then.
 pub data Import { path: Text, is_used: Bool, is_late: Bool }
 
-// What one file does, whatever its imports may add.
-pub data Study { reading: Reading, imports: Set<Import> = Set() }
+// What a file and the imports that were followed do, whatever the other imports may add.
+pub data Study {
+  reading: Reading,
+  imports: Set<Import> = Set(),
+  followed: List<Match> = [],
+  doubts: Doubts,
+}
 
-pub fn study_script(source: [u8]) -> Study { study(source, none) }
+pub fn study_script(edit sources: Sources, file: Size, doubts: Doubts) -> Study {
+  study(edit sources, file, none, doubts)
+}
 
 // The reading is :no_parser if importing that member leaves the command line alone.
-pub fn study_module(source: [u8], member: Import) -> Study { study(source, member) }
+pub fn study_module(edit sources: Sources, file: Size, member: Import) -> Study {
+  study(edit sources, file, member, Doubts { follows_nothing: true })
+}
 
-fn study(source: [u8], take imported_for: Import?) -> Study {
-  tree = Python.parse(source) catch e {
-    return Study { reading: :unverified("Python can't parse it: {e.reason}") }
+fn study(
+  edit sources: Sources,
+  file: Size,
+  take imported_for: Import?,
+  take doubts: Doubts,
+) -> Study {
+  tree = sources.tree(Match { file }) catch e {
+    return Study { reading: :unverified("Python can't parse it: {e.reason}"), doubts }
   }
 
-  var reader = Reader { tree, imported_for }
-  reading = reader.find_parser() catch e { Reading.unverified("line {reader.line}: {e.reason}") }
-  Study { reading, imports: reader.imports }
+  var reader = Reader { sources: replace(edit sources, Sources([])), imported_for, doubts }
+  reader.enter_script(file, tree)
+  reading = reader.find_parser() catch e {
+    Reading.unverified("{reader.describe_place()}: {e.reason}")
+  }
+
+  sources = take reader.sources
+  Study { reading, imports: reader.imports, followed: reader.loaded.keys(), doubts: reader.doubts }
 }
 
 type Scope {
+  module: Size,
   variables: Map<Text, Value> = Map(),
   former_values: Map<Text, List<Value>> = Map(),  // A lost closure may have seen these too.
   parent: Size? = none,
   is_class: Bool = false,
+  is_open: Bool = false,  // An `import *` may have added any name.
 }
 
-type Use { label: Text, line: Int }
+type Place { module: Size, line: Int }
+type Use { label: Text, place: Place }
 type Closure { function: Size, scope: Size, defaults: List<Value?> }
 
 type Reader {
-  tree: read Module,
-  imported_for: Import?,  // This is none for the script that's run.
+  sources: Sources,
+  doubts: Doubts,
+  search_path: List<Text> = [],
+  modules: List<Loaded> = [],
+  loaded: Map<Match, Size> = Map(),  // The modules that an import can find.
+  imported_for: Import?,             // This is none for the script that's run.
   imports: Set<Import> = Set(),
   import_roots: Set<Text> = Set(),  // A name that begins with none of these is a builtin.
   drafts: Drafts = Drafts.new(),
-  line: Int = 1,
-  scopes: List<Scope> = [Scope {}],
+  place: Place = Place { module: the_script, line: 1 },
+  scopes: List<Scope> = [],
   scope: Size = 0,
   closures: List<Closure> = [],
-  running: List<Size> = [],    // The functions whose calls are being followed.
-  returned: List<Value> = [],  // What the innermost one may have returned so far.
-  is_uncertain: Bool = false,  // This code may run any number of times.
-  frozen_drafts: Size = 0,     // These were made before a point where this code may have been left.
+  running: List<(Size, Size)> = [],  // The module and function of each call that's being followed.
+  returned: List<Value> = [],        // What the innermost one may have returned so far.
+  is_uncertain: Bool = false,        // This code may run any number of times.
+  // The count of drafts at each point where this code may have been left.
+  cutoffs: List<Size> = [],
   lost_closures: List<Size> = [],
   is_in_lost_closure: Bool = false,
   collection_count: Int = 0,
   lost_collections: Set<Int> = Set(),
   relied_on: Map<Int, Use> = Map(),  // The collections whose items argparse was given.
   kept_by_argparse: List<Value> = [],  // Such as set_defaults(run=restart), for after parsing.
-  stopped_at: Int? = none,  // A line that surely exits before this code is reached.
-  exposed_at: Int? = none,  // A line that may look up the script's variables by their names.
+  stopped_at: Place? = none,  // A line that surely exits before this code is reached.
+  exposed_at: Place? = none,  // A line that may look up the script's variables by their names.
   parsed: Size? = none,  // The draft that has parsed the command line.
 }
 
+fn Reader.module(self) -> Size { @scopes[@scope].module }
+
+fn Reader.tree_of(self, scope: Size) -> Frozen<Module> { @modules[@scopes[scope].module].tree }
+
+fn Reader.describe_place(self) -> Text {
+  if @place.module == the_script { return "line {@place.line}" }
+  file = @modules[@place.module].found.file else panic("only a file has lines")
+  "{@sources.files[file].path} line {@place.line}"
+}
+
 fn Reader.find_parser(edit self) -> Reading fails Unverifiable {
-  _ = @run_block(@tree.body)
+  _ = @run_block(@tree_of(@scope).body)
   if @parsed is not none {
     for value in replace(edit @kept_by_argparse, []) { @lose(value) }
   }
@@ -90,7 +129,7 @@ fn Reader.find_parser(edit self) -> Reading fails Unverifiable {
   if @imported_for is not none and not @is_late() { @require_unexposed() }
   draft = @parsed else return :no_parser
   if @exposed_at is not none {
-    for value in @scopes[0].variables.values() { @lose(value) }
+    for module in 0..@modules.size { @lose_module(module) }
     @run_lost_closures()
   }
 
@@ -100,15 +139,15 @@ fn Reader.find_parser(edit self) -> Reading fails Unverifiable {
 // The script calls parse_args, so by now nothing may be left in doubt about the parser.
 fn Reader.settle(edit self, draft: Size) {
   @run_lost_closures()
-  if @stopped_at is some(line) {
-    @line = line
+  if @stopped_at is some(place) {
+    @place = place
     fail Unverifiable { reason: "it exits before it parses the command line" }
   }
 
   @require_unexposed()
   for id, use in @relied_on {
     if @lost_collections.has(id) {
-      @line = use.line
+      @place = use.place
       fail definitions.computed("{use.label}=")
     }
   }
@@ -118,27 +157,25 @@ fn Reader.settle(edit self, draft: Size) {
 }
 
 fn Reader.require_unexposed(edit self) {
-  @line = @exposed_at else return
+  @place = @exposed_at else return
   fail unsupported("code that looks up the script's own variables")
 }
 
 fn Reader.is_late(self) -> Bool { @parsed is not none or @imported_for?.is_late == true }
 
-fn Reader.import_path(edit self, path: Str) -> Value {
-  @import_roots.add(path.cut('.').0)
-  @imports.add(Import { path, is_used: false, is_late: @is_late() })
-  named(path)
-}
+// Whether this code runs exactly once, if the script gets as far as what comes after it.
+fn Reader.is_sure(self) -> Bool { not @is_uncertain and @cutoffs.is_empty() }
 
 // Anything may have called these by now, so see what they could have changed.
 fn Reader.run_lost_closures(edit self) {
-  (scope, line, frozen_drafts) = (@scope, @line, @frozen_drafts)
+  (scope, place, depth) = (@scope, @place, @cutoffs.size)
   outer_returns = replace(edit @returned, [])
   @is_in_lost_closure = true
   var done = 0
   while done < @lost_closures.size {
     closure = @closures[@lost_closures[done]]
-    function = @tree.functions[closure.function]
+    tree = @tree_of(closure.scope)
+    function = tree.functions[closure.function]
     for default in closure.defaults {
       if default is some(value) { @lose(value) }
     }
@@ -151,20 +188,26 @@ fn Reader.run_lost_closures(edit self) {
   @is_in_lost_closure = false
   @returned = outer_returns
   @scope = scope
-  @line = line
-  @frozen_drafts = frozen_drafts
+  @place = place
+  @cutoffs.truncate(depth)
 }
 
 fn Reader.enter(edit self, closure: Closure, take variables: Map<Text, Value>) {
   @scope = @scopes.size
-  is_class = @tree.functions[closure.function].is_class
-  @scopes.push(Scope { variables, parent: closure.scope, is_class })
+  is_class = @tree_of(closure.scope).functions[closure.function].is_class
+  @scopes.push(Scope {
+    module: @scopes[closure.scope].module,
+    variables,
+    parent: closure.scope,
+    is_class,
+  })
 }
 
 fn Reader.lose(edit self, value: Value) fails Unverifiable {
   match value {
     :object(object) => @lose_object(object)
     :named(path) => @lose_named(path)
+    :module(module) => @lose_module(module)
     :function(closure) => @lost_closures.push_unique(closure)
     :collection(id, items) => {
       @lost_collections.add(id)
@@ -183,7 +226,7 @@ fn Reader.lose_named(edit self, path: Str) {
 
   if path.starts_with("sys.modules")
       or path.cut('.').0 is "__main__" | "exec" | "eval" | "globals" {
-    @exposed_at = @line
+    @exposed_at = @place
   }
 }
 
@@ -210,9 +253,9 @@ fn Reader.merge(edit self, values: [Value]) -> Value {
 
 // Returns whether the block surely leaves its function.
 fn Reader.run_block(edit self, block: BlockId) -> Bool fails Unverifiable {
-  tree = @tree
+  tree = @tree_of(@scope)
   for statement in tree.blocks[block] {
-    @line = statement.line
+    @place = Place { module: @module(), line: statement.line }
     if @run_step(statement.step) { return true }
   }
 
@@ -226,8 +269,13 @@ fn Reader.run_step(edit self, step: Step) -> Bool {
       value = @evaluate(expression)
       for target in targets { @assign(target, value) }
     }
-    :import_all => for name, value in copy @scopes[@scope].variables {
-      if value is not :named(_) { @bind_either(name, value, :unknown) }
+    :import_from(path, member, alias) => @bind(alias, @import_from(path, member))
+    :import_all(path) => {
+      @lose(@import_module(path))
+      @scopes[@scope].is_open = true
+      for name, value in copy @scopes[@scope].variables {
+        if value is not :named(_) { @bind_either(name, value, :unknown) }
+      }
     }
     :branch(condition, yes, no) => {
       if @decide(@evaluate(condition)) is some(is_met) {
@@ -245,7 +293,7 @@ fn Reader.run_step(edit self, step: Step) -> Bool {
       @returned.push(value)
       if not @is_uncertain { return true }
       @lose(value)
-      @frozen_drafts = @drafts.count()
+      @cutoffs.push(@drafts.count())
     }
   }
 
@@ -253,7 +301,7 @@ fn Reader.run_step(edit self, step: Step) -> Bool {
 }
 
 fn Reader.stop(edit self) {
-  if not @is_uncertain and @returned.is_empty() { @stopped_at = @stopped_at else @line }
+  if not @is_uncertain and @returned.is_empty() { @stopped_at = @stopped_at else @place }
 }
 
 // In a loop, a condition that's known the first time around may differ the next.
@@ -271,16 +319,17 @@ fn Reader.run_uncertain(edit self, block: BlockId) {
 fn Reader.run_attempt(edit self, block: BlockId) {
   before = copy @scopes[@scope].variables
   return_count = @returned.size
-  were_frozen = replace(edit @frozen_drafts, @drafts.count())
+  depth = @cutoffs.size
+  @cutoffs.push(@drafts.count())
   stopped_at = @stopped_at
   _ = @run_block(block)
   @stopped_at = stopped_at
-  if @returned.size == return_count { @frozen_drafts = were_frozen }
+  if @returned.size == return_count { @cutoffs.truncate(depth) }
   for name, value in copy @scopes[@scope].variables { @bind_either(name, before.get(name), value) }
 }
 
 fn Reader.assign(edit self, target: ExpressionId, value: Value) {
-  tree = @tree
+  tree = @tree_of(@scope)
   match tree.expressions[target] {
     :variable(name) => return @bind(name, value)
     :attribute(owner, field) => return @set_field(@evaluate(owner), field, value)
@@ -299,6 +348,7 @@ fn Reader.set_field(edit self, owner: Value, field: Str, value: Value) {
     return @drafts.set_field(object, field, value)
   }
 
+  if owner is :module(module) { @distrust(module) }
   if owner is :named(path) and path.cut('.').0 == "argparse" {
     fail unsupported("a change to argparse itself")
   }
@@ -308,7 +358,7 @@ fn Reader.set_field(edit self, owner: Value, field: Str, value: Value) {
 }
 
 fn Reader.bind(edit self, name: Str, value: Value) {
-  if @tree.unstable_names.has(name) {
+  if @modules[@module()].unstable_names.has(name) {
     @bind_either(name, Value.unknown, value)
   } else if @is_uncertain {
     @bind_either(name, @scopes[@scope].variables.get(name), value)
@@ -330,27 +380,30 @@ fn Reader.bind_either(edit self, name: Str, earlier: Value?, later: Value) {
 }
 
 fn Reader.look_up(edit self, name: Str) -> Value {
-  if @tree.unstable_names.has(name) { return :unknown }
+  if @modules[@module()].unstable_names.has(name) { return :unknown }
   var scope: Size? = @scope
   while scope is some(at) {
-    if @is_in_lost_closure and @scopes[at].former_values.get(name) is some(values) {
-      for former in copy values { @lose(former) }
-    }
-
-    if @scopes[at].variables.get(name) is some(value) { return value }
+    if @variable_in(at, name) is some(value) { return value }
     scope = @scopes[at].parent
   }
 
-  if name != "__name__" { return :named(name) }
-  :constant(:string(if @imported_for is none { "__main__" } else { "a module" }))
+  if name == "__name__" { :constant(:string(@modules[@module()].name)) } else { :named(name) }
+}
+
+fn Reader.variable_in(edit self, scope: Size, name: Str) -> Value? {
+  if @is_in_lost_closure and @scopes[scope].former_values.get(name) is some(values) {
+    for former in copy values { @lose(former) }
+  }
+
+  @scopes[scope].variables.get(name)
 }
 
 fn Reader.evaluate(edit self, id: ExpressionId) -> Value fails Unverifiable {
-  tree = @tree
+  tree = @tree_of(@scope)
   match tree.expressions[id] {
     :constant(constant) => :constant(constant)
     :variable(name) => @look_up(name)
-    :imported(path) => @import_path(path)
+    :imported(path) => @import_module(path)
     :function(function) => @make_closure(function)
     :attribute(owner, field) => @field_of(@evaluate(owner), field)
     :item(owner, index) => @item_of(@evaluate(owner), index)
@@ -399,7 +452,8 @@ fn Reader.compare(edit self, left: Value, right: Value) -> Value {
     (:constant(:integer(_)), :constant(:boolean(_)))
       | (:constant(:boolean(_)), :constant(:integer(_))) => :unknown
     (:constant(_), :constant(_)) => boolean(left == right)
-    (:object(_) | :named("sys.argv" | "sys.argv[1:]"), :constant(:null)) => boolean(false)
+    (:module(_) | :object(_) | :named("sys.argv" | "sys.argv[1:]"), :constant(:null)) =>
+      boolean(false)
     else => {
       @lose_contents(left)
       @lose_contents(right)
@@ -409,7 +463,7 @@ fn Reader.compare(edit self, left: Value, right: Value) -> Value {
 }
 
 fn Reader.make_closure(edit self, function: Size) -> Value {
-  tree = @tree
+  tree = @tree_of(@scope)
   defaults = tree.functions[function].parameters.map(each => each.fallback.map(id => @evaluate(id)))
 
   // What's defined in a class doesn't see the class's own names.
@@ -432,7 +486,8 @@ fn Reader.make_collection(edit self, items: [ExpressionId], dict_values: [Expres
 
 fn Reader.field_of(edit self, owner: Value, field: Str) -> Value {
   if owner is :named(path) { return named("{path}.{field}") }
-  if field is "f_globals" | "f_locals" | "__globals__" { @exposed_at = @line }
+  if owner is :module(module) { return @member(module, field) }
+  if field is "f_globals" | "f_locals" | "__globals__" { @exposed_at = @place }
   if not (owner is :object(_) and is_harmless_member(field)) { @lose(owner) }
   :unknown
 }

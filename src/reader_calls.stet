@@ -21,13 +21,20 @@ fn Reader.evaluate_call(
   arguments: [ExpressionId],
   keywords: [Keyword],
 ) -> Value {
-  tree = @tree
+  tree = @tree_of(@scope)
   :attribute(expression, method) = tree.expressions[callee] else {
     function = @evaluate(callee)
     return @call_value(function, @evaluate_arguments(arguments, keywords))
   }
 
   owner = @evaluate(expression)
+  if owner is :module(module) {
+    function = @member(module, method)
+    if function is :function(_) or not is_parsing_method(method) {
+      return @call_value(function, @evaluate_arguments(arguments, keywords))
+    }
+  }
+
   call = @evaluate_arguments(arguments, keywords)
   match (owner, method) {
     (:object(object), _) => @call_argparse(object, method, call)
@@ -93,9 +100,11 @@ fn Reader.call_builtin(edit self, name: Str, call: Call) -> Value? {
       @set_field(owner, field, value)
       Value.unknown
     }
-    ("__import__" | "importlib.import_module", [:constant(:string(path)), ..]) => @import_path(path)
+    ("__import__" | "importlib.import_module", [:constant(:string(path)), ..]) =>
+      @import_unfollowed(path)
     ("locals" | "vars", []) => {
-      if @scope == 0 { @exposed_at = @line }  // There, it shows later variables too.
+      // At a file's top level, it shows later variables too.
+      if @scopes[@scope].parent is none { @exposed_at = @place }
       for value in @scopes[@scope].variables.values() { @lose(value) }
       Value.unknown
     }
@@ -115,22 +124,24 @@ const max_followed_calls = 100_000
 
 // Returns none if the call can't be followed.
 fn Reader.follow(edit self, closure: Closure, call: Call) -> Value? {
-  function = @tree.functions[closure.function]
-  if @is_uncertain or @parsed is not none or @running.has(closure.function) { return none }
+  tree = @tree_of(closure.scope)
+  function = tree.functions[closure.function]
+  key = (@scopes[closure.scope].module, closure.function)
+  if @is_uncertain or @parsed is not none or @running.has(key) { return none }
   if @scopes.size > max_followed_calls { return none }
   variables = try bind_parameters(function, closure.defaults, call)
-  (scope, line, frozen_drafts, stopped_at) = (@scope, @line, @frozen_drafts, @stopped_at)
+  (scope, place, depth, stopped_at) = (@scope, @place, @cutoffs.size, @stopped_at)
   outer_returns = replace(edit @returned, [])
 
   @enter(closure, variables)
-  @running.push(closure.function)
+  @running.push(key)
   if not @run_block(function.body) { @returned.push(:constant(:null)) }
   _ = @running.pop()
 
   value = @merge(replace(edit @returned, outer_returns))
   @scope = scope
-  @line = line
-  @frozen_drafts = frozen_drafts
+  @place = place
+  @cutoffs.truncate(depth)
   if not @returned.is_empty() { @stopped_at = stopped_at }  // The caller may not have got this far.
   value
 }
@@ -164,7 +175,7 @@ fn Reader.call_argparse(edit self, object: Object, method: Str, call: Call) -> V
 
   @require_changeable(object)
   for label in ["choices", "aliases", "parents"] {
-    if call.get(label) is some(:collection(id, _)) { @relied_on[id] = Use { label, line: @line } }
+    if call.get(label) is some(:collection(id, _)) { @relied_on[id] = Use { label, place: @place } }
   }
 
   :object(@drafts.define(object, method, call))
@@ -179,7 +190,8 @@ fn Reader.require_certain(self, call: Call) {
 fn Reader.require_changeable(self, object: Object) {
   if @parsed is not none { fail parses_again() }
   is_frozen = match object {
-    :parser(draft) | :group(draft, _) | :subparsers(draft) => draft < @frozen_drafts
+    :parser(draft) | :group(draft, _) | :subparsers(draft) =>
+      @cutoffs.last() is some(count) and draft < count
     :argument => false
   }
 

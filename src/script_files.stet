@@ -17,7 +17,7 @@ pub fn load(places: [Path], libraries: [Path]) -> Catalog {
     }
   }
 
-  Catalog(imports.read_scripts(Sources(files)))
+  Catalog(imports.read_scripts(Sources(files, libraries.map(folder => io.real_path(folder)))))
 }
 
 fn read_file(path: Path, location: Str, is_script: Bool) -> SourceFile {

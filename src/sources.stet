@@ -1,4 +1,5 @@
 // The Python files that were given, and which of them an import means.
+import ./syntax { Module, Python, Unparsable }
 
 pub data SourceFile {
   path: Text,                  // As the report spells it.
@@ -11,16 +12,21 @@ pub data SourceFile {
 
 pub type Sources {
   pub readonly files: List<SourceFile>,
+  pub readonly libraries: List<Text>,  // The location of each --lib.
   by_location: Map<Text, Size> = Map(),
   by_name: Map<Text, List<Size>> = Map(),
   folders: Set<Text> = Set(),  // Those with a given file at any depth.
+  trees: Map<Size, Frozen<Module>> = Map(),
+  refusals: Map<Size, Unparsable> = Map(),
 }
 
 // A plain file has no folders. A package has one and its __init__.py, or any number and no file.
 pub data Match { file: Size?, folders: List<Text> = [] }
 
-pub fn Sources.new(take files: List<SourceFile>) -> Sources {
-  var sources = Sources { files: [] }
+pub fn Match.is_package(self) -> Bool { not @folders.is_empty() }
+
+pub fn Sources.new(take files: List<SourceFile>, take libraries: List<Text> = []) -> Sources {
+  var sources = Sources { files: [], libraries }
   for file in take files {
     if not sources.by_location.has(file.location) { sources.add(file) }
   }
@@ -83,4 +89,21 @@ pub fn Sources.init_of(self, folder: Str) -> Size? { @by_location.get("{folder}/
 // The __init__.py of each package that the folder is, or lies in.
 pub fn Sources.inits_around(self, folder: Str) -> List<Size> {
   folders_above("{folder}/").filter_map(each => @init_of(each))
+}
+
+// Each file is parsed once, however many scripts import it.
+pub fn Sources.tree(edit self, found: Match) -> Frozen<Module> {
+  file = found.file else return Frozen.of(syntax.empty_module)
+  if @refusals.get(file) is some(refusal) { fail refusal }
+  source = @files[file].source else fail Unparsable { reason: "it may not be read" }
+  if not @trees.has(file) {
+    tree = Python.parse(source) catch refusal {
+      @refusals[file] = refusal
+      fail refusal
+    }
+
+    @trees[file] = Frozen.of(tree)
+  }
+
+  @trees[file]
 }

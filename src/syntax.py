@@ -95,17 +95,20 @@ class Converter:
                 yield Step.assign(self.expressions(targets), self.add(UNKNOWN))
             case ast.Import(aliases):
                 for alias in aliases:
-                    path = alias.name if alias.asname else alias.name.partition(".")[0]
-                    if path != alias.name:
+                    first, *rest = alias.name.split(".")
+                    if rest:
                         yield Step.evaluate(self.add(Expression.imported(alias.name)))
-                    yield self.bind(alias.asname or path, Expression.imported(path))
-            case ast.ImportFrom(module, [ast.alias("*")]):
-                yield Step.evaluate(self.add(Expression.opaque([self.add(Expression.imported(module or "."))])))
-                yield Step.import_all
+                    value = Expression.imported(first)
+                    for field in rest if alias.asname else []:
+                        value = Expression.attribute(self.add(value), field)
+                    yield self.bind(alias.asname or first, value)
             case ast.ImportFrom(module, aliases, level):
+                path = "." * level + (module or "")
                 for alias in aliases:
-                    path = f"{'.' * level}{module or ''}.{alias.name}"
-                    yield self.bind(alias.asname or alias.name, Expression.imported(path))
+                    if alias.name == "*":
+                        yield Step.import_all(path)
+                    else:
+                        yield Step.import_from(path, alias.name, alias.asname or alias.name)
             case ast.FunctionDef() | ast.AsyncFunctionDef():
                 yield self.may_evaluate(annotations(node))
                 yield self.bind(node.name, self.definition(node))

@@ -20,6 +20,14 @@ pub data Module {
   unstable_names: List<Text>,  // Those that `global`, `nonlocal` or `:=` may rebind.
 }
 
+pub const empty_module = Module {
+  body: 0,
+  blocks: [[]],
+  expressions: [],
+  functions: [],
+  unstable_names: [],
+}
+
 pub data Function {
   parameters: List<Parameter>,
   is_variadic: Bool,  // It has *args or **kwargs.
@@ -33,7 +41,8 @@ pub data Statement { line: Int, step: Step }
 pub type Step =
   | evaluate(ExpressionId)
   | assign(targets: List<ExpressionId>, value: ExpressionId)  // Also a def, a class or an import.
-  | import_all
+  | import_from(path: Text, member: Text, alias: Text)        // A relative path begins with dots.
+  | import_all(Text)
   | branch(condition: ExpressionId, yes: BlockId, no: BlockId)
   | attempt(BlockId)    // It starts, but may be cut short: the body of a try or a with.
   | sometimes(BlockId)  // It runs any number of times: a loop, a handler or a case.
@@ -45,7 +54,7 @@ pub type Constant = string(Text) | integer(Int) | boolean(Bool) | null
 pub type Expression =
   | constant(Constant)
   | variable(Text)
-  | imported(Text)  // A dotted path, such as argparse.ArgumentParser.
+  | imported(Text)  // A module, by its dotted path.
   | function(Size)  // A position in the module's `functions`.
   | attribute(owner: ExpressionId, field: Text)
   | item(owner: ExpressionId, index: Text)  // With an index that's written out, such as `1:`.

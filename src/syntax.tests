@@ -11,9 +11,16 @@ test "a call keeps its arguments and keywords" {
 }
 
 test "an import is an assignment of a dotted path" {
-  parsed = Python.parse("from argparse import ArgumentParser as P")
-  expect parsed.expressions == [:variable("P"), :imported("argparse.ArgumentParser")]
+  parsed = Python.parse("import argparse as ap")
+  expect parsed.expressions == [:variable("ap"), :imported("argparse")]
   expect parsed.blocks[parsed.body] == [Statement { line: 1, step: :assign([0], 1) }]
+}
+
+test "an import from a module keeps the two names apart" {
+  path = each("argparse", ".", "..tv.cli")
+  parsed = Python.parse("from {path} import ArgumentParser as P")
+  expect parsed.blocks[parsed.body]
+    == [Statement { line: 1, step: :import_from(path, "ArgumentParser", "P") }]
 }
 
 test "a script is parsed and not run" {

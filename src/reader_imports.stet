@@ -1,0 +1,196 @@
+// How the reader follows an import into another given file.
+part of reader
+
+// What the reader mustn't rely on. It often finds that out too late, so the script is read again
+// until a reading adds nothing to these.
+pub data Doubts { follows_nothing: Bool = false, unfollowed: Set<Match> = Set() }
+
+// The script, or a module that it has loaded.
+type Loaded {
+  found: Match,
+  name: Text,
+  package: Size?,  // The one that it lies in.
+  scope: Size,
+  tree: Frozen<Module>,
+  unstable_names: Set<Text>,
+  is_loading: Bool = true,
+  is_lost: Bool = false,
+}
+
+const the_script: Size = 0
+
+// Python has these before it looks in any folder, but for argparse, which the reader has itself.
+fn is_built_in(name: Str) -> Bool {
+  name is "__main__" | "abc" | "argparse" | "atexit" | "builtins" | "codecs" | "encodings" | "errno"
+    | "faulthandler" | "gc" | "genericpath" | "io" | "itertools" | "marshal" | "ntpath" | "os"
+    | "posix" | "posixpath" | "pwd" | "runpy" | "site" | "stat" | "sys" | "time" | "zipimport"
+}
+
+fn Reader.distrust(edit self, module: Size) { @doubts.unfollowed.add(@modules[module].found) }
+
+fn Reader.import_module(edit self, path: Str) -> Value {
+  module = @find_module(path) else return @import_unfollowed(@with_package_name(path))
+  :module(module)
+}
+
+fn Reader.import_from(edit self, path: Str, name: Str) -> Value {
+  module = @find_module(path) else return @import_unfollowed("{@with_package_name(path)}.{name}")
+  if not @scopes[@modules[module].scope].variables.has(name) {
+    if @find_in(module, name, path.starts_with(".")) is some(inner) { return :module(inner) }
+
+    // Either the script crashes here, or Python finds another module.
+    if @is_sure() and not @may_have_other_names(module) { @distrust(module) }
+  }
+
+  @member(module, name)
+}
+
+fn Reader.may_have_other_names(self, module: Size) -> Bool {
+  scope = @scopes[@modules[module].scope]
+  scope.is_open or scope.variables.has("__getattr__") or @modules[module].found.is_package()
+}
+
+fn Reader.import_unfollowed(edit self, path: Str) -> Value {
+  @import_roots.add(path.cut('.').0)
+  @imports.add(Import { path, is_used: false, is_late: @is_late() })
+  named(path)
+}
+
+// An import that isn't followed is matched by name, and `from . import x` gives none.
+fn Reader.with_package_name(self, path: Str) -> Text {
+  if path.ends_with(".") { ".{catalog.file_name(@folder_above(path.size))}" } else { path }
+}
+
+fn Reader.folder_above(self, levels: Int) -> Text {
+  file = @modules[@module()].found.file else panic("only a file has code")
+  var folder: Str = @sources.files[file].location
+  for _ in 0..levels { folder = folder_of(folder) }
+  folder
+}
+
+// Loads the module, after the packages that it lies in. Returns none if it isn't followed.
+fn Reader.find_module(edit self, path: Str) -> Size? {
+  if @doubts.follows_nothing or not @is_sure() { return none }
+  names = path.trim_start_chars(".")
+  levels = path.size - names.size
+  var module: Size? = none
+  if levels > 0 { module = try @package_above(levels) }
+  for name in names.split('.') {
+    if not name.is_empty() { module = try @find_in(module, name, levels > 0) }
+  }
+
+  module
+}
+
+fn Reader.find_in(edit self, package: Size?, name: Str, is_relative: Bool) -> Size? {
+  full_name = @name_in(package, name)
+  if is_built_in(full_name) { return none }
+  folders = if package is some(outer) { @modules[outer].found.folders } else { @search_path }
+  found = try @sources.find(name, folders)
+  has_rival = (not is_relative or folders.size > 1) and @sources.has_rival(full_name, found)
+  if has_rival { return none }
+  @load(found, package, name)
+}
+
+fn Reader.name_in(self, package: Size?, name: Str) -> Text {
+  if package is some(outer) { "{@modules[outer].name}.{name}" } else { name }
+}
+
+// Where a relative import with this many dots starts.
+fn Reader.package_above(edit self, levels: Int) -> Size? {
+  if @module() == the_script { return @load_folder(@folder_above(levels)) }
+  var package = @module()
+  if not @modules[package].found.is_package() { package = try @modules[package].package }
+  for _ in 1..levels { package = try @modules[package].package }
+  package
+}
+
+fn Reader.load_folder(edit self, folder: Str) -> Size? fails Unverifiable {
+  if folder.is_empty() { return none }
+  var package: Size? = none
+  if not @sources.inits_around(folder_of(folder)).is_empty() {
+    package = try @load_folder(folder_of(folder))
+  }
+
+  @load(
+    Match { file: @sources.init_of(folder), folders: [folder] },
+    package,
+    catalog.file_name(folder),
+  )
+}
+
+fn Reader.load(edit self, found: Match, package: Size?, name: Str) -> Size? {
+  if @doubts.unfollowed.has(found) { return none }
+  full_name = @name_in(package, name)
+  if @loaded.get(found) is some(module) {
+    if module != the_script and @modules[module].name != full_name { @distrust(module) }
+    return module
+  }
+
+  tree = @sources.tree(found) catch Unparsable(_) { return none }
+  (scope, place) = (@scope, @place)
+  module = @enter_module(found, full_name, package, tree)
+  @loaded[found] = module
+  _ = @run_block(tree.body)
+  @modules[module].is_loading = false
+  @scope = scope
+  @place = place
+  if package is some(outer) {
+    @scopes[@modules[outer].scope].variables[name] = :module(module)
+  }
+
+  module
+}
+
+fn Reader.enter_script(edit self, file: Size, take tree: Frozen<Module>) {
+  folder = copy folder_of(@sources.files[file].location)
+  @search_path = [@sources.files[file].home] + @sources.libraries
+  var found = Match { file }
+
+  // A script that's imported is loaded again, but nobody runs an __init__.py as well as loading it.
+  if @sources.init_of(folder) == file {
+    found.folders = [folder]
+    @loaded[found] = the_script
+  }
+
+  _ = @enter_module(found, if @imported_for is none { "__main__" } else { "a module" }, none, tree)
+}
+
+fn Reader.enter_module(
+  edit self,
+  found: Match,
+  name: Str,
+  package: Size?,
+  take tree: Frozen<Module>,
+) -> Size {
+  module = @modules.size
+  unstable_names = Set.of(tree.unstable_names)
+  variables = Map.of(unstable_names.keys(), each => (each, Value.unknown))
+  @scope = @scopes.size
+  @scopes.push(Scope { module, variables })
+  @modules.push(Loaded { found, name, package, scope: @scope, tree, unstable_names })
+  module
+}
+
+// module.name
+fn Reader.member(edit self, module: Size, name: Str) -> Value {
+  scope = @modules[module].scope
+  if @variable_in(scope, name) is some(value) { return value }
+
+  // In a circle of imports, the name may be there by the time that this code really runs.
+  if @modules[module].is_loading and module != @module() { @distrust(module) }
+  if name is "__dict__" | "__path__" | "__getattribute__" | "__setattr__" { @lose_module(module) }
+  if @variable_in(scope, "__getattr__") is some(fallback) { @lose(fallback) }
+
+  // It may be a module inside this one, whose import wasn't followed.
+  found = @modules[module].found
+  if found.file is not none and @sources.find(name, found.folders) is none { return :unknown }
+  @import_unfollowed(@name_in(module, name))
+}
+
+// Code that can't be followed may rebind the module's names, which matters until it has parsed.
+fn Reader.lose_module(edit self, module: Size) {
+  if not @is_late() { return @distrust(module) }
+  if replace(edit @modules[module].is_lost, true) { return }
+  for value in @scopes[@modules[module].scope].variables.values() { @lose(value) }
+}
