@@ -48,6 +48,10 @@ fn Modules.read_script(edit self, script: Size, take doubts: Doubts = Doubts {})
     study.doubts.unfollowed.extend(
       study.followed.filter(found => found.file is some(file) and used.has(file))
     )
+    if visits.any(visit => not visit.member.is_late and @visited[visit].changes_path) {
+      study.doubts.is_order_unknown = true
+    }
+
     if study.doubts == doubts { return @objection(visits) else study.reading }
     doubts = study.doubts
   }

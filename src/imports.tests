@@ -152,3 +152,42 @@ test "a circle of imports is followed unless it takes a name too early" {
   expect outcome("{start}\nimport b") == "--feed=news"
   expect has_unknown_choices("{start}\nfrom b import FEEDS")
 }
+
+const lists_beside = "# s/lists.py\n{news}\n# lib/paths.py\nimport sys; sys.path.reverse()\n# far/away.py\nimport paths"
+
+test "once sys.path may have changed, a match is followed only if it has no rival" {
+  change = each(
+    "sys.path.insert(0, 'x')",
+    "sys.path[:0] = ['x']",
+    "sys.path[0] = 'x'",
+    "sys.path = ['x']",
+    "from sys import path; path += ['x']",
+    "import site; site.addsitedir('x')",
+    "import paths",
+    "import away",
+    "def add(): sys.path.insert(0, 'x')\nif x: add()",
+    "class Job:\n def run(self): sys.path.insert(0, 'x')\nJob().run()",
+  )
+
+  files = "# s/a.py\nimport sys\n{change}\nfrom lists import FEEDS\n{use_feeds}\n{lists_beside}"
+  expect outcome(files) == "--feed=news"
+  expect has_unknown_choices("{files}\n# {each("lib/lists", "x/lists", "x/lists/__init__")}.py")
+}
+
+test "a rival doesn't matter if sys.path is only read, or is changed afterwards" {
+  start = each(
+    "print(sys.path, sys.path[0])\nfrom lists import FEEDS",
+    "from lists import FEEDS\nimport paths",
+    "import lists, paths\nfrom lists import FEEDS",
+    "def add(): sys.path.insert(0, 'x')\nfrom lists import FEEDS\nif x: add()",
+  )
+
+  expect outcome("# s/a.py\nimport sys\n{start}\n{use_feeds}\n{lists_beside}\n# lib/lists.py")
+    == "--feed=news"
+}
+
+test "a script in a package follows a match only if it has no rival" {
+  files = "# s/a.py\nfrom lists import FEEDS\n{use_feeds}\n{lists_beside}\n# s/__init__.py"
+  expect outcome(files) == "--feed=news"
+  expect has_unknown_choices("{files}\n# lib/lists.py")
+}

@@ -258,3 +258,356 @@ test "a file that's only in a --lib is no script, and one that's given both ways
     expect run_command("--lib lib book.md lib/ticker.py") == CommandResult { stdout: all_clear }
   })
 }
+
+fn expect_run(files: [(Str, Str)], arguments: Str, exit_code: u8, stdout: Str) {
+  scenarios.run(main, autostart: false, files: files.map(x => (x.0, x.1.bytes)), () => {
+    expect run_command(arguments) == CommandResult { exit_code, stdout }
+  })
+}
+
+test "constants, helpers and parents are followed through shared files" with scenarios {
+  files: List<(Str, Str)> = [
+    (
+      "book.md",
+      """
+        ```
+        captions.py --chan main --charset utf8 --quiet
+        captions.py --cha main
+        captions.py --channel wether
+        captions.py --verbose --quiet
+        ```
+        """,
+    ),
+    ("s/station.py", `NAMES = ["main", "weather"]`),
+    (
+      "s/common.py",
+      """
+        import argparse
+        from station import NAMES
+        def base():
+            p = argparse.ArgumentParser(add_help=False)
+            p.add_argument("--channel", choices=NAMES)
+            return p
+        def add_logging(p):
+            g = p.add_mutually_exclusive_group()
+            g.add_argument("--verbose", action="store_true")
+            g.add_argument("--quiet", action="store_true")
+        """,
+    ),
+    (
+      "s/captions.py",
+      """
+        import argparse
+        import common as c
+        from common import add_logging as logs
+        NAMES = ["utf8", "latin1"]
+        p = argparse.ArgumentParser(parents=[c.base()])
+        logs(p)
+        p.add_argument("--charset", choices=NAMES)
+        p.parse_args()
+        """,
+    ),
+  ]
+
+  expect_run(files, "book.md s", 1, """
+    Stale examples
+      book.md:3: captions.py --cha main
+        --cha could mean --channel or --charset
+        try: captions.py --channel main
+      book.md:4: captions.py --channel wether
+        --channel can't be "wether": it takes one of main, weather
+        try: captions.py --channel weather
+      book.md:5: captions.py --verbose --quiet
+        --verbose and --quiet can't be used together
+
+    4 examples: 1 current, 3 stale, 0 unverified.
+
+    """)
+}
+
+test "a script that only calls a main in a --lib is checked" with scenarios {
+  files: List<(Str, Str)> = [
+    (
+      "book.md",
+      """
+        ```
+        eas.py --county lake
+        ```
+        """,
+    ),
+    (
+      "s/eas.py",
+      """
+        import os, sys
+        sys.path.insert(0, os.path.join(os.path.dirname(__file__), "..", "lib"))
+        from tv.alerts import main
+        if __name__ == "__main__":
+            sys.exit(main())
+        """,
+    ),
+    ("lib/tv/__init__.py", ""),
+    ("lib/tv/places.py", `COUNTIES = ["lake", "porter"]`),
+    (
+      "lib/tv/alerts.py",
+      """
+        import argparse
+        from .places import COUNTIES
+        def main(argv=None):
+            p = argparse.ArgumentParser()
+            p.add_argument("--county", choices=COUNTIES)
+            p.parse_args(argv)
+        if __name__ == "__main__":
+            main()
+        """,
+    ),
+    ("lib/probe.py", "import sys\nprint(sys.argv[1])"),
+  ]
+
+  expect_run(files, "book.md s --lib lib", 0, "1 example: 1 current, 0 stale, 0 unverified.\n")
+}
+
+test "an import means the script's folder first, and then each --lib in order" with scenarios {
+  files: List<(Str, Str)> = [
+    (
+      "book.md",
+      """
+        ```
+        ticker.py --feed news
+        ticker.py --feed closings
+        crawl.py --feed closings
+        crawl.py --feed traffic
+        ```
+        """,
+    ),
+    (
+      "east/ticker.py",
+      """
+        import argparse
+        from common import FEEDS
+        p = argparse.ArgumentParser()
+        p.add_argument("--feed", choices=FEEDS)
+        p.parse_args()
+        """,
+    ),
+    ("east/common.py", `FEEDS = ["news", "weather"]`),
+    (
+      "west/crawl.py",
+      """
+        import argparse
+        from common import FEEDS
+        p = argparse.ArgumentParser()
+        p.add_argument("--feed", choices=FEEDS)
+        p.parse_args()
+        """,
+    ),
+    ("new/common/__init__.py", `FEEDS = ["closings", "polls"]`),
+    ("new/common.py", `FEEDS = ["traffic", "stocks"]`),
+    ("old/common.py", `FEEDS = ["traffic", "sport"]`),
+  ]
+
+  expect_run(files, "book.md east west --lib new --lib old", 1, """
+    Stale examples
+      book.md:3: ticker.py --feed closings
+        --feed can't be "closings": it takes one of news, weather
+      book.md:5: crawl.py --feed traffic
+        --feed can't be "traffic": it takes one of closings, polls
+
+    4 examples: 2 current, 2 stale, 0 unverified.
+
+    """)
+}
+
+test "each script has its own copy of a shared parser" with scenarios {
+  files: List<(Str, Str)> = [
+    (
+      "book.md",
+      """
+        # Captions
+        Set `--studio` to the one on air.
+        ```
+        captions.py --studio A --user ops --force
+        ```
+        # Ticker
+        ```
+        ticker.py --studio A --user ops
+        ticker.py --studio A --user ops --force
+        ```
+        """,
+    ),
+    (
+      "s/common.py",
+      """
+        import argparse
+        p = argparse.ArgumentParser()
+        p.add_argument("--studio", required=True)
+        p.add_argument("--user", required=True, help="your login")
+        """,
+    ),
+    (
+      "s/captions.py",
+      """
+        import common
+        from common import p
+        p.add_argument("--force", action="store_true")
+        common.p.parse_args()
+        """,
+    ),
+    ("s/ticker.py", "from common import p\np.parse_args()"),
+  ]
+
+  expect_run(files, "book.md s", 1, """
+    Stale examples
+      book.md:9: ticker.py --studio A --user ops --force
+        ticker.py has no option --force
+
+    Required options that nobody has explained
+      s/ticker.py: --studio
+
+    3 examples: 2 current, 1 stale, 0 unverified.
+
+    """)
+}
+
+test "a dynamic part of a shared file only counts for the scripts that use it" with scenarios {
+  files: List<(Str, Str)> = [
+    (
+      "book.md",
+      """
+        ```
+        ticker.py --feed news
+        router.py --backup 1
+        ```
+        """,
+    ),
+    ("sources.txt", "backup"),
+    (
+      "s/common.py",
+      """
+        def add_feed(p):
+            p.add_argument("--feed")
+        def add_sources(p):
+            for name in open("sources.txt"): p.add_argument("--" + name.strip())
+        """,
+    ),
+    (
+      "s/ticker.py",
+      """
+        import argparse
+        import common
+        p = argparse.ArgumentParser()
+        common.add_feed(p)
+        p.parse_args()
+        """,
+    ),
+    (
+      "s/router.py",
+      """
+        import argparse
+        import common
+
+        p = argparse.ArgumentParser()
+        common.add_sources(p)
+        p.parse_args()
+        """,
+    ),
+  ]
+
+  expect_run(files, "book.md s", 3, """
+    Unverified examples
+      book.md:3: router.py --backup 1
+        the options of router.py are unverified
+
+    Unverified scripts
+      s/router.py: s/common.py line 4: its options depend on a loop, a condition or other code that may not run
+
+    2 examples: 1 current, 0 stale, 1 unverified.
+
+    """)
+}
+
+test "a change to sys.path puts a file with a rival in doubt" with scenarios {
+  files: List<(Str, Str)> = [
+    (
+      "book.md",
+      """
+        ```
+        ticker.py --feed news
+        crawl.py --feed news
+        ```
+        """,
+    ),
+    ("s/common.py", `FEEDS = ["news", "weather"]`),
+    ("lib/common.py", `FEEDS = ["traffic", "sport"]`),
+    (
+      "s/ticker.py",
+      """
+        import argparse
+        from common import FEEDS
+        p = argparse.ArgumentParser()
+        p.add_argument("--feed", choices=FEEDS)
+        p.parse_args()
+        """,
+    ),
+    (
+      "s/crawl.py",
+      """
+        import argparse
+        import sys
+        sys.path.insert(0, "lib")
+        from common import FEEDS
+        p = argparse.ArgumentParser()
+        p.add_argument("--feed", choices=FEEDS)
+        p.parse_args()
+        """,
+    ),
+  ]
+
+  expect_run(files, "book.md s --lib lib", 3, """
+    Unverified examples
+      book.md:3: crawl.py --feed news
+        the options of crawl.py are unverified
+
+    Unverified scripts
+      s/crawl.py: line 6: choices= is only known when the script runs
+
+    2 examples: 1 current, 0 stale, 1 unverified.
+
+    """)
+}
+
+test "a file that wasn't given isn't read" with scenarios {
+  files: List<(Str, Str)> = [
+    (
+      "book.md",
+      """
+        ```
+        ticker.py --feed traffic
+        ```
+        """,
+    ),
+    ("s/common.py", `FEEDS = ["news", "weather"]`),
+    ("other/common.py", `FEEDS = ["traffic", "sport"]`),
+    (
+      "s/ticker.py",
+      """
+        import argparse
+        from common import FEEDS
+        p = argparse.ArgumentParser()
+        p.add_argument("--feed", choices=FEEDS)
+        p.parse_args()
+        """,
+    ),
+  ]
+
+  expect_run(files, "book.md s/ticker.py other", 3, """
+    Unverified examples
+      book.md:2: ticker.py --feed traffic
+        the options of ticker.py are unverified
+
+    Unverified scripts
+      s/ticker.py: line 4: choices= is only known when the script runs
+
+    1 example: 0 current, 0 stale, 1 unverified.
+
+    """)
+}

@@ -28,6 +28,7 @@ pub data Study {
   reading: Reading,
   imports: Set<Import> = Set(),
   followed: List<Match> = [],
+  changes_path: Bool = false,
   doubts: Doubts,
 }
 
@@ -57,7 +58,13 @@ fn study(
   }
 
   sources = take reader.sources
-  Study { reading, imports: reader.imports, followed: reader.loaded.keys(), doubts: reader.doubts }
+  Study {
+    reading,
+    imports: reader.imports,
+    followed: reader.loaded.keys(),
+    changes_path: reader.has_changed_path,
+    doubts: reader.doubts,
+  }
 }
 
 type Scope {
@@ -77,6 +84,7 @@ type Reader {
   sources: Sources,
   doubts: Doubts,
   search_path: List<Text> = [],
+  has_changed_path: Bool = false,
   modules: List<Loaded> = [],
   loaded: Map<Match, Size> = Map(),  // The modules that an import can find.
   imported_for: Import?,             // This is none for the script that's run.
@@ -93,7 +101,8 @@ type Reader {
   // The count of drafts at each point where this code may have been left.
   cutoffs: List<Size> = [],
   lost_closures: List<Size> = [],
-  is_in_lost_closure: Bool = false,
+  lost_since: Map<Size, Size> = Map(),  // The count of modules when each could first have run.
+  lost_closure: Size? = none,           // The one that's being read.
   collection_count: Int = 0,
   lost_collections: Set<Int> = Set(),
   relied_on: Map<Int, Use> = Map(),  // The collections whose items argparse was given.
@@ -170,9 +179,9 @@ fn Reader.is_sure(self) -> Bool { not @is_uncertain and @cutoffs.is_empty() }
 fn Reader.run_lost_closures(edit self) {
   (scope, place, depth) = (@scope, @place, @cutoffs.size)
   outer_returns = replace(edit @returned, [])
-  @is_in_lost_closure = true
   var done = 0
   while done < @lost_closures.size {
+    @lost_closure = @lost_closures[done]
     closure = @closures[@lost_closures[done]]
     tree = @tree_of(closure.scope)
     function = tree.functions[closure.function]
@@ -185,7 +194,7 @@ fn Reader.run_lost_closures(edit self) {
     done += 1
   }
 
-  @is_in_lost_closure = false
+  @lost_closure = none
   @returned = outer_returns
   @scope = scope
   @place = place
@@ -208,7 +217,7 @@ fn Reader.lose(edit self, value: Value) fails Unverifiable {
     :object(object) => @lose_object(object)
     :named(path) => @lose_named(path)
     :module(module) => @lose_module(module)
-    :function(closure) => @lost_closures.push_unique(closure)
+    :function(closure) => @lose_closure(closure)
     :collection(id, items) => {
       @lost_collections.add(id)
       for item in items { @lose(item) }
@@ -217,7 +226,15 @@ fn Reader.lose(edit self, value: Value) fails Unverifiable {
   }
 }
 
+fn Reader.lose_closure(edit self, closure: Size) {
+  since = @earliest_module_count()
+  if @lost_since.get(closure) is some(known) and known <= since { return }
+  @lost_since[closure] = since
+  @lost_closures.push(closure)
+}
+
 fn Reader.lose_named(edit self, path: Str) {
+  if steers_imports(path) { @change_path() }
   if @import_roots.has(path.cut('.').0) {
     @imports.add(Import { path, is_used: true, is_late: @is_late() })
   }
@@ -240,6 +257,7 @@ fn Reader.lose_object(self, object: Object) {
 
 // For an operation that only reads: a collection stays as it is, though its items get out.
 fn Reader.lose_contents(edit self, value: Value) {
+  if value is :named("sys.path") { return }
   :collection(_, items) = value else return @lose(value)
   for item in items { @lose(item) }
 }
@@ -391,7 +409,7 @@ fn Reader.look_up(edit self, name: Str) -> Value {
 }
 
 fn Reader.variable_in(edit self, scope: Size, name: Str) -> Value? {
-  if @is_in_lost_closure and @scopes[scope].former_values.get(name) is some(values) {
+  if @lost_closure is not none and @scopes[scope].former_values.get(name) is some(values) {
     for former in copy values { @lose(former) }
   }
 

@@ -3,7 +3,11 @@ part of reader
 
 // What the reader mustn't rely on. It often finds that out too late, so the script is read again
 // until a reading adds nothing to these.
-pub data Doubts { follows_nothing: Bool = false, unfollowed: Set<Match> = Set() }
+pub data Doubts {
+  follows_nothing: Bool = false,
+  unfollowed: Set<Match> = Set(),
+  is_order_unknown: Bool = false,  // From the start, Python may search other folders first.
+}
 
 // The script, or a module that it has loaded.
 type Loaded {
@@ -14,6 +18,7 @@ type Loaded {
   tree: Frozen<Module>,
   unstable_names: Set<Text>,
   is_loading: Bool = true,
+  has_rival: Bool = false,
   is_lost: Bool = false,
 }
 
@@ -88,8 +93,34 @@ fn Reader.find_in(edit self, package: Size?, name: Str, is_relative: Bool) -> Si
   folders = if package is some(outer) { @modules[outer].found.folders } else { @search_path }
   found = try @sources.find(name, folders)
   has_rival = (not is_relative or folders.size > 1) and @sources.has_rival(full_name, found)
-  if has_rival { return none }
-  @load(found, package, name)
+  is_in_doubt = @doubts.is_order_unknown or (@has_changed_path and not @loaded.has(found))
+  if has_rival and is_in_doubt { return none }
+  @load(found, package, name, has_rival)
+}
+
+fn steers_imports(path: Str) -> Bool {
+  match path.trim_prefix("os.").cut('.') {
+    ("sys" | "site", none) => true
+    ("sys", some(member)) => member.starts_with("path")
+      or member.starts_with("meta_path")
+      or member.starts_with("__dict__")
+    ("site", some(member)) => member.starts_with("add")
+    else => false
+  }
+}
+
+// A lost closure is read long after it may have run, so modules may have been loaded since.
+fn Reader.change_path(edit self) {
+  @has_changed_path = true
+  if @is_late() { return }
+  for module in @earliest_module_count()..@modules.size {
+    if @modules[module].has_rival { @distrust(module) }
+  }
+}
+
+// How many modules there were when this code could first have run.
+fn Reader.earliest_module_count(self) -> Size {
+  if @lost_closure is some(closure) { @lost_since[closure] } else { @modules.size }
 }
 
 fn Reader.name_in(self, package: Size?, name: Str) -> Text {
@@ -98,7 +129,11 @@ fn Reader.name_in(self, package: Size?, name: Str) -> Text {
 
 // Where a relative import with this many dots starts.
 fn Reader.package_above(edit self, levels: Int) -> Size? {
-  if @module() == the_script { return @load_folder(@folder_above(levels)) }
+  if @module() == the_script {
+    @doubts.is_order_unknown = true  // It takes itself to be in a package.
+    return @load_folder(@folder_above(levels))
+  }
+
   var package = @module()
   if not @modules[package].found.is_package() { package = try @modules[package].package }
   for _ in 1..levels { package = try @modules[package].package }
@@ -119,7 +154,13 @@ fn Reader.load_folder(edit self, folder: Str) -> Size? fails Unverifiable {
   )
 }
 
-fn Reader.load(edit self, found: Match, package: Size?, name: Str) -> Size? {
+fn Reader.load(
+  edit self,
+  found: Match,
+  package: Size?,
+  name: Str,
+  has_rival: Bool = false,
+) -> Size? {
   if @doubts.unfollowed.has(found) { return none }
   full_name = @name_in(package, name)
   if @loaded.get(found) is some(module) {
@@ -128,9 +169,14 @@ fn Reader.load(edit self, found: Match, package: Size?, name: Str) -> Size? {
   }
 
   tree = @sources.tree(found) catch Unparsable(_) { return none }
+
+  // Such a package may look for its modules anywhere.
+  if found.is_package() and tree.expressions.has(:variable("__path__")) { return none }
+
   (scope, place) = (@scope, @place)
   module = @enter_module(found, full_name, package, tree)
   @loaded[found] = module
+  @modules[module].has_rival = has_rival
   _ = @run_block(tree.body)
   @modules[module].is_loading = false
   @scope = scope
@@ -145,6 +191,7 @@ fn Reader.load(edit self, found: Match, package: Size?, name: Str) -> Size? {
 fn Reader.enter_script(edit self, file: Size, take tree: Frozen<Module>) {
   folder = copy folder_of(@sources.files[file].location)
   @search_path = [@sources.files[file].home] + @sources.libraries
+  if not @sources.inits_around(folder).is_empty() { @doubts.is_order_unknown = true }
   var found = Match { file }
 
   // A script that's imported is loaded again, but nobody runs an __init__.py as well as loading it.
