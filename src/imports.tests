@@ -191,3 +191,86 @@ test "a script in a package follows a match only if it has no rival" {
   expect outcome(files) == "--feed=news"
   expect has_unknown_choices("{files}\n# lib/lists.py")
 }
+
+// Each runs @ only sometimes.
+const perhaps: List<Text> = [
+  "if x: @",
+  "for _ in x: @",
+  "try: risky(); @\nexcept OSError: pass",
+  "def job():\n if x: return\n @\njob()",
+  "def job():\n try: return risky()\n except OSError: pass\n @\njob()",
+  "def job(): @\nhooks.run(job)",
+  "class Job:\n def run(self): @\nhooks.run(Job)",
+]
+
+const shared_parser =
+  "# s/cli.py\n{new_parser}\n{news}\np.add_argument('--feed', choices=FEEDS)\nNAME = '--old'"
+
+const use_shared_parser = "import cli\ncli.p.add_argument(cli.NAME)\ncli.p.parse_args()"
+
+test "a change to a shared file that may not happen makes a script unverified" {
+  change =
+    each("cli.p.add_argument('--x')", "cli.NAME = '--x'", "cli.FEEDS.pop()", "cli.p.parse_args()")
+  start = each(perhaps).replace("@", each("import extra", "import cli; {change}"))
+  expect outcome(
+    "# s/a.py\n{start}\n{use_shared_parser}\n{shared_parser}\n# s/extra.py\nimport cli\n{change}"
+  ).contains("line ")
+}
+
+test "an import that may not happen does no harm if it leaves the options alone" {
+  start = each(perhaps).replace("@", "import extra")
+  extra = each("{new_parser}; p.add_argument('--x')", "cli.DEBUG = True", "raise ImportError")
+  expect outcome(
+    "# s/a.py\n{start}\n{use_shared_parser}\n{shared_parser}\n# s/extra.py\nimport cli\n{extra}"
+  ) == "--feed=news --old"
+}
+
+test "an import in a try block is followed" {
+  script = each(
+    "try: from cli import p\nexcept ImportError: exit()\np.add_argument('--x'); p.parse_args()",
+    "try: from cli import p; p.add_argument('--x'); p.parse_args()\nexcept OSError: pass",
+    "def main():\n if x: return\n from cli import p; p.add_argument('--x'); p.parse_args()\nmain()",
+  )
+
+  expect outcome("# s/a.py\n{script}\n{shared_parser}") == "--feed=news --x"
+}
+
+test "a name that either of two imports may have bound is unknown" {
+  start = each(
+    "try: from b import FEEDS\nexcept ImportError: from c import FEEDS",
+    "try: from b import FEEDS; from c import FEEDS\nexcept ImportError: pass",
+    "try: import b as m, c as m\nexcept ImportError: pass\nFEEDS = m.FEEDS",
+    "from local import *\nif x: from b import FEEDS",
+  )
+
+  expect has_unknown_choices(
+    "# s/a.py\n{start}\n{use_feeds}\n# s/b.py\n{news}\n# s/c.py\nFEEDS = []"
+  )
+}
+
+test "a module that parses mustn't depend on a condition" {
+  expect outcome("# s/a.py\nif x: import b\n# s/b.py\n{new_parser}; p.parse_args()")
+    .starts_with("line 1: its options depend on")
+}
+
+test "a script may rebind a shared name, unless it's unclear who sees that" {
+  rest = "cli.NAME = '--new'\nimport b\n{shared_parser}\n# s/b.py\n{use_shared_parser}"
+  expect outcome("# s/a.py\nimport cli\n{rest}") == "--feed=news --new"
+  expect outcome("""
+    # s/a.py
+    if x: import b
+    import cli; cli.NAME = '--new'
+    import b; cli.p.add_argument(b.NAME); cli.p.parse_args()
+    # s/b.py
+    from cli import NAME
+    {shared_parser}
+    """)
+    == "line 3: a name is only known when the script runs"
+}
+
+test "a file that's imported by two names is followed unless a copy may differ" {
+  files = "import cli, s.cli\n@\ncli.p.parse_args()\n{shared_parser.replace("# s/", "# lib/s/")}"
+  expect outcome("# lib/s/a.py\n{files.replace("@", "")}") == "--feed=news"
+  expect outcome("# lib/s/a.py\n{files.replace("@", "s.cli.p.add_argument('--x')")}")
+    .starts_with("line 3: ")
+}

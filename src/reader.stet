@@ -71,6 +71,7 @@ type Scope {
   module: Size,
   variables: Map<Text, Value> = Map(),
   former_values: Map<Text, List<Value>> = Map(),  // A lost closure may have seen these too.
+  imported: Set<Text> = Set(),                    // The names that have only ever meant one import.
   parent: Size? = none,
   is_class: Bool = false,
   is_open: Bool = false,  // An `import *` may have added any name.
@@ -91,6 +92,8 @@ type Reader {
   imports: Set<Import> = Set(),
   import_roots: Set<Text> = Set(),  // A name that begins with none of these is a builtin.
   drafts: Drafts = Drafts.new(),
+  shared_drafts: Set<Size> = Set(),     // These were made by modules that have been loaded.
+  shared_change: SharedChange? = none,  // The first of the deepest.
   place: Place = Place { module: the_script, line: 1 },
   scopes: List<Scope> = [],
   scope: Size = 0,
@@ -161,6 +164,7 @@ fn Reader.settle(edit self, draft: Size) {
     }
   }
 
+  @distrust_copies()
   @drafts.check_outer_defaults()
   @parsed = draft
 }
@@ -198,7 +202,7 @@ fn Reader.run_lost_closures(edit self) {
   @returned = outer_returns
   @scope = scope
   @place = place
-  @cutoffs.truncate(depth)
+  @resume(depth)
 }
 
 fn Reader.enter(edit self, closure: Closure, take variables: Map<Text, Value>) {
@@ -287,7 +291,7 @@ fn Reader.run_step(edit self, step: Step) -> Bool {
       value = @evaluate(expression)
       for target in targets { @assign(target, value) }
     }
-    :import_from(path, member, alias) => @bind(alias, @import_from(path, member))
+    :import_from(path, member, alias) => @bind(alias, @import_from(path, member), is_import: true)
     :import_all(path) => {
       @lose(@import_module(path))
       @scopes[@scope].is_open = true
@@ -342,6 +346,7 @@ fn Reader.run_attempt(edit self, block: BlockId) {
   stopped_at = @stopped_at
   _ = @run_block(block)
   @stopped_at = stopped_at
+  @require_no_change_below(depth)
   if @returned.size == return_count { @cutoffs.truncate(depth) }
   for name, value in copy @scopes[@scope].variables { @bind_either(name, before.get(name), value) }
 }
@@ -366,7 +371,7 @@ fn Reader.set_field(edit self, owner: Value, field: Str, value: Value) {
     return @drafts.set_field(object, field, value)
   }
 
-  if owner is :module(module) { @distrust(module) }
+  if owner is :module(module) { return @set_member(module, field, value) }
   if owner is :named(path) and path.cut('.').0 == "argparse" {
     fail unsupported("a change to argparse itself")
   }
@@ -375,25 +380,45 @@ fn Reader.set_field(edit self, owner: Value, field: Str, value: Value) {
   @lose(value)
 }
 
-fn Reader.bind(edit self, name: Str, value: Value) {
+fn Scope.note_binding(edit self, name: Str, value: Value, is_import: Bool) {
+  if @variables.get(name) is some(former) {
+    if former != value { @imported.swap_remove(name) }
+  } else if (is_import or value is :module(_)) and not @is_open {
+    @imported.add(name)
+  }
+}
+
+fn Reader.bind(edit self, name: Str, value: Value, is_import: Bool = false) {
+  @scopes[@scope].note_binding(name, value, is_import)
   if @modules[@module()].unstable_names.has(name) {
     @bind_either(name, Value.unknown, value)
   } else if @is_uncertain {
     @bind_either(name, @scopes[@scope].variables.get(name), value)
   } else {
-    edit scope = @scopes[@scope]
-    if not @lost_closures.is_empty() and scope.variables.get(name) is some(former) {
-      scope.former_values.get_or_insert(name, []).push(former)
-    }
-
-    scope.variables[name] = value
+    @overwrite(@scope, name, value)
   }
+}
+
+fn Reader.overwrite(edit self, at: Size, name: Str, value: Value) {
+  edit scope = @scopes[at]
+  if not @lost_closures.is_empty() and scope.variables.get(name) is some(former) {
+    // Importing something again changes nothing.
+    if former == value and scope.imported.has(name) { return }
+    scope.former_values.get_or_insert(name, []).push(former)
+  }
+
+  scope.variables[name] = value
 }
 
 // An import that may not have happened still means one thing wherever its name works.
 fn Reader.bind_either(edit self, name: Str, earlier: Value?, later: Value) {
-  is_new_import = earlier is none and later is :named(_)
-  value = if is_new_import { later } else { @merge([earlier else Value.unknown, later]) }
+  is_import = later is :named(_) or @scopes[@scope].imported.has(name)
+  value = if earlier is none and is_import {
+    later
+  } else {
+    @merge([earlier else Value.unknown, later])
+  }
+
   @scopes[@scope].variables[name] = value
 }
 

@@ -141,7 +141,7 @@ fn Reader.follow(edit self, closure: Closure, call: Call) -> Value? {
   value = @merge(replace(edit @returned, outer_returns))
   @scope = scope
   @place = place
-  @cutoffs.truncate(depth)
+  @resume(depth)
   if not @returned.is_empty() { @stopped_at = stopped_at }  // The caller may not have got this far.
   value
 }
@@ -187,15 +187,16 @@ fn Reader.require_certain(self, call: Call) {
   if @is_uncertain { fail may_not_run() }
 }
 
-fn Reader.require_changeable(self, object: Object) {
+fn Reader.require_changeable(edit self, object: Object) {
   if @parsed is not none { fail parses_again() }
-  is_frozen = match object {
-    :parser(draft) | :group(draft, _) | :subparsers(draft) =>
-      @cutoffs.last() is some(count) and draft < count
-    :argument => false
+  if @is_uncertain { fail may_not_run() }
+  match object {
+    :parser(draft) | :group(draft, _) | :subparsers(draft) => {
+      if @cutoffs.last() is some(count) and draft < count { fail may_not_run() }
+      if @shared_drafts.has(draft) { @note_shared_change() }
+    }
+    :argument => {}
   }
-
-  if @is_uncertain or is_frozen { fail may_not_run() }
 }
 
 fn may_not_run() -> Unverifiable {

@@ -6,6 +6,7 @@ part of reader
 pub data Doubts {
   follows_nothing: Bool = false,
   unfollowed: Set<Match> = Set(),
+  unstable_names: Map<Match, Set<Text>> = Map(),  // Another file may rebind these at any time.
   is_order_unknown: Bool = false,  // From the start, Python may search other folders first.
 }
 
@@ -17,10 +18,15 @@ type Loaded {
   scope: Size,
   tree: Frozen<Module>,
   unstable_names: Set<Text>,
-  is_loading: Bool = true,
+  is_sure: Bool,                // Otherwise it may really be loaded later, or never.
+  loading_depth: Size?,         // The count of cutoffs at its first line, until its last.
+  has_two_names: Bool = false,  // Python would load it once for each.
   has_rival: Bool = false,
   is_lost: Bool = false,
 }
+
+// A change to a name or a parser of a module's, from outside. `depth` is the count of cutoffs.
+type SharedChange { place: Place, depth: Size }
 
 const the_script: Size = 0
 
@@ -75,7 +81,7 @@ fn Reader.folder_above(self, levels: Int) -> Text {
 
 // Loads the module, after the packages that it lies in. Returns none if it isn't followed.
 fn Reader.find_module(edit self, path: Str) -> Size? {
-  if @doubts.follows_nothing or not @is_sure() { return none }
+  if @doubts.follows_nothing { return none }
   names = path.trim_start_chars(".")
   levels = path.size - names.size
   var module: Size? = none
@@ -113,8 +119,10 @@ fn steers_imports(path: Str) -> Bool {
 fn Reader.change_path(edit self) {
   @has_changed_path = true
   if @is_late() { return }
-  for module in @earliest_module_count()..@modules.size {
-    if @modules[module].has_rival { @distrust(module) }
+  since = @earliest_module_count()
+  for module in 0..@modules.size {
+    may_come_later = module >= since or not @modules[module].is_sure
+    if @modules[module].has_rival and may_come_later { @distrust(module) }
   }
 }
 
@@ -164,7 +172,10 @@ fn Reader.load(
   if @doubts.unfollowed.has(found) { return none }
   full_name = @name_in(package, name)
   if @loaded.get(found) is some(module) {
-    if module != the_script and @modules[module].name != full_name { @distrust(module) }
+    if module != the_script and @modules[module].name != full_name {
+      @modules[module].has_two_names = true
+    }
+
     return module
   }
 
@@ -173,18 +184,29 @@ fn Reader.load(
   // Such a package may look for its modules anywhere.
   if found.is_package() and tree.expressions.has(:variable("__path__")) { return none }
 
-  (scope, place) = (@scope, @place)
+  // Its own code runs once, even if the import is in a loop. But like a try block, it may not run.
+  (scope, place, depth, first_draft) = (@scope, @place, @cutoffs.size, @drafts.count())
+  (stopped_at, was_late) = (@stopped_at, @is_late())
+  was_uncertain = replace(edit @is_uncertain, false)
+  if was_uncertain { @cutoffs.push(first_draft) }
+
   module = @enter_module(found, full_name, package, tree)
   @loaded[found] = module
   @modules[module].has_rival = has_rival
   _ = @run_block(tree.body)
-  @modules[module].is_loading = false
+  @modules[module].loading_depth = none
+  for draft in first_draft..@drafts.count() { @shared_drafts.add(draft) }
+
+  @resume(depth)
   @scope = scope
   @place = place
-  if package is some(outer) {
-    @scopes[@modules[outer].scope].variables[name] = :module(module)
+  @is_uncertain = was_uncertain
+  if was_uncertain {
+    @stopped_at = stopped_at
+    if @is_late() != was_late { fail may_not_run() }
   }
 
+  if package is some(outer) { @set_member(outer, name, :module(module)) }
   module
 }
 
@@ -211,21 +233,35 @@ fn Reader.enter_module(
   take tree: Frozen<Module>,
 ) -> Size {
   module = @modules.size
-  unstable_names = Set.of(tree.unstable_names)
+  unstable_names = Set.of(tree.unstable_names).union(@doubts.unstable_names.get(found) else Set())
   variables = Map.of(unstable_names.keys(), each => (each, Value.unknown))
   @scope = @scopes.size
   @scopes.push(Scope { module, variables })
-  @modules.push(Loaded { found, name, package, scope: @scope, tree, unstable_names })
+  @modules.push(Loaded {
+    found,
+    name,
+    package,
+    scope: @scope,
+    tree,
+    unstable_names,
+    is_sure: @is_sure(),
+    loading_depth: @cutoffs.size,
+  })
+
   module
 }
 
 // module.name
 fn Reader.member(edit self, module: Size, name: Str) -> Value {
   scope = @modules[module].scope
-  if @variable_in(scope, name) is some(value) { return value }
+  known = @variable_in(scope, name)
 
-  // In a circle of imports, the name may be there by the time that this code really runs.
-  if @modules[module].is_loading and module != @module() { @distrust(module) }
+  // In a circle of imports, the module may have got further by the time that this code really runs.
+  if @modules[module].loading_depth is some(depth) and module != @module() {
+    if known is none or @cutoffs.size > depth { @distrust(module) }
+  }
+
+  if known is some(value) { return value }
   if name is "__dict__" | "__path__" | "__getattribute__" | "__setattr__" { @lose_module(module) }
   if @variable_in(scope, "__getattr__") is some(fallback) { @lose(fallback) }
 
@@ -240,4 +276,57 @@ fn Reader.lose_module(edit self, module: Size) {
   if not @is_late() { return @distrust(module) }
   if replace(edit @modules[module].is_lost, true) { return }
   for value in @scopes[@modules[module].scope].variables.values() { @lose(value) }
+}
+
+// module.name = value
+fn Reader.set_member(edit self, module: Size, name: Str, value: Value) {
+  scope = @modules[module].scope
+  @scopes[scope].note_binding(name, value, false)
+  if value is :module(_) and not @scopes[scope].variables.has(name) {
+    return @overwrite(scope, name, value)
+  }
+
+  if name == "__path__" { @distrust(module) }
+
+  // A module that may really be loaded later could see either value.
+  is_sure = @is_sure() and @modules.all(each => each.is_sure)
+  if is_sure and not @modules[module].unstable_names.has(name) {
+    @note_shared_change()
+    return @overwrite(scope, name, value)
+  }
+
+  if not @is_late() {
+    @doubts.unstable_names.get_or_insert(@modules[module].found, Set()).add(name)
+  }
+
+  @overwrite(scope, name, @merge([@scopes[scope].variables.get(name) else Value.unknown, value]))
+}
+
+fn Reader.note_shared_change(edit self) {
+  if @shared_change?.depth != @cutoffs.size {
+    @shared_change = SharedChange { place: @place, depth: @cutoffs.size }
+  }
+}
+
+// Code that may have been cut short leaves its own variables in doubt, but not a module's. So it
+// mustn't have changed what a module holds.
+fn Reader.require_no_change_below(edit self, depth: Size) {
+  if copy @shared_change is some(change) and change.depth > depth and not @is_late() {
+    @place = change.place
+    fail may_not_run()
+  }
+}
+
+// Goes on to code that runs whether or not the code since this depth was cut short.
+fn Reader.resume(edit self, depth: Size) {
+  @require_no_change_below(depth)
+  @cutoffs.truncate(depth)
+}
+
+// Two copies of a module are as good as one, unless one of them may have been changed.
+fn Reader.distrust_copies(edit self) {
+  if @shared_change is none { return }
+  for module in 0..@modules.size {
+    if @modules[module].has_two_names { @distrust(module) }
+  }
 }
