@@ -274,3 +274,24 @@ test "a file that's imported by two names is followed unless a copy may differ" 
   expect outcome("# lib/s/a.py\n{files.replace("@", "s.cli.p.add_argument('--x')")}")
     .starts_with("line 3: ")
 }
+
+test "an import * doesn't keep a file from being followed" {
+  expect outcome("""
+    # s/a.py
+    from {each("tv", "tv.lists")} import FEEDS
+    {use_feeds}
+    # s/tv/__init__.py
+    from .lists import *
+    # s/tv/lists.py
+    {each("", "__all__ = ['FEEDS']")}
+    {news}
+    """)
+    == "--feed=news"
+}
+
+test "an import * leaves a name alone only if it surely doesn't take it" {
+  files = "# s/a.py\n{news}\nfrom b import *\n{use_feeds}\n# s/b.py\nFEEDS = X = []"
+  expect outcome("{files}\n__all__ = ['X']") == "--feed=news"
+  rest = each("", "__all__ = more()", "__all__ = ['X']\nhooks.run(lambda: __all__.append('FEEDS'))")
+  expect has_unknown_choices("{files}\n{rest}")
+}

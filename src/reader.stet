@@ -164,7 +164,7 @@ fn Reader.settle(edit self, draft: Size) {
     }
   }
 
-  @distrust_copies()
+  @distrust_changed_modules()
   @drafts.check_outer_defaults()
   @parsed = draft
 }
@@ -292,13 +292,7 @@ fn Reader.run_step(edit self, step: Step) -> Bool {
       for target in targets { @assign(target, value) }
     }
     :import_from(path, member, alias) => @bind(alias, @import_from(path, member), is_import: true)
-    :import_all(path) => {
-      @lose(@import_module(path))
-      @scopes[@scope].is_open = true
-      for name, value in copy @scopes[@scope].variables {
-        if value is not :named(_) { @bind_either(name, value, :unknown) }
-      }
-    }
+    :import_all(path) => @import_all(path)
     :branch(condition, yes, no) => {
       if @decide(@evaluate(condition)) is some(is_met) {
         return @run_block(if is_met { yes } else { no })

@@ -22,6 +22,7 @@ type Loaded {
   loading_depth: Size?,         // The count of cutoffs at its first line, until its last.
   has_two_names: Bool = false,  // Python would load it once for each.
   has_rival: Bool = false,
+  exported: Int? = none,  // The collection that `import *` took for its __all__.
   is_lost: Bool = false,
 }
 
@@ -54,6 +55,36 @@ fn Reader.import_from(edit self, path: Str, name: Str) -> Value {
   }
 
   @member(module, name)
+}
+
+// The module may lack a name that it only imports sometimes, so none is sure to be replaced.
+fn Reader.import_all(edit self, path: Str) {
+  source = @import_module(path)
+  if source is :module(module) and @exports(module) is some(names) {
+    was_uncertain = replace(edit @is_uncertain, true)
+    for name in names { @bind(name, @import_from(path, name), is_import: true) }
+    @is_uncertain = was_uncertain
+    if not @scopes[@modules[module].scope].is_open { return }
+  } else {
+    @lose(source)
+  }
+
+  @scopes[@scope].is_open = true
+  for name, value in copy @scopes[@scope].variables {
+    if value is not :named(_) { @bind_either(name, value, :unknown) }
+  }
+}
+
+// The names that `import *` takes, where they're known.
+fn Reader.exports(edit self, module: Size) -> List<Text>? {
+  if @modules[module].loading_depth is not none { return none }
+  variables = @scopes[@modules[module].scope].variables
+  listed =
+    variables.get("__all__") else return variables.keys().filter(name => not name.starts_with("_"))
+  :collection(id, items) = listed else return none
+  names = definitions.names_from(items) catch Unverifiable(_) { return none }
+  @modules[module].exported = id
+  names
 }
 
 fn Reader.may_have_other_names(self, module: Size) -> Bool {
@@ -323,10 +354,12 @@ fn Reader.resume(edit self, depth: Size) {
   @cutoffs.truncate(depth)
 }
 
-// Two copies of a module are as good as one, unless one of them may have been changed.
-fn Reader.distrust_copies(edit self) {
-  if @shared_change is none { return }
-  for module in 0..@modules.size {
-    if @modules[module].has_two_names { @distrust(module) }
+fn Reader.distrust_changed_modules(edit self) {
+  for module in @modules {
+    // Two copies of a module are as good as one, unless one of them may have been changed.
+    if (module.has_two_names and @shared_change is not none)
+        or (module.exported is some(id) and @lost_collections.has(id)) {
+      @doubts.unfollowed.add(module.found)
+    }
   }
 }
