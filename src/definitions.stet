@@ -24,6 +24,13 @@ pub type Object =
   | subparsers(draft: Size)
   | argument
 
+pub fn Object.draft(self) -> Size? {
+  match self {
+    :parser(draft) | :group(draft, _) | :subparsers(draft) => draft
+    :argument => none
+  }
+}
+
 pub data Call { arguments: List<Value> = [], keywords: Map<Text, Value> = Map() }
 
 // What `if` would make of it, where that's known.

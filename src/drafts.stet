@@ -9,16 +9,17 @@ pub type Drafts {
   outer_defaults: List<OuterDefault> = [],
 }
 
-type Definition { call: Call, group: ExclusiveGroup? }
+type Definition { draft: Size, call: Call, group: ExclusiveGroup? }
 
 // It comes from set_defaults, or else from argument_default=, which names no dest.
-type OuterDefault { dest: Text?, value: Value }
+type OuterDefault { draft: Size?, dest: Text?, value: Value }
 
 // A subcommand is still changed after it's added, so `finish` is what puts it in `parser`.
 type Draft {
   parser: Parser,
   has_subparsers: Bool = false,
   children: List<(Names, Size)> = [],
+  parents: List<Size> = [],
   is_part_of_another: Bool = false,  // It's a subcommand, or was given in parents=.
 }
 
@@ -33,6 +34,18 @@ pub fn Drafts.count(self) -> Size { @all.size }
 
 pub fn Drafts.is_part_of_another(self, id: Size) -> Bool { @all[id].is_part_of_another }
 
+// The draft itself, its parents and its subcommands, and theirs.
+pub fn Drafts.parts_of(self, id: Size) -> Set<Size> {
+  var parts = Set.of([id]), done = 0
+  while done < parts.size {
+    draft = @all[parts.key_at(done)]
+    parts.extend(draft.parents + draft.children.map(child => child.1))
+    done += 1
+  }
+
+  parts
+}
+
 // ArgumentParser(…)
 pub fn Drafts.create(edit self, call: Call) -> Size {
   call.allow_only("{help_settings} {parser_settings}")
@@ -40,7 +53,7 @@ pub fn Drafts.create(edit self, call: Call) -> Size {
     fail unsupported("a parser's settings without their keywords")
   }
 
-  @note_argument_default(call)
+  @note_argument_default(@all.size, call)
   var draft = Draft { parser: Parser { allows_abbreviations: call.flag("allow_abbrev", true) } }
   if call.flag("add_help", true) {
     draft.add(Argument {
@@ -54,6 +67,7 @@ pub fn Drafts.create(edit self, call: Call) -> Size {
   for parent in items_of(call, "parents") {
     :object(:parser(id)) = parent else fail computed("parents=")
     draft.inherit(@all[id])
+    draft.parents.push(id)
     @all[id].is_part_of_another = true
   }
 
@@ -73,6 +87,7 @@ pub fn Drafts.define(edit self, object: Object, method: Str, call: Call) -> Obje
     (:parser(id), "add_argument") => @define(:group(id, none), method, call)
     (:group(id, group), "add_argument") => {
       definition = Definition {
+        draft: id,
         call: copy call,
         group: group.map(index => @all[id].parser.groups[index]),
       }
@@ -83,7 +98,7 @@ pub fn Drafts.define(edit self, object: Object, method: Str, call: Call) -> Obje
     }
     (:parser(id), "add_argument_group") => {
       call.allow_only("title description argument_default")
-      @note_argument_default(call)
+      @note_argument_default(id, call)
       :group(id, none)
     }
     (:parser(id) | :group(id, none), "add_mutually_exclusive_group") => {
@@ -107,12 +122,12 @@ pub fn Drafts.define(edit self, object: Object, method: Str, call: Call) -> Obje
   }
 }
 
-fn Drafts.note_argument_default(edit self, call: Call) {
+fn Drafts.note_argument_default(edit self, draft: Size, call: Call) {
   value = call.get("argument_default") else return
-  @outer_defaults.push(OuterDefault { dest: none, value })
+  @outer_defaults.push(OuterDefault { draft, dest: none, value })
 }
 
-pub fn Drafts.set_defaults(edit self, call: Call) {
+pub fn Drafts.set_defaults(edit self, draft: Size?, call: Call) {
   for dest, given in call.keywords {
     // Here argparse.SUPPRESS has no special meaning, and is converted like any other string.
     value: Value = if defaults.text_of(call, dest) is some(text) {
@@ -121,15 +136,16 @@ pub fn Drafts.set_defaults(edit self, call: Call) {
       given
     }
 
-    @outer_defaults.push(OuterDefault { dest, value })
+    @outer_defaults.push(OuterDefault { draft, dest, value })
   }
 }
 
 // Which parser a default reaches, and when, isn't followed. So none may make any difference.
-pub fn Drafts.check_outer_defaults(self) {
+pub fn Drafts.check_outer_defaults(self, unused: Set<Size>) {
   for default in @outer_defaults {
+    if default.draft is some(draft) and unused.has(draft) { continue }
     for definition in @definitions {
-      if not definition.may_get(default) { continue }
+      if unused.has(definition.draft) or not definition.may_get(default) { continue }
       var changed = copy definition
       changed.call.keywords["default"] = default.value
       if changed.argument() != definition.argument() {

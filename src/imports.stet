@@ -1,8 +1,8 @@
 // Reads each script, and looks into the given files that it imports and the reader doesn't follow.
 // One of those may parse the command line too, or change a file that is followed.
 import ./catalog { Script }
-import ./reader { Doubts, Import, Reading }
-import ./sources { Sources }
+import ./reader { Doubts, Import, Reading, Study }
+import ./sources { Sources, folder_of }
 
 pub fn read_scripts(sources: Sources) -> List<Script> {
   var modules = Modules { sources }, scripts = List<Script>(), unread = List<Script>()
@@ -35,26 +35,60 @@ data Visit { file: Size, member: Import }
 
 type Modules { sources: Sources, visited: Map<Visit, reader.Study> = Map() }
 
-fn Modules.read_script(edit self, script: Size, take doubts: Doubts = Doubts {}) -> Reading {
+// What a module only may do is judged more closely if it's studied by itself. That serves a script
+// whose options are all its own.
+fn Modules.read_script(edit self, script: Size) -> Reading {
+  study = @study_script(script, Doubts {})
+  if study.is_precaution and not study.followed.is_empty() {
+    alone = @study_script(script, Doubts { follows_nothing: true })
+    if alone.reading is :understood(_) { return alone.reading }
+  }
+
+  study.reading
+}
+
+fn Modules.study_script(edit self, script: Size, take doubts: Doubts) -> Study {
   loop {
     var study = reader.study_script(edit @sources, script, doubts)
-    visits = if study.reading is :understood(_) {
-      @reach(script, @visits(study.imports))
-    } else {
-      []
+    if study.reading is :understood(_) and study.doubts == doubts {
+      @allow_for_unfollowed(script, edit study)
     }
 
-    used = Set.of(visits.filter(visit => visit.member.is_used).map(visit => visit.file))
-    study.doubts.unfollowed.extend(
-      study.followed.filter(found => found.file is some(file) and used.has(file))
-    )
-    if visits.any(visit => not visit.member.is_late and @visited[visit].changes_path) {
-      study.doubts.is_order_unknown = true
-    }
-
-    if study.doubts == doubts { return @objection(visits) else study.reading }
+    if study.doubts == doubts { return study }
     doubts = study.doubts
   }
+}
+
+fn Modules.allow_for_unfollowed(edit self, script: Size, edit study: Study) {
+  imported = @reach(script, study, @visits(study.imports))
+  for visit in imported + @reach(script, study, @possible_visits(script, study, imported)) {
+    if visit.member.is_late { continue }
+    if study.followed.get(visit.file) is some(found) { study.doubts.unfollowed.add(found) }
+    if @visited[visit].changes_path { study.doubts.is_order_unknown = true }
+  }
+
+  if @objection(imported) is some(reading) { study.reading = reading }
+}
+
+// No import names these files, but they may be loaded: by `python -m`, or as plugins.
+fn Modules.possible_visits(
+  edit self,
+  script: Size,
+  study: Study,
+  imported: [Visit],
+) -> List<Visit> {
+  loading = Import { path: "", is_used: false, is_late: false }
+  var visits = @sources.inits_around(folder_of(@sources.files[script].location))
+    .map(file => Visit { file, member: loading })
+  if study.loads_any_file or imported.any(visit => @visited[visit].loads_any_file) {
+    for file in 0..@sources.files.size {
+      visit = Visit { file, member: loading }
+      @study_once(visit)
+      if @visited[visit].reading is :no_parser { visits.push(visit) }
+    }
+  }
+
+  visits
 }
 
 fn Modules.objection(self, visits: [Visit]) -> Reading? {
@@ -64,22 +98,23 @@ fn Modules.objection(self, visits: [Visit]) -> Reading? {
   )
 }
 
-// Studies these visits and all that they lead to, and returns them.
-fn Modules.reach(edit self, script: Size, take waiting: List<Visit>) -> List<Visit> {
+// Returns these visits and all that they lead to, but for those that the script's study covers.
+fn Modules.reach(edit self, script: Size, study: Study, take waiting: List<Visit>) -> List<Visit> {
   var seen = Set<Visit>()
   while waiting.pop() is some(visit) {
-    if visit.file == script or @sources.files[visit.file].source is none or not seen.add(visit) {
-      continue
-    }
-
-    if not @visited.has(visit) {
-      @visited[visit] = reader.study_module(edit @sources, visit.file, visit.member)
-    }
-
-    waiting.append(@visits(@visited[visit].imports))
+    if visit.file == script or @sources.files[visit.file].source is none { continue }
+    @study_once(visit)
+    if study.followed.has(visit.file) and not @visited[visit].has_member { continue }
+    if seen.add(visit) { waiting.append(@visits(@visited[visit].imports)) }
   }
 
   seen.keys()
+}
+
+fn Modules.study_once(edit self, visit: Visit) {
+  if not @visited.has(visit) {
+    @visited[visit] = reader.study_module(edit @sources, visit.file, visit.member)
+  }
 }
 
 // In a.b.c, each of a, a.b and a.b.c may be a file.

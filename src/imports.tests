@@ -126,6 +126,8 @@ test "a file isn't followed if code that can't be followed may change it" {
     "lists.__dict__.update(more)",
     "import importlib; importlib.import_module('lists').FEEDS.pop()",
     "import far",
+    "for name in plugins: __import__(name)",
+    "import importlib; importlib.import_module(name)",
     "from lists import GONE",
   )
 
@@ -294,4 +296,64 @@ test "an import * leaves a name alone only if it surely doesn't take it" {
   expect outcome("{files}\n__all__ = ['X']") == "--feed=news"
   rest = each("", "__all__ = more()", "__all__ = ['X']\nhooks.run(lambda: __all__.append('FEEDS'))")
   expect has_unknown_choices("{files}\n{rest}")
+}
+
+test "a file is still followed if nothing else that may be loaded uses it" {
+  expect outcome("""
+    # s/a.py
+    from tv.logging import FEEDS
+    {each("__import__(name)", "import far", "import logging; logging.info('x')")}
+    {use_feeds}
+    # lib/tv/logging.py
+    {news}
+    # elsewhere/far.py
+    import tv.logging
+    def unused(): tv.logging.FEEDS.pop()
+    """)
+    == "--feed=news"
+}
+
+test "a script's own package may or may not be loaded" {
+  expect has_unknown_choices("""
+    # tv/a.py
+    from lists import FEEDS
+    {use_feeds}
+    # lib/lists.py
+    {news}
+    # tv/__init__.py
+    import lists; lists.FEEDS.pop()
+    """)
+}
+
+const own_options = "{new_parser}; p.add_argument('--delay', type=int); p.parse_args()"
+
+test "following an import doesn't cost a script with its own options its verdicts" {
+  (before, after, module) = each(
+    ("", "import b", new_parser),
+    ("import b", "b.log()", "def log(): sys._getframe(1).f_globals\ndef main(): {own_options}"),
+    ("from b import log\nfrom tkinter import *", "log()", "def log(): print(sys.argv)"),
+    ("import b; x = b.main.__doc__", "", "def main(): {own_options}"),
+    ("import b; x = b.p.epilog", "", new_parser),
+    ("try: from b import main\nexcept ImportError: pass", "", "def main(): {own_options}"),
+    ("import b", "", "{new_parser}; p.add_subparsers().add_parser('x').set_defaults(delay='auto')"),
+  )
+
+  expect outcome("# s/a.py\n{before}\n{own_options}\n{after}\n# s/b.py\nimport sys\n{module}")
+    == "--delay"
+}
+
+test "what a shared file surely does to a script's own options counts" {
+  (module, use) = each(
+    ("def check(): raise SystemExit", "b.check()"),
+    ("AUTO = 'auto'", "p.set_defaults(delay=b.AUTO)"),
+    ("import sys", "b.sys.argv.append('x')"),
+    (
+      "{new_parser}; p.set_defaults(delay='auto')",
+      "p = argparse.ArgumentParser(parents=[b.p], add_help=False)",
+    ),
+  )
+
+  expect outcome(
+    "# s/a.py\nimport b\n{own_options.replace("p.add", "{use}; p.add")}\n# s/b.py\n{module}"
+  ).contains("line ")
 }

@@ -26,9 +26,12 @@ pub data Import { path: Text, is_used: Bool, is_late: Bool }
 // What a file and the imports that were followed do, whatever the other imports may add.
 pub data Study {
   reading: Reading,
+  is_precaution: Bool = false,  // It's unverified for what some code may do, and not what it does.
   imports: Set<Import> = Set(),
-  followed: List<Match> = [],
+  followed: Map<Size, Match> = Map(),  // By their files.
+  has_member: Bool = false,            // The module may have the member that's used.
   changes_path: Bool = false,
+  loads_any_file: Bool = false,  // It imports by a computed name or path before it has parsed.
   doubts: Doubts,
 }
 
@@ -53,16 +56,23 @@ fn study(
 
   var reader = Reader { sources: replace(edit sources, Sources([])), imported_for, doubts }
   reader.enter_script(file, tree)
+  var is_precaution = false
   reading = reader.find_parser() catch e {
+    is_precaution = reader.is_late() or reader.lost_closure is not none or e == parser_escapes()
     Reading.unverified("{reader.describe_place()}: {e.reason}")
   }
 
-  sources = take reader.sources
+  swap(edit sources, edit reader.sources)
   Study {
     reading,
+    is_precaution,
     imports: reader.imports,
-    followed: reader.loaded.keys(),
+    followed: Map.of_pairs(
+      reader.loaded.filter_map((found, _) => found.file.map(each => (each, found)))
+    ),
+    has_member: reader.has_member(),
     changes_path: reader.has_changed_path,
+    loads_any_file: reader.loads_any_file,
     doubts: reader.doubts,
   }
 }
@@ -86,6 +96,7 @@ type Reader {
   doubts: Doubts,
   search_path: List<Text> = [],
   has_changed_path: Bool = false,
+  loads_any_file: Bool = false,
   modules: List<Loaded> = [],
   loaded: Map<Match, Size> = Map(),  // The modules that an import can find.
   imported_for: Import?,             // This is none for the script that's run.
@@ -148,6 +159,12 @@ fn Reader.find_parser(edit self) -> Reading fails Unverifiable {
   :understood(@drafts.finish(draft))
 }
 
+fn Reader.has_member(self) -> Bool {
+  @imported_for is some(member)
+    and member.is_used
+    and (member.path.is_empty() or @scopes[0].may_have(member.path))
+}
+
 // The script calls parse_args, so by now nothing may be left in doubt about the parser.
 fn Reader.settle(edit self, draft: Size) {
   @run_lost_closures()
@@ -165,7 +182,7 @@ fn Reader.settle(edit self, draft: Size) {
   }
 
   @distrust_changed_modules()
-  @drafts.check_outer_defaults()
+  @drafts.check_outer_defaults(@shared_drafts.difference(@drafts.parts_of(draft)))
   @parsed = draft
 }
 
@@ -239,6 +256,7 @@ fn Reader.lose_closure(edit self, closure: Size) {
 
 fn Reader.lose_named(edit self, path: Str) {
   if steers_imports(path) { @change_path() }
+  if loads_files(path) and not @is_late() { @loads_any_file = true }
   if @import_roots.has(path.cut('.').0) {
     @imports.add(Import { path, is_used: true, is_late: @is_late() })
   }
@@ -253,7 +271,7 @@ fn Reader.lose_named(edit self, path: Str) {
 
 // Once a parser has done its job it may go anywhere, but one that's still unused may be run there.
 fn Reader.lose_object(self, object: Object) {
-  parsed = @parsed else fail Unverifiable { reason: "the parser reaches code that may change it" }
+  parsed = @parsed else fail parser_escapes()
   if object is :parser(draft) and draft != parsed and not @drafts.is_part_of_another(draft) {
     fail parses_again()
   }
@@ -372,6 +390,10 @@ fn Reader.set_field(edit self, owner: Value, field: Str, value: Value) {
 
   @lose(@field_of(owner, field))
   @lose(value)
+}
+
+fn Scope.may_have(self, name: Str) -> Bool {
+  @variables.has(name) or @is_open or @variables.has("__getattr__")
 }
 
 fn Scope.note_binding(edit self, name: Str, value: Value, is_import: Bool) {

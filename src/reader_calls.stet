@@ -159,7 +159,7 @@ fn bind_parameters(function: syntax.Function, defaults: [Value?], call: Call) ->
 
 fn Reader.call_argparse(edit self, object: Object, method: Str, call: Call) -> Value {
   @kept_by_argparse.append(call.keywords.values())
-  if method == "set_defaults" { @drafts.set_defaults(call) }
+  if method == "set_defaults" { @drafts.set_defaults(object.draft(), call) }
   if method is "error" | "exit" { @stop() }
   if is_harmless_member(method) { return :unknown }
   @require_certain(call)
@@ -190,19 +190,19 @@ fn Reader.require_certain(self, call: Call) {
 fn Reader.require_changeable(edit self, object: Object) {
   if @parsed is not none { fail parses_again() }
   if @is_uncertain { fail may_not_run() }
-  match object {
-    :parser(draft) | :group(draft, _) | :subparsers(draft) => {
-      if @cutoffs.last() is some(count) and draft < count { fail may_not_run() }
-      if @shared_drafts.has(draft) { @note_shared_change() }
-    }
-    :argument => {}
-  }
+  draft = object.draft() else return
+  if @cutoffs.last() is some(count) and draft < count { fail may_not_run() }
+  if @shared_drafts.has(draft) { @note_shared_change() }
 }
 
 fn may_not_run() -> Unverifiable {
   Unverifiable {
     reason: "its options depend on a loop, a condition or other code that may not run",
   }
+}
+
+fn parser_escapes() -> Unverifiable {
+  Unverifiable { reason: "the parser reaches code that may change it" }
 }
 
 fn parses_again() -> Unverifiable {

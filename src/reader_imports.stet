@@ -47,11 +47,13 @@ fn Reader.import_module(edit self, path: Str) -> Value {
 
 fn Reader.import_from(edit self, path: Str, name: Str) -> Value {
   module = @find_module(path) else return @import_unfollowed("{@with_package_name(path)}.{name}")
-  if not @scopes[@modules[module].scope].variables.has(name) {
+  scope = @modules[module].scope
+  if not @scopes[scope].variables.has(name) {
     if @find_in(module, name, path.starts_with(".")) is some(inner) { return :module(inner) }
 
     // Either the script crashes here, or Python finds another module.
-    if @is_sure() and not @may_have_other_names(module) { @distrust(module) }
+    is_missing = not @scopes[scope].may_have(name) and not @modules[module].found.is_package()
+    if is_missing and @is_sure() { @distrust(module) }
   }
 
   @member(module, name)
@@ -85,11 +87,6 @@ fn Reader.exports(edit self, module: Size) -> List<Text>? {
   names = definitions.names_from(items) catch Unverifiable(_) { return none }
   @modules[module].exported = id
   names
-}
-
-fn Reader.may_have_other_names(self, module: Size) -> Bool {
-  scope = @scopes[@modules[module].scope]
-  scope.is_open or scope.variables.has("__getattr__") or @modules[module].found.is_package()
 }
 
 fn Reader.import_unfollowed(edit self, path: Str) -> Value {
@@ -133,6 +130,10 @@ fn Reader.find_in(edit self, package: Size?, name: Str, is_relative: Bool) -> Si
   is_in_doubt = @doubts.is_order_unknown or (@has_changed_path and not @loaded.has(found))
   if has_rival and is_in_doubt { return none }
   @load(found, package, name, has_rival)
+}
+
+fn loads_files(path: Str) -> Bool {
+  path.cut('.').0 is "__import__" | "imp" | "importlib" | "pkgutil" | "runpy"
 }
 
 fn steers_imports(path: Str) -> Bool {
