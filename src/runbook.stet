@@ -117,9 +117,10 @@ data Line {
   text: Text,
   margin: Text,
   is_fenced: Bool,
-  is_doubtful: Bool = false,  // It may be one command that was wrapped, or else two lines.
-  last_part: Text = "",       // The latest line to be joined on after a backslash, if any.
-  is_prose: Bool = false,     // It's read as a sentence, even if it looks like code.
+  is_doubtful: Bool = false,        // It may be one command that was wrapped, or else two lines.
+  last_part: Text = "",             // The latest line to be joined on after a backslash, if any.
+  is_prose: Bool = false,           // It's read as a sentence, even if it looks like code.
+  has_open_backtick: Bool = false,  // Counting them again at each join would take quadratic time.
 }
 
 // Each join reads the joined line again, so without a limit a long paragraph would take quadratic
@@ -152,7 +153,11 @@ fn lines_of(runbook: Str, scripts: Catalog) -> List<Line> {
     line.is_prose = not is_in_backticks and line.is_sentence_about_script(scripts)
     if backticks.is_open(text.replace("``", "`")) { is_in_backticks = not is_in_backticks }
     if text.is_blank() { is_in_backticks = false }
-    if not (can_continue and lines[lines.size - 1].continue_with(line, scripts)) {
+    line.has_open_backtick = backticks.is_open(line.text)
+    if can_continue and lines[lines.size - 1].continue_with(line, scripts) {
+      edit joined = lines[lines.size - 1]
+      joined.has_open_backtick = joined.has_open_backtick != line.has_open_backtick
+    } else {
       lines.push(line)
       can_continue = true
     }
@@ -216,7 +221,7 @@ fn Line.continue_with(edit self, next: Line, scripts: Catalog) -> Bool {
   }
 
   if next.text.is_blank() { return false }
-  is_wrapped = if not @is_fenced and backticks.is_open(@text) {
+  is_wrapped = if not @is_fenced and @has_open_backtick {
     next.text.has('`') or begins_as_command(last_piece(@text), scripts)
   } else {
     not (@is_fenced or @is_doubtful or is_code(self, scripts))
@@ -241,7 +246,7 @@ fn Line.may_lack_backslash(self, next: Line, scripts: Catalog) -> Bool {
   if not has_options or @ends_with_backslash() { return false }
   if @is_doubtful { return true }
   if looks_like_code(self, scripts) { return not examples_on(self, scripts).is_empty() }
-  is_indented and ends_with_command_in_backticks(@text, scripts)
+  is_indented and not @has_open_backtick and ends_with_command_in_backticks(@text, scripts)
 }
 
 // Any other indentation counts, since there's no telling how wide a tab is.
@@ -259,7 +264,6 @@ fn Line.ends_with_backslash(self) -> Bool {
 }
 
 fn ends_with_command_in_backticks(text: Str, scripts: Catalog) -> Bool {
-  if backticks.is_open(text) { return false }
   pieces = backticks.pieces(text)
   pieces.size % 2 == 1
     and pieces is [.., code, after]
