@@ -10,7 +10,7 @@ pub data Unverifiable { reason: Text }
 pub type Value =
   | unknown
   | constant(Constant)
-  | collection(id: Int, items: List<Value>)  // A list, a tuple, a set or a dict's keys.
+  | collection(id: Int, items: Frozen<List<Value>>)  // A list, a tuple, a set or a dict's keys.
   | range(start: Int, stop: Int)
   | named(Text)  // A builtin, or an import that isn't followed, by its dotted path.
   | module(Size)

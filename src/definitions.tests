@@ -18,7 +18,7 @@ test "an action decides whether there's a value" {
 }
 
 test "choices have to be of the argument's type" {
-  numbers = Value.collection(0, [:constant(:integer(4))])
+  numbers = Value.collection(0, Frozen.of([:constant(:integer(4))]))
   expect define("-c", [("choices", numbers), ("type", :named("int"))]).accepts == :integer_in([4])
   expect define("-c", [("choices", numbers)]).accepts == :text_in([])
   expect define("-c", [("type", :function(0))]).accepts == :custom
@@ -41,8 +41,10 @@ test "whatever shapes an option has to be known" {
 }
 
 test "a remainder's choices are ignored" {
-  expect define("rest", [("nargs", string("...")), ("choices", :collection(0, []))]).accepts
-    == :any_text
+  expect define("rest", [
+    ("nargs", string("...")),
+    ("choices", :collection(0, Frozen.of([]))),
+  ]).accepts == :any_text
 }
 
 test "a positional may be named by dest alone" {

@@ -19,6 +19,8 @@ type Draft {
   parser: Parser,
   has_subparsers: Bool = false,
   children: List<(Names, Size)> = [],
+  argument_names: Set<Text> = Set(),
+  subcommand_names: Set<Text> = Set(),
   parents: List<Size> = [],
   is_part_of_another: Bool = false,  // It's a subcommand, or was given in parents=.
 }
@@ -78,7 +80,7 @@ pub fn Drafts.create(edit self, call: Call) -> Size {
 fn items_of(call: Call, label: Str) -> List<Value> {
   given = call.get(label) else return []
   :collection(_, items) = given else fail computed("{label}=")
-  items
+  items.value
 }
 
 // Carries out one of the add_ methods, and returns the object that argparse would.
@@ -112,7 +114,7 @@ pub fn Drafts.define(edit self, object: Object, method: Str, call: Call) -> Obje
     }
     (:subparsers(id), "add_parser") => {
       names = definitions.names_from((copy call.arguments) + items_of(call, "aliases"))
-      for (taken, _) in @all[id].children { refuse_repeats(names, taken) }
+      reserve(names, edit @all[id].subcommand_names)
       child = @create(call)
       @all[child].is_part_of_another = true
       @all[id].children.push((names, child))
@@ -142,10 +144,28 @@ pub fn Drafts.set_defaults(edit self, draft: Size?, call: Call) {
 
 // Which parser a default reaches, and when, isn't followed. So none may make any difference.
 pub fn Drafts.check_outer_defaults(self, unused: Set<Size>) {
+  if @outer_defaults.is_empty() { return }
+  var by_route = Map<Route, List<Size>>()
+  for index, definition in @definitions {
+    if unused.has(definition.draft) { continue }
+    for route in definition.routes() {
+      edit known = by_route.get_or_insert(route, [])
+      if not (known.last() is some(last) and @definitions[last].is_like(definition)) {
+        known.push(index)
+      }
+    }
+  }
+
   for default in @outer_defaults {
     if default.draft is some(draft) and unused.has(draft) { continue }
-    for definition in @definitions {
-      if unused.has(definition.draft) or not definition.may_get(default) { continue }
+    routes: List<Route> = if default.dest is some(dest) {
+      [:dest(dest), :any_dest]
+    } else {
+      [:argument_default]
+    }
+
+    for index in routes.flat_map(route => copy (by_route.get(route) else [])).sorted() {
+      definition = @definitions[index]
       var changed = copy definition
       changed.call.keywords["default"] = default.value
       if changed.argument() != definition.argument() {
@@ -172,10 +192,12 @@ pub fn Drafts.finish(self, id: Size) -> Parser {
   Parser { ..draft.parser, subcommands }
 }
 
-fn refuse_repeats(names: [Text], taken: [Text]) {
+fn reserve(names: [Text], edit taken: Set<Text>) {
   for name in names {
     if taken.has(name) { fail Unverifiable { reason: "{name} is defined twice" } }
   }
+
+  taken.extend(names)
 }
 
 fn Draft.takes_all_later_words(self) -> Bool {
@@ -205,29 +227,39 @@ fn Definition.argument(self) -> Argument {
   argument
 }
 
-// Whether a default that's set outside add_argument may become this argument's.
-fn Definition.may_get(self, default: OuterDefault) -> Bool {
-  dest = default.dest else return not @call.keywords.has("default")
-  if @call.get("dest") is some(given) {
-    return given is not :constant(:string(name)) or name == dest
+fn Definition.is_like(self, other: Definition) -> Bool {
+  @call == other.call and @group == other.group
+}
+
+// How a default that's set outside add_argument may become an argument's.
+type Route = dest(Text) | any_dest | argument_default
+
+fn Definition.routes(self) -> List<Route> {
+  var routes = List<Route>()
+  if not @call.keywords.has("default") { routes.push(:argument_default) }
+  match @call.get("dest") {
+    some(:constant(:string(name))) => routes.push(:dest(name))
+    some(_) => routes.push(:any_dest)
+    none => for given in @call.arguments {
+      :constant(:string(name)) = given else continue
+      routes.push(:dest(name))
+      routes.push(:dest(name.trim_start_chars("-").replace("-", "_")))
+    }
   }
 
-  @call.arguments.any(
-    given => given is :constant(:string(name))
-      and (name == dest or name.trim_start_chars("-").replace("-", "_") == dest)
-  )
+  routes
 }
 
 fn Draft.add(edit self, take argument: Argument) {
   if argument.is_option() {
-    for option in @parser.options { refuse_repeats(argument.names, option.names) }
+    reserve(argument.names, edit @argument_names)
     @parser.options.push(argument)
   } else {
     if @takes_all_later_words() {
       fail unsupported("a positional after subcommands or a remainder")
     }
 
-    for other in @parser.positionals { refuse_repeats(argument.names, other.names) }
+    reserve(argument.names, edit @argument_names)
     @parser.positionals.push(argument)
   }
 }

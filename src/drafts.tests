@@ -22,7 +22,10 @@ test "the groups of two parents stay apart" {
     parents.push(:object(:parser(id)))
   }
 
-  child = drafts.create(Call { keywords: Map.of_pairs([("parents", :collection(0, parents))]) })
+  child = drafts.create(Call {
+    keywords: Map.of_pairs([("parents", :collection(0, Frozen.of(parents)))]),
+  })
+
   expect drafts.finish(child).options.map(option => option.group) == [none, 0, 1]
 }
 

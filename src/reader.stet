@@ -82,6 +82,7 @@ type Scope {
   variables: Map<Text, Value> = Map(),
   former_values: Map<Text, List<Value>> = Map(),  // A lost closure may have seen these too.
   imported: Set<Text> = Set(),                    // The names that have only ever meant one import.
+  before_attempt: Map<Text, Value?>? = none,      // What the innermost try block has overwritten.
   parent: Size? = none,
   is_class: Bool = false,
   is_open: Bool = false,  // An `import *` may have added any name.
@@ -351,7 +352,7 @@ fn Reader.run_uncertain(edit self, block: BlockId) {
 
 // The block may build a whole parser and use it, but nothing after it can rely on what it did.
 fn Reader.run_attempt(edit self, block: BlockId) {
-  before = copy @scopes[@scope].variables
+  outer = replace(edit @scopes[@scope].before_attempt, some(Map()))
   return_count = @returned.size
   depth = @cutoffs.size
   @cutoffs.push(@drafts.count())
@@ -360,7 +361,11 @@ fn Reader.run_attempt(edit self, block: BlockId) {
   @stopped_at = stopped_at
   @require_no_change_below(depth)
   if @returned.size == return_count { @cutoffs.truncate(depth) }
-  for name, value in copy @scopes[@scope].variables { @bind_either(name, before.get(name), value) }
+  changed = replace(edit @scopes[@scope].before_attempt, outer) else panic("it was set above")
+  for name, before in changed {
+    @scopes[@scope].remember(name, before)
+    @bind_either(name, before, @scopes[@scope].variables[name])
+  }
 }
 
 fn Reader.assign(edit self, target: ExpressionId, value: Value) {
@@ -390,6 +395,15 @@ fn Reader.set_field(edit self, owner: Value, field: Str, value: Value) {
 
   @lose(@field_of(owner, field))
   @lose(value)
+}
+
+fn Scope.set(edit self, name: Str, take value: Value) {
+  before = @variables.put(name, value)
+  @remember(name, before)
+}
+
+fn Scope.remember(edit self, name: Str, take before: Value?) {
+  if edit @before_attempt is some(known) and not known.has(name) { known[name] = before }
 }
 
 fn Scope.may_have(self, name: Str) -> Bool {
@@ -423,7 +437,7 @@ fn Reader.overwrite(edit self, at: Size, name: Str, value: Value) {
     scope.former_values.get_or_insert(name, []).push(former)
   }
 
-  scope.variables[name] = value
+  scope.set(name, value)
 }
 
 // An import that may not have happened still means one thing wherever its name works.
@@ -435,7 +449,7 @@ fn Reader.bind_either(edit self, name: Str, earlier: Value?, later: Value) {
     @merge([earlier else Value.unknown, later])
   }
 
-  @scopes[@scope].variables[name] = value
+  @scopes[@scope].set(name, value)
 }
 
 fn Reader.look_up(edit self, name: Str) -> Value {
@@ -540,7 +554,7 @@ fn Reader.make_collection(edit self, items: [ExpressionId], dict_values: [Expres
   for id in dict_values { @lose(@evaluate(id)) }
   values = items.map(id => @evaluate(id))
   @collection_count += 1
-  :collection(@collection_count, values)
+  :collection(@collection_count, Frozen.of(values))
 }
 
 fn Reader.field_of(edit self, owner: Value, field: Str) -> Value {

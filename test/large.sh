@@ -52,3 +52,33 @@ echo './layers.py' > layers.md
 
 timeout 20 "$PROGRAM" layers.md layers.py > summary
 echo '1 example: 1 current, 0 stale, 0 unverified.' | diff - summary
+
+# 500 scripts share a file of 2,000 lines, with some of each kind that once took quadratic time.
+mkdir station shared
+{
+  echo 'CHANNELS = ['
+  seq -f '    "channel-%g",' 400
+  echo ']'
+  for n in $(seq 200); do printf 'try: import m%s\nexcept ImportError: m%s = None\n' "$n" "$n"; done
+  for n in $(seq 200); do printf '@cache\ndef f%s(x): return x in CHANNELS\n' "$n"; done
+  echo 'def add(p):'
+  echo '    commands = p.add_subparsers()'
+  seq -f '    p.add_argument("--option-%g")' 400
+  seq -f '    commands.add_parser("job-%g").set_defaults(run=f1)' 400
+} > shared/common.py
+for n in $(seq 500); do
+  echo 'import argparse, common; p = argparse.ArgumentParser(); common.add(p); p.parse_args()' > "station/s$n.py"
+done
+seq -f './s%g.py --option-7 x job-7' 500 > station.md
+
+timeout 30 "$PROGRAM" station.md station --lib shared > summary
+echo '500 examples: 500 current, 0 stale, 0 unverified.' | diff - summary
+
+# A chain of imports may be longer than Python itself allows.
+for n in $(seq 1000); do echo "from link$((n - 1)) import p" > "shared/link$n.py"; done
+echo 'import argparse; p = argparse.ArgumentParser()' > shared/link0.py
+echo 'from link1000 import p; p.parse_args()' > chain.py
+echo './chain.py' > chain.md
+
+timeout 20 "$PROGRAM" chain.md chain.py --lib shared > summary
+echo '1 example: 1 current, 0 stale, 0 unverified.' | diff - summary
