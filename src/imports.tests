@@ -357,3 +357,30 @@ test "what a shared file surely does to a script's own options counts" {
     "# s/a.py\nimport b\n{own_options.replace("p.add", "{use}; p.add")}\n# s/b.py\n{module}"
   ).contains("line ")
 }
+
+test "what one script does to a shared file never reaches another, in either order" {
+  change = each(
+    "cli.p.add_argument('--x')",
+    "cli.NAME = '--x'",
+    "cli.FEEDS.pop()",
+    "hooks.run(cli)",
+    "sys.path.pop()",
+  )
+  (_, source) = shared_parser.cut('\n')
+  quiet: List<sources.SourceFile> = [
+    newsroom.source_file("s/a.py", use_shared_parser),
+    newsroom.source_file("s/cli.py", try source),
+    newsroom.source_file("old/cli.py", ""),
+  ]
+
+  layout = each(perhaps + ["@"])
+  files = quiet + [
+    newsroom.source_file(
+      "s/b.py",
+      "import cli, sys\n{layout.replace("@", change)}\n{use_shared_parser}",
+    ),
+  ]
+  alone = read_scripts(Sources(quiet))[0]
+  expect alone.reading is :understood(_)
+  expect read_scripts(Sources(if each(false, true) { files } else { files.reversed() })).has(alone)
+}

@@ -1,7 +1,8 @@
 #!/usr/bin/env python3
-"""Checks that a script is unverified just when a module beside it has a say in its command line.
+"""Checks that a script is unverified just when a module that it imports has a say in its command line.
 
-Each script is really run, with every way of importing each kind of module.
+Each script is really run, with every way of importing each kind of module. A module is
+either beside the script, or in a folder where the checker doesn't follow it.
 """
 import importlib
 import itertools
@@ -40,15 +41,17 @@ USES = ["p.parse_args()", "CALL\np.parse_args()", "p.parse_args()\nCALL"]
 def main():
     skip_unless_python_3_11()
     sources, scripts = {}, []
-    for module, (path, others, statement, call), use in itertools.product(MODULES, IMPORTS, USES):
+    cases = itertools.product(MODULES, IMPORTS, USES, ["", "far/"])
+    for module, (path, others, statement, call), use, folder in cases:
         name = f"m{len(scripts)}"
         script = f"import argparse\n{statement}\np = argparse.ArgumentParser()\np.add_argument('--feed')\n"
-        files = {path: f"import argparse, sys\n{module}", "M_run.py": script + use.replace("CALL", call), **others}
+        files = {folder + file: text for file, text in {path: f"import argparse, sys\n{module}", **others}.items()}
+        files["M_run.py"] = script + use.replace("CALL", call)
         sources |= {file.replace("M", name): text.replace("M", name) for file, text in files.items()}
         scripts.append((f"{name}_run.py", module))
 
     findings, _ = check(sources, [f"{script} --feed news" for script, _ in scripts])
-    sys.path.insert(0, "scripts")
+    sys.path[:0] = ["scripts", "scripts/far"]
     importlib.invalidate_caches()
     for (script, module), (verdict, _) in zip(scripts, findings):
         expected = "current" if accepts(sources[script], f"{script} --feed news") else "unverified"

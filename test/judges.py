@@ -45,6 +45,19 @@ def accepts(source, command):
     return True
 
 
+def accepts_with_imports(source, command):
+    """The same for a script that imports from scripts/. Each run loads its modules afresh."""
+    path, modules = list(sys.path), set(sys.modules)
+    sys.path.insert(0, "scripts")
+    try:
+        return accepts(source, command)
+    finally:
+        sys.path[:] = path
+        for name in set(sys.modules) - modules:
+            if name.partition(".")[0] not in sys.stdlib_module_names:
+                del sys.modules[name]
+
+
 def run_checker(sources, runbook):
     """Returns the finished process, and the sections of its report by title."""
     for name, source in sources.items():

@@ -56,6 +56,38 @@ ln -s ../outside.py scripts/outside.py
 expect_exit 3 "$PROGRAM" linked.md scripts
 expect_text out 'scripts/outside.py: it may not be read'
 
+# A shared file isn't run either, and is found however its path is spelled.
+mkdir -p tv/east tv/west tv/bin
+printf 'open("shared-ran", "w")\nNAME = "--east"\n' > tv/east/common.py
+echo 'NAME = "--west"' > tv/west/common.py
+cat > tv/east/feed.py <<'END'
+import argparse, common
+parser = argparse.ArgumentParser()
+parser.add_argument(common.NAME)
+parser.parse_args()
+END
+echo './east/feed.py --east 1' > feed.md
+expect_exit 0 "$PROGRAM" feed.md tv/west/../east/feed.py "$PWD/tv/east/common.py" --lib tv/west
+expect_exit 0 "$PROGRAM" feed.md tv/east/feed.py --lib=tv/west --lib ./tv/east/
+test "$(echo *-ran)" = '*-ran'
+
+# Python looks beside the file that a script's symbolic link leads to, but beside a hard link itself.
+ln -s ../east/feed.py tv/west/linked.py
+ln tv/east/feed.py tv/west/feed.py
+printf './west/linked.py --east 1\n./west/feed.py --west 1\n./east/feed.py --east 1\n' > links.md
+expect_exit 0 "$PROGRAM" links.md tv
+
+# A module's link counts where it lies.
+cp tv/east/feed.py tv/bin/
+ln -s ../east/common.py tv/bin/common.py
+echo './bin/feed.py --east 1' > bin.md
+expect_exit 0 "$PROGRAM" bin.md tv --lib tv/west
+expect_exit 0 "$PROGRAM" bin.md tv/bin/*.py --lib tv/west
+
+# One that may not be read still hides the --lib's file of that name.
+expect_exit 3 "$PROGRAM" bin.md tv/bin --lib tv/west
+expect_text out '0 current, 0 stale, 1 unverified.'
+
 expect_exit 2 "$PROGRAM" missing scripts
 expect_text err 'no such file or folder'
 
