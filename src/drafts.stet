@@ -7,6 +7,7 @@ pub type Drafts {
   all: List<Draft>,
   definitions: List<Definition> = [],
   outer_defaults: List<OuterDefault> = [],
+  has_conflict_handler: Bool = false,
 }
 
 type Definition { draft: Size, call: Call, group: ExclusiveGroup? }
@@ -56,6 +57,7 @@ pub fn Drafts.create(edit self, call: Call) -> Size {
   }
 
   @note_argument_default(@all.size, call)
+  if call.keywords.has("conflict_handler") { @has_conflict_handler = true }
   var draft = Draft { parser: Parser { allows_abbreviations: call.flag("allow_abbrev", true) } }
   if call.flag("add_help", true) {
     draft.add(Argument {
@@ -124,6 +126,14 @@ pub fn Drafts.define(edit self, object: Object, method: Str, call: Call) -> Obje
   }
 }
 
+// Whether a call leaves other parsers alone, whatever its values. Resolving a conflict may take an
+// option away from a parent.
+pub fn Drafts.only_extends(self, method: Str, call: Call) -> Bool {
+  method.starts_with("add_")
+    and not @has_conflict_handler
+    and not call.keywords.has("conflict_handler")
+}
+
 fn Drafts.note_argument_default(edit self, draft: Size, call: Call) {
   value = call.get("argument_default") else return
   @outer_defaults.push(OuterDefault { draft, dest: none, value })
@@ -157,7 +167,11 @@ pub fn Drafts.check_outer_defaults(self, unused: Set<Size>) {
   }
 
   for default in @outer_defaults {
-    if default.draft is some(draft) and unused.has(draft) { continue }
+    // A parser shares its parents' arguments, so it sets their defaults too.
+    if default.draft is some(draft) and unused.has(draft) and unused.has_all(@parts_of(draft)) {
+      continue
+    }
+
     routes: List<Route> = if default.dest is some(dest) {
       [:dest(dest), :any_dest]
     } else {

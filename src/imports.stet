@@ -54,7 +54,7 @@ fn Modules.study_script(edit self, script: Size, take doubts: Doubts) -> Study {
       @allow_for_unfollowed(script, edit study)
     }
 
-    if study.doubts == doubts { return study }
+    if study.doubts == doubts or study.reading is :no_parser { return study }
     doubts = study.doubts
   }
 }

@@ -384,3 +384,37 @@ test "what one script does to a shared file never reaches another, in either ord
   expect alone.reading is :understood(_)
   expect read_scripts(Sources(if each(false, true) { files } else { files.reversed() })).has(alone)
 }
+
+test "a dynamic parser in a shared file only counts for a script that uses it" {
+  change = each(
+    "for name in names: q.add_argument(name)",
+    "q.add_subparsers().add_parser(name).add_argument('--x')",
+    "L = []; q.add_argument('--x', choices=L); L.append(name)",
+  )
+
+  shared = "{shared_parser}\nq = argparse.ArgumentParser(parents=[p], add_help=False)\n{change}"
+  expect outcome("# s/a.py\n{use_shared_parser}\n{shared}") == "--feed=news --old"
+  expect outcome("# s/a.py\nimport cli\n{shared}") == "no parser"
+  expect outcome("# s/a.py\nimport cli; cli.q.parse_args()\n{shared}")
+    .starts_with("s/cli.py line 6: ")
+}
+
+test "an unused parser counts if it may be run, or changes a parent that's used" {
+  (setting, change) = each(
+    ("", "q.set_defaults(delay='auto')"),
+    ("conflict_handler='resolve'", "q.add_argument(name)"),
+    ("", "q.add_subparsers().add_parser(name, parents=[p]).set_defaults(delay='auto')"),
+    ("", "q.parse_known_args()"),
+    ("", "hooks.run(q)"),
+  )
+
+  expect outcome("""
+    # s/a.py
+    import b; b.p.parse_args()
+    # s/b.py
+    {new_parser}; p.add_argument('--delay', type=int)
+    q = argparse.ArgumentParser(parents=[p], add_help=False, {setting})
+    {change}
+    """)
+    .contains("line ")
+}

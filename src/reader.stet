@@ -89,7 +89,8 @@ type Scope {
 }
 
 type Place { module: Size, line: Int }
-type Use { label: Text, place: Place }
+type Use { label: Text, place: Place, draft: Size? }
+type Flaw { place: Place, failure: Unverifiable }
 type Closure { function: Size, scope: Size, defaults: List<Value?> }
 
 type Reader {
@@ -104,7 +105,9 @@ type Reader {
   imports: Set<Import> = Set(),
   import_roots: Set<Text> = Set(),  // A name that begins with none of these is a builtin.
   drafts: Drafts = Drafts.new(),
-  shared_drafts: Set<Size> = Set(),     // These were made by modules that have been loaded.
+  running_loads: Size = 0,
+  flaws: Map<Size, Flaw> = Map(),  // Why each of these drafts would be unverified, if it's used.
+  shared_drafts: Set<Size> = Set(),  // These were made by modules that have been loaded.
   shared_change: SharedChange? = none,  // The first of the deepest.
   place: Place = Place { module: the_script, line: 1 },
   scopes: List<Scope> = [],
@@ -120,7 +123,7 @@ type Reader {
   lost_closure: Size? = none,           // The one that's being read.
   collection_count: Int = 0,
   lost_collections: Set<Int> = Set(),
-  relied_on: Map<Int, Use> = Map(),  // The collections whose items argparse was given.
+  relied_on: Map<Int, List<Use>> = Map(),  // The collections whose items argparse was given.
   kept_by_argparse: List<Value> = [],  // Such as set_defaults(run=restart), for after parsing.
   stopped_at: Place? = none,  // A line that surely exits before this code is reached.
   exposed_at: Place? = none,  // A line that may look up the script's variables by their names.
@@ -169,21 +172,29 @@ fn Reader.has_member(self) -> Bool {
 // The script calls parse_args, so by now nothing may be left in doubt about the parser.
 fn Reader.settle(edit self, draft: Size) {
   @run_lost_closures()
+  parts = @drafts.parts_of(draft)
+  unused = @shared_drafts.difference(parts)
+  for flawed, flaw in @flaws {
+    if not parts.has(flawed) { continue }
+    @place = flaw.place
+    fail flaw.failure
+  }
+
   if @stopped_at is some(place) {
     @place = place
     fail Unverifiable { reason: "it exits before it parses the command line" }
   }
 
   @require_unexposed()
-  for id, use in @relied_on {
-    if @lost_collections.has(id) {
-      @place = use.place
-      fail definitions.computed("{use.label}=")
-    }
+  for id, uses in @relied_on {
+    if not @lost_collections.has(id) { continue }
+    use = uses.last_where(each => not (each.draft is some(user) and unused.has(user))) else continue
+    @place = use.place
+    fail definitions.computed("{use.label}=")
   }
 
   @distrust_changed_modules()
-  @drafts.check_outer_defaults(@shared_drafts.difference(@drafts.parts_of(draft)))
+  @drafts.check_outer_defaults(unused)
   @parsed = draft
 }
 

@@ -162,8 +162,8 @@ fn Reader.call_argparse(edit self, object: Object, method: Str, call: Call) -> V
   if method == "set_defaults" { @drafts.set_defaults(object.draft(), call) }
   if method is "error" | "exit" { @stop() }
   if is_harmless_member(method) { return :unknown }
-  @require_certain(call)
   if object is :parser(draft) and method == "parse_args" {
+    @require_certain(call)
     words: Value? = call.arguments.first() else call.keywords.get("args")
     if words is not (none | some(:constant(:null) | :named("sys.argv[1:]"))) {
       fail definitions.computed("the list that's given to parse_args")
@@ -173,9 +173,23 @@ fn Reader.call_argparse(edit self, object: Object, method: Str, call: Call) -> V
     return :unknown
   }
 
+  @define(object, method, call) catch failure {
+    // A shared file may build a parser that this script never uses.
+    draft = object.draft() else fail failure
+    if @running_loads == 0 or @is_late() or not @drafts.only_extends(method, call) { fail failure }
+    if not @flaws.has(draft) { @flaws[draft] = Flaw { place: @place, failure } }
+    if call.get("parents") is some(parents) { @lose(parents) }
+    Value.unknown
+  }
+}
+
+fn Reader.define(edit self, object: Object, method: Str, call: Call) -> Value {
+  @require_certain(call)
   @require_changeable(object)
   for label in ["choices", "aliases", "parents"] {
-    if call.get(label) is some(:collection(id, _)) { @relied_on[id] = Use { label, place: @place } }
+    if call.get(label) is some(:collection(id, _)) {
+      @relied_on.get_or_insert(id, []).push(Use { label, place: @place, draft: object.draft() })
+    }
   }
 
   :object(@drafts.define(object, method, call))

@@ -225,7 +225,9 @@ fn Reader.load(
   module = @enter_module(found, full_name, package, tree)
   @loaded[found] = module
   @modules[module].has_rival = has_rival
+  @running_loads += 1
   _ = @run_block(tree.body)
+  @running_loads -= 1
   @modules[module].loading_depth = none
   for draft in first_draft..@drafts.count() { @shared_drafts.add(draft) }
 
