@@ -129,6 +129,7 @@ test "a file isn't followed if code that can't be followed may change it" {
     "for name in plugins: __import__(name)",
     "import importlib; importlib.import_module(name)",
     "from lists import GONE",
+    "getattr(lists, 'FEEDS', []).pop()",
   )
 
   expect has_unknown_choices("""
@@ -417,4 +418,16 @@ test "an unused parser counts if it may be run, or changes a parent that's used"
     {change}
     """)
     .contains("line ")
+}
+
+test "asking a module for a setting that it may lack does no harm" {
+  question = each("hasattr(b, 'X')", "getattr(b, 'X', 0)", "try: from b import X\nexcept: X = 0")
+  expect outcome("# s/a.py\nimport b\n{question}\nFEEDS = b.FEEDS\n{use_feeds}\n# s/b.py\n{news}")
+    == "--feed=news"
+}
+
+test "a file isn't followed if Python would refuse its relative import" {
+  expect has_unknown_choices(
+    "# s/a.py\nfrom b import FEEDS\n{use_feeds}\n# s/b.py\nfrom . import c\n{news}\n# s/c.py"
+  )
 }

@@ -96,6 +96,12 @@ fn Reader.call_builtin(edit self, name: Str, call: Call) -> Value? {
     ("range", [:constant(:integer(start)), :constant(:integer(stop))]) => Value.range(start, stop)
     ("list" | "tuple" | "set" | "frozenset" | "sorted", [:collection(_, _)]) => call.arguments[0]
     ("len", _) => Value.unknown
+    ("hasattr", [:module(_), _]) => Value.unknown
+    ("getattr", [:module(module), :constant(:string(field)), ..]) => {
+      @lose(@member(module, field))
+      for fallback in call.arguments[2..] { @lose(fallback) }
+      Value.unknown
+    }
     ("setattr", [owner, :constant(:string(field)), value]) => {
       @set_field(owner, field, value)
       Value.unknown

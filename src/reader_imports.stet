@@ -175,8 +175,14 @@ fn Reader.package_above(edit self, levels: Int) -> Size? {
   }
 
   var package = @module()
-  if not @modules[package].found.is_package() { package = try @modules[package].package }
-  for _ in 1..levels { package = try @modules[package].package }
+  steps = if @modules[package].found.is_package() { levels - 1 } else { levels }
+  for _ in 0..steps {
+    package = @modules[package].package else {
+      if @is_sure() { @distrust(@module()) }  // Python refuses to go above the outermost package.
+      return none
+    }
+  }
+
   package
 }
 
