@@ -1,7 +1,8 @@
 # Notes
 
 ## Open questions
-None.
+- A script that's named by itself may have a file beside it that wasn't given, and that really wins over a `--lib`'s. The checker may not look there, so it follows the `--lib`'s, which could break rule 10. Should such a script be unverified?
+- A script with a relative import only works under `python -m`. An example that runs it by its file name is still judged by its options, since crashes aren't covered. Should that be unverified?
 
 ## Rules that must always hold
 1. Checking a runbook never runs an example, a script or a shared file.
@@ -25,7 +26,7 @@ None.
 - So is a script that imports a given file that isn't followed, if loading that file or the part of it that's used may parse or change the command line, or can't be followed. Such a module is matched by its name, in any folder.
 - So is a script whose `default=` or `const=` makes argparse refuse a command that looks right, such as `type=int, default='auto'`, or with a definition that argparse trips over, such as a `metavar=` that doesn't fit `nargs=`.
 - A default that's only known at run time, or is for a custom `type=`, is taken to be valid. A module that wasn't given is taken to leave the command line alone.
-- A file with no argparse parser, or one with no extension that may not be read, is reported only where an example runs it.
+- A file with no argparse parser, or one with no extension that may not be read, is reported only where an example runs it. But one that's unverified for what it does, or for what a followed file does for it, is always listed.
 - In a folder, the scripts are the .py files, and those with no extension and a Python `#!` line. Hidden names, `__pycache__`, `venv` and `site-packages` are skipped.
 - An example finds its script by file name. Folders only break ties, and a remaining tie is unverified. An example of a .py file that wasn't given is stale. `python -m` finds a module, or a package's `__main__.py`. `./old` and `python -m old` are ignored if no such script was given.
 
@@ -33,6 +34,12 @@ None.
 - What's followed in a script is followed in the given files that it imports, at any depth. Each is loaded once for each script, keeps its own names and skips its `__main__` block.
 - An import is looked for in the script's folder, and then in each `--lib` in order. A package wins over a plain file beside it. A relative import starts from the importing file.
 - If `sys.path` may have changed by then, or the script lies in a package, the match is followed only if no other given file answers to its name.
+- A dynamic parser that a shared file builds as it loads only counts for the scripts that use it, unless it's created under a condition, may be run, or may change a parser that's used.
+- A file isn't followed if, before parsing, its module goes to code that can't be followed, or a given file that isn't followed may use it. That includes plugins that are imported by a computed name.
+- Nor is one that lacks a name that's surely imported from it, is used too early in a circle, has a relative import that Python would refuse, or is a package that uses `__path__`. Nor is one that's imported under two names, if any shared parser or name is changed from outside.
+- `import *` is followed if `__all__` is absent or known, but a name that it may replace becomes unknown. `importlib.import_module` isn't followed.
+- A given file never stands in for argparse, or for a module that's built into Python, such as `site` or `time`. A folder with no `__init__.py` is a package only if nothing else matches.
+- A script lies in a package if a given `__init__.py` is in its folder or one above, or if it has a relative import. The folder of a symbolic link to a script is that of its target.
 - A file that's only given through `--lib` is never listed or matched to an example. One that's given both ways is one script. A `--lib` that isn't a folder gives exit code 2.
 - A reason names the followed file that its line is in. A shared required option is listed under each script that has it.
 

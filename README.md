@@ -6,9 +6,9 @@ Checks the commands in a runbook against the options that its Python scripts rea
 Building needs Python 3.11 or later and a C compiler. Keep the folder main.foreign beside the program.
 
     stet build
-    tmp/main sample/runbook.md sample/scripts
+    tmp/main sample/runbook.md sample/scripts --lib sample/lib
 
-The runbook is Markdown or plain text, in UTF-8. After it come any number of scripts that use argparse, or folders of them. The sample's report begins:
+The runbook is Markdown or plain text, in UTF-8. After it come any number of scripts that use argparse, or folders of them. Each `--lib` names a folder of shared code, which the scripts may import. The sample's report begins:
 
     Stale examples
       sample/runbook.md:8: sudo ./captions.py restart --cha 7 --force
@@ -36,18 +36,27 @@ An option is explained by its `help=` text, or by a mention in the runbook's pro
 
 A removed script is only noticed by its .py name. `./old` and `python -m old` are ignored if no such script was given, since they may be other programs.
 
+## Shared files
+Constants, helpers, parsers and the parsing itself are followed into the given files that a script imports. An import is looked for in the script's folder, and then in each `--lib` in order:
+
+    tmp/main runbook.md east west --lib new --lib old
+
+A file that's only given through `--lib` isn't a script. Files that weren't given are never read, so name a script's whole folder if you can. If you name the script alone, the checker can't see that a file beside it wins over one in a `--lib`.
+
+If `sys.path` may have been changed by then, or the script lies in a package, the match is followed only if no other given file answers to the same name. **That match is trusted.** The checker doesn't work out what `sys.path` holds. So the verdicts can be wrong if Python really finds a module that you didn't give, such as another copy on the playout machine, an installed package or one of Python's own. It's also trusted that Python searches the `--lib` folders in your order, and that a module which you didn't give changes neither `sys.path` nor a shared file.
+
 ## How it works
-src/syntax.py parses each script with Python's ast module, in a sandbox with no access to your files or the network. src/reader.stet follows the tree to `parse_args` to reconstruct the parser, and reads on in case there's a second. src/imports.stet looks for one in the modules that it imports. src/runbook.stet finds the examples, and src/verdicts.stet judges them.
+src/syntax.py parses each script with Python's ast module, in a sandbox with no access to your files or the network. src/reader.stet follows the tree to `parse_args` to reconstruct the parser, and reads on in case there's a second. It goes into the file that src/sources.stet finds for each import, afresh for every script. src/imports.stet looks into the given files that aren't followed, in case they parse too or change one that is. src/runbook.stet finds the examples, and src/verdicts.stet judges them.
 
 ## What's proved
-The proofs start from the parser as it was reconstructed, and from a command as it was split into words. Both of those jobs are only tested.
+The proofs start from the parser as it was reconstructed, and from a command as it was split into words. Both of those jobs are only tested, and the first includes following imports.
 
 - **Abbreviations.** In a command that's called current, no word before `--` could mean two options of the script, or of a subcommand that it follows. Each word there that looks like an option is a real name, or matches exactly one. That last part leaves out negative numbers, words with a space, and a parser that has a `REMAINDER` argument. A word that has just one match is always recognized. Which word is taken for the subcommand, and that a good command as a whole is called current, are only tested.
 - **Dynamic scripts.** Once a script is marked unverified, it's in the report's list, and a command that's matched to it is never called current or stale. A command is only matched to a script with the file name that it runs, and always is if one was given. Noticing that a script is dynamic, and which word of a command names the script, are only tested.
 - **Required options.** The list has every required option of a script that was understood, in any subcommand, that has no help text and no mention in a section about that script. It has nothing else. Finding the sections, and what their prose mentions, is only tested.
 - **Verdicts.** On a line that's taken for code, each command that's seen to run a script becomes an example, unless a backslash seems to be missing, and then the whole line does. Every example that's found gets its own verdict, or is unverified. Deciding which lines are code, joining wrapped lines, and finding commands in prose or quoted after `ssh` or `-c` are only tested.
 - **The outcome.** It's all-clear just when examples were found, all of them are current, no script is unverified, and no required option is listed. It calls for mending just when an example is stale or an option is listed. Printing the report and returning the exit code are only tested.
-- **Nothing is run.** The program starts no other program. That the Python part runs none of a script is tested, and its sandbox is enforced at run time.
+- **Nothing is run.** The program starts no other program. That the Python part runs none of a script or a shared file is tested, and its sandbox is enforced at run time.
 
 Every suggestion is checked on every run, by the same function as the examples. It's proved that none is offered without passing, even after it's been made safe for the terminal. That any is offered at all is only tested.
 
@@ -59,7 +68,9 @@ That a current command is one that its script accepts isn't proved. These script
 | against_argparse.py | Verdicts and suggestions for 40,000 commands, on 500 scripts with helpers, constants, `parents=`, aliases and options with two names |
 | odd_definitions.py | That no verdict is wrong for 3,000 awkward mixes of `default=`, `const=`, `nargs=`, `metavar=` and groups |
 | dynamic_scripts.py | That 3,000 scripts with a hidden dynamic change, or a second `parse_args`, are all unverified |
-| imported_parsers.py | That 243 scripts are unverified just when a module that they import refuses or changes their command line |
+| imported_parsers.py | That 486 scripts are unverified just when a module that they import refuses or changes their command line |
+| split_scripts.py | That 6,000 commands get the right verdicts, and the same suggestions, when their 300 scripts are split into several files |
+| shared_changes.py | That no verdict is wrong for 900 scripts that change shared parsers, lists, names or `sys.path`, at times under a condition or through a plugin |
 | required_options.py | The list of unexplained options, for 600 scripts and a runbook of explanations and decoys |
 
 src/report.tests plants stale commands in every combination of its shell lines and Markdown layouts, and expects a verdict for each. The three rules for indented lines, sentences and tables are only tested too, on drawn words and pipelines, with each table's report compared to a fence's. A sentence can still hide a command that has none of the signs that NOTES.md lists, as "Then ticker.py sports will do it" does. And in a sentence, an option of a program that the checker has never heard of can pass for an explanation.

@@ -1,6 +1,6 @@
 import argparse
 
-FEEDS = ["news", "weather", "closings"]
+from station import FEEDS
 
 parser = argparse.ArgumentParser(description="Restarts the ticker.")
 parser.add_argument("--feed", choices=FEEDS, required=True, help="what to show")
