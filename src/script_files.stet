@@ -32,9 +32,12 @@ fn read_file(path: Path, location: Str, is_script: Bool) -> SourceFile {
 
   file = io.open(path) catch io.Error { reason: :denied, .. } { return unread }
   stat = file.stat()
+
+  // A pipe has no real path.
+  target = io.real_path(path) catch io.Error { reason: :missing, .. } { location }
   SourceFile {
     ..unread,
-    home: folder_of(io.real_path(path)),
+    home: folder_of(target),
     identity: (stat.device, stat.inode, catalog.file_name(location)),
     source: file.read_all(),
   }

@@ -88,6 +88,9 @@ expect_exit 0 "$PROGRAM" bin.md tv/bin/*.py --lib tv/west
 expect_exit 3 "$PROGRAM" bin.md tv/bin --lib tv/west
 expect_text out '0 current, 0 stale, 1 unverified.'
 
+echo './stdin --speed 3' > pipe.md
+cat scripts/ticker.py | expect_exit 0 "$PROGRAM" pipe.md /dev/stdin
+
 expect_exit 2 "$PROGRAM" missing scripts
 expect_text err 'no such file or folder'
 
