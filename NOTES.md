@@ -1,8 +1,8 @@
 # Notes
 
 ## Open questions
-- A script that's named by itself may have a file beside it that wasn't given, and that really wins over a `--lib`'s. The checker may not look there, so it follows the `--lib`'s, which could break rule 10. Should such a script be unverified?
-- A script with a relative import only works under `python -m`. An example that runs it by its file name is still judged by its options, since crashes aren't covered. Should that be unverified?
+- The ticket says that a line which is just `NAME=value` sets a variable. Where a shell might hold another value by the time of the command, as after `read`, `source` or a setting under an `if`, rule 2 wins and the value is unknown. That includes `source venv/bin/activate`. Should that one be trusted?
+- In a fence, `# CH=9` may be a comment or a root prompt. It only counts for the lines that begin with `#` too. Is that what runbooks mean by it?
 
 ## Rules that must always hold
 1. Checking a runbook never runs an example, a script or a shared file.
@@ -16,6 +16,8 @@
 9. Each command of a pipeline in a table gets the verdict that it would get in a fence.
 10. An example whose options come from shared files is called current only if its script really accepts it, and stale only if it really refuses it.
 11. What one script does to a shared parser or list never changes the verdicts of a script that doesn't import it, in whatever order they're given.
+12. A variable's value never carries from one block to another.
+13. What a block sets never changes the verdict or the suggestions of an example with no variable.
 
 ## Other rules
 ### Scripts
@@ -29,6 +31,7 @@
 - A file with no argparse parser, or one with no extension that may not be read, is reported only where an example runs it. But one that's unverified for what it does, or for what a followed file does for it, is always listed.
 - In a folder, the scripts are the .py files, and those with no extension and a Python `#!` line. Hidden names, `__pycache__`, `venv` and `site-packages` are skipped.
 - An example finds its script by file name. Folders only break ties, and a remaining tie is unverified. An example of a .py file that wasn't given is stale. `python -m` finds a module, or a package's `__main__.py`. `./old` and `python -m old` are ignored if no such script was given.
+- If a script's own relative import surely runs, an example that runs it by file name is unverified, and that reason comes before any other about the script. The script isn't listed for it, and its `python -m` examples are judged. An import under a condition, a `try` or a `with`, or in a class, isn't sure to run. After `parse_args`, a call is only looked into as far as its function's first such block, and no deeper.
 
 ### Shared files
 - What's followed in a script is followed in the given files that it imports, at any depth. Each is loaded once for each script, keeps its own names and skips its `__main__` block.
@@ -52,15 +55,23 @@
 - A backslash seems to be missing if the line straight under a command begins with an option, unless it's an indented explanation or is at the margin of a `$` prompt. The two lines are then one unverified example, and explain nothing. A backslash in a comment doesn't count as one.
 - A line is indented if it has any indentation other than the command's. A command in backticks only runs on into an indented line, and only if it ends its own line.
 - In code, any .py name behind an unknown program, inside `$(…)` or among another script's operands is unverified, unless the program only handles files, as `less` and `chmod` do. So is a script's name with no extension, if it has a folder or a word follows it.
-- An example is unverified if it has a `$VARIABLE`, a glob, `[brackets]`, `(parentheses)`, an open quote, or a value for a custom `type=`. So is one whose quoted word `ssh` or `watch` would hand to a second shell without its quotes. So is one behind `xargs`, or with an unknown option between `python` and the script. A variable doesn't excuse an unknown or ambiguous option.
+- An example is unverified if it has a `$VARIABLE` whose value isn't known, a glob, `[brackets]`, `(parentheses)`, an open quote, or a value for a custom `type=`. So is one whose quoted word `ssh` or `watch` would hand to a second shell without its quotes. So is one behind `xargs`, or with an unknown option between `python` and the script. A variable doesn't excuse an unknown or ambiguous option.
 - A `<placeholder>` with other text around it, or with a choice such as `<news|sport>` that isn't real, is unverified unless its argument takes any text. So is one in an option's name, or one that looks like HTML.
 - Two names of one option count as two matches for an abbreviation, as in Python 3.11.
 - `--help` and `--version` excuse missing arguments, but not wrong ones.
 - Only an example's first problem is named. A suggestion mends all of them.
 
+### Variables
+- README.md says when a value is known. A word with any unknown part is left whole, as it's written.
+- A variable in a script's name, or before it, isn't filled in.
+- Any fence mark ends the values, even one inside a longer fence.
+- `CH=9 ticker.py` changes `$CH` neither in that command nor later, and nor does `export CH`.
+- The shell's own variables, such as `RANDOM` and `PWD`, are never known. Nor is a name after `readonly`, or after `declare` with an option.
+
 ### Suggestions
 - There are at most three, from at most 100 guesses. An unverified guess isn't offered, nor is one with a control character other than a tab.
 - None drops a word or makes up a missing value, which becomes a `<placeholder>`.
+- A corrected name or value is written out whole, so `studo-$ROOM` becomes `studio-b`. A variable that holds several words is written out if the mistake lies among them.
 - A misspelled name isn't changed to one with other digits, or to a plain opposite such as `--no-captions` for `--captions`.
 
 ### Explanations
