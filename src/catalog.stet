@@ -2,7 +2,7 @@
 import ./reader { Reading }
 import ./shell { Word }
 
-pub data Script { path: Text, reading: Reading }
+pub data Script { path: Text, reading: Reading, has_relative_import: Bool = false }
 
 pub type Catalog { pub readonly scripts: List<Script>, by_file_name: Map<Text, List<Size>> }
   claim every name, indexes in @by_file_name {
@@ -88,8 +88,8 @@ fn last_names(path: Str) -> List<Str> {
   names
 }
 
-// `at` is the position of the word that names the script.
-pub data Invocation { at: Size, path: Text }
+// `at` is the position of the word that names the script. `is_module` is for `python -m`.
+pub data Invocation { at: Size, path: Text, is_module: Bool = false }
 
 // A program that runs the command which follows its options and this many operands.
 data Launcher { operands: Int = 0, letters_with_value: Text = "" }
@@ -178,7 +178,7 @@ fn Catalog.python_invocation(self, words: [Word], python: Int) -> Invocation? {
   for at in python + 1..words.size {
     (previous, word) = (words[at - 1].text, words[at].text)
     if module_name(previous, word) is some(name) and not name.is_empty() {
-      return Invocation { at, path: try @module_path(name) }
+      return Invocation { at, path: try @module_path(name), is_module: true }
     }
 
     if after_python_flags(previous) is some("W" | "X") { continue }

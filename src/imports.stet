@@ -15,11 +15,15 @@ pub fn read_scripts(sources: Sources) -> List<Script> {
     }
 
     // A link to a script mustn't be its rival, unless it's a hard link that imports other options.
-    reading = modules.read_script(index)
+    study = modules.read_script(index)
     edit twins = seen.get_or_insert(file.identity, [])
-    if twins.any(twin => scripts[twin].reading == reading) { continue }
+    if twins.any(twin => scripts[twin].reading == study.reading) { continue }
     twins.push(scripts.size)
-    scripts.push(Script { path: file.path, reading })
+    scripts.push(Script {
+      path: file.path,
+      reading: study.reading,
+      has_relative_import: study.has_relative_import,
+    })
   }
 
   scripts + unread
@@ -37,14 +41,14 @@ type Modules { sources: Sources, visited: Map<Visit, reader.Study> = Map() }
 
 // What a module only may do is judged more closely if it's studied by itself. That serves a script
 // whose options are all its own.
-fn Modules.read_script(edit self, script: Size) -> Reading {
+fn Modules.read_script(edit self, script: Size) -> Study {
   study = @study_script(script, Doubts {})
   if study.is_precaution and not study.followed.is_empty() {
     alone = @study_script(script, Doubts { follows_nothing: true })
-    if alone.reading is :understood(_) { return alone.reading }
+    if alone.reading is :understood(_) { return alone }
   }
 
-  study.reading
+  study
 }
 
 fn Modules.study_script(edit self, script: Size, take doubts: Doubts) -> Study {

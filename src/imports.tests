@@ -431,3 +431,42 @@ test "a file isn't followed if Python would refuse its relative import" {
     "# s/a.py\nfrom b import FEEDS\n{use_feeds}\n# s/b.py\nfrom . import c\n{news}\n# s/c.py"
   )
 }
+
+// The script parses its command line in place of @.
+fn has_relative_import(source: Str) -> Bool {
+  script = read_scripts(Sources([
+    newsroom.source_file("tv/go.py", source.replace("@", "{new_parser}; p.parse_args()")),
+    newsroom.source_file("tv/air/near.py", "from . import lists"),
+    newsroom.source_file("tv/air/lists.py", news),
+  ]))[0]
+
+  expect script.reading is :understood(_)
+  script.has_relative_import
+}
+
+test "a script's own relative import counts if it surely runs" {
+  expect has_relative_import(
+    each(
+      "from .air.lists import FEEDS\n@",
+      "from ..not_given import *\n@",
+      "@\nfrom . import air",
+      "def main():\n @\n from . import air\nif __name__ == '__main__': main()",
+      "def run():\n 'Goes on air.'\n from . import air\n@\nrun()",
+    )
+  )
+}
+
+test "a relative import doesn't count if it may not run, or is another file's" {
+  expect not has_relative_import(
+    each(
+      "import air.near\n@",
+      "try: from . import air\nexcept ImportError: import air\n@",
+      "if __package__: from . import air\n@",
+      "if __name__ != '__main__': from . import air\n@",
+      "def unused(): from . import air\n@",
+      "def run(): from . import air\n@\nif input(): run()",
+      "def run():\n if input(): return\n from . import air\n@\nrun()",
+      "@\nexit()\nfrom . import air",
+    )
+  )
+}

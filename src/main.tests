@@ -611,3 +611,30 @@ test "a file that wasn't given isn't read" with scenarios {
 
     """)
 }
+
+test "a script with a relative import needs python -m" with scenarios {
+  files: List<(Str, Str)> = [
+    ("book.md", "```\npython tv/go.py --channel 2\npython -m tv.go --channel 2\n```\n"),
+    ("s/tv/__init__.py", ""),
+    ("s/tv/lists.py", "CHANNELS = [2, 4, 7]\n"),
+    (
+      "s/tv/go.py",
+      """
+        import argparse
+        from .lists import CHANNELS
+        p = argparse.ArgumentParser()
+        p.add_argument("--channel", type=int, choices=CHANNELS)
+        p.parse_args()
+        """,
+    ),
+  ]
+
+  expect_run(files, "book.md s", 3, """
+    Unverified examples
+      book.md:2: python tv/go.py --channel 2
+        go.py has a relative import, so it needs python -m
+
+    2 examples: 1 current, 0 stale, 1 unverified.
+
+    """)
+}

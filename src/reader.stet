@@ -31,7 +31,8 @@ pub data Study {
   followed: Map<Size, Match> = Map(),  // By their files.
   has_member: Bool = false,            // The module may have the member that's used.
   changes_path: Bool = false,
-  loads_any_file: Bool = false,  // It imports by a computed name or path before it has parsed.
+  loads_any_file: Bool = false,       // It imports by a computed name or path before it has parsed.
+  has_relative_import: Bool = false,  // One of the file's own surely runs.
   doubts: Doubts,
 }
 
@@ -73,6 +74,7 @@ fn study(
     has_member: reader.has_member(),
     changes_path: reader.has_changed_path,
     loads_any_file: reader.loads_any_file,
+    has_relative_import: reader.has_relative_import,
     doubts: reader.doubts,
   }
 }
@@ -99,6 +101,7 @@ type Reader {
   search_path: List<Text> = [],
   has_changed_path: Bool = false,
   loads_any_file: Bool = false,
+  has_relative_import: Bool = false,
   modules: List<Loaded> = [],
   loaded: Map<Match, Size> = Map(),  // The modules that an import can find.
   imported_for: Import?,             // This is none for the script that's run.

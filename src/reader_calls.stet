@@ -133,6 +133,7 @@ fn Reader.follow(edit self, closure: Closure, call: Call) -> Value? {
   tree = @tree_of(closure.scope)
   function = tree.functions[closure.function]
   key = (@scopes[closure.scope].module, closure.function)
+  if @parsed is not none { @note_first_imports(closure) }
   if @is_uncertain or @parsed is not none or @running.has(key) { return none }
   if @scopes.size > max_followed_calls { return none }
   variables = try bind_parameters(function, closure.defaults, call)

@@ -107,8 +107,28 @@ fn Reader.folder_above(self, levels: Int) -> Text {
   folder
 }
 
+fn Reader.note_import(edit self, importer: Size, path: Str) {
+  if importer == the_script and path.starts_with(".") and @is_sure() and @stopped_at is none {
+    @has_relative_import = true
+  }
+}
+
+// A call isn't followed after parsing, but the start of its function is as sure to run as it is.
+fn Reader.note_first_imports(edit self, closure: Closure) {
+  tree = @tree_of(closure.scope)
+  for statement in tree.blocks[tree.functions[closure.function].body] {
+    match statement.step {
+      :import_from(path, _, _) | :import_all(path) =>
+        @note_import(@scopes[closure.scope].module, path)
+      :evaluate(_) | :assign(_, _) => {}
+      :branch(_, _, _) | :attempt(_) | :sometimes(_) | :leave(_) | :throw => return
+    }
+  }
+}
+
 // Loads the module, after the packages that it lies in. Returns none if it isn't followed.
 fn Reader.find_module(edit self, path: Str) -> Size? {
+  @note_import(@module(), path)
   if @doubts.follows_nothing { return none }
   names = path.trim_start_chars(".")
   levels = path.size - names.size

@@ -1,5 +1,5 @@
 // The one check that both examples and suggested corrections go through.
-import ./catalog { Catalog }
+import ./catalog { Catalog, Invocation }
 import ./matching
 import ./problems { Problem }
 import ./reader { Reading }
@@ -29,25 +29,28 @@ pub fn judge(scripts: Catalog, text: Str) -> Verdict {
   if command.has_open_quote { return :unverified("a quote isn't closed on this line") }
   invocation = scripts.invocation(command.words) else return :unverified("it runs no script")
   doubt = relay_doubt(command.words[..invocation.at], command.words[invocation.at + 1..])
-  judge_invocation(scripts, invocation.path, command.words[invocation.at..], doubt)
+  judge_invocation(scripts, invocation, command.words[invocation.at..], doubt)
 }
 
 // `words` begins with the script's name.
-fn judge_invocation(scripts: Catalog, path: Str, words: [Word], doubt: Text?) -> Verdict {
+fn judge_invocation(scripts: Catalog, run: Invocation, words: [Word], doubt: Text?) -> Verdict {
   require words.size > 0
 
   // A command is current only if it names just one script, whose options are known.
   claim if result is :current {
-    scripts.find(path) is [index]
+    scripts.find(run.path) is [index]
       and scripts.scripts[index].reading is :understood(parser)
       and matching.names_options_exactly(parser, words)
   }
 
-  match scripts.find(path) {
+  name = catalog.file_name(run.path)
+  match scripts.find(run.path) {
+    [index] if scripts.scripts[index].has_relative_import and not run.is_module =>
+      :unverified("{name} has a relative import, so it needs python -m")
     [index] => judge_words(scripts.scripts[index].reading, words, doubt)
     [] if words[0].kind is :literal => :stale(:unknown_script(words[0], scripts.file_names()))
-    [] => :unverified("the script {path} isn't spelled out")
-    else => :unverified("several scripts are named {catalog.file_name(path)}")
+    [] => :unverified("the script {run.path} isn't spelled out")
+    else => :unverified("several scripts are named {name}")
   }
 }
 
