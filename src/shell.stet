@@ -1,4 +1,5 @@
-// Splits a line into commands and words as a POSIX shell would, but expands and runs nothing.
+// Splits a line into commands and words as a POSIX shell would. It runs nothing, and only expands
+// the variables whose values it's given.
 import scan
 
 pub type Kind =
@@ -12,12 +13,17 @@ pub data Word { text: Text, kind: Kind = :literal, start: Int, end: Int }
 // One command of a pipeline or a list. Its redirections are in `text`, and not in `words`.
 pub data SimpleCommand { text: Text, words: List<Word>, has_open_quote: Bool }
 
+// The variables whose values are known, by name.
+pub type Variables = Map<Text, Text>
+
 const blanks = ascii_set(" \t")
 const separators = ascii_set(";&|\n")
 const between_commands = ascii_set(" \t;&|()\n")
 const word_ends = ascii_set(" \t;&|\n<>")
 const digits = ascii_set("0123456789")
 const redirection_signs = ascii_set("<>&|")
+const glob_signs = ascii_set("*?[")
+const name_characters = ascii_set_where(byte => byte is 'a'..='z' | 'A'..='Z' | '0'..='9' | '_')
 
 pub fn split(line: Str) -> List<SimpleCommand> {
   var lexer = Lexer { input: scan.new(line), line }
@@ -40,7 +46,64 @@ pub fn needs_quotes(text: Str) -> Bool {
     and word.kind is :literal)
 }
 
-type Lexer { input: scan.Scanner, line: Str, has_open_quote: Bool = false, open_subshells: Int = 0 }
+// The word at `program` as it's written, and then the arguments that it gets.
+pub fn SimpleCommand.words_from(self, program: Size, variables: Variables) -> List<Word> {
+  claim result.size > 0 and result[0] == @words[program]
+
+  // No value changes a command that has no variable.
+  claim if @words.all(word => not word.text.has('$')) or variables.size == 0 {
+    result == @words[program..]
+  }
+
+  var words: List<Word> = [@words[program]]
+  for word in @words[program + 1..] {
+    if word.text.has('$')
+        and variables.size > 0
+        and expand(@written(word), variables, word.start) is some(parts) {
+      words.append(parts)
+    } else {
+      words.push(word)
+    }
+  }
+
+  words
+}
+
+pub fn SimpleCommand.written(self, word: Word) -> Text { @text[word.start..word.end] }
+
+// The words that one written word becomes, or none if any part of it isn't known. Together they
+// span the written word, which begins at `start`. Two of them meet inside a variable's name.
+pub fn expand(written: Str, variables: Variables, start: Int = 0) -> List<Word>? {
+  var lexer = Lexer { input: scan.new(written), line: written, variables }
+  last = lexer.word(0)
+  lexer.split_off(last)
+  var words = take lexer.parts
+  if lexer.has_open_quote or words.any(word => word.kind is :expansion) { return none }
+  for at in 0..words.size {
+    words[at].start = if at == 0 { start } else { words[at - 1].end }
+    words[at].end = start + if at == words.size - 1 { written.size } else { words[at].end }
+  }
+
+  words
+}
+
+// The name of a variable, if the text begins with one.
+pub fn leading_name(text: Str) -> Str? {
+  name = text[..text.bytes.skip(0, name_characters)]
+  if name.bytes is [] | ['0'..='9', ..] { none } else { name }
+}
+
+const no_variables = Variables()
+
+type Lexer {
+  input: scan.Scanner,
+  line: Str,
+  variables: read Variables = no_variables,
+  has_open_quote: Bool = false,
+  open_subshells: Int = 0,
+  parts: List<Word> = [],    // What the blanks in values have split off the word that's being read.
+  has_quotes: Bool = false,  // The rest of that word has some, so it counts even if it's empty.
+}
 
 fn Lexer.rest(self) -> Str { @line[@input.offset()..] }
 
@@ -103,6 +166,7 @@ fn leading_placeholder(text: Str) -> Text? {
 fn Lexer.word(edit self, command_start: Int) -> Word {
   var word = Word { text: "", start: @input.offset() - command_start, end: 0 }
   while @input.peek_byte() is some(byte) {
+    if @eat_variable(edit word, is_quoted: false) { continue }
     if @eat_substitution(edit word) or @eat_placeholder(edit word) { continue }
     if word_ends.has(byte) or @closes_subshell(byte) { break }
     if byte is '\'' | '"' {
@@ -131,8 +195,10 @@ fn stands_for_value(word: Str) -> Bool {
 
 fn Lexer.quoted(edit self, edit word: Word, quote: Str) {
   _ = @input.eat(quote)
+  @has_quotes = true
   while not @input.eat(quote) {
     if quote == "\"" {
+      if @eat_variable(edit word, is_quoted: true) { continue }
       if @rest().bytes is ['$' | '`', ..] and @eat_substitution(edit word) { continue }
       if @rest().bytes is ['\\', '$' | '`' | '"' | '\\', ..] { _ = @input.eat("\\") }
     }
@@ -157,6 +223,30 @@ fn Lexer.eat_placeholder(edit self, edit word: Word) -> Bool {
   word.text.add(placeholder)
   if word.kind == :literal { word.kind = :placeholder }
   @input.eat(placeholder)
+}
+
+// Fills in $NAME or ${NAME}. Outside quotes, a shell splits the value at its blanks, and takes any
+// glob in it for the names of files.
+fn Lexer.eat_variable(edit self, edit word: Word, is_quoted: Bool) -> Bool {
+  if @input.peek_byte() is not some('$') { return false }
+  name: Text = leading_name(@rest()[1..].trim_prefix("\{")) else return false
+  value = @variables.get(name) else return false
+  if not is_quoted and value.find_in(glob_signs) is not none { return false }
+  if not (@input.eat("${name}") or @input.eat("$\{{name}}")) { return false }
+  for character in value.chars {
+    if is_quoted or character is not ' ' | '\t' {
+      word.text.push_char(character)
+    } else {
+      word.end = @input.offset() - 1
+      @split_off(replace(edit word, Word { text: "", start: word.end, end: 0 }))
+    }
+  }
+
+  true
+}
+
+fn Lexer.split_off(edit self, take word: Word) {
+  if replace(edit @has_quotes, false) or not word.text.is_empty() { @parts.push(word) }
 }
 
 // Keeps the start of $NAME, or all of $(command), <(command), (a | b) or `command`, as written.

@@ -65,3 +65,34 @@ test "a numbered placeholder isn't a redirection" {
   expect words_of("a <file {number}> --old") == [["a", "<file {number}>", "--old"]]
   expect words_of("a <in.txt {number}>{each("", " ")}log --old") == [["a", "--old"]]
 }
+
+fn arguments_of(written: Str) -> List<Text> {
+  variables: Variables = Map.of_pairs([
+    ("CH", "4"),
+    ("MSG", " a  b"),
+    ("NONE", ""),
+    ("ALL", "*.srt"),
+    ("ODD", `'$CH';\<x>`),
+  ])
+
+  split("run {written}")[0].words_from(0, variables)[1..].map(word => word.text)
+}
+
+test "a known variable is filled in, bare or in double quotes" {
+  expect arguments_of(`$CH "$CH" -c${CH}x "a $CH.$CH" '$CH' \$CH "\$CH"`)
+    == ["4", "4", "-c4x", "a 4.4", "$CH", "$CH", "$CH"]
+}
+
+test "only a bare value is split or dropped" {
+  expect arguments_of(`$MSG x$MSG"$MSG"`) == ["a", "b", "x", "a", "b a  b"]
+  expect arguments_of(`$NONE "$NONE" ''$MSG`) == ["", "", "a", "b"]
+}
+
+test "a value isn't read again, except as a glob" {
+  expect arguments_of(`$ODD "$ALL" $ALL`) == [`'$CH';\<x>`, "*.srt", "$ALL"]
+}
+
+test "a word with an unknown part stays as it's written" {
+  word = each("$CHANNEL", "$CH$FEED", `${CH:-4}`, `${#CH}`, "$$CH", "$CH*", "$(echo $CH)")
+  expect arguments_of(word) == [word]
+}

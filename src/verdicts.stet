@@ -3,18 +3,18 @@ import ./catalog { Catalog, Invocation }
 import ./matching
 import ./problems { Problem }
 import ./reader { Reading }
-import ./shell { Word }
+import ./shell { Variables, Word }
 
 pub type Verdict = current | stale(Problem) | unverified(reason: Text)
 
-pub fn judge(scripts: Catalog, text: Str) -> Verdict {
+pub fn judge(scripts: Catalog, text: Str, variables: Variables = Variables()) -> Verdict {
   // A current command runs one known script, and every abbreviation in it has exactly one match.
   claim if result is :current {
     shell.split(text) is [only]
       and scripts.invocation(only.words) is some(run)
       and scripts.find(run.path) is [index]
       and scripts.scripts[index].reading is :understood(parser)
-      and matching.names_options_exactly(parser, only.words[run.at..])
+      and matching.names_options_exactly(parser, only.words_from(run.at, variables))
   }
 
   // A command that may run an unverified script is never called current or stale.
@@ -28,8 +28,9 @@ pub fn judge(scripts: Catalog, text: Str) -> Verdict {
   [command] = commands else return :unverified("it isn't a single command")
   if command.has_open_quote { return :unverified("a quote isn't closed on this line") }
   invocation = scripts.invocation(command.words) else return :unverified("it runs no script")
-  doubt = relay_doubt(command.words[..invocation.at], command.words[invocation.at + 1..])
-  judge_invocation(scripts, invocation, command.words[invocation.at..], doubt)
+  words = command.words_from(invocation.at, variables)
+  doubt = relay_doubt(command.words[..invocation.at], words[1..])
+  judge_invocation(scripts, invocation, words, doubt)
 }
 
 // `words` begins with the script's name.

@@ -72,3 +72,12 @@ test "a blank is current if it's free text, a whole value or a list of real choi
   expect verdict("captions.py --studio /tv/<name>.cfg restart -c <4|7> --charset <latin|unicode>")
     == :current
 }
+
+test "values count in a script's arguments, and not in its name" {
+  scripts = newsroom.scripts()
+  variables: Variables = Map.of_pairs([("N", "4"), ("TOOL", "captions"), ("ROOM", "Studio A")])
+  expect judge(scripts, `captions.py --studio "$ROOM" restart -c $N`, variables) == :current
+  expect judge(scripts, "captions.py --studio $ROOM status", variables) is :stale(_)
+  expect judge(scripts, `ssh tv captions.py --studio "$ROOM" status`, variables) is :unverified(_)
+  expect judge(scripts, "$TOOL.py status", variables) == verdict("$TOOL.py status")
+}
