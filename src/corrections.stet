@@ -5,7 +5,7 @@ import ./catalog { Catalog }
 import ./interface { Argument, Parser }
 import ./near_names
 import ./problems { Problem }
-import ./shell { Word }
+import ./shell { Variables, Word }
 import ./verdicts
 
 const max_suggestions = 3
@@ -13,17 +13,17 @@ const max_suggestions = 3
 // Each problem can multiply the guesses, so the search has to give up somewhere.
 const max_guesses = 100
 
-pub fn suggest(scripts: Catalog, stale: Str) -> List<Text> {
+pub fn suggest(scripts: Catalog, stale: Str, variables: Variables = Variables()) -> List<Text> {
   // Every suggestion, exactly as it's worded, passes the same check as the examples.
-  claim every suggestion in result { verdicts.judge(scripts, suggestion) is :current }
+  claim every suggestion in result { verdicts.judge(scripts, suggestion, variables) is :current }
 
   var suggestions = List<Text>(), waiting: List<Text> = [stale], tried = Set<Text>()
   while suggestions.size < max_suggestions and tried.size < max_guesses {
     guess = waiting.pop() else break
     if not tried.add(guess) { continue }
-    match verdicts.judge(scripts, guess) {
+    match verdicts.judge(scripts, guess, variables) {
       :current => suggestions.push(guess)
-      :stale(problem) => waiting.append(guesses(scripts, guess, problem).reversed())
+      :stale(problem) => waiting.append(guesses(scripts, guess, variables, problem).reversed())
       :unverified(_) => {}
     }
   }
@@ -32,14 +32,27 @@ pub fn suggest(scripts: Catalog, stale: Str) -> List<Text> {
 }
 
 // Ways to mend this one problem, likeliest first.
-fn guesses(scripts: Catalog, text: Str, problem: Problem) -> List<Text> {
+fn guesses(scripts: Catalog, text: Str, variables: Variables, problem: Problem) -> List<Text> {
   plain = without_typography(text)
-  var found: List<Text> = if plain == text { [] } else { [plain] }
-  found.append(match problem {
+  retyped: List<Text> = if plain == text { [] } else { [plain] }
+  var moves = relocations(scripts, text, variables, problem)
+  if with_mistake_written_out(text, variables, problem) is some(spelled)
+      and verdicts.judge(scripts, spelled, variables) is :stale(same_problem) {
+    if moves.is_empty() {
+      moves = relocations(scripts, spelled, variables, same_problem)
+    }
+
+    return retyped + moves + rewordings(spelled, same_problem)
+  }
+
+  retyped + moves + rewordings(text, problem)
+}
+
+fn rewordings(text: Str, problem: Problem) -> List<Text> {
+  match problem {
     :unknown_script(word, known) => respellings(text, word, catalog.file_name(word.text), known)
     :unknown_subcommand(word, known) => respellings(text, word, word.text, known)
-    :unknown_option(word, known, _) =>
-      relocations(scripts, text, word) + respellings(text, word, word.text.cut('=').0, known)
+    :unknown_option(word, known, _) => respellings(text, word, word.text.cut('=').0, known)
     :ambiguous_option(word, matches) =>
       matches.map(name => replaced(text, word, word.text.cut('=').0, name))
     :bad_value(word, argument) => if argument.accepts is :text_in(choices) {
@@ -52,9 +65,42 @@ fn guesses(scripts: Catalog, text: Str, problem: Problem) -> List<Text> {
     // These take a decision that only a person can make.
     :conflict(_, _) | :missing_one_of(_) | :missing_subcommand(_) => []
     :extra_word(_) | :unwanted_value(_, _) => []
-  })
+  }
+}
 
-  found
+// The same command, with values in place of the variables that hold the mistake, if any do.
+fn with_mistake_written_out(text: Str, variables: Variables, problem: Problem) -> Text? {
+  if variables.is_empty() { return none }
+  (at, command) = (try problem.offset(), shell.split(text)[0])
+  word = try command.words.first_where(each => each.start <= at < each.end)
+  if word.kind is not :expansion { return none }
+  written = command.written(word)
+  parts = try shell.expand(written, variables)
+
+  // In --name=value, the side that's right keeps its variables.
+  one_side: Text? = match (problem, written.cut('=')) {
+    (:unknown_option(_, _, _) | :ambiguous_option(_, _), (name, some(value))) if at == word.start =>
+      written_out(name, variables).map(spelled => "{spelled}={value}")
+    (:bad_value(bad, _), (name, some(value))) if parts is [whole] and whole.text != bad.text =>
+      written_out(value, variables).map(spelled => "{name}={spelled}")
+    else => none
+  }
+
+  "{text[..word.start]}{try (one_side else written_out(written, variables))}{text[word.end..]}"
+}
+
+const special_in_double_quotes = ascii_set("\"$`\\!")
+
+fn written_out(written: Str, variables: Variables) -> Text? {
+  if not written.has('$') { return written }
+  words = try shell.expand(written, variables)
+  if written.bytes is ['"', .., '"']
+      and words is [word]
+      and word.text.find_in(special_in_double_quotes) is none {
+    return "\"{word.text}\""
+  }
+
+  words.map(word => shlex.quote(word.text)).join(" ")
 }
 
 // Undoes what a word processor does to dashes, quotes and spaces. What's inside quotes may be meant
@@ -117,14 +163,16 @@ fn blank_form(argument: Argument) -> Text {
 }
 
 // Moves an option, with its values, to just after the script or the subcommand that has it.
-fn relocations(scripts: Catalog, text: Str, option: Word) -> List<Text> {
-  words = shell.split(text)[0].words
-  invocation = scripts.invocation(words) else panic("a stale command runs a script")
+fn relocations(scripts: Catalog, text: Str, variables: Variables, problem: Problem) -> List<Text> {
+  :unknown_option(option, _, _) = problem else return []
+  command = shell.split(text)[0]
+  invocation = scripts.invocation(command.words) else panic("a stale command runs a script")
+  words = command.words_from(invocation.at, variables)
   :understood(root) = scripts.scripts[scripts.find(invocation.path)[0]].reading
     else panic("only an understood script has unknown options")
 
-  var parser: read Parser = root, found = moved(text, words, option, root, words[invocation.at])
-  for word in words[invocation.at + 1..] {
+  var parser: read Parser = root, found = moved(text, words, option, root, words[0])
+  for word in words[1..] {
     at = parser.subcommands.find_where(each => each.names.has(word.text)) else continue
     parser = parser.subcommands[at].parser
     found.append(moved(text, words, option, parser, word))
@@ -140,6 +188,9 @@ fn moved(text: Str, words: [Word], option: Word, owner: Parser, owner_word: Word
   last = words.get(if attached is none { at + argument.arity.fewest() } else { at }) else return []
   (start, end, target) = (words[at - 1].end, last.end, owner_word.end)
   if start < target <= end { return [] }
+
+  // Words only touch inside a variable, which can't be cut in two.
+  if words.any(word => [start, end, target].has(word.start)) { return [] }
   rest = "{text[..start]}{text[end..]}"
   [inserted(rest, if target <= start { target } else { target - (end - start) }, text[start..end])]
 }

@@ -65,3 +65,26 @@ test "every suggestion keeps a value that was properly quoted" (picks: List<u8>,
   expect suggested("--studio {value} restart –channel\u{a0}4")
     == ["--studio {value} restart --channel 4"]
 }
+
+test "a suggestion keeps the variables, but writes out one that it corrects" {
+  (stale, value, corrected) = each(
+    ("restart --chanel=$X", "4", "restart --channel=$X"),
+    (`restart "--chanel=$X"`, "4", `restart "--channel=$X"`),
+    ("restart $X", "--force ", "restart $X --channel <channel>"),
+    ("restart -c $CH $X", "--studio A", "$X restart -c $CH"),
+    ("restart -c $CH --studio=$X", "A", "--studio=$X restart -c $CH"),
+    ("$X -c $CH", "restrat", "restart -c $CH"),
+    ("restart --$X=$CH", "cha", "restart --channel=$CH"),
+    ("restart -c4 --$X=$LATIN", "charset", "restart -c4 --$X=latin"),
+    (`--studio $X restart -c4 --charset "$X"`, "latn", `--studio $X restart -c4 --charset "latin"`),
+    (`restart -c4 --charset uni"$X"`, "cod", "restart -c4 --charset unicode"),
+    (`restart -c4 "--charset=$X"`, "latn", `restart -c4 "--charset=latin"`),
+    ("restart $X", "-c 4 --forse", "restart -c 4 --force"),
+    ("restart $X", "-c --force", "restart -c <channel> --force"),
+    ("restart $X", "-c 4 --studio A", "--studio A restart -c 4"),
+  )
+
+  variables: Variables = Map.of_pairs([("X", value), ("CH", "4"), ("LATIN", "LATIN")])
+  expect suggest(newsroom.scripts(), "captions.py {stale}", variables)
+    == ["captions.py {corrected}"]
+}

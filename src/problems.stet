@@ -38,3 +38,17 @@ pub fn Problem.message(self) -> Text {
       "{arguments.map(argument => argument.name()).join(" or ")} is required"
   }
 }
+
+// Where in the command's text the mistake begins, if that's kept.
+pub fn Problem.offset(self) -> Int? {
+  match self {
+    :unknown_script(word, _)
+      | :unknown_subcommand(word, _)
+      | :unknown_option(word, _, _)
+      | :ambiguous_option(word, _)
+      | :bad_value(word, _)
+      | :extra_word(word) => word.start
+    :missing_values(_, _, at) | :missing_argument(_, at) => at
+    :unwanted_value(_, _) | :conflict(_, _) | :missing_subcommand(_) | :missing_one_of(_) => none
+  }
+}
