@@ -638,3 +638,147 @@ test "a script with a relative import needs python -m" with scenarios {
 
     """)
 }
+
+const channel_ticker = """
+  import argparse
+  p = argparse.ArgumentParser()
+  p.add_argument("--channel", type=int, choices=[2, 4, 7], required=True, help="the channel on air")
+  p.add_argument("--feed", choices=["news", "weather"])
+  p.add_argument("--studio", choices=["studio-a", "studio-b"])
+  p.add_argument("--text")
+  p.parse_args()
+  """
+
+test "a block's values are used further down" with scenarios {
+  text = """
+    ```sh
+    CH=4
+    export FEED=weather
+    MSG="Snow in town"  # goes on air
+    ticker.py --channel $CH --feed "$FEED"
+    ticker.py --channel $\{CH} --text "$MSG"
+    ```
+    """
+
+  stdout = "2 examples: 2 current, 0 stale, 0 unverified.\n"
+  expect_report(text, 0, stdout, channel_ticker)
+}
+
+test "a later setting replaces an earlier one" with scenarios {
+  text = """
+    ```
+    CH=9
+    ticker.py --channel $CH
+    CH=7
+    ticker.py --channel $CH
+    ```
+    """
+
+  stdout = """
+    Stale examples
+      book.md:3: ticker.py --channel $CH
+        --channel can't be "9": it takes one of 2, 4, 7
+
+    2 examples: 1 current, 1 stale, 0 unverified.
+
+    """
+  expect_report(text, 1, stdout, channel_ticker)
+}
+
+test "a variable may be part of a word" with scenarios {
+  text = """
+    ```
+    $ CH='2'
+    $ ROOM=b
+    $ python3 ticker.py --channel=$CH --studio studio-$\{ROOM}
+    ```
+    """
+
+  stdout = "1 example: 1 current, 0 stale, 0 unverified.\n"
+  expect_report(text, 0, stdout, channel_ticker)
+}
+
+test "an example with variables gets suggestions" with scenarios {
+  text = """
+    ```
+    CH=4
+    FEED=wether
+    ticker.py --channel $CH --fed news
+    ticker.py --channel $CH --feed $FEED
+    FEED=news
+    ticker.py --feed $FEED
+    ```
+    """
+
+  stdout = """
+    Stale examples
+      book.md:4: ticker.py --channel $CH --fed news
+        ticker.py has no option --fed
+        try: ticker.py --channel $CH --feed news
+      book.md:5: ticker.py --channel $CH --feed $FEED
+        --feed can't be "wether": it takes one of news, weather
+        try: ticker.py --channel $CH --feed weather
+      book.md:7: ticker.py --feed $FEED
+        --channel is required
+        try: ticker.py --feed $FEED --channel <channel>
+
+    3 examples: 0 current, 3 stale, 0 unverified.
+
+    """
+  expect_report(text, 1, stdout, channel_ticker)
+}
+
+test "a value holds neither above its line nor outside its block" with scenarios {
+  text = """
+    ```
+    ticker.py --channel $CH
+    CH=4
+    ticker.py --channel $CH
+    ```
+
+    ```
+    ticker.py --channel $CH
+    ```
+
+    Or run `ticker.py --channel $CH` later.
+    """
+
+  stdout = """
+    Unverified examples
+      book.md:2: ticker.py --channel $CH
+        $CH may stand for any number of words
+      book.md:8: ticker.py --channel $CH
+        $CH may stand for any number of words
+      book.md:11: ticker.py --channel $CH
+        $CH may stand for any number of words
+
+    4 examples: 1 current, 0 stale, 3 unverified.
+
+    """
+  expect_report(text, 3, stdout, channel_ticker)
+}
+
+test "an unknown variable or another form is still unverified" with scenarios {
+  text = """
+    ```
+    CH=4
+    ticker.py --channel $CH --feed $FEED
+    ticker.py --channel $CHANNEL
+    ticker.py --channel $\{CH:-4}
+    ```
+    """
+
+  stdout = """
+    Unverified examples
+      book.md:3: ticker.py --channel $CH --feed $FEED
+        $FEED may stand for any number of words
+      book.md:4: ticker.py --channel $CHANNEL
+        $CHANNEL may stand for any number of words
+      book.md:5: ticker.py --channel $\{CH:-4}
+        $\{CH:-4} may stand for any number of words
+
+    3 examples: 0 current, 0 stale, 3 unverified.
+
+    """
+  expect_report(text, 3, stdout, channel_ticker)
+}

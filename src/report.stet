@@ -41,14 +41,17 @@ pub fn check(text: Str, scripts: Catalog) -> Report {
 
 // Whether the verdict is the example's own, and each suggestion passes the same check.
 spec fn is_judged(finding: Finding, scripts: Catalog) -> Bool {
+  variables = finding.example.variables
   has_own_verdict = if finding.example.doubt is some(doubt) {
     finding.verdict is :unverified(reason) and reason == doubt.reason
   } else {
-    finding.verdict == verdicts.judge(scripts, finding.example.text)
+    finding.verdict == verdicts.judge(scripts, finding.example.text, variables)
   }
 
   has_own_verdict
-    and finding.suggestions.all(suggestion => verdicts.judge(scripts, suggestion) is :current)
+    and finding.suggestions.all(
+      suggestion => verdicts.judge(scripts, suggestion, variables) is :current
+    )
 }
 
 fn check_example(example: Example, scripts: Catalog) -> Finding {
@@ -56,16 +59,17 @@ fn check_example(example: Example, scripts: Catalog) -> Finding {
 
   // What the reader copies from the terminal still passes.
   claim every suggestion in result.suggestions {
-    verdicts.judge(scripts, printable(suggestion)) is :current
+    verdicts.judge(scripts, printable(suggestion), example.variables) is :current
   }
 
   if example.doubt is some(doubt) {
     return Finding { example, verdict: :unverified(doubt.reason) }
   }
 
-  verdict = verdicts.judge(scripts, example.text)
+  verdict = verdicts.judge(scripts, example.text, example.variables)
   if verdict is not :stale(_) { return Finding { example, verdict } }
-  suggestions = corrections.suggest(scripts, example.text).filter(text => printable(text) == text)
+  suggestions = corrections.suggest(scripts, example.text, example.variables)
+    .filter(text => printable(text) == text)
   Finding { example, verdict, suggestions }
 }
 
@@ -115,7 +119,8 @@ pub proof fn all_clear_hides_nothing(text: Str, scripts: Catalog) {
   claim if check(text, scripts) returns report {
     if report.outcome() is :all_current {
       every example in runbook.examples(text, scripts) {
-        example.doubt is none and verdicts.judge(scripts, example.text) is :current
+        example.doubt is none
+          and verdicts.judge(scripts, example.text, example.variables) is :current
       }
     }
   }

@@ -514,3 +514,29 @@ test "between double backticks, a single one doesn't end the command" {
   expect verdicts_on(text, station())
     == [:unverified("`cat extras` may stand for any number of words")]
 }
+
+const unknown_feed = Verdict.unverified("$FEED may stand for any number of words")
+
+test "a value never carries from one block to another" {
+  scripts = station()
+  for first in ["```\n@\n```", "```\n@", "````\n```\n@\n```", "> ~~~\n> @\n> ~~~", "@", "```@"] {
+    for second in ["```", "```sh", "```python", "~~~", "- ```", "```\n```"] {
+      text = "{first.replace("@", "FEED=news")}\n{second}\n$ ticker.py $FEED"
+      expect (text, verdicts_on(text, scripts)) == (text, [unknown_feed])
+    }
+  }
+}
+
+test "a setting outside a fence sets nothing" {
+  expect verdicts_on("{each("", "```\n```\n")}    $ FEED=news\n    $ ticker.py $FEED", station())
+    == [unknown_feed]
+}
+
+test "settings don't change the report on an example with no variable" {
+  (command, scripts) = (each(StaleCommand.all), station())
+  for line in ShellLine.all {
+    text = "echo $FEED; {line.text.replace("@", command.text)}"
+    expect check("```\nFEED=news\n{text}", scripts).render("book")
+      == check("```\n\n{text}", scripts).render("book")
+  }
+}

@@ -1,8 +1,9 @@
 // Finds the examples and the explanations in a runbook, which is Markdown or plain text.
+import ./assignments
 import ./backticks
 import ./catalog { Catalog }
 import ./loose_commands
-import ./shell { SimpleCommand }
+import ./shell { SimpleCommand, Variables }
 import ./wording
 
 // Why an example's text can't be judged as one command.
@@ -11,7 +12,7 @@ pub table Doubt   | reason: Str {
   lacks_backslash | "a backslash seems to be missing between its lines"
 }
 
-pub data Example { line: Int, text: Text, doubt: Doubt? = none }
+pub data Example { line: Int, text: Text, doubt: Doubt? = none, variables: Variables = Variables() }
 
 pub fn examples(runbook: Str, scripts: Catalog) -> List<Example> {
   // On a line of code, each command that runs a script is an example, unless it ends in a quoted
@@ -20,7 +21,7 @@ pub fn examples(runbook: Str, scripts: Catalog) -> List<Example> {
     if is_code(line, scripts) and not line.is_doubtful {
       every command in shell.split(without_marker(line.text)) {
         if runs_script_directly(command, scripts) {
-          result.has(Example { line: line.number, text: command.text })
+          result.has(Example { line: line.number, text: command.text, variables: line.variables })
         }
       }
     }
@@ -117,10 +118,12 @@ data Line {
   text: Text,
   margin: Text,
   is_fenced: Bool,
-  is_doubtful: Bool = false,        // It may be one command that was wrapped, or else two lines.
-  last_part: Text = "",             // The latest line to be joined on after a backslash, if any.
-  is_prose: Bool = false,           // It's read as a sentence, even if it looks like code.
+  is_doubtful: Bool = false,  // It may be one command that was wrapped, or else two lines.
+  last_part: Text = "",  // The latest line to be joined on after a backslash, if any.
+  is_prose: Bool = false,  // It's read as a sentence, even if it looks like code.
   has_open_backtick: Bool = false,  // Counting them again at each join would take quadratic time.
+  block: Int,  // How many fence marks come before it, even ones that don't close a fence.
+  variables: Variables = Variables(),
 }
 
 // Each join reads the joined line again, so without a limit a long paragraph would take quadratic
@@ -134,12 +137,15 @@ const list_number = ascii_set("0123456789")
 
 fn lines_of(runbook: Str, scripts: Catalog) -> List<Line> {
   var lines = List<Line>(), fence: Str? = none, can_continue = false, is_in_backticks = false
+  var block = 0
   plain = runbook.trim_prefix("\u{feff}").replace("\r\n", "\n").replace("\r", "\n")
   for index, whole_line in plain.lines() {
     text = whole_line.trim_start_chars(margin_marks)
     margin = whole_line.trim_suffix(text)
-    var line = Line { number: index + 1, text, margin, is_fenced: fence is not none }
-    if fence_mark(text) is some((mark, rest))
+    var line = Line { number: index + 1, text, margin, is_fenced: fence is not none, block }
+    marked = fence_mark(text)
+    if marked is not none { block += 1 }
+    if marked is some((mark, rest))
         and (fence is none or (mark.starts_with(fence else "") and rest.is_empty())) {
       fence = if fence is none { mark } else { none }
       label = Line { ..line, text: rest }
@@ -163,7 +169,22 @@ fn lines_of(runbook: Str, scripts: Catalog) -> List<Line> {
     }
   }
 
+  add_variables(edit lines)
   lines
+}
+
+// Each block is read by itself, so that no value can carry over to the next.
+fn add_variables(edit lines: List<Line>) {
+  var start = 0
+  for end in 1..=lines.size {
+    if lines.get(end)?.block == lines[start].block { continue }
+    if lines[start].is_fenced and lines[start..end].any(line => line.text.has('=')) {
+      known = assignments.known_on_each(lines[start..end].map(line => line.text))
+      for at, variables in known { lines[start + at].variables = variables }
+    }
+
+    start = end
+  }
 }
 
 // As in "ticker.py has lost its feed and must", where a paragraph happens to be wrapped.
@@ -269,7 +290,7 @@ fn ends_with_command_in_backticks(text: Str, scripts: Catalog) -> Bool {
     and pieces is [.., code, after]
     and after.trim_chars(blanks_and_emphasis).is_empty()
     and may_be_command(code, text)
-    and not examples_in_code(0, without_marker(code), scripts).is_empty()
+    and not examples_in_code(0, without_marker(code), Variables(), scripts).is_empty()
 }
 
 fn Line.may_be_code(self, scripts: Catalog) -> Bool {
@@ -329,19 +350,25 @@ fn examples_on(line: Line, scripts: Catalog) -> List<Example> {
   if line.is_doubtful {
     [Example { line: line.number, text, doubt: :lacks_backslash }]
   } else if is_code(line, scripts) {
-    examples_in_code(line.number, text, scripts)
+    examples_in_code(line.number, text, line.variables, scripts)
   } else {
-    examples_in_prose(line.number, text, scripts)
+    examples_in_prose(line.number, text, line.variables, scripts)
   }
 }
 
-fn examples_in_prose(line: Int, text: Str, scripts: Catalog) -> List<Example> {
+fn examples_in_prose(
+  line: Int,
+  text: Str,
+  variables: Variables,
+  scripts: Catalog,
+) -> List<Example> {
   pieces = backticks.pieces(text)
 
   // With a backtick missing, there's no telling which pieces are code or where a command ends.
   if pieces.size % 2 == 0
       and pieces.any(
-        piece => not is_bare_name(piece) and not examples_in_code(line, piece, scripts).is_empty()
+        piece => not is_bare_name(piece)
+          and not examples_in_code(line, piece, variables, scripts).is_empty()
       ) {
     return [Example { line, text: text.trim(), doubt: :among_words }]
   }
@@ -350,7 +377,7 @@ fn examples_in_prose(line: Int, text: Str, scripts: Catalog) -> List<Example> {
   for index, piece in pieces {
     if index % 2 == 1 {
       if may_be_command(piece, text) {
-        found.append(examples_in_code(line, without_marker(piece), scripts))
+        found.append(examples_in_code(line, without_marker(piece), variables, scripts))
       } else if scripts.is_script_name(piece)
           and pieces.get(index + 1) is some(rest)
           and wording.begins_with_arguments(rest) {
@@ -409,19 +436,27 @@ fn is_punctuated(command: SimpleCommand) -> Bool {
     )
 }
 
-fn examples_in_code(line: Int, code: Str, scripts: Catalog) -> List<Example> {
+fn examples_in_code(line: Int, code: Str, variables: Variables, scripts: Catalog) -> List<Example> {
   claim every command in shell.split(code) {
-    if runs_script_directly(command, scripts) { result.has(Example { line, text: command.text }) }
+    if runs_script_directly(command, scripts) {
+      result.has(Example { line, text: command.text, variables })
+    }
   }
 
-  found = shell.split(code).flat_map(command => examples_in_command(line, command, scripts))
+  found =
+    shell.split(code).flat_map(command => examples_in_command(line, command, variables, scripts))
   comment = shell.comment_of(code) else return found
-  found + examples_in_prose(line, comment, scripts)
+  found + examples_in_prose(line, comment, variables, scripts)
 }
 
-fn examples_in_command(line: Int, command: SimpleCommand, scripts: Catalog) -> List<Example> {
+fn examples_in_command(
+  line: Int,
+  command: SimpleCommand,
+  variables: Variables,
+  scripts: Catalog,
+) -> List<Example> {
   claim if runs_script_directly(command, scripts) {
-    result.has(Example { line, text: command.text })
+    result.has(Example { line, text: command.text, variables })
   }
 
   var found = List<Example>()
@@ -431,7 +466,7 @@ fn examples_in_command(line: Int, command: SimpleCommand, scripts: Catalog) -> L
   // A quoted line that ends in a script's path mustn't be taken for that path.
   if (invocation is none or invocation?.at == command.words.size - 1)
       and inner_line(command) is some(inner) {
-    found = examples_in_code(line, inner, scripts)
+    found = examples_in_code(line, inner, Variables(), scripts)
     quoted = command.words[command.words.size - 1]
     for edit example in found {
       if quoted.kind is :expansion and has_quoted_variable(example.text) {
@@ -441,7 +476,7 @@ fn examples_in_command(line: Int, command: SimpleCommand, scripts: Catalog) -> L
 
     unread = "{unread[..quoted.start]}{unread[quoted.end..]}"
   } else if invocation is some(run) {
-    found.push(Example { line, text: command.text })
+    found.push(Example { line, text: command.text, variables })
     unread = "{passed_command(command, run.at, scripts)} {substitutions(command.text)}"
   }
 

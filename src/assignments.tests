@@ -1,0 +1,43 @@
+// The value of CH on the line that has @, which stands for a command that uses it.
+fn channel_in(block: Str) -> Text? {
+  lines = block.lines()
+  at = lines.find_where(line => line.ends_with("@")) else panic("the block has no @")
+  known = known_on_each(lines.map(line => line.replace("@", "ticker.py -c $CH")))
+  known[at].get("CH")
+}
+
+test "a setting may have a prompt, export, quotes and a comment" {
+  prompt = each("", "$ ", "% ", "playout:~# ", "[playout ~]$ ")
+  (written, value) =
+    each(("4", "4"), ("", ""), ("50%", "50%"), (`"9% #1"`, "9% #1"), (`'$A'\ *`, "$A *"))
+  line = "{prompt}{each("", "export ")}CH={written}{each("", "  # it's on air")}"
+  expect channel_in("CH=9\n{line}\n@\nCH=7") == value
+}
+
+test "a value that isn't plain text replaces a known one" {
+  value = each("$A", `"$(cat a)"`, "`cat a`", "<channel>", "'<a>'", "[a]", "(4 7)", "~/a", "'4")
+  expect channel_in("CH=4\nCH={value}\n@") is none
+}
+
+test "a setting that shares its line leaves the value unknown" {
+  line = each("CH=9; ls", "ls && CH=9", "CH=9 &", "(CH=9)", "A=1 CH=9", "CH=9 >log", "CH+=0")
+  expect channel_in("CH=4\n{line}\n@") is none
+  expect channel_in("CH=4\nCH=9; @") is none
+}
+
+test "other commands leave a value alone" {
+  line = each("CH=9 ticker.py", "env CH=9 ls", "echo CH=9", "export CH", "ch=9", "ls # CH=9", "")
+  expect channel_in("CH=4\n{line}\n@") == "4"
+  expect channel_in("CH=4\nCH=9 @") == "4"
+}
+
+test "a line that begins with # only counts for others that do" {
+  expect channel_in("CH=4\n{each("# ", "#", "$ # ")}CH=9\n@") == "4"
+  expect channel_in("CH=4\n# CH=9\n# @") == "9"
+  expect channel_in("CH=4\n# @") == "4"
+}
+
+test "what may be a command's output sets nothing" {
+  expect channel_in("$ cat settings\nCH=9\n$ @") is none
+  expect channel_in("$ FEED=news\nCH=9\n$ @") == "9"
+}
