@@ -1,6 +1,7 @@
 // Works out which values the lines of one fenced block can rely on. A value that's forgotten only
 // leaves an example unverified, but one that's kept too long gives it the wrong verdict.
-import ./shell { SimpleCommand, Variables }
+import ./catalog
+import ./shell { SimpleCommand, Variables, Word }
 
 // For each line, the known values of the variables that it uses.
 pub fn known_on_each(block: [Text]) -> List<Variables> {
@@ -27,6 +28,8 @@ type Session {
   known: Map<Text, Setting> = Map(),
   used: List<Map<Text, Setting>> = [],  // By each line so far.
   expects_output: Bool = false,         // The latest prompt ran a command.
+  untracked: Set<Text> = Set(),         // A setting may not give these its value, or not for long.
+  is_lost: Bool = false,                // The same goes for every name.
 }
 
 fn Session.line(self) -> Size { @used.size - 1 }
@@ -39,7 +42,9 @@ fn Session.read_line(edit self, line: Str) {
   if code != line { @expects_output = setting is none }
   if setting is some((name, value)) and not may_be_output { return @set(name, value) }
 
+  @allow_for_arithmetic(code)
   for command in shell.split(code) { @run(command) }
+  if code.words().first() is some("exit" | "logout") { @forget_all() }
   if shell.comment_of(code) is some(comment) { @use(comment) }
 }
 
@@ -72,15 +77,36 @@ fn setting_in(code: Str) -> (Text, Text)? {
   if is_plain { (name, word.text[name.size + 1..]) } else { none }
 }
 
-fn Session.set(edit self, name: Str, value: Str) { @known[name] = Setting { value, line: @line() } }
+fn Session.set(edit self, name: Str, value: Str) {
+  @forget(name)
+  if @is_lost or @untracked.has(name) or belongs_to_shell(name) { return }
+  @known[name] = Setting { value, line: @line() }
+}
 
-fn Session.forget(edit self, name: Str) { _ = @known.swap_remove(name) }
+fn belongs_to_shell(name: Str) -> Bool {
+  name.starts_with("BASH")
+    or name is "_" | "EPOCHSECONDS" | "EUID" | "GROUPS" | "LINENO" | "OLDPWD" | "OPTARG" | "OPTIND"
+      | "PPID" | "PWD" | "RANDOM" | "REPLY" | "SECONDS" | "UID"
+}
+
+fn Session.forget(edit self, name: Str) {
+  _ = @known.swap_remove(name)
+  if name == "IFS" { @lose_track() }  // It says where values are split.
+}
+
+fn Session.forget_all(edit self) { @known = Map() }
+
+fn Session.lose_track(edit self) {
+  @forget_all()
+  @is_lost = true
+}
 
 // A line's commands share one set of values, so one that's unknown to any is unknown to all.
 fn Session.use(edit self, text: Str) {
   line = @line()
   for after_sign in text.split('$').list()[1..] {
     name = shell.leading_name(after_sign.trim_prefix("\{")) else continue
+    if after_sign.starts_with("\{{name}:=") and @known.get(name)?.value == "" { @forget(name) }
     if @known.get(name) is some(setting) {
       @used[line][name] = setting
     } else {
@@ -89,14 +115,78 @@ fn Session.use(edit self, text: Str) {
   }
 }
 
+// As in ((CH++)) or $((CH = 9)).
+fn Session.allow_for_arithmetic(edit self, code: Str) {
+  inside = (code.cut_text("((").1 else return).cut_last_text("))").0
+  if ["=", "++", "--"].any(operator => inside.contains(operator)) {
+    for name in shell.names_in(inside) { @forget(name) }
+  }
+}
+
 fn Session.run(edit self, command: SimpleCommand) {
   @use(command.text)
+  start = command.words.find_where(word => not leads_into_command(word.text)) else return
+  words = command.words[start..]
 
   // Before a program, an assignment is for that program alone.
-  assigned = command.words.filter_map(word => assigned_name(word.text))
-  if assigned.size == command.words.size {
-    for name in assigned { @forget(name) }
+  program = words.find_where(word => assigned_name(word.text) is none) else {
+    for name in words.filter_map(word => assigned_name(word.text)) { @forget(name) }
+    return
   }
+
+  @run_builtin(words[program].text, words[program + 1..])
+  if starts_another_shell(words[program..]) { @forget_all() }
+
+  // Any later command may call a function, with whatever values hold by then.
+  if words[program..].first_items(2)
+      .any(word => word.kind is :expansion and word.text.contains("()")) {
+    @lose_track()
+  }
+}
+
+// A keyword, or a mark such as a bullet or an unusual prompt.
+fn leads_into_command(word: Str) -> Bool {
+  is_mark =
+    word.bytes.last() is some('$' | '#' | '%' | ')') or not word.bytes.any(byte => byte.is_letter())
+  word is "if" | "then" | "elif" | "else" | "while" | "until" | "do" | "time" | "command"
+      | "builtin"
+    or (is_mark and word != "." and not word.contains("()") and assigned_name(word) is none)
+}
+
+fn Session.run_builtin(edit self, program: Str, arguments: [Word]) {
+  has_option = arguments.any(word => word.text.starts_with("-"))
+  match program {
+    "source" | "." | "eval" => @forget_all()
+    "function" => @lose_track()
+    "for" | "select" => @change(arguments.first_items(1))
+    "printf" if has_option => @change(arguments.first_items(2))
+    "export" => @change(arguments.filter(word => shell.leading_name(word.text) != word.text))
+    "read" | "unset" | "let" | "getopts" | "mapfile" | "readarray" | "set" | "setenv" =>
+      @change(arguments)
+    "declare" | "typeset" | "local" => @change(arguments, is_lasting: has_option)
+    "readonly" | "alias" | "trap" => @change(arguments, is_lasting: true)
+    else => {}
+  }
+}
+
+// Any of these words may name a variable that's changed.
+fn Session.change(edit self, words: [Word], is_lasting: Bool = false) {
+  for word in words {
+    if word.kind is not :literal and assigned_name(word.text) is none { @forget_all() }
+    for name in shell.names_in(word.text) {
+      @forget(name)
+      if is_lasting { @untracked.add(name) }
+    }
+  }
+}
+
+// Whether the next lines may be typed into another shell, as after `ssh playout` or `sudo -i`.
+fn starts_another_shell(words: [Word]) -> Bool {
+  at = catalog.program_of(words) else return words.any(word => word.text is "ssh" | "sudo")
+  last = words.last_where(word => not word.text.starts_with("-")) else return false
+  catalog.file_name(last.text) is "sh" | "bash" | "dash" | "ksh" | "zsh"
+    or (words[at].text is "su" | "login" | "newgrp" | "chroot" | "mosh" | "screen" | "tmux"
+      and not words.any(word => word.text == "-c"))
 }
 
 // As in CH=4, CH+=0 or CH[0]=4.

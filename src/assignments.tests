@@ -41,3 +41,56 @@ test "what may be a command's output sets nothing" {
   expect channel_in("$ cat settings\nCH=9\n$ @") is none
   expect channel_in("$ FEED=news\nCH=9\n$ @") == "9"
 }
+
+test "a value that a command may change is unknown until it's set again" {
+  line = each(
+    "read -r CH",
+    "unset CH",
+    "export A=1 CH=9",
+    "export $(cat a)",
+    "declare CH=9",
+    "let CH+=1",
+    "printf -v CH 9",
+    "((CH++))",
+    "echo $((CH = 9))",
+    "ls && source a",
+    ". a",
+    "A=1 eval $B",
+    "if ls; then CH=9; fi",
+    "for CH in 2 7; do ls; done",
+    "(venv) $ CH=9",
+    "- CH=9",
+    "ssh -t tv",
+    "sudo -iu ops",
+    "sudo su - ops",
+    "docker exec -it tv /bin/bash -l",
+    "exit",
+  )
+
+  expect channel_in("CH=4\n{line}\n@") is none
+  expect channel_in("CH=4\n{line}\nCH=7\n@") == "7"
+}
+
+test "a command that only reads a value, or changes another, leaves it known" {
+  line = each(
+    "IFS= read -r FEED",
+    "export A=$CH",
+    "readonly A=$\{CH}",
+    "echo $((CH + 1)) $\{CH:=9}",
+    "for A in $CH; do ls; done",
+    "ssh tv ls",
+    "sudo ls",
+    "bash a.sh",
+    "ls || exit 1",
+    "set -eu",
+  )
+
+  expect channel_in("CH=4\n{line}\n@") == "4"
+}
+
+test "a setting doesn't count if it may not take effect, or may not last" {
+  line = each("readonly CH", "declare -n A=CH", "IFS=,", "f() \{ CH=9; }", "f () \{", "function f")
+  expect channel_in("{line}\nCH=4\n@") is none
+  expect channel_in("CH=\n: $\{CH:=9}\n@") is none
+  expect known_on_each(["SECONDS=4", "ticker.py $SECONDS"])[1].is_empty()
+}

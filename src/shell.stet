@@ -93,6 +93,18 @@ pub fn leading_name(text: Str) -> Str? {
   if name.bytes is [] | ['0'..='9', ..] { none } else { name }
 }
 
+// Each name in the text, but for those that only give their value, as in $NAME.
+pub fn names_in(text: Str) -> List<Text> {
+  var names = List<Text>(), input = scan.new(text)
+  while not input.is_at_end() {
+    is_value = input.eat_until_one_of(name_characters).trim_suffix("\{").ends_with("$")
+    name = input.eat_while(name_characters)
+    if not (is_value or name.is_empty()) { names.push(name) }
+  }
+
+  names
+}
+
 const no_variables = Variables()
 
 type Lexer {
