@@ -3,6 +3,8 @@
 import ./catalog
 import ./shell { SimpleCommand, Variables, Word }
 
+part assignments_nesting
+
 // For each line, the known values of the variables that it uses.
 pub fn known_on_each(block: [Text]) -> List<Variables> {
   // A # may begin a comment or be root's prompt, so such a line only counts for others like it.
@@ -30,6 +32,10 @@ type Session {
   expects_output: Bool = false,         // The latest prompt ran a command.
   untracked: Set<Text> = Set(),         // A setting may not give these its value, or not for long.
   is_lost: Bool = false,                // The same goes for every name.
+  compounds: List<Compound> = [],       // Those that are open, outermost first.
+  open_quote: Text? = none,
+  is_chained: Bool = false,              // The latest command ended with &&, || or |.
+  document_ends: Deque<Text> = Deque(),  // The lines that will end the open here-documents.
 }
 
 fn Session.line(self) -> Size { @used.size - 1 }
@@ -37,15 +43,50 @@ fn Session.line(self) -> Size { @used.size - 1 }
 fn Session.read_line(edit self, line: Str) {
   @used.push(Map())
   code = without_prompt(line)
-  may_be_output = @expects_output and code == line
-  setting = setting_in(code)
-  if code != line { @expects_output = setting is none }
-  if setting is some((name, value)) and not may_be_output { return @set(name, value) }
+  if @document_ends.first() is some(end) {
+    if code == end { _ = @document_ends.pop_front() }
+  } else if @open_quote.take() is some(quote) {
+    // Another shell may fill in what's quoted. After the quote, more assignments may follow.
+    @run_line("_={quote}{line}")
+    @used[@line()] = Map()
+  } else {
+    may_be_output = @expects_output and code == line
+    setting = setting_in(code)
+    if code != line { @expects_output = setting is none }
+    if setting is some((name, value)) and not (may_be_output or @is_chained) {
+      return @set(name, value)
+    }
 
+    @run_line(code)
+
+    // In output such as "Can't connect", it's an apostrophe.
+    if may_be_output and not ["\"", " '", "='"].any(mark => code.contains(mark)) {
+      @open_quote = none
+    }
+  }
+}
+
+fn Session.run_line(edit self, code: Str) {
   @allow_for_arithmetic(code)
-  for command in shell.split(code) { @run(command) }
-  if code.words().first() is some("exit" | "logout") { @forget_all() }
-  if shell.comment_of(code) is some(comment) { @use(comment) }
+  commands = shell.split(code)
+  var rest = code
+  for command in commands {
+    (operators, after) = rest.cut_text(command.text)
+    @pass_operators(operators)
+    @run(command)
+    rest = after else panic("a command is part of its line")
+  }
+
+  (last_operators, comment) = rest.cut('#')
+  @pass_operators(last_operators)
+  if comment is some(text) { @use(text) }
+  if @compounds.is_empty() and code.words().first() is some("exit" | "logout") { @forget_all() }
+
+  last = commands.last() else return
+  @is_chained = last_operators.trim_end().bytes is [.., '&', '&'] | [.., '|']
+  if last.has_open_quote {
+    @open_quote = if shell.split("{code}'").any(each => each.has_open_quote) { "\"" } else { "'" }
+  }
 }
 
 // In `LEVEL=50% # loud`, the % isn't one.
@@ -81,6 +122,7 @@ fn Session.set(edit self, name: Str, value: Str) {
   @forget(name)
   if @is_lost or @untracked.has(name) or belongs_to_shell(name) { return }
   @known[name] = Setting { value, line: @line() }
+  if not @compounds.is_empty() { @compounds[@compounds.size - 1].names.push(name) }
 }
 
 fn belongs_to_shell(name: Str) -> Bool {
@@ -124,10 +166,19 @@ fn Session.allow_for_arithmetic(edit self, code: Str) {
 }
 
 fn Session.run(edit self, command: SimpleCommand) {
+  start = @pass_keywords(command.words)
   @use(command.text)
-  start = command.words.find_where(word => not leads_into_command(word.text)) else return
-  words = command.words[start..]
+  @run_words(command.words[start..])
+  for end in document_ends_in(command) { @document_ends.push_back(end) }
+  for word in command.words {
+    if word.kind is not :expansion { continue }
+    @pass_parentheses(word.text)
+    after_pattern = word.text.cut(')').1 else continue  // As in a case's `a)CH=9`.
+    if assigned_name(after_pattern) is some(name) { @forget(name) }
+  }
+}
 
+fn Session.run_words(edit self, words: [Word]) {
   // Before a program, an assignment is for that program alone.
   program = words.find_where(word => assigned_name(word.text) is none) else {
     for name in words.filter_map(word => assigned_name(word.text)) { @forget(name) }
@@ -144,22 +195,13 @@ fn Session.run(edit self, command: SimpleCommand) {
   }
 }
 
-// A keyword, or a mark such as a bullet or an unusual prompt.
-fn leads_into_command(word: Str) -> Bool {
-  is_mark =
-    word.bytes.last() is some('$' | '#' | '%' | ')') or not word.bytes.any(byte => byte.is_letter())
-  word is "if" | "then" | "elif" | "else" | "while" | "until" | "do" | "time" | "command"
-      | "builtin"
-    or (is_mark and word != "." and not word.contains("()") and assigned_name(word) is none)
-}
-
 fn Session.run_builtin(edit self, program: Str, arguments: [Word]) {
   has_option = arguments.any(word => word.text.starts_with("-"))
   match program {
     "source" | "." | "eval" => @forget_all()
     "function" => @lose_track()
     "for" | "select" => @change(arguments.first_items(1))
-    "printf" if has_option => @change(arguments.first_items(2))
+    "printf" if arguments.first()?.text == "-v" => @change(arguments.first_items(2))
     "export" => @change(arguments.filter(word => shell.leading_name(word.text) != word.text))
     "read" | "unset" | "let" | "getopts" | "mapfile" | "readarray" | "set" | "setenv" =>
       @change(arguments)

@@ -94,3 +94,74 @@ test "a setting doesn't count if it may not take effect, or may not last" {
   expect channel_in("CH=\n: $\{CH:=9}\n@") is none
   expect known_on_each(["SECONDS=4", "ticker.py $SECONDS"])[1].is_empty()
 }
+
+const compounds: List<Text> = [
+  "if ls; then\nBODY\nfi",
+  "if ls\nthen ls\nelse\nBODY\nls; fi",
+  "case $A in\na|b)\nBODY\n;;\nesac",
+  "for A in $(ls); do\nBODY\ndone",
+  "ls | while read A\ndo\nBODY\ndone",
+  "ls || \{\nBODY\n}",
+  "(cd tv\nBODY\nls)",
+  "A=$(\nBODY\n)",
+]
+
+test "a setting that may not run only holds as far as the end of its branch" {
+  text = each(compounds).replace("BODY", each(compounds + ["BODY"]))
+  expect channel_in("CH=4\n{text.replace("BODY", "CH=9")}\n@") is none
+  expect channel_in("CH=4\n{text.replace("BODY", "CH=9\n@")}") == "9"
+  expect channel_in("CH=4\n{text.replace("BODY", "FEED=news\n@")}") == "4"
+  expect channel_in("CH=4\n{text.replace("BODY", "FEED=news")}\n@") == "4"
+}
+
+test "one branch's setting doesn't hold in the next" {
+  expect channel_in("if ls; then\nCH=9\n{each("else", "elif ls; then")} @\nfi") is none
+  expect channel_in("case $A in\na)\nCH=9\n;;\n*) @\nesac") is none
+  expect channel_in("CH=4\ncase $(ls) in {each("a) ", "a)", "a ) ")}CH=9;; esac\n@") is none
+  expect channel_in("CH=4\nls {each("&&", "||", "|")}  # or\n\nCH=9\n@") is none
+}
+
+test "a loop may change a value for the lines above" {
+  expect channel_in("CH=4\nwhile ls; do\n@\n{each("CH=9", "read CH", ". a")}\ndone") is none
+}
+
+test "a here-document or a quote neither sets a value nor uses one" {
+  text = each(
+    "cat <<END >a\nBODY\nEND",
+    "cat <<- 'A' <<B\nA\nBODY\nB",
+    "a '\nBODY\n'",
+    "a \"'\nBODY\n\"",
+  )
+  expect channel_in("CH=4\n{text.replace("BODY", "CH=9")}\n@") == "4"
+  expect channel_in("CH=4\n{text.replace("BODY", "@")}") is none
+  expect channel_in("CH=4\n{each("cat <<<a", "echo '<<a'", "$ ls\nCan't connect")}\n$ @") == "4"
+}
+
+test "any block can be followed" (picks: List<u8>) {
+  pieces = [
+    "CH=",
+    "é",
+    " ",
+    "\n",
+    "$CH",
+    "$\{",
+    "'",
+    "\"",
+    "\\",
+    "(",
+    ")",
+    "<<",
+    ">",
+    ";",
+    "&",
+    "#",
+    "`",
+    "if ",
+    "fi",
+    "for ",
+    "done",
+    "export ",
+  ]
+  lines = picks.map(pick => pieces[Int(pick) % pieces.size]).join("").lines().map(line => "{line}")
+  expect known_on_each(lines).size == lines.size
+}
