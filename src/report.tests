@@ -540,3 +540,14 @@ test "settings don't change the report on an example with no variable" {
       == check("```\n\n{text}", scripts).render("book")
   }
 }
+
+test "a backslash in a comment doesn't hide the setting under it" {
+  comment = each("# Look in C:\\TV\\", "ls  # and then \\", "FEED=weather  # or \\")
+  expect verdicts_on("```\nFEED=news\n{comment}\nFEED=sport\nticker.py \\\n  $FEED", station())
+    is [:stale(_)]
+}
+
+test "a comment may end with several backslashes" {
+  text = "```\nFEED=news\nls # \\\\\\\n\n\n\nticker.py $FEED"
+  expect verdicts_on(text, station()) == [:current]
+}

@@ -124,6 +124,7 @@ data Line {
   has_open_backtick: Bool = false,  // Counting them again at each join would take quadratic time.
   block: Int,  // How many fence marks come before it, even ones that don't close a fence.
   variables: Variables = Variables(),
+  breaks: List<Size> = [],  // Where a shell would begin a new line, after a comment's backslash.
 }
 
 // Each join reads the joined line again, so without a limit a long paragraph would take quadratic
@@ -179,8 +180,12 @@ fn add_variables(edit lines: List<Line>) {
   for end in 1..=lines.size {
     if lines.get(end)?.block == lines[start].block { continue }
     if lines[start].is_fenced and lines[start..end].any(line => line.text.has('=')) {
-      known = assignments.known_on_each(lines[start..end].map(line => line.text))
-      for at, variables in known { lines[start + at].variables = variables }
+      known = assignments.known_on_each(lines[start..end].flat_map(line => line.shell_lines()))
+      var at = 0
+      for edit line in lines[start..end] {
+        line.variables = known[at]
+        at += 1 + line.breaks.size
+      }
     }
 
     start = end
@@ -224,6 +229,10 @@ fn Line.continue_with(edit self, next: Line, scripts: Catalog) -> Bool {
     // In prose or a comment, a backslash may only break the line, or end a folder's name.
     if not (examples_on(next, scripts).is_empty() or @may_be_code(scripts)) { return false }
     _ = @text.pop()
+    if next.text.bytes is not ([] | ['-' | '\\', ..]) and @ends_in_comment() {
+      @breaks.push(@text.size)
+    }
+
     @last_part = next.text
     if wording.has_option(next.text) { @is_prose = false }
 
@@ -282,6 +291,15 @@ fn Line.ends_with_backslash(self) -> Bool {
   @text.ends_with("\\")
     and ((not @last_part.is_empty() and shell.comment_of(@last_part) is none)
       or shell.comment_of(without_marker(@text)) is none)
+}
+
+fn Line.ends_in_comment(self) -> Bool {
+  shell.comment_of(if @last_part.is_empty() { @text[..] } else { @last_part[..] }) is not none
+}
+
+fn Line.shell_lines(self) -> List<Text> {
+  bounds: List<Size> = [0] + @breaks + [@text.size]
+  List.filled_by(bounds.size - 1, at => "{@text[bounds[at]..bounds[at + 1]].trim_start()}")
 }
 
 fn ends_with_command_in_backticks(text: Str, scripts: Catalog) -> Bool {
