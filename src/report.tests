@@ -551,3 +551,16 @@ test "a comment may end with several backslashes" {
   text = "```\nFEED=news\nls # \\\\\\\n\n\n\nticker.py $FEED"
   expect verdicts_on(text, station()) == [:current]
 }
+
+fn verdicts_with(value: Str, line: Str) -> List<Verdict> {
+  verdicts_on("```\nFEED={value}\n{line}\n```", station())
+}
+
+test "a quoted line only has the values that the first shell fills in" {
+  start = each("ssh playout", "sh -c")
+  expect verdicts_with("news", "{start} \"cd $FEED && ticker.py $FEED\"") == [:current]
+  expect verdicts_with("sport", "{start} \"ticker.py $FEED\"") is [:stale(_)]
+  expect verdicts_with("news", "{start} 'ticker.py $FEED'") == [unknown_feed]
+  expect verdicts_with("news", "{start} \"cd $FEED; ticker.py \\$FEED\"") == [unknown_feed]
+  expect verdicts_with("'news; ls'", "{start} \"ticker.py $FEED\"") == [unknown_feed]
+}

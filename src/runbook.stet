@@ -484,8 +484,9 @@ fn examples_in_command(
   // A quoted line that ends in a script's path mustn't be taken for that path.
   if (invocation is none or invocation?.at == command.words.size - 1)
       and inner_line(command) is some(inner) {
-    found = examples_in_code(line, inner, Variables(), scripts)
     quoted = command.words[command.words.size - 1]
+    passed = if passes_values_on(command, quoted, variables) { copy variables } else { Variables() }
+    found = examples_in_code(line, inner, passed, scripts)
     for edit example in found {
       if quoted.kind is :expansion and has_quoted_variable(example.text) {
         example.doubt = :among_words
@@ -503,6 +504,22 @@ fn examples_in_command(
   }
 
   found
+}
+
+// The first shell fills in a quoted line, if it can, and the second reads the result again. The
+// values only count if that gives the words that the line would have by itself.
+fn passes_values_on(command: SimpleCommand, quoted: shell.Word, variables: Variables) -> Bool {
+  if variables.is_empty() { return false }
+  some([filled]) = shell.expand(command.written(quoted), variables) else return false
+  words_run(filled.text, Variables()) == words_run(quoted.text, variables)
+}
+
+fn words_run(code: Str, variables: Variables) -> List<List<(Text, shell.Kind)>> {
+  shell.split(code).map(command => {
+    words =
+      command.words.flat_map(word => shell.expand(command.written(word), variables) else [word])
+    words.map(word => (word.text, word.kind))
+  })
 }
 
 // Quotes inside a quoted line don't keep the first shell from filling this in.
