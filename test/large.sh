@@ -82,3 +82,13 @@ echo './chain.py' > chain.md
 
 timeout 20 "$PROGRAM" chain.md chain.py --lib shared > summary
 echo '1 example: 1 current, 0 stale, 0 unverified.' | diff - summary
+
+# A block's values mustn't be copied for each line, or gone through at the end of each branch.
+{
+  echo '```'
+  seq 20000 | awk '{ print "V" $1 "=x\nfor n in 1; do\nW=7\n./small.py $V1 $W $V" $1 "\ndone" }'
+} > values.md
+echo 'import argparse; p = argparse.ArgumentParser(); p.add_argument("x", nargs=3); p.parse_args()' > small.py
+
+timeout 30 "$PROGRAM" values.md small.py > summary
+echo '20,000 examples: 20,000 current, 0 stale, 0 unverified.' | diff - summary
