@@ -24,7 +24,7 @@ fn follow(block: [Text]) -> List<Variables> {
   session.used.map(settings => Map.of_pairs(settings.map((name, setting) => (name, setting.value))))
 }
 
-data Setting { value: Text, line: Size }
+data Setting { value: Text, line: Size, may_be_output: Bool }
 
 type Session {
   known: Map<Text, Setting> = Map(),
@@ -33,6 +33,7 @@ type Session {
   untracked: Set<Text> = Set(),         // A setting may not give these its value, or not for long.
   is_lost: Bool = false,                // The same goes for every name.
   compounds: List<Compound> = [],       // Those that are open, outermost first.
+  functions: Set<Text> = Set(),
   open_quote: Text? = none,
   is_chained: Bool = false,              // The latest command ended with &&, || or |.
   document_ends: Deque<Text> = Deque(),  // The lines that will end the open here-documents.
@@ -53,11 +54,14 @@ fn Session.read_line(edit self, line: Str) {
     may_be_output = @expects_output and code == line
     setting = setting_in(code)
     if code != line { @expects_output = setting is none }
-    if setting is some((name, value)) and not (may_be_output or @is_chained) {
-      return @set(name, value)
+    if setting is some((name, value)) and not @is_chained {
+      return @set(name, value, may_be_output)
     }
 
     @run_line(code)
+
+    // Where commands have prompts, a line without one may be what an earlier command printed.
+    if code != line { @used[@line()].retain((_, used) => not used.may_be_output) }
 
     // In output such as "Can't connect", it's an apostrophe.
     if may_be_output and not ["\"", " '", "='"].any(mark => code.contains(mark)) {
@@ -118,10 +122,10 @@ fn setting_in(code: Str) -> (Text, Text)? {
   if is_plain { (name, word.text[name.size + 1..]) } else { none }
 }
 
-fn Session.set(edit self, name: Str, value: Str) {
+fn Session.set(edit self, name: Str, value: Str, may_be_output: Bool) {
   @forget(name)
   if @is_lost or @untracked.has(name) or belongs_to_shell(name) { return }
-  @known[name] = Setting { value, line: @line() }
+  @known[name] = Setting { value, line: @line(), may_be_output }
   if not @compounds.is_empty() { @compounds[@compounds.size - 1].names.push(name) }
 }
 
@@ -188,18 +192,29 @@ fn Session.run_words(edit self, words: [Word]) {
   @run_builtin(words[program].text, words[program + 1..])
   if starts_another_shell(words[program..]) { @forget_all() }
 
-  // Any later command may call a function, with whatever values hold by then.
-  if words[program..].first_items(2)
-      .any(word => word.kind is :expansion and word.text.contains("()")) {
-    @lose_track()
+  // A function's body can't rely on the values around it, and a call may change any of them.
+  if function_defined(words[program..]) is some(name) {
+    @functions.add(name)
+    if words.any(word => word.text.ends_with("\{")) { @open(:group) }
+    if words.any(word => word.text.contains("IFS")) { @lose_track() }
+    @forget_all()
+  } else if @functions.has(words[program].text) {
+    @forget_all()
   }
+}
+
+// As in `f() {`, `f () {` or `function f {`.
+fn function_defined(words: [Word]) -> Text? {
+  if words is [keyword, name, ..] and keyword.text == "function" { return name.text.cut('(').0 }
+  has_parentheses =
+    words.first_items(2).any(word => word.kind is :expansion and word.text.contains("()"))
+  if has_parentheses { words[0].text.cut('(').0 } else { none }
 }
 
 fn Session.run_builtin(edit self, program: Str, arguments: [Word]) {
   has_option = arguments.any(word => word.text.starts_with("-"))
   match program {
     "source" | "." | "eval" => @forget_all()
-    "function" => @lose_track()
     "for" | "select" => @change(arguments.first_items(1))
     "printf" if arguments.first()?.text == "-v" => @change(arguments.first_items(2))
     "export" => @change(arguments.filter(word => shell.leading_name(word.text) != word.text))

@@ -37,7 +37,8 @@ test "a line that begins with # only counts for others that do" {
   expect channel_in("CH=4\n# @") == "4"
 }
 
-test "what may be a command's output sets nothing" {
+test "what may be a command's output sets nothing for a line with a prompt" {
+  expect channel_in("$ cd tv\nCH=9\n@") == "9"
   expect channel_in("$ cat settings\nCH=9\n$ @") is none
   expect channel_in("$ FEED=news\nCH=9\n$ @") == "9"
 }
@@ -89,7 +90,7 @@ test "a command that only reads a value, or changes another, leaves it known" {
 }
 
 test "a setting doesn't count if it may not take effect, or may not last" {
-  line = each("readonly CH", "declare -n A=CH", "IFS=,", "f() \{ CH=9; }", "f () \{", "function f")
+  line = each("readonly CH", "declare -n A=CH", "IFS=,")
   expect channel_in("{line}\nCH=4\n@") is none
   expect channel_in("CH=\n: $\{CH:=9}\n@") is none
   expect known_on_each(["SECONDS=4", "ticker.py $SECONDS"])[1].is_empty()
@@ -164,4 +165,13 @@ test "any block can be followed" (picks: List<u8>) {
   ]
   lines = picks.map(pick => pieces[Int(pick) % pieces.size]).join("").lines().map(line => "{line}")
   expect known_on_each(lines).size == lines.size
+}
+
+test "a value is unknown in a function, and after a call" {
+  start = each("f() \{", "f()\{", "f ()\n\{", "function f \{", "function f() \{")
+  expect channel_in("CH=4\n{start}\n@\n}") is none
+  expect channel_in("{start}\nCH=9\n}\n@") is none
+  expect channel_in("{start}\nCH=9\n}\nCH=4\nls && f\n@") is none
+  expect channel_in("{start}\nCH=9\n}\nCH=4\n@") == "4"
+  expect channel_in("(\n{start}\nls\n}\nCH=4\n)\n@") is none
 }

@@ -229,6 +229,8 @@ fn Line.continue_with(edit self, next: Line, scripts: Catalog) -> Bool {
     // In prose or a comment, a backslash may only break the line, or end a folder's name.
     if not (examples_on(next, scripts).is_empty() or @may_be_code(scripts)) { return false }
     _ = @text.pop()
+
+    // A line that's empty, or begins with an option or a backslash, can't be a setting.
     if next.text.bytes is not ([] | ['-' | '\\', ..]) and @ends_in_comment() {
       @breaks.push(@text.size)
     }

@@ -41,7 +41,7 @@ CHANGES = [
 COMPOUNDS = [
     "if test $YES; then\n@\nfi", "if test $YES\nthen\n@\nelse\n@\nfi", "case $YES in\n1)\n@\n;;\n*)\n@\nesac",
     "for C in 1 2; do\n@\ndone", "for A in 4 9\ndo\n@\ndone", "echo | while read C; do\n@\ndone",
-    "(\n@\n)", "C=$(\n@\n)", "test $YES || {\n@\n}", "g() {\n@\n}\n@\ng", "bash <<'E{depth}'\n@\nE{depth}",
+    "(\n@\n)", "C=$(\n@\n)", "test $YES || {\n@\n}", "f{depth}() {\n@\n}\n@\nf{depth}", "bash <<'E{depth}'\n@\nE{depth}",
 ]
 ids = itertools.count()
 
