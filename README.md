@@ -36,6 +36,36 @@ An option is explained by its `help=` text, or by a mention in the runbook's pro
 
 A removed script is only noticed by its .py name. `./old` and `python -m old` are ignored if no such script was given, since they may be other programs.
 
+## Variables
+In a fenced block, a line that's just `NAME=value` or `export NAME=value` sets a variable. It may have a prompt, quotes and a comment. Further down that block, `$NAME` and `${NAME}` in a script's arguments stand for the latest value:
+
+    ```
+    CH=4
+    FEED=wether
+    ticker.py --channel $CH --feed $FEED
+    ```
+
+The report shows the command as it's written. A suggestion keeps the variables, but writes out a value that it corrects:
+
+    book.md:4: ticker.py --channel $CH --feed $FEED
+      --feed can't be "wether": it takes one of news, weather
+      try: ticker.py --channel $CH --feed weather
+
+As in bash, a bare variable is split at its spaces and vanishes if it's empty, one in double quotes stays one word, and one in single quotes isn't filled in.
+
+**A value is known** if it's plain text, and the block leaves no doubt that it still holds. Otherwise the variable leaves its example unverified. So a value isn't known:
+
+- above its setting, in another block or outside a fence, or in another form such as `${CH:-4}`.
+- if it's made from a `$VARIABLE`, a `$(command)`, a `<placeholder>` or `~`, or has a glob and is used bare.
+- after anything else that may change it, until it's set again. That includes `read CH`, `unset CH`, and a setting that shares its line, as in `cd tv && CH=9`.
+- after `source`, `eval`, `exit`, the definition or a call of one of the block's functions, or a command that opens another shell, such as `ssh playout` or `sudo -i`, until it's set again.
+- after the end of the branch, loop, `( )` or `{ }` that set it, or earlier in a loop that changes it.
+- in a here-document, or in a quote that spans lines. In the line that's quoted after `ssh` or `sh -c`, it's only known if the first shell fills in the whole line, and the second would read the value the same way.
+- on a line with a prompt, if its setting may be output, since that has no prompt and comes under a command that has one.
+- anywhere after a change to `IFS`.
+
+A line that begins with `#` may be a comment or root's prompt, so it only sets a value for other such lines. It's trusted that a block is typed into one shell from top to bottom, and that nothing from outside it, such as an alias, a function or a changed `IFS`, affects its variables.
+
 ## Shared files
 Constants, helpers, parsers and the parsing itself are followed into the given files that a script imports. An import is looked for in the script's folder, and then in each `--lib` in order:
 
@@ -43,18 +73,21 @@ Constants, helpers, parsers and the parsing itself are followed into the given f
 
 A file that's only given through `--lib` isn't a script. Files that weren't given are never read, so name a script's whole folder if you can. If you name the script alone, the checker can't see that a file beside it wins over one in a `--lib`.
 
+A script whose own relative import surely runs only works under `python -m`, so an example that runs it by file name is unverified.
+
 If `sys.path` may have been changed by then, or the script lies in a package, the match is followed only if no other given file answers to the same name. **That match is trusted.** The checker doesn't work out what `sys.path` holds. So the verdicts can be wrong if Python really finds a module that you didn't give, such as another copy on the playout machine, an installed package or one of Python's own. It's also trusted that Python searches the `--lib` folders in your order, and that a module which you didn't give changes neither `sys.path` nor a shared file.
 
 ## How it works
-src/syntax.py parses each script with Python's ast module, in a sandbox with no access to your files or the network. src/reader.stet follows the tree to `parse_args` to reconstruct the parser, and reads on in case there's a second. It goes into the file that src/sources.stet finds for each import, afresh for every script. src/imports.stet looks into the given files that aren't followed, in case they parse too or change one that is. src/runbook.stet finds the examples, and src/verdicts.stet judges them.
+src/syntax.py parses each script with Python's ast module, in a sandbox with no access to your files or the network. src/reader.stet follows the tree to `parse_args` to reconstruct the parser, and reads on in case there's a second. It goes into the file that src/sources.stet finds for each import, afresh for every script. src/imports.stet looks into the given files that aren't followed, in case they parse too or change one that is. src/runbook.stet finds the examples, src/assignments.stet works out the values that each block sets, and src/verdicts.stet judges the examples.
 
 ## What's proved
-The proofs start from the parser as it was reconstructed, and from a command as it was split into words. Both of those jobs are only tested, and the first includes following imports.
+The proofs start from the parser as it was reconstructed, and from a command as it was split into words, with its known values filled in. Both of those jobs are only tested, and the first includes following imports.
 
 - **Abbreviations.** In a command that's called current, no word before `--` could mean two options of the script, or of a subcommand that it follows. Each word there that looks like an option is a real name, or matches exactly one. That last part leaves out negative numbers, words with a space, and a parser that has a `REMAINDER` argument. A word that has just one match is always recognized. Which word is taken for the subcommand, and that a good command as a whole is called current, are only tested.
 - **Dynamic scripts.** Once a script is marked unverified, it's in the report's list, and a command that's matched to it is never called current or stale. A command is only matched to a script with the file name that it runs, and always is if one was given. Noticing that a script is dynamic, and which word of a command names the script, are only tested.
 - **Required options.** The list has every required option of a script that was understood, in any subcommand, that has no help text and no mention in a section about that script. It has nothing else. Finding the sections, and what their prose mentions, is only tested.
 - **Verdicts.** On a line that's taken for code, each command that's seen to run a script becomes an example, unless a backslash seems to be missing, and then the whole line does. Every example that's found gets its own verdict, or is unverified. Deciding which lines are code, joining wrapped lines, and finding commands in prose or quoted after `ssh` or `-c` are only tested.
+- **Variables.** Filling in values never changes a script's name, or the words of a command that has no `$`. That such a command keeps its verdict and suggestions, which values are known, how they're filled in, and that none carries to another block are only tested.
 - **The outcome.** It's all-clear just when examples were found, all of them are current, no script is unverified, and no required option is listed. It calls for mending just when an example is stale or an option is listed. Printing the report and returning the exit code are only tested.
 - **Nothing is run.** The program starts no other program. That the Python part runs none of a script or a shared file is tested, and its sandbox is enforced at run time.
 
@@ -66,6 +99,7 @@ That a current command is one that its script accepts isn't proved. These script
 | Script | What it checks |
 |-|-|
 | against_argparse.py | Verdicts and suggestions for 40,000 commands, on 500 scripts with helpers, constants, `parents=`, aliases and options with two names |
+| against_bash.py | That no verdict or first suggestion is wrong for 2,000 blocks with variables, as bash runs them, and that nothing is unverified in the half with only plain settings |
 | odd_definitions.py | That no verdict is wrong for 3,000 awkward mixes of `default=`, `const=`, `nargs=`, `metavar=` and groups |
 | dynamic_scripts.py | That 3,000 scripts with a hidden dynamic change, or a second `parse_args`, are all unverified |
 | imported_parsers.py | That 486 scripts are unverified just when a module that they import refuses or changes their command line |
