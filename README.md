@@ -81,20 +81,28 @@ If `sys.path` may have been changed by then, or the script lies in a package, th
 src/syntax.py parses each script with Python's ast module, in a sandbox with no access to your files or the network. src/reader.stet follows the tree to `parse_args` to reconstruct the parser, and reads on in case there's a second. It goes into the file that src/sources.stet finds for each import, afresh for every script. src/imports.stet looks into the given files that aren't followed, in case they parse too or change one that is. src/runbook.stet finds the examples, src/assignments.stet works out the values that each block sets, and src/verdicts.stet judges the examples.
 
 ## What's proved
-The proofs start from the parser as it was reconstructed, and from a command as it was split into words, with its known values filled in. Both of those jobs are only tested, and the first includes following imports.
+The proofs rest on four jobs that are only tested:
 
-- **Abbreviations.** In a command that's called current, no word before `--` could mean two options of the script, or of a subcommand that it follows. Each word there that looks like an option is a real name, or matches exactly one. That last part leaves out negative numbers, words with a space, and a parser that has a `REMAINDER` argument. A word that has just one match is always recognized. Which word is taken for the subcommand, and that a good command as a whole is called current, are only tested.
-- **Dynamic scripts.** Once a script is marked unverified, it's in the report's list, and a command that's matched to it is never called current or stale. A command is only matched to a script with the file name that it runs, and always is if one was given. Noticing that a script is dynamic, and which word of a command names the script, are only tested.
-- **Required options.** The list has every required option of a script that was understood, in any subcommand, that has no help text and no mention in a section about that script. It has nothing else. Finding the sections, and what their prose mentions, is only tested.
-- **Verdicts.** On a line that's taken for code, each command that's seen to run a script becomes an example, unless a backslash seems to be missing, and then the whole line does. Every example that's found gets its own verdict, or is unverified. Deciding which lines are code, joining wrapped lines, and finding commands in prose or quoted after `ssh` or `-c` are only tested.
-- **Variables.** Filling in values never changes a script's name, or the words of a command that has no `$`. That such a command keeps its verdict and suggestions, which values are known, how they're filled in, and that none carries to another block are only tested.
+- reconstructing a script's parser, which includes following imports and noticing that it's dynamic.
+- finding the commands in a runbook. One that's missed doesn't hold back the all-clear.
+- splitting a command into words, and filling in its variables.
+- working out which file a command runs, as for `python -m` or when several scripts share a name.
+
+Given those, these rules are proved:
+
+- **Abbreviations.** A command that's called current has no ambiguous option before `--`, for the script or for its subcommand. Each option there is a real name, or abbreviates exactly one, unless the parser has a `REMAINDER` argument. A negative number or a word with a space may pass as a value. Which word is the subcommand, and that a good command is called current, are only tested.
+- **Dynamic scripts.** A script that's marked unverified is listed in the report, and its examples are never called current or stale.
+- **File names.** A command is only judged by a script with the file name that was worked out for it. If such a script was given, it's found.
+- **Required options.** The list has every required option of a script that was understood, in any subcommand, that has no help text and no mention in a section about that script. It has nothing else. Scripts that share a file name share their sections, and a section that comes before any script is named counts for all. Finding the sections, and what they mention, is only tested.
+- **Verdicts.** Each command on a line of code that's recognized as running a script becomes an example. If a backslash seems to be missing, the whole line does. Every example is judged, or is unverified. Commands in prose, or quoted after `ssh` or `-c`, are only covered once they've been found.
+- **Variables.** Filling in values never changes a script's name, or the words of a command that has no `$`. All else about variables is only tested, including that no value carries to another block.
 - **The outcome.** It's all-clear just when examples were found, all of them are current, no script is unverified, and no required option is listed. It calls for mending just when an example is stale or an option is listed. Printing the report and returning the exit code are only tested.
 - **Nothing is run.** The program starts no other program. That the Python part runs none of a script or a shared file is tested, and its sandbox is enforced at run time.
 
-Every suggestion is checked on every run, by the same function as the examples. It's proved that none is offered without passing, even after it's been made safe for the terminal. That any is offered at all is only tested.
+Every suggestion is checked on every run, by the same function as the examples, and it's proved that none is offered without passing. That any is offered at all is only tested. Passing doesn't mean that it does what the example meant, so read a suggestion before you run it.
 
 ## What's only tested
-That a current command is one that its script accepts isn't proved. These scripts in test/ compare the built program with Python 3.11's argparse, and skip themselves on other versions. The random ones take a seed as their argument.
+It isn't proved that a script really accepts a current command, or really refuses a stale one. REVIEWS.md lists the wrong answers that have been seen. These scripts in test/ compare the built program with Python 3.11's argparse, and skip themselves on other versions. The random ones take a seed as their argument.
 
 | Script | What it checks |
 |-|-|
