@@ -83,3 +83,120 @@ These mislead in other ways:
 - A suggestion can do something riskier than the example did. `purge-check` becomes `purge`, `stop-test` becomes `stop`, `stat` becomes `start`, `restart` becomes `restart-all`, and `--feed news-off` becomes `--feed news`.
 - `python scripts\ticker.py --channel 4` is stale: "scriptsticker.py isn't among the scripts". Are any runbooks for Windows?
 - A script that shows a menu and exits when `len(sys.argv) == 1` has its bare example called stale, for lack of a required option.
+
+## 2027-01-08, second review, at 32337e8
+I read the code, and looked where the first review didn't, in about 300 runs of the built program: symbolic links, one project inside another, text that resembles a command, explanations, and names with opposite meanings. I compared about 50 awkward scripts with real runs of Python 3.11. As large folders of scripts, I gave it Python's own library and 11 installed packages. Nothing panicked.
+
+### Bugs, worst first
+The numbers go on from the first review's, and ticker.py is the same. Each runbook is one fenced block, and the scripts are in the folder s, unless it says otherwise.
+
+**8. A suggestion does the opposite of its example.** captions.py has the subcommands `start-captions` and `stop`.
+
+    captions.py stop-captions
+
+- Right: `stop`, or no suggestion. NOTES.md says that a name isn't changed to a plain opposite.
+- Got: `try: captions.py start-captions`, and nothing else.
+- Likewise `--stop-recording` becomes `--start-recording`, `--hide-lower-third` becomes `--show-lower-third`, `--disable-emergency-alerts` becomes `--enable-emergency-alert`, and `download_captions.py` becomes `upload_captions.py`.
+
+**9. A stale command in backticks goes unnoticed if its spaces are non-breaking,** as text from a web page can be. The runbook has one current example, and this line outside a fence, with U+00A0 for both spaces in the backticks:
+
+    Run `ticker.py --channel 9`.
+
+- Right: stale or unverified (NOTES.md, rule 8). In a fence or on its own line, it's unverified.
+- Got: "1 example: 1 current", exit code 0.
+
+**10. A package that's a link beside the script loses to a `--lib`.** s/go.py has `from common import CH`, and takes its choices for `--channel` from that. s/common is a link to the folder s/common_v2, whose `__init__.py` has `CH=[2,4]`. old/common/\_\_init\_\_.py has `CH=[2,9]`. Run `tmp/main book.md s --lib old`.
+
+    go.py --channel 9
+
+- Right: stale or unverified (rule 10). The script's folder comes first, and every file was given. A real run with `PYTHONPATH=old` refuses it.
+- Got: current, exit code 0, with no warning. And `--channel 4`, which really works, is stale. With a plain folder in place of the link, `--channel 9` is stale.
+
+**11. A command is judged by another script, though its exact path was given.** s/west/go.py is a link to ../east/go.py, which takes channel 2 or 4. An old copy, s/old/west/go.py, takes 2 or 9.
+
+    s/west/go.py --channel 9
+
+- Right: stale, as in a real run. Folders break ties, and this path matches in full.
+- Got: current, exit code 0. And `s/west/go.py --channel 4` is stale: "it takes one of 2, 9".
+- An old copy can win with no link, too. With scripts/go.py (2 or 4) and scripts/backup/scripts/go.py (2 or 9), `scripts/go.py --channel 9` is unverified if the folder is given as `scripts`. It's current, with exit code 0, if the same folder is given as `.` from inside.
+
+**12. Comments inside a command hide its later options.**
+
+    ticker.py --channel 4 \
+      # pick the feed that the
+      # producer asked for
+      --dry-run
+
+- Right: unverified (rule 7), as it is with just one comment line. bash runs ticker.py without `--dry-run`, and then says "--dry-run: command not found".
+- Got: current, exit code 0, even if the last line is the stale `--feed wether`. With no backslash, one comment line is enough.
+
+**13. A table that lists the scripts is judged as commands.** This is the whole runbook, with no fence:
+
+    | Script | Purpose |
+    |-|-|
+    | ticker.py | Runs the crawl |
+
+- Right: no example. The cell only names a file, and isn't in backticks or on a line of its own.
+- Got: stale, "--channel is required", exit code 1. If the script requires nothing, it's "1 example: 1 current", so a runbook with no examples gets the all-clear.
+- The row `| go.py | --keyer | the layer |` is stale too, and go.py's required `--keyer` is listed as unexplained.
+
+**14. A command that crashes argparse is current.** go.py has `add_argument("--feed", action="append", default="news")`, or `default=("news",)`.
+
+    go.py --feed weather
+
+- Right: unverified. NOTES.md says so of a `default=` that makes argparse refuse a good-looking command, and of a definition that it trips over. A real run raises AttributeError inside `parse_args`.
+- Got: current, exit code 0. The same goes for `go.py --help` with `help="volume in % of max"`, which raises TypeError.
+
+**15. Using an option in a command explains it.** go.py requires `--keyer`, with no help text. After a fenced `go.py --keyer 1` comes this indented block, with no fence:
+
+    GO=go.py
+    $GO --keyer 1
+
+- Right: `--keyer` is listed, as it is without these lines. NOTES.md says that an option doesn't count on a line that looks like a command, or straight after a path.
+- Got: nothing listed, exit code 0. The same goes for `~/bin/other --keyer 1`, though not for `/opt/other --keyer 1`.
+
+**16. A quoted line that ends in a script's path hides the commands before it.** captions.py requires nothing, and has the subcommands `status` and `restart`.
+
+    watch './ticker.py --channel 9; ./captions.py'
+
+- Right: stale or unverified. It's unverified if `status` follows `./captions.py` in the quotes.
+- Got: "1 example: 1 current", exit code 0. The same goes for `ssh host 'cd /opt/tv && ./ticker.py --channel 9 && ./captions.py' restart`.
+
+**17. A value that a `try` sets and then restores is taken for a constant.** go.py has this, and then `add_argument("--file", required=offline)`:
+
+    offline = False
+    try:
+        offline = True
+        open("feed.conf")
+        offline = False
+    except OSError:
+        pass
+
+- Right: the example `go.py` is unverified (rule 5). With no feed.conf, a real run refuses it for lack of `--file`.
+- Got: current, exit code 0.
+
+**18. A large package among the scripts takes minutes.** I gave the folder of moto 5.2.1, which has 1,450 files, beside s, for a runbook of one example.
+
+- Right: seconds. Python's ast module parses all those files in 2 seconds.
+- Got: 142 seconds. A folder of 9,869 installed files hadn't finished after 400. As a `--lib`, either takes a second at most.
+
+**19. A here-document's marker is taken for an argument.** The command is `ticker.py --channel 4 <<- EOF`, with its text and `EOF` under it.
+
+- Right: current, as in a real run, and as for `<<-EOF`.
+- Got: stale: `"EOF" isn't expected here`.
+
+### For the owner to decide
+I saw each of these. They look deliberate or arguable, but could hurt a user.
+
+These get the all-clear:
+- `west/go.py --channel 9` after west/go.py has been removed, if east/go.py accepts it. The folder west was given too.
+- `./captions reboot` or `ticker --channel 9` beside a current example, where the given files are captions.py and ticker.py. A script that's installed without its extension isn't checked.
+- `captions.py`, with the stale `reboot --force` indented under it and no backslash.
+- A required option whose only mention is a pasted, indented `usage:` or `error:` line.
+
+These mislead in other ways:
+- Output, comments and listings in a fence are called stale: `ticker.py started on channel 4` under a `$` command, `# ticker.py needs the channel that is on air right now`, the names that `ls -1` prints, and `https://example.org/tv/ticker.py`.
+- An explained option is listed if it's written as `‘--keyer’`, `_--keyer_` or `--keyer—the layer`, or if a wrapped line of its sentence reads "option --keyer selects which layer goes out". It's also listed if its own subsection names only an unrelated settings.py, or if `<!--` stands in backticks above it.
+- A suggestion can change the target: `studio-a` becomes `studio-b`, `east-feed` becomes `west-feed`, and `news-am` becomes `news-pm`.
+- If a subfolder is a link that leads out of the given folder, its scripts' examples are stale: "isn't among the scripts". A linked file's are unverified. The warning on stderr tells the user to edit package.stet.
+- One link that points to itself, even with no .py name, stops the whole check with exit code 2.
