@@ -782,3 +782,92 @@ test "an unknown variable or another form is still unverified" with scenarios {
     """
   expect_report(text, 3, stdout, channel_ticker)
 }
+
+test "stop isn't corrected to start" with scenarios {
+  files: List<(Str, Str)> = [
+    (
+      "book.md",
+      """
+        ```
+        captions.py stop-captions
+        captions.py strat-captions
+        ```
+        """,
+    ),
+    (
+      "s/captions.py",
+      """
+        import argparse
+        p = argparse.ArgumentParser()
+        s = p.add_subparsers(dest="action")
+        s.add_parser("start-captions")
+        s.add_parser("stop")
+        p.parse_args()
+        """,
+    ),
+  ]
+
+  expect_run(files, "book.md s", 1, """
+    Stale examples
+      book.md:2: captions.py stop-captions
+        there's no subcommand stop-captions (choose from start-captions, stop)
+        try: captions.py stop
+      book.md:3: captions.py strat-captions
+        there's no subcommand strat-captions (choose from start-captions, stop)
+        try: captions.py start-captions
+
+    2 examples: 0 current, 2 stale, 0 unverified.
+
+    """)
+}
+
+test "an option or a script isn't corrected to its opposite" with scenarios {
+  files: List<(Str, Str)> = [
+    (
+      "book.md",
+      """
+        ```
+        go.py --hide-lower-third
+        go.py --disable-emergency-alerts
+        go.py --enable-emergency-alerts
+        download_captions.py
+        ```
+        """,
+    ),
+    (
+      "s/go.py",
+      """
+        import argparse
+        p = argparse.ArgumentParser()
+        p.add_argument("--show-lower-third", action="store_true")
+        p.add_argument("--enable-emergency-alert", action="store_true")
+        p.parse_args()
+        """,
+    ),
+    (
+      "s/upload_captions.py",
+      """
+        import argparse
+        p = argparse.ArgumentParser()
+        p.add_argument("--file")
+        p.parse_args()
+        """,
+    ),
+  ]
+
+  expect_run(files, "book.md s", 1, """
+    Stale examples
+      book.md:2: go.py --hide-lower-third
+        go.py has no option --hide-lower-third
+      book.md:3: go.py --disable-emergency-alerts
+        go.py has no option --disable-emergency-alerts
+      book.md:4: go.py --enable-emergency-alerts
+        go.py has no option --enable-emergency-alerts
+        try: go.py --enable-emergency-alert
+      book.md:5: download_captions.py
+        download_captions.py isn't among the scripts
+
+    4 examples: 0 current, 4 stale, 0 unverified.
+
+    """)
+}
