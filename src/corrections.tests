@@ -88,3 +88,56 @@ test "a suggestion keeps the variables, but writes out one that it corrects" {
   expect suggest(newsroom.scripts(), "captions.py {stale}", variables)
     == ["captions.py {corrected}"]
 }
+
+// What's offered for a script, a subcommand, an option and a value, where only `real` exists.
+fn suggested_in_each_place(typed: Str, real: Str) -> List<List<Text>> {
+  parser = Parser {
+    options: [
+      Argument { names: ["--{real}"], arity: :exactly(0) },
+      Argument { names: ["-m"], accepts: :text_in([real]) },
+    ],
+    subcommands: [interface.Subcommand { names: [real], parser: Parser {} }],
+    allows_abbreviations: false,
+  }
+
+  scripts = Catalog([catalog.Script { path: "{real}.py", reading: :understood(parser) }])
+  ["{typed}.py", "{real}.py {typed}", "{real}.py --{typed}", "{real}.py -m {typed}"].map(
+    stale => suggest(scripts, stale)
+  )
+}
+
+const opposites = """
+  start/stop show/hide enable/disable on/off upload/download open/close add/remove pause/resume
+  logo/no-logo logo/nologo live/non-live mute/unmute connect/disconnect activate/deactivate
+  active/inactive with/without include/exclude increase/decrease in/out login/logout encode/decode
+  min/max
+  """
+
+// Ways in which two names may differ besides the word in place of @.
+table Difference | typed: Str    | real: Str {
+  nothing        | "@-alerts"    | "@-alerts"
+  plural         | "@-alerts"    | "@-alert"
+  typo_before    | "sond-@"      | "sound-@"
+  extra_word     | "@-tv-alerts" | "@-alerts"
+  order          | "@-tv"        | "tv-@"
+  same_word      | "@-if-on"     | "@-is-on"
+}
+
+// It's so long that any of these differences would pass for a typo.
+const long_name = "east-studio-emergency-weather-graphics-for-the-late-bulletin"
+
+test "no suggestion swaps a word for its opposite, whatever else differs" {
+  (first, some(second)) = each(opposites.words().list()).cut('/') else panic("it isn't a pair")
+  (word, opposite) = each((first, second), (second, first))
+  for difference in Difference.all {
+    written = "{difference.typed.replace("@", word)}-{long_name}"
+    for typed in [written.upper_ascii(), written.replace("-", "_"), written.replace("-", ".")] {
+      for (real_word, count) in [(word, 1), (opposite, 0)] {
+        real = "{difference.real.replace("@", real_word)}-{long_name}"
+        for suggestions in suggested_in_each_place(typed, real) {
+          expect (typed, real, suggestions.size) == (typed, real, count)
+        }
+      }
+    }
+  }
+}
