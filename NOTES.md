@@ -18,6 +18,7 @@
 11. What one script does to a shared parser or list never changes the verdicts of a script that doesn't import it, in whatever order they're given.
 12. A variable's value never carries from one block to another.
 13. What a block sets never changes the verdict or the suggestions of an example with no variable.
+14. A suggestion never swaps a word for an opposite that README.md lists.
 
 ## Other rules
 ### Scripts
@@ -72,7 +73,8 @@
 - There are at most three, from at most 100 guesses. An unverified guess isn't offered, nor is one with a control character other than a tab.
 - None drops a word or makes up a missing value, which becomes a `<placeholder>`.
 - A corrected name or value is written out whole, so `studo-$ROOM` becomes `studio-b`. A variable that holds several words is written out if the mistake lies among them.
-- A misspelled name isn't changed to one with other digits, or to a plain opposite such as `--no-captions` for `--captions`.
+- A misspelled name isn't changed to one with other digits.
+- Opposites also count inside a word or with another ending, as in `autostop` and `excluded`. Spelling out an abbreviation swaps nothing, so `--with` may get both `--with-logo` and `--without-logo`.
 
 ### Explanations
 - A `help=` text or a mention in prose explains an option, and using it in an example doesn't. An unknown program's option in a sentence may pass for a mention.

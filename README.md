@@ -36,6 +36,15 @@ An option is explained by its `help=` text, or by a mention in the runbook's pro
 
 A removed script is only noticed by its .py name. `./old` and `python -m old` are ignored if no such script was given, since they may be other programs.
 
+## Suggestions
+No suggested subcommand, option, value or script swaps a word for its opposite, whatever else differs. Words are parted by `-`, `_` and `.`, and capitals make no difference. The opposites are:
+
+- start/stop, show/hide, enable/disable, on/off, upload/download, open/close, add/remove, pause/resume and min/max.
+- in/out, in/ex, in/de, en/de and en/dis, as in `include` and `exclude`.
+- a word with and without no, no-, non-, un, dis, de, in or out, as in `mute` and `unmute`.
+
+**Read a suggestion before you run it.** It can still be riskier than the example, as `purge` is for `purge-check`, or change the target, as `studio-b` does for `studio-a`. And it can be an opposite that isn't listed, or the opposite of a word that's misspelled.
+
 ## Variables
 In a fenced block, a line that's just `NAME=value` or `export NAME=value` sets a variable. It may have a prompt, quotes and a comment. Further down that block, `$NAME` and `${NAME}` in a script's arguments stand for the latest value:
 

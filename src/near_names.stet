@@ -1,4 +1,5 @@
 // Which real names someone may have meant.
+part near_names_opposites
 
 // Returns those that tie for closest, or nothing if none is close.
 pub fn closest(typed: Str, known: [Text]) -> List<Text> {
@@ -15,14 +16,25 @@ fn gap(typed: Str, name: Str) -> Int? {
   if typed == name { return 0 }
 
   // On air, mute for unmute or studio 5 for studio 4 is worse than no suggestion at all.
-  if are_opposites(typed, name) or digits_of(typed) != digits_of(name) { return none }
+  if digits_of(typed) != digits_of(name) { return none }
+  size = try spelling_gap(typed, name)
+  if are_opposites(typed, name) { none } else { size }
+}
 
-  // About one slip in four letters is a typo. Failing that, a name may have grown or shrunk.
+// About one slip in four letters is a typo. Failing that, a name may have grown or shrunk.
+fn spelling_gap(typed: Str, name: Str) -> Int? {
   shorter = min(typed.size, name.size)
-  slips = edit_distance(typed.char_list(), name.char_list())
+  slips = slips_between(typed, name)
   if slips <= (shorter + 1) / 4 { return slips }
-  is_resized = shorter >= 3 and (name.starts_with(typed) or typed.starts_with(name))
-  if is_resized { typed.size } else { none }
+  if shorter >= 3 and is_resized(typed, name) { typed.size } else { none }
+}
+
+fn is_resized(first: Str, second: Str) -> Bool {
+  first.starts_with(second) or second.starts_with(first)
+}
+
+fn slips_between(first: Str, second: Str) -> Int {
+  edit_distance(first.char_list(), second.char_list())
 }
 
 // A slip adds, drops or changes a letter, or swaps two neighbors.
@@ -42,42 +54,6 @@ fn edit_distance(first: [Char], second: [Char]) -> Int {
   }
 
   slips[first.size][second.size]
-}
-
-// Swapping one of these for its partner reverses a name's meaning.
-const opposite_parts: List<(Text, Text)> = [
-  ("no-", ""),
-  ("no", ""),
-  ("non-", ""),
-  ("un", ""),
-  ("dis", ""),
-  ("de", ""),
-  ("in", ""),
-  ("out", ""),
-  ("in", "ex"),
-  ("in", "de"),
-  ("in", "out"),
-  ("en", "de"),
-  ("en", "dis"),
-  ("min", "max"),
-  ("on", "off"),
-]
-
-fn are_opposites(first: Str, second: Str) -> Bool {
-  opposite_parts.any(
-    ((one, other)) => differ_by(first, second, one, other) or differ_by(first, second, other, one)
-  )
-}
-
-// Whether `second` is `first` with one of its `removed` parts changed to `added`.
-fn differ_by(first: [u8], second: [u8], removed: [u8], added: [u8]) -> Bool {
-  for at in 0..=min(first.size, second.size) {
-    if first[..at] != second[..at] { break }
-    rest = first[at..].strip_prefix(removed) else continue
-    if second[at..].strip_prefix(added) == rest { return true }
-  }
-
-  false
 }
 
 fn digits_of(name: Str) -> List<u8> { name.bytes.filter(byte => byte.is_digit()) }
