@@ -871,3 +871,44 @@ test "an option or a script isn't corrected to its opposite" with scenarios {
 
     """)
 }
+
+test "an option isn't moved to where it would swallow the subcommand" with scenarios {
+  files: List<(Str, Str)> = [
+    (
+      "book.md",
+      """
+        ```
+        captions.py restart --channels 2 4
+        captions.py restart --log
+        captions.py restart --host east
+        ```
+        """,
+    ),
+    (
+      "s/captions.py",
+      """
+        import argparse
+        p = argparse.ArgumentParser()
+        p.add_argument("--channels", nargs="+")
+        p.add_argument("--log", nargs="?")
+        p.add_argument("--host")
+        p.add_subparsers(dest="action").add_parser("restart")
+        p.parse_args()
+        """,
+    ),
+  ]
+
+  expect_run(files, "book.md s", 1, """
+    Stale examples
+      book.md:2: captions.py restart --channels 2 4
+        restart has no option --channels
+      book.md:3: captions.py restart --log
+        restart has no option --log
+      book.md:4: captions.py restart --host east
+        restart has no option --host
+        try: captions.py --host east restart
+
+    3 examples: 0 current, 3 stale, 0 unverified.
+
+    """)
+}
