@@ -19,6 +19,7 @@
 12. A variable's value never carries from one block to another.
 13. What a block sets never changes the verdict or the suggestions of an example with no variable.
 14. A suggestion never swaps a word for an opposite that README.md lists.
+15. A suggestion never turns the subcommand into an option's value.
 
 ## Other rules
 ### Scripts
@@ -75,6 +76,8 @@
 - A corrected name or value is written out whole, so `studo-$ROOM` becomes `studio-b`. A variable that holds several words is written out if the mistake lies among them.
 - A misspelled name isn't changed to one with other digits.
 - Opposites also count inside a word or with another ending, as in `autostop` and `excluded`. Spelling out an abbreviation swaps nothing, so `--with` may get both `--with-logo` and `--without-logo`.
+- After a misspelled option, a subcommand's name is taken for the subcommand unless another follows. So `--hots restart` gets nothing, and `--hots status restart` is corrected.
+- An option isn't moved if it has more values than it needs.
 
 ### Explanations
 - A `help=` text or a mention in prose explains an option, and using it in an example doesn't. An unknown program's option in a sentence may pass for a mention.

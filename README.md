@@ -43,6 +43,8 @@ No suggested subcommand, option, value or script swaps a word for its opposite, 
 - in/out, in/ex, in/de, en/de and en/dis, as in `include` and `exclude`.
 - a word with and without no, no-, non-, un, dis, de, in or out, as in `mute` and `unmute`.
 
+Words only move if the subcommand stays the subcommand, and each option keeps its own values. So `restart --host east` may become `--host east restart`, but `restart --log` gets nothing if `--log` can take a value. Nor is an option respelled or added where it would swallow the subcommand.
+
 **Read a suggestion before you run it.** It can still be riskier than the example, as `purge` is for `purge-check`, or change the target, as `studio-b` does for `studio-a`. And it can be an opposite that isn't listed, or the opposite of a word that's misspelled.
 
 ## Variables
@@ -117,6 +119,7 @@ It isn't proved that a script really accepts a current command, or really refuse
 |-|-|
 | against_argparse.py | Verdicts and suggestions for 40,000 commands, on 500 scripts with helpers, constants, `parents=`, aliases and options with two names |
 | against_bash.py | That no verdict or first suggestion is wrong for 2,000 blocks with variables, as bash runs them, and that nothing is unverified in the half with only plain settings |
+| suggestion_meanings.py | That suggestions keep their subcommands and each option's values, for about 5,000 commands with misspelled, misplaced or missing options |
 | odd_definitions.py | That no verdict is wrong for 3,000 awkward mixes of `default=`, `const=`, `nargs=`, `metavar=` and groups |
 | dynamic_scripts.py | That 3,000 scripts with a hidden dynamic change, or a second `parse_args`, are all unverified |
 | imported_parsers.py | That 486 scripts are unverified just when a module that they import refuses or changes their command line |

@@ -4,6 +4,7 @@ import shlex
 import ./catalog { Catalog }
 import ./interface { Argument, Parser }
 import ./near_names
+import ./outlines { Outline }
 import ./problems { Problem }
 import ./shell { Variables, Word }
 import ./verdicts
@@ -23,12 +24,42 @@ pub fn suggest(scripts: Catalog, stale: Str, variables: Variables = Variables())
     if not tried.add(guess) { continue }
     match verdicts.judge(scripts, guess, variables) {
       :current => suggestions.push(guess)
-      :stale(problem) => waiting.append(guesses(scripts, guess, variables, problem).reversed())
+      :stale(problem) => waiting.append(safe_guesses(scripts, guess, variables, problem).reversed())
       :unverified(_) => {}
     }
   }
 
   suggestions
+}
+
+// Leaves out those in which an option swallows a subcommand, as in `--log restart`.
+fn safe_guesses(scripts: Catalog, text: Str, variables: Variables, problem: Problem) -> List<Text> {
+  found = guesses(scripts, text, variables, problem)
+  run = run_of(scripts, text, variables) else return found
+  if run.root.subcommands.is_empty() { return found }
+  meant = run.outline().subcommands
+  found.filter(guess => {
+    outline = (run_of(scripts, guess, variables) else return false).outline()
+    if problem is :missing_argument(_, _) { return outline.subcommands == meant }
+
+    // Nothing is lost if what looked like a subcommand was a value, as in `--hots status restart`.
+    outline.subcommands.size >= meant.size or not meant.any(name => outline.has_value(name))
+  })
+}
+
+// A command of a script that's understood. `words` begins with the script's name.
+data Run { root: read Parser, words: List<Word> }
+
+fn run_of(scripts: Catalog, text: Str, variables: Variables) -> Run? {
+  [command] = shell.split(text) else return none
+  invocation = try scripts.invocation(command.words)
+  [index] = scripts.find(invocation.path) else return none
+  :understood(root) = scripts.scripts[index].reading else return none
+  Run { root, words: command.words_from(invocation.at, variables) }
+}
+
+fn Run.outline(self, misplaced: Argument? = none) -> Outline {
+  outlines.of(@root, @words[1..].map(word => word.text), misplaced)
 }
 
 // Ways to mend this one problem, likeliest first.
@@ -165,32 +196,37 @@ fn blank_form(argument: Argument) -> Text {
 // Moves an option, with its values, to just after the script or the subcommand that has it.
 fn relocations(scripts: Catalog, text: Str, variables: Variables, problem: Problem) -> List<Text> {
   :unknown_option(option, _, _) = problem else return []
-  command = shell.split(text)[0]
-  invocation = scripts.invocation(command.words) else panic("a stale command runs a script")
-  words = command.words_from(invocation.at, variables)
-  :understood(root) = scripts.scripts[scripts.find(invocation.path)[0]].reading
-    else panic("only an understood script has unknown options")
+  run = run_of(scripts, text, variables) else panic("only an understood script has unknown options")
+  run.owners().filter_map(((owner, target)) => {
+    argument = try owner.option_named(option.text.cut('=').0)
+    guess = try moved(text, run.words, option, argument, target)
 
-  var parser: read Parser = root, found = moved(text, words, option, root, words[0])
-  for word in words[1..] {
+    // It mustn't leave a value behind, or take up a word that wasn't its own.
+    outline = (try run_of(scripts, guess, variables)).outline(argument)
+    if outline.is_same_as(run.outline(argument)) { some(guess) } else { none }
+  })
+}
+
+// The parsers of the script and its subcommands, each with the offset at which its name ends.
+fn Run.owners(self) -> List<(read Parser, Int)> {
+  var parser: read Parser = @root, found: List<(read Parser, Int)> = [(@root, @words[0].end)]
+  for word in @words[1..] {
     at = parser.subcommands.find_where(each => each.names.has(word.text)) else continue
     parser = parser.subcommands[at].parser
-    found.append(moved(text, words, option, parser, word))
+    found.push((parser, word.end))
   }
 
   found
 }
 
-fn moved(text: Str, words: [Word], option: Word, owner: Parser, owner_word: Word) -> List<Text> {
-  (name, attached) = option.text.cut('=')
-  argument = owner.option_named(name) else return []
+fn moved(text: Str, words: [Word], option: Word, argument: Argument, target: Int) -> Text? {
   at = words.find(option) else panic("the option is one of the words")
-  last = words.get(if attached is none { at + argument.arity.fewest() } else { at }) else return []
-  (start, end, target) = (words[at - 1].end, last.end, owner_word.end)
-  if start < target <= end { return [] }
+  last = try words.get(if option.text.has('=') { at } else { at + argument.arity.fewest() })
+  (start, end) = (words[at - 1].end, last.end)
+  if start < target <= end { return none }
 
   // Words only touch inside a variable, which can't be cut in two.
-  if words.any(word => [start, end, target].has(word.start)) { return [] }
+  if words.any(word => [start, end, target].has(word.start)) { return none }
   rest = "{text[..start]}{text[end..]}"
-  [inserted(rest, if target <= start { target } else { target - (end - start) }, text[start..end])]
+  inserted(rest, if target <= start { target } else { target - (end - start) }, text[start..end])
 }

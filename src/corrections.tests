@@ -141,3 +141,45 @@ test "no suggestion swaps a word for its opposite, whatever else differs" {
     }
   }
 }
+
+const greedy_options = """
+  import argparse
+  parser = argparse.ArgumentParser()
+  parser.add_argument("--channels", nargs="+")
+  parser.add_argument("--chatty", "-v", action="store_true")
+  parser.add_argument("--log", "-l", nargs="?")
+  parser.add_argument("--host")
+  parser.add_argument("--exec", nargs=argparse.REMAINDER)
+  commands = parser.add_subparsers()
+  commands.add_parser("status")
+  restart = commands.add_parser("restart")
+  restart.add_argument("--feeds", nargs="+")
+  restart.add_argument("studio", nargs="?")
+  parser.parse_args()
+  """
+
+fn suggested_with_greedy_options(arguments: Str) -> List<Text> {
+  script = catalog.Script { path: "go.py", reading: newsroom.read_script(greedy_options) }
+  suggest(Catalog([script]), "go.py {arguments}", Map.of_pairs([("X", "restart --log")]))
+    .map(text => "{text.trim_prefix("go.py ")}")
+}
+
+test "no kind of correction turns the subcommand into a value" {
+  stale = each("--chanels 2 4 restart", "--hots restart", "–log restart", "restart --exec ls", "$X")
+  expect suggested_with_greedy_options(stale) == []
+}
+
+test "a correction that keeps the subcommand and the values is still offered" {
+  (stale, corrected) = each(
+    ("--cha restart", "--chatty restart"),
+    ("restart --log=a", "--log=a restart"),
+    ("-v restart --channels 2", "--channels 2 -v restart"),
+    ("--feeds news restart", "restart --feeds news"),
+    ("restart --host status", "--host status restart"),
+    ("--hots status restart", "--host status restart"),
+    ("-vl restart --hots a", "-vl restart --host a"),
+    ("--host “please restart it now”", `--host "please restart it now"`),
+  )
+
+  expect suggested_with_greedy_options(stale) == [corrected]
+}

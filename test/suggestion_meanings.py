@@ -3,7 +3,7 @@
 
 An argument sets the seed.
 """
-import shlex
+import re
 
 from judges import check, skip_unless_python_3_11
 from script_maker import chance, rng
@@ -14,6 +14,10 @@ SCRIPTS, EXAMPLES_EACH = 300, 20
 LEVELS = [["--channels", "--logfile"], ["--studio", "--verbose"], ["--weather", "--quality"]]
 SUBCOMMANDS = ["ticker", "restart"]
 COUNTS = {0: [0], 1: [1], 2: [2], "?": [0, 1], "*": [0, 1, 2], "+": [1, 2]}
+VALUES = {name: [f"{at}0", f"{at}1"] for at, name in enumerate(sum(LEVELS, []))}
+
+# Any option can swallow any word but one with a long dash, which would then be no mistake.
+CHOICES = [*sum(VALUES.values(), []), *SUBCOMMANDS, "99"]
 
 
 def source(arities, required):
@@ -22,9 +26,9 @@ def source(arities, required):
         if level:
             lines.append(f"p = p.add_subparsers(dest='level{level}').add_parser({SUBCOMMANDS[level - 1]!r})")
         for name in options:
-            kind = f"nargs={arities[name]!r}" if arities[name] else "action='store_true'"
+            kind = f"nargs={arities[name]!r}, choices={CHOICES}" if arities[name] else "action='store_true'"
             lines.append(f"p.add_argument({name!r}, {kind}, required={name == required})")
-    return "\n".join([*lines, "p.add_argument('files', nargs='*')", ""])
+    return "\n".join([*lines, "p.add_argument('slots', nargs='*', type=int)", ""])
 
 
 def spoiled(name):
@@ -37,13 +41,13 @@ def example(arities, required):
     for level, options in enumerate(LEVELS):
         for name in rng.sample(options, 2):
             if name == required:
-                meant[name] = [f"<{name[2:]}>"] * COUNTS[arities[name]][0]
+                meant[name] = VALUES[name][:1] * COUNTS[arities[name]][0]
             elif chance(0.4):
-                meant[name] = [f"{name[2:]}{n}" for n in range(rng.choice(COUNTS[arities[name]]))]
+                meant[name] = VALUES[name][: rng.choice(COUNTS[arities[name]])]
                 place, typed = (words[level], spoiled(name)) if chance(0.5) else (rng.choice(words), name)
                 place += [typed, *meant[name]]
-    files = ["a.srt"] if chance(0.3) else []
-    return meant, [*words[0], SUBCOMMANDS[0], *words[1], SUBCOMMANDS[1], *files, *words[2]]
+    slots = ["99"] if chance(0.3) else []
+    return meant, [*words[0], SUBCOMMANDS[0], *words[1], SUBCOMMANDS[1], *slots, *words[2]]
 
 
 def is_swallowed_as_written(words, arities):
@@ -60,7 +64,7 @@ def main():
     skip_unless_python_3_11()
     sources, examples = {}, []
     for number in range(SCRIPTS):
-        arities = {name: rng.choice([0, 1, *COUNTS]) for options in LEVELS for name in options}
+        arities = {name: rng.choice([0, 1, *COUNTS]) for name in VALUES}
         required = rng.choice(list(arities)) if chance(0.2) else None
         script = {}
         exec(source(arities, required), script)
@@ -74,10 +78,11 @@ def main():
     count = 0
     for (parser, meant, command), (_, suggestions) in zip(examples, findings):
         for suggestion in suggestions:
-            got = vars(parser.parse_args(shlex.split(suggestion)[1:]))
+            filled_in = re.sub("<(.*?)>", lambda blank: VALUES[f"--{blank[1]}"][0], suggestion)
+            got = vars(parser.parse_args(filled_in.split()[1:]))
             why = f"{command}\nsuggested: {suggestion}\n{got}"
             assert [got["level1"], got.get("level2")] == SUBCOMMANDS, why
-            for name in sum(LEVELS, []):
+            for name in VALUES:
                 value = got[name[2:]]
                 values = value if isinstance(value, list) else [value] if isinstance(value, str) else []
                 assert values == meant.get(name, []), why
