@@ -912,3 +912,60 @@ test "an option isn't moved to where it would swallow the subcommand" with scena
 
     """)
 }
+
+test "python -m is judged by the file that it runs" with scenarios {
+  files: List<(Str, Str)> = [
+    (
+      "book.md",
+      """
+        ```
+        python3 -m crawl --station 4
+        python3 -m crawl --channel 4
+        python3 -m crawl.crawl --station 4
+        python3 -m http.server 8000
+        ```
+        """,
+    ),
+    ("s/crawl/__init__.py", ""),
+    (
+      "s/crawl/__main__.py",
+      """
+        import argparse
+        p = argparse.ArgumentParser()
+        p.add_argument("--channel")
+        p.parse_args()
+        """,
+    ),
+    (
+      "s/crawl/crawl.py",
+      """
+        import argparse
+        p = argparse.ArgumentParser()
+        p.add_argument("--station")
+        p.parse_args()
+        """,
+    ),
+    (
+      "s/server.py",
+      """
+        import argparse
+        p = argparse.ArgumentParser()
+        p.add_argument("--port")
+        p.parse_args()
+        """,
+    ),
+  ]
+
+  expect_run(files, "book.md s", 1, """
+    Stale examples
+      book.md:2: python3 -m crawl --station 4
+        crawl has no option --station
+
+    Unverified examples
+      book.md:5: python3 -m http.server 8000
+        no script's folders match http.server
+
+    4 examples: 2 current, 1 stale, 1 unverified.
+
+    """)
+}
