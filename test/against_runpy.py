@@ -1,0 +1,55 @@
+#!/usr/bin/env python3
+"""Compares $PROGRAM with the real `python -m`, for every mix of a package and files of its name."""
+import itertools
+import subprocess
+import sys
+
+from judges import check, skip_unless_python_3_11
+
+# Each file only accepts the option that's named here.
+FILES = {
+    "@.py": "--beside", "@/__main__.py": "--main", "@/@.py": "--inside", "@/old/@.py": "--deep",
+    "@/__init__.py": None,
+}
+MODULES = ["@", "@.@", "@.old.@", "http.@"]
+SOURCE = """import argparse
+print({0!r})
+p = argparse.ArgumentParser()
+p.add_argument({0!r}, action="store_true")
+p.parse_args()
+"""
+
+
+def layouts():
+    for size in range(1, len(FILES) + 1):
+        for files in itertools.combinations(FILES, size):
+            if any("__" in file for file in files):
+                yield from [("", files), ("tv/", files)]
+
+
+def option_accepted(module):
+    run = subprocess.run([sys.executable, "-SBm", module], cwd="scripts", capture_output=True, text=True)
+    return run.stdout.strip()
+
+
+def main():
+    skip_unless_python_3_11()
+    sources, modules = {}, []
+    for number, (folder, files) in enumerate(layouts()):
+        for file in files:
+            sources[folder + file.replace("@", f"m{number}")] = SOURCE.format(FILES[file]) if FILES[file] else ""
+        if any(FILES[file] for file in files):
+            modules += [folder.replace("/", ".") + module.replace("@", f"m{number}") for module in MODULES]
+
+    examples = list(itertools.product(modules, filter(None, FILES.values())))
+    findings, _ = check(sources, [f"python3 -m {module} {option}" for module, option in examples])
+    accepted = {module: option_accepted(module) for module in modules}
+    for (module, option), (verdict, _) in zip(examples, findings):
+        real = accepted[module]
+        is_tie = real == "--beside" and sum(f"/{path}".endswith(f"/{module}.py") for path in sources) > 1
+        expected = "unverified" if is_tie or not real else "current" if option == real else "stale"
+        assert verdict == expected, f"called {verdict}: python3 -m {module} {option}, which takes {real!r}"
+    print(len(examples), "commands")
+
+
+main()
