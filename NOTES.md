@@ -1,6 +1,8 @@
 # Notes
 
 ## Open questions
+- If east/crawl.py and the package west/crawl are both given, `python -m crawl` could run either. The file is neither inside the package nor beside it, so it decides the verdict. Should that be unverified, as other ties are?
+- `python -m tv.go` is judged by tv/go.py even if tv has no `__init__.py` and a tv.py beside it, though Python can't import it then. Should that be unverified?
 - The ticket says that a line which is just `NAME=value` sets a variable. Where a shell might hold another value by the time of the command, as after `read`, `source` or a setting under an `if`, rule 2 wins and the value is unknown. That includes `source venv/bin/activate`. Should that one be trusted?
 - In a fence, `# CH=9` may be a comment or a root prompt. It only counts for the lines that begin with `#` too. Is that what runbooks mean by it?
 
@@ -20,6 +22,7 @@
 13. What a block sets never changes the verdict or the suggestions of an example with no variable.
 14. A suggestion never swaps a word for an opposite that README.md lists.
 15. A suggestion never turns the subcommand into an option's value.
+16. `python -m` is never judged by a file that a package around it or beside it wins over, or whose path shows other folders than its dotted name.
 
 ## Other rules
 ### Scripts
@@ -33,6 +36,7 @@
 - A file with no argparse parser, or one with no extension that may not be read, is reported only where an example runs it. But one that's unverified for what it does, or for what a followed file does for it, is always listed.
 - In a folder, the scripts are the .py files, and those with no extension and a Python `#!` line. Hidden names, `__pycache__`, `venv` and `site-packages` are skipped.
 - An example finds its script by file name. Folders only break ties, and a remaining tie is unverified. An example of a .py file that wasn't given is stale. `python -m` finds a module, or a package's `__main__.py`. `./old` and `python -m old` are ignored if no such script was given.
+- As in Python, a folder with no `__init__.py` loses to a file of its name beside it. If a package wins but has no `__main__.py`, the example is unverified.
 - If a script's own relative import surely runs, an example that runs it by file name is unverified, and that reason comes before any other about the script. The script isn't listed for it, and its `python -m` examples are judged. An import under a condition, a `try` or a `with`, or in a class, isn't sure to run. After `parse_args`, a call is only looked into as far as its function's first such block, and no deeper.
 
 ### Shared files

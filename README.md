@@ -36,6 +36,8 @@ An option is explained by its `help=` text, or by a mention in the runbook's pro
 
 A removed script is only noticed by its .py name. `./old` and `python -m old` are ignored if no such script was given, since they may be other programs.
 
+For `python -m`, a package wins over a file of its name inside it or beside it. A dotted name such as `http.server` is unverified if it ends in a script's name, but every such script's path shows other folders. That goes by the paths as you gave them, so a plain `server.py` or `./server.py` fits any dotted name.
+
 ## Suggestions
 No suggested subcommand, option, value or script swaps a word for its opposite, whatever else differs. Words are parted by `-`, `_` and `.`, and capitals make no difference. The opposites are:
 
@@ -119,6 +121,7 @@ It isn't proved that a script really accepts a current command, or really refuse
 |-|-|
 | against_argparse.py | Verdicts and suggestions for 40,000 commands, on 500 scripts with helpers, constants, `parents=`, aliases and options with two names |
 | against_bash.py | That no verdict or first suggestion is wrong for 2,000 blocks with variables, as bash runs them, and that nothing is unverified in the half with only plain settings |
+| against_runpy.py | That `python -m` is judged by the file that it really runs, for every mix of a package and files of its name beside it or inside it |
 | suggestion_meanings.py | That suggestions keep their subcommands and each option's values, for about 5,000 commands with misspelled, misplaced or missing options |
 | odd_definitions.py | That no verdict is wrong for 3,000 awkward mixes of `default=`, `const=`, `nargs=`, `metavar=` and groups |
 | dynamic_scripts.py | That 3,000 scripts with a hidden dynamic change, or a second `parse_args`, are all unverified |

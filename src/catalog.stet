@@ -1,10 +1,20 @@
 // The scripts that were read, and which of them a command runs.
 import ./reader { Reading }
 import ./shell { Word }
+import ./sources
 
-pub data Script { path: Text, reading: Reading, has_relative_import: Bool = false }
+pub data Script {
+  path: Text,           // As it was given.
+  location: Text = "",  // Where it really lies, however that was spelled.
+  reading: Reading,
+  has_relative_import: Bool = false,
+}
 
-pub type Catalog { pub readonly scripts: List<Script>, by_file_name: Map<Text, List<Size>> }
+pub type Catalog {
+  pub readonly scripts: List<Script>,
+  by_file_name: Map<Text, List<Size>>,
+  locations: Set<Text>,
+}
   claim every name, indexes in @by_file_name {
     every index in indexes {
       index < @scripts.size and file_name(@scripts[index].path) == name
@@ -21,18 +31,63 @@ pub fn Catalog.new(take scripts: List<Script>) -> Catalog {
     by_file_name.get_or_insert(file_name(script.path), []).push(index)
   }
 
-  Catalog { scripts, by_file_name }
+  locations = Set.of(scripts.map(script => script.location))
+  Catalog { scripts, by_file_name, locations }
 }
 
 pub fn file_name(path: Str) -> Str { path.cut_last('/').1 else path }
 
+// `doubt` says why `python -m` may not run the script at that path.
+pub data ModuleFile { path: Text, doubt: Text? = none }
+
 // The script that `python -m` runs. Any other module may be one of Python's own.
-pub fn Catalog.module_path(self, name: Str) -> Text? {
+pub fn Catalog.module_file(self, name: Str) -> ModuleFile? {
   stem = name.replace(".", "/")
-  if @by_file_name.has("{file_name(stem)}.py") { return "{stem}.py" }
-  path = "{stem}/__main__.py"
-  is_package = @find(path).any(index => shared_ending(@scripts[index].path, path) > 1)
-  if is_package { path } else { none }
+  (file, main) = ("{stem}.py", "{stem}/__main__.py")
+  (files, mains) = (@find(file), @find(main))
+  if files.is_empty() and mains.all(index => shared_ending(@scripts[index].path, main) == 1) {
+    return none
+  }
+
+  // How many of the name's parts each kind of script accounts for.
+  (file_parts, package_parts) = (@best_fit(files, file), max(@best_fit(mains, main) - 1, 0))
+  if package_parts > file_parts { return ModuleFile { path: main } }
+  if file_parts == 0 {
+    path = if files.is_empty() { main } else { file }
+    return ModuleFile { path, doubt: "no script's folders match {name}" }
+  }
+
+  if not files.all(index => @loses_to_package(@scripts[index], stem)) {
+    return ModuleFile { path: file }
+  }
+
+  // A path such as ./__main__.py doesn't show its package's name.
+  if package_parts == file_parts
+      or mains.any(index => @scripts[index].location.ends_with("/{main}")) {
+    return ModuleFile { path: main }
+  }
+
+  ModuleFile { path: file, doubt: "{name} is a package, and its __main__.py wasn't found" }
+}
+
+// The most of a path's names that one of these scripts shows, without showing other folders.
+fn Catalog.best_fit(self, indexes: [Size], path: Str) -> Int {
+  fits = indexes.map(index => {
+    shown = @scripts[index].path
+    size = min(last_names(shown).size, last_names(path).size)
+    if shared_ending(shown, path) == size { size } else { 0 }
+  })
+
+  fits.max() else 0
+}
+
+// A package wins over a file inside it. To win over one beside it, it needs an __init__.py.
+fn Catalog.loses_to_package(self, file: Script, stem: Str) -> Bool {
+  @locations.has("{file.location.trim_suffix(".py")}/__init__.py")
+    or sources.folders_above(file.location).any(
+      folder => folder.ends_with("/{stem}")
+        and (@locations.has("{folder}/__init__.py") or @locations.has("{folder}/__main__.py"))
+    )
 }
 
 // Which module the word names, if it follows Python's -m or -um, or has that attached.
@@ -88,8 +143,12 @@ fn last_names(path: Str) -> List<Str> {
   names
 }
 
-// `at` is the position of the word that names the script. `is_module` is for `python -m`.
-pub data Invocation { at: Size, path: Text, is_module: Bool = false }
+pub data Invocation {
+  at: Size,  // The position of the word that names the script.
+  path: Text,
+  is_module: Bool = false,  // It's run by `python -m`.
+  doubt: Text? = none,      // Why it can't be judged by the script at that path.
+}
 
 // A program that runs the command which follows its options and this many operands.
 data Launcher { operands: Int = 0, letters_with_value: Text = "" }
@@ -178,7 +237,8 @@ fn Catalog.python_invocation(self, words: [Word], python: Int) -> Invocation? {
   for at in python + 1..words.size {
     (previous, word) = (words[at - 1].text, words[at].text)
     if module_name(previous, word) is some(name) and not name.is_empty() {
-      return Invocation { at, path: try @module_path(name), is_module: true }
+      file = try @module_file(name)
+      return Invocation { at, path: file.path, is_module: true, doubt: file.doubt }
     }
 
     if after_python_flags(previous) is some("W" | "X") { continue }

@@ -52,3 +52,29 @@ test "where the checker is run from doesn't change which script is found" {
   expect catalog_of(paths.map(path => "{folder}{path}")).find(typed)
     == catalog_of(paths).find(typed)
 }
+
+// The paths are as they're given from inside `folder`.
+fn module_among(folder: Str, paths: [Text], name: Str) -> ModuleFile? {
+  Catalog(paths.map(path => Script {
+    path,
+    location: "{folder}/{path.trim_prefix("./")}",
+    reading: :no_parser,
+  })).module_file(name)
+}
+
+test "a package wins over a file inside it, however its folder is given" {
+  (folder, start) = each(("", "s/crawl"), ("/s", "crawl"), ("/s", "./crawl"), ("/s/crawl", "."))
+  paths: List<Text> = ["{start}/__main__.py", "{start}/crawl.py"]
+  expect module_among(folder, paths, "crawl") == ModuleFile { path: "crawl/__main__.py" }
+  expect module_among(folder, paths, "crawl.crawl") == ModuleFile { path: "crawl/crawl.py" }
+}
+
+test "a dotted name is only in doubt if a path shows other folders" {
+  expect module_among("/s", [each("go.py", "./go.py", "tv/go.py", "x/east/tv/go.py")], "east.tv.go")
+    == ModuleFile { path: "east/tv/go.py" }
+  expect module_among(
+    "/s",
+    [each("s/go.py", "west/tv/go.py", "s/go/__main__.py")],
+    "east.tv.go",
+  )?.doubt == "no script's folders match east.tv.go"
+}

@@ -10,7 +10,12 @@ pub fn read_scripts(sources: Sources) -> List<Script> {
   for index, file in sources.files {
     if not file.is_script { continue }
     if file.source is none {
-      unread.push(Script { path: file.path, reading: unreadable(file.path) })
+      unread.push(Script {
+        path: file.path,
+        location: file.location,
+        reading: unreadable(file.path),
+      })
+
       continue
     }
 
@@ -21,6 +26,7 @@ pub fn read_scripts(sources: Sources) -> List<Script> {
     twins.push(scripts.size)
     scripts.push(Script {
       path: file.path,
+      location: file.location,
       reading: study.reading,
       has_relative_import: study.has_relative_import,
     })

@@ -75,7 +75,7 @@ fn looks_like_file(name: Str) -> Bool { name.has('.') or name.has('/') }
 
 fn is_run_by_python(before: [Text], name: Str, scripts: Catalog) -> Bool {
   is_script = if catalog.module_name(before.last() else "", name) is some(module_name) {
-    scripts.module_path(module_name) is not none
+    scripts.module_file(module_name) is not none
   } else {
     scripts.is_script_name(name)
   }

@@ -56,7 +56,7 @@ pub fn folder_of(path: Str) -> Str {
   if path.has('/') { path.cut_last('/').0 } else { "" }
 }
 
-fn folders_above(path: Str) -> List<Text> {
+pub fn folders_above(path: Str) -> List<Text> {
   parts = folder_of(path).split('/').list()
   List.filled_by(parts.size, last => parts[..last + 1].join("/"))
 }

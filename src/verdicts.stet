@@ -24,6 +24,11 @@ pub fn judge(scripts: Catalog, text: Str, variables: Variables = Variables()) ->
     }
   }
 
+  // Nor is one whose file is in doubt.
+  claim if shell.split(text) is [only] and scripts.invocation(only.words) is some(run) {
+    run.doubt is none or result is :unverified(_)
+  }
+
   commands = shell.split(text)
   [command] = commands else return :unverified("it isn't a single command")
   if command.has_open_quote { return :unverified("a quote isn't closed on this line") }
@@ -44,6 +49,7 @@ fn judge_invocation(scripts: Catalog, run: Invocation, words: [Word], doubt: Tex
       and matching.names_options_exactly(parser, words)
   }
 
+  if run.doubt is some(reason) { return :unverified(reason) }
   name = catalog.file_name(run.path)
   match scripts.find(run.path) {
     [index] if scripts.scripts[index].has_relative_import and not run.is_module =>
