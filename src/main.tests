@@ -969,3 +969,34 @@ test "python -m is judged by the file that it runs" with scenarios {
 
     """)
 }
+
+test "comments don't hide a command's later options" with scenarios {
+  text = """
+    ```
+    ticker.py --channel 4 \\
+      # pick the feed that the
+      # producer asked for
+      --dry-run
+
+    ticker.py --channel 4
+      # pick the feed
+      --feed wether
+
+    ticker.py --channel 2
+      # wait ten seconds
+    ticker.py --channel 7
+    ```
+    """
+
+  stdout = """
+    Unverified examples
+      book.md:2: ticker.py --channel 4 # pick the feed that the   # producer asked for   --dry-run
+        a backslash seems to be missing between its lines
+      book.md:7: ticker.py --channel 4   # pick the feed   --feed wether
+        a backslash seems to be missing between its lines
+
+    4 examples: 2 current, 0 stale, 2 unverified.
+
+    """
+  expect_report(text, 3, stdout, channel_ticker)
+}
