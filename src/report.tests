@@ -386,6 +386,34 @@ test "no words keep a line from being laid out as an explanation" (arguments: Li
   }
 }
 
+table Comment | text: Str {
+  words       | "# pick the feed"
+  empty       | "#"
+  doubled     | "## note"
+  option      | "#--slow"
+  apostrophe  | "# it's the producer"
+  backtick    | "# don`t wait"
+  code        | "# see `--help`"
+  backslash   | `# or else \`
+  script_name | "# ticker.py hangs without it."
+}
+
+test "comments don't change what the line under them means for a command" (
+  comments: List<Comment>,
+) {
+  scripts = station()
+  continued: List<Text> = ["```\nticker.py news \\\n  @", "    ticker.py news \\\n      @"]
+  for layout in above_indented_line + continued {
+    margin = (layout.cut('@').0.cut_last('\n').1 else "")
+    start = comments.map(comment => "{comment.text}\n{margin}").join("")
+    text = layout.replace("@", "{start}# then\n{margin}--fast")
+    expect (text, verdicts_on(text, scripts)) == (text, [lacks_backslash])
+    if continued.has(layout) { continue }
+    explained = layout.replace("@", "{start}# then\n{margin}--speed: rows")
+    expect (explained, verdicts_on(explained, scripts)) == (explained, [:current])
+  }
+}
+
 table PlainWord | text: Str {
   verb          | "hangs"
   linking_word  | "the"
