@@ -13,7 +13,7 @@
 4. Every suggested correction passes the same check as the examples.
 5. A script whose options are built dynamically is marked unverified, and so are its examples. They're never called current or stale.
 6. A required option that nobody has explained is listed.
-7. A command with an indented line of options under it is never called current from its first line alone, unless that line is laid out as an explanation.
+7. A command with an indented line of options under it, even past comment lines, is never called current from its first line alone, unless that line is laid out as an explanation.
 8. A command in a fence, in backticks or after a prompt is never passed over as a sentence.
 9. Each command of a pipeline in a table gets the verdict that it would get in a fence.
 10. An example whose options come from shared files is called current only if its script really accepts it, and stale only if it really refuses it.
@@ -59,6 +59,7 @@
 - A script's name in a sentence isn't an example, and doesn't hold back the all-clear by itself. It makes an unverified example if it begins with `./`, follows a launcher such as `python` or `sudo`, or is followed by a word that doesn't read as English. A common word or one like "hangs" does, unless it's a real subcommand or choice, a cue such as "run" or "with" comes before the name, or the two words are quoted or stand alone after a label. A name in backticks only counts if an option follows. A name with no extension or folder needs `python`, `sudo` or "run" before it, or an option right after it. A comment after a command counts as prose.
 - A command may be wrapped across lines inside backticks, or after a backslash. It's unverified if a backtick on its line is unpaired. After a backslash, `>` is the shell's second prompt if the command had a prompt or an option follows.
 - A backslash seems to be missing if the line straight under a command begins with an option, unless it's an indented explanation or is at the margin of a `$` prompt. The two lines are then one unverified example, and explain nothing. A backslash in a comment doesn't count as one.
+- Comment lines between those two are passed over, and shown as part of the example. Outside a fence, a `#` line is such a comment if it's indented under the command, or by four spaces or a tab. Otherwise it's a heading.
 - A line is indented if it has any indentation other than the command's. A command in backticks only runs on into an indented line, and only if it ends its own line.
 - In code, any .py name behind an unknown program, inside `$(…)` or among another script's operands is unverified, unless the program only handles files, as `less` and `chmod` do. So is a script's name with no extension, if it has a folder or a word follows it.
 - An example is unverified if it has a `$VARIABLE` whose value isn't known, a glob, `[brackets]`, `(parentheses)`, an open quote, or a value for a custom `type=`. So is one whose quoted word `ssh` or `watch` would hand to a second shell without its quotes. So is one behind `xargs`, or with an unknown option between `python` and the script. A variable doesn't excuse an unknown or ambiguous option.

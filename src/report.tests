@@ -414,6 +414,29 @@ test "comments don't change what the line under them means for a command" (
   }
 }
 
+test "a heading, a blank line or another command parts a command from the options below" {
+  text = each(
+    "ticker.py news\n# Options\n  --fast",
+    "> ticker.py news\n> ## Options\n>   --fast",
+    "```\nticker.py news\n  # wait\n\n  --fast",
+    "```\nticker.py news\n# wait \\\nls\n  --all",
+    "```\nticker.py news\n# wait\n```\n  --fast",
+    "```\n$ ticker.py news\n# it prints\n--fast is gone",
+  )
+
+  expect verdicts_on(text, station()) == [:current]
+}
+
+test "a # line that's an example has the options under it to itself" {
+  text = "```\nticker.py news\n# ticker.py weather\n{each("", "# or\n")}  --fast"
+  expect verdicts_on(text, station()) == [:current, lacks_backslash]
+}
+
+test "a # line that's joined to a command still sets a value for others like it" {
+  text = "```\n# FEED=news\n# ticker.py news\n# FEED=sport\n  --fast\n# ticker.py $FEED"
+  expect verdicts_on(text, station()) is [:unverified(_), :stale(_)]
+}
+
 table PlainWord | text: Str {
   verb          | "hangs"
   linking_word  | "the"

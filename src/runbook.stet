@@ -138,7 +138,7 @@ const list_number = ascii_set("0123456789")
 
 fn lines_of(runbook: Str, scripts: Catalog) -> List<Line> {
   var lines = List<Line>(), fence: Str? = none, can_continue = false, is_in_backticks = false
-  var block = 0
+  var block = 0, trailing_comments = 0
   plain = runbook.trim_prefix("\u{feff}").replace("\r\n", "\n").replace("\r", "\n")
   for index, whole_line in plain.lines() {
     text = whole_line.trim_start_chars(margin_marks)
@@ -152,6 +152,7 @@ fn lines_of(runbook: Str, scripts: Catalog) -> List<Line> {
       label = Line { ..line, text: rest }
       can_continue = not is_python_label(rest) and is_code(label, scripts)
       is_in_backticks = false
+      trailing_comments = 0
       if not is_python_label(rest) { lines.push(label) }
       continue
     }
@@ -161,10 +162,17 @@ fn lines_of(runbook: Str, scripts: Catalog) -> List<Line> {
     if backticks.is_open(text.replace("``", "`")) { is_in_backticks = not is_in_backticks }
     if text.is_blank() { is_in_backticks = false }
     line.has_open_backtick = backticks.is_open(line.text)
-    if can_continue and lines[lines.size - 1].continue_with(line, scripts) {
+    above = lines.size - 1 - trailing_comments
+    if trailing_comments > 0 and lines[above].may_lack_backslash(line, scripts) {
+      for part in lines.split_off(above + 1) + [line] { lines[above].add_cut_off(part) }
+      trailing_comments = 0
+    } else if can_continue and lines[lines.size - 1].continue_with(line, scripts) {
+      if not line.is_comment_under(lines[above], scripts) { trailing_comments = 0 }
       edit joined = lines[lines.size - 1]
       joined.has_open_backtick = joined.has_open_backtick != line.has_open_backtick
     } else {
+      is_comment = can_continue and line.is_comment_under(lines[above], scripts)
+      trailing_comments = if is_comment { trailing_comments + 1 } else { 0 }
       lines.push(line)
       can_continue = true
     }
@@ -218,7 +226,7 @@ fn is_python_label(text: Str) -> Bool {
 
 // Joins the next line on after a backslash, or if a command was wrapped across the two.
 fn Line.continue_with(edit self, next: Line, scripts: Catalog) -> Bool {
-  unquoted = "{next.margin.trim_prefix(@margin.trim_end())}{next.text}"
+  unquoted = next.unquoted_under(self)
   if @may_lack_backslash(next, scripts) {
     @is_doubtful = true
     @text.add(" {unquoted}")
@@ -266,6 +274,25 @@ fn Line.continue_with(edit self, next: Line, scripts: Catalog) -> Bool {
   true
 }
 
+// The text and its indentation, without the quotation marks that it shares with the line above.
+fn Line.unquoted_under(self, above: Line) -> Text {
+  "{@margin.trim_prefix(above.margin.trim_end())}{@text}"
+}
+
+// Joins on a comment, or the options after it. To a shell, each is still a line of its own.
+fn Line.add_cut_off(edit self, next: Line) {
+  @is_doubtful = true
+  @text.add(" {next.unquoted_under(self)}")
+  @breaks.push(@text.size - next.text.size)
+}
+
+// Outside a fence, a # begins a heading unless it's indented under the command, or as code is.
+fn Line.is_comment_under(self, above: Line, scripts: Catalog) -> Bool {
+  @text.starts_with("#")
+    and (@is_fenced or @is_indented_under(above) or @margin.ends_with("    ") or @margin.has('\t'))
+    and examples_on(self, scripts).is_empty()
+}
+
 // Options on the next line are the command's, unless they're its output or are being explained.
 fn Line.may_lack_backslash(self, next: Line, scripts: Catalog) -> Bool {
   is_indented = next.is_indented_under(self)
@@ -278,6 +305,13 @@ fn Line.may_lack_backslash(self, next: Line, scripts: Catalog) -> Bool {
   if not has_options or @ends_with_backslash() { return false }
   if @is_doubtful { return true }
   if looks_like_code(self, scripts) { return not examples_on(self, scripts).is_empty() }
+
+  // A backtick in a comment after a backslash makes the whole line look like prose.
+  if @last_part.starts_with("#") and shell.comment_of(without_marker(@text)) is some(comment) {
+    command = Line { ..self, text: @text.trim_suffix(comment), last_part: "" }
+    return command.may_lack_backslash(next, scripts)
+  }
+
   is_indented and not @has_open_backtick and ends_with_command_in_backticks(@text, scripts)
 }
 

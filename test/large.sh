@@ -40,6 +40,16 @@ echo '2 examples: 0 current, 0 stale, 2 unverified.' | diff - summary
 timeout 30 "$PROGRAM" marks.md big.py | tail -n 1 > summary
 echo '1 example: 1 current, 0 stale, 0 unverified.' | diff - summary
 
+# Nor must comments be, between a command and its options.
+{
+  printf '%s\n' '```' './big.py'
+  seq -f '  # note %g' 20000
+  seq 20000 | awk '{ print "  --option-7 x\n  # note " $1 }'
+} > comments.md
+
+timeout 30 "$PROGRAM" comments.md big.py | tail -n 1 > summary
+echo '1 example: 0 current, 0 stale, 1 unverified.' | diff - summary
+
 # Helpers that each call the next twice mustn't take exponential time.
 {
   echo 'import argparse'
