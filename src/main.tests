@@ -1000,3 +1000,58 @@ test "comments don't hide a command's later options" with scenarios {
     """
   expect_report(text, 3, stdout, channel_ticker)
 }
+
+test "a setting counts behind a common prompt, and a suggestion leaves the prompt out"
+    with scenarios {
+  text = """
+    ```
+    [me@box ~]$ CH=4
+    [me@box ~]$ conda activate tv
+    (tv) [me@box ~]$ CH=9
+    (tv) [me@box ~]$ python3 ticker.py --channel $CH
+    ```
+
+    ```
+    (venv) $ CH=7
+    (venv) $ ./ticker.py --channel $CH
+    ```
+
+    ```
+    me@mac ~ % CH=2
+    me@mac ~ % python3 ticker.py --chanel $CH
+    ```
+    """
+
+  stdout = """
+    Stale examples
+      book.md:5: python3 ticker.py --channel $CH
+        --channel can't be "9": it takes one of 2, 4, 7
+      book.md:15: python3 ticker.py --chanel $CH
+        ticker.py has no option --chanel
+        try: python3 ticker.py --channel $CH
+
+    3 examples: 1 current, 2 stale, 0 unverified.
+
+    """
+  expect_report(text, 1, stdout, channel_ticker)
+}
+
+test "a setting behind any other prompt leaves its value unknown" with scenarios {
+  text = """
+    ```
+    CH=4
+    ➜ tv CH=9
+    ticker.py --channel $CH
+    ```
+    """
+
+  stdout = """
+    Unverified examples
+      book.md:4: ticker.py --channel $CH
+        $CH may stand for any number of words
+
+    1 example: 0 current, 0 stale, 1 unverified.
+
+    """
+  expect_report(text, 3, stdout, channel_ticker)
+}
