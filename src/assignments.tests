@@ -175,3 +175,29 @@ test "a value is unknown in a function, and after a call" {
   expect channel_in("{start}\nCH=9\n}\nCH=4\n@") == "4"
   expect channel_in("(\n{start}\nls\n}\nCH=4\n)\n@") is none
 }
+
+table PromptPiece | text: Str {
+  name            | "(tv)"
+  user            | "me@mac"
+  folder          | "~/tv"
+  word            | "news"
+  brackets        | "[me@box ~]"
+  branch          | "git:(main)"
+  drive           | `C:\tv`
+  arrow           | "➜"
+  dollar          | "tv$"
+  percent         | "%"
+  hash            | "tv#"
+  angle           | ">"
+  space           | " "
+}
+
+test "no prompt lets a replaced value stand" (pieces: List<PromptPiece>) {
+  prompt = pieces.map(piece => piece.text).join("")
+  for ending in [" ", " $ ", " % ", "> ", ">", "❯", "tv$", " bob's mac$ "] {
+    for setting in ["CH=9", "export CH=9", "CH=9  # why", `CH="9"`, "CH=9 FEED=news", "CH=9;"] {
+      line = "{prompt}{ending}{setting}".trim_start()
+      expect (line, channel_in("$ CH=4\n$ ls\n{line}\n$ @")) is (_, none | some("9"))
+    }
+  }
+}

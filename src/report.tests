@@ -615,3 +615,40 @@ test "a quoted line only has the values that the first shell fills in" {
   expect verdicts_with("news", "{start} \"cd $FEED; ticker.py \\$FEED\"") == [unknown_feed]
   expect verdicts_with("'news; ls'", "{start} \"ticker.py $FEED\"") == [unknown_feed]
 }
+
+// The prompt goes in place of @.
+table SessionLine | text: Str {
+  fence           | "```"
+  good_setting    | "@ FEED=news"
+  bad_setting     | "@ export FEED=wether  # why"
+  use_of_value    | "@ python3 ticker.py $FEED"
+  stale           | "@ ticker.py wether"
+  name_alone      | "@ crawl # why"
+  plain_words     | "@ ticker.py has lost its feed again"
+  other_program   | "@ cat settings"
+  continued       | "@ ticker.py \\\n> news"
+  listed          | "- @ ticker.py wether"
+  inline          | "Run `@ ticker.py wether`."
+  printed_setting | "FEED=sport"
+  printed_option  | "--fast is gone"
+  indented_option | "  --fast"
+}
+
+test "a session gets the same report with a common prompt as with $" (lines: List<SessionLine>) {
+  scripts = station()
+  text = lines.map(line => line.text).join("\n")
+  expected = verdicts_and_suggestions(text.replace("@", "$"), scripts)
+  for prompt in ["me@mac ~ %", "me@mac tv %", "pi@box:~ $", "root@box ~ #"] {
+    expect verdicts_and_suggestions(text.replace("@", prompt), scripts) == expected
+  }
+
+  for name in ["(tv) ", "(.venv)", "(base) (tv-3.11) "] {
+    for prompt in ["$", "%", "me@mac ~ %", "[me@box ~]$", "root@box:~#", "mac:~ me$"] {
+      expect verdicts_and_suggestions(text.replace("@", "{name}{prompt}"), scripts) == expected
+    }
+  }
+}
+
+fn verdicts_and_suggestions(text: Str, scripts: Catalog) -> List<(Verdict, List<Text>)> {
+  check(text, scripts).findings.map(finding => (finding.verdict, finding.suggestions))
+}
