@@ -3,8 +3,6 @@
 ## Open questions
 - If east/crawl.py and the package west/crawl are both given, `python -m crawl` could run either. The file is neither inside the package nor beside it, so it decides the verdict. Should that be unverified, as other ties are?
 - `python -m tv.go` is judged by tv/go.py even if tv has no `__init__.py` and a tv.py beside it, though Python can't import it then. Should that be unverified?
-- The ticket says that a line which is just `NAME=value` sets a variable. Where a shell might hold another value by the time of the command, as after `read`, `source` or a setting under an `if`, rule 2 wins and the value is unknown. That includes `source venv/bin/activate`. Should that one be trusted?
-- In a fence, `# CH=9` may be a comment or a root prompt. It only counts for the lines that begin with `#` too. Is that what runbooks mean by it?
 
 ## Rules that must always hold
 1. Checking a runbook never runs an example, a script or a shared file.
@@ -23,6 +21,7 @@
 14. A suggestion never swaps a word for an opposite that README.md lists.
 15. A suggestion never turns the subcommand into an option's value.
 16. `python -m` is never judged by a file that a package around it or beside it wins over, or whose path shows other folders than its dotted name.
+17. A value is never used after a command line that ends in another setting of it, whatever prompt comes before that, unless the setting reads as a comment.
 
 ## Other rules
 ### Scripts
@@ -60,6 +59,7 @@
 - A command may be wrapped across lines inside backticks, or after a backslash. It's unverified if a backtick on its line is unpaired. After a backslash, `>` is the shell's second prompt if the command had a prompt or an option follows.
 - A backslash seems to be missing if the line straight under a command begins with an option, unless it's an indented explanation or is at the margin of a `$` prompt. The two lines are then one unverified example, and explain nothing. A backslash in a comment doesn't count as one.
 - Comment lines between those two are passed over, and shown as part of the example. Outside a fence, a `#` line is such a comment if it's indented under the command, or by four spaces or a tab. Otherwise it's a heading.
+- A prompt like `me@mac ~ %` has an `@` in its first word, and ends in `%` or `$` by its third, or in `#` if it names root. So one whose folder has a space isn't known.
 - A line is indented if it has any indentation other than the command's. A command in backticks only runs on into an indented line, and only if it ends its own line.
 - In code, any .py name behind an unknown program, inside `$(…)` or among another script's operands is unverified, unless the program only handles files, as `less` and `chmod` do. So is a script's name with no extension, if it has a folder or a word follows it.
 - An example is unverified if it has a `$VARIABLE` whose value isn't known, a glob, `[brackets]`, `(parentheses)`, an open quote, or a value for a custom `type=`. So is one whose quoted word `ssh` or `watch` would hand to a second shell without its quotes. So is one behind `xargs`, or with an unknown option between `python` and the script. A variable doesn't excuse an unknown or ambiguous option.
@@ -71,6 +71,7 @@
 ### Variables
 - README.md says when a value is known. A word with any unknown part is left whole, as it's written.
 - A variable in a script's name, or before it, isn't filled in.
+- `source venv/bin/activate` ends the values, like any other `source`.
 - Any fence mark ends the values, even one inside a longer fence.
 - `CH=9 ticker.py` changes `$CH` neither in that command nor later, and nor does `export CH`.
 - The shell's own variables, such as `RANDOM` and `PWD`, are never known. Nor is a name after `readonly`, or after `declare` with an option.

@@ -24,6 +24,8 @@ The runbook is Markdown or plain text, in UTF-8. After it come any number of scr
 
 Put each example in a fenced block, in backticks or on a line of its own. A command inside a sentence is unverified at best, and may go unnoticed. Write `<channel>` for a value that the reader fills in.
 
+A command may have a prompt, such as `$`, `me@box:~$`, `[me@box ~]$` or `me@mac ~ %`. Any prompt with a name in parentheses before it, as in `(tv) %`, is treated just as `$` is too. The report and its suggestions leave these out.
+
 The text alone can't always say what's a command, so there are simple rules, each with a limit:
 
 - **An indented line that begins with an option,** straight under a command, makes it unverified, since a backslash seems to be missing. Any number of comment lines may come between, with or without a backslash, but not a heading or a `#` line that's itself an example. To explain an option there, write two spaces between words, a dash alone between two words, or a colon right after the first option, before any quote or comment. So the rest of a command that's laid out that way, such as `--input - --scroll on`, is passed over. So is a line at the margin of a `$` prompt, which is taken for output.
@@ -71,13 +73,14 @@ As in bash, a bare variable is split at its spaces and vanishes if it's empty, o
 - above its setting, in another block or outside a fence, or in another form such as `${CH:-4}`.
 - if it's made from a `$VARIABLE`, a `$(command)`, a `<placeholder>` or `~`, or has a glob and is used bare.
 - after anything else that may change it, until it's set again. That includes `read CH`, `unset CH`, and a setting that shares its line, as in `cd tv && CH=9`.
+- after any other line that ends in a setting of it, outside a comment, until it's set again. Not every prompt can be known, so that covers `➜ tv CH=9`, and `echo CH=9` too.
 - after `source`, `eval`, `exit`, the definition or a call of one of the block's functions, or a command that opens another shell, such as `ssh playout` or `sudo -i`, until it's set again.
 - after the end of the branch, loop, `( )` or `{ }` that set it, or earlier in a loop that changes it.
 - in a here-document, or in a quote that spans lines. In the line that's quoted after `ssh` or `sh -c`, it's only known if the first shell fills in the whole line, and the second would read the value the same way.
 - on a line with a prompt, if its setting may be output, since that has no prompt and comes under a command that has one.
 - anywhere after a change to `IFS`.
 
-A line that begins with `#` may be a comment or root's prompt, so it only sets a value for other such lines. It's trusted that a block is typed into one shell from top to bottom, and that nothing from outside it, such as an alias, a function or a changed `IFS`, affects its variables.
+A line that begins with `#` may be a comment or root's prompt, so it only sets a value for other such lines. It's trusted that a block is typed into one shell from top to bottom, and that nothing from outside it, such as an alias, a function or a changed `IFS`, affects its variables. Behind a prompt that isn't known, a change that isn't a setting at the end of its line may go unnoticed, as `➜ tv read CH` does.
 
 ## Shared files
 Constants, helpers, parsers and the parsing itself are followed into the given files that a script imports. An import is looked for in the script's folder, and then in each `--lib` in order:

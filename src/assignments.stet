@@ -1,6 +1,7 @@
 // Works out which values the lines of one fenced block can rely on. A value that's forgotten only
 // leaves an example unverified, but one that's kept too long gives it the wrong verdict.
 import ./catalog
+import ./prompts
 import ./shell { SimpleCommand, Variables, Word }
 
 part assignments_nesting
@@ -59,6 +60,7 @@ fn Session.read_line(edit self, line: Str) {
     }
 
     @run_line(code)
+    if shell.split(code).last() is some(last) { @allow_for_unknown_prompt(last) }
 
     // Where commands have prompts, a line without one may be what an earlier command printed.
     if code != line { @used[@line()].retain((_, used) => not used.may_be_output) }
@@ -93,12 +95,38 @@ fn Session.run_line(edit self, code: Str) {
   }
 }
 
-// In `LEVEL=50% # loud`, the % isn't one.
-fn without_prompt(line: Str) -> Str {
-  if line.starts_with("[") and line.cut(']').1 is some(after) and after.bytes is ['$' | '#', ..] {
-    return after[1..].trim_start()
+// Any words before a setting may be a prompt, as in `➜ tv CH=9`. What looks like a redirection or
+// an open quote may be part of it too.
+fn Session.allow_for_unknown_prompt(edit self, command: SimpleCommand) {
+  if not command.text.has('=') { return }
+  var plain = command.text.trim_prefix("$").replace(">", " ")
+  if command.has_open_quote { plain = plain.replace("'", "") }
+  for reading in [command] + shell.split(plain).last_items(1) {
+    for name in names_set_at_end(reading) { @forget(name) }
+  }
+}
+
+fn names_set_at_end(command: SimpleCommand) -> List<Text> {
+  var names = List<Text>()
+  if command.words.last()?.end != command.text.size { return names }
+  for word in reverse command.words {
+    names.push(name_set_behind_prompt(command.written(word)) else break)
   }
 
+  names
+}
+
+// A prompt needn't end in a space, as in `tv$CH=9` or `❯CH=9`. But `$KEY=9` sets nothing.
+fn name_set_behind_prompt(written: Str) -> Text? {
+  (start, some(_)) = written.cut('=') else return none
+  if start.bytes is ['$' | '-' | '"' | '\'', ..] { return none }
+  sign = start.bytes.find_last_where(byte => byte is '$' | '#' | '%' | 128..=255)
+  assigned_name(written[(sign else -1) + 1..])
+}
+
+// In `LEVEL=50% # loud`, the % isn't one.
+fn without_prompt(line: Str) -> Str {
+  if (prompts.after_bracketed(line) else prompts.after_long(line)) is some(code) { return code }
   [first, rest] = line.words_n(2) else return line
   if first.bytes.last() is some('$' | '#' | '%') and not first.has('=') { rest } else { line }
 }
@@ -173,6 +201,7 @@ fn Session.run(edit self, command: SimpleCommand) {
   start = @pass_keywords(command.words)
   @use(command.text)
   @run_words(command.words[start..])
+  if start > 0 and not command.words[0].text.is_ascii() { @allow_for_unknown_prompt(command) }
   for end in document_ends_in(command) { @document_ends.push_back(end) }
   for word in command.words {
     if word.kind is not :expansion { continue }

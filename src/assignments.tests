@@ -2,12 +2,13 @@
 fn channel_in(block: Str) -> Text? {
   lines = block.lines()
   at = lines.find_where(line => line.ends_with("@")) else panic("the block has no @")
-  known = known_on_each(lines.map(line => line.replace("@", "ticker.py -c $CH")))
+  text = "{block}\n".replace("@\n", "ticker.py -c $CH\n")
+  known = known_on_each(text.lines().map(line => "{line}"))
   known[at].get("CH")
 }
 
 test "a setting may have a prompt, export, quotes and a comment" {
-  prompt = each("", "$ ", "% ", "playout:~# ", "[playout ~]$ ")
+  prompt = each("", "$ ", "% ", "playout:~# ", "[playout ~]$ ", "(venv) $ ", "me@mac ~ % ")
   (written, value) =
     each(("4", "4"), ("", ""), ("50%", "50%"), (`"9% #1"`, "9% #1"), (`'$A'\ *`, "$A *"))
   line = "{prompt}{each("", "export ")}CH={written}{each("", "  # it's on air")}"
@@ -26,7 +27,19 @@ test "a setting that shares its line leaves the value unknown" {
 }
 
 test "other commands leave a value alone" {
-  line = each("CH=9 ticker.py", "env CH=9 ls", "echo CH=9", "export CH", "ch=9", "ls # CH=9", "")
+  line = each(
+    "CH=9 ticker.py",
+    "env CH=9 ls",
+    "echo 'CH=9'",
+    "echo CH=9 >log",
+    "echo $CH=9",
+    "ls --CH=9",
+    "export CH",
+    "ch=9",
+    "ls # CH=9",
+    "➜ tv ls # CH=9",
+    "",
+  )
   expect channel_in("CH=4\n{line}\n@") == "4"
   expect channel_in("CH=4\nCH=9 @") == "4"
 }
@@ -59,7 +72,11 @@ test "a value that a command may change is unknown until it's set again" {
     "A=1 eval $B",
     "if ls; then CH=9; fi",
     "for CH in 2 7; do ls; done",
-    "(venv) $ CH=9",
+    "echo CH=9",
+    "$CH=9",
+    "➜ tv CH=$(cat a)",
+    "➜ tv CH=<the channel>",
+    "➜ tv CH=9; ls",
     "- CH=9",
     "ssh -t tv",
     "sudo -iu ops",

@@ -3,6 +3,7 @@ import ./assignments
 import ./backticks
 import ./catalog { Catalog }
 import ./loose_commands
+import ./prompts
 import ./shell { SimpleCommand, Variables }
 import ./wording
 
@@ -365,13 +366,17 @@ fn Line.begins_with_option(self) -> Bool {
   @text.words().first() is some(word) and word.starts_with("-") and wording.is_option(word)
 }
 
-// The last character of what may be a shell's prompt. Only a $ is sure to be one.
+// The last character of what may be a shell's prompt.
 fn Line.prompt(self) -> u8? {
   last = try @text.trim_suffix(without_marker(@text)).trim_end().bytes.last()
   if last is '$' | '#' | '%' { last } else { none }
 }
 
-fn Line.has_prompt(self) -> Bool { @prompt() is some('$') }
+// Only a $ or a long prompt is sure to be one.
+fn Line.has_prompt(self) -> Bool {
+  sign = @prompt() else return false
+  sign == '$' or (prompts.after_bracketed(@text) is none and cut_markers(@text).1)
+}
 
 fn last_piece(text: Str) -> Str { text.cut_last('`').1 else text }
 
@@ -384,14 +389,20 @@ fn is_program(word: Str, scripts: Catalog) -> Bool {
 }
 
 // Removes a bullet, a step's number, the # of a heading or a comment, and a shell's prompt.
-fn without_marker(line: Str) -> Str {
-  if line.starts_with("[") and line.cut(']').1 is some(after) and after.bytes is ['$' | '#', ..] {
-    return after[1..].trim_start()
-  }
+fn without_marker(line: Str) -> Str { prompts.after_bracketed(line) else cut_markers(line).0 }
 
-  var text = line
-  while text.words_n(2) is [first, rest] and is_marker(first) { text = rest }
-  text
+// Returns the rest of the line, and whether the last marker was a long prompt.
+fn cut_markers(line: Str) -> (Str, Bool) {
+  var text = line, is_long = false
+  loop {
+    if prompts.after_long(text) is some(rest) {
+      (text, is_long) = (rest, true)
+    } else if text.words_n(2) is [first, rest] and is_marker(first) {
+      (text, is_long) = (rest, false)
+    } else {
+      return (text, is_long)
+    }
+  }
 }
 
 fn is_marker(word: Str) -> Bool {
