@@ -1055,3 +1055,25 @@ test "a setting behind any other prompt leaves its value unknown" with scenarios
     """
   expect_report(text, 3, stdout, channel_ticker)
 }
+
+test "a Windows path is unverified" with scenarios {
+  text = """
+    ```
+    python C:\\tools\\ticker.py --channel 4
+    py .\\ticker.py --channel 9
+    python my\\ tools/ticker.py --channel 4
+    ```
+    """
+
+  stdout = """
+    Unverified examples
+      book.md:2: python C:\\tools\\ticker.py --channel 4
+        Windows paths aren't checked
+      book.md:3: py .\\ticker.py --channel 9
+        Windows paths aren't checked
+
+    3 examples: 1 current, 0 stale, 2 unverified.
+
+    """
+  expect_report(text, 3, stdout, channel_ticker)
+}
