@@ -652,3 +652,24 @@ test "a session gets the same report with a common prompt as with $" (lines: Lis
 fn verdicts_and_suggestions(text: Str, scripts: Catalog) -> List<(Verdict, List<Text>)> {
   check(text, scripts).findings.map(finding => (finding.verdict, finding.suggestions))
 }
+
+test "a Windows path is never judged, however it's written" {
+  scripts = station()
+  folder = each("", ".", "..", `C:\tools`, `C:\`, "C:/tools", `\\box\tv`, "%TOOLS%", "$TOOLS")
+  for name in ["ticker.py", "removed.py", "_old.py", "crawl"] {
+    path = "{folder}\\{name}"
+    for written in [path, "'{path}'", "\"{path}\"", "\"My Files{path}\""] {
+      for launcher in ["", "python ", "py -u "] {
+        text = "$ {launcher}{written} news"
+        expect (text, verdicts_on(text, scripts))
+          == (text, [Verdict.unverified("Windows paths aren't checked")])
+      }
+    }
+  }
+}
+
+test "a backslash anywhere else in a path is the shell's" {
+  path = each(`my\ tools/ticker.py`, `C:\tools/ticker.py`, `ticker\.py`, `tick\er.py`)
+  expect verdicts_on("$ python {path} news", station()) == [:current]
+  expect verdicts_on("$ python {each(`old\.py`, `old\(1\).py`)}", station()) is [:stale(_)]
+}
