@@ -38,6 +38,8 @@ An option is explained by its `help=` text, or by a mention in the runbook's pro
 
 A removed script is only noticed by its .py name. `./old` and `python -m old` are ignored if no such script was given, since they may be other programs.
 
+Windows paths aren't checked. A script's path with a backslash just before its file name, such as `C:\tools\ticker.py`, leaves its example unverified.
+
 For `python -m`, a package wins over a file of its name inside it or beside it. A dotted name such as `http.server` is unverified if it ends in a script's name, but every such script's path shows other folders. That goes by the paths as you gave them, so a plain `server.py` or `./server.py` fits any dotted name.
 
 ## Suggestions

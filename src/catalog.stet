@@ -217,7 +217,7 @@ const version_characters = ascii_set("0123456789.")
 pub fn Catalog.invocation(self, words: [Word]) -> Invocation? {
   at = try program_of(words)
   program = words[at].text
-  if @is_script_name(program) and not is_python(program) { return Invocation { at, path: program } }
+  if not is_python(program) and @file_invocation(words, at) is some(run) { return run }
 
   // Whatever starts Python, such as `docker exec`, it's Python that runs the script.
   python = at + try words[at..].find_where(word => is_python(word.text))
@@ -226,6 +226,27 @@ pub fn Catalog.invocation(self, words: [Word]) -> Invocation? {
   }
 
   @python_invocation(words, python)
+}
+
+fn Catalog.file_invocation(self, words: [Word], at: Size) -> Invocation? {
+  if @windows_file_name(words[at]) is some(name) {
+    return Invocation { at, path: name, doubt: "Windows paths aren't checked" }
+  }
+
+  if @is_script_name(words[at].text) { Invocation { at, path: words[at].text } } else { none }
+}
+
+// The script's name, if a backslash is written just before it.
+fn Catalog.windows_file_name(self, word: Word) -> Text? {
+  tail = word.text[word.last_escape else 0..]
+  if word.last_escape is none and not tail.has('\\') { return none }
+  name = tail.cut_last('\\').1 else tail
+  if name.has('/') or not @is_script_name(name) { return none }
+
+  // In `my\_ticker.py` or `old\(1\).py`, it only escapes a character of a longer name.
+  whole = file_name(word.text)
+  is_escape = (whole != name and @by_file_name.has(whole)) or name.bytes is ['.' | '-' | ')', ..]
+  if is_escape { none } else { name }
 }
 
 // The script gets other words from these programs than the ones that are written.
@@ -247,7 +268,7 @@ fn Catalog.python_invocation(self, words: [Word], python: Int) -> Invocation? {
       return none
     }
 
-    return if @is_script_name(word) { Invocation { at, path: word } } else { none }
+    return @file_invocation(words, at)
   }
 
   none

@@ -8,7 +8,13 @@ pub type Kind =
   | expansion    // Like $FLAGS, *.srt, (-a | -b) or [--force]: it may become any number of words.
 
 // `text` has its quotes removed. `start` and `end` are byte offsets in its command's text.
-pub data Word { text: Text, kind: Kind = :literal, start: Int, end: Int }
+pub data Word {
+  text: Text,
+  kind: Kind = :literal,
+  start: Int,
+  end: Int,
+  last_escape: Size? = none,  // Where in `text` the last backslash outside quotes was removed.
+}
 
 // One command of a pipeline or a list. Its redirections are in `text`, and not in `words`.
 pub data SimpleCommand { text: Text, words: List<Word>, has_open_quote: Bool }
@@ -187,7 +193,7 @@ fn Lexer.word(edit self, command_start: Int) -> Word {
     }
 
     if byte is '*' | '?' | '[' | '{' | ')' { word.kind = :expansion }
-    _ = @input.eat("\\")
+    if @input.eat("\\") { word.last_escape = word.text.size }
     if @input.next() is some(character) { word.text.push_char(character) }
   }
 
