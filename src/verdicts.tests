@@ -81,3 +81,7 @@ test "values count in a script's arguments, and not in its name" {
   expect judge(scripts, `ssh tv captions.py --studio "$ROOM" status`, variables) is :unverified(_)
   expect judge(scripts, "$TOOL.py status", variables) == verdict("$TOOL.py status")
 }
+
+test "an Arabic digit doesn't make a whole number stale" {
+  expect verdict("captions.py restart -c ٣") is :unverified(_)
+}
