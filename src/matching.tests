@@ -85,3 +85,27 @@ test "a remainder takes options too" {
   expect outcome(parser, "ls --all") == "ok"
   expect outcome(parser, "--all") == "x.py has no option --all"
 }
+
+test "a number is refused in other digits just when it is in 0 to 9" {
+  accepts = each(
+    interface.Accepts.any_integer,
+    interface.Accepts.any_float,
+    interface.Accepts.integer_in([3, 13]),
+    interface.Accepts.integer_range(-5, 5),
+  )
+
+  parser = Parser { options: [Argument { names: ["--n"], accepts }] }
+  for form in ["@", "1@", "@@", "-@", "+0@", "1_@", "@.5", "-.@", "1e@", "@x", "_@"] {
+    for three in ["٣", "۳", "३", "๓", "３", "𝟑"] {
+      expect is_refused(parser, form.replace("@", three))
+        == is_refused(parser, form.replace("@", "3"))
+    }
+
+    for no_digit in ["³", "③", "三"] { expect is_refused(parser, form.replace("@", no_digit)) }
+  }
+}
+
+fn is_refused(parser: Parser, number: Str) -> Bool {
+  _ = check(parser, shell.split("x.py --n {number}")[0].words) catch _ { return true }
+  false
+}
