@@ -64,6 +64,7 @@
 - In code, any .py name behind an unknown program, inside `$(…)` or among another script's operands is unverified, unless the program only handles files, as `less` and `chmod` do. So is a script's name with no extension, if it has a folder or a word follows it.
 - An example is unverified if it has a `$VARIABLE` whose value isn't known, a glob, `[brackets]`, `(parentheses)`, an open quote, or a value for a custom `type=`. So is one whose quoted word `ssh` or `watch` would hand to a second shell without its quotes. So is one behind `xargs`, or with an unknown option between `python` and the script. A variable doesn't excuse an unknown or ambiguous option.
 - A `<placeholder>` with other text around it, or with a choice such as `<news|sport>` that isn't real, is unverified unless its argument takes any text. So is one in an option's name, or one that looks like HTML.
+- A number in another alphabet's digits, such as `٣`, is unverified if it would be accepted in 0 to 9, and otherwise stale.
 - Two names of one option count as two matches for an abbreviation, as in Python 3.11.
 - `--help` and `--version` excuse missing arguments, but not wrong ones.
 - Only an example's first problem is named. A suggestion mends all of them.

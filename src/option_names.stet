@@ -1,4 +1,5 @@
 // Decides which option a word stands for, by the rules of Python 3.11's argparse.
+import unicode
 
 pub type Lookup = found(Text) | ambiguous(List<Text>) | unknown
 
@@ -91,9 +92,9 @@ fn unmatched_meaning(names: [Text], word: Str) -> Meaning {
   if is_number or word.has(' ') { :value } else { :unknown_option }
 }
 
-// argparse only knows the forms -5, -.5 and -1.5.
+// argparse only knows the forms -5, -.5 and -1.5, in any alphabet's digits.
 fn is_negative_number(word: Str) -> Bool {
-  claim if result { word.size > 1 and word[1] is '0'..='9' | '.' }
+  claim if result { word.size > 1 and word[1] is '0'..='9' | '.' | 128..=255 }
 
   number = word.strip_prefix("-") else return false
   (whole, fraction) = number.cut('.')
@@ -101,4 +102,8 @@ fn is_negative_number(word: Str) -> Bool {
   not last_part.is_empty() and is_all_digits(whole) and is_all_digits(last_part)
 }
 
-fn is_all_digits(text: Str) -> Bool { text.bytes.all(byte => byte.is_digit()) }
+// Testing the bytes first settles most words without a look in Unicode's tables.
+fn is_all_digits(text: Str) -> Bool {
+  text.bytes.all(byte => byte.is_digit() or byte >= 128)
+    and text.char_list().all(mark => unicode.is_digit(mark))
+}

@@ -1,9 +1,31 @@
 // Decides whether an argument's `type` and `choices` would take a value.
+import unicode
 import ./interface { Accepts }
 
 pub type Fit = fits | misfits | unknown
 
 pub fn fit(accepts: Accepts, value: Str) -> Fit {
+  as_written = plain_fit(accepts, value)
+  if as_written is not :misfits or accepts is :text_in(_) { return as_written }
+
+  // Python reads other alphabets' digits too, but which ones depends on its version of Unicode.
+  if plain_fit(accepts, with_ascii_digits(value)) is :fits { :unknown } else { :misfits }
+}
+
+fn with_ascii_digits(text: Str) -> Text {
+  var plain = ""
+  for mark in text.chars {
+    if unicode.digit_value(mark) is some(digit) {
+      plain.add_int(digit)
+    } else {
+      plain.push_char(mark)
+    }
+  }
+
+  plain
+}
+
+fn plain_fit(accepts: Accepts, value: Str) -> Fit {
   is_fit = match accepts {
     :custom => return :unknown
     :any_text => true
