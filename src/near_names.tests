@@ -55,6 +55,10 @@ test "a name is still close if nothing in it is reversed" {
     ("--un-mute", "--unmute"),
     ("--out-file", "--outfile"),
     ("--time-out", "--timeout"),
+    ("--nonstop", "--non-stop"),
+    ("--noninteractiv", "--non-interactive"),
+    ("--nointeractive", "--non-interactive"),
+    ("--time", "--timeout-seconds"),
     ("--nput", "--input"),
     ("--channel-no", "--channel"),
     ("--ticker-delay-seconds", "--ticker-delay-in-seconds"),

@@ -28,7 +28,9 @@ const opposite_parts: List<(Text, Text)> = [
 
 fn are_opposites(first: Str, second: Str) -> Bool {
   (ours, theirs) = (first.replace(".", "-"), second.replace(".", "-"))
-  is_reversed_in(ours, theirs) or is_reversed_in(theirs, ours)
+
+  // No pair is one slip apart.
+  slips_between(ours, theirs) > 1 and (is_reversed_in(ours, theirs) or is_reversed_in(theirs, ours))
 }
 
 // Whether `first` has the left side of a pair where `second` has the right.
@@ -54,7 +56,8 @@ fn Place.is_swapped_in(self, second: Str) -> Bool {
   for (one, other) in opposite_parts {
     for rival in theirs.filter(each => turns_into(@word, each, one, other)) {
       name = @name()
-      if not (theirs.has(@word) or theirs.has(one) or name.split('-').has(rival)) { return true }
+      has_part = theirs.has(one) or (one == "no" and theirs.has("non"))
+      if not (has_part or theirs.has(@word) or name.split('-').has(rival)) { return true }
 
       // A name may have both, as start-stop and un-mute do. Then it depends on where they stand.
       if not is_resized(name, second)
@@ -69,7 +72,8 @@ fn Place.is_swapped_in(self, second: Str) -> Bool {
 
 // If the part begins the word, the rest only has to be alike, as in excluded and include.
 fn turns_into(word: Str, rival: Str, one: Str, other: Str) -> Bool {
-  if rival.is_empty() { return false }
+  // A word that's cut short isn't reversed, as time is for timeout.
+  if word.starts_with(rival) { return word == "without" and rival == "with" }
   if differ_by(word, rival, one, other) { return true }
   turned = "{other}{word.strip_prefix(one) else return false}"
   rival.starts_with(other)
