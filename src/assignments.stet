@@ -95,12 +95,13 @@ fn Session.run_line(edit self, code: Str) {
   }
 }
 
-// Any words before a setting may be a prompt, as in `➜ tv CH=9`. What looks like a redirection or
-// an open quote may be part of it too.
+// Any words before a setting may be a prompt, as in `➜ tv CH=9`. What looks like a redirection, or
+// an open quote or parenthesis, may be part of it too.
 fn Session.allow_for_unknown_prompt(edit self, command: SimpleCommand) {
   if not command.text.has('=') { return }
   var plain = command.text.trim_prefix("$").replace(">", " ")
   if command.has_open_quote { plain = plain.replace("'", "") }
+  if plain.count("(") > plain.count(")") { plain = plain.replace("(", " ") }
   for reading in [command] + shell.split(plain).last_items(1) {
     for name in names_set_at_end(reading) { @forget(name) }
   }

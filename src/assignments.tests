@@ -74,6 +74,7 @@ test "a value that a command may change is unknown until it's set again" {
     "for CH in 2 7; do ls; done",
     "echo CH=9",
     "$CH=9",
+    "tv :( CH=9",
     "➜ tv CH=$(cat a)",
     "➜ tv CH=<the channel>",
     "➜ tv CH=9; ls",

@@ -642,7 +642,7 @@ test "a session gets the same report with a common prompt as with $" (lines: Lis
     expect verdicts_and_suggestions(text.replace("@", prompt), scripts) == expected
   }
 
-  for name in ["(tv) ", "(.venv)", "(base) (tv-3.11) "] {
+  for name in ["(tv) ", "(.venv)", "(my env) ", "(base) (tv-3.11) "] {
     for prompt in ["$", "%", "me@mac ~ %", "[me@box ~]$", "root@box:~#", "mac:~ me$"] {
       expect verdicts_and_suggestions(text.replace("@", "{name}{prompt}"), scripts) == expected
     }
