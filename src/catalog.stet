@@ -44,7 +44,8 @@ pub data ModuleFile { path: Text, doubt: Text? = none }
 pub fn Catalog.module_file(self, name: Str) -> ModuleFile? {
   stem = name.replace(".", "/")
   (file, main) = ("{stem}.py", "{stem}/__main__.py")
-  (files, mains) = (@find(file), @find(main))
+  files = @find(file)
+  mains = if @may_have_package(file_name(stem)) { @find(main) } else { [] }
   if files.is_empty() and mains.all(index => shared_ending(@scripts[index].path, main) == 1) {
     return none
   }
@@ -68,6 +69,14 @@ pub fn Catalog.module_file(self, name: Str) -> ModuleFile? {
   }
 
   ModuleFile { path: file, doubt: "{name} is a package, and its __main__.py wasn't found" }
+}
+
+// This saves ranking every __main__.py for each command.
+fn Catalog.may_have_package(self, name: Str) -> Bool {
+  ending = "{name}/__main__.py"
+  (@by_file_name.get("__main__.py") else return false).any(
+    index => @scripts[index].path.ends_with(ending) or @scripts[index].location.ends_with(ending)
+  )
 }
 
 // The most of a path's names that one of these scripts shows, without showing other folders.
