@@ -110,14 +110,14 @@ Given those, these rules are proved:
 
 - **Abbreviations.** A command that's called current has no ambiguous option before `--`, for the script or for its subcommand. Each option there is a real name, or abbreviates exactly one, unless the parser has a `REMAINDER` argument. A negative number or a word with a space may pass as a value. Which word is the subcommand, and that a good command is called current, are only tested.
 - **Dynamic scripts.** A script that's marked unverified is listed in the report, and its examples are never called current or stale.
-- **File names.** A command is only judged by a script with the file name that was worked out for it. If such a script was given, it's found.
+- **File names.** A command is only judged by a script with the file name that was worked out for it. If such a script was given, it's found. If it was worked out that the file is in doubt, as for a Windows path, the command is unverified.
 - **Required options.** The list has every required option of a script that was understood, in any subcommand, that has no help text and no mention in a section about that script. It has nothing else. Scripts that share a file name share their sections, and a section that comes before any script is named counts for all. Finding the sections, and what they mention, is only tested.
 - **Verdicts.** Each command on a line of code that's recognized as running a script becomes an example. If a backslash seems to be missing, the whole line does. Every example is judged, or is unverified. Commands in prose, or quoted after `ssh` or `-c`, are only covered once they've been found.
 - **Variables.** Filling in values never changes a script's name, or the words of a command that has no `$`. All else about variables is only tested, including that no value carries to another block.
 - **The outcome.** It's all-clear just when examples were found, all of them are current, no script is unverified, and no required option is listed. It calls for mending just when an example is stale or an option is listed. Printing the report and returning the exit code are only tested.
 - **Nothing is run.** The program starts no other program. That the Python part runs none of a script or a shared file is tested, and its sandbox is enforced at run time.
 
-Every suggestion is checked on every run, by the same function as the examples, and it's proved that none is offered without passing. That any is offered at all is only tested. Passing doesn't mean that it does what the example meant, so read a suggestion before you run it.
+Every suggestion is checked on every run, by the same function as the examples, and it's proved that none is offered without passing. That any is offered at all is only tested, and so are the rules about opposites, subcommands and values. Passing doesn't mean that it does what the example meant.
 
 ## What's only tested
 It isn't proved that a script really accepts a current command, or really refuses a stale one. REVIEWS.md lists the wrong answers that have been seen. These scripts in test/ compare the built program with Python 3.11's argparse, and skip themselves on other versions. The random ones take a seed as their argument.
@@ -135,4 +135,4 @@ It isn't proved that a script really accepts a current command, or really refuse
 | shared_changes.py | That no verdict is wrong for 900 scripts that change shared parsers, lists, names or `sys.path`, at times under a condition or through a plugin |
 | required_options.py | The list of unexplained options, for 600 scripts and a runbook of explanations and decoys |
 
-src/report.tests plants stale commands in every combination of its shell lines and Markdown layouts, and expects a verdict for each. The three rules for indented lines, sentences and tables are only tested too, on drawn words and pipelines, with each table's report compared to a fence's. A sentence can still hide a command that has none of the signs that NOTES.md lists, as "Then ticker.py sports will do it" does. And in a sentence, an option of a program that the checker has never heard of can pass for an explanation.
+src/report.tests plants stale commands in every combination of its shell lines and Markdown layouts, and expects a verdict for each. The three rules for indented lines, sentences and tables are only tested too, on drawn words and pipelines, with each table's report compared to a fence's. So are the rules for comments and prompts, with each common prompt's verdicts compared to those of `$`. A sentence can still hide a command that has none of the signs that NOTES.md lists, as "Then ticker.py sports will do it" does. And in a sentence, an option of a program that the checker has never heard of can pass for an explanation.

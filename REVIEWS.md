@@ -1,4 +1,5 @@
 # Reviews
+Bugs 1, 2, 3, 8 and 12 have since been fixed, and Windows paths are now unverified. The other bugs are open.
 
 ## 2027-01-08, at 2042478
 I read the code, and ran the built program on about 100 small runbooks: variables under prompts, branches, loops and other shells, `python -m`, relative imports, scripts that share a name, and odd layouts. I compared 74 commands on 37 awkward scripts with real runs of Python 3.11. 90,000 random blocks caused no panic. Large input, such as 20,000 stale examples or a line of 3 MB, took under a second.
