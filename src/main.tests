@@ -1077,3 +1077,130 @@ test "a Windows path is unverified" with scenarios {
     """
   expect_report(text, 3, stdout, channel_ticker)
 }
+
+const pasted_captions = """
+  import argparse
+  p = argparse.ArgumentParser()
+  p.add_argument("--studio")
+  s = p.add_subparsers(dest="action")
+  s.add_parser("status")
+  s.add_parser("restart").add_argument("--channel", type=int)
+  p.parse_args()
+  """
+
+const pasted_ticker = """
+  import argparse
+  p = argparse.ArgumentParser()
+  p.add_argument("--channel", type=int, required=True, help="the channel on air")
+  p.add_argument("--text")
+  p.parse_args()
+  """
+
+fn expect_pasted(text: Str, exit_code: u8, stdout: Str) {
+  files: List<(Str, Str)> = [
+    ("book.md", text),
+    ("s/captions.py", pasted_captions),
+    ("s/ticker.py", pasted_ticker),
+  ]
+  expect_run(files, "book.md s", exit_code, stdout)
+}
+
+test "what follows the second prompt belongs to the command" with scenarios {
+  text = """
+    ```
+    $ captions.py --studio A \\
+    > reboot
+    $ captions.py --studio A \\
+    > restart --channel 4
+    $ ticker.py --channel 4 --text \\
+    > "Snow in town"
+    ```
+    """
+
+  expect_pasted(text, 1, """
+    Stale examples
+      book.md:2: captions.py --studio A reboot
+        there's no subcommand reboot (choose from status, restart)
+
+    3 examples: 2 current, 1 stale, 0 unverified.
+
+    """)
+}
+
+test "any known prompt has a second prompt, on any number of lines" with scenarios {
+  text = """
+    ```
+    me@mac ~ % captions.py \\
+    > --studio A \\
+    > restrat --channel \\
+    > 4
+    (tv) $ captions.py \\
+    > reboot
+    root@box:~# sudo -u ops \\
+    > ./captions.py status
+    ```
+    """
+
+  expect_pasted(text, 1, """
+    Stale examples
+      book.md:2: captions.py --studio A restrat --channel 4
+        there's no subcommand restrat (choose from status, restart)
+        try: captions.py --studio A restart --channel 4
+      book.md:6: captions.py reboot
+        there's no subcommand reboot (choose from status, restart)
+
+    3 examples: 1 current, 2 stale, 0 unverified.
+
+    """)
+}
+
+test "the second prompt is at the command's own margin" with scenarios {
+  text = """
+        $ captions.py \\
+        > reboot
+
+    > $ captions.py \\
+    > > reboot
+
+    > $ captions.py \\
+    > status
+    """
+
+  expect_pasted(text, 1, """
+    Stale examples
+      book.md:1: captions.py reboot
+        there's no subcommand reboot (choose from status, restart)
+      book.md:4: captions.py reboot
+        there's no subcommand reboot (choose from status, restart)
+
+    3 examples: 1 current, 2 stale, 0 unverified.
+
+    """)
+}
+
+test "any other > after a backslash is a redirection" with scenarios {
+  text = """
+    ```
+    $ captions.py status \\
+        > status.log
+    $ captions.py status \\
+    >status.log
+    [me@box ~]$ captions.py status \\
+    >> status.log
+    [me@box ~]$ captions.py statsu \\
+    > > status.log
+    captions.py status \\
+    > status.log
+    ```
+    """
+
+  expect_pasted(text, 1, """
+    Stale examples
+      book.md:8: captions.py statsu > status.log
+        there's no subcommand statsu (choose from status, restart)
+        try: captions.py status > status.log
+
+    5 examples: 4 current, 1 stale, 0 unverified.
+
+    """)
+}
