@@ -673,3 +673,81 @@ test "a backslash anywhere else in a path is the shell's" {
   expect verdicts_on("$ python {path} news", station()) == [:current]
   expect verdicts_on("$ python {each(`old\.py`, `old\(1\).py`)}", station()) is [:stale(_)]
 }
+
+const known_prompts: List<Text> = [
+  "$",
+  "%",
+  "me@box:~$",
+  "root@box:~#",
+  "[me@box ~]$",
+  "[root@box ~]#",
+  "me@mac ~ %",
+  "root@box ~ #",
+  "(tv) $",
+  "(tv) #",
+]
+
+// What comes above a pasted session, and the margin of each of its lines.
+table Paste | above: Str | margin: Str {
+  fenced    | "```"      | ""
+  bare      | ""         | ""
+  indented  | ""         | "    "
+  quoted    | ""         | "> "
+  nested    | "> ```"    | "> \t"
+}
+
+fn Paste.report_on(self, session: Str, scripts: Catalog) -> Text {
+  check(@above + "\n{session}".replace("\n", "\n{@margin}"), scripts).render("book")
+}
+
+table Typed     | text: Str {
+  current       | "captions.py --studio A restart -c 4"
+  stale         | "./captions.py --studio A restrat -c 4"
+  missing_value | "./ticker.py"
+  quoted        | `captions.py --studio "A > B" status`
+  variable      | "python3 -m ticker $FEED"
+  redirected    | "ticker.py > log wether >> errors 2>&1"
+  launched      | "time sudo -u ops ./ticker.py news"
+  chained       | "git pull && ticker.py news | tee log"
+  remote        | `ssh playout "cd /opt && ticker.py sport"`
+}
+
+// A backslash may split a word, but an option or a script's name is taken to be a word of its own.
+fn may_split(command: Str, at: Size) -> Bool {
+  (before, after) = (command[..at], command[at..])
+  before.ends_with(" ")
+    or after.starts_with(" ")
+    or not (after.starts_with("-") or before.ends_with(".py"))
+}
+
+test "a command that goes on at the second prompt is reported as it is on one line" (
+  command: Typed,
+  paste: Paste,
+  cuts: List<u8>,
+) {
+  scripts = station()
+  var continued = ""
+  for at, byte in command.text.bytes {
+    is_cut = cuts.any(cut => Int(cut) % command.text.size == at)
+    if is_cut and may_split(command.text, at) { continued.add("\\\n> ") }
+    continued.push_char(Char(byte))
+  }
+
+  for prompt in known_prompts {
+    start = "{prompt} FEED=wether\n{prompt} "
+    expect (prompt, continued, paste.report_on(start + continued, scripts))
+      == (prompt, continued, paste.report_on(start + command.text, scripts))
+  }
+}
+
+test "a > that isn't the second prompt is reported as it is on the command's line" {
+  (paste, scripts) = (each(Paste.all), station())
+  for prompt in known_prompts + [""] {
+    start = "{prompt} ticker.py wether ".trim_start()
+    for line in ["  > log", "\t> log", ">> log", ">log", ">\tlog", "> log"] {
+      if line == "> log" and not prompt.is_empty() { continue }
+      expect (start, line, paste.report_on("{start}\\\n{line}", scripts))
+        == (start, line, paste.report_on("{start}{line.trim_start()}", scripts))
+    }
+  }
+}
