@@ -1,6 +1,7 @@
 # Notes
 
 ## Open questions
+- In a list, `1. $ captions.py \` may have its `> reboot` lined up under the `$`. That counts as indented, so it's a redirection, and the example can be wrongly current. Should a command's margin begin after its bullet or number?
 - If east/crawl.py and the package west/crawl are both given, `python -m crawl` could run either. The file is neither inside the package nor beside it, so it decides the verdict. Should that be unverified, as other ties are?
 - `python -m tv.go` is judged by tv/go.py even if tv has no `__init__.py` and a tv.py beside it, though Python can't import it then. Should that be unverified?
 
@@ -22,6 +23,7 @@
 15. A suggestion never turns the subcommand into an option's value.
 16. `python -m` is never judged by a file that a package around it or beside it wins over, or whose path shows other folders than its dotted name.
 17. A value is never used after a command line that ends in another setting of it, whatever prompt comes before that, unless the setting reads as a comment.
+18. A command that's continued at the shell's second prompt gets the verdict and suggestions that it would get on one line, apart from the two exceptions under Examples, for split words and a bare `#`.
 
 ## Other rules
 ### Scripts
@@ -56,7 +58,10 @@
 - A line that begins with a script's name and has no sentence punctuation is a command, unless README.md's rule of five plain words makes it a sentence. Letters may be of any alphabet, and an apostrophe may be curly. That rule doesn't apply on a fence's own line, or while a backtick from earlier in the paragraph is open. If such a sentence has signs of a command and options come under it, a backslash seems to be missing.
 - A table's row may be indented or quoted. Between double backticks, a single one is part of the command. What's between triple backticks on one line is code in a table, and prose elsewhere.
 - A script's name in a sentence isn't an example, and doesn't hold back the all-clear by itself. It makes an unverified example if it begins with `./`, follows a launcher such as `python` or `sudo`, or is followed by a word that doesn't read as English. A common word or one like "hangs" does, unless it's a real subcommand or choice, a cue such as "run" or "with" comes before the name, or the two words are quoted or stand alone after a label. A name in backticks only counts if an option follows. A name with no extension or folder needs `python`, `sudo` or "run" before it, or an option right after it. A comment after a command counts as prose.
-- A command may be wrapped across lines inside backticks, or after a backslash. It's unverified if a backtick on its line is unpaired. After a backslash, `>` is the shell's second prompt if the command had a prompt or an option follows.
+- A command may be wrapped across lines inside backticks, or after a backslash. It's unverified if a backtick on its line is unpaired.
+- After a backslash, any `>` signs at the command's margin are dropped if an option follows, with or without a prompt. Under a prompt, a `>` that's alone on its line is the second prompt too.
+- As in a shell, a backslash with no space before it joins two halves of a word across the second prompt. But an option after the prompt, or a script's name before the backslash, stays a word of its own.
+- A bare `#` may be a comment. So if its line doesn't begin like a command, an example on the `>` line under it is judged by itself.
 - A backslash seems to be missing if the line straight under a command begins with an option, unless it's an indented explanation or is at the margin of a `$` prompt. The two lines are then one unverified example, and explain nothing. A backslash in a comment doesn't count as one.
 - Comment lines between those two are passed over, and shown as part of the example. Outside a fence, a `#` line is such a comment if it's indented under the command, or by four spaces or a tab. Otherwise it's a heading.
 - A prompt like `me@mac ~ %` has an `@` in its first word, and ends in `%` or `$` by its third, or in `#` if it names root. So one whose folder has a space isn't known.

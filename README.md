@@ -29,6 +29,7 @@ A command may have a prompt, such as `$`, `me@box:~$`, `[me@box ~]$` or `me@mac 
 The text alone can't always say what's a command, so there are simple rules, each with a limit:
 
 - **An indented line that begins with an option,** straight under a command, makes it unverified, since a backslash seems to be missing. Any number of comment lines may come between, with or without a backslash, but not a heading or a `#` line that's itself an example. To explain an option there, write two spaces between words, a dash alone between two words, or a colon right after the first option, before any quote or comment. So the rest of a command that's laid out that way, such as `--input - --scroll on`, is passed over. So is a line at the margin of a `$` prompt, which is taken for output.
+- **One `>` and a space at a command's own margin** are the shell's second prompt, if the command has a prompt and ends in a backslash. All that follows belongs to the command. So under a prompt, `> status.log` at the margin is read as an argument. To redirect there, indent it, or write `> > status.log`, `>> status.log` or `>status.log`.
 - **A line that begins with a script's bare file name** is a sentence if it has no option and the next five words are plain: only letters and digits, with perhaps an apostrophe or hyphen inside. A bullet or step number may come first, but not a prompt, and it can't be in a fence. So a real command of that shape is unverified at best, and may go unnoticed. And a short line such as "ticker.py has lost its feed", with no full stop, is still judged as a command.
 - **On a line that begins with `|`,** outside a fence, `\|` in backticks is read and shown as `|`, since that's how Markdown writes a pipe in a table. Anywhere else it's read as written. So a pipeline is called stale if its row leaves out the first `|`, or if it has no backticks, and an unpaired backtick still leaves the row unverified. A `\|` that's meant for the shell takes a second backslash in a table.
 

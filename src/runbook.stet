@@ -235,23 +235,29 @@ fn Line.continue_with(edit self, next: Line, scripts: Catalog) -> Bool {
   }
 
   if @text.ends_with("\\") {
+    typed = next.after_second_prompt(self)
+    is_in_session = typed is not none and not @text.starts_with("#")
+
     // In prose or a comment, a backslash may only break the line, or end a folder's name.
-    if not (examples_on(next, scripts).is_empty() or @may_be_code(scripts)) { return false }
+    if not (is_in_session or examples_on(next, scripts).is_empty() or @may_be_code(scripts)) {
+      return false
+    }
+
     _ = @text.pop()
 
     // A line that's empty, or begins with an option or a backslash, can't be a setting.
-    if next.text.bytes is not ([] | ['-' | '\\', ..]) and @ends_in_comment() {
+    if typed is none and next.text.bytes is not ([] | ['-' | '\\', ..]) and @ends_in_comment() {
       @breaks.push(@text.size)
     }
 
     @last_part = next.text
     if wording.has_option(next.text) { @is_prose = false }
 
-    // A > here is a redirection, except in a transcript, where it's the shell's second prompt.
-    rest = if next.margin.strip_prefix(@margin) is some(added)
-        and added.starts_with(">")
-        and (@prompt() is not none or next.begins_with_option()) {
-      " {next.text}"
+    // A word may be split, but a command would go unnoticed if its script's name ran on.
+    rest = if typed is some(text) {
+      if scripts.is_script_name(@text.cut_last(' ').1 else "") { " {text}" } else { copy text }
+    } else if next.begins_with_option() and next.margin.starts_with("{@margin}>") {
+      " {next.text}"  // Nobody redirects to an option, so this > is a prompt of some kind too.
     } else {
       copy unquoted
     }
@@ -273,6 +279,16 @@ fn Line.continue_with(edit self, next: Line, scripts: Catalog) -> Bool {
   @text.add(" {unquoted}")
   if next.is_prose { @is_prose = true }
   true
+}
+
+// What was typed, if this line has a shell's second prompt and no option comes first. Any other >
+// is a redirection.
+fn Line.after_second_prompt(self, command: Line) -> Text? {
+  line = "{@margin}{@text}"
+  rest = try line.strip_prefix("{command.margin}>")
+  if not (rest.starts_with(" ") or rest.is_blank()) or @begins_with_option() { return none }
+  if command.prompt() is none or not command.ends_with_backslash() { return none }
+  "{rest.trim_prefix(" ")}"
 }
 
 // The text and its indentation, without the quotation marks that it shares with the line above.

@@ -114,3 +114,21 @@ test "a command in code is noticed whatever starts it" {
 
   expect found("```\n{code}\n```").size == if code.starts_with("router.py") { 2 } else { 1 }
 }
+
+test "a script's name, or an option, is a word of its own at the second prompt" {
+  runbook = each(
+    "$ a.py\\\n> x -c",
+    "$ a.py x\\\n> -c",
+    "$ a.py x \\\n>> -c",
+    "$ a.py x -c \\\n>",
+    "```\n# a.py \\\n> x -c",
+  )
+
+  expect found(runbook).map(example => example.text) == ["a.py x -c"]
+}
+
+test "a backslash in a comment or a heading doesn't swallow a quoted command" {
+  above = each("```\n# Look in C:\\TV\\", "## In C:\\TV\\")
+  expect found("{above}\n> captions.py status").map(example => (example.text, example.doubt))
+    == [("captions.py status", none)]
+}

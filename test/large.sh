@@ -40,6 +40,16 @@ echo '2 examples: 0 current, 0 stale, 2 unverified.' | diff - summary
 timeout 30 "$PROGRAM" marks.md big.py | tail -n 1 > summary
 echo '1 example: 1 current, 0 stale, 0 unverified.' | diff - summary
 
+# Nor must a command that goes on at the second prompt.
+{
+  printf '%s\n' 'me@mac ~ % ./big.py \'
+  seq 20000 | awk '{ print "> --option-7 \\\n> x" $1 " \\" }'
+  echo '> > log'
+} > pasted.md
+
+timeout 30 "$PROGRAM" pasted.md big.py | tail -n 1 > summary
+echo '1 example: 1 current, 0 stale, 0 unverified.' | diff - summary
+
 # Nor must comments be, between a command and its options.
 {
   printf '%s\n' '```' './big.py'
