@@ -1204,3 +1204,27 @@ test "any other > after a backslash is a redirection" with scenarios {
 
     """)
 }
+
+test "spaces at the end of a line don't hide its prompt" with scenarios {
+  text = """
+    $ captions.py status
+
+    $ ticker.py \u{20}
+
+    $ time ./captions.py reboot \u{20}
+
+    $ git pull && captions.py status\t
+    """
+
+  expect_pasted(text, 1, """
+    Stale examples
+      book.md:3: ticker.py
+        --channel is required
+        try: ticker.py --channel <channel>
+      book.md:5: time ./captions.py reboot
+        there's no subcommand reboot (choose from status, restart)
+
+    4 examples: 2 current, 2 stale, 0 unverified.
+
+    """)
+}
