@@ -632,6 +632,9 @@ table SessionLine | text: Str {
   printed_setting | "FEED=sport"
   printed_option  | "--fast is gone"
   indented_option | "  --fast"
+  launched        | "@ time ./ticker.py sport"
+  ends_in_sign    | "- ticker.py has lost its feed again, by 5%"
+  commented       | "- ticker.py news \\\n  # see `--help`\n  --fast"
 }
 
 test "a session gets the same report with a common prompt as with $" (lines: List<SessionLine>) {
@@ -748,6 +751,27 @@ test "a > that isn't the second prompt is reported as it is on the command's lin
       if line == "> log" and not prompt.is_empty() { continue }
       expect (start, line, paste.report_on("{start}\\\n{line}", scripts))
         == (start, line, paste.report_on("{start}{line.trim_start()}", scripts))
+    }
+  }
+}
+
+test "spaces and tabs at the ends of its lines don't change a session's verdicts" (
+  lines: List<(SessionLine, Bool)>,
+) {
+  scripts = station()
+  plain = lines.map(((line, _)) => line.text).join("\n")
+  for blanks in [" ", "  ", "\t"] {
+    // After a backslash, they would keep it from continuing the line.
+    padded = lines
+      .map(((line, is_padded)) => if is_padded {
+        "{line.text}\n".replace("\n", "{blanks}\n").replace("\\" + blanks, "\\")
+      } else {
+        "{line.text}\n"
+      })
+      .join("")
+    for prompt in known_prompts + ["#"] {
+      expect (prompt, verdicts_and_suggestions(padded.replace("@", prompt), scripts))
+        == (prompt, verdicts_and_suggestions(plain.replace("@", prompt), scripts))
     }
   }
 }
