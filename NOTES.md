@@ -24,6 +24,7 @@
 16. `python -m` is never judged by a file that a package around it or beside it wins over, or whose path shows other folders than its dotted name.
 17. A value is never used after a command line that ends in another setting of it, whatever prompt comes before that, unless the setting reads as a comment.
 18. A command that's continued at the shell's second prompt gets the verdict and suggestions that it would get on one line, apart from the two exceptions under Examples, for split words and a bare `#`.
+19. Spaces or tabs at the end of a line never change whether it has a prompt.
 
 ## Other rules
 ### Scripts

@@ -775,3 +775,8 @@ test "spaces and tabs at the ends of its lines don't change a session's verdicts
     }
   }
 }
+
+test "spaces after a comment don't hide the options under it" {
+  text = "- ticker.py news \\\n  # see `--help`  \n  --fast"
+  expect verdicts_on(text, station()) == [lacks_backslash]
+}

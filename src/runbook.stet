@@ -325,7 +325,7 @@ fn Line.may_lack_backslash(self, next: Line, scripts: Catalog) -> Bool {
 
   // A backtick in a comment after a backslash makes the whole line look like prose.
   if @last_part.starts_with("#") and shell.comment_of(without_marker(@text)) is some(comment) {
-    command = Line { ..self, text: @text.trim_suffix(comment), last_part: "" }
+    command = Line { ..self, text: @text.trim_end().trim_suffix(comment.trim_end()), last_part: "" }
     return command.may_lack_backslash(next, scripts)
   }
 
@@ -384,7 +384,8 @@ fn Line.begins_with_option(self) -> Bool {
 
 // The last character of what may be a shell's prompt.
 fn Line.prompt(self) -> u8? {
-  last = try @text.trim_suffix(without_marker(@text)).trim_end().bytes.last()
+  text = @text.trim_end()  // Removing a marker may trim the end too.
+  last = try text.trim_suffix(without_marker(text)).trim_end().bytes.last()
   if last is '$' | '#' | '%' { last } else { none }
 }
 
