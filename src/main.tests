@@ -1228,3 +1228,46 @@ test "spaces at the end of a line don't hide its prompt" with scenarios {
 
     """)
 }
+
+test "python -m is unverified if it could run a file or a package" with scenarios {
+  files: List<(Str, Str)> = [
+    (
+      "book.md",
+      """
+        ```
+        python3 -m crawl --station 4
+        python3 -m old.crawl --station 4
+        python3 old/crawl.py --station 4
+        ```
+        """,
+    ),
+    ("s/crawl/__init__.py", ""),
+    (
+      "s/crawl/__main__.py",
+      """
+        import argparse
+        p = argparse.ArgumentParser()
+        p.add_argument("--channel")
+        p.parse_args()
+        """,
+    ),
+    (
+      "s/old/crawl.py",
+      """
+        import argparse
+        p = argparse.ArgumentParser()
+        p.add_argument("--station")
+        p.parse_args()
+        """,
+    ),
+  ]
+
+  expect_run(files, "book.md s", 3, """
+    Unverified examples
+      book.md:2: python3 -m crawl --station 4
+        crawl could be a file or a package
+
+    3 examples: 2 current, 0 stale, 1 unverified.
+
+    """)
+}
