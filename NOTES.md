@@ -2,8 +2,6 @@
 
 ## Open questions
 - In a list, `1. $ captions.py \` may have its `> reboot` lined up under the `$`. That counts as indented, so it's a redirection, and the example can be wrongly current. Should a command's margin begin after its bullet or number?
-- If east/crawl.py and the package west/crawl are both given, `python -m crawl` could run either. The file is neither inside the package nor beside it, so it decides the verdict. Should that be unverified, as other ties are?
-- `python -m tv.go` is judged by tv/go.py even if tv has no `__init__.py` and a tv.py beside it, though Python can't import it then. Should that be unverified?
 
 ## Rules that must always hold
 1. Checking a runbook never runs an example, a script or a shared file.
@@ -39,6 +37,7 @@
 - In a folder, the scripts are the .py files, and those with no extension and a Python `#!` line. Hidden names, `__pycache__`, `venv` and `site-packages` are skipped.
 - An example finds its script by file name. Folders only break ties, and a remaining tie is unverified. An example of a .py file that wasn't given is stale. `python -m` finds a module, or a package's `__main__.py`. `./old` and `python -m old` are ignored if no such script was given.
 - As in Python, a folder with no `__init__.py` loses to a file of its name beside it. If a package wins but has no `__main__.py`, the example is unverified.
+- `crawl could be a file or a package` gives way to the other reasons about which file is run, such as two scripts of one name. It comes before any reason about what's in a file. A package that's given as `.` fits by its real folder's name.
 - If a script's own relative import surely runs, an example that runs it by file name is unverified, and that reason comes before any other about the script. The script isn't listed for it, and its `python -m` examples are judged. An import under a condition, a `try` or a `with`, or in a class, isn't sure to run. After `parse_args`, a call is only looked into as far as its function's first such block, and no deeper.
 
 ### Shared files

@@ -41,7 +41,7 @@ A removed script is only noticed by its .py name. `./old` and `python -m old` ar
 
 Windows paths aren't checked. A script's path with a backslash just before its file name, such as `C:\tools\ticker.py`, leaves its example unverified.
 
-For `python -m`, a package wins over a file of its name inside it or beside it. A dotted name such as `http.server` is unverified if it ends in a script's name, but every such script's path shows other folders. That goes by the paths as you gave them, so a plain `server.py` or `./server.py` fits any dotted name.
+For `python -m`, a package wins over a file of its name inside it or beside it. If the file is anywhere else, as a leftover old/crawl.py is, and it fits the name as well as the package's `__main__.py` does, the example is unverified. Folders break that tie, as in `python -m old.crawl`. A dotted name such as `http.server` is unverified if it ends in a script's name, but every such script's path shows other folders. That goes by the paths as you gave them, so a plain `server.py` or `./server.py` fits any dotted name. And `python -m tv.go` is judged by tv/go.py even if tv has no `__init__.py` and a tv.py beside it, though Python can't import it then.
 
 ## Suggestions
 No suggested subcommand, option, value or script swaps a word for its opposite, whatever else differs. Words are parted by `-`, `_` and `.`, and capitals make no difference. The opposites are:
@@ -127,7 +127,7 @@ It isn't proved that a script really accepts a current command, or really refuse
 |-|-|
 | against_argparse.py | Verdicts and suggestions for 40,000 commands, on 500 scripts with helpers, constants, `parents=`, aliases and options with two names |
 | against_bash.py | That no verdict or first suggestion is wrong for 2,000 blocks with variables, as bash runs them, and that nothing is unverified in the half with only plain settings |
-| against_runpy.py | That `python -m` is judged by the file that it really runs, for every mix of a package and files of its name beside it or inside it |
+| against_runpy.py | That `python -m` is judged by the file that it really runs, for every mix of a package and files of its name beside it, inside it or in another folder |
 | suggestion_meanings.py | That suggestions keep their subcommands and each option's values, for about 5,000 commands with misspelled, misplaced or missing options |
 | odd_definitions.py | That no verdict is wrong for 3,000 awkward mixes of `default=`, `const=`, `nargs=`, `metavar=` and groups |
 | dynamic_scripts.py | That 3,000 scripts with a hidden dynamic change, or a second `parse_args`, are all unverified |
@@ -136,4 +136,4 @@ It isn't proved that a script really accepts a current command, or really refuse
 | shared_changes.py | That no verdict is wrong for 900 scripts that change shared parsers, lists, names or `sys.path`, at times under a condition or through a plugin |
 | required_options.py | The list of unexplained options, for 600 scripts and a runbook of explanations and decoys |
 
-src/report.tests plants stale commands in every combination of its shell lines and Markdown layouts, and expects a verdict for each. The three rules for indented lines, sentences and tables are only tested too, on drawn words and pipelines, with each table's report compared to a fence's. So are the rules for comments and prompts, with each common prompt's verdicts compared to those of `$`. A sentence can still hide a command that has none of the signs that NOTES.md lists, as "Then ticker.py sports will do it" does. And in a sentence, an option of a program that the checker has never heard of can pass for an explanation.
+src/report.tests plants stale commands in every combination of its shell lines and Markdown layouts, and expects a verdict for each. The three rules for indented lines, sentences and tables are only tested too, on drawn words and pipelines, with each table's report compared to a fence's. So are the rules for comments and prompts, with each common prompt's verdicts compared to those of `$`, and to those with spaces at the ends of lines. So is the second prompt, with commands that are cut at drawn points and compared to the same on one line. A sentence can still hide a command that has none of the signs that NOTES.md lists, as "Then ticker.py sports will do it" does. And in a sentence, an option of a program that the checker has never heard of can pass for an explanation.

@@ -58,17 +58,36 @@ pub fn Catalog.module_file(self, name: Str) -> ModuleFile? {
     return ModuleFile { path, doubt: "no script's folders match {name}" }
   }
 
-  if not files.all(index => @loses_to_package(@scripts[index], stem)) {
-    return ModuleFile { path: file }
-  }
-
   // A path such as ./__main__.py doesn't show its package's name.
-  if package_parts == file_parts
-      or mains.any(index => @scripts[index].location.ends_with("/{main}")) {
-    return ModuleFile { path: main }
+  packages = mains.filter(
+    index => @best_fit([index], main) - 1 == file_parts
+      or @scripts[index].location.ends_with("/{main}")
+  )
+
+  is_package = files.all(index => @loses_to_package(@scripts[index], stem))
+  if is_package and packages.is_empty() {
+    return ModuleFile { path: file, doubt: "{name} is a package, and its __main__.py wasn't found" }
   }
 
-  ModuleFile { path: file, doubt: "{name} is a package, and its __main__.py wasn't found" }
+  // A tie between scripts of one name gets its own reason, when the command is judged.
+  (path, count) = if is_package { (main, mains.size) } else { (file, files.size) }
+  could_be_either = count == 1
+    and files.any(
+      index => @best_fit([index], file) == file_parts
+        and packages.any(other => lies_apart(@scripts[index], @scripts[other]))
+    )
+
+  if could_be_either {
+    return ModuleFile { path, doubt: "{name} could be a file or a package" }
+  }
+
+  ModuleFile { path }
+}
+
+// Whether the file is neither inside that __main__.py's package nor beside it.
+fn lies_apart(file: Script, main: Script) -> Bool {
+  folder = sources.folder_of(main.location)
+  not (file.location.starts_with("{folder}/") or file.location == "{folder}.py")
 }
 
 // This saves ranking every __main__.py for each command.

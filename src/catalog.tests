@@ -78,3 +78,44 @@ test "a dotted name is only in doubt if a path shows other folders" {
     "east.tv.go",
   )?.doubt == "no script's folders match east.tv.go"
 }
+
+const either = "crawl could be a file or a package"
+
+test "a file that's apart from a package puts it in doubt, however they're given" {
+  start = each("s/crawl/", "crawl/", "./crawl/", "./", "")
+  scripts: List<Script> = [
+    Script { path: "{start}__main__.py", location: "/s/crawl/__main__.py", reading: :no_parser },
+    Script { path: "/old/crawl.py", location: "/old/crawl.py", reading: :no_parser },
+  ]
+
+  expect Catalog(scripts).module_file("crawl")?.doubt == either
+}
+
+test "a file is compared with each package that fits as well" {
+  paths: List<Text> = each(
+    ["a/crawl.py", "a/crawl/__main__.py", "b/crawl/__main__.py"],
+    ["a/crawl.py", "a/crawl/__init__.py", "b/crawl/__main__.py"],
+    [
+      "a/crawl/crawl.py", "a/crawl/__main__.py", "a/crawler/crawl/__init__.py",
+      "a/crawler/crawl.py",
+    ],
+  )
+
+  expect module_among("/s", paths, "crawl")?.doubt == either
+}
+
+test "folders break a tie between a file and a package" {
+  paths: List<Text> = ["east/crawl.py", "west/crawl/__main__.py"]
+  expect module_among("/s", paths, "east.crawl") == ModuleFile { path: "east/crawl.py" }
+  expect module_among("/s", paths, "west.crawl") == ModuleFile { path: "west/crawl/__main__.py" }
+}
+
+test "a tie between scripts of one name keeps its own reason" {
+  expect module_among("/s", ["a/crawl.py", "b/crawl.py", "c/crawl/__main__.py"], "crawl")
+    == ModuleFile { path: "crawl.py" }
+  expect module_among(
+    "/s",
+    ["a/crawl/crawl.py", "a/crawl/__main__.py", "b/crawl/__main__.py"],
+    "crawl",
+  ) == ModuleFile { path: "crawl/__main__.py" }
+}

@@ -39,7 +39,7 @@ def option_accepted(module, start):
     run = subprocess.run([sys.executable, "-SBm", module], cwd=start, capture_output=True, text=True)
     named = Path(start, module.replace(".", "/") + ".py")
     if named.exists() and re.search("is not a package|__path__ attribute not found", run.stderr):
-        # A file hides its folder, which has no __init__.py. NOTES.md says that it's judged anyway.
+        # A file hides its folder, which has no __init__.py. README.md says that it's judged anyway.
         run = subprocess.run([sys.executable, "-S", named], capture_output=True, text=True)
     return "" if run.returncode else run.stdout.strip()
 
