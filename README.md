@@ -43,6 +43,30 @@ Windows paths aren't checked. A script's path with a backslash just before its f
 
 For `python -m`, a package wins over a file of its name inside it or beside it. If the file is anywhere else, as a leftover old/crawl.py is, and it fits the name as well as the package's `__main__.py` does, the example is unverified. Folders break that tie, as in `python -m old.crawl`. A dotted name such as `http.server` is unverified if it ends in a script's name, but every such script's path shows other folders. That goes by the paths as you gave them, so a plain `server.py` or `./server.py` fits any dotted name. And `python -m tv.go` is judged by tv/go.py even if tv has no `__init__.py` and a tv.py beside it, though Python can't import it then.
 
+## Known wrong answers
+These can give a false all-clear:
+
+- **A value outlives some commands that open another shell,** such as `ssh -t playout "sudo -i"`, `bash --rcfile tv.rc`, `pipenv shell` or `docker run -it tv/playout`.
+- **`-m` goes unnoticed behind an unfamiliar Python,** as in `$PY -m ticker`, `uv run -m ticker` or `python.exe -m ticker`.
+- **A command in backticks goes unnoticed if its spaces are non-breaking,** as text from a web page can be.
+- **A quoted line that ends in a script's path hides the commands before it,** as in `watch './ticker.py --channel 9; ./captions.py'`.
+- **A second prompt in a list item is read as a redirection,** as `> reboot` is when it's lined up under the `$` of `1. $ captions.py \`. A fence inside the list item avoids that.
+- **A removed script is judged by another of its name,** as west/go.py is by east/go.py.
+- **An old copy can win over the exact path.** If s/west/go.py is a link to another script, its examples are judged by s/old/west/go.py. And if scripts is given as `.`, those of scripts/go.py are judged by scripts/backup/scripts/go.py.
+- **A package that's a link beside the script loses to one in a `--lib`,** so the wrong options are used.
+- **A value that a `try` sets and then restores is taken for a constant,** though an exception would leave it changed.
+- **Some commands that crash argparse are called current,** such as one that uses an option with `action="append", default="news"`, or `--help` where a help text has a lone `%`.
+- **Explaining one script's option explains another's if they share a file name,** as east/go.py and west/go.py do.
+- **An option passes as explained by some commands that only use it,** such as `$GO --keyer 1` or `~/bin/other --keyer 1` outside a fence.
+- **A table that lists the scripts is judged as commands.** The row `| ticker.py | Runs the crawl |` is stale if the script requires something. Otherwise it's current, so a runbook with no examples can pass.
+
+These mislead in other ways:
+
+- **Output or comments in a fence can be called stale** if they begin with a script's name, as `ticker.py started on channel 4` does.
+- **A here-document's marker is taken for an argument** after `<<-` and a space, so `ticker.py --channel 4 <<- EOF` is called stale.
+- **A suggestion can turn a value into a redirection.** After `CH=9`, `--channel $CH>log` gets `--channel <channel> 9>log`.
+- **A large package among the scripts takes minutes,** as one of 1,450 files did. Give it as a `--lib`, which takes a second.
+
 ## Suggestions
 No suggested subcommand, option, value or script swaps a word for its opposite, whatever else differs. Words are parted by `-`, `_` and `.`, and capitals make no difference. The opposites are:
 
@@ -121,7 +145,7 @@ Given those, these rules are proved:
 Every suggestion is checked on every run, by the same function as the examples, and it's proved that none is offered without passing. That any is offered at all is only tested, and so are the rules about opposites, subcommands and values. Passing doesn't mean that it does what the example meant.
 
 ## What's only tested
-It isn't proved that a script really accepts a current command, or really refuses a stale one. REVIEWS.md lists the wrong answers that have been seen. These scripts in test/ compare the built program with Python 3.11's argparse, and skip themselves on other versions. The random ones take a seed as their argument.
+It isn't proved that a script really accepts a current command, or really refuses a stale one. These scripts in test/ compare the built program with Python 3.11's argparse, and skip themselves on other versions. The random ones take a seed as their argument.
 
 | Script | What it checks |
 |-|-|
