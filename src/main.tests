@@ -1271,3 +1271,240 @@ test "python -m is unverified if it could run a file or a package" with scenario
 
     """)
 }
+
+test "a required group takes exactly one of its options" with scenarios {
+  text = """
+    # Router
+    Use `--main` unless the main feed is down.
+    ```
+    router.py --main
+    router.py
+    router.py --main --backup
+    router.py --b
+    ```
+    """
+
+  script = """
+    import argparse
+    p = argparse.ArgumentParser()
+    g = p.add_mutually_exclusive_group(required=True)
+    g.add_argument("--main", action="store_true")
+    g.add_argument("--backup", action="store_true")
+    p.parse_args()
+    """
+
+  expect_run([("book.md", text), ("s/router.py", script)], "book.md s", 1, """
+    Stale examples
+      book.md:5: router.py
+        --main or --backup is required
+      book.md:6: router.py --main --backup
+        --main and --backup can't be used together
+
+    Required options that nobody has explained
+      s/router.py: --backup (one of a required group)
+
+    4 examples: 2 current, 2 stale, 0 unverified.
+
+    """)
+}
+
+test "--help excuses a missing argument, and a blank has to suit its option" with scenarios {
+  text = """
+    ```
+    ticker.py --help
+    ticker.py --feed sport --help
+    ticker.py --channel <channel> --feed <news|weather>
+    ticker.py --channel 4 --feed <news|sport>
+    ```
+    """
+
+  expect_report(
+    text,
+    1,
+    """
+      Stale examples
+        book.md:3: ticker.py --feed sport --help
+          --feed can't be "sport": it takes one of news, weather
+
+      Unverified examples
+        book.md:5: ticker.py --channel 4 --feed <news|sport>
+          <news|sport> may not suit --feed, which takes one of news, weather
+
+      4 examples: 2 current, 1 stale, 1 unverified.
+
+      """,
+    channel_ticker,
+  )
+}
+
+test "a command is judged behind ssh, sh -c and other launchers" with scenarios {
+  text = """
+    ```
+    ssh playout "cd /opt/tv && ./ticker.py --chanel 4"
+    sh -c 'ticker.py --channel 2'
+    ssh playout ticker.py --channel 4 --text "Snow in town"
+    timeout 30 sudo -u ops python3 -u ticker.py --channel 7
+    less ticker.py
+    ```
+    """
+
+  expect_report(
+    text,
+    1,
+    """
+      Stale examples
+        book.md:2: ./ticker.py --chanel 4
+          ./ticker.py has no option --chanel
+          try: ./ticker.py --channel 4
+
+      Unverified examples
+        book.md:4: ssh playout ticker.py --channel 4 --text "Snow in town"
+          ssh passes "Snow in town" on to another shell without its quotes
+
+      4 examples: 2 current, 1 stale, 1 unverified.
+
+      """,
+    channel_ticker,
+  )
+}
+
+test "a word processor's dashes and quotes are corrected" with scenarios {
+  text = """
+    ```
+    ticker.py –channel 4
+    ticker.py --channel 4 --text “Snow – ice”
+    ```
+    """
+
+  expect_report(
+    text,
+    1,
+    """
+      Stale examples
+        book.md:2: ticker.py –channel 4
+          "–channel" isn't expected here
+          try: ticker.py --channel 4
+        book.md:3: ticker.py --channel 4 --text “Snow – ice”
+          "–" isn't expected here
+          try: ticker.py --channel 4 --text "Snow – ice"
+
+      2 examples: 0 current, 2 stale, 0 unverified.
+
+      """,
+    channel_ticker,
+  )
+}
+
+test "a script may have no extension, but a shell script or a hidden one isn't read"
+    with scenarios {
+  text = """
+    ```
+    ./crawl --channel 4
+    ./crawl --channel 4 --feed wether
+    ./backup --all
+    eas.py --channel 4
+    ```
+    """
+
+  crawl = "#!/usr/bin/env python3\n{channel_ticker}"
+  files: List<(Str, Str)> = [
+    ("book.md", text),
+    ("s/crawl", crawl),
+    ("s/backup", "#!/bin/sh\necho done\n"),
+    ("s/.old/eas.py", channel_ticker),
+  ]
+
+  expect_run(files, "book.md s", 1, """
+    Stale examples
+      book.md:3: ./crawl --channel 4 --feed wether
+        --feed can't be "wether": it takes one of news, weather
+        try: ./crawl --channel 4 --feed weather
+      book.md:5: eas.py --channel 4
+        eas.py isn't among the scripts
+
+    3 examples: 1 current, 2 stale, 0 unverified.
+
+    """)
+}
+
+test "a script's name alone is no example" with scenarios {
+  text = """
+    # Ticker
+    If `ticker.py` hangs, call the engineer.
+    """
+
+  expect_report(text, 3, "No examples were found.\n", channel_ticker)
+}
+
+test "a % or a # is a prompt for a setting, but a percentage isn't" with scenarios {
+  text = """
+    ```
+    MSG=50% # loud
+    ticker.py --channel 4 --text $MSG
+    ```
+    ```
+    % CH=2
+    % ticker.py --channel $CH
+    ```
+    ```
+    # CH=9
+    # ticker.py --channel $CH
+    ticker.py --channel $CH
+    ```
+
+    1. $ ticker.py --chanel 7
+    """
+
+  expect_report(
+    text,
+    1,
+    """
+      Stale examples
+        book.md:11: ticker.py --channel $CH
+          --channel can't be "9": it takes one of 2, 4, 7
+        book.md:15: ticker.py --chanel 7
+          ticker.py has no option --chanel
+          try: ticker.py --channel 7
+
+      Unverified examples
+        book.md:12: ticker.py --channel $CH
+          $CH may stand for any number of words
+
+      5 examples: 2 current, 2 stale, 1 unverified.
+
+      """,
+    channel_ticker,
+  )
+}
+
+test "without and non aren't corrected to their opposites" with scenarios {
+  text = """
+    ```
+    go.py --without-station-logo
+    go.py --non-interactive-mode
+    go.py --with-staton-logo
+    ```
+    """
+
+  script = """
+    import argparse
+    p = argparse.ArgumentParser()
+    p.add_argument("--with-station-logo", action="store_true")
+    p.add_argument("--interactive-mode", action="store_true")
+    p.parse_args()
+    """
+
+  expect_run([("book.md", text), ("s/go.py", script)], "book.md s", 1, """
+    Stale examples
+      book.md:2: go.py --without-station-logo
+        go.py has no option --without-station-logo
+      book.md:3: go.py --non-interactive-mode
+        go.py has no option --non-interactive-mode
+      book.md:4: go.py --with-staton-logo
+        go.py has no option --with-staton-logo
+        try: go.py --with-station-logo
+
+    3 examples: 0 current, 3 stale, 0 unverified.
+
+    """)
+}
