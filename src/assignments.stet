@@ -44,7 +44,7 @@ fn Session.line(self) -> Size { @used.size - 1 }
 
 fn Session.read_line(edit self, line: Str) {
   @used.push(Map())
-  code = without_prompt(line)
+  code = prompts.without_prompt(line)
   if @document_ends.first() is some(end) {
     if code == end { _ = @document_ends.pop_front() }
   } else if @open_quote.take() is some(quote) {
@@ -110,26 +110,16 @@ fn Session.allow_for_unknown_prompt(edit self, command: SimpleCommand) {
 fn names_set_at_end(command: SimpleCommand) -> List<Text> {
   var names = List<Text>()
   if command.words.last()?.end != command.text.size { return names }
-  for word in reverse command.words {
-    names.push(name_set_behind_prompt(command.written(word)) else break)
-  }
+  for word in reverse command.words { names.push(name_set_by(command.written(word)) else break) }
 
   names
 }
 
-// A prompt needn't end in a space, as in `tv$CH=9` or `❯CH=9`. But `$KEY=9` sets nothing.
-fn name_set_behind_prompt(written: Str) -> Text? {
+// The word may begin with a prompt, as `tv$CH=9` does. But `$KEY=9` sets nothing.
+fn name_set_by(written: Str) -> Text? {
   (start, some(_)) = written.cut('=') else return none
   if start.bytes is ['$' | '-' | '"' | '\'', ..] { return none }
-  sign = start.bytes.find_last_where(byte => byte is '$' | '#' | '%' | 128..=255)
-  assigned_name(written[(sign else -1) + 1..])
-}
-
-// In `LEVEL=50% # loud`, the % isn't one.
-fn without_prompt(line: Str) -> Str {
-  if (prompts.after_bracketed(line) else prompts.after_long(line)) is some(code) { return code }
-  [first, rest] = line.words_n(2) else return line
-  if first.bytes.last() is some('$' | '#' | '%') and not first.has('=') { rest } else { line }
+  assigned_name("{prompts.after_any_prompt(start)}=")
 }
 
 // The name and the value, if the code is just NAME=value or export NAME=value, and that's plain

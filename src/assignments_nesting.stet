@@ -19,7 +19,9 @@ fn Session.pass_keywords(edit self, words: [Word]) -> Size {
       "done" => @close(:repetition)
       "}" => @close(:group)
       "then" | "in" | "do" | "time" | "command" | "builtin" => {}
-      else => if not (is_in_pattern or words.get(at + 1)?.text == ")" or is_mark(word.text)) {
+      else => if not (is_in_pattern
+          or words.get(at + 1)?.text == ")"
+          or may_precede_command(word.text)) {
         return at
       }
     }
@@ -31,10 +33,10 @@ fn Session.pass_keywords(edit self, words: [Word]) -> Size {
   words.size
 }
 
-// Such as a bullet, an unusual prompt or a case's pattern.
-fn is_mark(word: Str) -> Bool {
+// A case's pattern may, and so may a bullet or an unusual prompt.
+fn may_precede_command(word: Str) -> Bool {
   if word == "." or word.contains("()") or assigned_name(word) is not none { return false }
-  word.bytes.last() is some('$' | '#' | '%' | ')') or not word.bytes.any(byte => byte.is_letter())
+  word.ends_with(")") or prompts.may_be_marker(word)
 }
 
 fn Session.pass_operators(edit self, operators: Str) {

@@ -14,5 +14,31 @@ test "a command, a setting or a sentence isn't taken for a prompt" {
     "",
   )
 
-  expect after_long(line) is none
+  expect cut_long(line) is none
+}
+
+test "the last marker says whether a line has a prompt" {
+  (markers, prompt) = each(
+    ("", Prompt.absent),
+    ("- 2. ", :absent),
+    ("$ - ", :absent),
+    ("# ", :possible),
+    ("50% ", :possible),
+    ("$ # ", :possible),
+    ("[root@box ~]# ", :possible),
+    ("1. $ ", :sure),
+    ("[me@box ~]$ ", :sure),
+    ("[me@box ~]% ", :sure),
+    ("(tv) # ", :sure),
+  )
+
+  line = "{markers}ls -l{each("", " \t")}"
+  found = cut(line)
+  expect (found.prompt, found.rest.trim_end()) == (prompt, "ls -l")
+}
+
+test "before a setting, only one prompt is dropped" {
+  expect without_prompt("$ # CH=9") == "# CH=9"
+  line = each("- CH=9", "LEVEL=50% # loud")
+  expect without_prompt(line) == line
 }

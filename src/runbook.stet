@@ -3,7 +3,7 @@ import ./assignments
 import ./backticks
 import ./catalog { Catalog }
 import ./loose_commands
-import ./prompts
+import ./prompts { Cut, Prompt, without_markers }
 import ./shell { SimpleCommand, Variables }
 import ./wording
 
@@ -20,7 +20,7 @@ pub fn examples(runbook: Str, scripts: Catalog) -> List<Example> {
   // line, which is searched in its turn.
   claim every line in lines_of(runbook, scripts) {
     if is_code(line, scripts) and not line.is_doubtful {
-      every command in shell.split(without_marker(line.text)) {
+      every command in shell.split(without_markers(line.text)) {
         if runs_script_directly(command, scripts) {
           result.has(Example { line: line.number, text: command.text, variables: line.variables })
         }
@@ -33,7 +33,7 @@ pub fn examples(runbook: Str, scripts: Catalog) -> List<Example> {
     if line.is_doubtful {
       result.has(Example {
         line: line.number,
-        text: without_marker(line.text),
+        text: without_markers(line.text),
         doubt: :lacks_backslash,
       })
     }
@@ -65,7 +65,7 @@ pub fn sections(runbook: Str, scripts: Catalog) -> List<Section> {
     if line.is_doubtful or is_code(line, scripts) {
       if line.text.contains("-->") { is_in_comment = false }
     } else {
-      prose = without_html_comments(without_marker(line.text), edit is_in_comment)
+      prose = without_html_comments(without_markers(line.text), edit is_in_comment)
       section.options.extend(options_mentioned(prose, scripts))
     }
   }
@@ -135,7 +135,6 @@ const max_joined_prose = 2000
 const margin_marks = ascii_set(" \t>")
 const backtick_or_tilde = ascii_set("`~")
 const blanks_and_emphasis = ascii_set(" \t*_")
-const list_number = ascii_set("0123456789")
 
 fn lines_of(runbook: Str, scripts: Catalog) -> List<Line> {
   var lines = List<Line>(), fence: Str? = none, can_continue = false, is_in_backticks = false
@@ -203,9 +202,9 @@ fn add_variables(edit lines: List<Line>) {
 
 // As in "ticker.py has lost its feed and must", where a paragraph happens to be wrapped.
 fn Line.is_sentence_about_script(self, scripts: Catalog) -> Bool {
-  [name, rest] = without_marker(@text).words_n(2) else return false
+  [name, rest] = without_markers(@text).words_n(2) else return false
   not @is_fenced
-    and @prompt() is none
+    and @prompt() is :absent
     and scripts.is_script_name(name)
     and not (name.has('/') or name.has('\\'))
     and wording.begins_with_plain_words(rest)
@@ -214,7 +213,7 @@ fn Line.is_sentence_about_script(self, scripts: Catalog) -> Bool {
 
 // Returns the mark, and the rest of its line.
 fn fence_mark(line: Str) -> (Str, Str)? {
-  text = without_marker(line)
+  text = without_markers(line)
   if not (text.starts_with("```") or text.starts_with("~~~")) { return none }
   length = text.bytes.skip(0, backtick_or_tilde)
   if text[length..].has('`') { none } else { (text[..length], text[length..].trim()) }
@@ -287,7 +286,7 @@ fn Line.after_second_prompt(self, command: Line) -> Text? {
   line = "{@margin}{@text}"
   rest = try line.strip_prefix("{command.margin}>")
   if not (rest.starts_with(" ") or rest.is_blank()) or @begins_with_option() { return none }
-  if command.prompt() is none or not command.ends_with_backslash() { return none }
+  if command.prompt() is :absent or not command.ends_with_backslash() { return none }
   "{rest.trim_prefix(" ")}"
 }
 
@@ -316,7 +315,7 @@ fn Line.may_lack_backslash(self, next: Line, scripts: Catalog) -> Bool {
   has_options = if is_indented {
     wording.is_line_of_options(next.text)
   } else {
-    next.margin == @margin and next.begins_with_option() and not @has_prompt()
+    next.margin == @margin and next.begins_with_option() and @prompt() is not :sure
   }
 
   if not has_options or @ends_with_backslash() { return false }
@@ -324,7 +323,7 @@ fn Line.may_lack_backslash(self, next: Line, scripts: Catalog) -> Bool {
   if looks_like_code(self, scripts) { return not examples_on(self, scripts).is_empty() }
 
   // A backtick in a comment after a backslash makes the whole line look like prose.
-  if @last_part.starts_with("#") and shell.comment_of(without_marker(@text)) is some(comment) {
+  if @last_part.starts_with("#") and shell.comment_of(without_markers(@text)) is some(comment) {
     command = Line { ..self, text: @text.trim_end().trim_suffix(comment.trim_end()), last_part: "" }
     return command.may_lack_backslash(next, scripts)
   }
@@ -343,7 +342,7 @@ fn Line.is_indented_under(self, above: Line) -> Bool {
 fn Line.ends_with_backslash(self) -> Bool {
   @text.ends_with("\\")
     and ((not @last_part.is_empty() and shell.comment_of(@last_part) is none)
-      or shell.comment_of(without_marker(@text)) is none)
+      or shell.comment_of(without_markers(@text)) is none)
 }
 
 fn Line.ends_in_comment(self) -> Bool {
@@ -361,18 +360,18 @@ fn ends_with_command_in_backticks(text: Str, scripts: Catalog) -> Bool {
     and pieces is [.., code, after]
     and after.trim_chars(blanks_and_emphasis).is_empty()
     and may_be_command(code, text)
-    and not examples_in_code(0, without_marker(code), Variables(), scripts).is_empty()
+    and not examples_in_code(0, without_markers(code), Variables(), scripts).is_empty()
 }
 
 fn Line.may_be_code(self, scripts: Catalog) -> Bool {
-  is_code(self, scripts) or (not @is_prose and begins_as_command(without_marker(@text), scripts))
+  is_code(self, scripts) or (not @is_prose and begins_as_command(without_markers(@text), scripts))
 }
 
 // For prose: whether a command shows when the lines are read together, or goes on in the next.
 fn Line.has_command_running_into(self, next: Line, scripts: Catalog) -> Bool {
   (tail, head) = (last_piece(@text), next.text.cut('`').0)
   @text.size <= max_joined_prose
-    and not (@is_heading() or is_bare_name(without_marker(@text)) or without_marker(head) != head)
+    and not (@is_heading() or is_bare_name(without_markers(@text)) or without_markers(head) != head)
     and loose_commands.is_in_prose("{tail} {head}", scripts)
     and not (loose_commands.is_in_prose(head, scripts) or is_code(next, scripts))
     and (next.begins_with_option() or not loose_commands.is_in_prose(tail, scripts))
@@ -382,18 +381,7 @@ fn Line.begins_with_option(self) -> Bool {
   @text.words().first() is some(word) and word.starts_with("-") and wording.is_option(word)
 }
 
-// The last character of what may be a shell's prompt.
-fn Line.prompt(self) -> u8? {
-  text = @text.trim_end()  // Removing a marker may trim the end too.
-  last = try text.trim_suffix(without_marker(text)).trim_end().bytes.last()
-  if last is '$' | '#' | '%' { last } else { none }
-}
-
-// Only a $ or a long prompt is sure to be one.
-fn Line.has_prompt(self) -> Bool {
-  sign = @prompt() else return false
-  sign == '$' or (prompts.after_bracketed(@text) is none and cut_markers(@text).1)
-}
+fn Line.prompt(self) -> Prompt { prompts.cut(@text).prompt }
 
 fn last_piece(text: Str) -> Str { text.cut_last('`').1 else text }
 
@@ -405,30 +393,8 @@ fn is_program(word: Str, scripts: Catalog) -> Bool {
   scripts.is_script_name(word) or catalog.is_surely_launcher(word)
 }
 
-// Removes a bullet, a step's number, the # of a heading or a comment, and a shell's prompt.
-fn without_marker(line: Str) -> Str { prompts.after_bracketed(line) else cut_markers(line).0 }
-
-// Returns the rest of the line, and whether the last marker was a long prompt.
-fn cut_markers(line: Str) -> (Str, Bool) {
-  var text = line, is_long = false
-  loop {
-    if prompts.after_long(text) is some(rest) {
-      (text, is_long) = (rest, true)
-    } else if text.words_n(2) is [first, rest] and is_marker(first) {
-      (text, is_long) = (rest, false)
-    } else {
-      return (text, is_long)
-    }
-  }
-}
-
-fn is_marker(word: Str) -> Bool {
-  word.trim_start_chars(list_number) is "-" | "*" | "+" | "•" | "." | ")"
-    or word.bytes.last() is some('$' | '#' | '%')
-}
-
 fn examples_on(line: Line, scripts: Catalog) -> List<Example> {
-  text = without_marker(line.text)
+  text = without_markers(line.text)
   if line.is_doubtful {
     [Example { line: line.number, text, doubt: :lacks_backslash }]
   } else if is_code(line, scripts) {
@@ -459,7 +425,7 @@ fn examples_in_prose(
   for index, piece in pieces {
     if index % 2 == 1 {
       if may_be_command(piece, text) {
-        found.append(examples_in_code(line, without_marker(piece), variables, scripts))
+        found.append(examples_in_code(line, without_markers(piece), variables, scripts))
       } else if scripts.is_script_name(piece)
           and pieces.get(index + 1) is some(rest)
           and wording.begins_with_arguments(rest) {
@@ -481,8 +447,8 @@ fn is_code(line: Line, scripts: Catalog) -> Bool {
 fn looks_like_code(line: Line, scripts: Catalog) -> Bool {
   if line.is_fenced and not line.text.starts_with("#") { return true }
   if line.is_heading() { return false }
-  if line.has_prompt() { return true }
-  text = without_marker(line.text)
+  Cut { prompt, rest: text } = prompts.cut(line.text)
+  if prompt is :sure { return true }
   if text.has('`') { return false }
   commands = shell.split(text)
   first = commands.first_where(command => command.words.first()?.text != "cd") else return false
