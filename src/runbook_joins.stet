@@ -1,6 +1,48 @@
 // Joins the lines that one command runs across.
 part of runbook
 
+type Joiner {
+  lines: List<Line> = [],
+
+  // The latest line that isn't a comment under another. It's none if no line can be continued.
+  anchor: Size? = none,
+}
+
+// Nothing is joined across a fence's mark, but a command may begin on its line.
+fn Joiner.add_label(edit self, take label: Line, scripts: Catalog) {
+  @anchor = none
+  if is_python_label(label.text) { return }
+  if is_code(label, scripts) { @anchor = @lines.size }
+  @lines.push(label)
+}
+
+// After a fence's mark, `python ticker.py` names a listing.
+fn is_python_label(text: Str) -> Bool {
+  text.words().first() is some("python" | "py") and not text.contains(" -")
+}
+
+fn Joiner.add(edit self, take line: Line, scripts: Catalog) {
+  anchor = @anchor else {
+    @anchor = @lines.size
+    return @lines.push(line)
+  }
+
+  last = @lines.size - 1
+  if anchor < last and @lines[anchor].may_lack_backslash(line, scripts) {
+    for part in @lines.split_off(anchor + 1) + [line] { @lines[anchor].add_cut_off(part) }
+    return
+  }
+
+  is_comment = line.is_comment_under(@lines[anchor], scripts)
+  if @lines[last].continue_with(line, scripts) {
+    @lines[last].has_open_backtick = @lines[last].has_open_backtick != line.has_open_backtick
+  } else {
+    @lines.push(line)
+  }
+
+  if not is_comment { @anchor = @lines.size - 1 }
+}
+
 // Joins the next line on after a backslash, or if a command was wrapped across the two.
 fn Line.continue_with(edit self, next: Line, scripts: Catalog) -> Bool {
   unquoted = next.unquoted_under(self)

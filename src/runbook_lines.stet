@@ -16,53 +16,64 @@ data Line {
   breaks: List<Size> = [],  // Where a shell would begin a new line, after a comment's backslash.
 }
 
-const margin_marks = ascii_set(" \t>")
-const backtick_or_tilde = ascii_set("`~")
-
 fn lines_of(runbook: Str, scripts: Catalog) -> List<Line> {
-  var lines = List<Line>(), fence: Str? = none, can_continue = false, is_in_backticks = false
-  var block = 0, trailing_comments = 0
+  var markup = Markup {}, joiner = Joiner {}
   plain = runbook.trim_prefix("\u{feff}").replace("\r\n", "\n").replace("\r", "\n")
   for index, whole_line in plain.lines() {
-    text = whole_line.trim_start_chars(margin_marks)
-    margin = whole_line.trim_suffix(text)
-    var line = Line { number: index + 1, text, margin, is_fenced: fence is not none, block }
-    marked = fence_mark(text)
-    if marked is not none { block += 1 }
-    if marked is some((mark, rest))
-        and (fence is none or (mark.starts_with(fence else "") and rest.is_empty())) {
-      fence = if fence is none { mark } else { none }
-      label = Line { ..line, text: rest }
-      can_continue = not is_python_label(rest) and is_code(label, scripts)
-      is_in_backticks = false
-      trailing_comments = 0
-      if not is_python_label(rest) { lines.push(label) }
-      continue
-    }
-
-    if not line.is_fenced and is_table_row(text) { line.text = backticks.unescaped_row(text) }
-    line.is_prose = not is_in_backticks and line.is_sentence_about_script(scripts)
-    if backticks.is_open(text.replace("``", "`")) { is_in_backticks = not is_in_backticks }
-    if text.is_blank() { is_in_backticks = false }
-    line.has_open_backtick = backticks.is_open(line.text)
-    above = lines.size - 1 - trailing_comments
-    if trailing_comments > 0 and lines[above].may_lack_backslash(line, scripts) {
-      for part in lines.split_off(above + 1) + [line] { lines[above].add_cut_off(part) }
-      trailing_comments = 0
-    } else if can_continue and lines[lines.size - 1].continue_with(line, scripts) {
-      if not line.is_comment_under(lines[above], scripts) { trailing_comments = 0 }
-      edit joined = lines[lines.size - 1]
-      joined.has_open_backtick = joined.has_open_backtick != line.has_open_backtick
+    var line = markup.new_line(index + 1, whole_line)
+    if markup.pass_fence_mark(line.text) is some(label) {
+      line.text = label
+      joiner.add_label(line, scripts)
     } else {
-      is_comment = can_continue and line.is_comment_under(lines[above], scripts)
-      trailing_comments = if is_comment { trailing_comments + 1 } else { 0 }
-      lines.push(line)
-      can_continue = true
+      markup.pass_text(edit line, scripts)
+      joiner.add(line, scripts)
     }
   }
 
+  var lines = take joiner.lines
   add_variables(edit lines)
   lines
+}
+
+// What the lines so far have left open.
+type Markup {
+  fence: Text? = none,  // The mark that opened it.
+  block: Int = 0,
+  is_in_backticks: Bool = false,
+}
+
+const margin_marks = ascii_set(" \t>")
+
+fn Markup.new_line(self, number: Int, whole_line: Str) -> Line {
+  text = whole_line.trim_start_chars(margin_marks)
+  margin = whole_line.trim_suffix(text)
+  Line { number, text, margin, is_fenced: @fence is not none, block: @block }
+}
+
+// If the line opens or closes a fence, returns its label, which is whatever follows the mark.
+fn Markup.pass_fence_mark(edit self, text: Str) -> Text? {
+  (mark, label) = try fence_mark(text)
+  @block += 1
+  if @fence is some(opening) and not (mark.starts_with(opening) and label.is_empty()) {
+    return none
+  }
+
+  @fence = if @fence is none { "{mark}" } else { none }
+  @is_in_backticks = false
+  label
+}
+
+fn Markup.pass_text(edit self, edit line: Line, scripts: Catalog) {
+  was_in_backticks = @is_in_backticks
+  if backticks.is_open(line.text.replace("``", "`")) { @is_in_backticks = not @is_in_backticks }
+  if line.text.is_blank() { @is_in_backticks = false }
+
+  if not line.is_fenced and is_table_row(line.text) {
+    line.text = backticks.unescaped_row(line.text)
+  }
+
+  line.is_prose = not was_in_backticks and line.is_sentence_about_script(scripts)
+  line.has_open_backtick = backticks.is_open(line.text)
 }
 
 // Each block is read by itself, so that no value can carry over to the next.
@@ -99,17 +110,14 @@ fn Line.is_sentence_about_script(self, scripts: Catalog) -> Bool {
     and not wording.has_option(rest)
 }
 
+const backtick_or_tilde = ascii_set("`~")
+
 // Returns the mark, and the rest of its line.
 fn fence_mark(line: Str) -> (Str, Str)? {
   text = without_markers(line)
   if not (text.starts_with("```") or text.starts_with("~~~")) { return none }
   length = text.bytes.skip(0, backtick_or_tilde)
   if text[length..].has('`') { none } else { (text[..length], text[length..].trim()) }
-}
-
-// After a fence's mark, `python ticker.py` names a listing.
-fn is_python_label(text: Str) -> Bool {
-  text.words().first() is some("python" | "py") and not text.contains(" -")
 }
 
 fn Line.prompt(self) -> Prompt { prompts.cut(@text).prompt }
