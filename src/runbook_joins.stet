@@ -29,13 +29,13 @@ fn Joiner.add(edit self, take line: Line, scripts: Catalog) {
 
   last = @lines.size - 1
   if anchor < last and @lines[anchor].may_lack_backslash(line, scripts) {
-    for part in @lines.split_off(anchor + 1) + [line] { @lines[anchor].add_cut_off(part) }
-    return
+    parts = @lines.split_off(anchor + 1) + [line]
+    return @lines[anchor].add_past_comments(parts)
   }
 
   is_comment = line.is_comment_under(@lines[anchor], scripts)
-  if @lines[last].continue_with(line, scripts) {
-    @lines[last].has_open_backtick = @lines[last].has_open_backtick != line.has_open_backtick
+  if @lines[last].join_with(line, scripts) is some(join) {
+    @lines[last].add(line, join, scripts)
   } else {
     @lines.push(line)
   }
@@ -43,60 +43,109 @@ fn Joiner.add(edit self, take line: Line, scripts: Catalog) {
   if not is_comment { @anchor = @lines.size - 1 }
 }
 
-// Joins the next line on after a backslash, or if a command was wrapped across the two.
-fn Line.continue_with(edit self, next: Line, scripts: Catalog) -> Bool {
-  unquoted = next.unquoted_under(self)
-  if @may_lack_backslash(next, scripts) {
-    @is_doubtful = true
-    @text.add(" {unquoted}")
-    return true
+type Join =
+  | cut_off                     // Options follow, and a backslash seems to be missing.
+  | backslash                   // The next line continues this one, as in a shell.
+  | second_prompt(typed: Text)  // The same, but it was pasted with the shell's >.
+  | wrapped                     // A paragraph was wrapped in the middle of a command.
+
+fn Line.join_with(self, next: Line, scripts: Catalog) -> Join? {
+  if @may_lack_backslash(next, scripts) { return :cut_off }
+  if @text.ends_with("\\") { return @join_at_backslash(next, scripts) }
+  if @is_wrapped_into(next, scripts) { :wrapped } else { none }
+}
+
+fn Line.add(edit self, next: Line, join: Join, scripts: Catalog) {
+  match join {
+    :cut_off => @add_cut_off(next)
+    :backslash => @add_after_backslash(next)
+    :second_prompt(typed) => @add_at_second_prompt(next, typed, scripts)
+    :wrapped => @add_wrapped(next)
   }
 
-  if @text.ends_with("\\") {
-    typed = next.after_second_prompt(self)
-    is_in_session = typed is not none and not @text.starts_with("#")
+  @has_open_backtick = @has_open_backtick != next.has_open_backtick
+}
 
-    // In prose or a comment, a backslash may only break the line, or end a folder's name.
-    if not (is_in_session or examples_on(next, scripts).is_empty() or @may_be_code(scripts)) {
-      return false
-    }
+// ## Options that are cut off
 
-    _ = @text.pop()
+// Options on the next line are the command's, unless they're its output or are being explained.
+fn Line.may_lack_backslash(self, next: Line, scripts: Catalog) -> Bool {
+  if not next.has_options_for(self) or @ends_with_backslash() { return false }
+  if @is_doubtful { return true }
+  if looks_like_code(self, scripts) { return @has_example(scripts) }
 
-    // A line that's empty, or begins with an option or a backslash, can't be a setting.
-    if typed is none and next.text.bytes is not ([] | ['-' | '\\', ..]) and @ends_in_comment() {
-      @breaks.push(@text.size)
-    }
-
-    @last_part = next.text
-    if wording.has_option(next.text) { @is_prose = false }
-
-    // A word may be split, but a command would go unnoticed if its script's name ran on.
-    rest = if typed is some(text) {
-      if scripts.is_script_name(@text.cut_last(' ').1 else "") { " {text}" } else { copy text }
-    } else if next.begins_with_option() and next.margin.starts_with("{@margin}>") {
-      " {next.text}"  // Nobody redirects to an option, so this > is a prompt of some kind too.
-    } else {
-      copy unquoted
-    }
-
-    if rest != rest.trim_start() and not @text.ends_with(" ") { @text.push(' ') }
-    @text.add(rest.trim_start())
-    return true
+  // A backtick in a comment after a backslash makes the whole line look like prose.
+  if @without_joined_comment() is some(command) {
+    return next.has_options_for(command)
+      and looks_like_code(command, scripts)
+      and command.has_example(scripts)
   }
 
-  if next.text.is_blank() { return false }
-  is_wrapped = if not @is_fenced and @has_open_backtick {
-    next.text.has('`') or begins_as_command(last_piece(@text), scripts)
-  } else {
-    not (@is_fenced or @is_doubtful or is_code(self, scripts))
-      and @has_command_running_into(next, scripts)
+  next.is_indented_under(self)
+    and not @has_open_backtick
+    and ends_with_command_in_backticks(@text, scripts)
+}
+
+fn Line.has_options_for(self, command: Line) -> Bool {
+  if @is_indented_under(command) { return wording.is_line_of_options(@text) }
+  @margin == command.margin and @begins_with_option() and command.prompt() is not :sure
+}
+
+fn Line.without_joined_comment(self) -> Line? {
+  if not @last_part.starts_with("#") { return none }
+  comment = try shell.comment_of(without_markers(@text))
+  Line { ..self, text: @text.trim_end().trim_suffix(comment.trim_end()), last_part: "" }
+}
+
+const blanks_and_emphasis = ascii_set(" \t*_")
+
+fn ends_with_command_in_backticks(text: Str, scripts: Catalog) -> Bool {
+  pieces = backticks.pieces(text)
+  pieces.size % 2 == 1
+    and pieces is [.., code, after]
+    and after.trim_chars(blanks_and_emphasis).is_empty()
+    and may_be_command(code, text)
+    and not examples_in_code(0, without_markers(code), Variables(), scripts).is_empty()
+}
+
+// Outside a fence, a # begins a heading unless it's indented under the command, or as code is.
+fn Line.is_comment_under(self, above: Line, scripts: Catalog) -> Bool {
+  @text.starts_with("#")
+    and (@is_fenced or @is_indented_under(above) or @margin.ends_with("    ") or @margin.has('\t'))
+    and not @has_example(scripts)
+}
+
+fn Line.add_cut_off(edit self, next: Line) {
+  @is_doubtful = true
+  @text.add(" {next.unquoted_under(self)}")
+}
+
+// Joins on comments, and the options after them. To a shell, each is still a line of its own.
+fn Line.add_past_comments(edit self, parts: [Line]) {
+  for part in parts {
+    @add_cut_off(part)
+    @breaks.push(@text.size - part.text.size)
+  }
+}
+
+// ## A backslash, with or without the second prompt
+
+fn Line.join_at_backslash(self, next: Line, scripts: Catalog) -> Join? {
+  if next.after_second_prompt(self) is some(typed) {
+    // A bare # may begin a comment, and then the > may quote an example of its own.
+    if @text.starts_with("#") and not @may_take_in(next, scripts) { return none }
+    return :second_prompt(typed)
   }
 
-  if not is_wrapped { return false }
-  @text.add(" {unquoted}")
-  if next.is_prose { @is_prose = true }
-  true
+  if @may_take_in(next, scripts) { :backslash } else { none }
+}
+
+// In prose or a comment, a backslash may only break the line, or end a folder's name. So it mustn't
+// swallow an example.
+fn Line.may_take_in(self, next: Line, scripts: Catalog) -> Bool {
+  not next.has_example(scripts)
+    or is_code(self, scripts)
+    or (not @is_prose and begins_as_command(without_markers(@text), scripts))
 }
 
 // What was typed, if this line has a shell's second prompt and no option comes first. Any other >
@@ -109,51 +158,33 @@ fn Line.after_second_prompt(self, command: Line) -> Text? {
   "{rest.trim_prefix(" ")}"
 }
 
-// The text and its indentation, without the quotation marks that it shares with the line above.
-fn Line.unquoted_under(self, above: Line) -> Text {
-  "{@margin.trim_prefix(above.margin.trim_end())}{@text}"
-}
+fn Line.add_after_backslash(edit self, next: Line) {
+  _ = @text.pop()
 
-// Joins on a comment, or the options after it. To a shell, each is still a line of its own.
-fn Line.add_cut_off(edit self, next: Line) {
-  @is_doubtful = true
-  @text.add(" {next.unquoted_under(self)}")
-  @breaks.push(@text.size - next.text.size)
-}
-
-// Outside a fence, a # begins a heading unless it's indented under the command, or as code is.
-fn Line.is_comment_under(self, above: Line, scripts: Catalog) -> Bool {
-  @text.starts_with("#")
-    and (@is_fenced or @is_indented_under(above) or @margin.ends_with("    ") or @margin.has('\t'))
-    and examples_on(self, scripts).is_empty()
-}
-
-// Options on the next line are the command's, unless they're its output or are being explained.
-fn Line.may_lack_backslash(self, next: Line, scripts: Catalog) -> Bool {
-  is_indented = next.is_indented_under(self)
-  has_options = if is_indented {
-    wording.is_line_of_options(next.text)
-  } else {
-    next.margin == @margin and next.begins_with_option() and @prompt() is not :sure
+  // A line that's empty, or begins with an option or a backslash, can't be a setting.
+  if next.text.bytes is not ([] | ['-' | '\\', ..]) and @ends_in_comment() {
+    @breaks.push(@text.size)
   }
 
-  if not has_options or @ends_with_backslash() { return false }
-  if @is_doubtful { return true }
-  if looks_like_code(self, scripts) { return not examples_on(self, scripts).is_empty() }
-
-  // A backtick in a comment after a backslash makes the whole line look like prose.
-  if @last_part.starts_with("#") and shell.comment_of(without_markers(@text)) is some(comment) {
-    command = Line { ..self, text: @text.trim_end().trim_suffix(comment.trim_end()), last_part: "" }
-    return command.may_lack_backslash(next, scripts)
-  }
-
-  is_indented and not @has_open_backtick and ends_with_command_in_backticks(@text, scripts)
+  // Nobody redirects to an option, so a > before one is a prompt of some kind too.
+  has_prompt = next.begins_with_option() and next.margin.starts_with("{@margin}>")
+  @add_rest(next, if has_prompt { " {next.text}" } else { next.unquoted_under(self) })
 }
 
-// Any other indentation counts, since there's no telling how wide a tab is.
-fn Line.is_indented_under(self, above: Line) -> Bool {
-  has_indentation = not @margin.replace("> ", "").replace(">", "").is_empty()
-  @margin != above.margin and (has_indentation or @margin.starts_with(above.margin))
+fn Line.add_at_second_prompt(edit self, next: Line, typed: Str, scripts: Catalog) {
+  _ = @text.pop()
+
+  // A word may be split, but a command would go unnoticed if its script's name ran on.
+  if scripts.is_script_name(@text.cut_last(' ').1 else "") { @text.push(' ') }
+  @add_rest(next, typed)
+}
+
+// `rest` is what counts of the next line. Its indentation comes down to one space.
+fn Line.add_rest(edit self, next: Line, rest: Str) {
+  if rest != rest.trim_start() and not @text.ends_with(" ") { @text.push(' ') }
+  @text.add(rest.trim_start())
+  @last_part = next.text
+  if wording.has_option(next.text) { @is_prose = false }
 }
 
 // A shell ignores one in a comment. Asking about the last part first saves reading all of a long
@@ -168,19 +199,15 @@ fn Line.ends_in_comment(self) -> Bool {
   shell.comment_of(if @last_part.is_empty() { @text[..] } else { @last_part[..] }) is not none
 }
 
-const blanks_and_emphasis = ascii_set(" \t*_")
+// ## A wrapped paragraph
 
-fn ends_with_command_in_backticks(text: Str, scripts: Catalog) -> Bool {
-  pieces = backticks.pieces(text)
-  pieces.size % 2 == 1
-    and pieces is [.., code, after]
-    and after.trim_chars(blanks_and_emphasis).is_empty()
-    and may_be_command(code, text)
-    and not examples_in_code(0, without_markers(code), Variables(), scripts).is_empty()
-}
+fn Line.is_wrapped_into(self, next: Line, scripts: Catalog) -> Bool {
+  if @is_fenced or next.text.is_blank() { return false }
+  if @has_open_backtick {
+    return next.text.has('`') or begins_as_command(last_piece(@text), scripts)
+  }
 
-fn Line.may_be_code(self, scripts: Catalog) -> Bool {
-  is_code(self, scripts) or (not @is_prose and begins_as_command(without_markers(@text), scripts))
+  not (@is_doubtful or is_code(self, scripts)) and @has_command_running_into(next, scripts)
 }
 
 // Each join reads the joined line again, so without a limit a long paragraph would take quadratic
@@ -197,12 +224,9 @@ fn Line.has_command_running_into(self, next: Line, scripts: Catalog) -> Bool {
     and (next.begins_with_option() or not loose_commands.is_in_prose(tail, scripts))
 }
 
-fn Line.begins_with_option(self) -> Bool {
-  @text.words().first() is some(word) and word.starts_with("-") and wording.is_option(word)
-}
-
 fn last_piece(text: Str) -> Str { text.cut_last('`').1 else text }
 
-fn begins_as_command(text: Str, scripts: Catalog) -> Bool {
-  text.words().first() is some(word) and (word == "cd" or is_program(word, scripts))
+fn Line.add_wrapped(edit self, next: Line) {
+  @text.add(" {next.unquoted_under(self)}")
+  if next.is_prose { @is_prose = true }
 }

@@ -155,3 +155,24 @@ fn is_punctuated(command: SimpleCommand) -> Bool {
         and (before.is_letter() or before.is_digit())
     )
 }
+
+fn begins_as_command(text: Str, scripts: Catalog) -> Bool {
+  text.words().first() is some(word) and (word == "cd" or is_program(word, scripts))
+}
+
+fn Line.has_example(self, scripts: Catalog) -> Bool { not examples_on(self, scripts).is_empty() }
+
+fn Line.begins_with_option(self) -> Bool {
+  @text.words().first() is some(word) and word.starts_with("-") and wording.is_option(word)
+}
+
+// Any other indentation counts, since there's no telling how wide a tab is.
+fn Line.is_indented_under(self, above: Line) -> Bool {
+  has_indentation = not @margin.replace("> ", "").replace(">", "").is_empty()
+  @margin != above.margin and (has_indentation or @margin.starts_with(above.margin))
+}
+
+// The text and its indentation, without the quotation marks that it shares with the line above.
+fn Line.unquoted_under(self, above: Line) -> Text {
+  "{@margin.trim_prefix(above.margin.trim_end())}{@text}"
+}
