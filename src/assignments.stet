@@ -1,6 +1,7 @@
 // Works out which values the lines of one fenced block can rely on. A value that's forgotten only
 // leaves an example unverified, but one that's kept too long gives it the wrong verdict.
 import ./catalog
+import ./file_paths
 import ./prompts
 import ./shell { SimpleCommand, Variables, Word }
 
@@ -261,7 +262,7 @@ fn Session.change(edit self, words: [Word], is_lasting: Bool = false) {
 fn starts_another_shell(words: [Word]) -> Bool {
   at = catalog.program_of(words) else return words.any(word => word.text is "ssh" | "sudo")
   last = words.last_where(word => not word.text.starts_with("-")) else return false
-  catalog.file_name(last.text) is "sh" | "bash" | "dash" | "ksh" | "zsh"
+  file_paths.file_name(last.text) is "sh" | "bash" | "dash" | "ksh" | "zsh"
     or (words[at].text is "su" | "login" | "newgrp" | "chroot" | "mosh" | "screen" | "tmux"
       and not words.any(word => word.text == "-c"))
 }

@@ -1,7 +1,7 @@
 // The scripts that were read, and which of them a command runs.
+import ./file_paths { file_name, folder_of, folders_above, last_names, shared_ending }
 import ./reader { Reading }
 import ./shell { Word }
-import ./sources
 
 pub data Script {
   path: Text,           // As it was given.
@@ -34,8 +34,6 @@ pub fn Catalog.new(take scripts: List<Script>) -> Catalog {
   locations = Set.of(scripts.map(script => script.location))
   Catalog { scripts, by_file_name, locations }
 }
-
-pub fn file_name(path: Str) -> Str { path.cut_last('/').1 else path }
 
 // `doubt` says why `python -m` may not run the script at that path.
 pub data ModuleFile { path: Text, doubt: Text? = none }
@@ -86,7 +84,7 @@ pub fn Catalog.module_file(self, name: Str) -> ModuleFile? {
 
 // Whether the file is neither inside that __main__.py's package nor beside it.
 fn lies_apart(file: Script, main: Script) -> Bool {
-  folder = sources.folder_of(main.location)
+  folder = folder_of(main.location)
   not (file.location.starts_with("{folder}/") or file.location == "{folder}.py")
 }
 
@@ -112,7 +110,7 @@ fn Catalog.best_fit(self, indexes: [Size], path: Str) -> Int {
 // A package wins over a file inside it. To win over one beside it, it needs an __init__.py.
 fn Catalog.loses_to_package(self, file: Script, stem: Str) -> Bool {
   @locations.has("{file.location.trim_suffix(".py")}/__init__.py")
-    or sources.folders_above(file.location).any(
+    or folders_above(file.location).any(
       folder => folder.ends_with("/{stem}")
         and (@locations.has("{folder}/__init__.py") or @locations.has("{folder}/__main__.py"))
     )
@@ -155,20 +153,6 @@ pub fn Catalog.find(self, path: Str) -> List<Size> {
   named = @by_file_name.get(file_name(path)) else return []
   best = named.map(index => shared_ending(@scripts[index].path, path)).max()
   named.filter(index => shared_ending(@scripts[index].path, path) == best)
-}
-
-fn shared_ending(first: Str, second: Str) -> Int {
-  (ours, theirs) = (last_names(first), last_names(second))
-  var count = 0
-  while count < min(ours.size, theirs.size) and ours[count] == theirs[count] { count += 1 }
-  count
-}
-
-// From the end, as far as a . or .., since nobody knows which folder the reader is in.
-fn last_names(path: Str) -> List<Str> {
-  var names = path.split('/').list().reversed()
-  if names.find_where(name => name is "" | "." | "..") is some(stop) { names.truncate(stop) }
-  names
 }
 
 pub data Invocation {

@@ -2,6 +2,7 @@
 // `verdicts.judge` calls current are offered. None drops a word, which could be a --dry-run.
 import shlex
 import ./catalog { Catalog }
+import ./file_paths
 import ./interface { Argument, Parser }
 import ./near_names
 import ./outlines { Outline }
@@ -81,7 +82,7 @@ fn guesses(scripts: Catalog, text: Str, variables: Variables, problem: Problem) 
 
 fn rewordings(text: Str, problem: Problem) -> List<Text> {
   match problem {
-    :unknown_script(word, known) => respellings(text, word, catalog.file_name(word.text), known)
+    :unknown_script(word, known) => respellings(text, word, file_paths.file_name(word.text), known)
     :unknown_subcommand(word, known) => respellings(text, word, word.text, known)
     :unknown_option(word, known, _) => respellings(text, word, word.text.cut('=').0, known)
     :ambiguous_option(word, matches) =>

@@ -1,5 +1,6 @@
 // Finds the required options that neither their script nor the runbook explains.
 import ./catalog { Catalog, Script }
+import ./file_paths
 import ./interface { Argument, Parser }
 import ./runbook { Section }
 
@@ -15,7 +16,7 @@ pub fn Requirement.describe(self) -> Text {
 pub spec fn is_unexplained(each: Requirement, sections: [Section], scripts: [Script]) -> Bool {
   not each.option.has_help
     and not (any name in each.option.names {
-      is_mentioned(sections, catalog.file_name(each.script), name)
+      is_mentioned(sections, file_paths.file_name(each.script), name)
     })
     and any script in scripts {
       script.path == each.script
@@ -65,7 +66,7 @@ pub fn unexplained(text: Str, scripts: Catalog) -> List<Requirement> {
     }
 
     :understood(parser) = script.reading else continue
-    mentioned = mentioned_options(sections, catalog.file_name(script.path))
+    mentioned = mentioned_options(sections, file_paths.file_name(script.path))
     found.append(without_explanation(requirements(script.path, [], parser), mentioned))
   }
 

@@ -1,8 +1,9 @@
 // Reads each script, and looks into the given files that it imports and the reader doesn't follow.
 // One of those may parse the command line too, or change a file that is followed.
 import ./catalog { Script }
+import ./file_paths { folder_of }
 import ./reader { Doubts, Import, Reading, Study }
-import ./sources { Sources, folder_of }
+import ./sources { Sources }
 
 pub fn read_scripts(sources: Sources) -> List<Script> {
   var modules = Modules { sources }, scripts = List<Script>(), unread = List<Script>()

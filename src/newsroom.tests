@@ -1,5 +1,6 @@
 // A few scripts for other tests to check commands against.
 import ./catalog { Catalog, Script }
+import ./file_paths
 import ./imports
 import ./reader
 import ./sources { SourceFile, Sources }
@@ -29,7 +30,7 @@ pub const router = """
 
 pub fn source_file(path: Str, source: Str) -> SourceFile {
   location = "/{path}"
-  home = copy sources.folder_of(location)
+  home = copy file_paths.folder_of(location)
   SourceFile {
     path,
     location,

@@ -3,11 +3,11 @@
 //
 // Most values are simply unknown. What keeps the answer sound is `lose`, which is told of every
 // value that goes where it can't be followed. If a parser does, the script is unverified.
-import ./catalog
 import ./definitions { Call, Object, Unverifiable, Value, unsupported }
 import ./drafts { Drafts }
+import ./file_paths { file_name, folder_of }
 import ./interface { Parser }
-import ./sources { Match, Sources, folder_of }
+import ./sources { Match, Sources }
 import ./syntax { BlockId, ExpressionId, Keyword, Module, Step, Unparsable }
 
 part reader_calls, reader_imports

@@ -97,7 +97,7 @@ fn Reader.import_unfollowed(edit self, path: Str) -> Value {
 
 // An import that isn't followed is matched by name, and `from . import x` gives none.
 fn Reader.with_package_name(self, path: Str) -> Text {
-  if path.ends_with(".") { ".{catalog.file_name(@folder_above(path.size))}" } else { path }
+  if path.ends_with(".") { ".{file_name(@folder_above(path.size))}" } else { path }
 }
 
 fn Reader.folder_above(self, levels: Int) -> Text {
@@ -213,11 +213,7 @@ fn Reader.load_folder(edit self, folder: Str) -> Size? fails Unverifiable {
     package = try @load_folder(folder_of(folder))
   }
 
-  @load(
-    Match { file: @sources.init_of(folder), folders: [folder] },
-    package,
-    catalog.file_name(folder),
-  )
+  @load(Match { file: @sources.init_of(folder), folders: [folder] }, package, file_name(folder))
 }
 
 fn Reader.load(

@@ -2,6 +2,7 @@
 import ./assignments
 import ./backticks
 import ./catalog { Catalog }
+import ./file_paths
 import ./loose_commands
 import ./prompts { Cut, Prompt, without_markers }
 import ./shell { SimpleCommand, Variables }

@@ -1,8 +1,9 @@
 // Reads the Python files that the command line names, and those in the folders that it names.
 import io
 import ./catalog { Catalog }
+import ./file_paths { file_name, folder_of }
 import ./imports
-import ./sources { SourceFile, Sources, folder_of }
+import ./sources { SourceFile, Sources }
 
 pub fn load(places: [Path], libraries: [Path]) -> Catalog {
   for folder in libraries {
@@ -38,7 +39,7 @@ fn read_file(path: Path, location: Str, is_script: Bool) -> SourceFile {
   SourceFile {
     ..unread,
     home: folder_of(target),
-    identity: (stat.device, stat.inode, catalog.file_name(location)),
+    identity: (stat.device, stat.inode, file_name(location)),
     source: file.read_all(),
   }
 }
@@ -48,7 +49,7 @@ fn python_files(place: Path, places: [Path]) -> List<(Path, Text)> {
   if io.stat(place)?.kind is not some(:folder) { return [(place, location_of(place, places))] }
   folder = io.real_path(place)
   io
-    .walk(place, enter: below => may_hold_scripts(catalog.file_name(below)))
+    .walk(place, enter: below => may_hold_scripts(file_name(below)))
     .filter(entry => is_python(entry))
     .map(entry => (entry.path, "{folder}/{entry.name}"))
 }
@@ -61,7 +62,7 @@ fn location_of(file: Path, places: [Path]) -> Text {
   neighbor = places.first_where(
     other => folder_of(other.display()) == folder_of(name) and is_plain_file(other)
   ) else return name
-  "{folder_of(io.real_path(neighbor))}/{catalog.file_name(name)}"
+  "{folder_of(io.real_path(neighbor))}/{file_name(name)}"
 }
 
 fn is_plain_file(path: Path) -> Bool { io.stat_no_follow(path)?.kind is some(:file) }
@@ -71,7 +72,7 @@ fn may_hold_scripts(folder: Str) -> Bool {
 }
 
 fn is_python(entry: io.WalkEntry) -> Bool {
-  name = catalog.file_name(entry.name)
+  name = file_name(entry.name)
   if name.starts_with(".") or (name.has('.') and not name.ends_with(".py")) { return false }
 
   // What can't be looked at may be a script too.

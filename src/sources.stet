@@ -1,4 +1,5 @@
 // The Python files that were given, and which of them an import means.
+import ./file_paths { folders_above }
 import ./syntax { Module, Python, Unparsable }
 
 pub data SourceFile {
@@ -50,15 +51,6 @@ fn names_of(path: Str) -> List<Text> {
   stem = path.strip_suffix(".py") else return []
   parts = stem.trim_suffix("/__init__").split('/').list()
   List.filled_by(parts.size, start => parts[start..].join("."))
-}
-
-pub fn folder_of(path: Str) -> Str {
-  if path.has('/') { path.cut_last('/').0 } else { "" }
-}
-
-pub fn folders_above(path: Str) -> List<Text> {
-  parts = folder_of(path).split('/').list()
-  List.filled_by(parts.size, last => parts[..last + 1].join("/"))
 }
 
 pub fn Sources.answering_to(self, name: Str) -> List<Size> { @by_name.get(name) else [] }

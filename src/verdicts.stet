@@ -1,5 +1,6 @@
 // The one check that both examples and suggested corrections go through.
 import ./catalog { Catalog, Invocation }
+import ./file_paths
 import ./matching
 import ./problems { Problem }
 import ./reader { Reading }
@@ -50,7 +51,7 @@ fn judge_invocation(scripts: Catalog, run: Invocation, words: [Word], doubt: Tex
   }
 
   if run.doubt is some(reason) { return :unverified(reason) }
-  name = catalog.file_name(run.path)
+  name = file_paths.file_name(run.path)
   match scripts.find(run.path) {
     [index] if scripts.scripts[index].has_relative_import and not run.is_module =>
       :unverified("{name} has a relative import, so it needs python -m")
@@ -101,7 +102,7 @@ fn expansion_doubt(arguments: [Word]) -> Text? {
 
 // ssh and watch join their words and give them to another shell, so one layer of quotes is lost.
 fn relay_doubt(launchers: [Word], arguments: [Word]) -> Text? {
-  relay = try launchers.first_where(word => catalog.file_name(word.text) is "ssh" | "watch")
+  relay = try launchers.first_where(word => file_paths.file_name(word.text) is "ssh" | "watch")
   word = try arguments.first_where(each => each.kind is :literal and shell.needs_quotes(each.text))
   "{relay.text} passes \"{word.text}\" on to another shell without its quotes"
 }
