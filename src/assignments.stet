@@ -1,7 +1,7 @@
 // Works out which values the lines of one fenced block can rely on. A value that's forgotten only
 // leaves an example unverified, but one that's kept too long gives it the wrong verdict.
-import ./catalog
 import ./file_paths
+import ./launchers
 import ./prompts
 import ./shell { SimpleCommand, Variables, Word }
 
@@ -260,7 +260,7 @@ fn Session.change(edit self, words: [Word], is_lasting: Bool = false) {
 
 // Whether the next lines may be typed into another shell, as after `ssh playout` or `sudo -i`.
 fn starts_another_shell(words: [Word]) -> Bool {
-  at = catalog.program_of(words) else return words.any(word => word.text is "ssh" | "sudo")
+  at = launchers.program_of(words) else return words.any(word => word.text is "ssh" | "sudo")
   last = words.last_where(word => not word.text.starts_with("-")) else return false
   file_paths.file_name(last.text) is "sh" | "bash" | "dash" | "ksh" | "zsh"
     or (words[at].text is "su" | "login" | "newgrp" | "chroot" | "mosh" | "screen" | "tmux"

@@ -1,5 +1,7 @@
 // The scripts that were read, and which of them a command runs.
 import ./file_paths { file_name, folder_of, folders_above, last_names, shared_ending }
+import ./launchers
+import ./python_commands { is_python }
 import ./reader { Reading }
 import ./shell { Word }
 
@@ -116,19 +118,6 @@ fn Catalog.loses_to_package(self, file: Script, stem: Str) -> Bool {
     )
 }
 
-// Which module the word names, if it follows Python's -m or -um, or has that attached.
-pub fn module_name(previous: Str, word: Str) -> Text? {
-  if after_python_flags(previous) == "m" { return word }
-  "{try (try after_python_flags(word)).strip_prefix("m")}"
-}
-
-// Python's own options that take no value.
-const python_flags = ascii_set("bBdEiIOPqsSuvx")
-
-fn after_python_flags(word: Str) -> Str? {
-  (try word.strip_prefix("-")).trim_start_chars(python_flags)
-}
-
 pub fn Catalog.file_names(self) -> List<Text> { @by_file_name.keys() }
 
 // Any .py file counts, so that a script which has been removed is noticed.
@@ -162,78 +151,16 @@ pub data Invocation {
   doubt: Text? = none,      // Why it can't be judged by the script at that path.
 }
 
-// A program that runs the command which follows its options and this many operands.
-data Launcher { operands: Int = 0, letters_with_value: Text = "" }
-
-table launcher_named(name: Str) -> Launcher? {
-  "if" or "then" or "else" or "do" or "while" or "until" or "!" or "nohup" => Launcher {}
-  "sudo"                       => Launcher { letters_with_value: "CDghpRrTtUu" }
-  "env"                        => Launcher { letters_with_value: "Cu" }
-  "nice" or "watch"            => Launcher { letters_with_value: "n" }
-  "time"                       => Launcher { letters_with_value: "fo" }
-  "exec"                       => Launcher { letters_with_value: "a" }
-  "ssh"                        => Launcher { operands: 1, letters_with_value: "BbcDEeFIiJLlmOopQRSWw" }
-  "timeout"                    => Launcher { operands: 1, letters_with_value: "ks" }
-  "uv" or "poetry" or "pipenv" => Launcher { operands: 1, letters_with_value: "Cp" }
-  else                         => none
-}
-
-fn Launcher.takes_next_word(self, option: Str) -> Bool {
-  if option.starts_with("--") {
-    return option is "--user" | "--group" | "--chdir" | "--interval" | "--signal" | "--kill-after"
-      | "--with" | "--python" | "--directory" | "--project"
-  }
-
-  option.bytes.find_where(letter => @letters_with_value.bytes.has(letter)) == option.size - 1
-}
-
-// The position of the word that names the program, after any settings and launchers.
-pub fn program_of(words: [Word]) -> Size? {
-  var launcher = Launcher {}, is_value = false
-  for at, word in words {
-    if is_value {
-      is_value = false
-    } else if at > 0 and word.text.starts_with("-") {
-      is_value = launcher.takes_next_word(word.text)
-    } else if launcher.operands > 0 {
-      launcher.operands -= 1
-    } else if not word.text.has('=') {
-      launcher = launcher_named(file_name(word.text)) else return at
-    }
-  }
-
-  none
-}
-
-// These programs do something with a script's file or its process, and don't run it.
-pub fn handles_files(program: Str) -> Bool {
-  file_name(program) is "cat" | "less" | "more" | "head" | "tail" | "grep" | "diff" | "ls" | "which"
-    | "git" | "vi" | "vim" | "nano" | "cp" | "scp" | "mv" | "rm" | "ln" | "chmod" | "chown"
-    | "pgrep" | "pkill" | "killall"
-}
-
-// This leaves out the launchers that could begin a line of prose, such as `if` and `watch`.
-pub fn is_surely_launcher(word: Str) -> Bool {
-  word.has('=')
-    or is_python(word)
-    or file_name(word) is "sudo" | "env" | "nohup" | "ssh" | "timeout" | "uv" | "poetry" | "pipenv"
-}
-
-pub fn is_python(word: Str) -> Bool {
-  file_name(word).trim_end_chars(version_characters) is "python" | "py"
-}
-
-const version_characters = ascii_set("0123456789.")
-
 // Returns none if the command runs no script, even if it names one, as `less ticker.py` does.
 pub fn Catalog.invocation(self, words: [Word]) -> Invocation? {
-  at = try program_of(words)
+  at = try launchers.program_of(words)
   program = words[at].text
   if not is_python(program) and @file_invocation(words, at) is some(run) { return run }
 
   // Whatever starts Python, such as `docker exec`, it's Python that runs the script.
   python = at + try words[at..].find_where(word => is_python(word.text))
-  if handles_files(program) or words[at..python].any(word => changes_words(word.text)) {
+  if launchers.handles_files(program)
+      or words[at..python].any(word => launchers.changes_words(word.text)) {
     return none
   }
 
@@ -261,21 +188,16 @@ fn Catalog.windows_file_name(self, word: Word) -> Text? {
   if is_escape { none } else { name }
 }
 
-// The script gets other words from these programs than the ones that are written.
-fn changes_words(program: Str) -> Bool {
-  file_name(program) is "xargs" | "parallel" | "eval" | "echo"
-}
-
 fn Catalog.python_invocation(self, words: [Word], python: Int) -> Invocation? {
   for at in python + 1..words.size {
     (previous, word) = (words[at - 1].text, words[at].text)
-    if module_name(previous, word) is some(name) and not name.is_empty() {
+    if python_commands.module_name(previous, word) is some(name) and not name.is_empty() {
       file = try @module_file(name)
       return Invocation { at, path: file.path, is_module: true, doubt: file.doubt }
     }
 
-    if after_python_flags(previous) is some("W" | "X") { continue }
-    if after_python_flags(word) is some(rest) {
+    if python_commands.after_flags(previous) is some("W" | "X") { continue }
+    if python_commands.after_flags(word) is some(rest) {
       if rest is "" | "m" | "-" or rest.bytes is ['W' | 'X', ..] { continue }
       return none
     }

@@ -1,6 +1,8 @@
 // Notices a command that stands among other words, where it can't be picked out and judged. A false
 // alarm only leaves a line unverified, but a command that's missed lets the all-clear through.
 import ./catalog { Catalog }
+import ./launchers
+import ./python_commands
 import ./wording
 
 // How many words on each side of a name are looked at, so that a long line takes linear time.
@@ -13,7 +15,7 @@ pub fn is_in_code(text: Str, scripts: Catalog) -> Bool {
   var is_only_named = false
   for at, word in words {
     if word is ";" | "&&" { is_only_named = false }
-    if catalog.handles_files(word) or word == "usage:" { is_only_named = true }
+    if launchers.handles_files(word) or word == "usage:" { is_only_named = true }
 
     name = wording.bare(word)
     if is_only_named or wording.ends_clause(word) or not scripts.is_script_name(name) { continue }
@@ -49,9 +51,9 @@ pub fn is_in_prose(text: Str, scripts: Catalog) -> Bool {
     }
 
     lead = wording.trailing_words(before)
-    if lead.any(earlier => catalog.handles_files(wording.bare(earlier))) { continue }
+    if lead.any(earlier => launchers.handles_files(wording.bare(earlier))) { continue }
     if name.starts_with("./")
-        or lead.any(earlier => catalog.is_surely_launcher(wording.bare(earlier))) {
+        or lead.any(earlier => launchers.is_surely_launcher(wording.bare(earlier))) {
       return true
     }
 
@@ -74,7 +76,7 @@ pub fn is_in_prose(text: Str, scripts: Catalog) -> Bool {
 fn looks_like_file(name: Str) -> Bool { name.has('.') or name.has('/') }
 
 fn is_run_by_python(before: [Text], name: Str, scripts: Catalog) -> Bool {
-  is_script = if catalog.module_name(before.last() else "", name) is some(module_name) {
+  is_script = if python_commands.module_name(before.last() else "", name) is some(module_name) {
     scripts.module_file(module_name) is not none
   } else {
     scripts.is_script_name(name)
@@ -82,7 +84,7 @@ fn is_run_by_python(before: [Text], name: Str, scripts: Catalog) -> Bool {
 
   is_script
     and before.last_where(word => not word.starts_with("-")) is some(program)
-    and catalog.is_python(wording.bare(program))
+    and python_commands.is_python(wording.bare(program))
 }
 
 // Whether the word is one of the script's subcommands, or a choice for its first positional.

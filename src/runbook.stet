@@ -3,8 +3,10 @@ import ./assignments
 import ./backticks
 import ./catalog { Catalog }
 import ./file_paths
+import ./launchers
 import ./loose_commands
 import ./prompts { Cut, Prompt, without_markers }
+import ./python_commands
 import ./shell { SimpleCommand, Variables }
 import ./wording
 
@@ -181,7 +183,7 @@ fn has_quoted_variable(text: Str) -> Bool {
 // A launcher's plain words may be a script's name too. They're blanked, so that offsets still hold.
 fn without_users_and_hosts(command: SimpleCommand) -> Text {
   var text = ""
-  for word in command.words[..catalog.program_of(command.words) else 0] {
+  for word in command.words[..launchers.program_of(command.words) else 0] {
     if word.text.bytes.all(byte => byte.is_letter()) {
       text.add(command.text[text.size..word.start])
       text.add(" ".repeat(word.end - word.start))
@@ -196,7 +198,7 @@ fn passed_command(command: SimpleCommand, script: Size, scripts: Catalog) -> Tex
   for at in script + 1..command.words.size {
     (previous, word) = (command.words[at - 1], command.words[at])
     is_operand = not wording.is_option(previous.text)
-    if catalog.is_python(word.text) or (is_operand and scripts.is_script_name(word.text)) {
+    if python_commands.is_python(word.text) or (is_operand and scripts.is_script_name(word.text)) {
       return command.text[word.start..]
     }
   }
@@ -220,8 +222,8 @@ fn substitutions(text: Str) -> Text {
 
 // The quoted line in `ssh host "…"` or `sh -c "…"`.
 fn inner_line(command: SimpleCommand) -> Text? {
-  if catalog.program_of(command.words) is some(at)
-      and catalog.handles_files(command.words[at].text) {
+  if launchers.program_of(command.words) is some(at)
+      and launchers.handles_files(command.words[at].text) {
     return none
   }
 

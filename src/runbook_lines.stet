@@ -142,7 +142,7 @@ fn looks_like_code(line: Line, scripts: Catalog) -> Bool {
 fn Line.is_heading(self) -> Bool { not @is_fenced and @text.starts_with("#") }
 
 fn is_program(word: Str, scripts: Catalog) -> Bool {
-  scripts.is_script_name(word) or catalog.is_surely_launcher(word)
+  scripts.is_script_name(word) or launchers.is_surely_launcher(word)
 }
 
 fn is_table_row(line: Str) -> Bool { line.starts_with("|") }

@@ -56,7 +56,7 @@ fn scripts_named(text: Str, scripts: Catalog) -> List<Text> {
   names = names_in(text)
   var found = names.filter(name => scripts.is_script_name(name))
   for at in 1..names.size {
-    name = catalog.module_name(names[at - 1], names[at]) else continue
+    name = python_commands.module_name(names[at - 1], names[at]) else continue
     if scripts.module_file(name) is some(file) { found.push(file_paths.file_name(file.path)) }
   }
 
