@@ -1,9 +1,6 @@
-// The scripts that were read, and which of them a command runs.
+// The scripts that were read, and which of them a path or a module's name means.
 import ./file_paths { file_name, folder_of, folders_above, last_names, shared_ending }
-import ./launchers
-import ./python_commands { is_python }
 import ./reader { Reading }
-import ./shell { Word }
 
 pub data Script {
   path: Text,           // As it was given.
@@ -120,10 +117,12 @@ fn Catalog.loses_to_package(self, file: Script, stem: Str) -> Bool {
 
 pub fn Catalog.file_names(self) -> List<Text> { @by_file_name.keys() }
 
+pub fn Catalog.has_file_name(self, name: Str) -> Bool { @by_file_name.has(name) }
+
 // Any .py file counts, so that a script which has been removed is noticed.
 pub fn Catalog.is_script_name(self, path: Str) -> Bool {
   name = file_name(path)
-  @by_file_name.has(name) or (name.ends_with(".py") and not name.has(' '))
+  @has_file_name(name) or (name.ends_with(".py") and not name.has(' '))
 }
 
 // Scripts are often installed in another folder than they're checked in, so the file's name
@@ -142,68 +141,4 @@ pub fn Catalog.find(self, path: Str) -> List<Size> {
   named = @by_file_name.get(file_name(path)) else return []
   best = named.map(index => shared_ending(@scripts[index].path, path)).max()
   named.filter(index => shared_ending(@scripts[index].path, path) == best)
-}
-
-pub data Invocation {
-  at: Size,  // The position of the word that names the script.
-  path: Text,
-  is_module: Bool = false,  // It's run by `python -m`.
-  doubt: Text? = none,      // Why it can't be judged by the script at that path.
-}
-
-// Returns none if the command runs no script, even if it names one, as `less ticker.py` does.
-pub fn Catalog.invocation(self, words: [Word]) -> Invocation? {
-  at = try launchers.program_of(words)
-  program = words[at].text
-  if not is_python(program) and @file_invocation(words, at) is some(run) { return run }
-
-  // Whatever starts Python, such as `docker exec`, it's Python that runs the script.
-  python = at + try words[at..].find_where(word => is_python(word.text))
-  if launchers.handles_files(program)
-      or words[at..python].any(word => launchers.changes_words(word.text)) {
-    return none
-  }
-
-  @python_invocation(words, python)
-}
-
-fn Catalog.file_invocation(self, words: [Word], at: Size) -> Invocation? {
-  if @windows_file_name(words[at]) is some(name) {
-    return Invocation { at, path: name, doubt: "Windows paths aren't checked" }
-  }
-
-  if @is_script_name(words[at].text) { Invocation { at, path: words[at].text } } else { none }
-}
-
-// The script's name, if a backslash is written just before it.
-fn Catalog.windows_file_name(self, word: Word) -> Text? {
-  tail = word.text[word.last_escape else 0..]
-  if word.last_escape is none and not tail.has('\\') { return none }
-  name = tail.cut_last('\\').1 else tail
-  if name.has('/') or not @is_script_name(name) { return none }
-
-  // In `my\_ticker.py` or `old\(1\).py`, it only escapes a character of a longer name.
-  whole = file_name(word.text)
-  is_escape = (whole != name and @by_file_name.has(whole)) or name.bytes is ['.' | '-' | ')', ..]
-  if is_escape { none } else { name }
-}
-
-fn Catalog.python_invocation(self, words: [Word], python: Int) -> Invocation? {
-  for at in python + 1..words.size {
-    (previous, word) = (words[at - 1].text, words[at].text)
-    if python_commands.module_name(previous, word) is some(name) and not name.is_empty() {
-      file = try @module_file(name)
-      return Invocation { at, path: file.path, is_module: true, doubt: file.doubt }
-    }
-
-    if python_commands.after_flags(previous) is some("W" | "X") { continue }
-    if python_commands.after_flags(word) is some(rest) {
-      if rest is "" | "m" | "-" or rest.bytes is ['W' | 'X', ..] { continue }
-      return none
-    }
-
-    return @file_invocation(words, at)
-  }
-
-  none
 }

@@ -4,6 +4,7 @@ import shlex
 import ./catalog { Catalog }
 import ./file_paths
 import ./interface { Argument, Parser }
+import ./invocations
 import ./near_names
 import ./outlines { Outline }
 import ./problems { Problem }
@@ -53,7 +54,7 @@ data Run { root: read Parser, words: List<Word> }
 
 fn run_of(scripts: Catalog, text: Str, variables: Variables) -> Run? {
   [command] = shell.split(text) else return none
-  invocation = try scripts.invocation(command.words)
+  invocation = try invocations.of(command.words, scripts)
   [index] = scripts.find(invocation.path) else return none
   :understood(root) = scripts.scripts[index].reading else return none
   Run { root, words: command.words_from(invocation.at, variables) }

@@ -3,6 +3,7 @@ import ./assignments
 import ./backticks
 import ./catalog { Catalog }
 import ./file_paths
+import ./invocations
 import ./launchers
 import ./loose_commands
 import ./prompts { Cut, Prompt, without_markers }
@@ -48,7 +49,7 @@ pub fn examples(runbook: Str, scripts: Catalog) -> List<Example> {
 }
 
 spec fn runs_script_directly(command: SimpleCommand, scripts: Catalog) -> Bool {
-  scripts.invocation(command.words) is some(invocation)
+  invocations.of(command.words, scripts) is some(invocation)
     and (invocation.at < command.words.size - 1 or inner_line(command) is none)
 }
 
@@ -130,7 +131,7 @@ fn examples_in_command(
   }
 
   var found = List<Example>()
-  invocation = scripts.invocation(command.words)
+  invocation = invocations.of(command.words, scripts)
   var unread = without_users_and_hosts(command)
 
   // A quoted line that ends in a script's path mustn't be taken for that path.

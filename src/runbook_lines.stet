@@ -135,7 +135,7 @@ fn looks_like_code(line: Line, scripts: Catalog) -> Bool {
   if text.has('`') { return false }
   commands = shell.split(text)
   first = commands.first_where(command => command.words.first()?.text != "cd") else return false
-  if scripts.invocation(first.words) is none and inner_line(first) is none { return false }
+  if invocations.of(first.words, scripts) is none and inner_line(first) is none { return false }
   is_program(first.words[0].text, scripts) and not is_bare_name(text) and not is_punctuated(first)
 }
 

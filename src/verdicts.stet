@@ -1,6 +1,7 @@
 // The one check that both examples and suggested corrections go through.
-import ./catalog { Catalog, Invocation }
+import ./catalog { Catalog }
 import ./file_paths
+import ./invocations { Invocation }
 import ./matching
 import ./problems { Problem }
 import ./reader { Reading }
@@ -12,28 +13,28 @@ pub fn judge(scripts: Catalog, text: Str, variables: Variables = Variables()) ->
   // A current command runs one known script, and every abbreviation in it has exactly one match.
   claim if result is :current {
     shell.split(text) is [only]
-      and scripts.invocation(only.words) is some(run)
+      and invocations.of(only.words, scripts) is some(run)
       and scripts.find(run.path) is [index]
       and scripts.scripts[index].reading is :understood(parser)
       and matching.names_options_exactly(parser, only.words_from(run.at, variables))
   }
 
   // A command that may run an unverified script is never called current or stale.
-  claim if shell.split(text) is [only] and scripts.invocation(only.words) is some(run) {
+  claim if shell.split(text) is [only] and invocations.of(only.words, scripts) is some(run) {
     every index in scripts.find(run.path) {
       if scripts.scripts[index].reading is :unverified(_) { result is :unverified(_) }
     }
   }
 
   // Nor is one whose file is in doubt.
-  claim if shell.split(text) is [only] and scripts.invocation(only.words) is some(run) {
+  claim if shell.split(text) is [only] and invocations.of(only.words, scripts) is some(run) {
     run.doubt is none or result is :unverified(_)
   }
 
   commands = shell.split(text)
   [command] = commands else return :unverified("it isn't a single command")
   if command.has_open_quote { return :unverified("a quote isn't closed on this line") }
-  invocation = scripts.invocation(command.words) else return :unverified("it runs no script")
+  invocation = invocations.of(command.words, scripts) else return :unverified("it runs no script")
   words = command.words_from(invocation.at, variables)
   doubt = relay_doubt(command.words[..invocation.at], words[1..])
   judge_invocation(scripts, invocation, words, doubt)
