@@ -11,16 +11,19 @@ pub fn folders_above(path: Str) -> List<Text> {
   List.filled_by(parts.size, last => parts[..last + 1].join("/"))
 }
 
-// How many names the two paths end with in common.
-pub fn shared_ending(first: Str, second: Str) -> Int {
+// How many names two paths end with in common, and whether both go on, with different folders.
+pub data Overlap { size: Int, then_differs: Bool }
+
+pub fn overlap_of(first: Str, second: Str) -> Overlap {
   (ours, theirs) = (last_names(first), last_names(second))
-  var count = 0
-  while count < min(ours.size, theirs.size) and ours[count] == theirs[count] { count += 1 }
-  count
+  shorter = min(ours.size, theirs.size)
+  var size = 0
+  while size < shorter and ours[size] == theirs[size] { size += 1 }
+  Overlap { size, then_differs: size < shorter }
 }
 
 // From the end, as far as a . or .., since nobody knows which folder the reader is in.
-pub fn last_names(path: Str) -> List<Str> {
+fn last_names(path: Str) -> List<Str> {
   var names = path.split('/').list().reversed()
   if names.find_where(name => name is "" | "." | "..") is some(stop) { names.truncate(stop) }
   names
