@@ -102,15 +102,7 @@ test "whatever #! line runs Python, the file's commands are checked" with scenar
   })
 }
 
-const ticker = """
-  import argparse
-  p = argparse.ArgumentParser()
-  p.add_argument("--feed", choices=["news", "weather"], required=True, help="what to show")
-  p.add_argument("--text")
-  p.parse_args()
-  """
-
-fn expect_report(text: Str, exit_code: u8, stdout: Str, script: Str = ticker) {
+fn expect_report(text: Str, exit_code: u8, stdout: Str, script: Str = newsroom.ticker) {
   with_runbook(text, () => {
     write_file("ticker.py", script)
     expect run_command("book.md ticker.py") == CommandResult { exit_code, stdout }
@@ -118,9 +110,9 @@ fn expect_report(text: Str, exit_code: u8, stdout: Str, script: Str = ticker) {
 }
 
 test "an indented option that reads as English holds back the all-clear" with scenarios {
-  expect_report("```\nticker.py --feed news\n  --scroll on\n```\n", 3, """
+  expect_report("```\nticker.py --channel 4\n  --scroll on\n```\n", 3, """
     Unverified examples
-      book.md:2: ticker.py --feed news   --scroll on
+      book.md:2: ticker.py --channel 4   --scroll on
         a backslash seems to be missing between its lines
 
     1 example: 0 current, 0 stale, 1 unverified.
@@ -130,18 +122,18 @@ test "an indented option that reads as English holds back the all-clear" with sc
 
 test "a backslash may be missing after a prompt too" with scenarios {
   text = """
-    $ ticker.py --feed news
+    $ ticker.py --channel 4
       --text Snow in town.
 
-    $ ticker.py --feed weather
+    $ ticker.py --channel 7
       --scroll off
     """
 
   expect_report(text, 3, """
     Unverified examples
-      book.md:1: ticker.py --feed news   --text Snow in town.
+      book.md:1: ticker.py --channel 4   --text Snow in town.
         a backslash seems to be missing between its lines
-      book.md:4: ticker.py --feed weather   --scroll off
+      book.md:4: ticker.py --channel 7   --scroll off
         a backslash seems to be missing between its lines
 
     2 examples: 0 current, 0 stale, 2 unverified.
@@ -168,7 +160,7 @@ test "columns, a dash or a colon under a command explain its option" with scenar
 
 test "a sentence that begins with a script's name is no example" with scenarios {
   text = """
-    Run `ticker.py --feed news`.
+    Run `ticker.py --channel 4`.
 
     If the crawl is frozen, it may be that
     ticker.py has lost its feed and must be started again by the
@@ -213,7 +205,7 @@ test "a sentence takes five plain words, and no prompt or fence" with scenarios 
 
 test "a pipe in a table is written with a backslash" with scenarios {
   expect_report(
-    "| Symptom | Command |\n|-|-|\n| Frozen | `ticker.py --feed news \\| tee log` |\n",
+    "| Symptom | Command |\n|-|-|\n| Frozen | `ticker.py --channel 4 \\| tee log` |\n",
     0,
     all_clear,
   )
@@ -223,17 +215,17 @@ test "a table's pipe is shown plainly, and one elsewhere is read as written" wit
   text = """
     | Symptom | Command |
     |-|-|
-    | Blank | `ticker.py --feed news \\|\\| ticker.py --feed wether --text "Snow \\| Ice"` |
+    | Blank | `ticker.py --channel 4 \\|\\| ticker.py --channel 4 --feed wether --text "Snow \\| Ice"` |
 
-    Or run `ticker.py --feed news \\| tee log`.
+    Or run `ticker.py --channel 4 \\| tee log`.
     """
 
   expect_report(text, 1, """
     Stale examples
-      book.md:3: ticker.py --feed wether --text "Snow | Ice"
+      book.md:3: ticker.py --channel 4 --feed wether --text "Snow | Ice"
         --feed can't be "wether": it takes one of news, weather
-        try: ticker.py --feed weather --text "Snow | Ice"
-      book.md:5: ticker.py --feed news \\| tee log
+        try: ticker.py --channel 4 --feed weather --text "Snow | Ice"
+      book.md:5: ticker.py --channel 4 \\| tee log
         "|" isn't expected here
 
     3 examples: 1 current, 2 stale, 0 unverified.
@@ -251,8 +243,8 @@ test "a --lib has to be a folder" with scenarios {
 
 test "a file that's only in a --lib is no script, and one that's given both ways is one"
     with scenarios {
-  with_runbook("$ ticker.py --feed news", () => {
-    write_file("lib/ticker.py", ticker)
+  with_runbook("$ ticker.py --channel 4", () => {
+    write_file("lib/ticker.py", newsroom.ticker)
     write_file("lib/router.py", newsroom.router)
     expect run_command("book.md bin --lib lib") == run_command("book.md bin")
     expect run_command("--lib lib book.md lib/ticker.py") == CommandResult { stdout: all_clear }
@@ -639,16 +631,6 @@ test "a script with a relative import needs python -m" with scenarios {
     """)
 }
 
-const channel_ticker = """
-  import argparse
-  p = argparse.ArgumentParser()
-  p.add_argument("--channel", type=int, choices=[2, 4, 7], required=True, help="the channel on air")
-  p.add_argument("--feed", choices=["news", "weather"])
-  p.add_argument("--studio", choices=["studio-a", "studio-b"])
-  p.add_argument("--text")
-  p.parse_args()
-  """
-
 test "a block's values are used further down" with scenarios {
   text = """
     ```sh
@@ -661,7 +643,7 @@ test "a block's values are used further down" with scenarios {
     """
 
   stdout = "2 examples: 2 current, 0 stale, 0 unverified.\n"
-  expect_report(text, 0, stdout, channel_ticker)
+  expect_report(text, 0, stdout)
 }
 
 test "a later setting replaces an earlier one" with scenarios {
@@ -682,7 +664,7 @@ test "a later setting replaces an earlier one" with scenarios {
     2 examples: 1 current, 1 stale, 0 unverified.
 
     """
-  expect_report(text, 1, stdout, channel_ticker)
+  expect_report(text, 1, stdout)
 }
 
 test "a variable may be part of a word" with scenarios {
@@ -695,7 +677,7 @@ test "a variable may be part of a word" with scenarios {
     """
 
   stdout = "1 example: 1 current, 0 stale, 0 unverified.\n"
-  expect_report(text, 0, stdout, channel_ticker)
+  expect_report(text, 0, stdout)
 }
 
 test "an example with variables gets suggestions" with scenarios {
@@ -725,7 +707,7 @@ test "an example with variables gets suggestions" with scenarios {
     3 examples: 0 current, 3 stale, 0 unverified.
 
     """
-  expect_report(text, 1, stdout, channel_ticker)
+  expect_report(text, 1, stdout)
 }
 
 test "a value holds neither above its line nor outside its block" with scenarios {
@@ -755,7 +737,7 @@ test "a value holds neither above its line nor outside its block" with scenarios
     4 examples: 1 current, 0 stale, 3 unverified.
 
     """
-  expect_report(text, 3, stdout, channel_ticker)
+  expect_report(text, 3, stdout)
 }
 
 test "an unknown variable or another form is still unverified" with scenarios {
@@ -780,7 +762,7 @@ test "an unknown variable or another form is still unverified" with scenarios {
     3 examples: 0 current, 0 stale, 3 unverified.
 
     """
-  expect_report(text, 3, stdout, channel_ticker)
+  expect_report(text, 3, stdout)
 }
 
 test "stop isn't corrected to start" with scenarios {
@@ -998,7 +980,7 @@ test "comments don't hide a command's later options" with scenarios {
     4 examples: 2 current, 0 stale, 2 unverified.
 
     """
-  expect_report(text, 3, stdout, channel_ticker)
+  expect_report(text, 3, stdout)
 }
 
 test "a setting counts behind a common prompt, and a suggestion leaves the prompt out"
@@ -1033,7 +1015,7 @@ test "a setting counts behind a common prompt, and a suggestion leaves the promp
     3 examples: 1 current, 2 stale, 0 unverified.
 
     """
-  expect_report(text, 1, stdout, channel_ticker)
+  expect_report(text, 1, stdout)
 }
 
 test "a setting behind any other prompt leaves its value unknown" with scenarios {
@@ -1053,7 +1035,7 @@ test "a setting behind any other prompt leaves its value unknown" with scenarios
     1 example: 0 current, 0 stale, 1 unverified.
 
     """
-  expect_report(text, 3, stdout, channel_ticker)
+  expect_report(text, 3, stdout)
 }
 
 test "a Windows path is unverified" with scenarios {
@@ -1075,32 +1057,14 @@ test "a Windows path is unverified" with scenarios {
     3 examples: 1 current, 0 stale, 2 unverified.
 
     """
-  expect_report(text, 3, stdout, channel_ticker)
+  expect_report(text, 3, stdout)
 }
-
-const pasted_captions = """
-  import argparse
-  p = argparse.ArgumentParser()
-  p.add_argument("--studio")
-  s = p.add_subparsers(dest="action")
-  s.add_parser("status")
-  s.add_parser("restart").add_argument("--channel", type=int)
-  p.parse_args()
-  """
-
-const pasted_ticker = """
-  import argparse
-  p = argparse.ArgumentParser()
-  p.add_argument("--channel", type=int, required=True, help="the channel on air")
-  p.add_argument("--text")
-  p.parse_args()
-  """
 
 fn expect_pasted(text: Str, exit_code: u8, stdout: Str) {
   files: List<(Str, Str)> = [
-    ("book.md", text),
-    ("s/captions.py", pasted_captions),
-    ("s/ticker.py", pasted_ticker),
+    ("book.md", "{text}\n\n--channel is the one on air."),
+    ("s/captions.py", newsroom.captions),
+    ("s/ticker.py", newsroom.ticker),
   ]
   expect_run(files, "book.md s", exit_code, stdout)
 }
@@ -1318,23 +1282,18 @@ test "--help excuses a missing argument, and a blank has to suit its option" wit
     ```
     """
 
-  expect_report(
-    text,
-    1,
-    """
-      Stale examples
-        book.md:3: ticker.py --feed sport --help
-          --feed can't be "sport": it takes one of news, weather
+  expect_report(text, 1, """
+    Stale examples
+      book.md:3: ticker.py --feed sport --help
+        --feed can't be "sport": it takes one of news, weather
 
-      Unverified examples
-        book.md:5: ticker.py --channel 4 --feed <news|sport>
-          <news|sport> may not suit --feed, which takes one of news, weather
+    Unverified examples
+      book.md:5: ticker.py --channel 4 --feed <news|sport>
+        <news|sport> may not suit --feed, which takes one of news, weather
 
-      4 examples: 2 current, 1 stale, 1 unverified.
+    4 examples: 2 current, 1 stale, 1 unverified.
 
-      """,
-    channel_ticker,
-  )
+    """)
 }
 
 test "a command is judged behind ssh, sh -c and other launchers" with scenarios {
@@ -1348,24 +1307,19 @@ test "a command is judged behind ssh, sh -c and other launchers" with scenarios 
     ```
     """
 
-  expect_report(
-    text,
-    1,
-    """
-      Stale examples
-        book.md:2: ./ticker.py --chanel 4
-          ./ticker.py has no option --chanel
-          try: ./ticker.py --channel 4
+  expect_report(text, 1, """
+    Stale examples
+      book.md:2: ./ticker.py --chanel 4
+        ./ticker.py has no option --chanel
+        try: ./ticker.py --channel 4
 
-      Unverified examples
-        book.md:4: ssh playout ticker.py --channel 4 --text "Snow in town"
-          ssh passes "Snow in town" on to another shell without its quotes
+    Unverified examples
+      book.md:4: ssh playout ticker.py --channel 4 --text "Snow in town"
+        ssh passes "Snow in town" on to another shell without its quotes
 
-      4 examples: 2 current, 1 stale, 1 unverified.
+    4 examples: 2 current, 1 stale, 1 unverified.
 
-      """,
-    channel_ticker,
-  )
+    """)
 }
 
 test "a word processor's dashes and quotes are corrected" with scenarios {
@@ -1376,23 +1330,18 @@ test "a word processor's dashes and quotes are corrected" with scenarios {
     ```
     """
 
-  expect_report(
-    text,
-    1,
-    """
-      Stale examples
-        book.md:2: ticker.py –channel 4
-          "–channel" isn't expected here
-          try: ticker.py --channel 4
-        book.md:3: ticker.py --channel 4 --text “Snow – ice”
-          "–" isn't expected here
-          try: ticker.py --channel 4 --text "Snow – ice"
+  expect_report(text, 1, """
+    Stale examples
+      book.md:2: ticker.py –channel 4
+        "–channel" isn't expected here
+        try: ticker.py --channel 4
+      book.md:3: ticker.py --channel 4 --text “Snow – ice”
+        "–" isn't expected here
+        try: ticker.py --channel 4 --text "Snow – ice"
 
-      2 examples: 0 current, 2 stale, 0 unverified.
+    2 examples: 0 current, 2 stale, 0 unverified.
 
-      """,
-    channel_ticker,
-  )
+    """)
 }
 
 test "a script may have no extension, but a shell script or a hidden one isn't read"
@@ -1406,12 +1355,12 @@ test "a script may have no extension, but a shell script or a hidden one isn't r
     ```
     """
 
-  crawl = "#!/usr/bin/env python3\n{channel_ticker}"
+  crawl = "#!/usr/bin/env python3\n{newsroom.ticker}"
   files: List<(Str, Str)> = [
     ("book.md", text),
     ("s/crawl", crawl),
     ("s/backup", "#!/bin/sh\necho done\n"),
-    ("s/.old/eas.py", channel_ticker),
+    ("s/.old/eas.py", newsroom.ticker),
   ]
 
   expect_run(files, "book.md s", 1, """
@@ -1433,7 +1382,7 @@ test "a script's name alone is no example" with scenarios {
     If `ticker.py` hangs, call the engineer.
     """
 
-  expect_report(text, 3, "No examples were found.\n", channel_ticker)
+  expect_report(text, 3, "No examples were found.\n")
 }
 
 test "a % or a # is a prompt for a setting, but a percentage isn't" with scenarios {
@@ -1455,26 +1404,21 @@ test "a % or a # is a prompt for a setting, but a percentage isn't" with scenari
     1. $ ticker.py --chanel 7
     """
 
-  expect_report(
-    text,
-    1,
-    """
-      Stale examples
-        book.md:11: ticker.py --channel $CH
-          --channel can't be "9": it takes one of 2, 4, 7
-        book.md:15: ticker.py --chanel 7
-          ticker.py has no option --chanel
-          try: ticker.py --channel 7
+  expect_report(text, 1, """
+    Stale examples
+      book.md:11: ticker.py --channel $CH
+        --channel can't be "9": it takes one of 2, 4, 7
+      book.md:15: ticker.py --chanel 7
+        ticker.py has no option --chanel
+        try: ticker.py --channel 7
 
-      Unverified examples
-        book.md:12: ticker.py --channel $CH
-          $CH may stand for any number of words
+    Unverified examples
+      book.md:12: ticker.py --channel $CH
+        $CH may stand for any number of words
 
-      5 examples: 2 current, 2 stale, 1 unverified.
+    5 examples: 2 current, 2 stale, 1 unverified.
 
-      """,
-    channel_ticker,
-  )
+    """)
 }
 
 test "without and non aren't corrected to their opposites" with scenarios {

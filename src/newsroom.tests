@@ -21,6 +21,16 @@ pub const captions = """
   parser.parse_args()
   """
 
+pub const ticker = """
+  import argparse
+  parser = argparse.ArgumentParser()
+  parser.add_argument("--channel", type=int, choices=[2, 4, 7], required=True, help="on air")
+  parser.add_argument("--feed", choices=["news", "weather"])
+  parser.add_argument("--studio", choices=["studio-a", "studio-b"])
+  parser.add_argument("--text")
+  parser.parse_args()
+  """
+
 pub const router = """
   import argparse, plugins
   parser = argparse.ArgumentParser()

@@ -1,7 +1,8 @@
 import ./catalog { Script }
 import ./newsroom
 
-const ticker = """
+// Unlike the newsroom's ticker, this takes a word that could pass for English.
+const feed_as_operand = """
   import argparse
   parser = argparse.ArgumentParser()
   parser.add_argument("feed", choices=["news", "weather"])
@@ -16,7 +17,7 @@ const retry = """
   """
 
 fn station() -> Catalog {
-  reading = newsroom.read_script(ticker)
+  reading = newsroom.read_script(feed_as_operand)
   paths: List<Text> = ["ticker.py", "crawl", "tv/alerts/__main__.py"]
   launcher = Script { path: "retry.py", reading: newsroom.read_script(retry) }
   Catalog(newsroom.scripts().scripts + paths.map(path => Script { path, reading }) + [launcher])
