@@ -2,24 +2,42 @@
 import server/scenarios { CommandResult, run_command, write_file }
 import ./newsroom
 
-fn with_runbook(text: Str, scene: fn()) {
-  files = [("book.md", text), ("bin/captions.py", newsroom.captions), ("bin/helpers.py", "")]
-  scenarios.run(main, autostart: false, files: files.map(x => (x.0, x.1.bytes)), scene)
+pub const ticker = ("s/ticker.py", newsroom.ticker)
+pub const captions = ("s/captions.py", newsroom.captions)
+const helpers = ("s/helpers.py", "")
+
+// The runbook is book.md. Each other file is a path and its text.
+pub fn with_files(runbook: Str, files: [(Str, Str)], scene: fn()) {
+  disk = [("book.md", runbook.bytes)] + files.map(((path, text)) => (path, text.bytes))
+  scenarios.run(main, autostart: false, files: disk, scene)
 }
 
-const all_clear = "1 example: 1 current, 0 stale, 0 unverified.\n"
+pub fn expect_report(
+  runbook: Str,
+  files: [(Str, Str)],
+  exit_code: u8,
+  stdout: Str,
+  scripts: Str = "s",
+) {
+  with_files(runbook, files, () => {
+    expect run_command("book.md {scripts}") == CommandResult { exit_code, stdout }
+  })
+}
+
+pub const all_clear = "1 example: 1 current, 0 stale, 0 unverified.\n"
 
 test "a current runbook passes, however its scripts are named" with scenarios {
-  with_runbook("Run `captions.py restart --chan 4`, where --channel is the one on air.", () => {
-    expect run_command(
-      each("book.md bin", "book.md bin/captions.py", "book.md bin bin/captions.py")
-    ) == CommandResult { stdout: all_clear }
+  text = "Run `captions.py restart --chan 4`, where --channel is the one on air."
+  with_files(text, [captions, helpers], () => {
+    expect run_command(each("book.md s", "book.md s/captions.py", "book.md s s/captions.py"))
+      == CommandResult { stdout: all_clear }
   })
 }
 
 test "the report has a section for each kind of finding" with scenarios {
-  with_runbook("captions.py restart --chanel 4\nrouter.py --to 2\ncaptions.py status", () => {
-    write_file("bin/router.py", newsroom.router)
+  text = "captions.py restart --chanel 4\nrouter.py --to 2\ncaptions.py status"
+  with_files(text, [captions, helpers], () => {
+    write_file("s/router.py", newsroom.router)
     stdout = """
       Stale examples
         book.md:1: captions.py restart --chanel 4
@@ -31,61 +49,59 @@ test "the report has a section for each kind of finding" with scenarios {
           the options of router.py are unverified
 
       Unverified scripts
-        bin/router.py: line 3: the parser reaches code that may change it
+        s/router.py: line 3: the parser reaches code that may change it
 
       Required options that nobody has explained
-        bin/captions.py restart: --channel
+        s/captions.py restart: --channel
 
       3 examples: 1 current, 1 stale, 1 unverified.
 
       """
-    expect run_command("book.md bin") == CommandResult { exit_code: 1, stdout }
+    expect run_command("book.md s") == CommandResult { exit_code: 1, stdout }
   })
 }
 
 test "a runbook that can't be fully checked gets no all-clear" with scenarios {
   text = each("", "python helpers.py", "Then run captions.py status again.")
-  with_runbook("In captions.py, --channel is the one on air.\n{text}", () => {
-    expect run_command("book.md bin").exit_code == 3
+  with_files("In captions.py, --channel is the one on air.\n{text}", [captions, helpers], () => {
+    expect run_command("book.md s").exit_code == 3
   })
 }
 
 test "a folder's scripts include those with a #! line, but not hidden ones" with scenarios {
-  with_runbook("./crawl status\nFor crawl and captions.py, --channel is the one on air.", () => {
-    write_file("bin/more/crawl", "#!/usr/bin/env python3\n{newsroom.captions}")
-    write_file("bin/.old/router.py", newsroom.router)
-    write_file("bin/backup", "#!/bin/sh\npython (")
-    expect run_command("book.md bin") == CommandResult { stdout: all_clear }
+  text = "./crawl status\nFor crawl and captions.py, --channel is the one on air."
+  with_files(text, [captions, helpers], () => {
+    write_file("s/more/crawl", "#!/usr/bin/env python3\n{newsroom.captions}")
+    write_file("s/.old/router.py", newsroom.router)
+    write_file("s/backup", "#!/bin/sh\npython (")
+    expect run_command("book.md s") == CommandResult { stdout: all_clear }
   })
 }
 
 test "a runbook can't send escapes to the terminal" with scenarios {
-  with_runbook("captions.py \u{1b}c", () => {
-    expect run_command("book.md bin").stdout.contains("captions.py \u{fffd}c")
+  with_files("captions.py \u{1b}c", [captions, helpers], () => {
+    expect run_command("book.md s").stdout.contains("captions.py \u{fffd}c")
   })
 }
 
 test "a missing file or operand is an error" with scenarios {
-  with_runbook("", () => {
-    expect run_command(each("x bin", "book.md x"))
+  with_files("", [captions, helpers], () => {
+    expect run_command(each("x s", "book.md x"))
       == CommandResult { exit_code: 2, stderr: "runbook-check: \"x\": no such file or folder\n" }
     expect run_command("book.md").exit_code == 2
   })
 }
 
 test "a script is unverified if a module that it imports parses too" with scenarios {
-  with_runbook("$ captions.py status\n\n--channel is the one on air.", () => {
+  with_files("$ captions.py status\n\n--channel is the one on air.", [captions, helpers], () => {
     (module, reason) = each(
-      ("bin/settings.py", "line 3: it may parse the command line a second time"),
-      (
-        "bin/more/settings.py",
-        "it imports bin/more/settings.py, which may use the command line too",
-      ),
+      ("s/settings.py", "line 3: it may parse the command line a second time"),
+      ("s/more/settings.py", "it imports s/more/settings.py, which may use the command line too"),
     )
 
     write_file(module, "import argparse\nargs = argparse.ArgumentParser().parse_args()")
-    write_file("bin/captions.py", "import settings\n{newsroom.captions}")
-    expect run_command("book.md bin").stdout.contains("bin/captions.py: {reason}")
+    write_file("s/captions.py", "import settings\n{newsroom.captions}")
+    expect run_command("book.md s").stdout.contains("s/captions.py: {reason}")
   })
 }
 
@@ -96,21 +112,14 @@ test "whatever #! line runs Python, the file's commands are checked" with scenar
     "/opt/pypy3",
     "/usr/bin/env -S uv run --script",
   )
-  with_runbook("$ ./crawl stats", () => {
-    write_file("bin/crawl", "#!{program}\n{newsroom.captions}")
-    expect run_command("book.md bin").stdout.contains("try: ./crawl status")
-  })
-}
-
-fn expect_report(text: Str, exit_code: u8, stdout: Str, script: Str = newsroom.ticker) {
-  with_runbook(text, () => {
-    write_file("ticker.py", script)
-    expect run_command("book.md ticker.py") == CommandResult { exit_code, stdout }
+  with_files("$ ./crawl stats", [captions, helpers], () => {
+    write_file("s/crawl", "#!{program}\n{newsroom.captions}")
+    expect run_command("book.md s").stdout.contains("try: ./crawl status")
   })
 }
 
 test "an indented option that reads as English holds back the all-clear" with scenarios {
-  expect_report("```\nticker.py --channel 4\n  --scroll on\n```\n", 3, """
+  expect_report("```\nticker.py --channel 4\n  --scroll on\n```\n", [ticker], 3, """
     Unverified examples
       book.md:2: ticker.py --channel 4   --scroll on
         a backslash seems to be missing between its lines
@@ -129,7 +138,7 @@ test "a backslash may be missing after a prompt too" with scenarios {
       --scroll off
     """
 
-  expect_report(text, 3, """
+  expect_report(text, [ticker], 3, """
     Unverified examples
       book.md:1: ticker.py --channel 4   --text Snow in town.
         a backslash seems to be missing between its lines
@@ -155,7 +164,12 @@ test "columns, a dash or a colon under a command explain its option" with scenar
   command = "    ticker.py --feed news --keyer 2 --layer 1 --studio A"
   notes = ["--keyer   The number on the panel", "--layer - 1 is the top one", "--studio: A or B"]
   text = notes.map(note => "{command}\n        {note}\n").join("\n")
-  expect_report(text, 0, "3 examples: 3 current, 0 stale, 0 unverified.\n", script)
+  expect_report(
+    text,
+    [("s/ticker.py", script)],
+    0,
+    "3 examples: 3 current, 0 stale, 0 unverified.\n",
+  )
 }
 
 test "a sentence that begins with a script's name is no example" with scenarios {
@@ -169,7 +183,7 @@ test "a sentence that begins with a script's name is no example" with scenarios 
     - ticker.py controls the station's on-air crawl in studio 2
     """
 
-  expect_report(text, 0, all_clear)
+  expect_report(text, [ticker], 0, all_clear)
 }
 
 test "a sentence takes five plain words, and no prompt or fence" with scenarios {
@@ -185,7 +199,7 @@ test "a sentence takes five plain words, and no prompt or fence" with scenarios 
     ```
     """
 
-  expect_report(text, 1, """
+  expect_report(text, [ticker], 1, """
     Stale examples
       book.md:3: ticker.py sport today at noon
         "sport" isn't expected here
@@ -206,6 +220,7 @@ test "a sentence takes five plain words, and no prompt or fence" with scenarios 
 test "a pipe in a table is written with a backslash" with scenarios {
   expect_report(
     "| Symptom | Command |\n|-|-|\n| Frozen | `ticker.py --channel 4 \\| tee log` |\n",
+    [ticker],
     0,
     all_clear,
   )
@@ -220,7 +235,7 @@ test "a table's pipe is shown plainly, and one elsewhere is read as written" wit
     Or run `ticker.py --channel 4 \\| tee log`.
     """
 
-  expect_report(text, 1, """
+  expect_report(text, [ticker], 1, """
     Stale examples
       book.md:3: ticker.py --channel 4 --feed wether --text "Snow | Ice"
         --feed can't be "wether": it takes one of news, weather
@@ -234,42 +249,34 @@ test "a table's pipe is shown plainly, and one elsewhere is read as written" wit
 }
 
 test "a --lib has to be a folder" with scenarios {
-  with_runbook("", () => {
+  with_files("", [captions, helpers], () => {
     (name, reason) = each(("nowhere", "no such file or folder"), ("book.md", "it isn't a folder"))
-    expect run_command("book.md bin --lib bin --lib {name}")
+    expect run_command("book.md s --lib s --lib {name}")
       == CommandResult { exit_code: 2, stderr: "runbook-check: \"{name}\": {reason}\n" }
   })
 }
 
 test "a file that's only in a --lib is no script, and one that's given both ways is one"
     with scenarios {
-  with_runbook("$ ticker.py --channel 4", () => {
+  with_files("$ ticker.py --channel 4", [captions, helpers], () => {
     write_file("lib/ticker.py", newsroom.ticker)
     write_file("lib/router.py", newsroom.router)
-    expect run_command("book.md bin --lib lib") == run_command("book.md bin")
+    expect run_command("book.md s --lib lib") == run_command("book.md s")
     expect run_command("--lib lib book.md lib/ticker.py") == CommandResult { stdout: all_clear }
   })
 }
 
-fn expect_run(files: [(Str, Str)], arguments: Str, exit_code: u8, stdout: Str) {
-  scenarios.run(main, autostart: false, files: files.map(x => (x.0, x.1.bytes)), () => {
-    expect run_command(arguments) == CommandResult { exit_code, stdout }
-  })
-}
-
 test "constants, helpers and parents are followed through shared files" with scenarios {
+  text = """
+    ```
+    captions.py --chan main --charset utf8 --quiet
+    captions.py --cha main
+    captions.py --channel wether
+    captions.py --verbose --quiet
+    ```
+    """
+
   files: List<(Str, Str)> = [
-    (
-      "book.md",
-      """
-        ```
-        captions.py --chan main --charset utf8 --quiet
-        captions.py --cha main
-        captions.py --channel wether
-        captions.py --verbose --quiet
-        ```
-        """,
-    ),
     ("s/station.py", `NAMES = ["main", "weather"]`),
     (
       "s/common.py",
@@ -301,7 +308,7 @@ test "constants, helpers and parents are followed through shared files" with sce
     ),
   ]
 
-  expect_run(files, "book.md s", 1, """
+  expect_report(text, files, 1, """
     Stale examples
       book.md:3: captions.py --cha main
         --cha could mean --channel or --charset
@@ -318,15 +325,13 @@ test "constants, helpers and parents are followed through shared files" with sce
 }
 
 test "a script that only calls a main in a --lib is checked" with scenarios {
+  text = """
+    ```
+    eas.py --county lake
+    ```
+    """
+
   files: List<(Str, Str)> = [
-    (
-      "book.md",
-      """
-        ```
-        eas.py --county lake
-        ```
-        """,
-    ),
     (
       "s/eas.py",
       """
@@ -355,22 +360,21 @@ test "a script that only calls a main in a --lib is checked" with scenarios {
     ("lib/probe.py", "import sys\nprint(sys.argv[1])"),
   ]
 
-  expect_run(files, "book.md s --lib lib", 0, "1 example: 1 current, 0 stale, 0 unverified.\n")
+  stdout = "1 example: 1 current, 0 stale, 0 unverified.\n"
+  expect_report(text, files, 0, stdout, scripts: "s --lib lib")
 }
 
 test "an import means the script's folder first, and then each --lib in order" with scenarios {
+  text = """
+    ```
+    ticker.py --feed news
+    ticker.py --feed closings
+    crawl.py --feed closings
+    crawl.py --feed traffic
+    ```
+    """
+
   files: List<(Str, Str)> = [
-    (
-      "book.md",
-      """
-        ```
-        ticker.py --feed news
-        ticker.py --feed closings
-        crawl.py --feed closings
-        crawl.py --feed traffic
-        ```
-        """,
-    ),
     (
       "east/ticker.py",
       """
@@ -397,7 +401,7 @@ test "an import means the script's folder first, and then each --lib in order" w
     ("old/common.py", `FEEDS = ["traffic", "sport"]`),
   ]
 
-  expect_run(files, "book.md east west --lib new --lib old", 1, """
+  stdout = """
     Stale examples
       book.md:3: ticker.py --feed closings
         --feed can't be "closings": it takes one of news, weather
@@ -406,26 +410,25 @@ test "an import means the script's folder first, and then each --lib in order" w
 
     4 examples: 2 current, 2 stale, 0 unverified.
 
-    """)
+    """
+  expect_report(text, files, 1, stdout, scripts: "east west --lib new --lib old")
 }
 
 test "each script has its own copy of a shared parser" with scenarios {
+  text = """
+    # Captions
+    Set `--studio` to the one on air.
+    ```
+    captions.py --studio A --user ops --force
+    ```
+    # Ticker
+    ```
+    ticker.py --studio A --user ops
+    ticker.py --studio A --user ops --force
+    ```
+    """
+
   files: List<(Str, Str)> = [
-    (
-      "book.md",
-      """
-        # Captions
-        Set `--studio` to the one on air.
-        ```
-        captions.py --studio A --user ops --force
-        ```
-        # Ticker
-        ```
-        ticker.py --studio A --user ops
-        ticker.py --studio A --user ops --force
-        ```
-        """,
-    ),
     (
       "s/common.py",
       """
@@ -447,7 +450,7 @@ test "each script has its own copy of a shared parser" with scenarios {
     ("s/ticker.py", "from common import p\np.parse_args()"),
   ]
 
-  expect_run(files, "book.md s", 1, """
+  expect_report(text, files, 1, """
     Stale examples
       book.md:9: ticker.py --studio A --user ops --force
         ticker.py has no option --force
@@ -461,16 +464,14 @@ test "each script has its own copy of a shared parser" with scenarios {
 }
 
 test "a dynamic part of a shared file only counts for the scripts that use it" with scenarios {
+  text = """
+    ```
+    ticker.py --feed news
+    router.py --backup 1
+    ```
+    """
+
   files: List<(Str, Str)> = [
-    (
-      "book.md",
-      """
-        ```
-        ticker.py --feed news
-        router.py --backup 1
-        ```
-        """,
-    ),
     ("sources.txt", "backup"),
     (
       "s/common.py",
@@ -504,7 +505,7 @@ test "a dynamic part of a shared file only counts for the scripts that use it" w
     ),
   ]
 
-  expect_run(files, "book.md s", 3, """
+  expect_report(text, files, 3, """
     Unverified examples
       book.md:3: router.py --backup 1
         the options of router.py are unverified
@@ -518,16 +519,14 @@ test "a dynamic part of a shared file only counts for the scripts that use it" w
 }
 
 test "a change to sys.path puts a file with a rival in doubt" with scenarios {
+  text = """
+    ```
+    ticker.py --feed news
+    crawl.py --feed news
+    ```
+    """
+
   files: List<(Str, Str)> = [
-    (
-      "book.md",
-      """
-        ```
-        ticker.py --feed news
-        crawl.py --feed news
-        ```
-        """,
-    ),
     ("s/common.py", `FEEDS = ["news", "weather"]`),
     ("lib/common.py", `FEEDS = ["traffic", "sport"]`),
     (
@@ -554,7 +553,7 @@ test "a change to sys.path puts a file with a rival in doubt" with scenarios {
     ),
   ]
 
-  expect_run(files, "book.md s --lib lib", 3, """
+  stdout = """
     Unverified examples
       book.md:3: crawl.py --feed news
         the options of crawl.py are unverified
@@ -564,19 +563,18 @@ test "a change to sys.path puts a file with a rival in doubt" with scenarios {
 
     2 examples: 1 current, 0 stale, 1 unverified.
 
-    """)
+    """
+  expect_report(text, files, 3, stdout, scripts: "s --lib lib")
 }
 
 test "a file that wasn't given isn't read" with scenarios {
+  text = """
+    ```
+    ticker.py --feed traffic
+    ```
+    """
+
   files: List<(Str, Str)> = [
-    (
-      "book.md",
-      """
-        ```
-        ticker.py --feed traffic
-        ```
-        """,
-    ),
     ("s/common.py", `FEEDS = ["news", "weather"]`),
     ("other/common.py", `FEEDS = ["traffic", "sport"]`),
     (
@@ -591,7 +589,7 @@ test "a file that wasn't given isn't read" with scenarios {
     ),
   ]
 
-  expect_run(files, "book.md s/ticker.py other", 3, """
+  stdout = """
     Unverified examples
       book.md:2: ticker.py --feed traffic
         the options of ticker.py are unverified
@@ -601,12 +599,13 @@ test "a file that wasn't given isn't read" with scenarios {
 
     1 example: 0 current, 0 stale, 1 unverified.
 
-    """)
+    """
+  expect_report(text, files, 3, stdout, scripts: "s/ticker.py other")
 }
 
 test "a script with a relative import needs python -m" with scenarios {
+  text = "```\npython tv/go.py --channel 2\npython -m tv.go --channel 2\n```\n"
   files: List<(Str, Str)> = [
-    ("book.md", "```\npython tv/go.py --channel 2\npython -m tv.go --channel 2\n```\n"),
     ("s/tv/__init__.py", ""),
     ("s/tv/lists.py", "CHANNELS = [2, 4, 7]\n"),
     (
@@ -621,7 +620,7 @@ test "a script with a relative import needs python -m" with scenarios {
     ),
   ]
 
-  expect_run(files, "book.md s", 3, """
+  expect_report(text, files, 3, """
     Unverified examples
       book.md:2: python tv/go.py --channel 2
         go.py has a relative import, so it needs python -m
@@ -643,7 +642,7 @@ test "a block's values are used further down" with scenarios {
     """
 
   stdout = "2 examples: 2 current, 0 stale, 0 unverified.\n"
-  expect_report(text, 0, stdout)
+  expect_report(text, [ticker], 0, stdout)
 }
 
 test "a later setting replaces an earlier one" with scenarios {
@@ -664,7 +663,7 @@ test "a later setting replaces an earlier one" with scenarios {
     2 examples: 1 current, 1 stale, 0 unverified.
 
     """
-  expect_report(text, 1, stdout)
+  expect_report(text, [ticker], 1, stdout)
 }
 
 test "a variable may be part of a word" with scenarios {
@@ -677,7 +676,7 @@ test "a variable may be part of a word" with scenarios {
     """
 
   stdout = "1 example: 1 current, 0 stale, 0 unverified.\n"
-  expect_report(text, 0, stdout)
+  expect_report(text, [ticker], 0, stdout)
 }
 
 test "an example with variables gets suggestions" with scenarios {
@@ -707,7 +706,7 @@ test "an example with variables gets suggestions" with scenarios {
     3 examples: 0 current, 3 stale, 0 unverified.
 
     """
-  expect_report(text, 1, stdout)
+  expect_report(text, [ticker], 1, stdout)
 }
 
 test "a value holds neither above its line nor outside its block" with scenarios {
@@ -737,7 +736,7 @@ test "a value holds neither above its line nor outside its block" with scenarios
     4 examples: 1 current, 0 stale, 3 unverified.
 
     """
-  expect_report(text, 3, stdout)
+  expect_report(text, [ticker], 3, stdout)
 }
 
 test "an unknown variable or another form is still unverified" with scenarios {
@@ -762,20 +761,18 @@ test "an unknown variable or another form is still unverified" with scenarios {
     3 examples: 0 current, 0 stale, 3 unverified.
 
     """
-  expect_report(text, 3, stdout)
+  expect_report(text, [ticker], 3, stdout)
 }
 
 test "stop isn't corrected to start" with scenarios {
+  text = """
+    ```
+    captions.py stop-captions
+    captions.py strat-captions
+    ```
+    """
+
   files: List<(Str, Str)> = [
-    (
-      "book.md",
-      """
-        ```
-        captions.py stop-captions
-        captions.py strat-captions
-        ```
-        """,
-    ),
     (
       "s/captions.py",
       """
@@ -789,7 +786,7 @@ test "stop isn't corrected to start" with scenarios {
     ),
   ]
 
-  expect_run(files, "book.md s", 1, """
+  expect_report(text, files, 1, """
     Stale examples
       book.md:2: captions.py stop-captions
         there's no subcommand stop-captions (choose from start-captions, stop)
@@ -804,18 +801,16 @@ test "stop isn't corrected to start" with scenarios {
 }
 
 test "an option or a script isn't corrected to its opposite" with scenarios {
+  text = """
+    ```
+    go.py --hide-lower-third
+    go.py --disable-emergency-alerts
+    go.py --enable-emergency-alerts
+    download_captions.py
+    ```
+    """
+
   files: List<(Str, Str)> = [
-    (
-      "book.md",
-      """
-        ```
-        go.py --hide-lower-third
-        go.py --disable-emergency-alerts
-        go.py --enable-emergency-alerts
-        download_captions.py
-        ```
-        """,
-    ),
     (
       "s/go.py",
       """
@@ -837,7 +832,7 @@ test "an option or a script isn't corrected to its opposite" with scenarios {
     ),
   ]
 
-  expect_run(files, "book.md s", 1, """
+  expect_report(text, files, 1, """
     Stale examples
       book.md:2: go.py --hide-lower-third
         go.py has no option --hide-lower-third
@@ -855,17 +850,15 @@ test "an option or a script isn't corrected to its opposite" with scenarios {
 }
 
 test "an option isn't moved to where it would swallow the subcommand" with scenarios {
+  text = """
+    ```
+    captions.py restart --channels 2 4
+    captions.py restart --log
+    captions.py restart --host east
+    ```
+    """
+
   files: List<(Str, Str)> = [
-    (
-      "book.md",
-      """
-        ```
-        captions.py restart --channels 2 4
-        captions.py restart --log
-        captions.py restart --host east
-        ```
-        """,
-    ),
     (
       "s/captions.py",
       """
@@ -880,7 +873,7 @@ test "an option isn't moved to where it would swallow the subcommand" with scena
     ),
   ]
 
-  expect_run(files, "book.md s", 1, """
+  expect_report(text, files, 1, """
     Stale examples
       book.md:2: captions.py restart --channels 2 4
         restart has no option --channels
@@ -896,18 +889,16 @@ test "an option isn't moved to where it would swallow the subcommand" with scena
 }
 
 test "python -m is judged by the file that it runs" with scenarios {
+  text = """
+    ```
+    python3 -m crawl --station 4
+    python3 -m crawl --channel 4
+    python3 -m crawl.crawl --station 4
+    python3 -m http.server 8000
+    ```
+    """
+
   files: List<(Str, Str)> = [
-    (
-      "book.md",
-      """
-        ```
-        python3 -m crawl --station 4
-        python3 -m crawl --channel 4
-        python3 -m crawl.crawl --station 4
-        python3 -m http.server 8000
-        ```
-        """,
-    ),
     ("s/crawl/__init__.py", ""),
     (
       "s/crawl/__main__.py",
@@ -938,7 +929,7 @@ test "python -m is judged by the file that it runs" with scenarios {
     ),
   ]
 
-  expect_run(files, "book.md s", 1, """
+  expect_report(text, files, 1, """
     Stale examples
       book.md:2: python3 -m crawl --station 4
         crawl has no option --station
@@ -980,7 +971,7 @@ test "comments don't hide a command's later options" with scenarios {
     4 examples: 2 current, 0 stale, 2 unverified.
 
     """
-  expect_report(text, 3, stdout)
+  expect_report(text, [ticker], 3, stdout)
 }
 
 test "a setting counts behind a common prompt, and a suggestion leaves the prompt out"
@@ -1015,7 +1006,7 @@ test "a setting counts behind a common prompt, and a suggestion leaves the promp
     3 examples: 1 current, 2 stale, 0 unverified.
 
     """
-  expect_report(text, 1, stdout)
+  expect_report(text, [ticker], 1, stdout)
 }
 
 test "a setting behind any other prompt leaves its value unknown" with scenarios {
@@ -1035,7 +1026,7 @@ test "a setting behind any other prompt leaves its value unknown" with scenarios
     1 example: 0 current, 0 stale, 1 unverified.
 
     """
-  expect_report(text, 3, stdout)
+  expect_report(text, [ticker], 3, stdout)
 }
 
 test "a Windows path is unverified" with scenarios {
@@ -1057,16 +1048,7 @@ test "a Windows path is unverified" with scenarios {
     3 examples: 1 current, 0 stale, 2 unverified.
 
     """
-  expect_report(text, 3, stdout)
-}
-
-fn expect_pasted(text: Str, exit_code: u8, stdout: Str) {
-  files: List<(Str, Str)> = [
-    ("book.md", "{text}\n\n--channel is the one on air."),
-    ("s/captions.py", newsroom.captions),
-    ("s/ticker.py", newsroom.ticker),
-  ]
-  expect_run(files, "book.md s", exit_code, stdout)
+  expect_report(text, [ticker], 3, stdout)
 }
 
 test "what follows the second prompt belongs to the command" with scenarios {
@@ -1079,9 +1061,11 @@ test "what follows the second prompt belongs to the command" with scenarios {
     $ ticker.py --channel 4 --text \\
     > "Snow in town"
     ```
+
+    --channel is the one on air.
     """
 
-  expect_pasted(text, 1, """
+  expect_report(text, [captions, ticker], 1, """
     Stale examples
       book.md:2: captions.py --studio A reboot
         there's no subcommand reboot (choose from status, restart)
@@ -1103,9 +1087,11 @@ test "any known prompt has a second prompt, on any number of lines" with scenari
     root@box:~# sudo -u ops \\
     > ./captions.py status
     ```
+
+    --channel is the one on air.
     """
 
-  expect_pasted(text, 1, """
+  expect_report(text, [captions, ticker], 1, """
     Stale examples
       book.md:2: captions.py --studio A restrat --channel 4
         there's no subcommand restrat (choose from status, restart)
@@ -1128,9 +1114,11 @@ test "the second prompt is at the command's own margin" with scenarios {
 
     > $ captions.py \\
     > status
+
+    --channel is the one on air.
     """
 
-  expect_pasted(text, 1, """
+  expect_report(text, [captions, ticker], 1, """
     Stale examples
       book.md:1: captions.py reboot
         there's no subcommand reboot (choose from status, restart)
@@ -1156,9 +1144,11 @@ test "any other > after a backslash is a redirection" with scenarios {
     captions.py status \\
     > status.log
     ```
+
+    --channel is the one on air.
     """
 
-  expect_pasted(text, 1, """
+  expect_report(text, [captions, ticker], 1, """
     Stale examples
       book.md:8: captions.py statsu > status.log
         there's no subcommand statsu (choose from status, restart)
@@ -1178,9 +1168,11 @@ test "spaces at the end of a line don't hide its prompt" with scenarios {
     $ time ./captions.py reboot \u{20}
 
     $ git pull && captions.py status\t
+
+    --channel is the one on air.
     """
 
-  expect_pasted(text, 1, """
+  expect_report(text, [captions, ticker], 1, """
     Stale examples
       book.md:3: ticker.py
         --channel is required
@@ -1194,17 +1186,15 @@ test "spaces at the end of a line don't hide its prompt" with scenarios {
 }
 
 test "python -m is unverified if it could run a file or a package" with scenarios {
+  text = """
+    ```
+    python3 -m crawl --station 4
+    python3 -m old.crawl --station 4
+    python3 old/crawl.py --station 4
+    ```
+    """
+
   files: List<(Str, Str)> = [
-    (
-      "book.md",
-      """
-        ```
-        python3 -m crawl --station 4
-        python3 -m old.crawl --station 4
-        python3 old/crawl.py --station 4
-        ```
-        """,
-    ),
     ("s/crawl/__init__.py", ""),
     (
       "s/crawl/__main__.py",
@@ -1226,7 +1216,7 @@ test "python -m is unverified if it could run a file or a package" with scenario
     ),
   ]
 
-  expect_run(files, "book.md s", 3, """
+  expect_report(text, files, 3, """
     Unverified examples
       book.md:2: python3 -m crawl --station 4
         crawl could be a file or a package
@@ -1257,7 +1247,7 @@ test "a required group takes exactly one of its options" with scenarios {
     p.parse_args()
     """
 
-  expect_run([("book.md", text), ("s/router.py", script)], "book.md s", 1, """
+  expect_report(text, [("s/router.py", script)], 1, """
     Stale examples
       book.md:5: router.py
         --main or --backup is required
@@ -1282,7 +1272,7 @@ test "--help excuses a missing argument, and a blank has to suit its option" wit
     ```
     """
 
-  expect_report(text, 1, """
+  expect_report(text, [ticker], 1, """
     Stale examples
       book.md:3: ticker.py --feed sport --help
         --feed can't be "sport": it takes one of news, weather
@@ -1307,7 +1297,7 @@ test "a command is judged behind ssh, sh -c and other launchers" with scenarios 
     ```
     """
 
-  expect_report(text, 1, """
+  expect_report(text, [ticker], 1, """
     Stale examples
       book.md:2: ./ticker.py --chanel 4
         ./ticker.py has no option --chanel
@@ -1330,7 +1320,7 @@ test "a word processor's dashes and quotes are corrected" with scenarios {
     ```
     """
 
-  expect_report(text, 1, """
+  expect_report(text, [ticker], 1, """
     Stale examples
       book.md:2: ticker.py –channel 4
         "–channel" isn't expected here
@@ -1357,13 +1347,12 @@ test "a script may have no extension, but a shell script or a hidden one isn't r
 
   crawl = "#!/usr/bin/env python3\n{newsroom.ticker}"
   files: List<(Str, Str)> = [
-    ("book.md", text),
     ("s/crawl", crawl),
     ("s/backup", "#!/bin/sh\necho done\n"),
     ("s/.old/eas.py", newsroom.ticker),
   ]
 
-  expect_run(files, "book.md s", 1, """
+  expect_report(text, files, 1, """
     Stale examples
       book.md:3: ./crawl --channel 4 --feed wether
         --feed can't be "wether": it takes one of news, weather
@@ -1382,7 +1371,7 @@ test "a script's name alone is no example" with scenarios {
     If `ticker.py` hangs, call the engineer.
     """
 
-  expect_report(text, 3, "No examples were found.\n")
+  expect_report(text, [ticker], 3, "No examples were found.\n")
 }
 
 test "a % or a # is a prompt for a setting, but a percentage isn't" with scenarios {
@@ -1404,7 +1393,7 @@ test "a % or a # is a prompt for a setting, but a percentage isn't" with scenari
     1. $ ticker.py --chanel 7
     """
 
-  expect_report(text, 1, """
+  expect_report(text, [ticker], 1, """
     Stale examples
       book.md:11: ticker.py --channel $CH
         --channel can't be "9": it takes one of 2, 4, 7
@@ -1438,7 +1427,7 @@ test "without and non aren't corrected to their opposites" with scenarios {
     p.parse_args()
     """
 
-  expect_run([("book.md", text), ("s/go.py", script)], "book.md s", 1, """
+  expect_report(text, [("s/go.py", script)], 1, """
     Stale examples
       book.md:2: go.py --without-station-logo
         go.py has no option --without-station-logo
