@@ -1,4 +1,5 @@
-// These tests run the real main on a simulated machine.
+// These tests run the real main on a simulated machine. Those of one topic, such as prompts, are in
+// topics/.
 import server/scenarios { CommandResult, run_command, write_file }
 import ./newsroom
 
@@ -974,61 +975,6 @@ test "comments don't hide a command's later options" with scenarios {
   expect_report(text, [ticker], 3, stdout)
 }
 
-test "a setting counts behind a common prompt, and a suggestion leaves the prompt out"
-    with scenarios {
-  text = """
-    ```
-    [me@box ~]$ CH=4
-    [me@box ~]$ conda activate tv
-    (tv) [me@box ~]$ CH=9
-    (tv) [me@box ~]$ python3 ticker.py --channel $CH
-    ```
-
-    ```
-    (venv) $ CH=7
-    (venv) $ ./ticker.py --channel $CH
-    ```
-
-    ```
-    me@mac ~ % CH=2
-    me@mac ~ % python3 ticker.py --chanel $CH
-    ```
-    """
-
-  stdout = """
-    Stale examples
-      book.md:5: python3 ticker.py --channel $CH
-        --channel can't be "9": it takes one of 2, 4, 7
-      book.md:15: python3 ticker.py --chanel $CH
-        ticker.py has no option --chanel
-        try: python3 ticker.py --channel $CH
-
-    3 examples: 1 current, 2 stale, 0 unverified.
-
-    """
-  expect_report(text, [ticker], 1, stdout)
-}
-
-test "a setting behind any other prompt leaves its value unknown" with scenarios {
-  text = """
-    ```
-    CH=4
-    ➜ tv CH=9
-    ticker.py --channel $CH
-    ```
-    """
-
-  stdout = """
-    Unverified examples
-      book.md:4: ticker.py --channel $CH
-        $CH may stand for any number of words
-
-    1 example: 0 current, 0 stale, 1 unverified.
-
-    """
-  expect_report(text, [ticker], 3, stdout)
-}
-
 test "a Windows path is unverified" with scenarios {
   text = """
     ```
@@ -1049,140 +995,6 @@ test "a Windows path is unverified" with scenarios {
 
     """
   expect_report(text, [ticker], 3, stdout)
-}
-
-test "what follows the second prompt belongs to the command" with scenarios {
-  text = """
-    ```
-    $ captions.py --studio A \\
-    > reboot
-    $ captions.py --studio A \\
-    > restart --channel 4
-    $ ticker.py --channel 4 --text \\
-    > "Snow in town"
-    ```
-
-    --channel is the one on air.
-    """
-
-  expect_report(text, [captions, ticker], 1, """
-    Stale examples
-      book.md:2: captions.py --studio A reboot
-        there's no subcommand reboot (choose from status, restart)
-
-    3 examples: 2 current, 1 stale, 0 unverified.
-
-    """)
-}
-
-test "any known prompt has a second prompt, on any number of lines" with scenarios {
-  text = """
-    ```
-    me@mac ~ % captions.py \\
-    > --studio A \\
-    > restrat --channel \\
-    > 4
-    (tv) $ captions.py \\
-    > reboot
-    root@box:~# sudo -u ops \\
-    > ./captions.py status
-    ```
-
-    --channel is the one on air.
-    """
-
-  expect_report(text, [captions, ticker], 1, """
-    Stale examples
-      book.md:2: captions.py --studio A restrat --channel 4
-        there's no subcommand restrat (choose from status, restart)
-        try: captions.py --studio A restart --channel 4
-      book.md:6: captions.py reboot
-        there's no subcommand reboot (choose from status, restart)
-
-    3 examples: 1 current, 2 stale, 0 unverified.
-
-    """)
-}
-
-test "the second prompt is at the command's own margin" with scenarios {
-  text = """
-        $ captions.py \\
-        > reboot
-
-    > $ captions.py \\
-    > > reboot
-
-    > $ captions.py \\
-    > status
-
-    --channel is the one on air.
-    """
-
-  expect_report(text, [captions, ticker], 1, """
-    Stale examples
-      book.md:1: captions.py reboot
-        there's no subcommand reboot (choose from status, restart)
-      book.md:4: captions.py reboot
-        there's no subcommand reboot (choose from status, restart)
-
-    3 examples: 1 current, 2 stale, 0 unverified.
-
-    """)
-}
-
-test "any other > after a backslash is a redirection" with scenarios {
-  text = """
-    ```
-    $ captions.py status \\
-        > status.log
-    $ captions.py status \\
-    >status.log
-    [me@box ~]$ captions.py status \\
-    >> status.log
-    [me@box ~]$ captions.py statsu \\
-    > > status.log
-    captions.py status \\
-    > status.log
-    ```
-
-    --channel is the one on air.
-    """
-
-  expect_report(text, [captions, ticker], 1, """
-    Stale examples
-      book.md:8: captions.py statsu > status.log
-        there's no subcommand statsu (choose from status, restart)
-        try: captions.py status > status.log
-
-    5 examples: 4 current, 1 stale, 0 unverified.
-
-    """)
-}
-
-test "spaces at the end of a line don't hide its prompt" with scenarios {
-  text = """
-    $ captions.py status
-
-    $ ticker.py \u{20}
-
-    $ time ./captions.py reboot \u{20}
-
-    $ git pull && captions.py status\t
-
-    --channel is the one on air.
-    """
-
-  expect_report(text, [captions, ticker], 1, """
-    Stale examples
-      book.md:3: ticker.py
-        --channel is required
-        try: ticker.py --channel <channel>
-      book.md:5: time ./captions.py reboot
-        there's no subcommand reboot (choose from status, restart)
-
-    4 examples: 2 current, 2 stale, 0 unverified.
-
-    """)
 }
 
 test "python -m is unverified if it could run a file or a package" with scenarios {
@@ -1372,42 +1184,6 @@ test "a script's name alone is no example" with scenarios {
     """
 
   expect_report(text, [ticker], 3, "No examples were found.\n")
-}
-
-test "a % or a # is a prompt for a setting, but a percentage isn't" with scenarios {
-  text = """
-    ```
-    MSG=50% # loud
-    ticker.py --channel 4 --text $MSG
-    ```
-    ```
-    % CH=2
-    % ticker.py --channel $CH
-    ```
-    ```
-    # CH=9
-    # ticker.py --channel $CH
-    ticker.py --channel $CH
-    ```
-
-    1. $ ticker.py --chanel 7
-    """
-
-  expect_report(text, [ticker], 1, """
-    Stale examples
-      book.md:11: ticker.py --channel $CH
-        --channel can't be "9": it takes one of 2, 4, 7
-      book.md:15: ticker.py --chanel 7
-        ticker.py has no option --chanel
-        try: ticker.py --channel 7
-
-    Unverified examples
-      book.md:12: ticker.py --channel $CH
-        $CH may stand for any number of words
-
-    5 examples: 2 current, 2 stale, 1 unverified.
-
-    """)
 }
 
 test "without and non aren't corrected to their opposites" with scenarios {

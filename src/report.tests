@@ -1,3 +1,4 @@
+// The helpers that the tests in topics/ share, and the test that no layout hides a stale command.
 import ./catalog { Script }
 import ./newsroom
 
@@ -16,12 +17,22 @@ const retry = """
   parser.parse_args()
   """
 
-fn station() -> Catalog {
+pub fn station() -> Catalog {
   reading = newsroom.read_script(feed_as_operand)
   paths: List<Text> = ["ticker.py", "crawl", "tv/alerts/__main__.py"]
   launcher = Script { path: "retry.py", reading: newsroom.read_script(retry) }
   Catalog(newsroom.scripts().scripts + paths.map(path => Script { path, reading }) + [launcher])
 }
+
+pub fn verdicts_on(text: Str, scripts: Catalog) -> List<Verdict> {
+  check(text, scripts).findings.map(finding => finding.verdict)
+}
+
+pub fn verdicts_and_suggestions(text: Str, scripts: Catalog) -> List<(Verdict, List<Text>)> {
+  check(text, scripts).findings.map(finding => (finding.verdict, finding.suggestions))
+}
+
+// ## A stale command in every layout
 
 table StaleCommand       | text: Str {
   old_option             | "captions.py restart --chanel 4"
@@ -199,10 +210,6 @@ fn wrapped(paragraph: Str, width: Int) -> Text {
   }
 
   text
-}
-
-fn verdicts_on(text: Str, scripts: Catalog) -> List<Verdict> {
-  check(text, scripts).findings.map(finding => finding.verdict)
 }
 
 test "a script isn't judged by words that it doesn't get" {
@@ -617,46 +624,6 @@ test "a quoted line only has the values that the first shell fills in" {
   expect verdicts_with("'news; ls'", "{start} \"ticker.py $FEED\"") == [unknown_feed]
 }
 
-// The prompt goes in place of @.
-table SessionLine | text: Str {
-  fence           | "```"
-  good_setting    | "@ FEED=news"
-  bad_setting     | "@ export FEED=wether  # why"
-  use_of_value    | "@ python3 ticker.py $FEED"
-  stale           | "@ ticker.py wether"
-  name_alone      | "@ crawl # why"
-  plain_words     | "@ ticker.py has lost its feed again"
-  other_program   | "@ cat settings"
-  continued       | "@ ticker.py \\\n> news"
-  listed          | "- @ ticker.py wether"
-  inline          | "Run `@ ticker.py wether`."
-  printed_setting | "FEED=sport"
-  printed_option  | "--fast is gone"
-  indented_option | "  --fast"
-  launched        | "@ time ./ticker.py sport"
-  ends_in_sign    | "- ticker.py has lost its feed again, by 5%"
-  commented       | "- ticker.py news \\\n  # see `--help`\n  --fast"
-}
-
-test "a session gets the same report with a common prompt as with $" (lines: List<SessionLine>) {
-  scripts = station()
-  text = lines.map(line => line.text).join("\n")
-  expected = verdicts_and_suggestions(text.replace("@", "$"), scripts)
-  for prompt in ["me@mac ~ %", "me@mac tv %", "pi@box:~ $", "root@box ~ #"] {
-    expect verdicts_and_suggestions(text.replace("@", prompt), scripts) == expected
-  }
-
-  for name in ["(tv) ", "(.venv)", "(my env) ", "(base) (tv-3.11) "] {
-    for prompt in ["$", "%", "me@mac ~ %", "[me@box ~]$", "root@box:~#", "mac:~ me$"] {
-      expect verdicts_and_suggestions(text.replace("@", "{name}{prompt}"), scripts) == expected
-    }
-  }
-}
-
-fn verdicts_and_suggestions(text: Str, scripts: Catalog) -> List<(Verdict, List<Text>)> {
-  check(text, scripts).findings.map(finding => (finding.verdict, finding.suggestions))
-}
-
 test "a Windows path is never judged, however it's written" {
   scripts = station()
   folder = each("", ".", "..", `C:\tools`, `C:\`, "C:/tools", `\\box\tv`, "%TOOLS%", "$TOOLS")
@@ -676,105 +643,6 @@ test "a backslash anywhere else in a path is the shell's" {
   path = each(`my\ tools/ticker.py`, `C:\tools/ticker.py`, `ticker\.py`, `tick\er.py`)
   expect verdicts_on("$ python {path} news", station()) == [:current]
   expect verdicts_on("$ python {each(`old\.py`, `old\(1\).py`)}", station()) is [:stale(_)]
-}
-
-const known_prompts: List<Text> = [
-  "$",
-  "%",
-  "me@box:~$",
-  "root@box:~#",
-  "[me@box ~]$",
-  "[root@box ~]#",
-  "me@mac ~ %",
-  "root@box ~ #",
-  "(tv) $",
-  "(tv) #",
-]
-
-// What comes above a pasted session, and the margin of each of its lines.
-table Paste | above: Str | margin: Str {
-  fenced    | "```"      | ""
-  bare      | ""         | ""
-  indented  | ""         | "    "
-  quoted    | ""         | "> "
-  nested    | "> ```"    | "> \t"
-}
-
-fn Paste.report_on(self, session: Str, scripts: Catalog) -> Text {
-  check(@above + "\n{session}".replace("\n", "\n{@margin}"), scripts).render("book")
-}
-
-table Typed     | text: Str {
-  current       | "captions.py --studio A restart -c 4"
-  stale         | "./captions.py --studio A restrat -c 4"
-  missing_value | "./ticker.py"
-  quoted        | `captions.py --studio "A > B" status`
-  variable      | "python3 -m ticker $FEED"
-  redirected    | "ticker.py > log wether >> errors 2>&1"
-  launched      | "time sudo -u ops ./ticker.py news"
-  chained       | "git pull && ticker.py news | tee log"
-  remote        | `ssh playout "cd /opt && ticker.py sport"`
-}
-
-// A backslash may split a word, but an option or a script's name is taken to be a word of its own.
-fn may_split(command: Str, at: Size) -> Bool {
-  (before, after) = (command[..at], command[at..])
-  before.ends_with(" ")
-    or after.starts_with(" ")
-    or not (after.starts_with("-") or before.ends_with(".py"))
-}
-
-test "a command that goes on at the second prompt is reported as it is on one line" (
-  command: Typed,
-  paste: Paste,
-  cuts: List<u8>,
-) {
-  scripts = station()
-  var continued = ""
-  for at, byte in command.text.bytes {
-    is_cut = cuts.any(cut => Int(cut) % command.text.size == at)
-    if is_cut and may_split(command.text, at) { continued.add("\\\n> ") }
-    continued.push_char(Char(byte))
-  }
-
-  for prompt in known_prompts {
-    start = "{prompt} FEED=wether\n{prompt} "
-    expect (prompt, continued, paste.report_on(start + continued, scripts))
-      == (prompt, continued, paste.report_on(start + command.text, scripts))
-  }
-}
-
-test "a > that isn't the second prompt is reported as it is on the command's line" {
-  (paste, scripts) = (each(Paste.all), station())
-  for prompt in known_prompts + [""] {
-    start = "{prompt} ticker.py wether ".trim_start()
-    for line in ["  > log", "\t> log", ">> log", ">log", ">\tlog", "> log"] {
-      if line == "> log" and not prompt.is_empty() { continue }
-      expect (start, line, paste.report_on("{start}\\\n{line}", scripts))
-        == (start, line, paste.report_on("{start}{line.trim_start()}", scripts))
-    }
-  }
-}
-
-test "spaces and tabs at the ends of its lines don't change a session's verdicts" (
-  lines: List<(SessionLine, Bool)>,
-) {
-  scripts = station()
-  plain = lines.map(((line, _)) => line.text).join("\n")
-  for blanks in [" ", "  ", "\t"] {
-    // After a backslash, they would keep it from continuing the line.
-    padded = lines
-      .map(((line, is_padded)) => if is_padded {
-        "{line.text}\n".replace("\n", "{blanks}\n").replace("\\" + blanks, "\\")
-      } else {
-        "{line.text}\n"
-      })
-      .join("")
-    for prompt in known_prompts + ["#"] {
-      expect (prompt, verdicts_and_suggestions(padded.replace("@", prompt), scripts))
-        == (prompt, verdicts_and_suggestions(plain.replace("@", prompt), scripts))
-    }
-  }
 }
 
 test "spaces after a comment don't hide the options under it" {
