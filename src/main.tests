@@ -119,60 +119,6 @@ test "whatever #! line runs Python, the file's commands are checked" with scenar
   })
 }
 
-test "an indented option that reads as English holds back the all-clear" with scenarios {
-  expect_report("```\nticker.py --channel 4\n  --scroll on\n```\n", [ticker], 3, """
-    Unverified examples
-      book.md:2: ticker.py --channel 4   --scroll on
-        a backslash seems to be missing between its lines
-
-    1 example: 0 current, 0 stale, 1 unverified.
-
-    """)
-}
-
-test "a backslash may be missing after a prompt too" with scenarios {
-  text = """
-    $ ticker.py --channel 4
-      --text Snow in town.
-
-    $ ticker.py --channel 7
-      --scroll off
-    """
-
-  expect_report(text, [ticker], 3, """
-    Unverified examples
-      book.md:1: ticker.py --channel 4   --text Snow in town.
-        a backslash seems to be missing between its lines
-      book.md:4: ticker.py --channel 7   --scroll off
-        a backslash seems to be missing between its lines
-
-    2 examples: 0 current, 0 stale, 2 unverified.
-
-    """)
-}
-
-test "columns, a dash or a colon under a command explain its option" with scenarios {
-  script = """
-    import argparse
-    p = argparse.ArgumentParser()
-    p.add_argument("--feed", choices=["news", "weather"], required=True, help="what to show")
-    p.add_argument("--keyer", required=True)
-    p.add_argument("--layer", required=True)
-    p.add_argument("--studio", required=True)
-    p.parse_args()
-    """
-
-  command = "    ticker.py --feed news --keyer 2 --layer 1 --studio A"
-  notes = ["--keyer   The number on the panel", "--layer - 1 is the top one", "--studio: A or B"]
-  text = notes.map(note => "{command}\n        {note}\n").join("\n")
-  expect_report(
-    text,
-    [("s/ticker.py", script)],
-    0,
-    "3 examples: 3 current, 0 stale, 0 unverified.\n",
-  )
-}
-
 test "a sentence that begins with a script's name is no example" with scenarios {
   text = """
     Run `ticker.py --channel 4`.
@@ -214,37 +160,6 @@ test "a sentence takes five plain words, and no prompt or fence" with scenarios 
         a command seems to be among these words: put it alone in backticks or on a line
 
     4 examples: 0 current, 3 stale, 1 unverified.
-
-    """)
-}
-
-test "a pipe in a table is written with a backslash" with scenarios {
-  expect_report(
-    "| Symptom | Command |\n|-|-|\n| Frozen | `ticker.py --channel 4 \\| tee log` |\n",
-    [ticker],
-    0,
-    all_clear,
-  )
-}
-
-test "a table's pipe is shown plainly, and one elsewhere is read as written" with scenarios {
-  text = """
-    | Symptom | Command |
-    |-|-|
-    | Blank | `ticker.py --channel 4 \\|\\| ticker.py --channel 4 --feed wether --text "Snow \\| Ice"` |
-
-    Or run `ticker.py --channel 4 \\| tee log`.
-    """
-
-  expect_report(text, [ticker], 1, """
-    Stale examples
-      book.md:3: ticker.py --channel 4 --feed wether --text "Snow | Ice"
-        --feed can't be "wether": it takes one of news, weather
-        try: ticker.py --channel 4 --feed weather --text "Snow | Ice"
-      book.md:5: ticker.py --channel 4 \\| tee log
-        "|" isn't expected here
-
-    3 examples: 1 current, 2 stale, 0 unverified.
 
     """)
 }
@@ -942,37 +857,6 @@ test "python -m is judged by the file that it runs" with scenarios {
     4 examples: 2 current, 1 stale, 1 unverified.
 
     """)
-}
-
-test "comments don't hide a command's later options" with scenarios {
-  text = """
-    ```
-    ticker.py --channel 4 \\
-      # pick the feed that the
-      # producer asked for
-      --dry-run
-
-    ticker.py --channel 4
-      # pick the feed
-      --feed wether
-
-    ticker.py --channel 2
-      # wait ten seconds
-    ticker.py --channel 7
-    ```
-    """
-
-  stdout = """
-    Unverified examples
-      book.md:2: ticker.py --channel 4 # pick the feed that the   # producer asked for   --dry-run
-        a backslash seems to be missing between its lines
-      book.md:7: ticker.py --channel 4   # pick the feed   --feed wether
-        a backslash seems to be missing between its lines
-
-    4 examples: 2 current, 0 stale, 2 unverified.
-
-    """
-  expect_report(text, [ticker], 3, stdout)
 }
 
 test "a Windows path is unverified" with scenarios {

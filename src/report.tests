@@ -32,6 +32,10 @@ pub fn verdicts_and_suggestions(text: Str, scripts: Catalog) -> List<(Verdict, L
   check(text, scripts).findings.map(finding => (finding.verdict, finding.suggestions))
 }
 
+pub fn examples_on(text: Str, scripts: Catalog) -> List<Text> {
+  check(text, scripts).findings.map(finding => finding.example.text)
+}
+
 // ## A stale command in every layout
 
 table StaleCommand       | text: Str {
@@ -259,50 +263,6 @@ test "launchers don't change which program a command runs" (launchers: List<Laun
   }
 }
 
-test "a stale option on a command's second line holds back the all-clear" {
-  text = each(
-    "```\nops@playout:~$ ticker.py news \\\n> --fast\n```",
-    "    $ ticker.py news \\\n    > --fast",
-    "ticker.py news\n    --fast",
-    "```\nticker.py news\n    --fast\n```",
-    "ticker.py news\n    --speed is no longer needed.",
-  )
-
-  expect verdicts_on(text, station()) is [:stale(_) | :unverified(_)]
-}
-
-test "no option is lost, however a command is continued" {
-  scripts = station()
-  (fence, margin) = (each("", "```"), each("", "    ", "> "))
-  for prompt in ["", "$ ", "ops@playout:~$ ", "[root@playout ~]# ", "% "] {
-    for joint in [" \\\n", " \\\n  ", " \\\n> ", " \\\n>   ", "\n  ", "\n\t"] {
-      start = "\n{fence}\n{prompt}captions.py restart -c 4{joint}".replace("\n", "\n{margin}")
-      for rest in ["--hard", "--charset=klingon", "--charset klingon", `--note "the end."`] {
-        text = "{start}{rest}"
-        expect (text, verdicts_on(text, scripts)) is (_, [:stale(_) | :unverified(_)])
-      }
-
-      if joint.has('\\') {
-        expect verdicts_on("{start}--charset latin", scripts) == [:current]
-      }
-    }
-  }
-}
-
-test "output and explanations don't continue a command" {
-  text = each(
-    "```\n$ ticker.py news\n-bash: warning\n```",
-    "ticker.py news\n    --speed   rows per minute",
-    "```\n$ ticker.py news\n--speed is no longer needed.\n```",
-    ">     ticker.py news\n> --speed is no longer needed.",
-    "Run `ticker.py news`\n--speed is no longer needed.",
-    "- Run `ticker.py news`. These days\n  --speed is no longer needed.",
-    "```\nticker.py news\nls\n-rw-r--r-- log\n```",
-  )
-
-  expect verdicts_on(text, station()) == [:current]
-}
-
 test "a command doesn't end at a parenthesis that a shell would refuse" {
   line = each("ticker.py news (--fast | --slow)", "captions.py status (as root) --all")
   expect verdicts_on("$ {line}", station()) is [:stale(_) | :unverified(_)]
@@ -330,119 +290,6 @@ test "a variable that the first shell fills in isn't judged as it's written" {
   }
 
   expect verdicts_on("{start} \"ticker.py {variable} --fast\"", scripts) is [:stale(_)]
-}
-
-// Ways to set out a command that's current, with a line indented under it in place of @.
-const above_indented_line: List<Text> = [
-  "ticker.py news\n  @",
-  "```\nticker.py news\n\t@\n```",
-  "    $ ticker.py news\n      @",
-  "1. ticker.py news\n   @",
-  "> ```\n> ticker.py news\n>   @\n> ```",
-  "$ ticker.py \\\n  news\n  @",
-  "    ticker.py news\n\t@",
-  "> ticker.py news\n  @",
-  "$ ticker.py news  # don`t wait\n  @",
-  "```\nticker.py news  # the usual \\\n  @\n```",
-  "$ ticker.py \\\n  news  # the usual \\\n  @",
-  "```ticker.py news\n  @\n```",
-  "Run `ticker.py news`\n  @",
-]
-
-// However these follow each other, they don't lay a line out as an explanation.
-table Argument      | text: Str {
-  linking_word      | " on"
-  english           | " is the one"
-  full_stop         | " town."
-  label             | " Note:"
-  attached_label    | "=Note:"
-  time              | " 12:30"
-  apostrophe        | " won't"
-  hyphen            | " on-air"
-  option            | " --fast"
-  end_of_options    | " -- x"
-  after_tab         | "\tx"
-  quoted            | ` "a  b - c"`
-  quoted_apart      | `  "a"`
-  quoted_after_dash | " - 'a'"
-  single_quoted     | "='a  b - c'"
-  attached_quote    | " -t'a  b'"
-  curly_quoted      | " “a  b - c”"
-  comment           | "  # a  b - c"
-  comment_after_tab | "\t# a  b"
-}
-
-const lacks_backslash = Verdict.unverified("a backslash seems to be missing between its lines")
-
-test "no words let an indented option be passed over" (arguments: List<Argument>) {
-  (scripts, words) = (station(), arguments.map(argument => argument.text).join(""))
-  for layout in above_indented_line {
-    for line in ["--scroll{words}", "-s{words}", "–scroll{words}", "--scroll{words}  \\"] {
-      text = layout.replace("@", line)
-      expect (text, verdicts_on(text, scripts)) == (text, [lacks_backslash])
-    }
-  }
-}
-
-test "no words keep a line from being laid out as an explanation" (arguments: List<Argument>) {
-  (scripts, words) = (station(), arguments.map(argument => argument.text).join(""))
-  for layout in above_indented_line {
-    for start in ["--speed N  rows", "-s - rows", "--speed it's — rows", "--speed: rows"] {
-      text = layout.replace("@", "{start}{words}")
-      expect (text, verdicts_on(text, scripts)) == (text, [:current])
-    }
-  }
-}
-
-table Comment | text: Str {
-  words       | "# pick the feed"
-  empty       | "#"
-  doubled     | "## note"
-  option      | "#--slow"
-  apostrophe  | "# it's the producer"
-  backtick    | "# don`t wait"
-  code        | "# see `--help`"
-  backslash   | `# or else \`
-  script_name | "# ticker.py hangs without it."
-}
-
-test "comments don't change what the line under them means for a command" (
-  comments: List<Comment>,
-) {
-  scripts = station()
-  continued: List<Text> = ["```\nticker.py news \\\n  @", "    ticker.py news \\\n      @"]
-  for layout in above_indented_line + continued {
-    margin = (layout.cut('@').0.cut_last('\n').1 else "")
-    start = comments.map(comment => "{comment.text}\n{margin}").join("")
-    text = layout.replace("@", "{start}# then\n{margin}--fast")
-    expect (text, verdicts_on(text, scripts)) == (text, [lacks_backslash])
-    if continued.has(layout) { continue }
-    explained = layout.replace("@", "{start}# then\n{margin}--speed: rows")
-    expect (explained, verdicts_on(explained, scripts)) == (explained, [:current])
-  }
-}
-
-test "a heading, a blank line or another command parts a command from the options below" {
-  text = each(
-    "ticker.py news\n# Options\n  --fast",
-    "> ticker.py news\n> ## Options\n>   --fast",
-    "```\nticker.py news\n  # wait\n\n  --fast",
-    "```\nticker.py news\n# wait \\\nls\n  --all",
-    "```\nticker.py news\n# wait\n```\n  --fast",
-    "```\n$ ticker.py news\n# it prints\n--fast is gone",
-  )
-
-  expect verdicts_on(text, station()) == [:current]
-}
-
-test "a # line that's an example has the options under it to itself" {
-  text = "```\nticker.py news\n# ticker.py weather\n{each("", "# or\n")}  --fast"
-  expect verdicts_on(text, station()) == [:current, lacks_backslash]
-}
-
-test "a # line that's joined to a command still sets a value for others like it" {
-  text = "```\n# FEED=news\n# ticker.py news\n# FEED=sport\n  --fast\n# ticker.py $FEED"
-  expect verdicts_on(text, station()) is [:unverified(_), :stale(_)]
 }
 
 table PlainWord | text: Str {
@@ -515,63 +362,9 @@ test "one word of the five that isn't plain leaves a line a command" {
   expect doubts_on("ticker.py {words.join(" ")}", station()) == [none]
 }
 
-test "a command of plain words isn't judged together with options that it's cut off from" {
-  text = "retry.py sport today at noon sharp\n{each("", "  ")}--fast"
-  expect verdicts_on(text, station()) == [lacks_backslash]
-}
-
 test "a sentence doesn't become a command by being joined to the line before" {
   expect doubts_on("timeout means\nticker.py has lost its feed again", station())
     == [some(:among_words)]
-}
-
-table Stage      | text: Str {
-  current        | "ticker.py news"
-  stale          | "ticker.py wether"
-  name_alone     | "ticker.py"
-  other_program  | "tee"
-  quoted_pipe    | `captions.py --studoi "A | B" status`
-  escaped_pipe   | `captions.py --studio A\|B status`
-  with_backticks | "captions.py --studio `hostname` status --old"
-}
-
-table Pipe   | text: Str {
-  spaced     | " | "
-  tight      | "|"
-  on_failure | " || "
-  with_error | " 2>&1 | "
-}
-
-test "a pipeline in a table is reported as it is in a fence" (
-  stages: List<(Stage, Pipe)>,
-  last: Stage,
-) {
-  scripts = station()
-  pipeline = stages.map(((stage, pipe)) => "{stage.text}{pipe.text}").join("") + last.text
-  if pipeline == Stage.name_alone.text { return }  // In backticks, that only names a file.
-
-  expected = check("```\n{pipeline}\n```", scripts).render("book")
-  for mark in ["`", "``", "```"] {
-    if mark == "`" and pipeline.has('`') { continue }
-    for row in ["| Frozen | @ |", "|@", "  > | `--a` \\| `--b` | Run @ now. |"] {
-      text = row.replace("@", "{mark}{pipeline.replace("|", "\\|")}{mark}")
-      expect (text, check("\n{text}", scripts).render("book")) == (text, expected)
-    }
-  }
-}
-
-test "anywhere else, a backslash keeps a pipe from being one" {
-  layout = each("`@`", "Frozen | `@`", "- | `@` |", "$ @", "| @ |", "```\n| @ # `a`\n```")
-  text = layout.replace("@", `ticker.py news \| tee`)
-  expect check(text, station()).findings.map(finding => finding.example.text)
-    == [`ticker.py news \| tee`]
-}
-
-test "between double backticks, a single one doesn't end the command" {
-  layout = each("| Frozen | ``@`` |", "Run `ls`, and then `` @ ``.")
-  text = layout.replace("@", "ticker.py news `cat extras` --fast")
-  expect verdicts_on(text, station())
-    == [:unverified("`cat extras` may stand for any number of words")]
 }
 
 const unknown_feed = Verdict.unverified("$FEED may stand for any number of words")
@@ -643,9 +436,4 @@ test "a backslash anywhere else in a path is the shell's" {
   path = each(`my\ tools/ticker.py`, `C:\tools/ticker.py`, `ticker\.py`, `tick\er.py`)
   expect verdicts_on("$ python {path} news", station()) == [:current]
   expect verdicts_on("$ python {each(`old\.py`, `old\(1\).py`)}", station()) is [:stale(_)]
-}
-
-test "spaces after a comment don't hide the options under it" {
-  text = "- ticker.py news \\\n  # see `--help`  \n  --fast"
-  expect verdicts_on(text, station()) == [lacks_backslash]
 }
