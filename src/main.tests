@@ -119,51 +119,6 @@ test "whatever #! line runs Python, the file's commands are checked" with scenar
   })
 }
 
-test "a sentence that begins with a script's name is no example" with scenarios {
-  text = """
-    Run `ticker.py --channel 4`.
-
-    If the crawl is frozen, it may be that
-    ticker.py has lost its feed and must be started again by the
-    producer on duty.
-
-    - ticker.py controls the station's on-air crawl in studio 2
-    """
-
-  expect_report(text, [ticker], 0, all_clear)
-}
-
-test "a sentence takes five plain words, and no prompt or fence" with scenarios {
-  text = """
-    ticker.py sport today at noon sharp
-
-    ticker.py sport today at noon
-
-    $ ticker.py has lost its feed again
-
-    ```
-    ticker.py has lost its feed again
-    ```
-    """
-
-  expect_report(text, [ticker], 1, """
-    Stale examples
-      book.md:3: ticker.py sport today at noon
-        "sport" isn't expected here
-      book.md:5: ticker.py has lost its feed again
-        "has" isn't expected here
-      book.md:8: ticker.py has lost its feed again
-        "has" isn't expected here
-
-    Unverified examples
-      book.md:1: ticker.py sport today at noon sharp
-        a command seems to be among these words: put it alone in backticks or on a line
-
-    4 examples: 0 current, 3 stale, 1 unverified.
-
-    """)
-}
-
 test "a --lib has to be a folder" with scenarios {
   with_files("", [captions, helpers], () => {
     (name, reason) = each(("nowhere", "no such file or folder"), ("book.md", "it isn't a folder"))
@@ -546,140 +501,6 @@ test "a script with a relative import needs python -m" with scenarios {
     """)
 }
 
-test "a block's values are used further down" with scenarios {
-  text = """
-    ```sh
-    CH=4
-    export FEED=weather
-    MSG="Snow in town"  # goes on air
-    ticker.py --channel $CH --feed "$FEED"
-    ticker.py --channel $\{CH} --text "$MSG"
-    ```
-    """
-
-  stdout = "2 examples: 2 current, 0 stale, 0 unverified.\n"
-  expect_report(text, [ticker], 0, stdout)
-}
-
-test "a later setting replaces an earlier one" with scenarios {
-  text = """
-    ```
-    CH=9
-    ticker.py --channel $CH
-    CH=7
-    ticker.py --channel $CH
-    ```
-    """
-
-  stdout = """
-    Stale examples
-      book.md:3: ticker.py --channel $CH
-        --channel can't be "9": it takes one of 2, 4, 7
-
-    2 examples: 1 current, 1 stale, 0 unverified.
-
-    """
-  expect_report(text, [ticker], 1, stdout)
-}
-
-test "a variable may be part of a word" with scenarios {
-  text = """
-    ```
-    $ CH='2'
-    $ ROOM=b
-    $ python3 ticker.py --channel=$CH --studio studio-$\{ROOM}
-    ```
-    """
-
-  stdout = "1 example: 1 current, 0 stale, 0 unverified.\n"
-  expect_report(text, [ticker], 0, stdout)
-}
-
-test "an example with variables gets suggestions" with scenarios {
-  text = """
-    ```
-    CH=4
-    FEED=wether
-    ticker.py --channel $CH --fed news
-    ticker.py --channel $CH --feed $FEED
-    FEED=news
-    ticker.py --feed $FEED
-    ```
-    """
-
-  stdout = """
-    Stale examples
-      book.md:4: ticker.py --channel $CH --fed news
-        ticker.py has no option --fed
-        try: ticker.py --channel $CH --feed news
-      book.md:5: ticker.py --channel $CH --feed $FEED
-        --feed can't be "wether": it takes one of news, weather
-        try: ticker.py --channel $CH --feed weather
-      book.md:7: ticker.py --feed $FEED
-        --channel is required
-        try: ticker.py --feed $FEED --channel <channel>
-
-    3 examples: 0 current, 3 stale, 0 unverified.
-
-    """
-  expect_report(text, [ticker], 1, stdout)
-}
-
-test "a value holds neither above its line nor outside its block" with scenarios {
-  text = """
-    ```
-    ticker.py --channel $CH
-    CH=4
-    ticker.py --channel $CH
-    ```
-
-    ```
-    ticker.py --channel $CH
-    ```
-
-    Or run `ticker.py --channel $CH` later.
-    """
-
-  stdout = """
-    Unverified examples
-      book.md:2: ticker.py --channel $CH
-        $CH may stand for any number of words
-      book.md:8: ticker.py --channel $CH
-        $CH may stand for any number of words
-      book.md:11: ticker.py --channel $CH
-        $CH may stand for any number of words
-
-    4 examples: 1 current, 0 stale, 3 unverified.
-
-    """
-  expect_report(text, [ticker], 3, stdout)
-}
-
-test "an unknown variable or another form is still unverified" with scenarios {
-  text = """
-    ```
-    CH=4
-    ticker.py --channel $CH --feed $FEED
-    ticker.py --channel $CHANNEL
-    ticker.py --channel $\{CH:-4}
-    ```
-    """
-
-  stdout = """
-    Unverified examples
-      book.md:3: ticker.py --channel $CH --feed $FEED
-        $FEED may stand for any number of words
-      book.md:4: ticker.py --channel $CHANNEL
-        $CHANNEL may stand for any number of words
-      book.md:5: ticker.py --channel $\{CH:-4}
-        $\{CH:-4} may stand for any number of words
-
-    3 examples: 0 current, 0 stale, 3 unverified.
-
-    """
-  expect_report(text, [ticker], 3, stdout)
-}
-
 test "stop isn't corrected to start" with scenarios {
   text = """
     ```
@@ -1059,15 +880,6 @@ test "a script may have no extension, but a shell script or a hidden one isn't r
     3 examples: 1 current, 2 stale, 0 unverified.
 
     """)
-}
-
-test "a script's name alone is no example" with scenarios {
-  text = """
-    # Ticker
-    If `ticker.py` hangs, call the engineer.
-    """
-
-  expect_report(text, [ticker], 3, "No examples were found.\n")
 }
 
 test "without and non aren't corrected to their opposites" with scenarios {

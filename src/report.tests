@@ -36,9 +36,14 @@ pub fn examples_on(text: Str, scripts: Catalog) -> List<Text> {
   check(text, scripts).findings.map(finding => finding.example.text)
 }
 
+// Has none for each example that's judged as a command.
+pub fn doubts_on(text: Str, scripts: Catalog) -> List<runbook.Doubt?> {
+  check(text, scripts).findings.map(finding => finding.example.doubt)
+}
+
 // ## A stale command in every layout
 
-table StaleCommand       | text: Str {
+pub table StaleCommand   | text: Str {
   old_option             | "captions.py restart --chanel 4"
   old_subcommand         | "captions.py reboot --hard"
   missing_option         | "/opt/tv/captions.py restart"
@@ -55,25 +60,25 @@ table StaleCommand       | text: Str {
 }
 
 // In both tables, the row before goes in place of @. `is_clear` says that it can still be judged.
-table ShellLine  | text: Str                               | is_clear: Bool {
-  alone          | "@"                                     | true
-  launched       | "sudo -u ops @"                         | true
-  after_cd       | "cd /opt && @"                          | true
-  after_current  | "captions.py status; @"                 | true
-  piped          | "@ 2>&1 | tee log"                      | true
-  remote         | `ssh playout "cd /opt && @"`            | true
-  remote_pair    | `ssh playout "@; ./captions.py status"` | true
-  after_other    | "systemctl stop keyer && @"             | false
-  in_comment     | "captions.py status  # or else run @"   | false
-  in_assignment  | "STATE=$(@) captions.py status"         | false
-  in_redirection | `captions.py status > "$(@)"`           | false
-  retried        | `retry 3 @ -c "two words"`              | false
-  behind_script  | "./retry.py 3 @"                        | false
-  in_subshell    | "(cd /opt; @)"                          | true
-  in_aside       | "less log (then run @)"                 | false
-  in_case        | "frozen) @ ;;"                          | false
-  in_process     | "captions.py status > >(@)"             | false
-  in_host        | `ssh $(@) "captions.py status"`         | false
+pub table ShellLine | text: Str                               | is_clear: Bool {
+  alone             | "@"                                     | true
+  launched          | "sudo -u ops @"                         | true
+  after_cd          | "cd /opt && @"                          | true
+  after_current     | "captions.py status; @"                 | true
+  piped             | "@ 2>&1 | tee log"                      | true
+  remote            | `ssh playout "cd /opt && @"`            | true
+  remote_pair       | `ssh playout "@; ./captions.py status"` | true
+  after_other       | "systemctl stop keyer && @"             | false
+  in_comment        | "captions.py status  # or else run @"   | false
+  in_assignment     | "STATE=$(@) captions.py status"         | false
+  in_redirection    | `captions.py status > "$(@)"`           | false
+  retried           | `retry 3 @ -c "two words"`              | false
+  behind_script     | "./retry.py 3 @"                        | false
+  in_subshell       | "(cd /opt; @)"                          | true
+  in_aside          | "less log (then run @)"                 | false
+  in_case           | "frozen) @ ;;"                          | false
+  in_process        | "captions.py status > >(@)"             | false
+  in_host           | `ssh $(@) "captions.py status"`         | false
 }
 
 table Layout       | text: Str                                    | is_clear: Bool {
@@ -144,78 +149,6 @@ test "no step of a runbook hides the ones after it" (steps: List<Step>) {
   expect_verdict_for_each(steps, station())
 }
 
-// Nothing here says that the command in place of @ is to be run.
-const uncued_layouts: List<Text> = [
-  "Step 1: @",
-  "Frozen - @",
-  "Frozen → @",
-  "| Frozen | @ |",
-  "- [ ] @",
-  "b) @",
-  "git pull; @",
-  "Then “@” will do it.",
-  "Then **@** will do it.",
-  "Mend it with @.",
-  "Mend it by running @.",
-]
-
-test "a command is noticed whatever word its script has stopped taking" {
-  scripts = station()
-  word = each("sport", "sports", "closed", "hourly", "Storm", "7", "all", "log", "/tmp/feed.xml")
-  for layout in uncued_layouts {
-    text = layout.replace("@", "ticker.py {word}")
-    expect check(text, scripts).findings.map(finding => finding.verdict is :current) == [false]
-  }
-}
-
-test "a command in backticks is whole however narrowly it's wrapped" {
-  scripts = station()
-  for command in StaleCommand.all {
-    for width in 1..60 {
-      text = wrapped("Then run `sudo -E {command.text}` now.", width)
-      expect check(text, scripts).findings.map(finding => finding.example.text)
-        == ["sudo -E {command.text}"]
-    }
-  }
-}
-
-test "a command in a sentence is noticed wherever the line breaks" {
-  scripts = station()
-  for command in StaleCommand.all {
-    words = "Then run {command.text} now.".words().map(word => "{word}")
-    for at in 1..words.size {
-      text = "{words[..at].join(" ")}\n{words[at..].join(" ")}"
-      expect check(text, scripts).findings.size == 1
-    }
-  }
-}
-
-test "the start of a command that was cut short isn't called current" {
-  text = each(
-    "Then run\ncaptions.py status\n--verbose and wait.",
-    "Then run `captions.py status\n\n--verbose` and wait.",
-    "Then run `captions.py --studio A\nstatus\nnow` and wait.",
-  )
-
-  expect check(text, station()).findings.map(finding => finding.verdict is :current) == [false]
-}
-
-fn wrapped(paragraph: Str, width: Int) -> Text {
-  var text = "", start = 0
-  for word in paragraph.words() {
-    if text.size - start + word.size >= width and not text.is_empty() {
-      text.add("\n")
-      start = text.size
-    } else if not text.is_empty() {
-      text.add(" ")
-    }
-
-    text.add(word)
-  }
-
-  text
-}
-
 test "a script isn't judged by words that it doesn't get" {
   line = each(
     "cat extras | xargs python3 ticker.py news",
@@ -279,142 +212,6 @@ test "a suggestion that can't be shown as it is isn't offered" {
 
 test "a suggestion keeps its tabs" {
   expect printed_suggestions("$ ticker.py\twether", station()) == ["ticker.py\tweather"]
-}
-
-test "a variable that the first shell fills in isn't judged as it's written" {
-  (start, scripts) = (each("$ ssh playout", "$ sh -c"), station())
-  variable = each("$FEED", "$\{FEED}", "$(cat feed)", "`cat feed`")
-  for quote in ["", "'", `\"`] {
-    expect verdicts_on("{start} \"ticker.py {quote}{variable}{quote}\"", scripts)
-      is [:unverified(_)]
-  }
-
-  expect verdicts_on("{start} \"ticker.py {variable} --fast\"", scripts) is [:stale(_)]
-}
-
-table PlainWord | text: Str {
-  verb          | "hangs"
-  linking_word  | "the"
-  old_choice    | "sport"
-  choice        | "news"
-  number        | "2"
-  capitals      | "HD2"
-  apostrophe    | "station's"
-  curly         | "won’t"
-  hyphens       | "out-of-date"
-  accent        | "café"
-}
-
-fn spelled(words: [PlainWord]) -> Text { words.map(word => word.text).join(" ") }
-
-// Has none for each example that's judged as a command.
-fn doubts_on(text: Str, scripts: Catalog) -> List<runbook.Doubt?> {
-  check(text, scripts).findings.map(finding => finding.example.doubt)
-}
-
-test "plain words read the same whether or not a script's name begins their line" (
-  five: [PlainWord; 5],
-  more: List<PlainWord>,
-) {
-  scripts = station()
-  for name in ["ticker.py", "removed.py", "crawl"] {
-    for ending in ["", " (see log)", " \\\nor so", " \\\n$ ticker.py news", "\nunless --fast"] {
-      sentence = "{name} {spelled(five)} {spelled(more)}{ending}"
-      expected = verdicts_on("Perhaps {sentence}", scripts)
-      for start in ["", "Perhaps\n", "    ", "> ", "- ", "12. ", "Don`t wait.\n\n"] {
-        text = "{start}{sentence}"
-        expect (text, verdicts_on(text, scripts)) == (text, expected)
-      }
-    }
-  }
-}
-
-test "a command of plain words is judged wherever it's marked as one" (five: [PlainWord; 5]) {
-  scripts = station()
-  layouts = [
-    "```\n@\n```",
-    "```\n# @\n```",
-    "~~~ @\n~~~",
-    "`@`",
-    "Run `\n@\n`",
-    "Run ``true &&\n@\n``",
-    "- $ @",
-    "% @",
-    "root@playout:~# @",
-    "[root@playout ~]# @",
-    "./@",
-    "/opt/@",
-    "sudo @",
-    "@ --fast",
-    "@ \\\n  --fast",
-  ]
-
-  for layout in layouts {
-    (before, after) = layout.cut_last('@')
-    text = "{before}ticker.py {spelled(five)}{after else ""}"
-    expect (text, doubts_on(text, scripts)) == (text, [none])
-  }
-}
-
-test "one word of the five that isn't plain leaves a line a command" {
-  var words: List<Text> = ["has", "lost", "its", "feed", "again"]
-  words[each(0..5)] = each("a_b", "1.5", "/tmp", "'a'", "a-", "<a>", "$A", "a=b", "a\\ b", "&")
-  expect doubts_on("ticker.py {words.join(" ")}", station()) == [none]
-}
-
-test "a sentence doesn't become a command by being joined to the line before" {
-  expect doubts_on("timeout means\nticker.py has lost its feed again", station())
-    == [some(:among_words)]
-}
-
-const unknown_feed = Verdict.unverified("$FEED may stand for any number of words")
-
-test "a value never carries from one block to another" {
-  scripts = station()
-  for first in ["```\n@\n```", "```\n@", "````\n```\n@\n```", "> ~~~\n> @\n> ~~~", "@", "```@"] {
-    for second in ["```", "```sh", "```python", "~~~", "- ```", "```\n```"] {
-      text = "{first.replace("@", "FEED=news")}\n{second}\n$ ticker.py $FEED"
-      expect (text, verdicts_on(text, scripts)) == (text, [unknown_feed])
-    }
-  }
-}
-
-test "a setting outside a fence sets nothing" {
-  expect verdicts_on("{each("", "```\n```\n")}    $ FEED=news\n    $ ticker.py $FEED", station())
-    == [unknown_feed]
-}
-
-test "settings don't change the report on an example with no variable" {
-  (command, scripts) = (each(StaleCommand.all), station())
-  for line in ShellLine.all {
-    text = "echo $FEED; {line.text.replace("@", command.text)}"
-    expect check("```\nFEED=news\n{text}", scripts).render("book")
-      == check("```\n\n{text}", scripts).render("book")
-  }
-}
-
-test "a backslash in a comment doesn't hide the setting under it" {
-  comment = each("# Look in C:\\TV\\", "ls  # and then \\", "FEED=weather  # or \\")
-  expect verdicts_on("```\nFEED=news\n{comment}\nFEED=sport\nticker.py \\\n  $FEED", station())
-    is [:stale(_)]
-}
-
-test "a comment may end with several backslashes" {
-  text = "```\nFEED=news\nls # \\\\\\\n\n\n\nticker.py $FEED"
-  expect verdicts_on(text, station()) == [:current]
-}
-
-fn verdicts_with(value: Str, line: Str) -> List<Verdict> {
-  verdicts_on("```\nFEED={value}\n{line}\n```", station())
-}
-
-test "a quoted line only has the values that the first shell fills in" {
-  start = each("ssh playout", "sh -c")
-  expect verdicts_with("news", "{start} \"cd $FEED && ticker.py $FEED\"") == [:current]
-  expect verdicts_with("sport", "{start} \"ticker.py $FEED\"") is [:stale(_)]
-  expect verdicts_with("news", "{start} 'ticker.py $FEED'") == [unknown_feed]
-  expect verdicts_with("news", "{start} \"cd $FEED; ticker.py \\$FEED\"") == [unknown_feed]
-  expect verdicts_with("'news; ls'", "{start} \"ticker.py $FEED\"") == [unknown_feed]
 }
 
 test "a Windows path is never judged, however it's written" {
