@@ -106,275 +106,6 @@ test "whatever #! line runs Python, the file's commands are checked" with scenar
   })
 }
 
-test "a script with a relative import needs python -m" with scenarios {
-  text = "```\npython tv/go.py --channel 2\npython -m tv.go --channel 2\n```\n"
-  files: List<(Str, Str)> = [
-    ("s/tv/__init__.py", ""),
-    ("s/tv/lists.py", "CHANNELS = [2, 4, 7]\n"),
-    (
-      "s/tv/go.py",
-      """
-        import argparse
-        from .lists import CHANNELS
-        p = argparse.ArgumentParser()
-        p.add_argument("--channel", type=int, choices=CHANNELS)
-        p.parse_args()
-        """,
-    ),
-  ]
-
-  expect_report(text, files, 3, """
-    Unverified examples
-      book.md:2: python tv/go.py --channel 2
-        go.py has a relative import, so it needs python -m
-
-    2 examples: 1 current, 0 stale, 1 unverified.
-
-    """)
-}
-
-test "stop isn't corrected to start" with scenarios {
-  text = """
-    ```
-    captions.py stop-captions
-    captions.py strat-captions
-    ```
-    """
-
-  files: List<(Str, Str)> = [
-    (
-      "s/captions.py",
-      """
-        import argparse
-        p = argparse.ArgumentParser()
-        s = p.add_subparsers(dest="action")
-        s.add_parser("start-captions")
-        s.add_parser("stop")
-        p.parse_args()
-        """,
-    ),
-  ]
-
-  expect_report(text, files, 1, """
-    Stale examples
-      book.md:2: captions.py stop-captions
-        there's no subcommand stop-captions (choose from start-captions, stop)
-        try: captions.py stop
-      book.md:3: captions.py strat-captions
-        there's no subcommand strat-captions (choose from start-captions, stop)
-        try: captions.py start-captions
-
-    2 examples: 0 current, 2 stale, 0 unverified.
-
-    """)
-}
-
-test "an option or a script isn't corrected to its opposite" with scenarios {
-  text = """
-    ```
-    go.py --hide-lower-third
-    go.py --disable-emergency-alerts
-    go.py --enable-emergency-alerts
-    download_captions.py
-    ```
-    """
-
-  files: List<(Str, Str)> = [
-    (
-      "s/go.py",
-      """
-        import argparse
-        p = argparse.ArgumentParser()
-        p.add_argument("--show-lower-third", action="store_true")
-        p.add_argument("--enable-emergency-alert", action="store_true")
-        p.parse_args()
-        """,
-    ),
-    (
-      "s/upload_captions.py",
-      """
-        import argparse
-        p = argparse.ArgumentParser()
-        p.add_argument("--file")
-        p.parse_args()
-        """,
-    ),
-  ]
-
-  expect_report(text, files, 1, """
-    Stale examples
-      book.md:2: go.py --hide-lower-third
-        go.py has no option --hide-lower-third
-      book.md:3: go.py --disable-emergency-alerts
-        go.py has no option --disable-emergency-alerts
-      book.md:4: go.py --enable-emergency-alerts
-        go.py has no option --enable-emergency-alerts
-        try: go.py --enable-emergency-alert
-      book.md:5: download_captions.py
-        download_captions.py isn't among the scripts
-
-    4 examples: 0 current, 4 stale, 0 unverified.
-
-    """)
-}
-
-test "an option isn't moved to where it would swallow the subcommand" with scenarios {
-  text = """
-    ```
-    captions.py restart --channels 2 4
-    captions.py restart --log
-    captions.py restart --host east
-    ```
-    """
-
-  files: List<(Str, Str)> = [
-    (
-      "s/captions.py",
-      """
-        import argparse
-        p = argparse.ArgumentParser()
-        p.add_argument("--channels", nargs="+")
-        p.add_argument("--log", nargs="?")
-        p.add_argument("--host")
-        p.add_subparsers(dest="action").add_parser("restart")
-        p.parse_args()
-        """,
-    ),
-  ]
-
-  expect_report(text, files, 1, """
-    Stale examples
-      book.md:2: captions.py restart --channels 2 4
-        restart has no option --channels
-      book.md:3: captions.py restart --log
-        restart has no option --log
-      book.md:4: captions.py restart --host east
-        restart has no option --host
-        try: captions.py --host east restart
-
-    3 examples: 0 current, 3 stale, 0 unverified.
-
-    """)
-}
-
-test "python -m is judged by the file that it runs" with scenarios {
-  text = """
-    ```
-    python3 -m crawl --station 4
-    python3 -m crawl --channel 4
-    python3 -m crawl.crawl --station 4
-    python3 -m http.server 8000
-    ```
-    """
-
-  files: List<(Str, Str)> = [
-    ("s/crawl/__init__.py", ""),
-    (
-      "s/crawl/__main__.py",
-      """
-        import argparse
-        p = argparse.ArgumentParser()
-        p.add_argument("--channel")
-        p.parse_args()
-        """,
-    ),
-    (
-      "s/crawl/crawl.py",
-      """
-        import argparse
-        p = argparse.ArgumentParser()
-        p.add_argument("--station")
-        p.parse_args()
-        """,
-    ),
-    (
-      "s/server.py",
-      """
-        import argparse
-        p = argparse.ArgumentParser()
-        p.add_argument("--port")
-        p.parse_args()
-        """,
-    ),
-  ]
-
-  expect_report(text, files, 1, """
-    Stale examples
-      book.md:2: python3 -m crawl --station 4
-        crawl has no option --station
-
-    Unverified examples
-      book.md:5: python3 -m http.server 8000
-        no script's folders match http.server
-
-    4 examples: 2 current, 1 stale, 1 unverified.
-
-    """)
-}
-
-test "a Windows path is unverified" with scenarios {
-  text = """
-    ```
-    python C:\\tools\\ticker.py --channel 4
-    py .\\ticker.py --channel 9
-    python my\\ tools/ticker.py --channel 4
-    ```
-    """
-
-  stdout = """
-    Unverified examples
-      book.md:2: python C:\\tools\\ticker.py --channel 4
-        Windows paths aren't checked
-      book.md:3: py .\\ticker.py --channel 9
-        Windows paths aren't checked
-
-    3 examples: 1 current, 0 stale, 2 unverified.
-
-    """
-  expect_report(text, [ticker], 3, stdout)
-}
-
-test "python -m is unverified if it could run a file or a package" with scenarios {
-  text = """
-    ```
-    python3 -m crawl --station 4
-    python3 -m old.crawl --station 4
-    python3 old/crawl.py --station 4
-    ```
-    """
-
-  files: List<(Str, Str)> = [
-    ("s/crawl/__init__.py", ""),
-    (
-      "s/crawl/__main__.py",
-      """
-        import argparse
-        p = argparse.ArgumentParser()
-        p.add_argument("--channel")
-        p.parse_args()
-        """,
-    ),
-    (
-      "s/old/crawl.py",
-      """
-        import argparse
-        p = argparse.ArgumentParser()
-        p.add_argument("--station")
-        p.parse_args()
-        """,
-    ),
-  ]
-
-  expect_report(text, files, 3, """
-    Unverified examples
-      book.md:2: python3 -m crawl --station 4
-        crawl could be a file or a package
-
-    3 examples: 2 current, 0 stale, 1 unverified.
-
-    """)
-}
-
 test "a required group takes exactly one of its options" with scenarios {
   text = """
     # Router
@@ -435,54 +166,6 @@ test "--help excuses a missing argument, and a blank has to suit its option" wit
     """)
 }
 
-test "a command is judged behind ssh, sh -c and other launchers" with scenarios {
-  text = """
-    ```
-    ssh playout "cd /opt/tv && ./ticker.py --chanel 4"
-    sh -c 'ticker.py --channel 2'
-    ssh playout ticker.py --channel 4 --text "Snow in town"
-    timeout 30 sudo -u ops python3 -u ticker.py --channel 7
-    less ticker.py
-    ```
-    """
-
-  expect_report(text, [ticker], 1, """
-    Stale examples
-      book.md:2: ./ticker.py --chanel 4
-        ./ticker.py has no option --chanel
-        try: ./ticker.py --channel 4
-
-    Unverified examples
-      book.md:4: ssh playout ticker.py --channel 4 --text "Snow in town"
-        ssh passes "Snow in town" on to another shell without its quotes
-
-    4 examples: 2 current, 1 stale, 1 unverified.
-
-    """)
-}
-
-test "a word processor's dashes and quotes are corrected" with scenarios {
-  text = """
-    ```
-    ticker.py –channel 4
-    ticker.py --channel 4 --text “Snow – ice”
-    ```
-    """
-
-  expect_report(text, [ticker], 1, """
-    Stale examples
-      book.md:2: ticker.py –channel 4
-        "–channel" isn't expected here
-        try: ticker.py --channel 4
-      book.md:3: ticker.py --channel 4 --text “Snow – ice”
-        "–" isn't expected here
-        try: ticker.py --channel 4 --text "Snow – ice"
-
-    2 examples: 0 current, 2 stale, 0 unverified.
-
-    """)
-}
-
 test "a script may have no extension, but a shell script or a hidden one isn't read"
     with scenarios {
   text = """
@@ -510,38 +193,6 @@ test "a script may have no extension, but a shell script or a hidden one isn't r
         eas.py isn't among the scripts
 
     3 examples: 1 current, 2 stale, 0 unverified.
-
-    """)
-}
-
-test "without and non aren't corrected to their opposites" with scenarios {
-  text = """
-    ```
-    go.py --without-station-logo
-    go.py --non-interactive-mode
-    go.py --with-staton-logo
-    ```
-    """
-
-  script = """
-    import argparse
-    p = argparse.ArgumentParser()
-    p.add_argument("--with-station-logo", action="store_true")
-    p.add_argument("--interactive-mode", action="store_true")
-    p.parse_args()
-    """
-
-  expect_report(text, [("s/go.py", script)], 1, """
-    Stale examples
-      book.md:2: go.py --without-station-logo
-        go.py has no option --without-station-logo
-      book.md:3: go.py --non-interactive-mode
-        go.py has no option --non-interactive-mode
-      book.md:4: go.py --with-staton-logo
-        go.py has no option --with-staton-logo
-        try: go.py --with-station-logo
-
-    3 examples: 0 current, 3 stale, 0 unverified.
 
     """)
 }

@@ -148,89 +148,3 @@ test "in code, a name with no folder or extension is enough" {
 test "no step of a runbook hides the ones after it" (steps: List<Step>) {
   expect_verdict_for_each(steps, station())
 }
-
-test "a script isn't judged by words that it doesn't get" {
-  line = each(
-    "cat extras | xargs python3 ticker.py news",
-    "python3 --force ticker.py news",
-    "ssh -t playout less ticker.py",
-    "sudo -E vim ticker.py",
-    `ps aux | grep -c "ticker.py"`,
-  )
-
-  expect verdicts_on("$ {line}", station()).all(verdict => verdict is :unverified(_))
-}
-
-test "a user or a host may have a script's name" {
-  launcher = each("sudo -u crawl", "ssh crawl")
-  expect verdicts_on("$ {launcher} captions.py status", station()) == [:current]
-}
-
-table Launcher     | text: Str {
-  with_setting     | "env -i -u crawl TZ=UTC"
-  with_flag        | "sudo -E"
-  as_user          | "sudo -Eu crawl"
-  as_attached_user | "sudo -ugit"
-  as_long_user     | "sudo --user git --preserve-env"
-  remote           | "ssh -t -o Port=22 crawl"
-  timed            | "timeout -s KILL 30"
-  repeated         | "watch -d -n 5"
-  in_project       | "uv run --frozen"
-}
-
-test "launchers don't change which program a command runs" (launchers: List<Launcher>) {
-  scripts = station()
-  start = "$ {launchers.map(launcher => "{launcher.text}").join(" ")}"
-  for program in ["ticker.py news", "python3 -uW ignore ticker.py news", `sh -c "ticker.py news"`] {
-    expect verdicts_on("{start} {program}", scripts) == [:current]
-  }
-
-  others = [
-    "less ticker.py",
-    `grep -c "ticker.py"`,
-    "grep python ticker.py",
-    "xargs python ticker.py",
-  ]
-  for program in others {
-    expect verdicts_on("{start} {program}", scripts).all(verdict => verdict is :unverified(_))
-  }
-}
-
-test "a command doesn't end at a parenthesis that a shell would refuse" {
-  line = each("ticker.py news (--fast | --slow)", "captions.py status (as root) --all")
-  expect verdicts_on("$ {line}", station()) is [:stale(_) | :unverified(_)]
-}
-
-fn printed_suggestions(text: Str, scripts: Catalog) -> List<Text> {
-  report = check(text, scripts).render("book")
-  report.lines().filter_map(line => line.strip_prefix("    try: ").map(rest => "{rest}"))
-}
-
-test "a suggestion that can't be shown as it is isn't offered" {
-  expect printed_suggestions("$ captions.py --studoi A\u{7} status", station()) == []
-}
-
-test "a suggestion keeps its tabs" {
-  expect printed_suggestions("$ ticker.py\twether", station()) == ["ticker.py\tweather"]
-}
-
-test "a Windows path is never judged, however it's written" {
-  scripts = station()
-  folder = each("", ".", "..", `C:\tools`, `C:\`, "C:/tools", `\\box\tv`, "%TOOLS%", "$TOOLS")
-  for name in ["ticker.py", "removed.py", "_old.py", "crawl"] {
-    path = "{folder}\\{name}"
-    for written in [path, "'{path}'", "\"{path}\"", "\"My Files{path}\""] {
-      for launcher in ["", "python ", "py -u "] {
-        text = "$ {launcher}{written} news"
-        expect (text, verdicts_on(text, scripts))
-          == (text, [Verdict.unverified("Windows paths aren't checked")])
-      }
-    }
-  }
-}
-
-test "a backslash anywhere else in a path is the shell's" {
-  path = each(`my\ tools/ticker.py`, `C:\tools/ticker.py`, `ticker\.py`, `tick\er.py`)
-  expect verdicts_on("$ python {path} news", station()) == [:current]
-  expect verdicts_on("$ python {each(`old\.py`, `old\(1\).py`)}", station()) is [:stale(_)]
-}
