@@ -27,13 +27,7 @@ pub fn expect_report(
 
 pub const all_clear = "1 example: 1 current, 0 stale, 0 unverified.\n"
 
-test "a current runbook passes, however its scripts are named" with scenarios {
-  text = "Run `captions.py restart --chan 4`, where --channel is the one on air."
-  with_files(text, [captions, helpers], () => {
-    expect run_command(each("book.md s", "book.md s/captions.py", "book.md s s/captions.py"))
-      == CommandResult { stdout: all_clear }
-  })
-}
+// ## The report
 
 test "the report has a section for each kind of finding" with scenarios {
   text = "captions.py restart --chanel 4\nrouter.py --to 2\ncaptions.py status"
@@ -59,50 +53,6 @@ test "the report has a section for each kind of finding" with scenarios {
 
       """
     expect run_command("book.md s") == CommandResult { exit_code: 1, stdout }
-  })
-}
-
-test "a runbook that can't be fully checked gets no all-clear" with scenarios {
-  text = each("", "python helpers.py", "Then run captions.py status again.")
-  with_files("In captions.py, --channel is the one on air.\n{text}", [captions, helpers], () => {
-    expect run_command("book.md s").exit_code == 3
-  })
-}
-
-test "a folder's scripts include those with a #! line, but not hidden ones" with scenarios {
-  text = "./crawl status\nFor crawl and captions.py, --channel is the one on air."
-  with_files(text, [captions, helpers], () => {
-    write_file("s/more/crawl", "#!/usr/bin/env python3\n{newsroom.captions}")
-    write_file("s/.old/router.py", newsroom.router)
-    write_file("s/backup", "#!/bin/sh\npython (")
-    expect run_command("book.md s") == CommandResult { stdout: all_clear }
-  })
-}
-
-test "a runbook can't send escapes to the terminal" with scenarios {
-  with_files("captions.py \u{1b}c", [captions, helpers], () => {
-    expect run_command("book.md s").stdout.contains("captions.py \u{fffd}c")
-  })
-}
-
-test "a missing file or operand is an error" with scenarios {
-  with_files("", [captions, helpers], () => {
-    expect run_command(each("x s", "book.md x"))
-      == CommandResult { exit_code: 2, stderr: "runbook-check: \"x\": no such file or folder\n" }
-    expect run_command("book.md").exit_code == 2
-  })
-}
-
-test "whatever #! line runs Python, the file's commands are checked" with scenarios {
-  program = each(
-    "/usr/bin/python3 -u",
-    "/usr/bin/env python3.11",
-    "/opt/pypy3",
-    "/usr/bin/env -S uv run --script",
-  )
-  with_files("$ ./crawl stats", [captions, helpers], () => {
-    write_file("s/crawl", "#!{program}\n{newsroom.captions}")
-    expect run_command("book.md s").stdout.contains("try: ./crawl status")
   })
 }
 
@@ -166,6 +116,47 @@ test "--help excuses a missing argument, and a blank has to suit its option" wit
     """)
 }
 
+test "a runbook that can't be fully checked gets no all-clear" with scenarios {
+  text = each("", "python helpers.py", "Then run captions.py status again.")
+  with_files("In captions.py, --channel is the one on air.\n{text}", [captions, helpers], () => {
+    expect run_command("book.md s").exit_code == 3
+  })
+}
+
+test "a runbook can't send escapes to the terminal" with scenarios {
+  with_files("captions.py \u{1b}c", [captions, helpers], () => {
+    expect run_command("book.md s").stdout.contains("captions.py \u{fffd}c")
+  })
+}
+
+// ## Finding the scripts
+
+test "a current runbook passes, however its scripts are named" with scenarios {
+  text = "Run `captions.py restart --chan 4`, where --channel is the one on air."
+  with_files(text, [captions, helpers], () => {
+    expect run_command(each("book.md s", "book.md s/captions.py", "book.md s s/captions.py"))
+      == CommandResult { stdout: all_clear }
+  })
+}
+
+test "a missing file or operand is an error" with scenarios {
+  with_files("", [captions, helpers], () => {
+    expect run_command(each("x s", "book.md x"))
+      == CommandResult { exit_code: 2, stderr: "runbook-check: \"x\": no such file or folder\n" }
+    expect run_command("book.md").exit_code == 2
+  })
+}
+
+test "a folder's scripts include those with a #! line, but not hidden ones" with scenarios {
+  text = "./crawl status\nFor crawl and captions.py, --channel is the one on air."
+  with_files(text, [captions, helpers], () => {
+    write_file("s/more/crawl", "#!/usr/bin/env python3\n{newsroom.captions}")
+    write_file("s/.old/router.py", newsroom.router)
+    write_file("s/backup", "#!/bin/sh\npython (")
+    expect run_command("book.md s") == CommandResult { stdout: all_clear }
+  })
+}
+
 test "a script may have no extension, but a shell script or a hidden one isn't read"
     with scenarios {
   text = """
@@ -195,4 +186,17 @@ test "a script may have no extension, but a shell script or a hidden one isn't r
     3 examples: 1 current, 2 stale, 0 unverified.
 
     """)
+}
+
+test "whatever #! line runs Python, the file's commands are checked" with scenarios {
+  program = each(
+    "/usr/bin/python3 -u",
+    "/usr/bin/env python3.11",
+    "/opt/pypy3",
+    "/usr/bin/env -S uv run --script",
+  )
+  with_files("$ ./crawl stats", [captions, helpers], () => {
+    write_file("s/crawl", "#!{program}\n{newsroom.captions}")
+    expect run_command("book.md s").stdout.contains("try: ./crawl status")
+  })
 }

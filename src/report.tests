@@ -32,7 +32,7 @@ pub fn verdicts_and_suggestions(text: Str, scripts: Catalog) -> List<(Verdict, L
   check(text, scripts).findings.map(finding => (finding.verdict, finding.suggestions))
 }
 
-pub fn examples_on(text: Str, scripts: Catalog) -> List<Text> {
+pub fn example_texts(text: Str, scripts: Catalog) -> List<Text> {
   check(text, scripts).findings.map(finding => finding.example.text)
 }
 

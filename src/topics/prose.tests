@@ -1,7 +1,7 @@
 // Commands among other words, and sentences that only name a script.
 import server/scenarios
 import ../main { all_clear, expect_report, ticker }
-import ../report { StaleCommand, doubts_on, examples_on, station, verdicts_on }
+import ../report { StaleCommand, doubts_on, example_texts, station, verdicts_on }
 
 // ## Commands in a sentence
 
@@ -52,7 +52,7 @@ test "a command in backticks is whole however narrowly it's wrapped" {
   for command in StaleCommand.all {
     for width in 1..60 {
       text = wrapped("Then run `sudo -E {command.text}` now.", width)
-      expect examples_on(text, scripts) == ["sudo -E {command.text}"]
+      expect example_texts(text, scripts) == ["sudo -E {command.text}"]
     }
   }
 }

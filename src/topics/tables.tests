@@ -1,7 +1,7 @@
 // Commands in a Markdown table, where a pipe has to be escaped.
 import server/scenarios
 import ../main { all_clear, expect_report, ticker }
-import ../report { check, examples_on, station, verdicts_on }
+import ../report { check, example_texts, station, verdicts_on }
 
 test "a pipe in a table is written with a backslash" with scenarios {
   expect_report(
@@ -72,7 +72,7 @@ test "a pipeline in a table is reported as it is in a fence" (
 test "anywhere else, a backslash keeps a pipe from being one" {
   layout = each("`@`", "Frozen | `@`", "- | `@` |", "$ @", "| @ |", "```\n| @ # `a`\n```")
   text = layout.replace("@", `ticker.py news \| tee`)
-  expect examples_on(text, station()) == [`ticker.py news \| tee`]
+  expect example_texts(text, station()) == [`ticker.py news \| tee`]
 }
 
 test "between double backticks, a single one doesn't end the command" {
