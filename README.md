@@ -121,7 +121,7 @@ A script whose own relative import surely runs only works under `python -m`, so 
 If `sys.path` may have been changed by then, or the script lies in a package, the match is followed only if no other given file answers to the same name. **That match is trusted.** The checker doesn't work out what `sys.path` holds. So the verdicts can be wrong if Python really finds a module that you didn't give, such as another copy on the playout machine, an installed package or one of Python's own. It's also trusted that Python searches the `--lib` folders in your order, and that a module which you didn't give changes neither `sys.path` nor a shared file.
 
 ## How it works
-src/syntax.py parses each script with Python's ast module, in a sandbox with no access to your files or the network. src/reader.stet follows the tree to `parse_args` to reconstruct the parser, and reads on in case there's a second. It goes into the file that src/sources.stet finds for each import, afresh for every script. src/imports.stet looks into the given files that aren't followed, in case they parse too or change one that is. src/runbook.stet finds the examples, src/assignments.stet works out the values that each block sets, and src/verdicts.stet judges the examples.
+src/syntax.py parses each script with Python's ast module, in a sandbox with no access to your files or the network. src/reader.stet follows the tree to `parse_args` to reconstruct the parser, and reads on in case there's a second. It goes into the file that src/sources.stet finds for each import, afresh for every script. src/studies.stet looks into the given files that aren't followed, in case they parse too or change one that is. src/runbook.stet finds the examples, src/assignments.stet works out the values that each block sets, and src/verdicts.stet judges the examples.
 
 ## What's proved
 The proofs rest on four jobs that are only tested:

@@ -1,7 +1,7 @@
 // A few scripts for other tests to check commands against.
 import ./catalog { Catalog, Script }
 import ./file_paths
-import ./imports
+import ./studies
 import ./reader
 import ./sources { SourceFile, Sources }
 
@@ -52,7 +52,7 @@ pub fn source_file(path: Str, source: Str) -> SourceFile {
 }
 
 pub fn read_script(source: Str) -> reader.Reading {
-  imports.read_scripts(Sources([source_file("script.py", source)]))[0].reading
+  studies.read_scripts(Sources([source_file("script.py", source)]))[0].reading
 }
 
 pub fn scripts() -> Catalog {

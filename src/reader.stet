@@ -7,7 +7,7 @@ import ./definitions { Call, Object, Unverifiable, Value, unsupported }
 import ./drafts { Drafts }
 import ./file_paths { file_name, folder_of }
 import ./interface { Parser }
-import ./sources { Match, Sources }
+import ./sources { ImportTarget, Sources }
 import ./syntax { BlockId, ExpressionId, Keyword, Module, Step, Unparsable }
 
 part reader_calls, reader_imports
@@ -28,34 +28,34 @@ pub data Study {
   reading: Reading,
   is_precaution: Bool = false,  // It's unverified for what some code may do, and not what it does.
   imports: Set<Import> = Set(),
-  followed: Map<Size, Match> = Map(),  // By their files.
-  has_member: Bool = false,            // The module may have the member that's used.
+  followed: Map<Size, ImportTarget> = Map(),  // By their files.
+  has_member: Bool = false,                   // The module may have the member that's used.
   changes_path: Bool = false,
   loads_any_file: Bool = false,       // It imports by a computed name or path before it has parsed.
   has_relative_import: Bool = false,  // One of the file's own surely runs.
-  doubts: Doubts,
+  restrictions: Restrictions,
 }
 
-pub fn study_script(edit sources: Sources, file: Size, doubts: Doubts) -> Study {
-  study(edit sources, file, none, doubts)
+pub fn study_script(edit sources: Sources, file: Size, restrictions: Restrictions) -> Study {
+  study(edit sources, file, none, restrictions)
 }
 
 // The reading is :no_parser if importing that member leaves the command line alone.
 pub fn study_module(edit sources: Sources, file: Size, member: Import) -> Study {
-  study(edit sources, file, member, Doubts { follows_nothing: true })
+  study(edit sources, file, member, Restrictions { follows_nothing: true })
 }
 
 fn study(
   edit sources: Sources,
   file: Size,
   take imported_for: Import?,
-  take doubts: Doubts,
+  take restrictions: Restrictions,
 ) -> Study {
-  tree = sources.tree(Match { file }) catch e {
-    return Study { reading: :unverified("Python can't parse it: {e.reason}"), doubts }
+  tree = sources.tree(ImportTarget { file }) catch e {
+    return Study { reading: :unverified("Python can't parse it: {e.reason}"), restrictions }
   }
 
-  var reader = Reader { sources: replace(edit sources, Sources([])), imported_for, doubts }
+  var reader = Reader { sources: replace(edit sources, Sources([])), imported_for, restrictions }
   reader.enter_script(file, tree)
   var is_precaution = false
   reading = reader.find_parser() catch e {
@@ -75,7 +75,7 @@ fn study(
     changes_path: reader.has_changed_path,
     loads_any_file: reader.loads_any_file,
     has_relative_import: reader.has_relative_import,
-    doubts: reader.doubts,
+    restrictions: reader.restrictions,
   }
 }
 
@@ -97,14 +97,14 @@ type Closure { function: Size, scope: Size, defaults: List<Value?> }
 
 type Reader {
   sources: Sources,
-  doubts: Doubts,
+  restrictions: Restrictions,
   search_path: List<Text> = [],
   has_changed_path: Bool = false,
   loads_any_file: Bool = false,
   has_relative_import: Bool = false,
   modules: List<Loaded> = [],
-  loaded: Map<Match, Size> = Map(),  // The modules that an import can find.
-  imported_for: Import?,             // This is none for the script that's run.
+  loaded: Map<ImportTarget, Size> = Map(),  // The modules that an import can find.
+  imported_for: Import?,                    // This is none for the script that's run.
   imports: Set<Import> = Set(),
   import_roots: Set<Text> = Set(),  // A name that begins with none of these is a builtin.
   drafts: Drafts = Drafts.new(),

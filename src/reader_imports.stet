@@ -3,16 +3,17 @@ part of reader
 
 // What the reader mustn't rely on. It often finds that out too late, so the script is read again
 // until a reading adds nothing to these.
-pub data Doubts {
+pub data Restrictions {
   follows_nothing: Bool = false,
-  unfollowed: Set<Match> = Set(),
-  unstable_names: Map<Match, Set<Text>> = Map(),  // Another file may rebind these at any time.
+  unfollowed: Set<ImportTarget> = Set(),
+  // Another file may rebind these at any time.
+  unstable_names: Map<ImportTarget, Set<Text>> = Map(),
   is_order_unknown: Bool = false,  // From the start, Python may search other folders first.
 }
 
 // The script, or a module that it has loaded.
 type Loaded {
-  found: Match,
+  found: ImportTarget,
   name: Text,
   package: Size?,  // The one that it lies in.
   scope: Size,
@@ -38,7 +39,7 @@ fn is_built_in(name: Str) -> Bool {
     | "posix" | "posixpath" | "pwd" | "runpy" | "site" | "stat" | "sys" | "time" | "zipimport"
 }
 
-fn Reader.distrust(edit self, module: Size) { @doubts.unfollowed.add(@modules[module].found) }
+fn Reader.distrust(edit self, module: Size) { @restrictions.unfollowed.add(@modules[module].found) }
 
 fn Reader.import_module(edit self, path: Str) -> Value {
   module = @find_module(path) else return @import_unfollowed(@with_package_name(path))
@@ -129,7 +130,7 @@ fn Reader.note_first_imports(edit self, closure: Closure) {
 // Loads the module, after the packages that it lies in. Returns none if it isn't followed.
 fn Reader.find_module(edit self, path: Str) -> Size? {
   @note_import(@module(), path)
-  if @doubts.follows_nothing { return none }
+  if @restrictions.follows_nothing { return none }
   names = path.trim_start_chars(".")
   levels = path.size - names.size
   var module: Size? = none
@@ -147,7 +148,7 @@ fn Reader.find_in(edit self, package: Size?, name: Str, is_relative: Bool) -> Si
   folders = if package is some(outer) { @modules[outer].found.folders } else { @search_path }
   found = try @sources.find(name, folders)
   has_rival = (not is_relative or folders.size > 1) and @sources.has_rival(full_name, found)
-  is_in_doubt = @doubts.is_order_unknown or (@has_changed_path and not @loaded.has(found))
+  is_in_doubt = @restrictions.is_order_unknown or (@has_changed_path and not @loaded.has(found))
   if has_rival and is_in_doubt { return none }
   @load(found, package, name, has_rival)
 }
@@ -190,7 +191,7 @@ fn Reader.name_in(self, package: Size?, name: Str) -> Text {
 // Where a relative import with this many dots starts.
 fn Reader.package_above(edit self, levels: Int) -> Size? {
   if @module() == the_script {
-    @doubts.is_order_unknown = true  // It takes itself to be in a package.
+    @restrictions.is_order_unknown = true  // It takes itself to be in a package.
     return @load_folder(@folder_above(levels))
   }
 
@@ -213,17 +214,21 @@ fn Reader.load_folder(edit self, folder: Str) -> Size? fails Unverifiable {
     package = try @load_folder(folder_of(folder))
   }
 
-  @load(Match { file: @sources.init_of(folder), folders: [folder] }, package, file_name(folder))
+  @load(
+    ImportTarget { file: @sources.init_of(folder), folders: [folder] },
+    package,
+    file_name(folder),
+  )
 }
 
 fn Reader.load(
   edit self,
-  found: Match,
+  found: ImportTarget,
   package: Size?,
   name: Str,
   has_rival: Bool = false,
 ) -> Size? {
-  if @doubts.unfollowed.has(found) { return none }
+  if @restrictions.unfollowed.has(found) { return none }
   full_name = @name_in(package, name)
   if @loaded.get(found) is some(module) {
     if module != the_script and @modules[module].name != full_name {
@@ -269,8 +274,8 @@ fn Reader.load(
 fn Reader.enter_script(edit self, file: Size, take tree: Frozen<Module>) {
   folder = copy folder_of(@sources.files[file].location)
   @search_path = [@sources.files[file].home] + @sources.libraries
-  if not @sources.inits_around(folder).is_empty() { @doubts.is_order_unknown = true }
-  var found = Match { file }
+  if not @sources.inits_around(folder).is_empty() { @restrictions.is_order_unknown = true }
+  var found = ImportTarget { file }
 
   // A script that's imported is loaded again, but nobody runs an __init__.py as well as loading it.
   if @sources.init_of(folder) == file {
@@ -283,13 +288,14 @@ fn Reader.enter_script(edit self, file: Size, take tree: Frozen<Module>) {
 
 fn Reader.enter_module(
   edit self,
-  found: Match,
+  found: ImportTarget,
   name: Str,
   package: Size?,
   take tree: Frozen<Module>,
 ) -> Size {
   module = @modules.size
-  unstable_names = Set.of(tree.unstable_names).union(@doubts.unstable_names.get(found) else Set())
+  unstable_names =
+    Set.of(tree.unstable_names).union(@restrictions.unstable_names.get(found) else Set())
   variables = Map.of(unstable_names.keys(), each => (each, Value.unknown))
   @scope = @scopes.size
   @scopes.push(Scope { module, variables })
@@ -352,7 +358,7 @@ fn Reader.set_member(edit self, module: Size, name: Str, value: Value) {
   }
 
   if not @is_late() {
-    @doubts.unstable_names.get_or_insert(@modules[module].found, Set()).add(name)
+    @restrictions.unstable_names.get_or_insert(@modules[module].found, Set()).add(name)
   }
 
   @overwrite(scope, name, @merge([@scopes[scope].variables.get(name) else Value.unknown, value]))
@@ -384,7 +390,7 @@ fn Reader.distrust_changed_modules(edit self) {
     // Two copies of a module are as good as one, unless one of them may have been changed.
     if (module.has_two_names and @shared_change is not none)
         or (module.exported is some(id) and @lost_collections.has(id)) {
-      @doubts.unfollowed.add(module.found)
+      @restrictions.unfollowed.add(module.found)
     }
   }
 }

@@ -2,7 +2,7 @@
 import io
 import ./catalog { Catalog }
 import ./file_paths { file_name, folder_of }
-import ./imports
+import ./studies
 import ./sources { SourceFile, Sources }
 
 pub fn load(places: [Path], libraries: [Path]) -> Catalog {
@@ -18,7 +18,7 @@ pub fn load(places: [Path], libraries: [Path]) -> Catalog {
     }
   }
 
-  Catalog(imports.read_scripts(Sources(files, libraries.map(folder => io.real_path(folder)))))
+  Catalog(studies.read_scripts(Sources(files, libraries.map(folder => io.real_path(folder)))))
 }
 
 fn read_file(path: Path, location: Str, is_script: Bool) -> SourceFile {

@@ -22,9 +22,9 @@ pub type Sources {
 }
 
 // A plain file has no folders. A package has one and its __init__.py, or any number and no file.
-pub data Match { file: Size?, folders: List<Text> = [] }
+pub data ImportTarget { file: Size?, folders: List<Text> = [] }
 
-pub fn Match.is_package(self) -> Bool { not @folders.is_empty() }
+pub fn ImportTarget.is_package(self) -> Bool { not @folders.is_empty() }
 
 pub fn Sources.new(take files: List<SourceFile>, take libraries: List<Text> = []) -> Sources {
   var sources = Sources { files: [], libraries }
@@ -56,7 +56,7 @@ fn names_of(path: Str) -> List<Text> {
 pub fn Sources.answering_to(self, name: Str) -> List<Size> { @by_name.get(name) else [] }
 
 // Whether another given file could be meant, if Python looked elsewhere first.
-pub fn Sources.has_rival(self, name: Str, found: Match) -> Bool {
+pub fn Sources.has_rival(self, name: Str, found: ImportTarget) -> Bool {
   @answering_to(name).any(
     other => not (found.file is some(file) and @files[file].identity == @files[other].identity)
   )
@@ -64,16 +64,16 @@ pub fn Sources.has_rival(self, name: Str, found: Match) -> Bool {
 
 // Looks for one part of a dotted name, as Python does. Folders with no __init__.py come last, and
 // make one package together.
-pub fn Sources.find(self, name: Str, folders: [Text]) -> Match? {
+pub fn Sources.find(self, name: Str, folders: [Text]) -> ImportTarget? {
   var portions = List<Text>()
   for folder in folders {
     inner = "{folder}/{name}"
-    if @init_of(inner) is some(file) { return Match { file, folders: [inner] } }
-    if @by_location.get("{inner}.py") is some(file) { return Match { file } }
+    if @init_of(inner) is some(file) { return ImportTarget { file, folders: [inner] } }
+    if @by_location.get("{inner}.py") is some(file) { return ImportTarget { file } }
     if @folders.has(inner) { portions.push_unique(inner) }
   }
 
-  if portions.is_empty() { none } else { Match { file: none, folders: portions } }
+  if portions.is_empty() { none } else { ImportTarget { file: none, folders: portions } }
 }
 
 pub fn Sources.init_of(self, folder: Str) -> Size? { @by_location.get("{folder}/__init__.py") }
@@ -84,7 +84,7 @@ pub fn Sources.inits_around(self, folder: Str) -> List<Size> {
 }
 
 // Each file is parsed once, however many scripts import it.
-pub fn Sources.tree(edit self, found: Match) -> Frozen<Module> {
+pub fn Sources.tree(edit self, found: ImportTarget) -> Frozen<Module> {
   file = found.file else return Frozen.of(syntax.empty_module)
   if @refusals.get(file) is some(refusal) { fail refusal }
   source = @files[file].source else fail Unparsable { reason: "it may not be read" }

@@ -19,12 +19,12 @@ test "the first folder wins, then a package, and a folder with no __init__.py co
 test "folders with no __init__.py make one package, and other folders aren't searched" {
   sources = given("old/tv/a.py new/tv/deep/b.py other/tv.py other/cli.py new/tv/cli.py")
   expect sources.find("tv", ["/new", "/old"])
-    == Match { file: none, folders: ["/new/tv", "/old/tv"] }
+    == ImportTarget { file: none, folders: ["/new/tv", "/old/tv"] }
   expect sources.find("cli", ["/new", "/old"]) is none
 }
 
 test "a rival may be in any folder, but has to answer to the whole name" {
   sources = given("lib/tv/cli.py other/radio/cli.py")
-  expect sources.has_rival("cli", Match { file: 0 })
-  expect not sources.has_rival("tv.cli", Match { file: 0 })
+  expect sources.has_rival("cli", ImportTarget { file: 0 })
+  expect not sources.has_rival("tv.cli", ImportTarget { file: 0 })
 }

@@ -1,12 +1,12 @@
-// Reads each script, and looks into the given files that it imports and the reader doesn't follow.
-// One of those may parse the command line too, or change a file that is followed.
+// Studies each script with the reader, and then the given files that it imports but the reader
+// doesn't follow. One of those may parse the command line too, or change a file that is followed.
 import ./catalog { Script }
 import ./file_paths { folder_of }
-import ./reader { Doubts, Import, Reading, Study }
+import ./reader { Restrictions, Import, Reading, Study }
 import ./sources { Sources }
 
 pub fn read_scripts(sources: Sources) -> List<Script> {
-  var modules = Modules { sources }, scripts = List<Script>(), unread = List<Script>()
+  var studies = Studies { sources }, scripts = List<Script>(), unread = List<Script>()
   var seen = Map<(Int, Int, Text), List<Size>>()
   for index, file in sources.files {
     if not file.is_script { continue }
@@ -21,7 +21,7 @@ pub fn read_scripts(sources: Sources) -> List<Script> {
     }
 
     // A link to a script mustn't be its rival, unless it's a hard link that imports other options.
-    study = modules.read_script(index)
+    study = studies.read_script(index)
     edit twins = seen.get_or_insert(file.identity, [])
     if twins.any(twin => scripts[twin].reading == study.reading) { continue }
     twins.push(scripts.size)
@@ -44,45 +44,45 @@ fn unreadable(name: Str) -> Reading {
 // them.
 data Visit { file: Size, member: Import }
 
-type Modules { sources: Sources, visited: Map<Visit, reader.Study> = Map() }
+type Studies { sources: Sources, visited: Map<Visit, reader.Study> = Map() }
 
 // What a module only may do is judged more closely if it's studied by itself. That serves a script
 // whose options are all its own.
-fn Modules.read_script(edit self, script: Size) -> Study {
-  study = @study_script(script, Doubts {})
+fn Studies.read_script(edit self, script: Size) -> Study {
+  study = @study_script(script, Restrictions {})
   if study.is_precaution and not study.followed.is_empty() {
-    alone = @study_script(script, Doubts { follows_nothing: true })
+    alone = @study_script(script, Restrictions { follows_nothing: true })
     if alone.reading is :understood(_) { return alone }
   }
 
   study
 }
 
-fn Modules.study_script(edit self, script: Size, take doubts: Doubts) -> Study {
+fn Studies.study_script(edit self, script: Size, take restrictions: Restrictions) -> Study {
   loop {
-    var study = reader.study_script(edit @sources, script, doubts)
-    if study.reading is :understood(_) and study.doubts == doubts {
+    var study = reader.study_script(edit @sources, script, restrictions)
+    if study.reading is :understood(_) and study.restrictions == restrictions {
       @allow_for_unfollowed(script, edit study)
     }
 
-    if study.doubts == doubts or study.reading is :no_parser { return study }
-    doubts = study.doubts
+    if study.restrictions == restrictions or study.reading is :no_parser { return study }
+    restrictions = study.restrictions
   }
 }
 
-fn Modules.allow_for_unfollowed(edit self, script: Size, edit study: Study) {
+fn Studies.allow_for_unfollowed(edit self, script: Size, edit study: Study) {
   imported = @reach(script, study, @visits(study.imports))
   for visit in imported + @reach(script, study, @possible_visits(script, study, imported)) {
     if visit.member.is_late { continue }
-    if study.followed.get(visit.file) is some(found) { study.doubts.unfollowed.add(found) }
-    if @visited[visit].changes_path { study.doubts.is_order_unknown = true }
+    if study.followed.get(visit.file) is some(found) { study.restrictions.unfollowed.add(found) }
+    if @visited[visit].changes_path { study.restrictions.is_order_unknown = true }
   }
 
   if @objection(imported) is some(reading) { study.reading = reading }
 }
 
 // No import names these files, but they may be loaded: by `python -m`, or as plugins.
-fn Modules.possible_visits(
+fn Studies.possible_visits(
   edit self,
   script: Size,
   study: Study,
@@ -102,7 +102,7 @@ fn Modules.possible_visits(
   visits
 }
 
-fn Modules.objection(self, visits: [Visit]) -> Reading? {
+fn Studies.objection(self, visits: [Visit]) -> Reading? {
   visit = try visits.first_where(each => @visited[each].reading is not :no_parser)
   Reading.unverified(
     "it imports {@sources.files[visit.file].path}, which may use the command line too"
@@ -110,7 +110,7 @@ fn Modules.objection(self, visits: [Visit]) -> Reading? {
 }
 
 // Returns these visits and all that they lead to, but for those that the script's study covers.
-fn Modules.reach(edit self, script: Size, study: Study, take waiting: List<Visit>) -> List<Visit> {
+fn Studies.reach(edit self, script: Size, study: Study, take waiting: List<Visit>) -> List<Visit> {
   var seen = Set<Visit>()
   while waiting.pop() is some(visit) {
     if visit.file == script or @sources.files[visit.file].source is none { continue }
@@ -122,14 +122,14 @@ fn Modules.reach(edit self, script: Size, study: Study, take waiting: List<Visit
   seen.keys()
 }
 
-fn Modules.study_once(edit self, visit: Visit) {
+fn Studies.study_once(edit self, visit: Visit) {
   if not @visited.has(visit) {
     @visited[visit] = reader.study_module(edit @sources, visit.file, visit.member)
   }
 }
 
 // In a.b.c, each of a, a.b and a.b.c may be a file.
-fn Modules.visits(self, imports: Set<Import>) -> List<Visit> {
+fn Studies.visits(self, imports: Set<Import>) -> List<Visit> {
   var visits = List<Visit>()
   for each in imports {
     parts = each.path.split('.').filter(part => not part.is_empty())
