@@ -10,7 +10,7 @@ import ./interface { Parser }
 import ./sources { ImportTarget, Sources }
 import ./syntax { BlockId, ExpressionId, Keyword, Module, Step, Unparsable }
 
-part reader_calls, reader_imports
+part reader_calls, reader_imports, reader_state
 
 pub type Reading =
   | understood(Parser)
@@ -59,7 +59,7 @@ fn study(
   reader.enter_script(file, tree)
   var is_precaution = false
   reading = reader.find_parser() catch e {
-    is_precaution = reader.is_late() or reader.lost_closure is not none or e == parser_escapes()
+    is_precaution = reader.is_late() or reader.lost.being_read is not none or e == parser_escapes()
     Reading.unverified("{reader.describe_place()}: {e.reason}")
   }
 
@@ -67,86 +67,32 @@ fn study(
   Study {
     reading,
     is_precaution,
-    imports: reader.imports,
+    imports: reader.imports.unfollowed,
     followed: Map.of_pairs(
-      reader.loaded.filter_map((found, _) => found.file.map(each => (each, found)))
+      reader.imports.loaded.filter_map((found, _) => found.file.map(each => (each, found)))
     ),
     has_member: reader.has_member(),
-    changes_path: reader.has_changed_path,
-    loads_any_file: reader.loads_any_file,
-    has_relative_import: reader.has_relative_import,
+    changes_path: reader.imports.has_changed_path,
+    loads_any_file: reader.imports.loads_any_file,
+    has_relative_import: reader.imports.has_relative,
     restrictions: reader.restrictions,
   }
 }
 
-type Scope {
-  module: Size,
-  variables: Map<Text, Value> = Map(),
-  former_values: Map<Text, List<Value>> = Map(),  // A lost closure may have seen these too.
-  imported: Set<Text> = Set(),                    // The names that have only ever meant one import.
-  before_attempt: Map<Text, Value?>? = none,      // What the innermost try block has overwritten.
-  parent: Size? = none,
-  is_class: Bool = false,
-  is_open: Bool = false,  // An `import *` may have added any name.
-}
-
-type Place { module: Size, line: Int }
-type Use { label: Text, place: Place, draft: Size? }
-type Flaw { place: Place, failure: Unverifiable }
-type Closure { function: Size, scope: Size, defaults: List<Value?> }
-
-type Reader {
-  sources: Sources,
-  restrictions: Restrictions,
-  search_path: List<Text> = [],
-  has_changed_path: Bool = false,
-  loads_any_file: Bool = false,
-  has_relative_import: Bool = false,
-  modules: List<Loaded> = [],
-  loaded: Map<ImportTarget, Size> = Map(),  // The modules that an import can find.
-  imported_for: Import?,                    // This is none for the script that's run.
-  imports: Set<Import> = Set(),
-  import_roots: Set<Text> = Set(),  // A name that begins with none of these is a builtin.
-  drafts: Drafts = Drafts.new(),
-  running_loads: Size = 0,
-  flaws: Map<Size, Flaw> = Map(),  // Why each of these drafts would be unverified, if it's used.
-  shared_drafts: Set<Size> = Set(),  // These were made by modules that have been loaded.
-  shared_change: SharedChange? = none,  // The first of the deepest.
-  place: Place = Place { module: the_script, line: 1 },
-  scopes: List<Scope> = [],
-  scope: Size = 0,
-  closures: List<Closure> = [],
-  running: List<(Size, Size)> = [],  // The module and function of each call that's being followed.
-  returned: List<Value> = [],        // What the innermost one may have returned so far.
-  is_uncertain: Bool = false,        // This code may run any number of times.
-  // The count of drafts at each point where this code may have been left.
-  cutoffs: List<Size> = [],
-  lost_closures: List<Size> = [],
-  lost_since: Map<Size, Size> = Map(),  // The count of modules when each could first have run.
-  lost_closure: Size? = none,           // The one that's being read.
-  collection_count: Int = 0,
-  lost_collections: Set<Int> = Set(),
-  relied_on: Map<Int, List<Use>> = Map(),  // The collections whose items argparse was given.
-  kept_by_argparse: List<Value> = [],  // Such as set_defaults(run=restart), for after parsing.
-  stopped_at: Place? = none,  // A line that surely exits before this code is reached.
-  exposed_at: Place? = none,  // A line that may look up the script's variables by their names.
-  parsed: Size? = none,  // The draft that has parsed the command line.
-}
-
-fn Reader.module(self) -> Size { @scopes[@scope].module }
+fn Reader.module(self) -> Size { @scopes[@cursor.scope].module }
 
 fn Reader.tree_of(self, scope: Size) -> Frozen<Module> { @modules[@scopes[scope].module].tree }
 
 fn Reader.describe_place(self) -> Text {
-  if @place.module == the_script { return "line {@place.line}" }
-  file = @modules[@place.module].found.file else panic("only a file has lines")
-  "{@sources.files[file].path} line {@place.line}"
+  if @cursor.place.module == the_script { return "line {@cursor.place.line}" }
+  file = @modules[@cursor.place.module].found.file else panic("only a file has lines")
+  "{@sources.files[file].path} line {@cursor.place.line}"
 }
 
 fn Reader.find_parser(edit self) -> Reading fails Unverifiable {
-  _ = @run_block(@tree_of(@scope).body)
-  if @parsed is not none {
-    for value in replace(edit @kept_by_argparse, []) { @lose(value) }
+  _ = @run_block(@tree_of(@cursor.scope).body)
+  if @argparse.parsed is not none {
+    for value in replace(edit @argparse.kept, []) { @lose(value) }
   }
 
   if copy @imported_for is some(member) and member.is_used {
@@ -157,13 +103,13 @@ fn Reader.find_parser(edit self) -> Reading fails Unverifiable {
 
   @run_lost_closures()
   if @imported_for is not none and not @is_late() { @require_unexposed() }
-  draft = @parsed else return :no_parser
-  if @exposed_at is not none {
+  draft = @argparse.parsed else return :no_parser
+  if @lost.exposed_at is not none {
     for module in 0..@modules.size { @lose_module(module) }
     @run_lost_closures()
   }
 
-  :understood(@drafts.finish(draft))
+  :understood(@argparse.drafts.finish(draft))
 }
 
 fn Reader.has_member(self) -> Bool {
@@ -175,50 +121,52 @@ fn Reader.has_member(self) -> Bool {
 // The script calls parse_args, so by now nothing may be left in doubt about the parser.
 fn Reader.settle(edit self, draft: Size) {
   @run_lost_closures()
-  parts = @drafts.parts_of(draft)
-  unused = @shared_drafts.difference(parts)
-  for flawed, flaw in @flaws {
+  parts = @argparse.drafts.parts_of(draft)
+  unused = @sharing.drafts.difference(parts)
+  for flawed, flaw in @sharing.flaws {
     if not parts.has(flawed) { continue }
-    @place = flaw.place
+    @cursor.place = flaw.place
     fail flaw.failure
   }
 
-  if @stopped_at is some(place) {
-    @place = place
+  if @cursor.stopped_at is some(place) {
+    @cursor.place = place
     fail Unverifiable { reason: "it exits before it parses the command line" }
   }
 
   @require_unexposed()
-  for id, uses in @relied_on {
-    if not @lost_collections.has(id) { continue }
+  for id, uses in @argparse.relied_on {
+    if not @lost.collections.has(id) { continue }
     use = uses.last_where(each => not (each.draft is some(user) and unused.has(user))) else continue
-    @place = use.place
+    @cursor.place = use.place
     fail definitions.computed("{use.label}=")
   }
 
   @distrust_changed_modules()
-  @drafts.check_outer_defaults(unused)
-  @parsed = draft
+  @argparse.drafts.check_outer_defaults(unused)
+  @argparse.parsed = draft
 }
 
 fn Reader.require_unexposed(edit self) {
-  @place = @exposed_at else return
+  @cursor.place = @lost.exposed_at else return
   fail unsupported("code that looks up the script's own variables")
 }
 
-fn Reader.is_late(self) -> Bool { @parsed is not none or @imported_for?.is_late == true }
+fn Reader.is_late(self) -> Bool {
+  @argparse.parsed is not none or @imported_for?.is_late == true
+}
 
 // Whether this code runs exactly once, if the script gets as far as what comes after it.
-fn Reader.is_sure(self) -> Bool { not @is_uncertain and @cutoffs.is_empty() }
+fn Reader.is_sure(self) -> Bool { not @cursor.is_uncertain and @cursor.cutoffs.is_empty() }
 
 // Anything may have called these by now, so see what they could have changed.
 fn Reader.run_lost_closures(edit self) {
-  (scope, place, depth) = (@scope, @place, @cutoffs.size)
-  outer_returns = replace(edit @returned, [])
+  (scope, place, depth) = (@cursor.scope, @cursor.place, @cursor.cutoffs.size)
+  outer_returns = replace(edit @cursor.returned, [])
   var done = 0
-  while done < @lost_closures.size {
-    @lost_closure = @lost_closures[done]
-    closure = @closures[@lost_closures[done]]
+  while done < @lost.closures.size {
+    @lost.being_read = @lost.closures[done]
+    closure = @closures[@lost.closures[done]]
     tree = @tree_of(closure.scope)
     function = tree.functions[closure.function]
     for default in closure.defaults {
@@ -230,15 +178,15 @@ fn Reader.run_lost_closures(edit self) {
     done += 1
   }
 
-  @lost_closure = none
-  @returned = outer_returns
-  @scope = scope
-  @place = place
+  @lost.being_read = none
+  @cursor.returned = outer_returns
+  @cursor.scope = scope
+  @cursor.place = place
   @resume(depth)
 }
 
 fn Reader.enter(edit self, closure: Closure, take variables: Map<Text, Value>) {
-  @scope = @scopes.size
+  @cursor.scope = @scopes.size
   is_class = @tree_of(closure.scope).functions[closure.function].is_class
   @scopes.push(Scope {
     module: @scopes[closure.scope].module,
@@ -255,7 +203,7 @@ fn Reader.lose(edit self, value: Value) fails Unverifiable {
     :module(module) => @lose_module(module)
     :function(closure) => @lose_closure(closure)
     :collection(id, items) => {
-      @lost_collections.add(id)
+      @lost.collections.add(id)
       for item in items { @lose(item) }
     }
     :unknown | :constant(_) | :range(_, _) => {}
@@ -264,30 +212,32 @@ fn Reader.lose(edit self, value: Value) fails Unverifiable {
 
 fn Reader.lose_closure(edit self, closure: Size) {
   since = @earliest_module_count()
-  if @lost_since.get(closure) is some(known) and known <= since { return }
-  @lost_since[closure] = since
-  @lost_closures.push(closure)
+  if @lost.since.get(closure) is some(known) and known <= since { return }
+  @lost.since[closure] = since
+  @lost.closures.push(closure)
 }
 
 fn Reader.lose_named(edit self, path: Str) {
   if steers_imports(path) { @change_path() }
-  if loads_files(path) and not @is_late() { @loads_any_file = true }
-  if @import_roots.has(path.cut('.').0) {
-    @imports.add(Import { path, is_used: true, is_late: @is_late() })
+  if loads_files(path) and not @is_late() { @imports.loads_any_file = true }
+  if @imports.roots.has(path.cut('.').0) {
+    @imports.unfollowed.add(Import { path, is_used: true, is_late: @is_late() })
   }
 
   if path.starts_with("sys.argv") and not @is_late() { fail unsupported("its own use of sys.argv") }
 
   if path.starts_with("sys.modules")
       or path.cut('.').0 is "__main__" | "exec" | "eval" | "globals" {
-    @exposed_at = @place
+    @lost.exposed_at = @cursor.place
   }
 }
 
 // Once a parser has done its job it may go anywhere, but one that's still unused may be run there.
 fn Reader.lose_object(self, object: Object) {
-  parsed = @parsed else fail parser_escapes()
-  if object is :parser(draft) and draft != parsed and not @drafts.is_part_of_another(draft) {
+  parsed = @argparse.parsed else fail parser_escapes()
+  if object is :parser(draft)
+      and draft != parsed
+      and not @argparse.drafts.is_part_of_another(draft) {
     fail parses_again()
   }
 }
@@ -308,9 +258,9 @@ fn Reader.merge(edit self, values: [Value]) -> Value {
 
 // Returns whether the block surely leaves its function.
 fn Reader.run_block(edit self, block: BlockId) -> Bool fails Unverifiable {
-  tree = @tree_of(@scope)
+  tree = @tree_of(@cursor.scope)
   for statement in tree.blocks[block] {
-    @place = Place { module: @module(), line: statement.line }
+    @cursor.place = Place { module: @module(), line: statement.line }
     if @run_step(statement.step) { return true }
   }
 
@@ -339,10 +289,10 @@ fn Reader.run_step(edit self, step: Step) -> Bool {
     :throw => @stop()
     :leave(expression) => {
       value = @evaluate(expression)
-      @returned.push(value)
-      if not @is_uncertain { return true }
+      @cursor.returned.push(value)
+      if not @cursor.is_uncertain { return true }
       @lose(value)
-      @cutoffs.push(@drafts.count())
+      @cursor.cutoffs.push(@argparse.drafts.count())
     }
   }
 
@@ -350,40 +300,43 @@ fn Reader.run_step(edit self, step: Step) -> Bool {
 }
 
 fn Reader.stop(edit self) {
-  if not @is_uncertain and @returned.is_empty() { @stopped_at = @stopped_at else @place }
+  if not @cursor.is_uncertain and @cursor.returned.is_empty() {
+    @cursor.stopped_at = @cursor.stopped_at else @cursor.place
+  }
 }
 
 // In a loop, a condition that's known the first time around may differ the next.
 fn Reader.decide(self, condition: Value) -> Bool? {
-  if @is_uncertain { none } else { condition.truth() }
+  if @cursor.is_uncertain { none } else { condition.truth() }
 }
 
 fn Reader.run_uncertain(edit self, block: BlockId) {
-  was_uncertain = replace(edit @is_uncertain, true)
+  was_uncertain = replace(edit @cursor.is_uncertain, true)
   _ = @run_block(block)
-  @is_uncertain = was_uncertain
+  @cursor.is_uncertain = was_uncertain
 }
 
 // The block may build a whole parser and use it, but nothing after it can rely on what it did.
 fn Reader.run_attempt(edit self, block: BlockId) {
-  outer = replace(edit @scopes[@scope].before_attempt, some(Map()))
-  return_count = @returned.size
-  depth = @cutoffs.size
-  @cutoffs.push(@drafts.count())
-  stopped_at = @stopped_at
+  outer = replace(edit @scopes[@cursor.scope].before_attempt, some(Map()))
+  return_count = @cursor.returned.size
+  depth = @cursor.cutoffs.size
+  @cursor.cutoffs.push(@argparse.drafts.count())
+  stopped_at = @cursor.stopped_at
   _ = @run_block(block)
-  @stopped_at = stopped_at
+  @cursor.stopped_at = stopped_at
   @require_no_change_below(depth)
-  if @returned.size == return_count { @cutoffs.truncate(depth) }
-  changed = replace(edit @scopes[@scope].before_attempt, outer) else panic("it was set above")
+  if @cursor.returned.size == return_count { @cursor.cutoffs.truncate(depth) }
+  changed =
+    replace(edit @scopes[@cursor.scope].before_attempt, outer) else panic("it was set above")
   for name, before in changed {
-    @scopes[@scope].remember(name, before)
-    @bind_either(name, before, @scopes[@scope].variables[name])
+    @scopes[@cursor.scope].remember(name, before)
+    @bind_either(name, before, @scopes[@cursor.scope].variables[name])
   }
 }
 
 fn Reader.assign(edit self, target: ExpressionId, value: Value) {
-  tree = @tree_of(@scope)
+  tree = @tree_of(@cursor.scope)
   match tree.expressions[target] {
     :variable(name) => return @bind(name, value)
     :attribute(owner, field) => return @set_field(@evaluate(owner), field, value)
@@ -399,7 +352,7 @@ fn Reader.assign(edit self, target: ExpressionId, value: Value) {
 fn Reader.set_field(edit self, owner: Value, field: Str, value: Value) {
   if owner is :object(object) {
     @require_changeable(object)
-    return @drafts.set_field(object, field, value)
+    return @argparse.drafts.set_field(object, field, value)
   }
 
   if owner is :module(module) { return @set_member(module, field, value) }
@@ -433,19 +386,19 @@ fn Scope.note_binding(edit self, name: Str, value: Value, is_import: Bool) {
 }
 
 fn Reader.bind(edit self, name: Str, value: Value, is_import: Bool = false) {
-  @scopes[@scope].note_binding(name, value, is_import)
+  @scopes[@cursor.scope].note_binding(name, value, is_import)
   if @modules[@module()].unstable_names.has(name) {
     @bind_either(name, Value.unknown, value)
-  } else if @is_uncertain {
-    @bind_either(name, @scopes[@scope].variables.get(name), value)
+  } else if @cursor.is_uncertain {
+    @bind_either(name, @scopes[@cursor.scope].variables.get(name), value)
   } else {
-    @overwrite(@scope, name, value)
+    @overwrite(@cursor.scope, name, value)
   }
 }
 
 fn Reader.overwrite(edit self, at: Size, name: Str, value: Value) {
   edit scope = @scopes[at]
-  if not @lost_closures.is_empty() and scope.variables.get(name) is some(former) {
+  if not @lost.closures.is_empty() and scope.variables.get(name) is some(former) {
     // Importing something again changes nothing.
     if former == value and scope.imported.has(name) { return }
     scope.former_values.get_or_insert(name, []).push(former)
@@ -456,19 +409,19 @@ fn Reader.overwrite(edit self, at: Size, name: Str, value: Value) {
 
 // An import that may not have happened still means one thing wherever its name works.
 fn Reader.bind_either(edit self, name: Str, earlier: Value?, later: Value) {
-  is_import = later is :named(_) or @scopes[@scope].imported.has(name)
+  is_import = later is :named(_) or @scopes[@cursor.scope].imported.has(name)
   value = if earlier is none and is_import {
     later
   } else {
     @merge([earlier else Value.unknown, later])
   }
 
-  @scopes[@scope].set(name, value)
+  @scopes[@cursor.scope].set(name, value)
 }
 
 fn Reader.look_up(edit self, name: Str) -> Value {
   if @modules[@module()].unstable_names.has(name) { return :unknown }
-  var scope: Size? = @scope
+  var scope: Size? = @cursor.scope
   while scope is some(at) {
     if @variable_in(at, name) is some(value) { return value }
     scope = @scopes[at].parent
@@ -478,7 +431,7 @@ fn Reader.look_up(edit self, name: Str) -> Value {
 }
 
 fn Reader.variable_in(edit self, scope: Size, name: Str) -> Value? {
-  if @lost_closure is not none and @scopes[scope].former_values.get(name) is some(values) {
+  if @lost.being_read is not none and @scopes[scope].former_values.get(name) is some(values) {
     for former in copy values { @lose(former) }
   }
 
@@ -486,7 +439,7 @@ fn Reader.variable_in(edit self, scope: Size, name: Str) -> Value? {
 }
 
 fn Reader.evaluate(edit self, id: ExpressionId) -> Value fails Unverifiable {
-  tree = @tree_of(@scope)
+  tree = @tree_of(@cursor.scope)
   match tree.expressions[id] {
     :constant(constant) => :constant(constant)
     :variable(name) => @look_up(name)
@@ -521,9 +474,9 @@ fn Reader.evaluate(edit self, id: ExpressionId) -> Value fails Unverifiable {
 }
 
 fn Reader.evaluate_uncertain(edit self, id: ExpressionId) -> Value {
-  was_uncertain = replace(edit @is_uncertain, true)
+  was_uncertain = replace(edit @cursor.is_uncertain, true)
   value = @evaluate(id)
-  @is_uncertain = was_uncertain
+  @cursor.is_uncertain = was_uncertain
   value
 }
 
@@ -550,14 +503,14 @@ fn Reader.compare(edit self, left: Value, right: Value) -> Value {
 }
 
 fn Reader.make_closure(edit self, function: Size) -> Value {
-  tree = @tree_of(@scope)
+  tree = @tree_of(@cursor.scope)
   defaults = tree.functions[function].parameters.map(each => each.fallback.map(id => @evaluate(id)))
 
   // What's defined in a class doesn't see the class's own names.
-  scope = if @scopes[@scope].is_class {
-    @scopes[@scope].parent else panic("a class lies in a module")
+  scope = if @scopes[@cursor.scope].is_class {
+    @scopes[@cursor.scope].parent else panic("a class lies in a module")
   } else {
-    @scope
+    @cursor.scope
   }
 
   @closures.push(Closure { function, scope, defaults })
@@ -574,7 +527,7 @@ fn Reader.make_collection(edit self, items: [ExpressionId], dict_values: [Expres
 fn Reader.field_of(edit self, owner: Value, field: Str) -> Value {
   if owner is :named(path) { return named("{path}.{field}") }
   if owner is :module(module) { return @member(module, field) }
-  if field is "f_globals" | "f_locals" | "__globals__" { @exposed_at = @place }
+  if field is "f_globals" | "f_locals" | "__globals__" { @lost.exposed_at = @cursor.place }
   if not (owner is :object(_) and is_harmless_member(field)) { @lose(owner) }
   :unknown
 }

@@ -21,7 +21,7 @@ fn Reader.evaluate_call(
   arguments: [ExpressionId],
   keywords: [Keyword],
 ) -> Value {
-  tree = @tree_of(@scope)
+  tree = @tree_of(@cursor.scope)
   :attribute(expression, method) = tree.expressions[callee] else {
     function = @evaluate(callee)
     return @call_value(function, @evaluate_arguments(arguments, keywords))
@@ -39,7 +39,7 @@ fn Reader.evaluate_call(
   match (owner, method) {
     (:object(object), _) => @call_argparse(object, method, call)
     _ if is_parsing_method(method) => {
-      fail if @parsed is none {
+      fail if @argparse.parsed is none {
         unsupported("where this parser comes from")
       } else {
         parses_again()
@@ -75,7 +75,7 @@ fn Reader.call_value(edit self, callee: Value, call: Call) -> Value {
   followed: Value? = match callee {
     :named("argparse.ArgumentParser") => {
       @require_certain(call)
-      Value.object(:parser(@drafts.create(call)))
+      Value.object(:parser(@argparse.drafts.create(call)))
     }
     :named("exec" | "eval" | "globals") => fail unsupported("exec, eval or globals")
     :named("argparse.FileType") => Value.named("open")
@@ -110,8 +110,8 @@ fn Reader.call_builtin(edit self, name: Str, call: Call) -> Value? {
       @import_unfollowed(path)
     ("locals" | "vars", []) => {
       // At a file's top level, it shows later variables too.
-      if @scopes[@scope].parent is none { @exposed_at = @place }
-      for value in @scopes[@scope].variables.values() { @lose(value) }
+      if @scopes[@cursor.scope].parent is none { @lost.exposed_at = @cursor.place }
+      for value in @scopes[@cursor.scope].variables.values() { @lose(value) }
       Value.unknown
     }
     ("str" | "print" | "enumerate", _) => @only_read(call)
@@ -133,23 +133,29 @@ fn Reader.follow(edit self, closure: Closure, call: Call) -> Value? {
   tree = @tree_of(closure.scope)
   function = tree.functions[closure.function]
   key = (@scopes[closure.scope].module, closure.function)
-  if @parsed is not none { @note_first_imports(closure) }
-  if @is_uncertain or @parsed is not none or @running.has(key) { return none }
+  if @argparse.parsed is not none { @note_first_imports(closure) }
+  if @cursor.is_uncertain or @argparse.parsed is not none or @cursor.running_calls.has(key) {
+    return none
+  }
+
   if @scopes.size > max_followed_calls { return none }
   variables = try bind_parameters(function, closure.defaults, call)
-  (scope, place, depth, stopped_at) = (@scope, @place, @cutoffs.size, @stopped_at)
-  outer_returns = replace(edit @returned, [])
+  (scope, place, depth, stopped_at) =
+    (@cursor.scope, @cursor.place, @cursor.cutoffs.size, @cursor.stopped_at)
+  outer_returns = replace(edit @cursor.returned, [])
 
   @enter(closure, variables)
-  @running.push(key)
-  if not @run_block(function.body) { @returned.push(:constant(:null)) }
-  _ = @running.pop()
+  @cursor.running_calls.push(key)
+  if not @run_block(function.body) { @cursor.returned.push(:constant(:null)) }
+  _ = @cursor.running_calls.pop()
 
-  value = @merge(replace(edit @returned, outer_returns))
-  @scope = scope
-  @place = place
+  value = @merge(replace(edit @cursor.returned, outer_returns))
+  @cursor.scope = scope
+  @cursor.place = place
   @resume(depth)
-  if not @returned.is_empty() { @stopped_at = stopped_at }  // The caller may not have got this far.
+
+  // The caller may not have got this far.
+  if not @cursor.returned.is_empty() { @cursor.stopped_at = stopped_at }
   value
 }
 
@@ -165,8 +171,8 @@ fn bind_parameters(function: syntax.Function, defaults: [Value?], call: Call) ->
 }
 
 fn Reader.call_argparse(edit self, object: Object, method: Str, call: Call) -> Value {
-  @kept_by_argparse.append(call.keywords.values())
-  if method == "set_defaults" { @drafts.set_defaults(object.draft(), call) }
+  @argparse.kept.append(call.keywords.values())
+  if method == "set_defaults" { @argparse.drafts.set_defaults(object.draft(), call) }
   if method is "error" | "exit" { @stop() }
   if is_harmless_member(method) { return :unknown }
   if object is :parser(draft) and method == "parse_args" {
@@ -183,8 +189,14 @@ fn Reader.call_argparse(edit self, object: Object, method: Str, call: Call) -> V
   @define(object, method, call) catch failure {
     // A shared file may build a parser that this script never uses.
     draft = object.draft() else fail failure
-    if @running_loads == 0 or @is_late() or not @drafts.only_extends(method, call) { fail failure }
-    if not @flaws.has(draft) { @flaws[draft] = Flaw { place: @place, failure } }
+    if @cursor.running_loads == 0 or @is_late() or not @argparse.drafts.only_extends(method, call) {
+      fail failure
+    }
+
+    if not @sharing.flaws.has(draft) {
+      @sharing.flaws[draft] = Flaw { place: @cursor.place, failure }
+    }
+
     if call.get("parents") is some(parents) { @lose(parents) }
     Value.unknown
   }
@@ -195,25 +207,26 @@ fn Reader.define(edit self, object: Object, method: Str, call: Call) -> Value {
   @require_changeable(object)
   for label in ["choices", "aliases", "parents"] {
     if call.get(label) is some(:collection(id, _)) {
-      @relied_on.get_or_insert(id, []).push(Use { label, place: @place, draft: object.draft() })
+      @argparse.relied_on.get_or_insert(id, [])
+        .push(Use { label, place: @cursor.place, draft: object.draft() })
     }
   }
 
-  :object(@drafts.define(object, method, call))
+  :object(@argparse.drafts.define(object, method, call))
 }
 
 fn Reader.require_certain(self, call: Call) {
-  if @parsed is not none { fail parses_again() }
+  if @argparse.parsed is not none { fail parses_again() }
   if call.keywords.has(spread) { fail definitions.computed("what * or ** passes to argparse") }
-  if @is_uncertain { fail may_not_run() }
+  if @cursor.is_uncertain { fail may_not_run() }
 }
 
 fn Reader.require_changeable(edit self, object: Object) {
-  if @parsed is not none { fail parses_again() }
-  if @is_uncertain { fail may_not_run() }
+  if @argparse.parsed is not none { fail parses_again() }
+  if @cursor.is_uncertain { fail may_not_run() }
   draft = object.draft() else return
-  if @cutoffs.last() is some(count) and draft < count { fail may_not_run() }
-  if @shared_drafts.has(draft) { @note_shared_change() }
+  if @cursor.cutoffs.last() is some(count) and draft < count { fail may_not_run() }
+  if @sharing.drafts.has(draft) { @note_shared_change() }
 }
 
 fn may_not_run() -> Unverifiable {

@@ -27,9 +27,6 @@ type Loaded {
   is_lost: Bool = false,
 }
 
-// A change to a name or a parser of a module's, from outside. `depth` is the count of cutoffs.
-type SharedChange { place: Place, depth: Size }
-
 const the_script: Size = 0
 
 // Python has these before it looks in any folder, but for argparse, which the reader has itself.
@@ -64,16 +61,16 @@ fn Reader.import_from(edit self, path: Str, name: Str) -> Value {
 fn Reader.import_all(edit self, path: Str) {
   source = @import_module(path)
   if source is :module(module) and @exports(module) is some(names) {
-    was_uncertain = replace(edit @is_uncertain, true)
+    was_uncertain = replace(edit @cursor.is_uncertain, true)
     for name in names { @bind(name, @import_from(path, name), is_import: true) }
-    @is_uncertain = was_uncertain
+    @cursor.is_uncertain = was_uncertain
     if not @scopes[@modules[module].scope].is_open { return }
   } else {
     @lose(source)
   }
 
-  @scopes[@scope].is_open = true
-  for name, value in copy @scopes[@scope].variables {
+  @scopes[@cursor.scope].is_open = true
+  for name, value in copy @scopes[@cursor.scope].variables {
     if value is not :named(_) { @bind_either(name, value, :unknown) }
   }
 }
@@ -91,8 +88,8 @@ fn Reader.exports(edit self, module: Size) -> List<Text>? {
 }
 
 fn Reader.import_unfollowed(edit self, path: Str) -> Value {
-  @import_roots.add(path.cut('.').0)
-  @imports.add(Import { path, is_used: false, is_late: @is_late() })
+  @imports.roots.add(path.cut('.').0)
+  @imports.unfollowed.add(Import { path, is_used: false, is_late: @is_late() })
   named(path)
 }
 
@@ -109,8 +106,11 @@ fn Reader.folder_above(self, levels: Int) -> Text {
 }
 
 fn Reader.note_import(edit self, importer: Size, path: Str) {
-  if importer == the_script and path.starts_with(".") and @is_sure() and @stopped_at is none {
-    @has_relative_import = true
+  if importer == the_script
+      and path.starts_with(".")
+      and @is_sure()
+      and @cursor.stopped_at is none {
+    @imports.has_relative = true
   }
 }
 
@@ -145,10 +145,16 @@ fn Reader.find_module(edit self, path: Str) -> Size? {
 fn Reader.find_in(edit self, package: Size?, name: Str, is_relative: Bool) -> Size? {
   full_name = @name_in(package, name)
   if is_built_in(full_name) { return none }
-  folders = if package is some(outer) { @modules[outer].found.folders } else { @search_path }
+  folders = if package is some(outer) {
+    @modules[outer].found.folders
+  } else {
+    @imports.search_path
+  }
+
   found = try @sources.find(name, folders)
   has_rival = (not is_relative or folders.size > 1) and @sources.has_rival(full_name, found)
-  is_in_doubt = @restrictions.is_order_unknown or (@has_changed_path and not @loaded.has(found))
+  is_in_doubt =
+    @restrictions.is_order_unknown or (@imports.has_changed_path and not @imports.loaded.has(found))
   if has_rival and is_in_doubt { return none }
   @load(found, package, name, has_rival)
 }
@@ -170,7 +176,7 @@ fn steers_imports(path: Str) -> Bool {
 
 // A lost closure is read long after it may have run, so modules may have been loaded since.
 fn Reader.change_path(edit self) {
-  @has_changed_path = true
+  @imports.has_changed_path = true
   if @is_late() { return }
   since = @earliest_module_count()
   for module in 0..@modules.size {
@@ -181,7 +187,7 @@ fn Reader.change_path(edit self) {
 
 // How many modules there were when this code could first have run.
 fn Reader.earliest_module_count(self) -> Size {
-  if @lost_closure is some(closure) { @lost_since[closure] } else { @modules.size }
+  if @lost.being_read is some(closure) { @lost.since[closure] } else { @modules.size }
 }
 
 fn Reader.name_in(self, package: Size?, name: Str) -> Text {
@@ -230,7 +236,7 @@ fn Reader.load(
 ) -> Size? {
   if @restrictions.unfollowed.has(found) { return none }
   full_name = @name_in(package, name)
-  if @loaded.get(found) is some(module) {
+  if @imports.loaded.get(found) is some(module) {
     if module != the_script and @modules[module].name != full_name {
       @modules[module].has_two_names = true
     }
@@ -244,26 +250,27 @@ fn Reader.load(
   if found.is_package() and tree.expressions.has(:variable("__path__")) { return none }
 
   // Its own code runs once, even if the import is in a loop. But like a try block, it may not run.
-  (scope, place, depth, first_draft) = (@scope, @place, @cutoffs.size, @drafts.count())
-  (stopped_at, was_late) = (@stopped_at, @is_late())
-  was_uncertain = replace(edit @is_uncertain, false)
-  if was_uncertain { @cutoffs.push(first_draft) }
+  (scope, place, depth, first_draft) =
+    (@cursor.scope, @cursor.place, @cursor.cutoffs.size, @argparse.drafts.count())
+  (stopped_at, was_late) = (@cursor.stopped_at, @is_late())
+  was_uncertain = replace(edit @cursor.is_uncertain, false)
+  if was_uncertain { @cursor.cutoffs.push(first_draft) }
 
   module = @enter_module(found, full_name, package, tree)
-  @loaded[found] = module
+  @imports.loaded[found] = module
   @modules[module].has_rival = has_rival
-  @running_loads += 1
+  @cursor.running_loads += 1
   _ = @run_block(tree.body)
-  @running_loads -= 1
+  @cursor.running_loads -= 1
   @modules[module].loading_depth = none
-  for draft in first_draft..@drafts.count() { @shared_drafts.add(draft) }
+  for draft in first_draft..@argparse.drafts.count() { @sharing.drafts.add(draft) }
 
   @resume(depth)
-  @scope = scope
-  @place = place
-  @is_uncertain = was_uncertain
+  @cursor.scope = scope
+  @cursor.place = place
+  @cursor.is_uncertain = was_uncertain
   if was_uncertain {
-    @stopped_at = stopped_at
+    @cursor.stopped_at = stopped_at
     if @is_late() != was_late { fail may_not_run() }
   }
 
@@ -273,14 +280,14 @@ fn Reader.load(
 
 fn Reader.enter_script(edit self, file: Size, take tree: Frozen<Module>) {
   folder = copy folder_of(@sources.files[file].location)
-  @search_path = [@sources.files[file].home] + @sources.libraries
+  @imports.search_path = [@sources.files[file].home] + @sources.libraries
   if not @sources.inits_around(folder).is_empty() { @restrictions.is_order_unknown = true }
   var found = ImportTarget { file }
 
   // A script that's imported is loaded again, but nobody runs an __init__.py as well as loading it.
   if @sources.init_of(folder) == file {
     found.folders = [folder]
-    @loaded[found] = the_script
+    @imports.loaded[found] = the_script
   }
 
   _ = @enter_module(found, if @imported_for is none { "__main__" } else { "a module" }, none, tree)
@@ -297,17 +304,17 @@ fn Reader.enter_module(
   unstable_names =
     Set.of(tree.unstable_names).union(@restrictions.unstable_names.get(found) else Set())
   variables = Map.of(unstable_names.keys(), each => (each, Value.unknown))
-  @scope = @scopes.size
+  @cursor.scope = @scopes.size
   @scopes.push(Scope { module, variables })
   @modules.push(Loaded {
     found,
     name,
     package,
-    scope: @scope,
+    scope: @cursor.scope,
     tree,
     unstable_names,
     is_sure: @is_sure(),
-    loading_depth: @cutoffs.size,
+    loading_depth: @cursor.cutoffs.size,
   })
 
   module
@@ -320,7 +327,7 @@ fn Reader.member(edit self, module: Size, name: Str) -> Value {
 
   // In a circle of imports, the module may have got further by the time that this code really runs.
   if @modules[module].loading_depth is some(depth) and module != @module() {
-    if known is none or @cutoffs.size > depth { @distrust(module) }
+    if known is none or @cursor.cutoffs.size > depth { @distrust(module) }
   }
 
   if known is some(value) { return value }
@@ -365,16 +372,16 @@ fn Reader.set_member(edit self, module: Size, name: Str, value: Value) {
 }
 
 fn Reader.note_shared_change(edit self) {
-  if @shared_change?.depth != @cutoffs.size {
-    @shared_change = SharedChange { place: @place, depth: @cutoffs.size }
+  if @sharing.change?.depth != @cursor.cutoffs.size {
+    @sharing.change = SharedChange { place: @cursor.place, depth: @cursor.cutoffs.size }
   }
 }
 
 // Code that may have been cut short leaves its own variables in doubt, but not a module's. So it
 // mustn't have changed what a module holds.
 fn Reader.require_no_change_below(edit self, depth: Size) {
-  if copy @shared_change is some(change) and change.depth > depth and not @is_late() {
-    @place = change.place
+  if copy @sharing.change is some(change) and change.depth > depth and not @is_late() {
+    @cursor.place = change.place
     fail may_not_run()
   }
 }
@@ -382,14 +389,14 @@ fn Reader.require_no_change_below(edit self, depth: Size) {
 // Goes on to code that runs whether or not the code since this depth was cut short.
 fn Reader.resume(edit self, depth: Size) {
   @require_no_change_below(depth)
-  @cutoffs.truncate(depth)
+  @cursor.cutoffs.truncate(depth)
 }
 
 fn Reader.distrust_changed_modules(edit self) {
   for module in @modules {
     // Two copies of a module are as good as one, unless one of them may have been changed.
-    if (module.has_two_names and @shared_change is not none)
-        or (module.exported is some(id) and @lost_collections.has(id)) {
+    if (module.has_two_names and @sharing.change is not none)
+        or (module.exported is some(id) and @lost.collections.has(id)) {
       @restrictions.unfollowed.add(module.found)
     }
   }
