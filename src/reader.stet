@@ -161,7 +161,7 @@ fn Reader.is_sure(self) -> Bool { not @cursor.is_uncertain and @cursor.cutoffs.i
 
 // Anything may have called these by now, so see what they could have changed.
 fn Reader.run_lost_closures(edit self) {
-  (scope, place, depth) = (@cursor.scope, @cursor.place, @cursor.cutoffs.size)
+  caller = @cursor.bookmark()
   outer_returns = replace(edit @cursor.returned, [])
   var done = 0
   while done < @lost.closures.size {
@@ -180,9 +180,7 @@ fn Reader.run_lost_closures(edit self) {
 
   @lost.being_read = none
   @cursor.returned = outer_returns
-  @cursor.scope = scope
-  @cursor.place = place
-  @resume(depth)
+  @go_back(caller)
 }
 
 fn Reader.enter(edit self, closure: Closure, take variables: Map<Text, Value>) {
@@ -300,9 +298,7 @@ fn Reader.run_step(edit self, step: Step) -> Bool {
 }
 
 fn Reader.stop(edit self) {
-  if not @cursor.is_uncertain and @cursor.returned.is_empty() {
-    @cursor.stopped_at = @cursor.stopped_at else @cursor.place
-  }
+  if @cursor.can_stop() { @cursor.stopped_at = @cursor.stopped_at else @cursor.place }
 }
 
 // In a loop, a condition that's known the first time around may differ the next.

@@ -140,8 +140,7 @@ fn Reader.follow(edit self, closure: Closure, call: Call) -> Value? {
 
   if @scopes.size > max_followed_calls { return none }
   variables = try bind_parameters(function, closure.defaults, call)
-  (scope, place, depth, stopped_at) =
-    (@cursor.scope, @cursor.place, @cursor.cutoffs.size, @cursor.stopped_at)
+  caller = @cursor.bookmark()
   outer_returns = replace(edit @cursor.returned, [])
 
   @enter(closure, variables)
@@ -150,12 +149,7 @@ fn Reader.follow(edit self, closure: Closure, call: Call) -> Value? {
   _ = @cursor.running_calls.pop()
 
   value = @merge(replace(edit @cursor.returned, outer_returns))
-  @cursor.scope = scope
-  @cursor.place = place
-  @resume(depth)
-
-  // The caller may not have got this far.
-  if not @cursor.returned.is_empty() { @cursor.stopped_at = stopped_at }
+  @go_back(caller)
   value
 }
 

@@ -250,11 +250,9 @@ fn Reader.load(
   if found.is_package() and tree.expressions.has(:variable("__path__")) { return none }
 
   // Its own code runs once, even if the import is in a loop. But like a try block, it may not run.
-  (scope, place, depth, first_draft) =
-    (@cursor.scope, @cursor.place, @cursor.cutoffs.size, @argparse.drafts.count())
-  (stopped_at, was_late) = (@cursor.stopped_at, @is_late())
-  was_uncertain = replace(edit @cursor.is_uncertain, false)
-  if was_uncertain { @cursor.cutoffs.push(first_draft) }
+  (importer, first_draft, was_late) = (@cursor.bookmark(), @argparse.drafts.count(), @is_late())
+  @cursor.is_uncertain = false
+  if importer.is_uncertain { @cursor.cutoffs.push(first_draft) }
 
   module = @enter_module(found, full_name, package, tree)
   @imports.loaded[found] = module
@@ -265,15 +263,8 @@ fn Reader.load(
   @modules[module].loading_depth = none
   for draft in first_draft..@argparse.drafts.count() { @sharing.drafts.add(draft) }
 
-  @resume(depth)
-  @cursor.scope = scope
-  @cursor.place = place
-  @cursor.is_uncertain = was_uncertain
-  if was_uncertain {
-    @cursor.stopped_at = stopped_at
-    if @is_late() != was_late { fail may_not_run() }
-  }
-
+  @go_back(importer)
+  if importer.is_uncertain and @is_late() != was_late { fail may_not_run() }
   if package is some(outer) { @set_member(outer, name, :module(module)) }
   module
 }
@@ -384,12 +375,6 @@ fn Reader.require_no_change_below(edit self, depth: Size) {
     @cursor.place = change.place
     fail may_not_run()
   }
-}
-
-// Goes on to code that runs whether or not the code since this depth was cut short.
-fn Reader.resume(edit self, depth: Size) {
-  @require_no_change_below(depth)
-  @cursor.cutoffs.truncate(depth)
 }
 
 fn Reader.distrust_changed_modules(edit self) {

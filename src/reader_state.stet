@@ -48,6 +48,37 @@ type Cursor {
   stopped_at: Place? = none,  // A line that surely exits before this code is reached.
 }
 
+// Where the reader goes on from, after a call, a module's own code or the lost closures.
+//
+// `returned` isn't here, since only a function has returns of its own, and sets its caller's aside.
+// A module keeps its importer's, which say that an exit in it may never be reached.
+type Bookmark { place: Place, scope: Size, is_uncertain: Bool, depth: Size, stopped_at: Place? }
+
+fn Cursor.bookmark(self) -> Bookmark {
+  Bookmark {
+    place: @place,
+    scope: @scope,
+    is_uncertain: @is_uncertain,
+    depth: @cutoffs.size,
+    stopped_at: @stopped_at,
+  }
+}
+
+fn Reader.go_back(edit self, bookmark: Bookmark) {
+  // The code from here on runs whether or not the code since the bookmark was cut short.
+  @require_no_change_below(bookmark.depth)
+  @cursor.cutoffs.truncate(bookmark.depth)
+  @cursor.place = bookmark.place
+  @cursor.scope = bookmark.scope
+  @cursor.is_uncertain = bookmark.is_uncertain
+
+  // An exit since the bookmark only counts if one here would.
+  if not @cursor.can_stop() { @cursor.stopped_at = bookmark.stopped_at }
+}
+
+// An exit isn't sure under a condition, or after its function may have returned.
+fn Cursor.can_stop(self) -> Bool { not @is_uncertain and @returned.is_empty() }
+
 // What argparse has been told.
 type Argparse {
   drafts: Drafts = Drafts.new(),
