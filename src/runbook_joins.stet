@@ -131,13 +131,18 @@ fn Line.add_past_comments(edit self, parts: [Line]) {
 // ## A backslash, with or without the second prompt
 
 fn Line.join_at_backslash(self, next: Line, scripts: Catalog) -> Join? {
-  if next.after_second_prompt(self) is some(typed) {
-    // A bare # may begin a comment, and then the > may quote an example of its own.
-    if @text.starts_with("#") and not @may_take_in(next, scripts) { return none }
-    return :second_prompt(typed)
-  }
+  typed = next.after_second_prompt(self)
 
-  if @may_take_in(next, scripts) { :backslash } else { none }
+  // A bare # may begin a comment, and then the > may quote an example of its own.
+  is_in_session = typed is not none and not @text.starts_with("#")
+  if not (is_in_session or @may_take_in(next, scripts)) { return none }
+
+  // An option stays a word of its own, as it does after any backslash.
+  if typed is some(text) and not next.begins_with_option() {
+    :second_prompt(text)
+  } else {
+    :backslash
+  }
 }
 
 // In prose or a comment, a backslash may only break the line, or end a folder's name. So it mustn't
@@ -148,12 +153,11 @@ fn Line.may_take_in(self, next: Line, scripts: Catalog) -> Bool {
     or (not @is_prose and begins_as_command(without_markers(@text), scripts))
 }
 
-// What was typed, if this line has a shell's second prompt and no option comes first. Any other >
-// is a redirection.
+// What was typed, if this line has a shell's second prompt. Any other > is a redirection.
 fn Line.after_second_prompt(self, command: Line) -> Text? {
   line = "{@margin}{@text}"
   rest = try line.strip_prefix("{command.margin}>")
-  if not (rest.starts_with(" ") or rest.is_blank()) or @begins_with_option() { return none }
+  if not (rest.starts_with(" ") or rest.is_blank()) { return none }
   if command.prompt() is :absent or not command.ends_with_backslash() { return none }
   "{rest.trim_prefix(" ")}"
 }

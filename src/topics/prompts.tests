@@ -358,6 +358,15 @@ test "a command that goes on at the second prompt is reported as it is on one li
   }
 }
 
+test "options at the second prompt stay with a command that reads as prose" {
+  (start, rest) = each(("time sudo", "-u ops ./ticker.py news"), ("less", "-N ./ticker.py"))
+  (paste, scripts) = (each(Paste.all), station())
+  for prompt in known_prompts {
+    expect (prompt, paste.report_on("{prompt} {start} \\\n> {rest}", scripts))
+      == (prompt, paste.report_on("{prompt} {start} {rest}", scripts))
+  }
+}
+
 test "a > that isn't the second prompt is reported as it is on the command's line" {
   (paste, scripts) = (each(Paste.all), station())
   for prompt in known_prompts + [""] {
