@@ -34,19 +34,35 @@ pub fn suggest(scripts: Catalog, stale: Str, variables: Variables = Variables())
   suggestions
 }
 
-// Leaves out those in which an option swallows a subcommand, as in `--log restart`.
+// A guess can pass and still mean something else. Two checks prevent that, and neither can do the
+// other's job:
+// - `keeps_subcommands` is for every guess. It has to be loose, since mending a word may rightly
+//   change which words are options, values and subcommands.
+// - `is_only_moved` is for a move, which may change none of that. It can be exact, since it's known
+//   which option was meant, and so which values are its own.
 fn safe_guesses(scripts: Catalog, text: Str, variables: Variables, problem: Problem) -> List<Text> {
   found = guesses(scripts, text, variables, problem)
   run = run_of(scripts, text, variables) else return found
   if run.root.subcommands.is_empty() { return found }
   meant = run.outline().subcommands
-  found.filter(guess => {
-    outline = (run_of(scripts, guess, variables) else return false).outline()
-    if problem is :missing_argument(_, _) { return outline.subcommands == meant }
+  found.filter(
+    guess => run_of(scripts, guess, variables) is some(mended)
+      and keeps_subcommands(meant, mended.outline(), problem)
+  )
+}
 
-    // Nothing is lost if what looked like a subcommand was a value, as in `--hots status restart`.
-    outline.subcommands.size >= meant.size or not meant.any(name => outline.has_value(name))
-  })
+// No option may swallow a subcommand, as it would if `--hots restart` became `--host restart`.
+fn keeps_subcommands(meant: [Text], guess: Outline, problem: Problem) -> Bool {
+  if problem is :missing_argument(_, _) { return guess.subcommands == meant }
+
+  // Nothing is lost if what looked like a subcommand was a value, as in `--hots status restart`.
+  guess.subcommands.size >= meant.size or not meant.any(name => guess.has_value(name))
+}
+
+// An option mustn't take up a word that wasn't its own, or leave one behind, as it would if
+// `-v restart --channels 2 4` became `--channels 2 -v restart 4`.
+fn is_only_moved(option: Argument, before: Run, after: Run) -> Bool {
+  after.outline(option).is_same_as(before.outline(option))
 }
 
 // A command of a script that's understood. `words` begins with the script's name.
@@ -202,10 +218,11 @@ fn relocations(scripts: Catalog, text: Str, variables: Variables, problem: Probl
   run.owners().filter_map(((owner, target)) => {
     argument = try owner.option_named(option.text.cut('=').0)
     guess = try moved(text, run.words, option, argument, target)
-
-    // It mustn't leave a value behind, or take up a word that wasn't its own.
-    outline = (try run_of(scripts, guess, variables)).outline(argument)
-    if outline.is_same_as(run.outline(argument)) { some(guess) } else { none }
+    if is_only_moved(argument, run, try run_of(scripts, guess, variables)) {
+      some(guess)
+    } else {
+      none
+    }
   })
 }
 

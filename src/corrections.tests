@@ -169,6 +169,10 @@ test "no kind of correction turns the subcommand into a value" {
   expect suggested_with_greedy_options(stale) == []
 }
 
+test "a move that keeps the subcommand isn't offered if it leaves a value behind" {
+  expect suggested_with_greedy_options("-v restart --channels 2 4") == []
+}
+
 test "a correction that keeps the subcommand and the values is still offered" {
   (stale, corrected) = each(
     ("--cha restart", "--chatty restart"),
