@@ -1,19 +1,40 @@
 # Runbook Command Checker
 
-Checks the commands in a runbook against the options that its Python scripts really accept, without running any of them. It lists stale examples, likely corrections, what it couldn't verify, and the required options that nobody has explained.
+A runbook is a file of emergency instructions, and its commands go stale when the scripts behind them change. This program checks each command in a runbook against the options that its Python script really accepts, without running anything. It lists the stale examples with likely corrections, whatever it couldn't verify, and the required options that nobody has explained.
 
 ## Running it
-Building needs Python 3.11 or later and a C compiler. Keep the folder main.foreign beside the program.
+You need Stet, Python 3.11 or later and a C compiler. In this folder, build the program and check the sample runbook:
 
     stet build
     tmp/main sample/runbook.md sample/scripts --lib sample/lib
 
-The runbook is Markdown or plain text, in UTF-8. After it come any number of scripts that use argparse, or folders of them. Each `--lib` names a folder of shared code, which the scripts may import. The sample's report begins:
+It prints this report, and exits with code 1:
 
     Stale examples
       sample/runbook.md:8: sudo ./captions.py restart --cha 7 --force
         --cha could mean --channel or --charset
         try: sudo ./captions.py restart --channel 7 --force
+      sample/runbook.md:13: python3 ticker.py --feed wether --keyer <number>
+        --feed can't be "wether": it takes one of news, weather, closings
+        try: python3 ticker.py --feed weather --keyer <number>
+
+    Unverified examples
+      sample/runbook.md:16: router.py --backup
+        the options of router.py are unverified
+
+    Unverified scripts
+      sample/scripts/router.py: line 5: its options depend on a loop, a condition or other code that may not run
+
+    Required options that nobody has explained
+      sample/scripts/ticker.py: --keyer
+
+    5 examples: 2 current, 2 stale, 1 unverified.
+
+The first argument is the runbook, which is Markdown or plain text in UTF-8. After it come any number of scripts that use argparse, or folders of them. Each `--lib` names a folder of shared code, which the scripts may import. If you move the program, keep the folder main.foreign beside it.
+
+In your own runbook, put each example in a fenced block, in backticks or on a line of its own. Write `<channel>` for a value that the reader fills in.
+
+An example is *current* if its script's parser accepts it, and *stale* if the parser refuses it or the script is gone. It's *unverified* if the checker can't tell, so a person has to look. An option is explained by its `help=` text, or by a mention in the runbook's prose. Read a suggestion before you run it, since it may not do what the example meant.
 
 | Exit code | Meaning |
 |-|-|
@@ -22,26 +43,18 @@ The runbook is Markdown or plain text, in UTF-8. After it come any number of scr
 | 2 | The command line is wrong, or reading or writing failed. |
 | 3 | Nothing is known to be wrong, but something is unverified, or there were no examples. |
 
-Put each example in a fenced block, in backticks or on a line of its own. A command inside a sentence is unverified at best, and may go unnoticed. Write `<channel>` for a value that the reader fills in.
+## What's proved and what's only tested
+These rules are proved for every input, once the scripts have been read and the runbook's commands have been found:
 
-A command may have a prompt, such as `$`, `me@box:~$`, `[me@box ~]$` or `me@mac ~ %`. Any prompt with a name in parentheses before it, as in `(tv) %`, is treated just as `$` is too. The report and its suggestions leave these out.
+- In a current command, an abbreviated option matches exactly one real option, unless the parser passes words on unread, as a `REMAINDER` argument does.
+- The examples of a script that's marked unverified are never called current or stale.
+- No suggestion is offered unless it has passed the same check as the examples.
+- Every required option of an understood script is listed, unless a help text or a mention was found for it.
+- The all-clear is given just when there are examples, all of them are current, no script is unverified and no option is listed.
 
-The text alone can't always say what's a command, so there are simple rules, each with a limit:
+It's also proved that the program starts no other program.
 
-- **An indented line that begins with an option,** straight under a command, makes it unverified, since a backslash seems to be missing. Any number of comment lines may come between, with or without a backslash, but not a heading or a `#` line that's itself an example. To explain an option there, write two spaces between words, a dash alone between two words, or a colon right after the first option, before any quote or comment. So the rest of a command that's laid out that way, such as `--input - --scroll on`, is passed over. So is a line at the margin of a `$` prompt, which is taken for output.
-- **One `>` and a space at a command's own margin** are the shell's second prompt, if the command has a prompt and ends in a backslash. All that follows belongs to the command. So under a prompt, `> status.log` at the margin is read as an argument. To redirect there, indent it, or write `> > status.log`, `>> status.log` or `>status.log`.
-- **A line that begins with a script's bare file name** is a sentence if it has no option and the next five words are plain: only letters and digits, with perhaps an apostrophe or hyphen inside. A bullet or step number may come first, but not a prompt, and it can't be in a fence. So a real command of that shape is unverified at best, and may go unnoticed. And a short line such as "ticker.py has lost its feed", with no full stop, is still judged as a command.
-- **On a line that begins with `|`,** outside a fence, `\|` in backticks is read and shown as `|`, since that's how Markdown writes a pipe in a table. Anywhere else it's read as written. So a pipeline is called stale if its row leaves out the first `|`, or if it has no backticks, and an unpaired backtick still leaves the row unverified. A `\|` that's meant for the shell takes a second backslash in a table.
-
-An option is explained by its `help=` text, or by a mention in the runbook's prose.
-
-*Current* means that the script's parser accepts the command under Python 3.11. It doesn't cover the corner cases in which other versions differ, the script's own checks or crashes, what an imported module that you didn't give does with the command line, a default that's only known at run time, or whether the files and folders named exist.
-
-A removed script is only noticed by its .py name. `./old` and `python -m old` are ignored if no such script was given, since they may be other programs.
-
-Windows paths aren't checked. A script's path with a backslash just before its file name, such as `C:\tools\ticker.py`, leaves its example unverified.
-
-For `python -m`, a package wins over a file of its name inside it or beside it. If the file is anywhere else, as a leftover old/crawl.py is, and it fits the name as well as the package's `__main__.py` does, the example is unverified. Folders break that tie, as in `python -m old.crawl`. A dotted name such as `http.server` is unverified if it ends in a script's name, but every such script's path shows other folders. That goes by the paths as you gave them, so a plain `server.py` or `./server.py` fits any dotted name. And `python -m tv.go` is judged by tv/go.py even if tv has no `__init__.py` and a tv.py beside it, though Python can't import it then.
+The reading and the finding are only tested. That includes working out a script's options, noticing that they're built dynamically, finding the commands and splitting them into words, and working out which file each one runs. So it isn't proved that a script really accepts a current command, or really refuses a stale one. The tests compare tens of thousands of verdicts with real runs of argparse, and the wrong answers that are known come next. The last two sections give the exact limits of the proofs and the tests.
 
 ## Known wrong answers
 These can give a false all-clear:
@@ -67,6 +80,27 @@ These mislead in other ways:
 - **A suggestion can turn a value into a redirection.** After `CH=9`, `--channel $CH>log` gets `--channel <channel> 9>log`.
 - **A large package among the scripts takes minutes,** as one of 1,450 files did. Give it as a `--lib`, which takes a second.
 
+## Finding the examples
+A command inside a sentence is unverified at best, and may go unnoticed.
+
+A command may have a prompt, such as `$`, `me@box:~$`, `[me@box ~]$` or `me@mac ~ %`. Any prompt with a name in parentheses before it, as in `(tv) %`, is treated just as `$` is too. The report and its suggestions leave these out.
+
+The text alone can't always say what's a command, so there are simple rules, each with a limit:
+
+- **An indented line that begins with an option,** straight under a command, makes it unverified, since a backslash seems to be missing. Any number of comment lines may come between, with or without a backslash, but not a heading or a `#` line that's itself an example. To explain an option there, write two spaces between words, a dash alone between two words, or a colon right after the first option, before any quote or comment. So the rest of a command that's laid out that way, such as `--input - --scroll on`, is passed over. So is a line at the margin of a `$` prompt, which is taken for output.
+- **One `>` and a space at a command's own margin** are the shell's second prompt, if the command has a prompt and ends in a backslash. All that follows belongs to the command. So under a prompt, `> status.log` at the margin is read as an argument. To redirect there, indent it, or write `> > status.log`, `>> status.log` or `>status.log`.
+- **A line that begins with a script's bare file name** is a sentence if it has no option and the next five words are plain: only letters and digits, with perhaps an apostrophe or hyphen inside. A bullet or step number may come first, but not a prompt, and it can't be in a fence. So a real command of that shape is unverified at best, and may go unnoticed. And a short line such as "ticker.py has lost its feed", with no full stop, is still judged as a command.
+- **On a line that begins with `|`,** outside a fence, `\|` in backticks is read and shown as `|`, since that's how Markdown writes a pipe in a table. Anywhere else it's read as written. So a pipeline is called stale if its row leaves out the first `|`, or if it has no backticks, and an unpaired backtick still leaves the row unverified. A `\|` that's meant for the shell takes a second backslash in a table.
+
+## Judging an example
+*Current* means that the script's parser accepts the command under Python 3.11. It doesn't cover the corner cases in which other versions differ, the script's own checks or crashes, what an imported module that you didn't give does with the command line, a default that's only known at run time, or whether the files and folders named exist.
+
+A removed script is only noticed by its .py name. `./old` and `python -m old` are ignored if no such script was given, since they may be other programs.
+
+Windows paths aren't checked. A script's path with a backslash just before its file name, such as `C:\tools\ticker.py`, leaves its example unverified.
+
+For `python -m`, a package wins over a file of its name inside it or beside it. If the file is anywhere else, as a leftover old/crawl.py is, and it fits the name as well as the package's `__main__.py` does, the example is unverified. Folders break that tie, as in `python -m old.crawl`. A dotted name such as `http.server` is unverified if it ends in a script's name, but every such script's path shows other folders. That goes by the paths as you gave them, so a plain `server.py` or `./server.py` fits any dotted name. And `python -m tv.go` is judged by tv/go.py even if tv has no `__init__.py` and a tv.py beside it, though Python can't import it then.
+
 ## Suggestions
 No suggested subcommand, option, value or script swaps a word for its opposite, whatever else differs. Words are parted by `-`, `_` and `.`, and capitals make no difference. The opposites are:
 
@@ -76,7 +110,7 @@ No suggested subcommand, option, value or script swaps a word for its opposite, 
 
 Words only move if the subcommand stays the subcommand, and each option keeps its own values. So `restart --host east` may become `--host east restart`, but `restart --log` gets nothing if `--log` can take a value. Nor is an option respelled or added where it would swallow the subcommand.
 
-**Read a suggestion before you run it.** It can still be riskier than the example, as `purge` is for `purge-check`, or change the target, as `studio-b` does for `studio-a`. And it can be an opposite that isn't listed, or the opposite of a word that's misspelled.
+A suggestion can still be riskier than the example, as `purge` is for `purge-check`, or change the target, as `studio-b` does for `studio-a`. And it can be an opposite that isn't listed, or the opposite of a word that's misspelled.
 
 ## Variables
 In a fenced block, a line that's just `NAME=value` or `export NAME=value` sets a variable. It may have a prompt, quotes and a comment. Further down that block, `$NAME` and `${NAME}` in a script's arguments stand for the latest value:
@@ -121,9 +155,13 @@ A script whose own relative import surely runs only works under `python -m`, so 
 If `sys.path` may have been changed by then, or the script lies in a package, the match is followed only if no other given file answers to the same name. **That match is trusted.** The checker doesn't work out what `sys.path` holds. So the verdicts can be wrong if Python really finds a module that you didn't give, such as another copy on the playout machine, an installed package or one of Python's own. It's also trusted that Python searches the `--lib` folders in your order, and that a module which you didn't give changes neither `sys.path` nor a shared file.
 
 ## How it works
-src/syntax.py parses each script with Python's ast module, in a sandbox with no access to your files or the network. src/reader.stet follows the tree to `parse_args` to reconstruct the parser, and reads on in case there's a second. It goes into the file that src/sources.stet finds for each import, afresh for every script. src/studies.stet looks into the given files that aren't followed, in case they parse too or change one that is. src/runbook.stet finds the examples, src/assignments.stet works out the values that each block sets, and src/verdicts.stet judges the examples.
+- **Reading the scripts.** src/syntax.py parses each script with Python's ast module, in a sandbox with no access to your files or the network. src/reader.stet follows the tree to `parse_args` to reconstruct the parser, and reads on in case there's a second. It goes into the file that src/sources.stet finds for each import, afresh for every script. src/studies.stet looks into the given files that aren't followed, in case they parse too or change one that is.
+- **Reading the runbook.** src/runbook.stet finds the examples, and its parts read the lines, join them and find the sections. src/prompts.stet knows the prompts, and src/assignments.stet works out the values that each block sets.
+- **Judging.** src/invocations.stet works out what a command runs, and src/catalog.stet finds that script. src/verdicts.stet judges the command, and src/corrections.stet suggests corrections.
 
-## What's proved
+A module's own tests lie beside it, and those that go through the whole checker are in src/topics/, with a file for each topic. To check a change, run `stet prove --thorough` and then `stet test --thorough --scripts`.
+
+## The proofs in detail
 The proofs rest on four jobs that are only tested:
 
 - reconstructing a script's parser, which includes following imports and noticing that it's dynamic.
@@ -144,8 +182,8 @@ Given those, these rules are proved:
 
 Every suggestion is checked on every run, by the same function as the examples, and it's proved that none is offered without passing. That any is offered at all is only tested, and so are the rules about opposites, subcommands and values. Passing doesn't mean that it does what the example meant.
 
-## What's only tested
-It isn't proved that a script really accepts a current command, or really refuses a stale one. These scripts in test/ compare the built program with Python 3.11's argparse, and skip themselves on other versions. The random ones take a seed as their argument.
+## The tests in detail
+These scripts in test/ compare the built program with Python 3.11's argparse, and skip themselves on other versions. The random ones take a seed as their argument.
 
 | Script | What it checks |
 |-|-|
