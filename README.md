@@ -46,7 +46,7 @@ An example is *current* if its script's parser accepts it, and *stale* if the pa
 ## What's proved and what's only tested
 These rules are proved for every input, once the scripts have been read and the runbook's commands have been found:
 
-- In a current command, an abbreviated option matches exactly one real option, unless the parser passes words on unread, as a `REMAINDER` argument does.
+- A command is never called current if one of its abbreviations, before any `--`, could mean two real options.
 - The examples of a script that's marked unverified are never called current or stale.
 - No suggestion is offered unless it has passed the same check as the examples.
 - Every required option of an understood script is listed, unless a help text or a mention was found for it.
